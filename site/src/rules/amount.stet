@@ -1,0 +1,50 @@
+// The numbers that a test reports, and how they're read and written.
+
+pub type Exact = Decimal(3)
+
+// A limit or a result. It may be negative, as a base excess is.
+pub type Amount = Exact where -1_000_000 <= it <= 1_000_000, "must be within a million of zero"
+
+// How many decimal places the results system holds.
+pub type Places = Int where 0 <= it <= 3, "must be 0 to 3"
+
+// A band's limits are whole *steps* of the last reported digit. The curves pass between those, so
+// they're measured in *grains*, of which a step has this many.
+pub const grains_per_step = 1000
+
+pub fn to_grains(amount: Amount, places: Places) -> Int { amount.units * 10.pow(places) }
+
+// Reads "3.5" or "3,5". It refuses "1,200", where the comma could also be grouping thousands.
+pub fn read(text: Str) -> Amount? {
+  digits = text.trim().replace("−", "-")
+  if digits.cut(',') is (whole, some(fraction)) and fraction.size == 3 and whole != "0" {
+    return none
+  }
+
+  Amount.of(try Exact.read(digits.replace(",", ".")))
+}
+
+pub fn write(amount: Amount) -> Text { amount.text().without_trailing_zeros() }
+
+// The fewest places that show this amount in full.
+pub fn places_of(amount: Amount) -> Places {
+  if amount.units % 1000 == 0 { return 0 }
+  if amount.units % 100 == 0 { return 1 }
+  if amount.units % 10 == 0 { 2 } else { 3 }
+}
+
+// Writes a band's limit just as the results system will hold it.
+pub fn write_steps(steps: Int, places: Int) -> Text {
+  if places == 0 { return "{steps}" }
+  sign = if steps < 0 { "-" } else { "" }
+  per_unit = 10.pow(places)
+  "{sign}{steps.abs() / per_unit}.{(steps.abs() % per_unit).zero_pad(places)}"
+}
+
+// Writes a point on a curve with one more digit than is reported.
+pub fn write_grains(grains: Int, places: Places) -> Text {
+  write_steps((grains + 50).floor_div(100), places + 1)
+}
+
+// Writes tenths of a percent, which is how misses are measured.
+pub fn write_percent(tenths: Int) -> Text { "{write_steps(tenths, 1)}%" }
