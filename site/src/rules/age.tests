@@ -1,6 +1,12 @@
 expect [1, 2, 3, 4, 18].map(year_start) == [365, 730, 1095, 1461, 6574]
 expect [1, 2, 6].map(month_start) == [30, 60, 182]
 
+test "every age is in the month that it's said to be in" {
+  for day in 0..=year_start(oldest_years) {
+    expect month_start(whole_months(day)) <= day < month_start(whole_months(day) + 1)
+  }
+}
+
 test "an age is written exactly, without its empty parts" {
   expect [0, 14, 30, 45, 365, 366, 915].map(write)
     == ["birth", "14 d", "1 mo", "1 mo 15 d", "1 y", "1 y 1 d", "2 y 6 mo 2 d"]
