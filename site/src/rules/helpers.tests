@@ -1,6 +1,7 @@
 // Short ways to build test data.
 import ./age { Age }
 import ./amount { Amount }
+import ./bands { Day, Edge, Target }
 import ./points { Point, Points }
 
 pub fn point(age: Age, lower: Amount, upper: Amount) -> Point {
@@ -11,4 +12,13 @@ pub fn points_of(list: [Point]) -> Points {
   var all = Points()
   for one in list { all.put(one) }
   all
+}
+
+// A day with these limits, in steps. A miss of one step is 1%.
+pub fn day_of(lower: Int, upper: Int, edge: Edge = :free) -> Day {
+  Day {
+    lower: Target { value: lower * 1000, scale: 100_000 },
+    upper: Target { value: upper * 1000, scale: 100_000 },
+    edge,
+  }
 }
