@@ -134,3 +134,15 @@ pub fn worst_of(days: [Day], bands: [Band]) -> Miss {
 
   worst
 }
+
+// Bands that follow one another leave out no day.
+pub proof fn has_every_day(days: [Day], bands: [Band], day: Int) {
+  require is_table(days, bands) and 0 <= day < days.size
+  claim any band in bands { band.from <= day < band.to }
+
+  prove every n in 0..bands.size {
+    if day < bands[n].to {
+      any i in 0..n + 1 { bands[i].from <= day < bands[i].to }
+    }
+  }
+}

@@ -1,0 +1,144 @@
+// Finds the table of bands with the smallest worst miss.
+//
+// For any one tolerance, making each band as long as it can be uses the fewest bands. So the best
+// table is the one for the least tolerance that needs no more bands than are allowed.
+import ./bands {
+  Band, Day, Steps, all_follow, follows, has_every_day, is_band, is_close, is_table, is_table_to,
+}
+import ./windows { Window }
+
+pub spec fn meets(days: [Day], bands: [Band], tolerance: Int) -> Bool {
+  is_table(days, bands) and all_follow(days, bands, tolerance)
+}
+
+// No table of this many bands or fewer meets the tolerance.
+pub spec fn is_out_of_reach(days: [Day], most_bands: Int, tolerance: Int) -> Bool {
+  every rival: List<Band> {
+    not (rival.size <= most_bands and meets(days, rival, tolerance))
+  }
+}
+
+// The longest band that starts on this day and meets the tolerance.
+fn longest_band(days: [Day], from: Size, tolerance: Size) -> Band? {
+  claim if result is some(band) {
+    band.from == from and is_band(days, band) and follows(days, band, tolerance)
+  }
+
+  claim every rival: Band {
+    if rival.from <= from < rival.to and is_band(days, rival) and follows(days, rival, tolerance) {
+      result is some(band) and band.to >= rival.to
+    }
+  }
+
+  var longest: Band? = none
+  var lower = Window {}, upper = Window {}
+  for day in from..days.size {
+    invariant every earlier in from + 1..day { days[earlier].edge is not :pinned }
+    invariant every limit: Steps {
+      lower.has(limit) == every done in from..day { is_close(limit, days[done].lower, tolerance) }
+    }
+
+    invariant every limit: Steps {
+      upper.has(limit) == every done in from..day { is_close(limit, days[done].upper, tolerance) }
+    }
+
+    invariant if longest is some(band) {
+      band.from == from and is_band(days, band) and follows(days, band, tolerance)
+    }
+
+    invariant every end in from + 1..=day {
+      if end == days.size or days[end].edge is not :barred {
+        longest is some(band) and band.to >= end
+      }
+    }
+
+    if day > from and days[day].edge is :pinned { break }
+    lower.narrow(days[day].lower, tolerance)
+    upper.narrow(days[day].upper, tolerance)
+    if lower.is_empty() or upper.is_empty() or lower.least >= upper.most { break }
+    if day + 1 == days.size or days[day + 1].edge is not :barred {
+      longest = Band { from, to: day + 1, lower: lower.least, upper: upper.most }
+    }
+  }
+
+  longest
+}
+
+// A table that meets the tolerance with as few bands as any can, unless that's over `most_bands`.
+pub fn fewest_bands(days: [Day], tolerance: Size, most_bands: Size) -> List<Band>? {
+  claim if result is some(bands) {
+    bands.size <= most_bands
+      and meets(days, bands, tolerance)
+      and is_out_of_reach(days, bands.size - 1, tolerance)
+  }
+
+  claim if result is none { is_out_of_reach(days, most_bands, tolerance) }
+
+  var bands = List<Band>(), from: Size = 0
+  while from < days.size {
+    invariant bands.size <= most_bands
+    invariant is_table_to(days, bands, from) and all_follow(days, bands, tolerance)
+    invariant every rival: List<Band> {
+      if meets(days, rival, tolerance) { is_behind(rival, bands.size, from) }
+    }
+
+    // Any rival has a band for this day, so if none can be found, there's no rival either.
+    prove every rival: List<Band> {
+      if is_table(days, rival) {
+        any band in rival { band.from <= from < band.to }
+      }
+    } by {
+      has_every_day(days, rival, from)
+    }
+
+    if bands.size == most_bands { return none }
+    band = try longest_band(days, from, tolerance)
+    from = band.to
+    bands.push(band)
+  }
+
+  bands
+}
+
+// The rival has at least `count` bands, and that many of them get no further than `day`.
+spec fn is_behind(rival: [Band], count: Int, day: Int) -> Bool {
+  count == 0 or (0 < count <= rival.size and rival[count - 1].to <= day)
+}
+
+// A table whose worst miss is `worst`, which no table of so few bands can beat.
+pub data Best { bands: List<Band>, worst: Size }
+
+// There have to be fewer pins than `most_bands`.
+pub fn best_table(days: [Day], most_bands: Size) -> Best {
+  require days.size > 0
+  claim result.bands.size <= most_bands and meets(days, result.bands, result.worst)
+  claim is_out_of_reach(days, most_bands, result.worst - 1)
+
+  var best = first_table(days, most_bands), too_tight = -1
+  while too_tight + 1 < best.worst {
+    invariant best.bands.size <= most_bands and meets(days, best.bands, best.worst)
+    invariant -1 <= too_tight < best.worst and is_out_of_reach(days, most_bands, too_tight)
+
+    tolerance = (too_tight + best.worst) / 2
+    match fewest_bands(days, tolerance, most_bands) {
+      some(bands) => best = Best { bands, worst: tolerance }
+      none => too_tight = tolerance
+    }
+  }
+
+  best
+}
+
+// Doubles the tolerance until some table meets it.
+fn first_table(days: [Day], most_bands: Size) -> Best {
+  claim result.bands.size <= most_bands and meets(days, result.bands, result.worst)
+
+  var tolerance: Size = 128
+  loop {
+    if fewest_bands(days, tolerance, most_bands) is some(bands) {
+      return Best { bands, worst: tolerance }
+    }
+
+    tolerance *= 2
+  }
+}

@@ -1,0 +1,82 @@
+import ./bands { Edge, Target, worst_of }
+import ./helpers { day_of }
+
+fn starts(bands: [Band]) -> List<Int> { bands.map(band => Int(band.from)) }
+
+fn ramp(size: Size) -> List<Day> { List.filled_by(size, day => day_of(day, 100 + day)) }
+
+test "a steady rise is cut into equal parts" {
+  best = best_table(ramp(33), 3)
+  expect starts(best.bands) == [0, 11, 22] and best.worst == 50
+}
+
+test "a pin holds even where it makes the table worse" {
+  var days = ramp(33)
+  days[3].edge = :pinned
+  best = best_table(days, 3)
+  expect starts(best.bands) == [0, 3, 18] and best.worst == 70
+}
+
+test "level curves need just one band" {
+  best = best_table(List.filled(50, day_of(3, 9)), 5)
+  expect best.bands == [Band { from: 0, to: 50, lower: 3, upper: 9 }] and best.worst == 0
+}
+
+test "limits stay in order where the curves would round to the same number" {
+  close = Day {
+    lower: Target { value: 5_100, scale: 1000 },
+    upper: Target { value: 5_200, scale: 1000 },
+    edge: :free,
+  }
+
+  expect best_table([close], 1).bands == [Band { from: 0, to: 1, lower: 5, upper: 6 }]
+}
+
+test "no count of bands helps if an edge can't go where the curves change" {
+  days = [day_of(0, 50), day_of(20, 50, :barred)]
+  expect fewest_bands(days, 99, 10) is none
+  expect fewest_bands(days, 100, 10)?.size == some(1)
+}
+
+type Small = Int where 0 <= it <= 6
+data Sample { lower: Small, width: Small, edge: Edge }
+
+// Tries every place for the next edge and every pair of limits, and returns the least worst miss.
+fn slow_best(days: [Day], from: Size, bands_left: Int) -> Int? {
+  if from == days.size { return 0 }
+  if bands_left == 0 { return none }
+  var found = List<Int>()
+  for to in from + 1..=days.size {
+    edge = days.get(to)?.edge else :free
+    if edge is not :barred and slow_best(days, to, bands_left - 1) is some(rest) {
+      found.push(max(slow_one_band(days[from..to]), rest))
+    }
+
+    if edge is :pinned { break }
+  }
+
+  found.min()
+}
+
+fn slow_one_band(days: [Day]) -> Int {
+  var least = 999
+  for upper in 0..=14 {
+    for lower in 0..upper {
+      apart = days.map(
+        day => max((day.lower.value / 1000 - lower).abs(), (day.upper.value / 1000 - upper).abs())
+      )
+      least = min(least, 10 * (apart.max() else 0))
+    }
+  }
+
+  least
+}
+
+test "the search agrees with trying every table" (first: Sample, more: List<Sample>, spare: Small) {
+  samples = [first] + more[..min(more.size, 5)]
+  days = samples.map(it => day_of(it.lower, it.lower + it.width + 1, it.edge))
+  most_bands = 1 + days[1..].count(day => day.edge is :pinned) + spare % 3
+  best = best_table(days, most_bands)
+  expect slow_best(days, 0, most_bands) == some(Int(best.worst))
+  expect worst_of(days, best.bands).size == best.worst
+}
