@@ -19,7 +19,7 @@ pub spec fn is_out_of_reach(days: [Day], most_bands: Int, tolerance: Int) -> Boo
 }
 
 // The longest band that starts on this day and meets the tolerance.
-fn longest_band(days: [Day], from: Size, tolerance: Size) -> Band? {
+pub fn longest_band(days: [Day], from: Size, tolerance: Size) -> Band? {
   claim if result is some(band) {
     band.from == from and is_band(days, band) and follows(days, band, tolerance)
   }

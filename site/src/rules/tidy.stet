@@ -1,0 +1,133 @@
+// Improves the bands that don't decide the worst miss.
+//
+// The search only cares about the worst band. It may leave bands unused, a sliver before a pin, or
+// a limit that's further from its curve than it need be. Nothing is proved about the steps that
+// mend those, so their table is checked before it's used.
+import ./bands { Band, Day, Steps, is_table, miss, worst_of }
+import ./points { Side }
+import ./search { Best, best_table, longest_band, meets }
+import ./windows { Window }
+
+pub fn tidy(days: [Day], best: Best, most_bands: Size) -> List<Band> {
+  proved require days.size > 0
+  proved require best.bands.size <= most_bands and meets(days, best.bands, best.worst)
+  claim result.size <= most_bands and meets(days, result, best.worst)
+
+  proposed = propose(days, best, most_bands)
+  is_sound = proposed.size <= most_bands
+    and is_table(days, proposed)
+    and worst_of(days, proposed).size <= best.worst
+  if is_sound { proposed } else { best.bands }
+}
+
+fn propose(days: [Day], best: Best, most_bands: Size) -> List<Band> {
+  var bands = tightened(days, best, most_bands)
+  balance(days, edit bands)
+  merged(days, bands.map(band => centered(days, band)))
+}
+
+// The worst miss may be in a stretch that no edge can divide, such as one year of a growth spurt.
+// This gives each such stretch its own band, and holds the rest to as tight a tolerance as it can.
+fn tightened(days: [Day], best: Best, most_bands: Size) -> List<Band> {
+  if best.worst == 0 { return best.bands }
+  var enough = best.worst - 1, too_tight = -1
+  var bands = lenient_bands(days, enough, most_bands) else return best.bands
+  while too_tight + 1 < enough {
+    tolerance = (too_tight + enough) / 2
+    match lenient_bands(days, tolerance, most_bands) {
+      some(found) => (bands, enough) = (found, tolerance)
+      none => too_tight = tolerance
+    }
+  }
+
+  bands
+}
+
+// Makes each band as long as the tolerance allows, or as short as it can be if nothing meets that.
+fn lenient_bands(days: [Day], tolerance: Size, most_bands: Size) -> List<Band>? {
+  var bands = List<Band>(), from: Size = 0
+  while from < days.size {
+    if bands.size == most_bands { return none }
+    band = longest_band(days, from, tolerance) else shortest_band(days, from)
+    from = band.to
+    bands.push(band)
+  }
+
+  bands
+}
+
+fn shortest_band(days: [Day], from: Size) -> Band {
+  barred = days[from + 1..].find_where(day => day.edge is not :barred) else days[from + 1..].size
+  best_between(days, from, from + 1 + barred, 1).bands[0]
+}
+
+// Puts each edge that isn't pinned in the best place between its neighbors. The search leaves its
+// slack at the old end, so this starts there.
+fn balance(days: [Day], edit bands: List<Band>) {
+  for i in reverse 1..bands.size {
+    if days[bands[i].from].edge is :pinned { continue }
+    pair = best_between(days, bands[i - 1].from, bands[i].to, 2)
+    if pair.worst < worst_of(days, bands[i - 1..i + 1]).size {
+      bands = bands[..i - 1] + pair.bands + bands[i + 1..]
+    }
+  }
+}
+
+fn best_between(days: [Day], from: Size, to: Size, most_bands: Size) -> Best {
+  var best = best_table(days[from..to], most_bands)
+  for edit band in best.bands {
+    band.from += from
+    band.to += from
+  }
+
+  best
+}
+
+// Removes each edge that has the same limits on both sides, unless it's pinned.
+fn merged(days: [Day], bands: [Band]) -> List<Band> {
+  var kept = List<Band>()
+  for band in bands {
+    is_same = kept.last() is some(last) and (last.lower, last.upper) == (band.lower, band.upper)
+    if is_same and days[band.from].edge is not :pinned {
+      kept[kept.size - 1].to = band.to
+    } else {
+      kept.push(band)
+    }
+  }
+
+  kept
+}
+
+// Brings each limit as close to its own curve as it can be, if that leaves the two in order.
+fn centered(days: [Day], band: Band) -> Band {
+  own_days = days[band.from..band.to]
+  lower = closest_limit(own_days, :lower, band.lower)
+  upper = closest_limit(own_days, :upper, band.upper)
+  if lower < upper { Band { ..band, lower, upper } } else { band }
+}
+
+fn closest_limit(days: [Day], side: Side, start: Steps) -> Steps {
+  var too_tight = -1, enough = 0
+  for day in days { enough = max(enough, miss(start, day.target(side))) }
+  while too_tight + 1 < enough {
+    tolerance = (too_tight + enough) / 2
+    if window_of(days, side, tolerance).is_empty() {
+      too_tight = tolerance
+    } else {
+      enough = tolerance
+    }
+  }
+
+  closest = window_of(days, side, enough)
+  (closest.least + closest.most).floor_div(2)
+}
+
+fn window_of(days: [Day], side: Side, tolerance: Size) -> Window {
+  var window = Window {}
+  for day in days {
+    window.narrow(day.target(side), tolerance)
+    if window.is_empty() { break }
+  }
+
+  window
+}
