@@ -3,6 +3,7 @@ import ./age { Age }
 import ./amount { Amount }
 import ./bands { Day, Edge, Target }
 import ./points { Point, Points }
+import ./study { BandCount, Settings, Study }
 
 pub fn point(age: Age, lower: Amount, upper: Amount) -> Point {
   Point.of(age, lower, upper) else panic("a test's lower limit is below its upper one")
@@ -21,4 +22,10 @@ pub fn day_of(lower: Int, upper: Int, edge: Edge = :free) -> Day {
     upper: Target { value: upper * 1000, scale: 100_000 },
     edge,
   }
+}
+
+// Both limits rise by ten a year for ten years, and are always 100 apart. So a band of two years
+// misses by 10%.
+pub fn steady_study(most_bands: BandCount = 5) -> Study {
+  Study(Settings {}, points_of([point(0, 0, 100), point(3652, 100, 200)]), most_bands: most_bands)
 }

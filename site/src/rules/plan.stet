@@ -1,0 +1,123 @@
+// The table of bands for a study.
+import ./amount { grains_per_step }
+import ./bands {
+  Band, Day, Edge, Miss, Target, all_follow, has_every_day, is_miss_of, is_table, worst_of,
+}
+import ./curves { Curves }
+import ./search { best_table, fewest_bands, is_out_of_reach }
+import ./study { Basis, Study, Tolerance, band_limit }
+import ./tidy { tidy }
+
+pub type Plan {
+  pub readonly curves: Curves,
+  pub readonly days: List<Day>,
+  pub readonly bands: List<Band>,
+  pub readonly worst: Miss,
+}
+  claim @days.size > 0 and is_table(@days, @bands)
+
+  // The lower limit always stays below the upper.
+  claim every band in @bands { band.lower < band.upper }
+
+  // The miss that's reported really happens, and none is worse.
+  claim any band in @bands { is_miss_of(@days, band, @worst) }
+  claim all_follow(@days, @bands, @worst.size)
+
+pub fn Plan.new(study: Study) -> Plan {
+  claim result.bands.size <= study.most_bands
+
+  // Every pin is an edge.
+  claim every pin in study.pins {
+    any band in result.bands { band.from == pin }
+  }
+
+  // No table of the allowed size has a smaller worst miss.
+  claim is_out_of_reach(result.days, study.most_bands, result.worst.size - 1)
+
+  curves = Curves(study.handles.list, study.settings.places)
+  days = days_of(study, curves)
+  bands = tidy(days, best_table(days, study.most_bands), study.most_bands)
+  prove every pin in study.pins { pin < days.size and days[pin].edge is :pinned }
+  prove every pin in study.pins {
+    any band in bands { band.from == pin }
+  } by {
+    has_every_day(days, bands, pin)
+  }
+
+  Plan { curves, days, bands, worst: worst_of(days, bands) }
+}
+
+// What the search needs to know about each day, from birth to the study's last.
+fn days_of(study: Study, curves: Curves) -> List<Day> {
+  claim result.size == study.last_day() + 1
+  claim every pin in study.pins { pin < result.size }
+  claim every day in 0..result.size { (result[day].edge is :pinned) == study.pins.has(day) }
+
+  List.filled_by(study.last_day() + 1, day => {
+    limits = curves.on(day)
+    width = limits.upper - limits.lower
+    Day {
+      lower: target(limits.lower, width, study.settings.basis),
+      upper: target(limits.upper, width, study.settings.basis),
+      edge: edge_on(study, day),
+    }
+  })
+}
+
+// The scale is never less than one reported digit, so that a limit of zero has a finite miss.
+fn target(value: Int, width: Int, basis: Basis) -> Target {
+  Target { value, scale: max(if basis is :width { width } else { value.abs() }, grains_per_step) }
+}
+
+fn edge_on(study: Study, day: Int) -> Edge {
+  if study.pins.any(pin => pin == day) { return :pinned }
+  if study.settings.spacing.allows(day) { :free } else { :barred }
+}
+
+// The last day of a band. The oldest band has none, so that no age is left without limits.
+pub fn Plan.last_day_of(self, band: Band) -> Int? {
+  if band.to == @days.size { none } else { band.to - 1 }
+}
+
+// Whether an age is from a band's first day to its last, as the table gives them.
+pub spec fn Plan.holds(self, band: Band, age: Int) -> Bool {
+  band.from <= age and (@last_day_of(band) is not some(last) or age <= last)
+}
+
+// The position of the band that an age is in.
+pub fn Plan.position_of(self, age: Size) -> Size {
+  // Every age in whole days falls in exactly one band.
+  claim result < @bands.size
+  claim every i in 0..@bands.size { @holds(@bands[i], age) == (i == result) }
+
+  prove every later in 0..@bands.size {
+    every earlier in 0..later { @bands[earlier].to <= @bands[later].from }
+  }
+
+  @bands.find_where(band => age < band.to) else @bands.size - 1
+}
+
+pub fn Plan.band_at(self, age: Size) -> Band { @bands[@position_of(age)] }
+
+pub fn Plan.is_within(self, tolerance: Tolerance) -> Bool {
+  claim result == all_follow(@days, @bands, tolerance.units)
+
+  @worst.size <= tolerance.units
+}
+
+// The fewest bands that would meet a tolerance. It's none if no number of them would.
+pub fn Plan.bands_needed(self, tolerance: Tolerance) -> Size? {
+  claim is_out_of_reach(
+    @days,
+    if result is some(count) { count - 1 } else { @days.size },
+    tolerance.units,
+  )
+
+  fewest_bands(@days, tolerance.units, @days.size)?.size
+}
+
+// The best worst miss for each number of bands that has room for the pins.
+pub fn Plan.trade_offs(self) -> List<(Int, Int)> {
+  pins = @days.count(day => day.edge is :pinned)
+  List.filled_by(band_limit - pins, i => (pins + 1 + i, Int(best_table(@days, pins + 1 + i).worst)))
+}

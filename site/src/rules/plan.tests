@@ -1,0 +1,80 @@
+import ./age { Age }
+import ./amount { Places }
+import ./helpers { point, points_of, steady_study }
+import ./points { Point }
+import ./study { BandCount, Settings, Spacing }
+
+fn rows(plan: Plan) -> List<(Int, Int?, Int, Int)> {
+  plan.bands.map(band => (Int(band.from), plan.last_day_of(band), Int(band.lower), Int(band.upper)))
+}
+
+test "a steady rise gets a band for every two years" {
+  plan = Plan(steady_study())
+  expect rows(plan) == [
+    (0, some(729), 10, 110),
+    (730, some(1460), 30, 130),
+    (1461, some(2190), 50, 150),
+    (2191, some(2921), 70, 170),
+    (2922, none, 90, 190),
+  ]
+
+  // Day 730 is a shade short of a fifth of the way, so its band's limit is 10.01 away.
+  expect plan.worst == Miss { size: 101, day: 730, side: :upper, limit: 130 }
+  expect plan.is_within(10.1) and not plan.is_within(10)
+  expect [729, 730, 99_999].map(day => Int(plan.position_of(day))) == [0, 1, 4]
+}
+
+test "a miss can be measured against the limit itself" {
+  references = points_of([point(0, 10, 1000), point(100, 30, 1000)])
+  plan = Plan(Study(Settings { basis: :limit }, references, most_bands: 1))
+  expect rows(plan) == [(0, none, 15, 1000)] and plan.worst.size == 500
+}
+
+test "a pin is an edge on any day, even past the last handle" {
+  var study = steady_study()
+  study.pin(1000)
+  study.pin(5000)
+  starts = Plan(study).bands.map(band => Int(band.from))
+  expect starts.has(1000) and starts.last() == some(5000) and starts.size == 5
+}
+
+test "more bands help until the edges can be no closer" {
+  plan = Plan(steady_study())
+  expect plan.trade_offs()[..2] == [(1, 500), (2, 250)]
+  expect plan.bands_needed(25) == some(2) and plan.bands_needed(24.9) == some(3)
+  expect plan.bands_needed(4) is none
+}
+
+test "the widest and narrowest ranges can be in one study" {
+  extremes = points_of([
+    point(0, -1_000_000, -999_999.999),
+    point(10, -1_000_000, 1_000_000),
+    point(20, 999_999.999, 1_000_000),
+  ])
+  plan = Plan(Study(Settings { places: 3, basis: each(Basis.all) }, extremes, most_bands: 1))
+  expect plan.bands.size == 1
+}
+
+test "any study has a table" (
+  first: Point,
+  more: List<Point>,
+  pins: List<Age>,
+  settings: Settings,
+  most_bands: BandCount,
+) {
+  // Ages are folded into the first three years, to keep the test quick.
+  references = points_of(([first] + more).map(it => point(it.age % 1100, it.lower, it.upper)))
+  var study = Study(settings, references, most_bands: most_bands)
+  for pin in pins {
+    study.pin(pin % 1100) catch _ {}
+  }
+
+  plan = Plan(study)
+  for day in 0..1200 {
+    expect rows(plan).count(row => row.0 <= day <= (row.1 else day)) == 1
+  }
+
+  for band in plan.bands[1..] {
+    expect study.pins.any(pin => pin == band.from) or settings.spacing.allows(band.from)
+  }
+}

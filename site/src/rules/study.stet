@@ -1,0 +1,138 @@
+// Everything that the scientist has decided about one test. The bands are worked out from this.
+import json { Json }
+import ./age { Age }
+import ./amount { Places }
+import ./curves
+import ./points { Point, Points }
+
+pub const band_limit = 20
+
+pub type BandCount = Int where 1 <= it <= band_limit, "must be 1 to 20"
+pub type Percent = Decimal(1)
+pub type Tolerance = Percent where 0 <= it <= 100, "must be 0 to 100"
+
+// What a miss is a percentage of.
+pub table Basis | label: Str {
+  width         | "the range’s width"
+  limit         | "the limit itself"
+}
+
+// Where the page may put an edge of its own. A pin can go on any day.
+pub table Spacing | label: Str     | detail: Str {
+  round           | "Round ages"   | "Days to 1 month, months to 2 years, then birthdays"
+  birthdays       | "Birthdays"    | "Whole years only"
+  months          | "Whole months" | "Days to 1 month, then any whole month"
+  days            | "Any day"      | "The closest fit, at awkward ages"
+}
+
+pub fn Spacing.allows(self, day: Int) -> Bool {
+  is_newborn = day < age.month_start(1)
+  match self {
+    :round if day < age.year_start(2) => is_newborn or age.is_month_start(day)
+    :round | :birthdays => age.is_birthday(day)
+    :months => is_newborn or age.is_month_start(day)
+    :days => true
+  }
+}
+
+// The choices that no rule restricts.
+pub data Settings {
+  name: Text = "",
+  unit: Text = "",
+  places: Places = 0,
+  tolerance: Tolerance = 10,
+  basis: Basis = :width,
+  spacing: Spacing = :round,
+}
+
+pub type Study {
+  pub settings: Settings,
+  pub references: Points,
+  pub readonly handles: Points,
+  pub readonly pins: List<Age>,
+  pub readonly most_bands: BandCount,
+}
+  claim @handles.list.size > 0
+
+  // There are always enough bands for every pin to start one.
+  claim @pins.size < @most_bands
+  claim every pin in @pins { pin > 0 }
+
+  // Pinned edges never move.
+  claim every method except [pin, unpin] { @pins == old @pins }
+
+pub Study is Json
+
+pub type Refusal =
+  | no_values
+  | pin_at_birth
+  | already_pinned
+  | too_many_pins
+  | last_handle
+  | age_taken
+
+// Starts with curves that are fitted to the reference values.
+pub fn Study.new(settings: Settings, references: Points, most_bands: BandCount = 8) -> Study {
+  handles = curves.fit(references)
+  if handles.list.is_empty() { fail Refusal.no_values }
+  Study { settings, references, handles, pins: [], most_bands }
+}
+
+// The oldest age that the study says anything about. The curves are level from there on.
+pub fn Study.last_day(self) -> Age {
+  claim every pin in @pins { pin <= result }
+  claim every handle in @handles.list { handle.age <= result }
+
+  max(max(@handles.oldest(), @references.oldest()), max(@pins.max() else 0, 30))
+}
+
+pub fn Study.pin(edit self, day: Age) {
+  claim succeeds == (day > 0 and not (old @pins).has(day) and old @pins.size + 1 < @most_bands)
+  claim every other: Age {
+    @pins.has(other) == ((old @pins).has(other) or (succeeds and other == day))
+  }
+
+  if day == 0 { fail Refusal.pin_at_birth }
+  if @pins.has(day) { fail Refusal.already_pinned }
+  if @pins.size + 1 >= @most_bands { fail Refusal.too_many_pins }
+  @pins.push(day)
+}
+
+pub fn Study.unpin(edit self, day: Age) {
+  claim every other: Age {
+    @pins.has(other) == ((old @pins).has(other) and other != day)
+  }
+
+  @pins.retain(pin => pin != day)
+}
+
+pub fn Study.allow_bands(edit self, count: BandCount) {
+  claim succeeds == (count > @pins.size)
+  claim @most_bands == if succeeds { count } else { old @most_bands }
+
+  if count <= @pins.size { fail Refusal.too_many_pins }
+  @most_bands = count
+}
+
+// Adds a handle, in place of any at the same age.
+pub fn Study.put_handle(edit self, handle: Point) { @handles.put(handle) }
+
+// Replaces the handle that's at `day`.
+pub fn Study.move_handle(edit self, day: Age, handle: Point) {
+  if handle.age != day and @handles.at(handle.age) is not none { fail Refusal.age_taken }
+  var moved = @handles
+  moved.remove(day)
+  moved.put(handle)
+  @handles = moved
+}
+
+pub fn Study.remove_handle(edit self, day: Age) {
+  if @handles.list.size == 1 { fail Refusal.last_handle }
+  @handles.remove(day)
+}
+
+pub fn Study.fit_curves(edit self) {
+  handles = curves.fit(@references)
+  if handles.list.is_empty() { fail Refusal.no_values }
+  @handles = handles
+}

@@ -1,0 +1,45 @@
+import json
+import ./helpers { point, steady_study }
+
+test "pins and the number of bands make room for each other" {
+  var study = steady_study(most_bands: 3)
+  study.pin(10)
+  expect study.pin(10) fails :already_pinned
+  expect study.pin(0) fails :pin_at_birth
+  study.pin(20)
+  expect study.pin(30) fails :too_many_pins
+  expect study.allow_bands(2) fails :too_many_pins
+  study.unpin(10)
+  study.allow_bands(2)
+  expect study.pins == [20] and study.most_bands == 2
+}
+
+test "a handle can't land on another, and the last one stays" {
+  var study = steady_study()
+  expect study.move_handle(0, point(3652, 1, 2)) fails :age_taken
+  study.move_handle(0, point(5, 1, 2))
+  study.remove_handle(3652)
+  expect study.remove_handle(5) fails :last_handle
+  expect study.handles.list == [point(5, 1, 2)]
+  study.fit_curves()
+  expect study == steady_study()
+}
+
+test "each spacing allows the ages that it names" {
+  ages = [13, 30, 31, 182, 365, 699, 730, 760, 1095]
+  expect ages.filter(day => Spacing.round.allows(day)) == [13, 30, 182, 365, 730, 1095]
+  expect Spacing.round.allows(700)
+  expect ages.filter(day => Spacing.birthdays.allows(day)) == [365, 730, 1095]
+  expect ages.filter(day => Spacing.months.allows(day)) == [13, 30, 182, 365, 730, 760, 1095]
+  expect ages.all(day => Spacing.days.allows(day))
+}
+
+test "a saved study reads back, unless it breaks a rule" {
+  var study = steady_study(most_bands: 2)
+  study.pin(365)
+  saved = json.encode(study)
+  expect json.try_decode<Study>(saved) == some(study)
+  expect json.try_decode<Study>(saved.replace("[365]", "[365,730]")) is none
+  expect json.try_decode<Study>(saved.replace(`"upper":100`, `"upper":0`)) is none
+  expect json.try_decode<Study>(saved.replace(`"age":0`, `"age":3652`)) is none
+}
