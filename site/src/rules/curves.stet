@@ -10,6 +10,12 @@ import ./points { Point, Points, Side }
 pub type Interval { pub readonly lower: Int, pub readonly upper: Int }
   claim @lower < @upper
 
+pub fn Interval.new(lower: Int, upper: Int) -> Interval {
+  require lower < upper
+
+  Interval { lower, upper }
+}
+
 pub fn Interval.limit(self, side: Side) -> Int {
   if side is :lower { @lower } else { @upper }
 }

@@ -1,0 +1,70 @@
+// How a result is classified, and which results two sets of limits disagree about.
+import ./amount { grains_per_step }
+import ./bands { Band, Grains, largest_steps }
+import ./curves { Interval }
+
+pub type Flag = low | normal | high
+
+// A result that's exactly on a limit is normal.
+pub fn flag(limits: Interval, value: Int) -> Flag {
+  if value < limits.lower { return :low }
+  if value > limits.upper { :high } else { :normal }
+}
+
+pub fn interval_of(band: Band) -> Interval {
+  Interval(band.lower * grains_per_step, band.upper * grains_per_step)
+}
+
+// The values from `from` up to, but not including, `to`, in grains.
+pub data Zone { from: Int, to: Int }
+
+const beyond = largest_steps * grains_per_step + 1
+
+fn zone_of(limits: Interval, wanted: Flag) -> Zone {
+  match wanted {
+    :low => Zone { from: min(-beyond, limits.lower), to: limits.lower }
+    :normal => Zone { from: limits.lower, to: limits.upper + 1 }
+    :high => Zone { from: limits.upper + 1, to: max(beyond, limits.upper + 1) }
+  }
+}
+
+// A result gets the `first` flag from one set of limits, and the `second` from another.
+pub data Change { first: Flag, second: Flag }
+
+pub const changes: List<Change> = [
+  Change { first: :low, second: :normal },
+  Change { first: :normal, second: :low },
+  Change { first: :high, second: :low },
+  Change { first: :low, second: :high },
+  Change { first: :normal, second: :high },
+  Change { first: :high, second: :normal },
+]
+
+pub proof fn lists_every_change(change: Change) {
+  claim changes.has(change) == (change.first != change.second)
+}
+
+// The values that this change happens to. If there are none, the zone lies flat along one of the
+// second limits, so that shading tapers to a line.
+pub fn zone(first: Interval, second: Interval, change: Change) -> Zone {
+  claim every value: Grains {
+    (result.from <= value < result.to)
+      == (flag(first, value) == change.first and flag(second, value) == change.second)
+  }
+
+  (inner, outer) = (zone_of(first, change.first), zone_of(second, change.second))
+  Zone { from: inner.from.clamp(outer.from, outer.to), to: inner.to.clamp(outer.from, outer.to) }
+}
+
+// The results from `least` to `most`, in steps, all of which change in the same way.
+pub data Disagreement { key change: Change, least: Int, most: Int }
+
+// The results that could really be reported, and that the two sets of limits flag differently.
+pub fn disagreements(first: Interval, second: Interval) -> List<Disagreement> {
+  changes.filter_map(change => {
+    values = zone(first, second, change)
+    least = values.from.ceil_div(grains_per_step)
+    most = (values.to - 1).floor_div(grains_per_step)
+    if least <= most { Disagreement { change, least, most } } else { none }
+  })
+}
