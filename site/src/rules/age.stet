@@ -27,9 +27,16 @@ pub fn is_birthday(day: Int) -> Bool {
   day > 0 and is_month_start(day) and whole_months(day) % 12 == 0
 }
 
-// Writes an age exactly, as in "2 y 6 mo 3 d".
+// For the first three months, people count a baby's age in days and weeks.
+pub fn is_early(day: Int) -> Bool { day < month_start(3) }
+
+// Writes an age exactly, as in "6 wk" or "2 y 6 mo 3 d".
 pub fn write(day: Int) -> Text {
   if day == 0 { return "birth" }
+  if is_early(day) and not is_month_start(day) {
+    return if day % 7 == 0 { "{day / 7} wk" } else { "{day} d" }
+  }
+
   months = whole_months(day)
   parts = [(months / 12, "y"), (months % 12, "mo"), (day - month_start(months), "d")]
   parts.filter(part => part.0 > 0).map(part => "{part.0} {part.1}").join(" ")

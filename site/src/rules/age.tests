@@ -8,8 +8,8 @@ test "every age is in the month that it's said to be in" {
 }
 
 test "an age is written exactly, without its empty parts" {
-  expect [0, 14, 30, 45, 365, 366, 915].map(write)
-    == ["birth", "14 d", "1 mo", "1 mo 15 d", "1 y", "1 y 1 d", "2 y 6 mo 2 d"]
+  expect [0, 14, 30, 45, 98, 365, 366, 915].map(write)
+    == ["birth", "2 wk", "1 mo", "45 d", "3 mo 7 d", "1 y", "1 y 1 d", "2 y 6 mo 2 d"]
 }
 
 test "every age reads back as it was written" {

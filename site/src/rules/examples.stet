@@ -3,9 +3,9 @@ import ./sheet
 import ./study { Settings, Study, Tolerance }
 
 pub table Example | label: Str             | unit: Str | tolerance: Tolerance {
-  hemoglobin      | "Hemoglobin"           | "g/L"     | 10
-  phosphatase     | "Alkaline phosphatase" | "U/L"     | 20
-  creatinine      | "Creatinine"           | "mg/dL"   | 15
+  hemoglobin      | "Hemoglobin"           | "g/L"     | 20
+  phosphatase     | "Alkaline phosphatase" | "U/L"     | 25
+  creatinine      | "Creatinine"           | "mg/dL"   | 20
 }
 
 table rows(example: Example) -> Str {

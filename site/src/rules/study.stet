@@ -19,14 +19,14 @@ pub table Basis | label: Str {
 
 // Where the page may put an edge of its own. A pin can go on any day.
 pub table Spacing | label: Str     | detail: Str {
-  round           | "Round ages"   | "Days to 1 month, months to 2 years, then birthdays"
+  round           | "Round ages"   | "Days and weeks at first, months up to 2 years, then birthdays"
   birthdays       | "Birthdays"    | "Whole years only"
-  months          | "Whole months" | "Days to 1 month, then any whole month"
+  months          | "Whole months" | "Days and weeks at first, then any whole month"
   days            | "Any day"      | "The closest fit, at awkward ages"
 }
 
 pub fn Spacing.allows(self, day: Int) -> Bool {
-  is_newborn = day < age.month_start(1)
+  is_newborn = day < age.month_start(1) or (age.is_early(day) and day % 7 == 0)
   match self {
     :round if day < age.year_start(2) => is_newborn or age.is_month_start(day)
     :round | :birthdays => age.is_birthday(day)

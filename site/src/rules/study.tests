@@ -26,11 +26,11 @@ test "a handle can't land on another, and the last one stays" {
 }
 
 test "each spacing allows the ages that it names" {
-  ages = [13, 30, 31, 182, 365, 699, 730, 760, 1095]
-  expect ages.filter(day => Spacing.round.allows(day)) == [13, 30, 182, 365, 730, 1095]
+  ages = [13, 30, 31, 42, 98, 182, 365, 699, 730, 760, 1095]
+  expect ages.filter(day => Spacing.round.allows(day)) == [13, 30, 42, 182, 365, 730, 1095]
   expect Spacing.round.allows(700)
   expect ages.filter(day => Spacing.birthdays.allows(day)) == [365, 730, 1095]
-  expect ages.filter(day => Spacing.months.allows(day)) == [13, 30, 182, 365, 730, 760, 1095]
+  expect ages.filter(day => Spacing.months.allows(day)) == [13, 30, 42, 182, 365, 730, 760, 1095]
   expect ages.all(day => Spacing.days.allows(day))
 }
 
