@@ -1,5 +1,4 @@
 import ./age { Age }
-import ./amount { Places }
 import ./helpers { point, points_of, steady_study }
 import ./points { Point }
 import ./study { BandCount, Settings, Spacing }

@@ -1,0 +1,95 @@
+// The chart of the curves and the bands.
+import ../desk
+import ../rules/age
+import ../rules/points { Side }
+import ./axes { AgeAxis, ValueAxis }
+import ./shapes { Scene }
+
+var is_stretched = true
+
+live ages = AgeAxis { last_day: desk.study.last_day(), is_stretched: @is_stretched }
+live values = ValueAxis(desk.study)
+live scene = Scene(desk.study, desk.plan, @ages, @values)
+
+pub view Chart() {
+  <figure class="chart">
+    <ValueLabels/>
+    <div class="plot">
+      <svg
+        viewBox="0 0 100 100"
+        preserveAspectRatio="none"
+        role="img"
+        aria-label="The limit curves and the bands, by age"
+      >
+        <Gridlines/>
+        <Bands/>
+        for side in Side.all {
+          <polyline class="curve {side.name}" points={@scene.curve(side)}/>
+        }
+      </svg>
+      <References/>
+    </div>
+    <AgeLabels/>
+    <figcaption>
+      <ul class="legend">
+        <li><span class="swatch key-reference"></span>"Reference values"</li>
+        <li><span class="swatch key-curve"></span>"Curves"</li>
+        <li><span class="swatch key-band"></span>"Bands"</li>
+      </ul>
+      <label class="screen-only">
+        <input type="checkbox" role="switch" checked={edit @is_stretched}/>
+        "Stretch infancy"
+      </label>
+    </figcaption>
+  </figure>
+}
+
+view Gridlines() {
+  for tick in @values.ticks() key tick.units {
+    <line class="gridline" x1="0" x2="100" y1={@values.y(tick)} y2={@values.y(tick)}/>
+  }
+}
+
+view Bands() {
+  for i, band in desk.plan.bands key i {
+    (left, top) = (@scene.left(band), @scene.y_of_limit(band, :upper))
+    <rect
+      class="band"
+      x={left}
+      y={top}
+      width={@scene.right(band) - left}
+      height={@scene.y_of_limit(band, :lower) - top}
+    />
+  }
+  for side in Side.all {
+    <polyline class="staircase {side.name}" points={@scene.staircase(side)}/>
+  }
+}
+
+view References() {
+  for value in desk.study.references.list key value.age {
+    for side in Side.all {
+      <span
+        class="reference"
+        style.left="{@ages.middle(value.age)}%"
+        style.top="{@values.y(value.limit(side))}%"
+      ></span>
+    }
+  }
+}
+
+view ValueLabels() {
+  <div class="value-labels" aria-hidden="true">
+    for tick in @values.ticks() key tick.units {
+      <span style.top="{@values.y(tick)}%">{tick.text().without_trailing_zeros()}</span>
+    }
+  </div>
+}
+
+view AgeLabels() {
+  <div class="age-labels" aria-hidden="true">
+    for day in @ages.ticks() {
+      <span style.left="{@ages.edge(day)}%">{age.write(day)}</span>
+    }
+  </div>
+}
