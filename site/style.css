@@ -1,5 +1,6 @@
 @import "stet/look";
 @import "./styles/chart.css";
+@import "./styles/panels.css";
 
 @palette { color: #0b7285; gray: cool }
 
@@ -9,8 +10,11 @@
   --curve: light-dark(#0b7285, #4fd1e5);
   --band: light-dark(#334155, #cbd5e1);
   --band-fill: light-dark(#0b728514, #4fd1e514);
+  --missed: light-dark(#c2255c, #f783ac);
+  --met: light-dark(#22753a, #69db7c);
 }
 
+html,
 body { background: var(--desk) }
 
 .top-bar {
@@ -56,3 +60,10 @@ main {
 h1 { font-size: 1.4rem; overflow-wrap: anywhere }
 h1 small { font-size: 1rem; font-weight: 400; color: var(--muted-foreground) }
 h2 { font-size: 1.05rem }
+
+.bench { display: grid; grid-template-columns: minmax(0, 1fr) 23rem; gap: 1rem }
+.sidebar { display: flex; flex-direction: column; gap: 1rem }
+
+@media screen and (width < 62rem) {
+  .bench { grid-template-columns: minmax(0, 1fr) }
+}

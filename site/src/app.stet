@@ -1,20 +1,56 @@
 // A page for turning a lab test's smooth reference limits into a few fixed age bands.
 import icons { Icon }
+import widgets/shortcuts { Command }
+import widgets/toasts
 import ./chart/chart { Chart }
 import ./desk
+import ./panels/controls { Controls }
+import ./panels/verdict { Verdict }
+
+type Shortcut = undo | redo
+
+const commands: List<Command<Shortcut>> = [
+  Command { id: :undo, label: "Undo", keys: "mod+z" },
+  Command { id: :redo, label: "Redo", keys: "mod+shift+z" },
+  Command { id: :redo, label: "Redo", keys: "mod+y" },
+]
+
+var listener = shortcuts.Listener()
+
+fn press(event: KeyEvent) {
+  match @listener.press(event, commands) else return {
+    :undo => desk.undo_change()
+    :redo => desk.redo_change()
+  }
+}
 
 view Page() {
-  <div class="app">
-    <header class="top-bar">
-      <span class="title"><Icon name={icons.chart_spline}/>"Reference Range Age Bands"</span>
-    </header>
+  <div class="app" on.keydown={press(event)}>
+    <TopBar/>
     <main>
       <div class="bench">
         <section class="panel stage">
           <h1>{desk.study.settings.name} " " <small>{desk.study.settings.unit}</small></h1>
           <Chart/>
         </section>
+        <div class="sidebar">
+          <Verdict/>
+          <Controls/>
+        </div>
       </div>
     </main>
+    <toasts.ToastList/>
   </div>
+}
+
+view TopBar() {
+  <header class="top-bar screen-only">
+    <span class="title"><Icon name={icons.chart_spline}/>"Reference Range Age Bands"</span>
+    <button class="ghost" disabled={not desk.can_undo} on.click={desk.undo_change()}>
+      <Icon name={icons.undo_2}/>"Undo"
+    </button>
+    <button class="ghost" disabled={not desk.can_redo} on.click={desk.redo_change()}>
+      <Icon name={icons.redo_2}/>"Redo"
+    </button>
+  </header>
 }

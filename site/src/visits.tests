@@ -19,3 +19,15 @@ pub fn corners(tab: BrowserTab, selector: Str) -> List<(F64, F64)> {
     (x.to_float() else F64.nan(), y.to_float() else F64.nan())
   })
 }
+
+// Types in a field, and leaves it by pressing Enter.
+pub fn enter(tab: BrowserTab, field: Str, text: Str) {
+  tab.type(field, text)
+  tab.press_in(field, "enter")
+}
+
+// The text of the one element that matches.
+pub fn text_of(tab: BrowserTab, selector: Str) -> Text {
+  [text] = tab.texts(css(selector)) else panic("just one element matches")
+  text
+}

@@ -1,10 +1,9 @@
 /* The chart's parts are all placed by percentages, so it fits any size without being measured. */
 .chart {
   display: grid;
-  flex: 1;
   grid-template:
     ".       strip" auto
-    "values  plot" minmax(22rem, 1fr)
+    "values  plot" clamp(18rem, 100dvh - 27rem, 36rem)
     ".       ages" 1.6rem
     "allowed misses" auto
     "caption caption" auto
@@ -63,3 +62,42 @@
 .legend li { display: flex; align-items: center; gap: 0.4rem; margin: 0 }
 .key-curve { width: 1.1rem; border-top: 2.5px solid var(--curve) }
 .key-band { width: 1.1rem; height: 0.7rem; background: var(--band-fill); border-block: 1.5px solid var(--band) }
+
+.missed { --shade: color-mix(in srgb, var(--missed) 55%, transparent) }
+.false-flag { --shade: light-dark(#f5a5249e, #ffc0408c) }
+.opposite { --shade: light-dark(#6741d9a0, #b197fca0) }
+.plot polygon { fill: var(--shade) }
+.swatch:is(.missed, .false-flag, .opposite) { width: 0.8rem; height: 0.8rem; border-radius: 2px; background: var(--shade) }
+
+.worst-miss {
+  position: absolute;
+  width: 11px;
+  translate: -50% 0;
+  border-block: 2px solid var(--foreground);
+  background: linear-gradient(var(--foreground), var(--foreground)) center / 2px 100% no-repeat;
+  pointer-events: none;
+}
+
+.worst-miss span {
+  position: absolute;
+  left: 50%;
+  padding: 0.05rem 0.4rem;
+  border-radius: 0.3rem;
+  background: var(--foreground);
+  color: var(--card);
+  font-size: 0.75rem;
+  font-weight: 500;
+  white-space: nowrap;
+}
+
+.worst-miss.upper span { bottom: calc(100% + 0.7rem) }
+.worst-miss.lower span { top: calc(100% + 0.7rem) }
+
+.miss-strip { grid-area: misses; position: relative; height: 3.75rem; border-bottom: 1px solid var(--border) }
+.miss-strip svg { position: absolute; inset: 0; width: 100%; height: 100% }
+.miss-strip .all-misses { fill: color-mix(in srgb, var(--band) 22%, transparent) }
+.miss-strip .too-large { fill: var(--missed) }
+.miss-strip line { stroke: var(--foreground); stroke-dasharray: 4 3 }
+.miss-label { grid-area: allowed; position: relative; color: var(--muted-foreground) }
+.miss-label span { position: absolute; right: 0.5rem; translate: 0 -50% }
+.key-tolerance { width: 1.1rem; border-top: 1px dashed var(--foreground) }

@@ -1,8 +1,11 @@
 // The chart of the curves and the bands.
 import ../desk
 import ../rules/age
+import ../rules/amount { write_percent }
+import ../rules/flags { Change }
 import ../rules/points { Side }
 import ./axes { AgeAxis, ValueAxis }
+import ./miss_strip { MissStrip }
 import ./shapes { Scene }
 
 var is_stretched = true
@@ -10,6 +13,7 @@ var is_stretched = true
 live ages = AgeAxis { last_day: desk.study.last_day(), is_stretched: @is_stretched }
 live values = ValueAxis(desk.study)
 live scene = Scene(desk.study, desk.plan, @ages, @values)
+live shades = desk.plan.bands.flat_map(band => @scene.shades(band))
 
 pub view Chart() {
   <figure class="chart">
@@ -22,19 +26,28 @@ pub view Chart() {
         aria-label="The limit curves and the bands, by age"
       >
         <Gridlines/>
+        <Shading/>
         <Bands/>
         for side in Side.all {
           <polyline class="curve {side.name}" points={@scene.curve(side)}/>
         }
       </svg>
       <References/>
+      <WorstMiss/>
     </div>
     <AgeLabels/>
+    <MissStrip scene={@scene}/>
     <figcaption>
       <ul class="legend">
         <li><span class="swatch key-reference"></span>"Reference values"</li>
         <li><span class="swatch key-curve"></span>"Curves"</li>
         <li><span class="swatch key-band"></span>"Bands"</li>
+        <li><span class="swatch missed"></span>"Abnormal, but not flagged"</li>
+        <li><span class="swatch false-flag"></span>"Normal, but flagged"</li>
+        if @shades.any(shade => shade_class(shade.change) == "opposite") {
+          <li><span class="swatch opposite"></span>"Flagged the wrong way"</li>
+        }
+        <li><span class="swatch key-tolerance"></span>"Tolerance, over each age’s miss"</li>
       </ul>
       <label class="screen-only">
         <input type="checkbox" role="switch" checked={edit @is_stretched}/>
@@ -63,6 +76,36 @@ view Bands() {
   }
   for side in Side.all {
     <polyline class="staircase {side.name}" points={@scene.staircase(side)}/>
+  }
+}
+
+fn shade_class(change: Change) -> Literal {
+  if change.second is :normal { return "missed" }
+  if change.first is :normal { "false-flag" } else { "opposite" }
+}
+
+view Shading() {
+  for i, shade in @shades key i {
+    <polygon class={shade_class(shade.change)} points={shade.outline}/>
+  }
+}
+
+// A bracket from the curve to the band's limit, where they're furthest apart.
+view WorstMiss() {
+  worst = desk.plan.worst
+  on_curve = @values.y_of_grains(desk.plan.curves.on(worst.day).limit(worst.side))
+  on_band = @scene.y_of_limit(desk.plan.band_at(worst.day), worst.side)
+  x = @ages.middle(worst.day)
+
+  if worst.size > 0 {
+    <div
+      class="worst-miss {worst.side.name}"
+      style.left="{x}%"
+      style.top="{min(on_curve, on_band)}%"
+      style.height="{(on_curve - on_band).abs()}%"
+    >
+      <span style.translate="{-x}% 0">"Worst miss {write_percent(worst.size)}"</span>
+    </div>
   }
 }
 

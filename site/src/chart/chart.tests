@@ -1,6 +1,7 @@
-import test_tabs { css }
-import ../rules/helpers { steady_study }
-import ../visits { corners, open_with }
+import test_tabs { BrowserTab, css }
+import ../rules/helpers { point, points_of, steady_study }
+import ../rules/study { Settings, Study }
+import ../visits { corners, enter, open_with, text_of }
 
 with test_tabs
 
@@ -27,4 +28,56 @@ test "the bands are drawn at their limits, and the last runs off the end" {
     == [(0.0, 50.0), (48.49, 50.0), (48.49, 30.0), (100.0, 30.0)]
   expect corners(tab, ".staircase.lower")
     == [(0.0, 90.0), (48.49, 90.0), (48.49, 70.0), (100.0, 70.0)]
+}
+
+// Whether a point is inside any of the polygons that match, by counting the sides to its left.
+fn is_shaded(tab: BrowserTab, selector: Str, x: F64, y: F64) -> Bool {
+  for i in 1..=tab.count(css(selector)) {
+    shape = corners(tab, ":nth-child({i} of {selector})")
+    var crossings = 0
+    for at, (x1, y1) in shape {
+      (x2, y2) = shape[(at + 1) % shape.size]
+      if (y1 > y) != (y2 > y) and x1 + (x2 - x1) * (y - y1) / (y2 - y1) < x { crossings += 1 }
+    }
+
+    if crossings % 2 == 1 { return true }
+  }
+
+  false
+}
+
+test "results are shaded just where the band and the curves disagree" {
+  tab = open_with(steady_study(most_bands: 1))
+  tab.click("Stretch infancy")
+
+  // The band is 50 to 150. The curves are 10 to 110 at one year, and 90 to 190 at nine.
+  for (years, missed, false_flag) in [(1.0, 130.0, 30.0), (9.0, 70.0, 170.0)] {
+    for value in [5.0, 30.0, 70.0, 100.0, 130.0, 170.0, 200.0] {
+      (x, y) = (years * 9.7, 100.0 - value * 0.4)
+      expect is_shaded(tab, "polygon.missed", x, y) == (value == missed)
+      expect is_shaded(tab, "polygon.false-flag", x, y) == (value == false_flag)
+    }
+  }
+
+  expect tab.count(css(".opposite")) == 0
+}
+
+test "a low that would read as high has a shade of its own" {
+  steep = points_of([point(0, 0, 10), point(100, 90, 100)])
+  tab = open_with(Study(Settings {}, steep, most_bands: 1))
+  expect tab.count(css("polygon.opposite")) == 2 and tab.is_visible("Flagged the wrong way")
+}
+
+test "the strip shows each age's miss against the tolerance" {
+  tab = open_with(steady_study(most_bands: 1))
+  tab.click("Stretch infancy")
+  enter(tab, "Tolerance, %", "20")
+  expect text_of(tab, ".worst-miss") == "Worst miss 50.0%"
+  expect tab.attribute(css(".miss-strip line"), "y1") == some("60")
+
+  // The miss falls from 50% at birth to nothing at five years, and then rises again.
+  outline = corners(tab, ".all-misses")
+  for (x, y) in outline[1..outline.size - 1] {
+    expect y.is_near(100.0 - 200.0 * (min(x / 97.0, 1.0) - 0.5).abs(), 0.3)
+  }
 }

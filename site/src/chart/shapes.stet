@@ -1,6 +1,6 @@
 // The outlines that the chart draws, as the `points` of SVG polygons and polylines.
-import ../rules/bands { Band }
-import ../rules/flags { interval_of }
+import ../rules/bands { Band, miss_on }
+import ../rules/flags { Change, changes, interval_of, zone }
 import ../rules/plan { Plan }
 import ../rules/points { Side }
 import ../rules/study { Study }
@@ -37,6 +37,16 @@ pub fn Scene.y_of_limit(self, band: Band, side: Side) -> F64 {
   @values.y_of_grains(interval_of(band).limit(side))
 }
 
+// A band's sampled days, from its left edge to its right.
+fn Scene.columns(self, band: Band) -> List<Column> {
+  inside = @sampled_days
+    .filter(day => band.from <= day < band.to)
+    .map(day => Column { day, x: @ages.middle(day) })
+  [Column { day: band.from, x: @left(band) }]
+    + inside
+    + [Column { day: band.to - 1, x: @right(band) }]
+}
+
 fn outline(corners: [(F64, F64)]) -> Text {
   corners.map(((x, y)) => "{x.to_fixed(2)},{y.to_fixed(2)}").join(" ")
 }
@@ -55,3 +65,29 @@ pub fn Scene.staircase(self, side: Side) -> Text {
     [(@left(band), y), (@right(band), y)]
   }))
 }
+
+// The results that one band flags differently from the curves, in one way.
+pub data Shade { change: Change, outline: Text }
+
+pub fn Scene.shades(self, band: Band) -> List<Shade> {
+  columns = @columns(band)
+  curves = columns.map(column => @plan.curves.on(column.day))
+  changes.filter_map(change => {
+    zones = curves.map(limits => zone(limits, interval_of(band), change))
+    if zones.all(it => it.from == it.to) { return none }
+    top = List.filled_by(zones.size, i => (columns[i].x, @values.y_of_grains(zones[i].to)))
+    bottom = List.filled_by(zones.size, i => (columns[i].x, @values.y_of_grains(zones[i].from)))
+    Shade { change, outline: outline(top + bottom.reversed()) }
+  })
+}
+
+// The area under each day's miss, in a strip whose top stands for a miss of `highest`.
+pub fn Scene.misses(self, highest: Int) -> Text {
+  tops = @plan.bands.flat_map(band => @columns(band).map(column => {
+    (column.x, height_of_miss(miss_on(@plan.days, band, column.day).size, highest))
+  }))
+
+  outline([(0.0, 100.0)] + tops + [(100.0, 100.0)])
+}
+
+pub fn height_of_miss(size: Int, highest: Int) -> F64 { 100.0 - 100.0 * F64(size) / F64(highest) }

@@ -1,0 +1,61 @@
+// What the results system can hold, and how close the bands have to be.
+import ../desk
+import ../rules/study { BandCount, Basis, Spacing, Tolerance, band_limit }
+
+pub view Controls() {
+  live settings = desk.study.settings
+
+  <section class="panel controls screen-only" aria-label="Settings">
+    <div class="pair">
+      <label>
+        "Bands allowed"
+        <input
+          type="number"
+          min="1"
+          max={band_limit}
+          value={desk.study.most_bands}
+          on.change={desk.change((edit study) => study.allow_bands(value))}
+        />
+      </label>
+      <label>
+        "Decimals reported"
+        <select
+          value={@settings.places}
+          on.change={desk.change((edit study) => study.settings.places = value)}
+        >
+          for places in 0..=3 { <option value={places}>"{places}"</option> }
+        </select>
+      </label>
+    </div>
+    <div class="pair">
+      <label>
+        "Tolerance, %"
+        <input
+          inputmode="decimal"
+          value={@settings.tolerance}
+          on.change={desk.change((edit study) => study.settings.tolerance = value)}
+        />
+      </label>
+      <label>
+        "As a share of"
+        <select
+          value={@settings.basis}
+          on.change={desk.change((edit study) => study.settings.basis = value)}
+        >
+          for basis in Basis.all { <option value={basis.name}>{basis.label}</option> }
+        </select>
+      </label>
+    </div>
+    <label>
+      "Edges fall on"
+      <select
+        aria-describedby="spacing-detail"
+        value={@settings.spacing}
+        on.change={desk.change((edit study) => study.settings.spacing = value)}
+      >
+        for spacing in Spacing.all { <option value={spacing.name}>{spacing.label}</option> }
+      </select>
+    </label>
+    <p class="hint" id="spacing-detail">{@settings.spacing.detail}</p>
+  </section>
+}

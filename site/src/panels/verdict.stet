@@ -1,0 +1,51 @@
+// Whether the bands meet the tolerance, where they miss most, and what would help.
+import icons { Icon }
+import ../desk
+import ../rules/amount { write_percent }
+import ../rules/study { BandCount, band_limit }
+import ../rules/wording { band_count }
+
+pub view Verdict() {
+  live settings = desk.study.settings
+  live is_met = desk.plan.is_within(@settings.tolerance)
+
+  <section class="panel verdict" class.met={@is_met} aria-label="Verdict">
+    <h2 aria-live="polite">
+      <Icon name={if @is_met { icons.circle_check } else { icons.triangle_alert }}/>
+      {wording.verdict(desk.study, desk.plan)}
+    </h2>
+    <p class="worst">
+      <strong>{write_percent(desk.plan.worst.size)}</strong>
+      " worst miss, as a share of {@settings.basis.label}"
+    </p>
+    <p class="where">{wording.worst_place(@settings, desk.plan)}</p>
+    <Advice/>
+  </section>
+}
+
+view Advice() {
+  live needed = desk.plan.bands_needed(desk.study.settings.tolerance)
+
+  <p class="advice screen-only">
+    match @needed {
+      none => "No number of bands can. Try closer edges or more decimals."
+      some(count)
+        if count > band_limit => "It would take {count} bands, and this page stops at {band_limit}."
+      some(count) if count > desk.study.most_bands => {
+        <span>"It would take {count} bands."</span>
+        <UseCount count={BandCount(count)}/>
+      }
+      some(count) if count < desk.plan.bands.size => {
+        <span>"{band_count(count)} would be enough."</span>
+        <UseCount count={BandCount(count)}/>
+      }
+      some(_) => "No fewer bands would do."
+    }
+  </p>
+}
+
+view UseCount(count: BandCount) {
+  <button class="small" on.click={desk.change((edit study) => study.allow_bands(count))}>
+    "Use {band_count(count)}"
+  </button>
+}

@@ -1,0 +1,56 @@
+import test_tabs { css }
+import ../rules/helpers { point, points_of, steady_study }
+import ../rules/study { Settings, Study }
+import ../visits { enter, open_with, text_of }
+
+with test_tabs
+
+test "a tolerance that can't be met gets its worst miss, and the number of bands that would do" {
+  tab = open_with(steady_study(most_bands: 2))
+  expect text_of(tab, ".verdict h2") == "2 bands can’t meet the 10% tolerance"
+  expect text_of(tab, ".worst") == "25.0% worst miss, as a share of the range’s width"
+  expect text_of(tab, ".where")
+    == "At birth the upper limit is 125, and its curve is at 100.0. A result of 101 to 125 would read normal instead of high."
+  enter(tab, "Tolerance, %", "16")
+  tab.click("Use 4 bands")
+  expect text_of(tab, ".verdict h2") == "Within the 16% tolerance"
+  expect text_of(tab, ".advice") == "No fewer bands would do."
+  expect tab.count(css(".band")) == 4
+}
+
+test "a miss that equals the tolerance meets it, and spare bands are pointed out" {
+  tab = open_with(steady_study(most_bands: 5))
+  enter(tab, "Tolerance, %", "25")
+  expect text_of(tab, ".advice span") == "2 bands would be enough."
+  tab.click("Use 2 bands")
+  expect text_of(tab, ".verdict h2") == "Within the 25% tolerance"
+  enter(tab, "Tolerance, %", "24.9")
+  expect text_of(tab, ".verdict h2") == "2 bands can’t meet the 24.9% tolerance"
+}
+
+test "the page says when more bands wouldn't help" {
+  tab = open_with(steady_study())
+  enter(tab, "Tolerance, %", "2")
+  expect text_of(tab, ".advice").starts_with("No number of bands can.")
+  tab.type("Edges fall on", "Any day")
+
+  // Each band covers 4 of the rise of 100.
+  expect text_of(tab, ".advice") == "It would take 25 bands, and this page stops at 20."
+}
+
+test "the basis and the decimals change the miss" {
+  values = points_of([point(0, 1, 10), point(100, 2, 10)])
+  tab = open_with(Study(Settings { unit: "mg/L" }, values, most_bands: 1))
+  expect text_of(tab, ".worst strong") == "11.2%"  // A limit of 2 is 1 from a range of 1 to 10.
+  tab.type("Decimals reported", "1")
+  expect text_of(tab, ".worst strong") == "6.3%"  // 1.5 is 0.5 from a range of 2 to 10.
+  tab.type("As a share of", "the limit itself")
+  expect text_of(tab, ".worst strong") == "35.0%"  // 1.3 is 0.7 from 2.
+  expect text_of(tab, ".where")
+    .starts_with("At 3 mo 9 d the lower limit is 1.3 mg/L, and its curve is at 2.00.")
+}
+
+test "level curves have no miss" {
+  tab = open_with(Study(Settings {}, points_of([point(0, 1, 10)])))
+  expect text_of(tab, ".where") == "The bands match the curves at every age."
+}

@@ -1,0 +1,61 @@
+// The sentences that report on a plan. The page and the exported table both use them.
+import ./age
+import ./amount { write_grains, write_percent, write_steps }
+import ./flags { Disagreement, Flag, disagreements, interval_of }
+import ./plan { Plan }
+import ./study { Refusal, Settings, Study }
+
+pub table explain(refusal: Refusal) -> Str {
+  :no_values      => "There are no reference values to fit the curves to."
+  :pin_at_birth   => "The first band always starts at birth."
+  :already_pinned => "That edge is already pinned."
+  :too_many_pins  => "There has to be one more band than there are pins. Allow more, or unpin one."
+  :last_handle    => "The curves need at least one pair of handles."
+  :age_taken      => "There are already handles at that age."
+}
+
+pub fn band_count(count: Int) -> Text { count.with_noun("band", "bands") }
+
+pub fn tolerance(settings: Settings) -> Text {
+  "{settings.tolerance.text().without_trailing_zeros()}%"
+}
+
+pub fn with_unit(number: Str, settings: Settings) -> Text { "{number} {settings.unit}".trim() }
+
+pub fn verdict(study: Study, plan: Plan) -> Text {
+  if plan.is_within(study.settings.tolerance) {
+    "Within the {tolerance(study.settings)} tolerance"
+  } else {
+    "{band_count(study.most_bands)} can’t meet the {tolerance(study.settings)} tolerance"
+  }
+}
+
+pub fn worst_size(study: Study, plan: Plan) -> Text {
+  "{write_percent(plan.worst.size)} of {study.settings.basis.label}"
+}
+
+// Says where the worst miss is, and what it would do to a result.
+pub fn worst_place(settings: Settings, plan: Plan) -> Text {
+  worst = plan.worst
+  if worst.size == 0 { return "The bands match the curves at every age." }
+  curves = plan.curves.on(worst.day)
+  limit = with_unit(write_steps(worst.limit, settings.places), settings)
+  curve = write_grains(curves.limit(worst.side), settings.places)
+  place =
+    "At {age.write(worst.day)} the {worst.side.name} limit is {limit}, and its curve is at {curve}."
+  beyond = if worst.side is :lower { Flag.low } else { :high }
+  widest = disagreements(curves, interval_of(plan.band_at(worst.day)))
+      .filter(it => it.change.first == beyond or it.change.second == beyond)
+      .max_by(it => it.most - it.least)
+    else return place
+  "{place} A result of {results(widest, settings)} would read {widest.change.second.name} instead of {widest.change.first.name}."
+}
+
+pub fn results(found: Disagreement, settings: Settings) -> Text {
+  least = write_steps(found.least, settings.places)
+  if found.least == found.most {
+    least
+  } else {
+    "{least} to {write_steps(found.most, settings.places)}"
+  }
+}

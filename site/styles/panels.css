@@ -1,0 +1,28 @@
+.verdict {
+  --tone: var(--missed);
+  gap: 0.4rem;
+  min-height: 13rem; /* The settings below shouldn't move as the words change. */
+  border-top: 4px solid var(--tone);
+}
+
+.verdict.met { --tone: var(--met) }
+.verdict h2 { display: flex; align-items: center; gap: 0.4rem; font-size: 1rem; color: var(--tone) }
+.verdict p { font-size: 0.875rem }
+.verdict .worst { display: flex; align-items: center; gap: 0.75rem; line-height: 1.25; color: var(--muted-foreground) }
+.worst strong { font-size: 2.25rem; letter-spacing: -0.02em; color: var(--foreground); font-variant-numeric: tabular-nums }
+
+.verdict .advice {
+  display: flex;
+  align-items: center;
+  justify-content: space-between;
+  gap: 0.5rem;
+  min-height: 1.9rem;
+  margin-top: auto;
+  font-weight: 500;
+}
+
+.pair { display: grid; grid-template-columns: 2fr 3fr; gap: 0.75rem }
+.controls { flex: 1 }
+.controls :is(input, select) { width: 100%; min-width: 0 }
+.hint { font-size: 0.825rem; color: var(--muted-foreground) }
+.controls .hint { margin-top: -0.45rem }
