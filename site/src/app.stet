@@ -3,16 +3,19 @@ import icons { Icon }
 import widgets/shortcuts { Command }
 import widgets/toasts
 import ./chart/chart { Chart }
+import ./chart/gestures
 import ./desk
+import ./panels/band_table { BandTable }
 import ./panels/controls { Controls }
 import ./panels/verdict { Verdict }
 
-type Shortcut = undo | redo
+type Shortcut = undo | redo | cancel
 
 const commands: List<Command<Shortcut>> = [
   Command { id: :undo, label: "Undo", keys: "mod+z" },
   Command { id: :redo, label: "Redo", keys: "mod+shift+z" },
   Command { id: :redo, label: "Redo", keys: "mod+y" },
+  Command { id: :cancel, label: "Cancel the drag", keys: "escape" },
 ]
 
 var listener = shortcuts.Listener()
@@ -21,6 +24,7 @@ fn press(event: KeyEvent) {
   match @listener.press(event, commands) else return {
     :undo => desk.undo_change()
     :redo => desk.redo_change()
+    :cancel => gestures.cancel()
   }
 }
 
@@ -38,6 +42,7 @@ view Page() {
           <Controls/>
         </div>
       </div>
+      <BandTable/>
     </main>
     <toasts.ToastList/>
   </div>

@@ -1,6 +1,7 @@
 // Helpers for the page tests.
 import json
 import test_tabs { BrowserTab, css, open_tab }
+import ./rules/points { Point }
 import ./rules/study { Study }
 
 // Opens the page as someone who left this study on it.
@@ -30,4 +31,30 @@ pub fn enter(tab: BrowserTab, field: Str, text: Str) {
 pub fn text_of(tab: BrowserTab, selector: Str) -> Text {
   [text] = tab.texts(css(selector)) else panic("just one element matches")
   text
+}
+
+// A table's rows, each with a bar between its cells.
+pub fn cells(tab: BrowserTab, table: Str) -> List<Text> {
+  columns = tab.count(css("{table} thead th"))
+  tab.texts(css("{table} tbody td")).chunks(columns).map(row => row.join(" | "))
+}
+
+// The day on which each band starts, as the table gives it.
+pub fn first_days(tab: BrowserTab) -> List<Text> { tab.texts(css(".band-table td:nth-child(3)")) }
+
+// Moves the pointer to percentages of the chart's width and height.
+pub fn point_to(tab: BrowserTab, x: F64, y: F64) {
+  box = tab.bounding_box(css(".plot"))
+  tab.point_at(css(".plot"), box.width * x / 100.0, box.height * y / 100.0)
+}
+
+pub fn press_at(tab: BrowserTab, x: F64, y: F64) {
+  point_to(tab, x, y)
+  tab.pointer_down()
+}
+
+// The handles as they were last saved.
+pub fn saved_handles(tab: BrowserTab) -> List<Point> {
+  saved = json.try_decode<Study>(tab.stored(:local, "study") else "") else panic("a study is saved")
+  saved.handles.list
 }

@@ -101,3 +101,36 @@
 .miss-label { grid-area: allowed; position: relative; color: var(--muted-foreground) }
 .miss-label span { position: absolute; right: 0.5rem; translate: 0 -50% }
 .key-tolerance { width: 1.1rem; border-top: 1px dashed var(--foreground) }
+
+.curve { pointer-events: none }
+.curve-grip { fill: none; stroke: transparent; stroke-width: 14; cursor: copy; touch-action: none }
+
+/* The button is larger than its ring, so that it's easy to catch. */
+.handle {
+  position: absolute;
+  z-index: 1;
+  display: grid;
+  place-items: center;
+  width: 26px;
+  height: 26px;
+  min-height: 0;
+  padding: 0;
+  translate: -50% -50%;
+  border-radius: 50%;
+  background: none;
+  cursor: grab;
+  touch-action: none;
+}
+
+.handle::before {
+  content: "";
+  width: 15px;
+  height: 15px;
+  box-sizing: border-box;
+  border: 2.5px solid var(--curve);
+  border-radius: 50%;
+  background: var(--card);
+}
+
+.handle:hover,
+.handle.selected { background: color-mix(in srgb, var(--curve) 28%, transparent) }

@@ -26,3 +26,16 @@
 .controls :is(input, select) { width: 100%; min-width: 0 }
 .hint { font-size: 0.825rem; color: var(--muted-foreground) }
 .controls .hint { margin-top: -0.45rem }
+
+.panel > header { display: flex; flex-wrap: wrap; align-items: center; gap: 0.25rem }
+.panel > header > :first-child { margin-right: auto }
+
+.inline-form { display: flex; flex-flow: row wrap; align-items: end; gap: 0.5rem }
+.inline-form label { flex: 1 1 5rem; min-width: 0 }
+.inline-form input { width: 100%; min-width: 0 }
+.problem { flex-basis: 100%; font-size: 0.875rem; color: var(--missed) }
+
+.over { display: inline-flex; align-items: center; gap: 0.3rem; font-weight: 500; color: var(--missed) }
+
+.pin { color: var(--muted-foreground) }
+.pin[aria-pressed="true"] { background: var(--band); border-color: var(--band); color: var(--card) }

@@ -81,3 +81,18 @@ fn ValueAxis.position(self, thousandths: F64) -> F64 {
 pub fn ValueAxis.ticks(self) -> List<Exact> {
   List.filled_by((@most - @least) / @tick + 1, i => Exact.units(@least + i * @tick))
 }
+
+// What a dragged value is rounded to. It's a power of ten, and at most a hundredth of the axis.
+pub fn ValueAxis.snap(self) -> Amount {
+  var units = 1
+  while units * 1000 <= @most - @least { units *= 10 }
+  Exact.units(units)
+}
+
+// The value at a height, which is kept on the chart.
+pub fn ValueAxis.value_at(self, y: F64) -> Amount {
+  thousandths = F64(@most) - F64(@most - @least) * y.clamp(0.0, 100.0) / 100.0
+  snap = @snap().units
+  Exact.units((thousandths / F64(snap)).round().to_int_clamped() * snap)
+    .clamp(-1_000_000, 1_000_000)
+}

@@ -4,21 +4,23 @@ import ../rules/age
 import ../rules/amount { write_percent }
 import ../rules/flags { Change }
 import ../rules/points { Side }
-import ./axes { AgeAxis, ValueAxis }
+import ./frame
+import ./gestures
+import ./handles { Curve, Handles }
 import ./miss_strip { MissStrip }
-import ./shapes { Scene }
 
-var is_stretched = true
-
-live ages = AgeAxis { last_day: desk.study.last_day(), is_stretched: @is_stretched }
-live values = ValueAxis(desk.study)
-live scene = Scene(desk.study, desk.plan, @ages, @values)
-live shades = desk.plan.bands.flat_map(band => @scene.shades(band))
+live shades = desk.plan.bands.flat_map(band => frame.scene.shades(band))
 
 pub view Chart() {
   <figure class="chart">
     <ValueLabels/>
-    <div class="plot">
+    <div
+      class="plot"
+      on.pointerdown={gestures.begin(event)}
+      on.pointermove={gestures.move(event)}
+      on.pointerup={gestures.end(event)}
+      on.pointercancel={gestures.cancel()}
+    >
       <svg
         viewBox="0 0 100 100"
         preserveAspectRatio="none"
@@ -29,14 +31,15 @@ pub view Chart() {
         <Shading/>
         <Bands/>
         for side in Side.all {
-          <polyline class="curve {side.name}" points={@scene.curve(side)}/>
+          <Curve side={side}/>
         }
       </svg>
       <References/>
       <WorstMiss/>
+      <Handles/>
     </div>
     <AgeLabels/>
-    <MissStrip scene={@scene}/>
+    <MissStrip scene={frame.scene}/>
     <figcaption>
       <ul class="legend">
         <li><span class="swatch key-reference"></span>"Reference values"</li>
@@ -50,7 +53,12 @@ pub view Chart() {
         <li><span class="swatch key-tolerance"></span>"Tolerance, over each age’s miss"</li>
       </ul>
       <label class="screen-only">
-        <input type="checkbox" role="switch" checked={edit @is_stretched}/>
+        <input
+          type="checkbox"
+          role="switch"
+          checked={frame.is_stretched}
+          on.change={frame.stretch(checked)}
+        />
         "Stretch infancy"
       </label>
     </figcaption>
@@ -58,24 +66,24 @@ pub view Chart() {
 }
 
 view Gridlines() {
-  for tick in @values.ticks() key tick.units {
-    <line class="gridline" x1="0" x2="100" y1={@values.y(tick)} y2={@values.y(tick)}/>
+  for tick in frame.values.ticks() key tick.units {
+    <line class="gridline" x1="0" x2="100" y1={frame.values.y(tick)} y2={frame.values.y(tick)}/>
   }
 }
 
 view Bands() {
   for i, band in desk.plan.bands key i {
-    (left, top) = (@scene.left(band), @scene.y_of_limit(band, :upper))
+    (left, top) = (frame.scene.left(band), frame.scene.y_of_limit(band, :upper))
     <rect
       class="band"
       x={left}
       y={top}
-      width={@scene.right(band) - left}
-      height={@scene.y_of_limit(band, :lower) - top}
+      width={frame.scene.right(band) - left}
+      height={frame.scene.y_of_limit(band, :lower) - top}
     />
   }
   for side in Side.all {
-    <polyline class="staircase {side.name}" points={@scene.staircase(side)}/>
+    <polyline class="staircase {side.name}" points={frame.scene.staircase(side)}/>
   }
 }
 
@@ -93,9 +101,9 @@ view Shading() {
 // A bracket from the curve to the band's limit, where they're furthest apart.
 view WorstMiss() {
   worst = desk.plan.worst
-  on_curve = @values.y_of_grains(desk.plan.curves.on(worst.day).limit(worst.side))
-  on_band = @scene.y_of_limit(desk.plan.band_at(worst.day), worst.side)
-  x = @ages.middle(worst.day)
+  on_curve = frame.values.y_of_grains(desk.plan.curves.on(worst.day).limit(worst.side))
+  on_band = frame.scene.y_of_limit(desk.plan.band_at(worst.day), worst.side)
+  x = frame.ages.middle(worst.day)
 
   if worst.size > 0 {
     <div
@@ -114,8 +122,8 @@ view References() {
     for side in Side.all {
       <span
         class="reference"
-        style.left="{@ages.middle(value.age)}%"
-        style.top="{@values.y(value.limit(side))}%"
+        style.left="{frame.ages.middle(value.age)}%"
+        style.top="{frame.values.y(value.limit(side))}%"
       ></span>
     }
   }
@@ -123,16 +131,16 @@ view References() {
 
 view ValueLabels() {
   <div class="value-labels" aria-hidden="true">
-    for tick in @values.ticks() key tick.units {
-      <span style.top="{@values.y(tick)}%">{tick.text().without_trailing_zeros()}</span>
+    for tick in frame.values.ticks() key tick.units {
+      <span style.top="{frame.values.y(tick)}%">{tick.text().without_trailing_zeros()}</span>
     }
   </div>
 }
 
 view AgeLabels() {
   <div class="age-labels" aria-hidden="true">
-    for day in @ages.ticks() {
-      <span style.left="{@ages.edge(day)}%">{age.write(day)}</span>
+    for day in frame.ages.ticks() {
+      <span style.left="{frame.ages.edge(day)}%">{age.write(day)}</span>
     }
   </div>
 }

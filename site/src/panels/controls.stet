@@ -1,6 +1,7 @@
 // What the results system can hold, and how close the bands have to be.
 import ../desk
 import ../rules/study { BandCount, Basis, Spacing, Tolerance, band_limit }
+import ./pins { PinForm }
 
 pub view Controls() {
   live settings = desk.study.settings
@@ -57,5 +58,6 @@ pub view Controls() {
       </select>
     </label>
     <p class="hint" id="spacing-detail">{@settings.spacing.detail}</p>
+    <PinForm/>
   </section>
 }

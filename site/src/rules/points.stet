@@ -24,6 +24,8 @@ pub fn Point.limit(self, side: Side) -> Amount {
   if side is :lower { @lower } else { @upper }
 }
 
+pub fn Point.at_age(self, age: Age) -> Point { Point { ..self, age } }
+
 // Gives one limit a new value, but stops it at least `gap` short of the other.
 pub fn Point.with_limit(self, side: Side, wanted: Amount, gap: Amount) -> Point {
   claim result.age == @age

@@ -114,10 +114,7 @@ pub fn Study.allow_bands(edit self, count: BandCount) {
   @most_bands = count
 }
 
-// Adds a handle, in place of any at the same age.
-pub fn Study.put_handle(edit self, handle: Point) { @handles.put(handle) }
-
-// Replaces the handle that's at `day`.
+// Replaces the handle that's at `day`, or adds one if there's none there.
 pub fn Study.move_handle(edit self, day: Age, handle: Point) {
   if handle.age != day and @handles.at(handle.age) is not none { fail Refusal.age_taken }
   var moved = @handles

@@ -1,0 +1,12 @@
+// The chart's axes. They follow the settled study, so that they hold still during a drag.
+import ../desk
+import ./axes { AgeAxis, ValueAxis }
+import ./shapes { Scene }
+
+pub var is_stretched = true
+
+pub live ages = AgeAxis { last_day: desk.settled.last_day(), is_stretched: @is_stretched }
+pub live values = ValueAxis(desk.settled)
+pub live scene = Scene(desk.study, desk.plan, @ages, @values)
+
+pub fn stretch(is_on: Bool) { @is_stretched = is_on }

@@ -1,0 +1,40 @@
+// The pieces of the chart that shape the curves.
+import ../desk
+import ../rules/age
+import ../rules/amount
+import ../rules/points { Point, Side }
+import ./frame
+import ./gestures
+
+pub view Curve(side: Side) {
+  live outline = frame.scene.curve(side)
+
+  <polyline
+    class="curve-grip screen-only"
+    points={@outline}
+    on.pointerdown={gestures.touch(:curve(side))}
+  />
+  <polyline class="curve {side.name}" points={@outline}/>
+}
+
+pub view Handles() {
+  for position, handle in desk.study.handles.list key position {
+    for side in Side.all {
+      <Handle position={position} handle={handle} side={side}/>
+    }
+  }
+}
+
+view Handle(position: Int, handle: Point, side: Side) {
+  <button
+    id={gestures.handle_id(position, side)}
+    class="plain handle screen-only"
+    class.selected={gestures.selected == some(handle)}
+    aria-label="{side.label} handle at {age.write(handle.age)}: {amount.write(handle.limit(side))}"
+    style.left="{frame.ages.middle(handle.age)}%"
+    style.top="{frame.values.y(handle.limit(side))}%"
+    on.pointerdown={gestures.touch(:handle(handle, side))}
+    on.focus={gestures.select(handle.age)}
+    on.keydown={gestures.press_key(event, handle, side)}
+  ></button>
+}

@@ -1,0 +1,75 @@
+// The table of bands, for review and for export.
+import browser
+import icons { Icon }
+import extra/data_table { column }
+import widgets/toasts
+import ../desk
+import ../rules/age { Age }
+import ../rules/report { Row }
+import ./pins { PinButton }
+
+action copy_table() {
+  skip if running
+
+  if await Clipboard.write(report.export(desk.study, desk.plan, '\t')) {
+    toasts.show("Copied. Paste it into a spreadsheet.", kind: :success)
+  } else {
+    toasts.show("This browser wouldn’t copy it. Download it instead.", kind: :error)
+  }
+}
+
+// The byte-order mark tells Excel that a unit such as µmol/L is UTF-8.
+fn download_table() {
+  text = "\u{feff}{report.export(desk.study, desk.plan, ',')}"
+  Files.download(File([text], "{desk.study.settings.name} bands.csv"))
+}
+
+pub view BandTable() {
+  live unit = if desk.study.settings.unit.is_empty() { "" } else { ", {desk.study.settings.unit}" }
+  live columns = [
+    column("number", "Band", sortable: false),
+    column("from", "Ages", sortable: false),
+    column("first_day", "First day", sortable: false),
+    column("last_day", "Last day", sortable: false),
+    column("lower", "Lower{@unit}", sortable: false, numeric: true),
+    column("upper", "Upper{@unit}", sortable: false, numeric: true),
+    column("miss", "Worst miss", sortable: false, numeric: true),
+    column("is_pinned", "Start", sortable: false),
+  ]
+  live table = data_table.table(report.rows(desk.study, desk.plan), row => "{row.number}", @columns)
+
+  <section class="panel band-table">
+    <header>
+      <h2>"Table for review"</h2>
+      <button class="ghost screen-only" on.click={copy_table()}>
+        <Icon name={icons.clipboard_copy}/>"Copy"
+      </button>
+      <button class="primary screen-only" on.click={download_table()}>
+        <Icon name={icons.download}/>"Download CSV"
+      </button>
+    </header>
+    <data_table.Table table={@table} label="Bands" cards={false}>
+      view cell(row, field) {
+        <Cell row={row} field={field} text={@table.cell_text(row, field)}/>
+      }
+    </data_table.Table>
+    <p class="hint">
+      "Birth is day 0, and a year is 365.25 days. A band includes its first and last days, and a result on a limit is normal. "
+      "The last band has no end, but nothing here describes ages past {age.write(desk.study.last_day())}."
+    </p>
+  </section>
+}
+
+view Cell(row: Row, field: Str, text: Str) {
+  match field {
+    "from" => "{row.ages()}"
+    "first_day" => "{row.first_day}"
+    "last_day" => if row.last_day is some(day) { "{day}" } else { "no end" }
+    "lower" | "upper" => <strong>{text}</strong>
+    "miss" if not row.is_within => <span class="over">
+      <Icon name={icons.triangle_alert}/>"{row.miss} over"
+    </span>
+    "is_pinned" => if row.first_day > 0 { <PinButton day={Age(row.first_day)} has_words={true}/> }
+    else => "{text}"
+  }
+}

@@ -1,0 +1,42 @@
+import csv
+import test_tabs { css }
+import ../rules/helpers { point, points_of, steady_study }
+import ../rules/study { Settings, Study }
+import ../visits { cells, enter, open_with }
+
+with test_tabs
+
+test "the table gives each band's ages, days, limits and miss" {
+  tab = open_with(steady_study(most_bands: 2))
+  enter(tab, "Tolerance, %", "25")
+  expect cells(tab, ".band-table") == [
+    "1 | birth to under 5 y | 0 | 1825 | 25 | 125 | 25.0% | ",
+    "2 | 5 y and over | 1826 | no end | 75 | 175 | 25.0% | Pin",
+  ]
+  enter(tab, "Bands allowed", "1")
+  expect cells(tab, ".band-table") == ["1 | all ages | 0 | no end | 50 | 150 | 50.0% over | "]
+}
+
+test "the download and the copy have the same table" {
+  values = points_of([point(0, -4, 2), point(1461, 0, 6)])
+  var study = Study(
+    Settings { name: "Base excess, arterial", unit: "mmol/L", places: 1 },
+    values,
+    most_bands: 2,
+  )
+  study.pin(365)
+  tab = open_with(study)
+  tab.click("Download CSV")
+  [file] = tab.downloads() else panic("there's one download")
+  expect file.name == "Base excess, arterial bands.csv"
+  expect file.text().starts_with("\u{feff}")
+  rows = csv.rows(file.text(), ',')
+  expect rows.map(row => row.join("|")) == [
+    "Test|Band|Ages|First day|Last day|Lower|Upper|Unit|Worst miss (of the range’s width)|Within 10%|Pinned",
+    "Base excess, arterial|1|birth to under 1 y|0|364|-3.5|2.5|mmol/L|8.4%|yes|no",
+    "Base excess, arterial|2|1 y and over|365||-1.5|4.5|mmol/L|25.1%|no|yes",
+  ]
+  tab.click("Copy")
+  expect csv.rows(tab.copied() else "", '\t') == rows
+  expect tab.count(css(".over")) == 1
+}

@@ -1,0 +1,50 @@
+// Pinning an edge, so that the page has to keep it.
+import icons { Icon }
+import ../desk
+import ../rules/age { Age }
+import ../rules/sheet
+
+fn toggle(day: Age) {
+  desk.change((edit study) => if study.pins.has(day) { study.unpin(day) } else { study.pin(day) })
+}
+
+pub view PinButton(day: Age, has_words: Bool = false, ...button) {
+  live is_pinned = desk.study.pins.has(day)
+
+  <button
+    class="pin small"
+    aria-label="Pin {age.write(day)}"
+    aria-pressed={@is_pinned}
+    on.click={toggle(day)}
+    ...
+  >
+    <Icon name={icons.pin}/>
+    if has_words {
+      if @is_pinned { "Pinned" } else { "Pin" }
+    }
+  </button>
+}
+
+pub view PinForm() {
+  var typed = ""
+  var problem = ""
+
+  fn submit() {
+    @problem = ""
+    day = sheet.read_age(@typed) catch mistake {
+      @problem = mistake.message
+      return
+    }
+
+    if desk.change((edit study) => study.pin(day)) { @typed = "" }
+  }
+
+  <form class="inline-form" on.submit={submit()}>
+    <label>
+      "Pin an edge at"
+      <input placeholder="such as 6 mo or 13 y" value={edit @typed} on.input={@problem = ""}/>
+    </label>
+    <button>"Add pin"</button>
+    if not @problem.is_empty() { <p class="problem" role="alert">{@problem}</p> }
+  </form>
+}
