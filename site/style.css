@@ -54,6 +54,7 @@ main {
   background: var(--card);
   border: 1px solid var(--border);
   border-radius: 0.75rem;
+  --background: var(--card);
 }
 
 .panel :is(h1, h2, p) { margin: 0 }

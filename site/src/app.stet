@@ -2,8 +2,9 @@
 import icons { Icon }
 import widgets/shortcuts { Command }
 import widgets/toasts
-import ./chart/chart { Chart }
+import ./chart/chart { Chart, StretchSwitch }
 import ./chart/gestures
+import ./chart/handle_editor { HandleEditor }
 import ./desk
 import ./panels/band_table { BandTable }
 import ./panels/controls { Controls }
@@ -34,8 +35,12 @@ view Page() {
     <main>
       <div class="bench">
         <section class="panel stage">
-          <h1>{desk.study.settings.name} " " <small>{desk.study.settings.unit}</small></h1>
+          <header>
+            <h1>{desk.study.settings.name} " " <small>{desk.study.settings.unit}</small></h1>
+            <StretchSwitch/>
+          </header>
           <Chart/>
+          <HandleEditor/>
         </section>
         <div class="sidebar">
           <Verdict/>

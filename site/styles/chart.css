@@ -15,7 +15,7 @@
 
 .plot { grid-area: plot; position: relative; user-select: none }
 .plot svg { position: absolute; inset: 0; width: 100%; height: 100%; overflow: visible }
-.chart svg * { vector-effect: non-scaling-stroke }
+:is(.plot, .miss-strip) svg * { vector-effect: non-scaling-stroke }
 
 .gridline { stroke: var(--border); stroke-width: 1 }
 .band { fill: var(--band-fill) }
@@ -47,17 +47,7 @@
   border-left: 1px solid var(--muted-foreground);
 }
 
-.chart figcaption {
-  grid-area: caption;
-  display: flex;
-  flex-wrap: wrap;
-  align-items: center;
-  justify-content: space-between;
-  gap: 0.5rem 1rem;
-  margin-top: 0.75rem;
-}
-
-.chart figcaption label { font-size: inherit }
+.chart figcaption { grid-area: caption; margin-top: 0.75rem }
 .legend { display: flex; flex-wrap: wrap; gap: 0.25rem 1rem; margin: 0; padding: 0; list-style: none }
 .legend li { display: flex; align-items: center; gap: 0.4rem; margin: 0 }
 .key-curve { width: 1.1rem; border-top: 2.5px solid var(--curve) }
@@ -134,3 +124,55 @@
 
 .handle:hover,
 .handle.selected { background: color-mix(in srgb, var(--curve) 28%, transparent) }
+
+/* Presses go through the drawing to the edges behind it, except on a curve. */
+.plot svg { pointer-events: none }
+.plot .curve-grip { pointer-events: stroke }
+
+.edge { position: absolute; inset-block: 0; width: 11px; translate: -50% 0; cursor: ew-resize; touch-action: none }
+.edge::before { content: ""; position: absolute; inset: 0 5px; border-left: 1px dotted var(--muted-foreground) }
+.edge:hover::before, .edge.pinned::before { border-left: 1.5px solid var(--band) }
+.edge.pinned { cursor: not-allowed; touch-action: auto }
+
+.edge-labels { grid-area: strip; position: relative; height: 4.35rem }
+
+.edge-label {
+  position: absolute;
+  bottom: 0;
+  width: 0;
+  height: calc(var(--row) * 1.45rem);
+  border-left: 1px dotted var(--muted-foreground);
+  translate: -0.5px 0;
+}
+
+.edge-label .pin {
+  position: absolute;
+  z-index: 1;
+  bottom: 100%;
+  gap: 0.15rem;
+  height: 1.35rem;
+  min-height: 0;
+  padding: 0 0.4rem 0 0.3rem;
+  translate: -50% 0;
+  border-radius: 1rem;
+  font-size: 0.75rem;
+  white-space: nowrap;
+}
+
+.edge-label .pin svg { width: 0.75rem; height: 0.75rem }
+.edge-label .pin[aria-pressed="false"] { background: var(--muted) }
+.edge-label .pin:is(:hover, :focus-visible) { z-index: 2 }
+
+.handle-editor {
+  display: flex;
+  flex-wrap: wrap;
+  align-items: center;
+  gap: 0.5rem 1rem;
+  min-height: 3.1rem;
+  margin-top: auto;
+  padding-top: 0.75rem;
+  border-top: 1px solid var(--border);
+}
+
+.handle-editor label { display: flex; align-items: center; gap: 0.5rem; white-space: nowrap }
+.handle-editor input { width: 6.5rem }

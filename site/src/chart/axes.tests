@@ -24,3 +24,8 @@ test "the value axis has round gridlines, and stops at zero if no limit is negat
   expect ValueAxis(signed).ticks() == [-3, -2, -1, 0, 1, 2, 3]
   expect ValueAxis(signed).y_of_grains(15_000) == 25.0
 }
+
+test "labels that are close together go in different rows" {
+  expect AgeAxis { last_day: 96, is_stretched: false }.label_rows([1, 2, 3, 4, 20, 40])
+    == [0, 1, 2, 0, 0, 0]
+}

@@ -4,6 +4,7 @@ import ../rules/age
 import ../rules/amount { write_percent }
 import ../rules/flags { Change }
 import ../rules/points { Side }
+import ./edges { EdgeLabels, Edges }
 import ./frame
 import ./gestures
 import ./handles { Curve, Handles }
@@ -13,6 +14,7 @@ live shades = desk.plan.bands.flat_map(band => frame.scene.shades(band))
 
 pub view Chart() {
   <figure class="chart">
+    <EdgeLabels/>
     <ValueLabels/>
     <div
       class="plot"
@@ -21,6 +23,7 @@ pub view Chart() {
       on.pointerup={gestures.end(event)}
       on.pointercancel={gestures.cancel()}
     >
+      <Edges/>
       <svg
         viewBox="0 0 100 100"
         preserveAspectRatio="none"
@@ -52,17 +55,20 @@ pub view Chart() {
         }
         <li><span class="swatch key-tolerance"></span>"Tolerance, over each age’s miss"</li>
       </ul>
-      <label class="screen-only">
-        <input
-          type="checkbox"
-          role="switch"
-          checked={frame.is_stretched}
-          on.change={frame.stretch(checked)}
-        />
-        "Stretch infancy"
-      </label>
     </figcaption>
   </figure>
+}
+
+pub view StretchSwitch() {
+  <label class="screen-only">
+    <input
+      type="checkbox"
+      role="switch"
+      checked={frame.is_stretched}
+      on.change={frame.stretch(checked)}
+    />
+    "Stretch infancy"
+  </label>
 }
 
 view Gridlines() {

@@ -6,7 +6,7 @@ import ../rules/study { Study }
 import ./frame
 import ./pulls
 
-pub type Grip = handle(Point, Side) | curve(Side)
+pub type Grip = handle(Point, Side) | curve(Side) | edge(Age)
 
 // `before` is the study as it was when the pointer went down.
 data Drag { grip: Grip, start: PointerEvent, before: Study, has_moved: Bool = false }
@@ -49,11 +49,19 @@ pub fn move(event: PointerEvent) {
   (dx, dy) = (event.client_x - drag.start.client_x, event.client_y - drag.start.client_y)
   if not drag.has_moved and dx.hypot(dy) < click_slack { return }
   @held = Drag { ..drag, has_moved: true }
-  if drag.grip is :handle(handle, side) {
-    across = if dx.abs() < sideways_slack { 0.0 } else { 100.0 * dx / event.width }
-    down = 100.0 * dy / event.height
-    moved = pulls.pulled(drag.before.handles, handle, side, across, down, frame.ages, frame.values)
-    show_handle(handle.age, moved)
+  (across, down) = (100.0 * dx / event.width, 100.0 * dy / event.height)
+  match drag.grip {
+    :handle(handle, side) => {
+      sideways = if dx.abs() < sideways_slack { 0.0 } else { across }
+      moved =
+        pulls.pulled(drag.before.handles, handle, side, sideways, down, frame.ages, frame.values)
+      show_handle(handle.age, moved)
+    }
+    :edge(from) => {
+      day = pulls.pulled_edge(drag.before, from, across, frame.ages)
+      desk.preview((edit study) => study.pin(day))
+    }
+    :curve(_) => panic("a press on a curve becomes a drag of its new handle")
   }
 }
 

@@ -1,6 +1,6 @@
 import test_tabs { BrowserTab, css, open_tab }
 import ../rules/helpers { point, steady_study }
-import ../visits { cells, enter, open_with, point_to, press_at, saved_handles }
+import ../visits { cells, enter, first_days, open_with, point_to, press_at, saved_handles }
 
 with test_tabs
 
@@ -92,4 +92,33 @@ test "the keys move a handle and remove it, but not the last one" {
   tab.press("delete")
   expect saved_handles(tab) == [point(0, 0, 100)]
   expect tab.has_text(css(".toasts"), "The curves need at least one pair of handles.")
+}
+
+test "a dragged edge is pinned on the nearest birthday, and then can't be dragged" {
+  tab = open_chart()
+  enter(tab, "Bands allowed", "2")
+  press_at(tab, 48.5, 10.0)
+  point_to(tab, 27.0, 10.0)
+  tab.pointer_up()
+  expect first_days(tab) == ["0", "1095"] and tab.count(css(".edge.pinned")) == 1
+  press_at(tab, 29.1, 10.0)
+  point_to(tab, 70.0, 10.0)
+  tab.pointer_up()
+  expect first_days(tab) == ["0", "1095"]
+  tab.click(css(".edge-label button", text: "3 y"))
+  expect first_days(tab) == ["0", "1826"]
+}
+
+test "a pin stays put through every move of a curve" {
+  tab = open_chart()
+  enter(tab, "Bands allowed", "2")
+  enter(tab, "Pin an edge at", "8 y")
+  press_at(tab, 97.0, 20.0)
+  for x in [90.0, 50.0, 10.0] {
+    point_to(tab, x, 5.0)
+    expect first_days(tab) == ["0", "2922"]
+  }
+
+  tab.pointer_up()
+  expect saved_handles(tab)[1].age == 365 and first_days(tab) == ["0", "2922"]
 }

@@ -2,13 +2,14 @@
 import ../rules/age { Age }
 import ../rules/amount { Amount, Exact }
 import ../rules/points { Point, Points, Side }
+import ../rules/study { Study }
 import ./axes { AgeAxis, ValueAxis }
 
 // Handles snap to whole days at first, and to whole months after that.
 fn is_stop(day: Int) -> Bool { age.is_early(day) or age.is_month_start(day) }
 
 // The nearest day to `day` that passes a test, from birth to the end of the axis.
-pub fn nearest_day(ages: AgeAxis, day: Int, passes: fn(Int) -> Bool) -> Age? {
+fn nearest_day(ages: AgeAxis, day: Int, passes: fn(Int) -> Bool) -> Age? {
   for distance in 0..=ages.last_day {
     for other in [day - distance, day + distance] {
       if 0 <= other <= ages.last_day and passes(other) { return Age(other) }
@@ -49,4 +50,14 @@ pub fn shifted(handles: Points, handle: Point, direction: Int) -> Point {
   var day = handle.age + direction
   while not is_stop(day) { day += direction }
   handle.at_age(handles.reachable(handle.age, Age.of(day) else handle.age))
+}
+
+// Where a dragged edge lands. That's on a day that the spacing allows and that has no pin yet.
+pub fn pulled_edge(study: Study, from: Age, across: F64, ages: AgeAxis) -> Age {
+  wanted = ages.day_at(ages.edge(from) + across)
+  nearest_day(
+    ages,
+    wanted,
+    day => day > 0 and study.settings.spacing.allows(day) and not study.pins.has(day),
+  ) else from
 }

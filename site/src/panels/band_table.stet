@@ -69,7 +69,11 @@ view Cell(row: Row, field: Str, text: Str) {
     "miss" if not row.is_within => <span class="over">
       <Icon name={icons.triangle_alert}/>"{row.miss} over"
     </span>
-    "is_pinned" => if row.first_day > 0 { <PinButton day={Age(row.first_day)} has_words={true}/> }
+    "is_pinned" => if row.first_day > 0 {
+      <PinButton day={Age(row.first_day)}>
+        if row.is_pinned { "Pinned" } else { "Pin" }
+      </PinButton>
+    }
     else => "{text}"
   }
 }

@@ -8,20 +8,15 @@ fn toggle(day: Age) {
   desk.change((edit study) => if study.pins.has(day) { study.unpin(day) } else { study.pin(day) })
 }
 
-pub view PinButton(day: Age, has_words: Bool = false, ...button) {
-  live is_pinned = desk.study.pins.has(day)
-
+pub view PinButton(day: Age, children: view()) {
   <button
     class="pin small"
     aria-label="Pin {age.write(day)}"
-    aria-pressed={@is_pinned}
+    aria-pressed={desk.study.pins.has(day)}
     on.click={toggle(day)}
-    ...
   >
     <Icon name={icons.pin}/>
-    if has_words {
-      if @is_pinned { "Pinned" } else { "Pin" }
-    }
+    children()
   </button>
 }
 

@@ -1,0 +1,46 @@
+// The line under the chart, where the selected handles can be given exact values.
+import icons { Icon }
+import widgets/toasts
+import ../rules/age
+import ../rules/amount
+import ../rules/points { Point }
+import ../rules/sheet
+import ./gestures
+
+pub view HandleEditor() {
+  <div class="handle-editor screen-only">
+    if gestures.selected is some(handle) {
+      <Fields handle={handle}/>
+    } else {
+      <p class="hint">
+        "Drag a ring to shape a curve, or drag the curve itself to add one. Click an edge’s age to pin it, or drag its line to pin it somewhere else."
+      </p>
+    }
+  </div>
+}
+
+view Fields(handle: Point) {
+  live day = age.write(handle.age)
+  live lower = amount.write(handle.lower)
+  live upper = amount.write(handle.upper)
+
+  fn set(age_text: Str, lower_text: Str, upper_text: Str) {
+    typed = sheet.read_point(age_text, lower_text, upper_text) catch mistake {
+      toasts.show(mistake.message, kind: :warning)
+      return
+    }
+
+    gestures.replace_handle(handle.age, typed)
+  }
+
+  <label>"Handles at" <input value={@day} on.change={set(value, @lower, @upper)}/></label>
+  <label>
+    "Lower" <input aria-label="Lower handle" value={@lower} on.change={set(@day, value, @upper)}/>
+  </label>
+  <label>
+    "Upper" <input aria-label="Upper handle" value={@upper} on.change={set(@day, @lower, value)}/>
+  </label>
+  <button class="ghost" on.click={gestures.remove_handle(handle.age)}>
+    <Icon name={icons.trash_2}/>"Remove handles"
+  </button>
+}

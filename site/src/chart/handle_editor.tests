@@ -1,0 +1,27 @@
+import test_tabs { css }
+import ../rules/helpers { point, steady_study }
+import ../visits { enter, open_with, saved_handles }
+
+with test_tabs
+
+test "the selected handles can be given exact values, and removed" {
+  tab = open_with(steady_study())
+  tab.focus("Upper handle at 10 y: 200")
+  enter(tab, "Handles at", "12 y")
+  enter(tab, "Lower handle", "90.5")
+  enter(tab, "Upper handle", "210")
+  expect saved_handles(tab) == [point(0, 0, 100), point(4383, 90.5, 210)]
+  tab.click("Remove handles")
+  expect saved_handles(tab) == [point(0, 0, 100)] and not tab.is_visible("Remove handles")
+}
+
+test "an entry that would cross the curves or land on another handle is turned down" {
+  tab = open_with(steady_study())
+  tab.focus("Upper handle at 10 y: 200")
+  enter(tab, "Lower handle", "200")
+  expect tab.has_text(css(".toasts"), "The lower limit has to be below the upper.")
+  enter(tab, "Handles at", "birth")
+  expect tab.has_text(css(".toasts"), "There are already handles at that age.")
+  expect tab.value("Lower handle") == "100" and tab.value("Handles at") == "10 y"
+  expect tab.is_disabled("Undo")
+}
