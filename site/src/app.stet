@@ -2,6 +2,7 @@
 import icons { Icon }
 import widgets/shortcuts { Command }
 import widgets/toasts
+import widgets/tooltips
 import ./chart/chart { Chart, StretchSwitch }
 import ./chart/gestures
 import ./chart/handle_editor { HandleEditor }
@@ -50,6 +51,7 @@ view Page() {
       <BandTable/>
     </main>
     <toasts.ToastList/>
+    <tooltips.Tooltips/>
   </div>
 }
 

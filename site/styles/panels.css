@@ -40,3 +40,25 @@
 
 .pin { color: var(--muted-foreground) }
 .pin[aria-pressed="true"] { background: var(--band); border-color: var(--band); color: var(--card) }
+
+.trade-offs { display: flex; flex: 1; flex-direction: column; gap: 0.5rem }
+.bars { position: relative; display: flex; flex: 1; min-height: 4.5rem; margin-bottom: 1.3rem }
+
+.bars button {
+  position: relative;
+  flex: 1;
+  width: auto;
+  min-width: 0;
+  height: auto;
+  padding: 0;
+  border-radius: 3px;
+  --tone: var(--missed);
+}
+
+.bars button.met { --tone: var(--met) }
+.bars button:hover { background: var(--muted) }
+.bar { position: absolute; inset: auto 1.5px 0; min-height: 1px; border-radius: 3px 3px 0 0; background: var(--tone); opacity: 0.3 }
+.bars [aria-pressed="true"] .bar { opacity: 1 }
+.count { position: absolute; inset: 100% -0.5rem auto; font-size: 0.65rem; text-align: center; color: var(--muted-foreground); pointer-events: none }
+.bars [aria-pressed="true"] .count { font-weight: 700; color: var(--foreground) }
+.allowed { position: absolute; inset-inline: 0; border-top: 1px dashed var(--foreground); pointer-events: none }

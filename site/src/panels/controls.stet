@@ -2,11 +2,13 @@
 import ../desk
 import ../rules/study { BandCount, Basis, Spacing, Tolerance, band_limit }
 import ./pins { PinForm }
+import ./trade_offs { TradeOffs }
 
 pub view Controls() {
   live settings = desk.study.settings
 
   <section class="panel controls screen-only" aria-label="Settings">
+    <TradeOffs/>
     <div class="pair">
       <label>
         "Bands allowed"

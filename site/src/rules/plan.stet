@@ -5,7 +5,7 @@ import ./bands {
 }
 import ./curves { Curves }
 import ./search { best_table, fewest_bands, is_out_of_reach }
-import ./study { Basis, Study, Tolerance, band_limit }
+import ./study { BandCount, Basis, Study, Tolerance }
 import ./tidy { tidy }
 
 pub type Plan {
@@ -116,8 +116,5 @@ pub fn Plan.bands_needed(self, tolerance: Tolerance) -> Size? {
   fewest_bands(@days, tolerance.units, @days.size)?.size
 }
 
-// The best worst miss for each number of bands that has room for the pins.
-pub fn Plan.trade_offs(self) -> List<(Int, Int)> {
-  pins = @days.count(day => day.edge is :pinned)
-  List.filled_by(band_limit - pins, i => (pins + 1 + i, Int(best_table(@days, pins + 1 + i).worst)))
-}
+// What the worst miss would be with another number of bands, which has to have room for the pins.
+pub fn Plan.worst_with(self, count: BandCount) -> Int { best_table(@days, count).worst }

@@ -39,7 +39,7 @@ test "a pin is an edge on any day, even past the last handle" {
 
 test "more bands help until the edges can be no closer" {
   plan = Plan(steady_study())
-  expect plan.trade_offs()[..2] == [(1, 500), (2, 250)]
+  expect plan.worst_with(1) == 500 and plan.worst_with(2) == 250
   expect plan.bands_needed(25) == some(2) and plan.bands_needed(24.9) == some(3)
   expect plan.bands_needed(4) is none
 }

@@ -5,7 +5,7 @@
 // mend those, so their table is checked before it's used.
 import ./bands { Band, Day, Steps, is_table, miss, worst_of }
 import ./points { Side }
-import ./search { Best, best_table, longest_band, meets }
+import ./search { Best, best_table, fewest_bands, longest_band, meets }
 import ./windows { Window }
 
 pub fn tidy(days: [Day], best: Best, most_bands: Size) -> List<Band> {
@@ -58,7 +58,7 @@ fn lenient_bands(days: [Day], tolerance: Size, most_bands: Size) -> List<Band>? 
 
 fn shortest_band(days: [Day], from: Size) -> Band {
   barred = days[from + 1..].find_where(day => day.edge is not :barred) else days[from + 1..].size
-  best_between(days, from, from + 1 + barred, 1).bands[0]
+  best_between(days, from, from + 1 + barred, 1)[0]
 }
 
 // Puts each edge that isn't pinned in the best place between its neighbors. The search leaves its
@@ -66,21 +66,17 @@ fn shortest_band(days: [Day], from: Size) -> Band {
 fn balance(days: [Day], edit bands: List<Band>) {
   for i in reverse 1..bands.size {
     if days[bands[i].from].edge is :pinned { continue }
-    pair = best_between(days, bands[i - 1].from, bands[i].to, 2)
-    if pair.worst < worst_of(days, bands[i - 1..i + 1]).size {
-      bands = bands[..i - 1] + pair.bands + bands[i + 1..]
+    (from, to) = (bands[i - 1].from, bands[i].to)
+    worst = worst_of(days, bands[i - 1..i + 1]).size
+    if worst > 0 and fewest_bands(days[from..to], worst - 1, 2) is not none {
+      bands = bands[..i - 1] + best_between(days, from, to, 2) + bands[i + 1..]
     }
   }
 }
 
-fn best_between(days: [Day], from: Size, to: Size, most_bands: Size) -> Best {
-  var best = best_table(days[from..to], most_bands)
-  for edit band in best.bands {
-    band.from += from
-    band.to += from
-  }
-
-  best
+fn best_between(days: [Day], from: Size, to: Size, most_bands: Size) -> List<Band> {
+  best_table(days[from..to], most_bands).bands
+    .map(band => Band { ..band, from: from + band.from, to: from + band.to })
 }
 
 // Removes each edge that has the same limits on both sides, unless it's pinned.

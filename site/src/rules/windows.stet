@@ -17,7 +17,14 @@ pub fn Window.narrow(edit self, target: Target, tolerance: Size) {
   }
 
   // An allowance that's too large to work out is wider than any window.
-  allowance = (Int(tolerance).checked_mul(target.scale) else return) / 1000
-  @least = max(@least, (target.value - allowance).ceil_div(grains_per_step))
-  @most = min(@most, (target.value + allowance).floor_div(grains_per_step))
+  allowance = Int(tolerance).checked_mul(target.scale) else return
+
+  // This is the search's inner loop. Most days change neither end, so it only divides if one does.
+  if (target.value - @least * grains_per_step) * 1000 > allowance {
+    @least = (target.value - allowance / 1000).ceil_div(grains_per_step)
+  }
+
+  if (@most * grains_per_step - target.value) * 1000 > allowance {
+    @most = (target.value + allowance / 1000).floor_div(grains_per_step)
+  }
 }

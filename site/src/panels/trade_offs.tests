@@ -1,0 +1,24 @@
+import test_tabs { css, wait }
+import ../rules/helpers { steady_study }
+import ../visits { enter, first_days, open_with }
+
+with test_tabs
+
+test "a bar gives the miss that choosing it leads to" {
+  tab = open_with(steady_study())
+  wait(1s)
+  expect tab.count(css(".bars button")) == 20
+  expect tab.attribute(css("[aria-label='2 bands: 25.0%'] .bar"), "style") == some("height: 50%;")
+  enter(tab, "Tolerance, %", "25")
+  expect tab.texts(css(".bars button:not(.met)")) == ["1"]
+  tab.click("2 bands: 25.0%")
+  expect first_days(tab) == ["0", "1826"] and tab.texts(css(".worst strong")) == ["25.0%"]
+  expect tab.texts(css(".bars [aria-pressed=true]")) == ["2"]
+}
+
+test "the bars allow for the pins" {
+  tab = open_with(steady_study())
+  enter(tab, "Pin an edge at", "2 y")
+  wait(1s)
+  expect tab.texts(css(".bars button"))[0] == "2" and tab.is_visible("2 bands: 40.1%")
+}
