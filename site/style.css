@@ -11,6 +11,7 @@
   --band: light-dark(#334155, #cbd5e1);
   --band-fill: light-dark(#0b728514, #4fd1e514);
   --missed: light-dark(#c2255c, #f783ac);
+  --jump: light-dark(#3b48c4, #91a7ff);
   --met: light-dark(#22753a, #69db7c);
 }
 
@@ -68,3 +69,5 @@ h2 { font-size: 1.05rem }
 @media screen and (width < 62rem) {
   .bench { grid-template-columns: minmax(0, 1fr) }
 }
+
+.evidence { display: grid; grid-template-columns: repeat(auto-fit, minmax(min(100%, 40rem), 1fr)); gap: 1rem }

@@ -9,6 +9,7 @@ import ./chart/handle_editor { HandleEditor }
 import ./desk
 import ./panels/band_table { BandTable }
 import ./panels/controls { Controls }
+import ./panels/jump_table { JumpTable }
 import ./panels/verdict { Verdict }
 
 type Shortcut = undo | redo | cancel
@@ -49,6 +50,9 @@ view Page() {
         </div>
       </div>
       <BandTable/>
+      <div class="evidence">
+        <JumpTable/>
+      </div>
     </main>
     <toasts.ToastList/>
     <tooltips.Tooltips/>

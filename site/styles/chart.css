@@ -176,3 +176,10 @@
 
 .handle-editor label { display: flex; align-items: center; gap: 0.5rem; white-space: nowrap }
 .handle-editor input { width: 6.5rem }
+
+.jump, .key-jump { width: 3px; background: var(--jump) }
+.key-jump { height: 0.8rem }
+.jump { position: absolute; translate: -50% 0; pointer-events: none }
+.jump span { position: absolute; left: 6px; font-size: 0.75rem; font-weight: 600; color: var(--jump) }
+.jump.upper span { top: 100% }
+.jump.lower span { bottom: 100% }

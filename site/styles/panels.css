@@ -62,3 +62,6 @@
 .count { position: absolute; inset: 100% -0.5rem auto; font-size: 0.65rem; text-align: center; color: var(--muted-foreground); pointer-events: none }
 .bars [aria-pressed="true"] .count { font-weight: 700; color: var(--foreground) }
 .allowed { position: absolute; inset-inline: 0; border-top: 1px dashed var(--foreground); pointer-events: none }
+
+.jump-table :is(td.occasion, th:first-child) { text-align: start }
+.occasion svg { margin-left: 0.4rem; vertical-align: -0.1em; color: var(--jump) }

@@ -4,7 +4,7 @@ import ../rules/age
 import ../rules/amount { write_percent }
 import ../rules/flags { Change }
 import ../rules/points { Side }
-import ./edges { EdgeLabels, Edges }
+import ./edges { EdgeLabels, Edges, Jumps }
 import ./frame
 import ./gestures
 import ./handles { Curve, Handles }
@@ -37,6 +37,7 @@ pub view Chart() {
           <Curve side={side}/>
         }
       </svg>
+      <Jumps/>
       <References/>
       <WorstMiss/>
       <Handles/>
@@ -48,6 +49,7 @@ pub view Chart() {
         <li><span class="swatch key-reference"></span>"Reference values"</li>
         <li><span class="swatch key-curve"></span>"Curves"</li>
         <li><span class="swatch key-band"></span>"Bands"</li>
+        <li><span class="swatch key-jump"></span>"Jumps"</li>
         <li><span class="swatch missed"></span>"Abnormal, but not flagged"</li>
         <li><span class="swatch false-flag"></span>"Normal, but flagged"</li>
         if @shades.any(shade => shade_class(shade.change) == "opposite") {

@@ -2,6 +2,8 @@
 import ../desk
 import ../panels/pins { PinButton }
 import ../rules/age { Age }
+import ../rules/jumps { Jump, jumps }
+import ../rules/points { Side }
 import ./frame
 import ./gestures
 
@@ -28,6 +30,33 @@ pub view EdgeLabels() {
       <span class="edge-label" style.left="{frame.ages.edge(day)}%" style.--row={@rows[i]}>
         <PinButton day={day}>{age.write(day)}</PinButton>
       </span>
+    }
+  </div>
+}
+
+// How far each limit jumps at each edge.
+pub view Jumps() {
+  for jump in jumps(desk.plan) {
+    for side in Side.all {
+      if jump.shift(side) != 0 { <JumpMark jump={jump} side={side}/> }
+    }
+  }
+}
+
+// The figure is left out where the band that it's written in is too narrow for it.
+view JumpMark(jump: Jump, side: Side) {
+  (before, after) =
+    (frame.scene.y_of_limit(jump.before, side), frame.scene.y_of_limit(jump.after, side))
+  x = frame.scene.left(jump.after)
+
+  <div
+    class="jump {side.name}"
+    style.left="{x}%"
+    style.top="{min(before, after)}%"
+    style.height="{(before - after).abs()}%"
+  >
+    if frame.scene.right(jump.after) - x >= 4.0 {
+      <span>{jump.write_shift(side, desk.study.settings.places)}</span>
     }
   </div>
 }

@@ -1,0 +1,70 @@
+// The jump at each edge, and the results that it would flag differently from one day to the next.
+import fields
+import icons { Icon }
+import extra/data_table { column }
+import ../desk
+import ../rules/age
+import ../rules/amount { write_percent, write_steps }
+import ../rules/jumps { Jump, jumps }
+import ../rules/points { Side }
+import ../rules/study { Settings }
+import ../rules/wording
+
+data Row { day: Int, lower: Text, upper: Text, size: Int, flips: List<Text> }
+
+Row is fields.Fields
+
+fn row_of(jump: Jump, settings: Settings) -> Row {
+  Row {
+    day: jump.day,
+    lower: describe(jump, :lower, settings),
+    upper: describe(jump, :upper, settings),
+    size: jump.size(),
+    flips: jump.flips().map(
+      flip => "{wording.results(flip, settings)}: {flip.change.first.name} → {flip.change.second.name}"
+    ),
+  }
+}
+
+fn describe(jump: Jump, side: Side, settings: Settings) -> Text {
+  if jump.shift(side) == 0 { return "no change" }
+  [jump.before, jump.after].map(band => write_steps(band.limit(side), settings.places)).join(" → ")
+}
+
+pub view JumpTable() {
+  live columns = [
+    column("day", "When", cell_class: "occasion"),
+    column("lower", "Lower", sortable: false),
+    column("upper", "Upper", sortable: false),
+    column("size", "Size"),
+    column("flips", "Results that change flag", sortable: false),
+  ]
+  live rows = jumps(desk.plan).map(jump => row_of(jump, desk.study.settings))
+  live table = data_table.table(@rows, row => "{row.day}", @columns)
+
+  <section class="panel jump-table">
+    <h2>"Jumps at birthdays and other edges"</h2>
+    <p class="hint">
+      "The same result can be flagged differently a day later. A jump’s size is its larger shift, as a share of the younger band’s width."
+    </p>
+    <data_table.Table
+      table={@table}
+      label="Jumps"
+      cards={false}
+      empty="With one band, there are no jumps."
+    >
+      view cell(row, field) {
+        match field {
+          "day" => {
+            "{age.occasion(row.day)}"
+            if age.is_birthday(row.day) { <Icon name={icons.cake}/> }
+          }
+          "size" => "{write_percent(row.size)}"
+          "flips" if row.flips.is_empty() => "none"
+          "flips" => for flip in row.flips { <div>{flip}</div> }
+          else => "{@table.cell_text(row, field)}"
+        }
+      }
+    </data_table.Table>
+  </section>
+}

@@ -1,0 +1,36 @@
+// What happens overnight to someone who moves from one band to the next.
+import ./amount { Places, write_steps }
+import ./bands { Band }
+import ./flags { Disagreement, disagreements, interval_of }
+import ./plan { Plan }
+import ./points { Side }
+
+pub data Jump { key day: Int, before: Band, after: Band }
+
+pub fn jumps(plan: Plan) -> List<Jump> {
+  List.filled_by(plan.bands.size - 1, i => Jump {
+    day: plan.bands[i + 1].from,
+    before: plan.bands[i],
+    after: plan.bands[i + 1],
+  })
+}
+
+// How far a limit moves, in steps.
+pub fn Jump.shift(self, side: Side) -> Int { Int(@after.limit(side)) - @before.limit(side) }
+
+pub fn Jump.write_shift(self, side: Side, places: Places) -> Text {
+  shift = @shift(side)
+  sign = if shift > 0 { "+" } else if shift < 0 { "−" } else { "" }
+  "{sign}{write_steps(shift.abs(), places)}"
+}
+
+// The greater of the two shifts, in tenths of a percent of the younger band's width.
+pub fn Jump.size(self) -> Int {
+  shift = max(@shift(:lower).abs(), @shift(:upper).abs())
+  (shift * 1000).ceil_div(Int(@before.upper) - @before.lower)
+}
+
+// The results whose flag changes, though nothing about the patient has.
+pub fn Jump.flips(self) -> List<Disagreement> {
+  disagreements(interval_of(@before), interval_of(@after))
+}
