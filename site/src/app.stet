@@ -10,6 +10,7 @@ import ./desk
 import ./panels/band_table { BandTable }
 import ./panels/controls { Controls }
 import ./panels/jump_table { JumpTable }
+import ./panels/reference_table { ReferenceTable }
 import ./panels/verdict { Verdict }
 
 type Shortcut = undo | redo | cancel
@@ -52,6 +53,7 @@ view Page() {
       <BandTable/>
       <div class="evidence">
         <JumpTable/>
+        <ReferenceTable/>
       </div>
     </main>
     <toasts.ToastList/>

@@ -65,3 +65,7 @@
 
 .jump-table :is(td.occasion, th:first-child) { text-align: start }
 .occasion svg { margin-left: 0.4rem; vertical-align: -0.1em; color: var(--jump) }
+
+@media screen {
+  .values { max-height: 30rem }
+}

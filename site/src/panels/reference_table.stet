@@ -1,0 +1,120 @@
+// The reference values that the scientist supplies, and how far the curves are from each.
+import fields
+import icons { Icon }
+import extra/data_table { column }
+import extra/data_table/grid
+import widgets/toasts
+import ../desk
+import ../rules/age { Age }
+import ../rules/amount { write_percent }
+import ../rules/curves
+import ../rules/points { Point }
+import ../rules/sheet
+
+data Row { day: Age, age: Text, lower: Text, upper: Text, distance: Text }
+
+Row is fields.Fields
+
+fn row_of(value: Point) -> Row {
+  distance = desk.plan.curves.distance_to(value)
+  Row {
+    day: value.age,
+    age: age.write(value.age),
+    lower: amount.write(value.lower),
+    upper: amount.write(value.upper),
+    distance: if distance == 0 { "on it" } else { "{write_percent(distance)} off" },
+  }
+}
+
+// A paste may change several rows. If any of them is wrong, none is changed.
+fn save(edits: [grid.Edit<Row>]) {
+  var values = desk.settled.references
+  for change in edits { values.remove(change.before.day) }
+  for change in edits {
+    row = change.after
+    sheet.add_value(edit values, sheet.read_point(row.age, row.lower, row.upper)) catch mistake {
+      toasts.show(mistake.message, kind: :warning)
+      return
+    }
+  }
+
+  desk.change((edit study) => study.references = values)
+}
+
+const columns = [
+  column("age", "Age", sortable: false),
+  column("lower", "Lower", sortable: false, numeric: true),
+  column("upper", "Upper", sortable: false, numeric: true),
+  column("distance", "Curve is", sortable: false, numeric: true),
+]
+
+pub view ReferenceTable() {
+  live rows = desk.study.references.list.map(value => row_of(value))
+  live table =
+    data_table.table(@rows, row => "{row.day}", columns, is_paged: false, selectable: true)
+  live cursor =
+    grid.cursor(@table, can_edit: (_, field) => field != "distance", on.edit: save(value))
+  live fitted = curves.fit(desk.settled.references)
+
+  fn remove_ticked() {
+    days = @table.selected_rows().map(row => row.day)
+    desk.change((edit study) => for day in days { study.references.remove(day) })
+    @table.clear_selection()
+  }
+
+  <section class="panel reference-table">
+    <header>
+      <h2>"Reference values"</h2>
+      if not @table.selected_rows().is_empty() {
+        <button class="ghost screen-only" on.click={remove_ticked()}>
+          <Icon name={icons.trash_2}/>"Remove ticked"
+        </button>
+      }
+      <button
+        class="screen-only"
+        disabled={@rows.is_empty() or @fitted == desk.settled.handles}
+        on.click={desk.change((edit study) => study.fit_curves())}
+      >
+        <Icon name={icons.spline}/>"Fit curves to values"
+      </button>
+    </header>
+    <p class="hint screen-only">
+      "These are the diamonds on the chart. Double-click a cell to change it. The curves stay as they are until you drag or fit them."
+    </p>
+    <grid.Grid
+      table={@table}
+      cursor={@cursor}
+      label="Reference values"
+      empty="There are no values. Add one below."
+      class="values"
+    />
+    <AddValue/>
+  </section>
+}
+
+view AddValue() {
+  var typed_age = ""
+  var lower = ""
+  var upper = ""
+  var problem = ""
+
+  fn submit() {
+    var values = desk.settled.references
+    sheet.add_value(edit values, sheet.read_point(@typed_age, @lower, @upper)) catch mistake {
+      @problem = mistake.message
+      return
+    }
+
+    desk.change((edit study) => study.references = values)
+    (@typed_age, @lower, @upper, @problem) = ("", "", "", "")
+    Window.focus("new-age")
+  }
+
+  <form class="inline-form screen-only" on.submit={submit()}>
+    <label>"Age" <input id="new-age" placeholder="such as 4 y" value={edit @typed_age}/></label>
+    <label>"Lower limit" <input value={edit @lower}/></label>
+    <label>"Upper limit" <input value={edit @upper}/></label>
+    <button>"Add value"</button>
+    if not @problem.is_empty() { <p class="problem" role="alert">{@problem}</p> }
+  </form>
+}

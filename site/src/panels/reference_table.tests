@@ -1,0 +1,61 @@
+import test_tabs { BrowserTab, css }
+import ../rules/helpers { point, steady_study }
+import ../visits { cells, enter, open_with, saved_handles }
+
+with test_tabs
+
+fn add_value(tab: BrowserTab, age_text: Str, lower: Str, upper: Str) {
+  tab.type("Age", age_text)
+  tab.type("Lower limit", lower)
+  tab.type("Upper limit", upper)
+  tab.click("Add value")
+}
+
+fn edit_cell(tab: BrowserTab, shown: Str, text: Str) {
+  tab.double_click(css(".values td", text: shown))
+  enter(tab, css(".values td input:not([type=checkbox])"), text)
+}
+
+test "a new value shows how far the curves are from it, until they're fitted" {
+  tab = open_with(steady_study())
+  expect tab.is_disabled("Fit curves to values")
+  add_value(tab, "5 y", "50", "175")
+  expect cells(tab, ".values") == [
+    " | birth | 0 | 100 | on it",
+    " | 5 y | 50 | 175 | 20.0% off",
+    " | 10 y | 100 | 200 | on it",
+  ]
+  expect tab.count(css(".reference")) == 6 and tab.count(css(".handle")) == 4
+  tab.click("Fit curves to values")
+  expect saved_handles(tab)[1] == point(1826, 50, 175)
+  expect cells(tab, ".values")[1] == " | 5 y | 50 | 175 | on it"
+}
+
+test "a value that's half filled in, crossed or repeated is kept in the form" {
+  tab = open_with(steady_study())
+  add_value(tab, "5 y", "50", "")
+  expect tab.is_visible("The upper limit is missing.")
+  add_value(tab, "5 y", "50", "40")
+  expect tab.is_visible("The lower limit has to be below the upper.")
+  add_value(tab, "120 mo", "50", "60")
+  expect tab.is_visible("There’s already a value at 10 y.")
+  expect tab.value("Upper limit") == "60" and tab.is_disabled("Undo")
+}
+
+test "a value can be changed in its cell, but not so that its limits cross" {
+  tab = open_with(steady_study())
+  edit_cell(tab, "200", "90")
+  expect tab.has_text(css(".toasts"), "The lower limit has to be below the upper.")
+  edit_cell(tab, "200", "150")
+  edit_cell(tab, "birth", "11 y")
+  expect cells(tab, ".values")
+    == [" | 10 y | 100 | 150 | 100.0% off", " | 11 y | 0 | 100 | 100.0% off"]
+}
+
+test "the curves remain when every value is removed" {
+  tab = open_with(steady_study())
+  tab.click(css(".values thead input"))
+  tab.click("Remove ticked")
+  expect tab.is_visible("There are no values. Add one below.")
+  expect tab.is_disabled("Fit curves to values") and tab.count(css(".band")) == 5
+}
