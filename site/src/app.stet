@@ -11,6 +11,8 @@ import ./panels/band_table { BandTable }
 import ./panels/controls { Controls }
 import ./panels/jump_table { JumpTable }
 import ./panels/reference_table { ReferenceTable }
+import ./panels/test_dialog { TestDialog }
+import ./panels/top_bar { TopBar }
 import ./panels/verdict { Verdict }
 
 type Shortcut = undo | redo | cancel
@@ -40,6 +42,9 @@ view Page() {
         <section class="panel stage">
           <header>
             <h1>{desk.study.settings.name} " " <small>{desk.study.settings.unit}</small></h1>
+            <button class="ghost small screen-only" on.click={test_dialog.open(:revise)}>
+              <Icon name={icons.pencil}/>"Edit test"
+            </button>
             <StretchSwitch/>
           </header>
           <Chart/>
@@ -56,19 +61,8 @@ view Page() {
         <ReferenceTable/>
       </div>
     </main>
+    <TestDialog/>
     <toasts.ToastList/>
     <tooltips.Tooltips/>
   </div>
-}
-
-view TopBar() {
-  <header class="top-bar screen-only">
-    <span class="title"><Icon name={icons.chart_spline}/>"Reference Range Age Bands"</span>
-    <button class="ghost" disabled={not desk.can_undo} on.click={desk.undo_change()}>
-      <Icon name={icons.undo_2}/>"Undo"
-    </button>
-    <button class="ghost" disabled={not desk.can_redo} on.click={desk.redo_change()}>
-      <Icon name={icons.redo_2}/>"Redo"
-    </button>
-  </header>
 }

@@ -27,6 +27,12 @@ pub fn change(make_change: fn(edit Study) fails Refusal) -> ignorable Bool {
   true
 }
 
+// Replaces the open study with another.
+pub fn open(next: Study) {
+  settle(next)
+  toasts.show("Opened {next.settings.name}. Undo brings back the test that was here.")
+}
+
 // Shows a change without saving it. Each preview takes the place of the one before.
 pub fn preview(make_change: fn(edit Study) fails Refusal) { @draft = changed(make_change) }
 

@@ -69,3 +69,12 @@
 @media screen {
   .values { max-height: 30rem }
 }
+
+.stage > header > h1:first-child { margin-right: 0.5rem }
+.stage > header > label { margin-left: auto; font-size: 0.875rem }
+
+.test-dialog { width: min(34rem, 100% - 2rem) }
+.test-dialog :is(h2, p) { margin: 0 }
+.test-dialog textarea { min-height: 10rem; max-height: 35dvh; font-family: ui-monospace, monospace; font-size: 0.9rem }
+.pair.name-first { grid-template-columns: 3fr 1fr }
+.pair input { width: 100%; min-width: 0 }

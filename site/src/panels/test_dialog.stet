@@ -1,0 +1,128 @@
+// The dialog for starting on a test, or for changing the open one's name and values.
+import uploads
+import widgets/dialog
+import ../desk
+import ../rules/age { Unit }
+import ../rules/points { Points }
+import ../rules/sheet
+import ../rules/study { Settings, Study }
+
+pub type Purpose = start | revise
+
+const sample_rows = "birth, 142, 215\n2 wk, 124, 192\n6 mo, 100, 134\n12 y, 120, 155"
+
+var purpose: Purpose? = none
+
+pub fn open(wanted: Purpose) { @purpose = wanted }
+
+pub view TestDialog() {
+  if @purpose is some(purpose) {
+    <dialog.AlertDialog class="test-dialog" aria-labelledby="test-title" on.close={@purpose = none}>
+      <TestForm is_new={purpose is :start}/>
+    </dialog.AlertDialog>
+  }
+}
+
+fn start(name: Str, unit: Str, values: Points) {
+  settings = Settings { name, unit, places: sheet.places_of(values) }
+  desk.open(Study(settings, values) catch _ { panic("a sheet that was read has values") })
+}
+
+// The pins and the other settings stay, and so do the curves unless the values have changed.
+fn revise(name: Str, unit: Str, values: Points) {
+  desk.change((edit study) => {
+    (study.settings.name, study.settings.unit) = (name, unit)
+    if values != study.references {
+      study.references = values
+      study.fit_curves()
+    }
+  })
+}
+
+view TestForm(is_new: Bool) {
+  var name = if is_new { "" } else { desk.settled.settings.name }
+  var unit = if is_new { "" } else { desk.settled.settings.unit }
+  var rows = if is_new { "" } else { sheet.write(desk.settled.references) }
+  var bare_unit: Unit? = none
+  var problem = ""
+
+  fn submit() {
+    if @name.is_blank() {
+      @problem = "Give the test a name."
+      return
+    }
+
+    values = sheet.read(@rows, bare_unit: @bare_unit) catch mistake {
+      @problem = mistake.message
+      return
+    }
+
+    if is_new {
+      start(@name.trim(), @unit.trim(), values)
+    } else {
+      revise(@name.trim(), @unit.trim(), values)
+    }
+
+    @purpose = none
+  }
+
+  action load(file: File) {
+    restart if running
+
+    match await Files.read_text(file) {
+      some(text) => (@rows, @problem) = (text, "")
+      none =>
+        @problem = "That file couldn’t be read. Save it as a UTF-8 CSV file, or paste its rows."
+    }
+  }
+
+  <form on.submit={submit()}>
+    <h2 id="test-title">
+      if is_new { "New test" } else { "Edit test" }
+    </h2>
+    <div class="pair name-first">
+      <label>"Name" <input autofocus maxlength="80" value={edit @name}/></label>
+      <label>"Unit" <input maxlength="20" value={edit @unit}/></label>
+    </div>
+    <uploads.DropZone on.files={for file in value { load(file) }}>
+      <label>
+        "Age, lower limit and upper limit"
+        <textarea
+          aria-describedby="rows-hint"
+          spellcheck="false"
+          placeholder={sample_rows}
+          value={edit @rows}
+        ></textarea>
+      </label>
+    </uploads.DropZone>
+    <p class="hint" id="rows-hint">
+      "Paste three columns from a spreadsheet, or type a row for each age. For a published age group, give its middle age."
+      if not is_new {
+        " If the values change, the curves are fitted to them again."
+      }
+    </p>
+    <div class="inline-form">
+      <label>
+        "Ages with no unit are"
+        <select value={edit @bare_unit}>
+          <option value="">"mistakes"</option>
+          for choice in Unit.all { <option value={choice.name}>"in {choice.label}"</option> }
+        </select>
+      </label>
+      <uploads.FileButton
+        accept=".csv,.tsv,.txt"
+        multiple={false}
+        on.files={for file in value { load(file) }}
+      >
+        "Choose a CSV file"
+      </uploads.FileButton>
+    </div>
+    if not @problem.is_empty() { <p class="problem" role="alert">{@problem}</p> }
+    <footer>
+      <button type="button" on.click={@purpose = none}>"Cancel"</button>
+      <button class="primary">
+        if is_new { "Draw the curves" } else { "Save" }
+      </button>
+    </footer>
+  </form>
+}

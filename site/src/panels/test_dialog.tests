@@ -1,0 +1,49 @@
+import test_tabs { css, open_tab }
+import ../rules/helpers { point, steady_study }
+import ../visits { cells, enter, first_days, open_with, saved_handles, text_of }
+
+with test_tabs
+
+const rows_field = "Age, lower limit and upper limit"
+
+test "pasted values become curves and a table" {
+  tab = open_tab("/")
+  tab.click("New test")
+  tab.type("Name", "Potassium")
+  tab.type("Unit", "mmol/L")
+  tab.type(rows_field, "Age\tLow\tHigh\n0\t3.5\t5.1\n12\t3.5\t5.1")
+  tab.click("Draw the curves")
+  expect text_of(tab, "dialog .problem").starts_with("Line 3: “12” isn’t an age.")
+  tab.type("Ages with no unit are", "in years")
+  tab.click("Draw the curves")
+  expect text_of(tab, "h1") == "Potassium mmol/L"
+  expect saved_handles(tab) == [point(0, 3.5, 5.1), point(4383, 3.5, 5.1)]
+  expect cells(tab, ".band-table") == ["1 | all ages | 0 | no end | 3.5 | 5.1 | 0.0% | "]
+}
+
+test "values can come from a file, and a dialog that's left half filled changes nothing" {
+  tab = open_tab("/")
+  tab.click("New test")
+  tab.add_file("values.csv", "text/csv", "1 y,2,3".bytes)
+  tab.type(css("dialog input[type=file]"), "values.csv")
+  expect tab.value(rows_field) == "1 y,2,3"
+  tab.click("Draw the curves")
+  expect tab.is_visible("Give the test a name.")
+  tab.press("escape")
+  expect tab.count(css("dialog")) == 0 and tab.is_disabled("Undo")
+}
+
+test "renaming a test keeps its curves, and new values keep its pins" {
+  tab = open_with(steady_study(most_bands: 2))
+  enter(tab, "Pin an edge at", "3 y")
+  tab.press_in("Upper handle at birth: 100", "up")
+  tab.click("Edit test")
+  tab.type("Name", "Renamed")
+  tab.click("Save")
+  expect text_of(tab, "h1") == "Renamed" and saved_handles(tab)[0] == point(0, 0, 101)
+  tab.click("Edit test")
+  tab.type(rows_field, "birth, 5, 6\n1 y, 7, 8")
+  tab.click("Save")
+  expect saved_handles(tab) == [point(0, 5, 6), point(365, 7, 8)]
+  expect first_days(tab) == ["0", "1095"]
+}

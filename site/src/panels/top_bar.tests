@@ -1,0 +1,30 @@
+import test_tabs { css, open_tab }
+import ../rules/helpers { steady_study }
+import ../visits { enter, first_days, open_with, text_of }
+
+with test_tabs
+
+test "opening an example can be undone" {
+  tab = open_with(steady_study(most_bands: 2))
+  tab.click("Examples")
+  tab.click("Creatinine")
+  expect text_of(tab, "h1") == "Creatinine (made-up example) mg/dL"
+  tab.click("Undo")
+  expect first_days(tab) == ["0", "1826"]
+}
+
+test "a saved file opens in another browser, and a damaged one is refused" {
+  tab = open_with(steady_study(most_bands: 2))
+  enter(tab, "Pin an edge at", "3 y")
+  tab.click("Save file")
+  saved = tab.downloads()[0].text()
+
+  other = open_tab("/", browser: "colleague")
+  other.add_file("bad.json", "application/json", saved.replace("[1095]", "[0]").bytes)
+  other.type(css(".top-bar input[type=file]"), "bad.json")
+  expect other.has_text(css(".toasts"), "That isn’t a file that this page saved.")
+  expect other.is_disabled("Undo")
+  other.add_file("good.json", "application/json", saved.bytes)
+  other.type(css(".top-bar input[type=file]"), "good.json")
+  expect first_days(other) == ["0", "1095"]
+}
