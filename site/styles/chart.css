@@ -183,3 +183,19 @@
 .jump span { position: absolute; left: 6px; font-size: 0.75rem; font-weight: 600; color: var(--jump) }
 .jump.upper span { top: 100% }
 .jump.lower span { bottom: 100% }
+
+.probe {
+  position: absolute;
+  z-index: 3;
+  padding: 0.5rem 0.65rem;
+  translate: 1.1rem 1.1rem;
+  border: 1px solid var(--border);
+  border-radius: 0.5rem;
+  background: var(--card);
+  box-shadow: 0 4px 14px #0002;
+  white-space: nowrap;
+  pointer-events: none;
+}
+
+.probe.leftward { translate: calc(-100% - 1.1rem) 1.1rem }
+.probe .readings { flex-flow: column; margin-top: 0.25rem }

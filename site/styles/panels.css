@@ -78,3 +78,18 @@
 .test-dialog textarea { min-height: 10rem; max-height: 35dvh; font-family: ui-monospace, monospace; font-size: 0.9rem }
 .pair.name-first { grid-template-columns: 3fr 1fr }
 .pair input { width: 100%; min-width: 0 }
+
+.result-check {
+  display: flex;
+  flex-wrap: wrap;
+  align-items: center;
+  gap: 0.5rem;
+  padding-top: 0.75rem;
+  border-top: 1px solid var(--border);
+}
+
+.result-check label { display: flex; align-items: center; gap: 0.5rem; white-space: nowrap }
+.result-check input { width: 7rem }
+.result-check [role="status"] { margin-left: 0.75rem }
+.readings { display: flex; flex-wrap: wrap; gap: 0.2rem 1.5rem; margin: 0; padding: 0; list-style: none }
+.readings li { display: flex; align-items: center; justify-content: space-between; gap: 0.6rem; margin: 0 }

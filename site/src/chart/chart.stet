@@ -9,6 +9,7 @@ import ./frame
 import ./gestures
 import ./handles { Curve, Handles }
 import ./miss_strip { MissStrip }
+import ./probe { Probe }
 
 live shades = desk.plan.bands.flat_map(band => frame.scene.shades(band))
 
@@ -19,7 +20,11 @@ pub view Chart() {
     <div
       class="plot"
       on.pointerdown={gestures.begin(event)}
-      on.pointermove={gestures.move(event)}
+      on.pointermove={
+        gestures.move(event)
+        probe.follow(event)
+      }
+      on.pointerleave={probe.hide()}
       on.pointerup={gestures.end(event)}
       on.pointercancel={gestures.cancel()}
     >
@@ -41,6 +46,7 @@ pub view Chart() {
       <References/>
       <WorstMiss/>
       <Handles/>
+      <Probe/>
     </div>
     <AgeLabels/>
     <MissStrip scene={frame.scene}/>

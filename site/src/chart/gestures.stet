@@ -21,6 +21,7 @@ var held: Drag? = none
 // The age of the pair of handles that's being worked on.
 var chosen: Age? = none
 
+pub live is_dragging = @held is not none
 pub live selected = if @chosen is some(day) { desk.study.handles.at(day) } else { none }
 
 pub fn select(day: Age?) { @chosen = day }
@@ -93,7 +94,7 @@ fn show_handle(from: Age, handle: Point) {
 pub fn handle_id(position: Int, side: Side) -> HtmlName { "handle-{position}-{side.name}" }
 
 pub fn press_key(event: KeyEvent, handle: Point, side: Side) {
-  if event.ctrl or event.meta or event.alt or @held is not none { return }
+  if event.ctrl or event.meta or event.alt or @is_dragging { return }
   notches = if event.shift { 10 } else { 1 }
   match event.key {
     "ArrowUp" => replace_handle(handle.age, pulls.raised(handle, side, notches, frame.values))

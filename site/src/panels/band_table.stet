@@ -7,6 +7,7 @@ import ../desk
 import ../rules/age { Age }
 import ../rules/report { Row }
 import ./pins { PinButton }
+import ./result_check { ResultCheck }
 
 action copy_table() {
   skip if running
@@ -57,6 +58,7 @@ pub view BandTable() {
       "Birth is day 0, and a year is 365.25 days. A band includes its first and last days, and a result on a limit is normal. "
       "The last band has no end, but nothing here describes ages past {age.write(desk.study.last_day())}."
     </p>
+    <ResultCheck/>
   </section>
 }
 

@@ -1,0 +1,29 @@
+import test_tabs { css }
+import ../rules/helpers { steady_study }
+import ../visits { open_with, point_to, text_of }
+
+with test_tabs
+
+test "the same result changes flag on the day that a band starts" {
+  tab = open_with(steady_study(most_bands: 2))
+  tab.type("Try a result of", "140")
+  expect tab.is_visible("Give a number, and an age with its unit.")
+  tab.type("at the age of", "1825 d")
+  expect tab.texts(css(".readings li"))
+    == ["Band 1: 25 to 125 high", "Curves: 50.0 to 150.0 normal"]
+  tab.type("at the age of", "5 y")
+  expect tab.texts(css(".readings li"))[0] == "Band 2: 75 to 175 normal"
+  tab.type("at the age of", "120 y")
+  tab.type("Try a result of", "75")
+  expect tab.texts(css(".readings li"))
+    == ["Band 2: 75 to 175 normal", "Curves: 100.0 to 200.0 low"]
+}
+
+test "the mouse reads off a result until it leaves the chart" {
+  tab = open_with(steady_study(most_bands: 2))
+  point_to(tab, 99.0, 28.0)
+  expect text_of(tab, ".probe strong") == "180 at 10 y"
+  expect tab.texts(css(".probe li")) == ["Band 2: 75 to 175 high", "Curves: 100.0 to 200.0 normal"]
+  tab.hover("New test")
+  expect tab.count(css(".probe")) == 0
+}

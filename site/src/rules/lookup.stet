@@ -1,0 +1,27 @@
+// How the bands and the curves each treat one patient's result.
+import ./age { Age }
+import ./amount { Amount, to_grains, write_grains, write_steps }
+import ./flags { Flag, flag, interval_of }
+import ./plan { Plan }
+import ./study { Settings }
+
+// One set of limits, such as "Band 3", and the flag that it gives.
+pub data Reading { source: Text, limits: Text, flag: Flag }
+
+// The band's reading, and then the curves'.
+pub fn look_up(plan: Plan, settings: Settings, day: Age, value: Amount) -> List<Reading> {
+  (band, curves, places) = (plan.band_at(day), plan.curves.on(day), settings.places)
+  grains = to_grains(value, places)
+  [
+    Reading {
+      source: "Band {plan.position_of(day) + 1}",
+      limits: "{write_steps(band.lower, places)} to {write_steps(band.upper, places)}",
+      flag: flag(interval_of(band), grains),
+    },
+    Reading {
+      source: "Curves",
+      limits: "{write_grains(curves.lower, places)} to {write_grains(curves.upper, places)}",
+      flag: flag(curves, grains),
+    },
+  ]
+}
