@@ -6,50 +6,48 @@ import ../rules/study { Study }
 import ./frame
 import ./pulls
 
-pub type Grip = handle(Point, Side) | curve(Side) | edge(Age)
+pub type Piece = handle(position: Int, side: Side) | curve(Side) | edge(Age) | background
 
-// `before` is the study as it was when the pointer went down.
-data Drag { grip: Grip, start: PointerEvent, before: Study, has_moved: Bool = false }
+// Nothing is taken hold of until the pointer moves or lifts. By then, any entry that the press
+// ended in a field has been saved.
+data Press { piece: Piece, start: PointerEvent, drag: Drag? = none }
+
+// `before` is the study as it was when the drag began.
+data Drag { grip: Grip, before: Study }
+
+type Grip = handle(Point, Side) | edge(Age)
 
 // A hand wobbles by this many pixels during a click, and by more during a drag straight up or down.
 const click_slack = 3.0
 const sideways_slack = 10.0
 
-var touched: Grip? = none
-var held: Drag? = none
+var touched = Piece.background
+var held: Press? = none
 
 // The age of the pair of handles that's being worked on.
 var chosen: Age? = none
 
-pub live is_dragging = @held is not none
+pub live is_dragging = @held?.drag is not none
 pub live selected = if @chosen is some(day) { desk.study.handles.at(day) } else { none }
 
 pub fn select(day: Age?) { @chosen = day }
 
 // A piece of the chart says that it was pressed, just before the plot hears of it.
-pub fn touch(grip: Grip) { @touched = grip }
+pub fn touch(piece: Piece) { @touched = piece }
 
 pub fn begin(event: PointerEvent) {
-  pressed = replace(edit @touched, none)
+  piece = replace(edit @touched, :background)
   if event.button != 0 or (@held is some(other) and other.start.id != event.id) { return }
   cancel()
-  @chosen = none
-  var grip = pressed else return
-  if grip is :curve(side) {
-    day = pulls.stop_at(frame.ages, 100.0 * event.x / event.width)
-    grip =
-      :handle(desk.study.handles.at(day) else (desk.plan.curves.handle_on(day) else return), side)
-  }
-
-  @held = Drag { grip, start: event, before: desk.settled }
-  if grip is :handle(handle, _) { show_handle(handle.age, handle) }
+  @held = Press { piece, start: event }
 }
 
 pub fn move(event: PointerEvent) {
-  drag = current_drag(event) else return
-  (dx, dy) = (event.client_x - drag.start.client_x, event.client_y - drag.start.client_y)
-  if not drag.has_moved and dx.hypot(dy) < click_slack { return }
-  @held = Drag { ..drag, has_moved: true }
+  press = current_press(event) else return
+  (dx, dy) = (event.client_x - press.start.client_x, event.client_y - press.start.client_y)
+  if press.drag is none and dx.hypot(dy) < click_slack { return }
+  drag = press.drag else Drag { grip: grip_of(press) else return, before: desk.settled }
+  @held = Press { ..press, drag }
   (across, down) = (100.0 * dx / event.width, 100.0 * dy / event.height)
   match drag.grip {
     :handle(handle, side) => {
@@ -62,17 +60,21 @@ pub fn move(event: PointerEvent) {
       day = pulls.pulled_edge(drag.before, from, across, frame.ages)
       desk.preview((edit study) => study.pin(day))
     }
-    :curve(_) => panic("a press on a curve becomes a drag of its new handle")
   }
 }
 
 pub fn end(event: PointerEvent) {
-  drag = current_drag(event) else return
+  press = current_press(event) else return
   @held = none
-  desk.keep_preview()
-  if drag.grip is :handle(_, side) and @selected is some(handle) {
-    Window.focus(handle_id(desk.study.handles.list.find(handle) else return, side))
+  if (press.drag?.grip else grip_of(press)) is some(:handle(handle, side)) {
+    if press.drag is none { show_handle(handle.age, handle) }
+    position = desk.study.handles.list.find_where(it => some(it.age) == @chosen)
+    if position is some(found) { Window.focus(handle_id(found, side)) }
+  } else {
+    @chosen = none
   }
+
+  desk.keep_preview()
 }
 
 pub fn cancel() {
@@ -81,9 +83,22 @@ pub fn cancel() {
 }
 
 // A drag is given up if something else has changed the study, such as Undo or another tab.
-fn current_drag(event: PointerEvent) -> Drag? {
-  if @held is some(drag) and drag.before != desk.settled { cancel() }
+fn current_press(event: PointerEvent) -> Press? {
+  if @held?.drag is some(drag) and drag.before != desk.settled { cancel() }
   if @held?.start.id == some(event.id) { @held } else { none }
+}
+
+// A press on a curve takes hold of a new handle there, unless that age already has one.
+fn grip_of(press: Press) -> Grip? {
+  match press.piece {
+    :handle(position, side) => :handle(try desk.study.handles.list.get(position), side)
+    :curve(side) => {
+      day = pulls.stop_at(frame.ages, 100.0 * press.start.x / press.start.width)
+      :handle(desk.study.handles.at(day) else (try desk.plan.curves.handle_on(day)), side)
+    }
+    :edge(day) if desk.plan.bands.any(band => band.from == day) => :edge(day)
+    :edge(_) | :background => none
+  }
 }
 
 fn show_handle(from: Age, handle: Point) {

@@ -122,3 +122,24 @@ test "a pin stays put through every move of a curve" {
   tab.pointer_up()
   expect saved_handles(tab)[1].age == 365 and first_days(tab) == ["0", "2922"]
 }
+
+test "a value that's typed just before a drag isn't lost" {
+  tab = open_chart()
+  tab.focus("Upper handle at 10 y: 200")
+  tab.type("Lower handle", "90")
+  press_at(tab, 97.0, 20.0)
+  point_to(tab, 97.0, 16.0)
+  tab.pointer_up()
+  expect saved_handles(tab) == [point(0, 0, 100), point(3652, 90, 210)]
+}
+
+test "a click on a curve adds handles, and a click beside it lets them go" {
+  tab = open_chart()
+  press_at(tab, 48.6, 40.0)
+  tab.pointer_up()
+  tab.type("Upper handle", "160")
+  press_at(tab, 20.0, 5.0)
+  tab.pointer_up()
+  expect saved_handles(tab)[1] == point(1826, 50, 160)
+  expect tab.count(css(".handle.selected")) == 0
+}

@@ -33,7 +33,7 @@ view Handle(position: Int, handle: Point, side: Side) {
     aria-label="{side.label} handle at {age.write(handle.age)}: {amount.write(handle.limit(side))}"
     style.left="{frame.ages.middle(handle.age)}%"
     style.top="{frame.values.y(handle.limit(side))}%"
-    on.pointerdown={gestures.touch(:handle(handle, side))}
+    on.pointerdown={gestures.touch(:handle(position, side))}
     on.focus={gestures.select(handle.age)}
     on.keydown={gestures.press_key(event, handle, side)}
   ></button>
