@@ -6,6 +6,7 @@
 
 :root {
   --font-size: 15px;
+  --background: var(--card);
   --desk: light-dark(#f1f5f6, #0d1315);
   --curve: light-dark(#0b7285, #4fd1e5);
   --band: light-dark(#334155, #cbd5e1);
@@ -55,7 +56,6 @@ main {
   background: var(--card);
   border: 1px solid var(--border);
   border-radius: 0.75rem;
-  --background: var(--card);
 }
 
 .panel :is(h1, h2, p) { margin: 0 }
@@ -70,4 +70,19 @@ h2 { font-size: 1.05rem }
   .bench { grid-template-columns: minmax(0, 1fr) }
 }
 
-.evidence { display: grid; grid-template-columns: repeat(auto-fit, minmax(min(100%, 40rem), 1fr)); gap: 1rem }
+.evidence { display: grid; grid-template-columns: minmax(0, 3fr) minmax(0, 2fr); gap: 1rem }
+
+@media (width < 82rem) {
+  .evidence { grid-template-columns: minmax(0, 1fr) }
+}
+
+@media screen and (width < 40rem) {
+  main { padding-inline: 0.5rem }
+  .panel { padding-inline: 0.75rem }
+  .top-bar { gap: 0; justify-content: space-between; padding-inline: 0.5rem }
+  .top-bar button { padding-inline: 0.45rem }
+  .title { flex-basis: 100%; padding: 0.25rem 0.45rem }
+
+  /* The word is still the button's name for a screen reader. */
+  .top-bar .word { position: absolute; width: 1px; height: 1px; overflow: hidden; clip-path: inset(50%) }
+}

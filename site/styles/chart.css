@@ -142,7 +142,7 @@
   width: 0;
   height: calc(var(--row) * 1.45rem);
   border-left: 1px dotted var(--muted-foreground);
-  translate: -0.5px 0;
+  margin-left: -0.5px;
 }
 
 .edge-label .pin {
@@ -180,9 +180,8 @@
 .jump, .key-jump { width: 3px; background: var(--jump) }
 .key-jump { height: 0.8rem }
 .jump { position: absolute; translate: -50% 0; pointer-events: none }
-.jump span { position: absolute; left: 6px; font-size: 0.75rem; font-weight: 600; color: var(--jump) }
-.jump.upper span { top: 100% }
-.jump.lower span { bottom: 100% }
+.jump span { position: absolute; left: 6px; bottom: calc(100% - 0.5em); font-size: 0.75rem; font-weight: 600; color: var(--jump) }
+.jump.rise span { left: auto; right: 6px }
 
 .probe {
   position: absolute;
@@ -199,3 +198,9 @@
 
 .probe.leftward { translate: calc(-100% - 1.1rem) 1.1rem }
 .probe .readings { flex-flow: column; margin-top: 0.25rem }
+
+/* A phone has no room for the small labels. The tables have the same figures, and the pins. */
+@media screen and (width < 40rem) {
+  .chart { grid-template-columns: 2.25rem minmax(0, 1fr); grid-template-rows: auto 22rem 1.6rem auto auto; margin-top: 0.5rem }
+  .edge-labels, .jump span, .age-labels span:nth-child(even), .on-wide-chart { display: none }
+}

@@ -63,7 +63,6 @@
 .bars [aria-pressed="true"] .count { font-weight: 700; color: var(--foreground) }
 .allowed { position: absolute; inset-inline: 0; border-top: 1px dashed var(--foreground); pointer-events: none }
 
-.jump-table :is(td.occasion, th:first-child) { text-align: start }
 .occasion svg { margin-left: 0.4rem; vertical-align: -0.1em; color: var(--jump) }
 
 @media screen {

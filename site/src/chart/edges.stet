@@ -43,19 +43,22 @@ pub view Jumps() {
   }
 }
 
-// The figure is left out where the band that it's written in is too narrow for it.
+// The figure goes over the lower of the two bands, which the curve is leaving clear, if it has
+// room.
 view JumpMark(jump: Jump, side: Side) {
   (before, after) =
     (frame.scene.y_of_limit(jump.before, side), frame.scene.y_of_limit(jump.after, side))
-  x = frame.scene.left(jump.after)
+  is_rise = jump.shift(side) > 0
+  lower_band = if is_rise { jump.before } else { jump.after }
 
   <div
     class="jump {side.name}"
-    style.left="{x}%"
+    class.rise={is_rise}
+    style.left="{frame.scene.left(jump.after)}%"
     style.top="{min(before, after)}%"
     style.height="{(before - after).abs()}%"
   >
-    if frame.scene.right(jump.after) - x >= 4.0 {
+    if frame.scene.right(lower_band) - frame.scene.left(lower_band) >= 4.0 {
       <span>{jump.write_shift(side, desk.study.settings.places)}</span>
     }
   </div>

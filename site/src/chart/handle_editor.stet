@@ -13,7 +13,10 @@ pub view HandleEditor() {
       <Fields handle={handle}/>
     } else {
       <p class="hint">
-        "Drag a ring to shape a curve, or drag the curve itself to add one. Click an edge’s age to pin it, or drag its line to pin it somewhere else."
+        "Drag a ring to shape a curve, or drag the curve itself to add one. "
+        <span class="on-wide-chart">
+          "Click an edge’s age to pin it, or drag its line to pin it somewhere else."
+        </span>
       </p>
     }
   </div>

@@ -22,7 +22,9 @@ pub view Probe() {
   if @spot is some((x, y)) and not gestures.is_dragging {
     (day, value) = (frame.ages.day_at(x), frame.values.value_at(y))
     <div class="probe screen-only" class.leftward={x > 60.0} style.left="{x}%" style.top="{y}%">
-      <strong>"{wording.with_unit(amount.write(value), desk.study.settings)} at {age.write(day)}"</strong>
+      <strong>
+        "{wording.with_unit(amount.write(value), desk.study.settings)} at {age.write(day)}"
+      </strong>
       <Readings day={day} value={value}/>
     </div>
   }

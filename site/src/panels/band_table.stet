@@ -49,7 +49,7 @@ pub view BandTable() {
         <Icon name={icons.download}/>"Download CSV"
       </button>
     </header>
-    <data_table.Table table={@table} label="Bands" cards={false}>
+    <data_table.Table table={@table} label="Bands">
       view cell(row, field) {
         <Cell row={row} field={field} text={@table.cell_text(row, field)}/>
       }

@@ -10,13 +10,14 @@ import ../rules/points { Side }
 import ../rules/study { Settings }
 import ../rules/wording
 
-data Row { day: Int, lower: Text, upper: Text, size: Int, flips: List<Text> }
+data Row { day: Int, occasion: Text, lower: Text, upper: Text, size: Int, flips: List<Text> }
 
 Row is fields.Fields
 
 fn row_of(jump: Jump, settings: Settings) -> Row {
   Row {
     day: jump.day,
+    occasion: age.occasion(jump.day),
     lower: describe(jump, :lower, settings),
     upper: describe(jump, :upper, settings),
     size: jump.size(),
@@ -33,7 +34,7 @@ fn describe(jump: Jump, side: Side, settings: Settings) -> Text {
 
 pub view JumpTable() {
   live columns = [
-    column("day", "When", cell_class: "occasion"),
+    column("occasion", "When", sortable: false, cell_class: "occasion"),
     column("lower", "Lower", sortable: false),
     column("upper", "Upper", sortable: false),
     column("size", "Size"),
@@ -47,16 +48,11 @@ pub view JumpTable() {
     <p class="hint">
       "The same result can be flagged differently a day later. A jump’s size is its larger shift, as a share of the younger band’s width."
     </p>
-    <data_table.Table
-      table={@table}
-      label="Jumps"
-      cards={false}
-      empty="With one band, there are no jumps."
-    >
+    <data_table.Table table={@table} label="Jumps" empty="With one band, there are no jumps.">
       view cell(row, field) {
         match field {
-          "day" => {
-            "{age.occasion(row.day)}"
+          "occasion" => {
+            "{row.occasion}"
             if age.is_birthday(row.day) { <Icon name={icons.cake}/> }
           }
           "size" => "{write_percent(row.size)}"

@@ -16,13 +16,12 @@ data Row { day: Age, age: Text, lower: Text, upper: Text, distance: Text }
 Row is fields.Fields
 
 fn row_of(value: Point) -> Row {
-  distance = desk.plan.curves.distance_to(value)
   Row {
     day: value.age,
     age: age.write(value.age),
     lower: amount.write(value.lower),
     upper: amount.write(value.upper),
-    distance: if distance == 0 { "on it" } else { "{write_percent(distance)} off" },
+    distance: write_percent(desk.plan.curves.distance_to(value)),
   }
 }
 
@@ -42,10 +41,10 @@ fn save(edits: [grid.Edit<Row>]) {
 }
 
 const columns = [
-  column("age", "Age", sortable: false),
-  column("lower", "Lower", sortable: false, numeric: true),
-  column("upper", "Upper", sortable: false, numeric: true),
-  column("distance", "Curve is", sortable: false, numeric: true),
+  column("age", "Age", sortable: false, width: 80),
+  column("lower", "Lower", sortable: false, width: 72, numeric: true),
+  column("upper", "Upper", sortable: false, width: 72, numeric: true),
+  column("distance", "Off curve", sortable: false, width: 84, numeric: true),
 ]
 
 pub view ReferenceTable() {

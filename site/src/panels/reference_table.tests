@@ -20,15 +20,12 @@ test "a new value shows how far the curves are from it, until they're fitted" {
   tab = open_with(steady_study())
   expect tab.is_disabled("Fit curves to values")
   add_value(tab, "5 y", "50", "175")
-  expect cells(tab, ".values") == [
-    " | birth | 0 | 100 | on it",
-    " | 5 y | 50 | 175 | 20.0% off",
-    " | 10 y | 100 | 200 | on it",
-  ]
+  expect cells(tab, ".values")
+    == [" | birth | 0 | 100 | 0.0%", " | 5 y | 50 | 175 | 20.0%", " | 10 y | 100 | 200 | 0.0%"]
   expect tab.count(css(".reference")) == 6 and tab.count(css(".handle")) == 4
   tab.click("Fit curves to values")
   expect saved_handles(tab)[1] == point(1826, 50, 175)
-  expect cells(tab, ".values")[1] == " | 5 y | 50 | 175 | on it"
+  expect cells(tab, ".values")[1] == " | 5 y | 50 | 175 | 0.0%"
 }
 
 test "a value that's half filled in, crossed or repeated is kept in the form" {
@@ -48,8 +45,7 @@ test "a value can be changed in its cell, but not so that its limits cross" {
   expect tab.has_text(css(".toasts"), "The lower limit has to be below the upper.")
   edit_cell(tab, "200", "150")
   edit_cell(tab, "birth", "11 y")
-  expect cells(tab, ".values")
-    == [" | 10 y | 100 | 150 | 100.0% off", " | 11 y | 0 | 100 | 100.0% off"]
+  expect cells(tab, ".values") == [" | 10 y | 100 | 150 | 100.0%", " | 11 y | 0 | 100 | 100.0%"]
 }
 
 test "the curves remain when every value is removed" {

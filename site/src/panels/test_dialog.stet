@@ -105,7 +105,7 @@ view TestForm(is_new: Bool) {
       <label>
         "Ages with no unit are"
         <select value={edit @bare_unit}>
-          <option value="">"mistakes"</option>
+          <option value="">"not allowed"</option>
           for choice in Unit.all { <option value={choice.name}>"in {choice.label}"</option> }
         </select>
       </label>
