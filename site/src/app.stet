@@ -11,6 +11,7 @@ import ./panels/band_table { BandTable }
 import ./panels/controls { Controls }
 import ./panels/jump_table { JumpTable }
 import ./panels/reference_table { ReferenceTable }
+import ./panels/sign_off { SignOff }
 import ./panels/test_dialog { TestDialog }
 import ./panels/top_bar { TopBar }
 import ./panels/verdict { Verdict }
@@ -60,6 +61,7 @@ view Page() {
         <JumpTable/>
         <ReferenceTable/>
       </div>
+      <SignOff/>
     </main>
     <TestDialog/>
     <toasts.ToastList/>

@@ -45,6 +45,9 @@ pub view BandTable() {
       <button class="ghost screen-only" on.click={copy_table()}>
         <Icon name={icons.clipboard_copy}/>"Copy"
       </button>
+      <button class="ghost screen-only" on.click={Window.print()}>
+        <Icon name={icons.printer}/>"Print"
+      </button>
       <button class="primary screen-only" on.click={download_table()}>
         <Icon name={icons.download}/>"Download CSV"
       </button>
@@ -69,7 +72,9 @@ view Cell(row: Row, field: Str, text: Str) {
     "last_day" => if row.last_day is some(day) { "{day}" } else { "no end" }
     "lower" | "upper" => <strong>{text}</strong>
     "miss" if not row.is_within => <span class="over">
-      <Icon name={icons.triangle_alert}/>"{row.miss} over"
+      <Icon name={icons.triangle_alert}/>
+      "{row.miss}"
+      <span class="sr-only">" (over the tolerance)"</span>
     </span>
     "is_pinned" => if row.first_day > 0 {
       <PinButton day={Age(row.first_day)}>

@@ -14,7 +14,8 @@ test "the table gives each band's ages, days, limits and miss" {
     "2 | 5 y and over | 1826 | no end | 75 | 175 | 25.0% | Pin",
   ]
   enter(tab, "Bands allowed", "1")
-  expect cells(tab, ".band-table") == ["1 | all ages | 0 | no end | 50 | 150 | 50.0% over | "]
+  expect cells(tab, ".band-table")
+    == ["1 | all ages | 0 | no end | 50 | 150 | 50.0% (over the tolerance) | "]
 }
 
 test "the download and the copy have the same table" {

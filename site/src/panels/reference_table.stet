@@ -41,9 +41,9 @@ fn save(edits: [grid.Edit<Row>]) {
 }
 
 const columns = [
-  column("age", "Age", sortable: false, width: 80),
-  column("lower", "Lower", sortable: false, width: 72, numeric: true),
-  column("upper", "Upper", sortable: false, width: 72, numeric: true),
+  column("age", "Age", sortable: false, width: 120),
+  column("lower", "Lower", sortable: false, width: 92, numeric: true),
+  column("upper", "Upper", sortable: false, width: 92, numeric: true),
   column("distance", "Off curve", sortable: false, width: 84, numeric: true),
 ]
 

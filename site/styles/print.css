@@ -1,0 +1,21 @@
+.sign-off { display: none }
+
+@media print {
+  html, body { background: white; font-size: 12px }
+  .screen-only, .pin[aria-pressed="false"]:not(.edge-label .pin) { display: none !important }
+  main { display: block; padding: 0 }
+  .bench, .evidence, .sidebar { display: block }
+  .panel { padding: 0.75rem 0; border: 0; border-radius: 0; break-inside: avoid }
+  .verdict { min-height: 0 }
+
+  .chart {
+    grid-template-rows: auto 17rem 1.6rem auto auto;
+    print-color-adjust: exact;
+  }
+
+  .pin[aria-pressed="true"] { font-size: inherit; print-color-adjust: exact }
+  .panel :is(td, th) { height: auto; padding-block: 0.2rem; font-size: inherit }
+  .sign-off { display: flex }
+  .signatures { display: flex; gap: 2rem; margin-top: 3rem }
+  .signatures span { flex: 1; padding-top: 0.25rem; border-top: 1px solid }
+}
