@@ -1,6 +1,7 @@
 import ./age { Age }
+import ./amount { Exact }
 import ./helpers { point, points_of, steady_study }
-import ./points { Point }
+import ./points { Point, Side }
 import ./study { BandCount, Settings, Spacing }
 
 fn rows(plan: Plan) -> List<(Int, Int?, Int, Int)> {
@@ -75,5 +76,39 @@ test "any study has a table" (
 
   for band in plan.bands[1..] {
     expect study.pins.any(pin => pin == band.from) or settings.spacing.allows(band.from)
+  }
+}
+
+test "a range that's narrower than the last digit gets sensible limits beside a bad miss" {
+  values =
+    points_of([point(0, 0.1, 0.3), point(99, 0.1, 0.3), point(100, 1, 2), point(200, 50, 51)])
+  var study = Study(Settings {}, values, most_bands: 2)
+  study.pin(100)
+  expect rows(Plan(study))[0] == (0, some(99), 0, 1)
+}
+
+type Modest = Int where 0 <= it <= 3000
+data Sample { day: Modest, lower: Modest, width: Modest }
+
+test "no limit is negative, or over a digit beyond where its curve goes in that band" (
+  first: Sample,
+  more: List<Sample>,
+  settings: Settings,
+  most_bands: BandCount,
+) {
+  values = ([first] + more).map(
+    it => point(
+      it.day % 800,
+      Exact.units(it.lower * 10),
+      Exact.units((it.lower + it.width + 1) * 10),
+    )
+  )
+  plan = Plan(Study(settings, points_of(values), most_bands: most_bands))
+  for band in plan.bands {
+    expect band.lower >= 0
+    for side in Side.all {
+      curve = plan.days[band.from..band.to].map(day => Int(day.target(side).value))
+      expect (curve.min() else 0) - 1000 <= band.limit(side) * 1000 <= (curve.max() else 0) + 1000
+    }
   }
 }

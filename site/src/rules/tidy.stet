@@ -94,12 +94,16 @@ fn merged(days: [Day], bands: [Band]) -> List<Band> {
   kept
 }
 
-// Brings each limit as close to its own curve as it can be, if that leaves the two in order.
+// Brings each limit as close to its own curve as it can be.
 fn centered(days: [Day], band: Band) -> Band {
   own_days = days[band.from..band.to]
   lower = closest_limit(own_days, :lower, band.lower)
   upper = closest_limit(own_days, :upper, band.upper)
-  if lower < upper { Band { ..band, lower, upper } } else { band }
+  if lower < upper { return Band { ..band, lower, upper } }
+
+  // The curves are too close for the reported digits, so the limits go one step apart.
+  raised = min(lower + 1, best_between(days, band.from, band.to, 1)[0].upper)
+  Band { ..band, lower: raised - 1, upper: raised }
 }
 
 fn closest_limit(days: [Day], side: Side, start: Steps) -> Steps {
