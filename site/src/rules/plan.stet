@@ -16,6 +16,9 @@ pub type Plan {
 }
   claim @days.size > 0 and is_table(@days, @bands)
 
+  // The bands are measured against the same curves that are drawn.
+  claim describes(@days, @curves)
+
   // The lower limit always stays below the upper.
   claim every band in @bands { band.lower < band.upper }
 
@@ -25,6 +28,7 @@ pub type Plan {
 
 pub fn Plan.new(study: Study) -> Plan {
   claim result.bands.size <= study.most_bands
+  claim result.days.size == study.last_day() + 1
 
   // Every pin is an edge.
   claim every pin in study.pins {
@@ -47,9 +51,20 @@ pub fn Plan.new(study: Study) -> Plan {
   Plan { curves, days, bands, worst: worst_of(days, bands) }
 }
 
+spec fn describes(days: [Day], curves: Curves) -> Bool {
+  every day in 0..days.size {
+    days[day].lower.value == curves.on(day).lower and days[day].upper.value == curves.on(day).upper
+  }
+}
+
 // What the search needs to know about each day, from birth to the study's last.
 fn days_of(study: Study, curves: Curves) -> List<Day> {
   claim result.size == study.last_day() + 1
+  claim describes(result, curves)
+  claim every day in 0..result.size {
+    (result[day].edge is :barred) == not (study.pins.has(day) or study.settings.spacing.allows(day))
+  }
+
   claim every pin in study.pins { pin < result.size }
   claim every day in 0..result.size { (result[day].edge is :pinned) == study.pins.has(day) }
 

@@ -32,6 +32,12 @@ pub fn rows(study: Study, plan: Plan) -> List<Row> {
     }
   }
 
+  // Each row has its band's limits.
+  claim result.size == plan.bands.size and every i, band in plan.bands {
+    result[i].lower == write_steps(band.lower, study.settings.places)
+      and result[i].upper == write_steps(band.upper, study.settings.places)
+  }
+
   all = List.filled_by(plan.bands.size, i => row(study, plan, i))
   prove every day: Size {
     every j in 0..all.size { has_day(all[j], day) == (j == plan.position_of(day)) }

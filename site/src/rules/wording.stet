@@ -30,10 +30,6 @@ pub fn verdict(study: Study, plan: Plan) -> Text {
   }
 }
 
-pub fn worst_size(study: Study, plan: Plan) -> Text {
-  "{write_percent(plan.worst.size)} of {study.settings.basis.label}"
-}
-
 // Says where the worst miss is, and what it would do to a result.
 pub fn worst_place(settings: Settings, plan: Plan) -> Text {
   worst = plan.worst
