@@ -39,6 +39,11 @@ view Page() {
   <div class="app" on.keydown={press(event)}>
     <TopBar/>
     <main>
+      if desk.is_unreadable {
+        <p class="alert warning" role="alert">
+          "The test that was saved in this browser couldn’t be read, so this is an example."
+        </p>
+      }
       <div class="bench">
         <section class="panel stage">
           <header>

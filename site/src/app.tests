@@ -1,4 +1,9 @@
 import test_tabs { css, open_tab }
+import ./rules/age { Age }
+import ./rules/amount { Amount, Exact }
+import ./rules/helpers { point, points_of }
+import ./rules/study { Settings, Study }
+import ./visits { first_days, open_with }
 
 with test_tabs
 
@@ -22,4 +27,24 @@ test "a printout has the verdict, the table and room to sign, and none of the co
   expect tab.is_visible("13 y and over") and not tab.is_visible("Download CSV")
   expect tab.texts(css(".sign-off p"))
     == ["Made with up to 8 bands, 0 pins and 0 decimals. Other edges fall on: round ages."]
+}
+
+test "the largest study is drawn and tabled" {
+  set_time_limit(120s)
+  values = List.filled_by(
+    500,
+    i => point(
+      Age(43_830 - i * 87),
+      Exact.units((i % 7 + i) * 1000),
+      Exact.units((900 + i) * 1000),
+    ),
+  )
+  tab = open_with(Study(Settings { spacing: :days }, points_of(values), most_bands: 20))
+  expect tab.count(css(".reference")) == 1000 and first_days(tab).size == 20
+  expect tab.has_text(css(".band-table .hint"), "ages past 120 y.")
+}
+
+test "clicking and typing at random never breaks the page" {
+  set_time_limit(120s)
+  open_tab("/").run_random_steps(80)
 }

@@ -18,6 +18,7 @@ var draft: Study? = none
 pub live settled = @store.value
 pub live study = @draft else @settled
 pub live plan = Plan(@study)
+pub live is_unreadable = @store.is_unreadable
 pub live can_undo = @history.can_undo()
 pub live can_redo = @history.can_redo()
 

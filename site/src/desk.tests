@@ -1,4 +1,6 @@
+import json
 import test_tabs { css, open_tab }
+import ./rules/helpers { steady_study }
 import ./visits { enter }
 
 with test_tabs
@@ -17,8 +19,8 @@ test "a change can be undone and redone, and outlasts a reload" {
 
 test "an entry that's out of range changes nothing" {
   tab = open_tab("/")
-  enter(tab, "Bands allowed", each("0", "21", ""))
-  enter(tab, "Tolerance, %", each("-1", "lots"))
+  for count in ["0", "21", ""] { enter(tab, "Bands allowed", count) }
+  for percent in ["-1", "lots"] { enter(tab, "Tolerance, %", percent) }
   expect tab.count(css(".band")) == 8 and tab.is_disabled("Undo")
 }
 
@@ -35,4 +37,11 @@ test "work goes on when the browser can't save it" {
   tab.set_storage_full(true)
   enter(tab, "Bands allowed", "3")
   expect tab.count(css(".band")) == 3
+}
+
+test "a saved study that breaks the rules isn't mistaken for the example" {
+  tab = open_tab("/")
+  tab.store(:local, "study", json.encode(steady_study()).replace(`"upper":100`, `"upper":0`))
+  tab.reload()
+  expect tab.has_text(css("main > .alert"), "couldn’t be read, so this is an example.")
 }
