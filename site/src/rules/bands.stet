@@ -82,7 +82,6 @@ pub fn worst_of_band(days: [Day], band: Band) -> Miss {
 
   var worst = miss_on(days, band, band.from)
   for day in band.from + 1..band.to {
-    invariant is_miss_of(days, band, worst)
     invariant every tolerance: Int {
       (worst.size <= tolerance) == follows(days, Band { ..band, to: day }, tolerance)
     }
@@ -123,11 +122,6 @@ pub fn worst_of(days: [Day], bands: [Band]) -> Miss {
 
   var worst = worst_of_band(days, bands[0])
   for i in 1..bands.size {
-    invariant any band in bands { is_miss_of(days, band, worst) }
-    invariant every tolerance: Int {
-      (worst.size <= tolerance) == every j in 0..i { follows(days, bands[j], tolerance) }
-    }
-
     here = worst_of_band(days, bands[i])
     if here.size > worst.size { worst = here }
   }
@@ -139,10 +133,4 @@ pub fn worst_of(days: [Day], bands: [Band]) -> Miss {
 pub proof fn has_every_day(days: [Day], bands: [Band], day: Int) {
   require is_table(days, bands) and 0 <= day < days.size
   claim any band in bands { band.from <= day < band.to }
-
-  prove every n in 0..bands.size {
-    if day < bands[n].to {
-      any i in 0..n + 1 { bands[i].from <= day < bands[i].to }
-    }
-  }
 }

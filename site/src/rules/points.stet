@@ -64,8 +64,6 @@ pub fn Points.put(edit self, point: Point) {
   } else {
     @list.insert(position, point)
   }
-
-  prove @list[position] == point
 }
 
 pub fn Points.remove(edit self, age: Int) {

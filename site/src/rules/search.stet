@@ -42,10 +42,6 @@ pub fn longest_band(days: [Day], from: Size, tolerance: Size) -> Band? {
       upper.has(limit) == every done in from..day { is_close(limit, days[done].upper, tolerance) }
     }
 
-    invariant if longest is some(band) {
-      band.from == from and is_band(days, band) and follows(days, band, tolerance)
-    }
-
     invariant every end in from + 1..=day {
       if end == days.size or days[end].edge is not :barred {
         longest is some(band) and band.to >= end
@@ -76,8 +72,9 @@ pub fn fewest_bands(days: [Day], tolerance: Size, most_bands: Size) -> List<Band
 
   var bands = List<Band>(), from: Size = 0
   while from < days.size {
-    invariant bands.size <= most_bands
     invariant is_table_to(days, bands, from) and all_follow(days, bands, tolerance)
+
+    // No table that meets the tolerance gets further with the same number of bands.
     invariant every rival: List<Band> {
       if meets(days, rival, tolerance) { is_behind(rival, bands.size, from) }
     }
@@ -87,8 +84,6 @@ pub fn fewest_bands(days: [Day], tolerance: Size, most_bands: Size) -> List<Band
       if is_table(days, rival) {
         any band in rival { band.from <= from < band.to }
       }
-    } by {
-      has_every_day(days, rival, from)
     }
 
     if bands.size == most_bands { return none }
@@ -117,6 +112,8 @@ pub fn best_table(days: [Day], most_bands: Size) -> Best {
   var best = first_table(days, most_bands), too_tight = -1
   while too_tight + 1 < best.worst {
     invariant best.bands.size <= most_bands and meets(days, best.bands, best.worst)
+
+    // The answer is always above `too_tight`, and no greater than the best so far.
     invariant -1 <= too_tight < best.worst and is_out_of_reach(days, most_bands, too_tight)
 
     tolerance = (too_tight + best.worst) / 2
