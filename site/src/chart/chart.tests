@@ -74,10 +74,42 @@ test "the strip shows each age's miss against the tolerance" {
   enter(tab, "Tolerance, %", "20")
   expect text_of(tab, ".worst-miss") == "Worst miss 50.0%"
   expect tab.attribute(css(".miss-strip line"), "y1") == some("60")
+  expect tab.attribute(css("#over-tolerance rect"), "height") == some("60")
 
   // The miss falls from 50% at birth to nothing at five years, and then rises again.
   outline = corners(tab, ".all-misses")
   for (x, y) in outline[1..outline.size - 1] {
     expect y.is_near(100.0 - 200.0 * (min(x / 97.0, 1.0) - 0.5).abs(), 0.3)
   }
+}
+
+// Whether the middle of some element that matches is at these percentages of the plot.
+fn is_centered(tab: BrowserTab, selector: Str, x: F64, y: F64? = none) -> Bool {
+  plot = tab.bounding_box(css(".plot"))
+  tab.bounding_boxes(css(selector)).any(box => {
+    across = 100.0 * (box.x + box.width / 2.0 - plot.x) / plot.width
+    down = 100.0 * (box.y + box.height / 2.0 - plot.y) / plot.height
+    across.is_near(x, 0.3) and down.is_near(y else down, 0.3)
+  })
+}
+
+test "each mark and label is at its own age and value" {
+  tab = open_with(steady_study(most_bands: 2))
+  tab.resize(1400, 900)
+  tab.click("Stretch infancy")
+  enter(tab, "Pin an edge at", "2 y")
+  tab.press_in("Upper handle at birth: 100", "shift+up")
+
+  // The reference value stays at 100 when its handle goes to 110.
+  expect is_centered(tab, ".reference", 0.0, y: 60.0) and is_centered(tab, ".handle", 0.0, y: 56.0)
+  expect is_centered(tab, ".reference", 97.0, y: 20.0)
+
+  // The first band is 10 to 110. The second is 60 to 160, and starts where the curves are 20
+  // to 120.
+  tab.click("Undo")
+  expect is_centered(tab, ".edge", 19.4) and is_centered(tab, ".edge-label button", 19.4)
+  expect is_centered(tab, ".age-labels span:last-child", 97.0)
+  expect is_centered(tab, ".jump.lower", 19.4, y: 86.0)
+  expect is_centered(tab, ".band", 59.7, y: 56.0)
+  expect is_centered(tab, ".worst-miss", 19.4, y: 44.0)
 }

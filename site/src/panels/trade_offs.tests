@@ -10,6 +10,7 @@ test "a bar gives the miss that choosing it leads to" {
   expect tab.count(css(".bars button")) == 20
   expect tab.attribute(css("[aria-label='2 bands: 25.0%'] .bar"), "style") == some("height: 50%;")
   enter(tab, "Tolerance, %", "25")
+  expect tab.attribute(css(".bars .allowed"), "style") == some("bottom: 50%;")
   expect tab.texts(css(".bars button:not(.met)")) == ["1"]
   tab.click("2 bands: 25.0%")
   expect first_days(tab) == ["0", "1826"] and tab.texts(css(".worst strong")) == ["25.0%"]
