@@ -28,12 +28,14 @@ fn start(name: Str, unit: Str, values: Points) {
   desk.open(Study(settings, values) catch _ { panic("a sheet that was read has values") })
 }
 
-// The pins and the other settings stay, and so do the curves unless the values have changed.
+// The pins and the other settings stay, and so do the curves unless the values have changed. Finer
+// values bring more decimals with them, or the bands would round them away.
 fn revise(name: Str, unit: Str, values: Points) {
   desk.change((edit study) => {
     (study.settings.name, study.settings.unit) = (name, unit)
     if values != study.references {
       study.references = values
+      study.settings.places = max(study.settings.places, sheet.places_of(values))
       study.fit_curves()
     }
   })

@@ -42,8 +42,9 @@ test "renaming a test keeps its curves, and new values keep its pins" {
   tab.click("Save")
   expect text_of(tab, "h1") == "Renamed" and saved_handles(tab)[0] == point(0, 0, 101)
   tab.click("Edit test")
-  tab.type(rows_field, "birth, 5, 6\n1 y, 7, 8")
+  tab.type(rows_field, "birth, 5, 6\n1 y, 7, 8.25")
   tab.click("Save")
-  expect saved_handles(tab) == [point(0, 5, 6), point(365, 7, 8)]
+  expect saved_handles(tab) == [point(0, 5, 6), point(365, 7, 8.25)]
+  expect tab.value("Decimals reported") == "2"
   expect first_days(tab) == ["0", "1095"]
 }
