@@ -3,7 +3,7 @@
   display: grid;
   grid-template:
     ".       strip" auto
-    "values  plot" clamp(18rem, 100dvh - 27rem, 36rem)
+    "values  plot" clamp(21rem, 100dvh - 27rem, 36rem)
     ".       ages" 1.6rem
     "allowed misses" auto
     "caption caption" auto
@@ -169,7 +169,6 @@
   align-items: center;
   gap: 0.5rem 1rem;
   min-height: 3.1rem;
-  margin-top: auto;
   padding-top: 0.75rem;
   border-top: 1px solid var(--border);
 }

@@ -104,7 +104,9 @@ test "a dragged edge is pinned on the nearest birthday, and then can't be dragge
   press_at(tab, 29.1, 10.0)
   point_to(tab, 70.0, 10.0)
   tab.pointer_up()
-  expect first_days(tab) == ["0", "1095"]
+
+  // A drag of it would have asked for a second pin, and been refused aloud.
+  expect first_days(tab) == ["0", "1095"] and tab.count(css(".toast")) == 0
   tab.click(css(".edge-label button", text: "3 y"))
   expect first_days(tab) == ["0", "1826"]
 }
