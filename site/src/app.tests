@@ -2,6 +2,7 @@ import test_tabs { css, open_tab }
 import ./rules/age { Age }
 import ./rules/amount { Amount, Exact }
 import ./rules/helpers { point, points_of }
+import ./rules/plan { Plan }
 import ./rules/study { Settings, Study }
 import ./visits { first_days, open_with }
 
@@ -47,4 +48,17 @@ test "the largest study is drawn and tabled" {
 test "clicking and typing at random never breaks the page" {
   set_time_limit(120s)
   open_tab("/").run_random_steps(80)
+}
+
+// A page's integers work differently from a native test's once they're very large.
+test "the widest and narrowest ranges can be drawn together" {
+  extremes = points_of([
+    point(0, -1_000_000, -999_999.999),
+    point(10, -1_000_000, 1_000_000),
+    point(20, 999_999.999, 1_000_000),
+  ])
+  study = Study(Settings { places: 3 }, extremes, most_bands: 1)
+  tab = open_with(study)
+  expect tab.texts(css(".worst strong")) == [amount.write_percent(Plan(study).worst.size)]
+  expect tab.count(css(".band")) == 1
 }
