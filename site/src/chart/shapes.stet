@@ -3,7 +3,6 @@ import ../rules/bands { Band, miss_on }
 import ../rules/flags { Change, changes, interval_of, zone }
 import ../rules/plan { Plan }
 import ../rules/points { Side }
-import ../rules/study { Study }
 import ./axes { AgeAxis, ValueAxis }
 
 // All that's needed to draw one plan.
@@ -11,9 +10,9 @@ pub data Scene { plan: Plan, ages: AgeAxis, values: ValueAxis, sampled_days: Lis
 
 // There are far more days than pixels, so only some are drawn. They include each handle and both
 // ends of each band, so that no peak and no worst miss is cut off.
-pub fn Scene.new(study: Study, plan: Plan, ages: AgeAxis, values: ValueAxis) -> Scene {
+pub fn Scene.new(plan: Plan, ages: AgeAxis, values: ValueAxis) -> Scene {
   days = List.filled_by(401, i => Int(ages.day_at(F64(i) / 4.0)))
-    + study.handles.list.map(handle => Int(handle.age))
+    + plan.study.handles.list.map(handle => Int(handle.age))
     + plan.bands.flat_map(band => [Int(band.from), band.to - 1])
     + [Int(plan.worst.day)]
   var sampled_days = List<Int>()

@@ -12,7 +12,7 @@ import ./result_check { ResultCheck }
 action copy_table() {
   skip if running
 
-  if await Clipboard.write(report.export(desk.study, desk.plan, '\t')) {
+  if await Clipboard.write(report.export(desk.plan, '\t')) {
     toasts.show("Copied. Paste it into a spreadsheet.", kind: :success)
   } else {
     toasts.show("This browser wouldn’t copy it. Download it instead.", kind: :error)
@@ -21,7 +21,7 @@ action copy_table() {
 
 // The byte-order mark tells Excel that a unit such as µmol/L is UTF-8.
 fn download_table() {
-  text = "\u{feff}{report.export(desk.study, desk.plan, ',')}"
+  text = "\u{feff}{report.export(desk.plan, ',')}"
   Files.download(File([text], "{desk.study.settings.name} bands.csv"))
 }
 
@@ -37,7 +37,7 @@ pub view BandTable() {
     column("miss", "Worst miss", sortable: false, numeric: true),
     column("is_pinned", "Start", sortable: false),
   ]
-  live table = data_table.table(report.rows(desk.study, desk.plan), row => "{row.number}", @columns)
+  live table = data_table.table(report.rows(desk.plan), row => "{row.number}", @columns)
 
   <section class="panel band-table">
     <header>

@@ -6,7 +6,7 @@ import ../rules/lookup { look_up }
 
 pub view Readings(day: Age, value: Amount) {
   <ul class="readings">
-    for reading in look_up(desk.plan, desk.study.settings, day, value) key reading.source {
+    for reading in look_up(desk.plan, day, value) key reading.source {
       <li>
         <span>"{reading.source}: {reading.limits} "</span>
         <span

@@ -12,13 +12,13 @@ pub view Verdict() {
   <section class="panel verdict" class.met={@is_met} aria-label="Verdict">
     <h2 aria-live="polite">
       <Icon name={if @is_met { icons.circle_check } else { icons.triangle_alert }}/>
-      {wording.verdict(desk.study, desk.plan)}
+      {wording.verdict(desk.plan)}
     </h2>
     <p class="worst">
       <strong>{write_percent(desk.plan.worst.size)}</strong>
       " worst miss, as a share of {@settings.basis.label}"
     </p>
-    <p class="where">{wording.worst_place(@settings, desk.plan)}</p>
+    <p class="where">{wording.worst_place(desk.plan)}</p>
     <Advice/>
   </section>
 }

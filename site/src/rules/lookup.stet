@@ -3,14 +3,13 @@ import ./age { Age }
 import ./amount { Amount, to_grains, write_grains, write_steps }
 import ./flags { Flag, flag, interval_of }
 import ./plan { Plan }
-import ./study { Settings }
 
 // One set of limits, such as "Band 3", and the flag that it gives.
 pub data Reading { source: Text, limits: Text, flag: Flag }
 
 // The band's reading, and then the curves'.
-pub fn look_up(plan: Plan, settings: Settings, day: Age, value: Amount) -> List<Reading> {
-  (band, curves, places) = (plan.band_at(day), plan.curves.on(day), settings.places)
+pub fn look_up(plan: Plan, day: Age, value: Amount) -> List<Reading> {
+  (band, curves, places) = (plan.band_at(day), plan.curves.on(day), plan.study.settings.places)
   grains = to_grains(value, places)
   [
     Reading {

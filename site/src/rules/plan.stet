@@ -3,40 +3,45 @@ import ./amount { grains_per_step }
 import ./bands {
   Band, Day, Edge, Miss, Target, all_follow, has_every_day, is_miss_of, is_table, worst_of,
 }
-import ./curves { Curves }
+import ./curves { Curves, Interval }
+import ./points { Side }
 import ./search { best_table, fewest_bands, is_out_of_reach }
 import ./study { BandCount, Basis, Study, Tolerance }
 import ./tidy { tidy }
 
+// A plan keeps its study, so that it can't be reported with another study's decimals or pins.
 pub type Plan {
+  pub readonly study: Study,
   pub readonly curves: Curves,
   pub readonly days: List<Day>,
   pub readonly bands: List<Band>,
   pub readonly worst: Miss,
 }
-  claim @days.size > 0 and is_table(@days, @bands)
+  // The curves are those of the study's handles, and the bands are measured against them, with the
+  // study's basis for a miss and its permitted edges.
+  claim identical(@curves, Curves(@study.handles.list, @study.settings.places))
+  claim describes(@days, @study, @curves)
 
-  // The bands are measured against the same curves that are drawn.
-  claim describes(@days, @curves)
+  claim @days.size > 0 and is_table(@days, @bands)
+  claim @bands.size <= @study.most_bands
 
   // The lower limit always stays below the upper.
   claim every band in @bands { band.lower < band.upper }
+
+  // Every pin is an edge.
+  claim every pin in @study.pins {
+    any band in @bands { band.from == pin }
+  }
 
   // The miss that's reported really happens, and none is worse.
   claim any band in @bands { is_miss_of(@days, band, @worst) }
   claim all_follow(@days, @bands, @worst.size)
 
-pub fn Plan.new(study: Study) -> Plan {
-  claim result.bands.size <= study.most_bands
-  claim result.days.size == study.last_day() + 1
-
-  // Every pin is an edge.
-  claim every pin in study.pins {
-    any band in result.bands { band.from == pin }
-  }
-
   // No table of the allowed size has a smaller worst miss.
-  claim is_out_of_reach(result.days, study.most_bands, result.worst.size - 1)
+  claim is_out_of_reach(@days, @study.most_bands, @worst.size - 1)
+
+pub fn Plan.new(study: Study) -> Plan {
+  claim identical(result.study, study)
 
   curves = Curves(study.handles.list, study.settings.places)
   days = days_of(study, curves)
@@ -48,25 +53,39 @@ pub fn Plan.new(study: Study) -> Plan {
     has_every_day(days, bands, pin)
   }
 
-  Plan { curves, days, bands, worst: worst_of(days, bands) }
+  Plan { study, curves, days, bands, worst: worst_of(days, bands) }
 }
 
-spec fn describes(days: [Day], curves: Curves) -> Bool {
-  every day in 0..days.size {
-    days[day].lower.value == curves.on(day).lower and days[day].upper.value == curves.on(day).upper
+// There's a day for each age from birth to the study's last, and it has what the study asks for.
+spec fn describes(days: [Day], study: Study, curves: Curves) -> Bool {
+  days.size == study.last_day() + 1 and every day in 0..days.size {
+    is_aimed_at(days[day], curves.on(day), study.settings.basis)
+      and (days[day].edge is :pinned) == study.pins.has(day)
+      and (days[day].edge is :barred)
+        == not (study.pins.has(day) or study.settings.spacing.allows(day))
   }
 }
 
-// What the search needs to know about each day, from birth to the study's last.
+spec fn is_aimed_at(day: Day, limits: Interval, basis: Basis) -> Bool {
+  (day.lower.value, day.upper.value) == (limits.lower, limits.upper)
+    and day.lower.scale == whole_of(limits, :lower, basis)
+    and day.upper.scale == whole_of(limits, :upper, basis)
+}
+
+// What a miss is a percentage of: the range's width or the limit itself, but at least one digit.
+pub spec fn whole_of(limits: Interval, side: Side, basis: Basis) -> Int {
+  whole = match (basis, side) {
+    (:width, _) => limits.upper - limits.lower
+    (:limit, :lower) => limits.lower.abs()
+    (:limit, :upper) => limits.upper.abs()
+  }
+
+  max(whole, grains_per_step)
+}
+
+// What the search needs to know about each day.
 fn days_of(study: Study, curves: Curves) -> List<Day> {
-  claim result.size == study.last_day() + 1
-  claim describes(result, curves)
-  claim every day in 0..result.size {
-    (result[day].edge is :barred) == not (study.pins.has(day) or study.settings.spacing.allows(day))
-  }
-
-  claim every pin in study.pins { pin < result.size }
-  claim every day in 0..result.size { (result[day].edge is :pinned) == study.pins.has(day) }
+  claim describes(result, study, curves)
 
   List.filled_by(study.last_day() + 1, day => {
     limits = curves.on(day)

@@ -3,7 +3,7 @@ import ./age
 import ./amount { write_grains, write_percent, write_steps }
 import ./flags { Disagreement, Flag, disagreements, interval_of }
 import ./plan { Plan }
-import ./study { Refusal, Settings, Study }
+import ./study { Refusal, Settings }
 
 pub table explain(refusal: Refusal) -> Str {
   :no_values      => "There are no reference values to fit the curves to."
@@ -22,7 +22,8 @@ pub fn tolerance(settings: Settings) -> Text {
 
 pub fn with_unit(number: Str, settings: Settings) -> Text { "{number} {settings.unit}".trim() }
 
-pub fn verdict(study: Study, plan: Plan) -> Text {
+pub fn verdict(plan: Plan) -> Text {
+  study = plan.study
   if plan.is_within(study.settings.tolerance) {
     "Within the {tolerance(study.settings)} tolerance"
   } else {
@@ -31,8 +32,8 @@ pub fn verdict(study: Study, plan: Plan) -> Text {
 }
 
 // Says where the worst miss is, and what it would do to a result.
-pub fn worst_place(settings: Settings, plan: Plan) -> Text {
-  worst = plan.worst
+pub fn worst_place(plan: Plan) -> Text {
+  (worst, settings) = (plan.worst, plan.study.settings)
   if worst.size == 0 { return "The bands match the curves at every age." }
   curves = plan.curves.on(worst.day)
   limit = with_unit(write_steps(worst.limit, settings.places), settings)
