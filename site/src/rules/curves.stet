@@ -25,8 +25,23 @@ data Knot { day: Int, lower: F64, upper: F64, lower_slope: F64 = 0.0, upper_slop
 
 pub type Curves { knots: List<Knot>, places: Places }
 
+// No handle is older than this day.
+pub spec fn Curves.ends_by(self, day: Int) -> Bool {
+  @knots.size > 0 and every knot in @knots { 0 <= knot.day <= day }
+}
+
+// That's why a search of the days up to the oldest handle is enough for every age.
+pub proof fn is_level_after(curves: Curves, last_day: Size, day: Size) {
+  require curves.ends_by(last_day) and day >= last_day
+  claim if curves.on(day) returns limits { curves.on(last_day) == limits }
+}
+
 // There has to be at least one handle.
 pub fn Curves.new(handles: [Point], places: Places) -> Curves {
+  claim every day: Int {
+    if handles.size > 0 and every handle in handles { handle.age <= day } { result.ends_by(day) }
+  }
+
   var knots = handles.map(handle => Knot {
     day: handle.age,
     lower: F64(to_grains(handle.lower, places)),

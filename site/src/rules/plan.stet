@@ -21,6 +21,7 @@ pub type Plan {
   // study's basis for a miss and its permitted edges.
   claim identical(@curves, Curves(@study.handles.list, @study.settings.places))
   claim describes(@days, @study, @curves)
+  claim @curves.ends_by(@study.last_day())
 
   claim @days.size > 0 and is_table(@days, @bands)
   claim @bands.size <= @study.most_bands

@@ -1,0 +1,67 @@
+// What a plan promises, in the scientist's terms.
+//
+// The search and its claims share `is_table` and the list of days, so a slip in either could make
+// them agree on the wrong thing. These claims use neither: only the study, its curves and the
+// bands. They also cover every age, and not just the days that were searched.
+import ./amount { grains_per_step }
+import ./bands { Band, is_table }
+import ./curves { Interval, is_level_after }
+import ./plan { Plan, whole_of }
+import ./search { meets }
+import ./study { Basis, Study }
+
+// A table that the study allows. The last band's `to` stands for no end.
+spec fn is_allowed(study: Study, bands: [Band]) -> Bool {
+  1 <= bands.size <= study.most_bands
+    and bands[0].from == 0
+    and bands[bands.size - 1].to == study.last_day() + 1
+    and (every band in bands { band.from < band.to and band.lower < band.upper })
+    and (every i in 1..bands.size { bands[i].from == bands[i - 1].to })
+    and (every i in 1..bands.size { may_start(study, bands[i].from) })
+    and every pin in study.pins {
+      any band in bands { band.from == pin }
+    }
+}
+
+spec fn may_start(study: Study, day: Int) -> Bool {
+  study.pins.has(day) or study.settings.spacing.allows(day)
+}
+
+// One of the band's limits is further from its curve than so many tenths of a percent.
+spec fn is_over(band: Band, limits: Interval, basis: Basis, tenths: Int) -> Bool {
+  lower_apart = (band.lower * grains_per_step - limits.lower).abs()
+  upper_apart = (band.upper * grains_per_step - limits.upper).abs()
+  lower_apart * 1000 > tenths * whole_of(limits, :lower, basis)
+    or upper_apart * 1000 > tenths * whole_of(limits, :upper, basis)
+}
+
+pub proof fn the_table_is_allowed(plan: Plan) { claim is_allowed(plan.study, plan.bands) }
+
+// No patient's limits are further from the curves than the page reports, however old they are.
+pub proof fn no_age_misses_by_more(plan: Plan, band: Band, age: Size) {
+  require plan.bands.has(band) and plan.holds(band, age)
+  claim if plan.curves.on(age) returns limits {
+    not is_over(band, limits, plan.study.settings.basis, plan.worst.size)
+  }
+
+  searched = min(age, plan.study.last_day())
+  prove band.from <= searched < band.to
+  if age > searched { is_level_after(plan.curves, searched, age) }
+}
+
+// Any other table that the study allows has a miss that rounds up to the reported one, or more.
+pub proof fn no_table_does_better(plan: Plan, rival: List<Band>) {
+  require is_allowed(plan.study, rival)
+  claim any band in rival {
+    any age in band.from..band.to {
+      is_over(band, plan.curves.on(age), plan.study.settings.basis, plan.worst.size - 1)
+    }
+  }
+
+  prove every later in 0..rival.size {
+    every earlier in 0..later { rival[earlier].to <= rival[later].from }
+  }
+
+  prove is_table(plan.days, rival)
+  prove not meets(plan.days, rival, plan.worst.size - 1)
+}
