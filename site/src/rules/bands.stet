@@ -134,3 +134,10 @@ pub proof fn has_every_day(days: [Day], bands: [Band], day: Int) {
   require is_table(days, bands) and 0 <= day < days.size
   claim any band in bands { band.from <= day < band.to }
 }
+
+pub proof fn has_a_day_for_each_band(days: [Day], bands: [Band]) {
+  require is_table(days, bands)
+  claim bands.size <= days.size
+
+  prove every i in 0..bands.size { bands[i].to > i }
+}

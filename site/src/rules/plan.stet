@@ -1,11 +1,14 @@
 // The table of bands for a study.
 import ./amount { grains_per_step }
 import ./bands {
-  Band, Day, Edge, Miss, Target, all_follow, has_every_day, is_miss_of, is_table, worst_of,
+  Band, Day, Edge, Miss, Target, all_follow, has_a_day_for_each_band, has_every_day, is_miss_of,
+  is_table, worst_of,
 }
 import ./curves { Curves, Interval }
 import ./points { Side }
-import ./search { best_table, fewest_bands, is_out_of_reach }
+import ./search {
+  best_table, fewest_bands, is_in_reach, is_least, is_out_of_reach, least_is_unique, meets,
+}
 import ./study { BandCount, Basis, Study, Tolerance }
 import ./tidy { tidy }
 
@@ -142,14 +145,36 @@ pub fn Plan.is_within(self, tolerance: Tolerance) -> Bool {
 
 // The fewest bands that would meet a tolerance. It's none if no number of them would.
 pub fn Plan.bands_needed(self, tolerance: Tolerance) -> Size? {
-  claim is_out_of_reach(
-    @days,
-    if result is some(count) { count - 1 } else { @days.size },
-    tolerance.units,
-  )
+  claim if result is some(count) {
+    is_in_reach(@days, count, tolerance.units)
+      and is_out_of_reach(@days, count - 1, tolerance.units)
+  }
+
+  claim if result is none {
+    every count: Size { is_out_of_reach(@days, count, tolerance.units) }
+  }
+
+  // The advice never contradicts the verdict.
+  claim @is_within(tolerance) == (result is some(count) and count <= @study.most_bands)
+
+  prove every rival: List<Band> {
+    if is_table(@days, rival) { rival.size <= @days.size }
+  } by {
+    has_a_day_for_each_band(@days, rival)
+  }
 
   fewest_bands(@days, tolerance.units, @days.size)?.size
 }
 
 // What the worst miss would be with another number of bands, which has to have room for the pins.
-pub fn Plan.worst_with(self, count: BandCount) -> Int { best_table(@days, count).worst }
+pub fn Plan.worst_with(self, count: BandCount) -> Int {
+  claim is_least(@days, count, result)
+
+  // The bar for the number that's allowed agrees with the verdict.
+  claim if count == @study.most_bands { result == @worst.size }
+
+  best = best_table(@days, count)
+  prove meets(@days, @bands, @worst.size)
+  proof if count == @study.most_bands { least_is_unique(@days, count, best.worst, @worst.size) }
+  best.worst
+}

@@ -7,8 +7,8 @@ import ./amount { grains_per_step }
 import ./bands { Band, is_table }
 import ./curves { Interval, is_level_after }
 import ./plan { Plan, whole_of }
-import ./search { meets }
-import ./study { Basis, Study }
+import ./search { is_in_reach, least_is_unique, meets }
+import ./study { Basis, Study, Tolerance }
 
 // A table that the study allows. The last band's `to` stands for no end.
 spec fn is_allowed(study: Study, bands: [Band]) -> Bool {
@@ -64,4 +64,21 @@ pub proof fn no_table_does_better(plan: Plan, rival: List<Band>) {
 
   prove is_table(plan.days, rival)
   prove not meets(plan.days, rival, plan.worst.size - 1)
+}
+
+// Choosing a bar, or taking the advice, leads to just what was said.
+pub proof fn other_counts_are_foretold(plan: Plan, chosen: Plan, tolerance: Tolerance) {
+  require chosen.study.is_same_but_for_bands(plan.study)
+  claim if plan.worst_with(chosen.study.most_bands) returns worst { chosen.worst.size == worst }
+  claim if plan.bands_needed(tolerance) returns needed {
+    chosen.is_within(tolerance) == (needed is some(count) and count <= chosen.study.most_bands)
+  }
+
+  prove identical(chosen.curves, plan.curves)
+  prove chosen.days == plan.days
+  prove is_in_reach(plan.days, chosen.study.most_bands, chosen.worst.size)
+
+  if plan.worst_with(chosen.study.most_bands) returns worst {
+    least_is_unique(plan.days, chosen.study.most_bands, chosen.worst.size, worst)
+  }
 }

@@ -106,7 +106,16 @@ pub fn Study.unpin(edit self, day: Age) {
   @pins.retain(pin => pin != day)
 }
 
+// The two studies are the same, apart from the number of bands that they allow.
+pub spec fn Study.is_same_but_for_bands(self, other: Study) -> Bool {
+  identical(@settings, other.settings)
+    and identical(@references, other.references)
+    and identical(@handles, other.handles)
+    and @pins == other.pins
+}
+
 pub fn Study.allow_bands(edit self, count: BandCount) {
+  claim @is_same_but_for_bands(old self)
   claim succeeds == (count > @pins.size)
   claim @most_bands == if succeeds { count } else { old @most_bands }
 

@@ -1,6 +1,7 @@
 // The sentences that report on a plan. The page and the exported table both use them.
 import ./age
 import ./amount { write_grains, write_percent, write_steps }
+import ./bands { all_follow }
 import ./flags { Disagreement, Flag, disagreements, interval_of }
 import ./plan { Plan }
 import ./study { Refusal, Settings }
@@ -23,6 +24,9 @@ pub fn tolerance(settings: Settings) -> Text {
 pub fn with_unit(number: Str, settings: Settings) -> Text { "{number} {settings.unit}".trim() }
 
 pub fn verdict(plan: Plan) -> Text {
+  claim result.starts_with("Within")
+    == all_follow(plan.days, plan.bands, plan.study.settings.tolerance.units)
+
   study = plan.study
   if plan.is_within(study.settings.tolerance) {
     "Within the {tolerance(study.settings)} tolerance"
