@@ -12,7 +12,7 @@ task compare_counts {
 
   plan = copy desk.plan
   var found = List<(Int, Int)>()
-  for count in desk.settled.pins.size + 1..=band_limit {
+  for count in plan.study.pins.size + 1..=band_limit {
     await sleep(1ms)
     found.push((count, plan.worst_with(count)))
   }

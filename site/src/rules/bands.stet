@@ -10,6 +10,9 @@ pub type Steps = Int where -largest_steps <= it <= largest_steps
 pub type Grains = Int
   where -largest_steps * grains_per_step <= it <= largest_steps * grains_per_step
 
+// No limit can be further from a curve than this, in tenths of a percent.
+pub const largest_miss = 2 * largest_steps * grains_per_step * 1000
+
 // Where a curve is on one day. A miss there is measured as a share of `scale`.
 pub data Target { value: Grains, scale: Int } where scale > 0
 
@@ -65,7 +68,7 @@ pub spec fn all_follow(days: [Day], bands: [Band], tolerance: Int) -> Bool {
 
 // The least tolerance that a limit meets. It's rounded up, so a miss is never understated.
 pub fn miss(limit: Steps, target: Target) -> Int {
-  claim result >= 0
+  claim 0 <= result <= largest_miss
   claim every tolerance: Int { (result <= tolerance) == is_close(limit, target, tolerance) }
 
   ((limit * grains_per_step - target.value).abs() * 1000).ceil_div(target.scale)

@@ -6,6 +6,7 @@ import ./bands {
 }
 import ./curves { Curves, Interval }
 import ./points { Side }
+import ./room { has_room_for_pins }
 import ./search {
   best_table, fewest_bands, is_in_reach, is_least, is_out_of_reach, least_is_unique, meets,
 }
@@ -49,6 +50,7 @@ pub fn Plan.new(study: Study) -> Plan {
 
   curves = Curves(study.handles.list, study.settings.places)
   days = days_of(study, curves)
+  proof has_room_for_pins(days, study.pins)
   bands = tidy(days, best_table(days, study.most_bands), study.most_bands)
   prove every pin in study.pins { pin < days.size and days[pin].edge is :pinned }
   prove every pin in study.pins {
@@ -145,6 +147,8 @@ pub fn Plan.is_within(self, tolerance: Tolerance) -> Bool {
 
 // The fewest bands that would meet a tolerance. It's none if no number of them would.
 pub fn Plan.bands_needed(self, tolerance: Tolerance) -> Size? {
+  claim terminates
+  claim never panics
   claim if result is some(count) {
     is_in_reach(@days, count, tolerance.units)
       and is_out_of_reach(@days, count - 1, tolerance.units)
@@ -168,11 +172,15 @@ pub fn Plan.bands_needed(self, tolerance: Tolerance) -> Size? {
 
 // What the worst miss would be with another number of bands, which has to have room for the pins.
 pub fn Plan.worst_with(self, count: BandCount) -> Int {
+  proved require count > @study.pins.size
+  claim terminates
+  claim never panics
   claim is_least(@days, count, result)
 
   // The bar for the number that's allowed agrees with the verdict.
   claim if count == @study.most_bands { result == @worst.size }
 
+  proof has_room_for_pins(@days, @study.pins)
   best = best_table(@days, count)
   prove meets(@days, @bands, @worst.size)
   proof if count == @study.most_bands { least_is_unique(@days, count, best.worst, @worst.size) }

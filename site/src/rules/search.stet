@@ -4,7 +4,9 @@
 // table is the one for the least tolerance that needs no more bands than are allowed.
 import ./bands {
   Band, Day, Steps, all_follow, follows, has_every_day, is_band, is_close, is_table, is_table_to,
+  largest_miss,
 }
+import ./room { has_room, pins_in }
 import ./windows { Window }
 
 pub spec fn meets(days: [Day], bands: [Band], tolerance: Int) -> Bool {
@@ -41,6 +43,8 @@ pub proof fn least_is_unique(days: [Day], most_bands: Int, first: Int, second: I
 
 // The longest band that starts on this day and meets the tolerance.
 pub fn longest_band(days: [Day], from: Size, tolerance: Size) -> Band? {
+  claim terminates
+  claim never panics
   claim if result is some(band) {
     band.from == from and is_band(days, band) and follows(days, band, tolerance)
   }
@@ -49,6 +53,10 @@ pub fn longest_band(days: [Day], from: Size, tolerance: Size) -> Band? {
     if rival.from <= from < rival.to and is_band(days, rival) and follows(days, rival, tolerance) {
       result is some(band) and band.to >= rival.to
     }
+  }
+
+  claim if tolerance >= largest_miss and from < days.size {
+    result is some(band) and (band.to == days.size or days[band.to].edge is :pinned)
   }
 
   var longest: Band? = none
@@ -83,6 +91,8 @@ pub fn longest_band(days: [Day], from: Size, tolerance: Size) -> Band? {
 
 // A table that meets the tolerance with as few bands as any can, unless that's over `most_bands`.
 pub fn fewest_bands(days: [Day], tolerance: Size, most_bands: Size) -> List<Band>? {
+  claim terminates
+  claim never panics
   claim if result is some(bands) {
     bands.size <= most_bands
       and meets(days, bands, tolerance)
@@ -91,9 +101,15 @@ pub fn fewest_bands(days: [Day], tolerance: Size, most_bands: Size) -> List<Band
 
   claim if result is none { is_out_of_reach(days, most_bands, tolerance) }
 
+  // With a wide enough tolerance, only a pin ends a band.
+  claim if tolerance >= largest_miss and has_room(days, most_bands) { result is not none }
+
   var bands = List<Band>(), from: Size = 0
   while from < days.size {
     invariant is_table_to(days, bands, from) and all_follow(days, bands, tolerance)
+    invariant if tolerance >= largest_miss and from < days.size {
+      bands.size <= pins_in(days[1..from + 1])
+    }
 
     // No table that meets the tolerance gets further with the same number of bands.
     invariant every rival: List<Band> {
@@ -124,9 +140,11 @@ spec fn is_behind(rival: [Band], count: Int, day: Int) -> Bool {
 // A table whose worst miss is `worst`, which no table of so few bands can beat.
 pub data Best { bands: List<Band>, worst: Size }
 
-// There have to be fewer pins than `most_bands`.
 pub fn best_table(days: [Day], most_bands: Size) -> Best {
   require days.size > 0
+  proved require has_room(days, most_bands)
+  claim terminates
+  claim never panics
   claim result.bands.size <= most_bands and meets(days, result.bands, result.worst)
   claim is_out_of_reach(days, most_bands, result.worst - 1)
 
@@ -149,10 +167,16 @@ pub fn best_table(days: [Day], most_bands: Size) -> Best {
 
 // Doubles the tolerance until some table meets it.
 fn first_table(days: [Day], most_bands: Size) -> Best {
+  proved require has_room(days, most_bands)
+  claim terminates
+  claim never panics
   claim result.bands.size <= most_bands and meets(days, result.bands, result.worst)
 
   var tolerance: Size = 128
   loop {
+    invariant 0 < tolerance < 2 * largest_miss
+    decreases 2 * largest_miss - tolerance
+
     if fewest_bands(days, tolerance, most_bands) is some(bands) {
       return Best { bands, worst: tolerance }
     }
