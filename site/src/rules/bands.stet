@@ -117,6 +117,8 @@ pub fn miss_on(days: [Day], band: Band, day: Size) -> Miss {
 // The worst miss of a whole table.
 pub fn worst_of(days: [Day], bands: [Band]) -> Miss {
   require bands.size > 0
+  proved require every band in bands { band.from < band.to <= days.size }
+  claim never panics
   claim every tolerance: Int {
     (result.size <= tolerance) == all_follow(days, bands, tolerance)
   }

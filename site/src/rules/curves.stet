@@ -21,13 +21,14 @@ pub fn Interval.limit(self, side: Side) -> Int {
 }
 
 // A handle, with each curve's slope there. It's in grains and days.
-data Knot { day: Int, lower: F64, upper: F64, lower_slope: F64 = 0.0, upper_slope: F64 = 0.0 }
+data Knot { day: Age, lower: F64, upper: F64, lower_slope: F64 = 0.0, upper_slope: F64 = 0.0 }
 
 pub type Curves { knots: List<Knot>, places: Places }
+  claim @knots.size > 0
 
 // No handle is older than this day.
 pub spec fn Curves.ends_by(self, day: Int) -> Bool {
-  @knots.size > 0 and every knot in @knots { 0 <= knot.day <= day }
+  every knot in @knots { knot.day <= day }
 }
 
 // That's why a search of the days up to the oldest handle is enough for every age.
@@ -36,10 +37,10 @@ pub proof fn is_level_after(curves: Curves, last_day: Size, day: Size) {
   claim if curves.on(day) returns limits { curves.on(last_day) == limits }
 }
 
-// There has to be at least one handle.
 pub fn Curves.new(handles: [Point], places: Places) -> Curves {
+  require handles.size > 0
   claim every day: Int {
-    if handles.size > 0 and every handle in handles { handle.age <= day } { result.ends_by(day) }
+    if every handle in handles { handle.age <= day } { result.ends_by(day) }
   }
 
   var knots = handles.map(handle => Knot {
@@ -99,12 +100,16 @@ pub fn Curves.on(self, day: Int) -> Interval {
   Interval { lower, upper: max(upper, lower + 1) }
 }
 
+// An Amount is at most a trillion grains from zero, so this leaves room for rounding.
+const most_grains = 1_500_000_000_000
+
 // The Hermite cubic with these ends and slopes, at a share of its length.
 fn cubic(start: F64, start_slope: F64, end: F64, end_slope: F64, share: F64) -> Int {
   rest = 1.0 - share
   blend = share * share * (3.0 - 2.0 * share)
   value = start + (end - start) * blend + share * rest * (start_slope * rest - end_slope * share)
-  value.round().to_int() else panic("a curve stays between its handles")
+  value.round().to_int(low: -most_grains, high: most_grains)
+    else panic("a curve stays between its handles")
 }
 
 // A new handle that lies on the curves. It's none where they're too close to tell apart.

@@ -35,10 +35,11 @@ fn expect_well_behaved(handles: [Point], places: Places) {
 }
 
 test "the curves pass through every handle, and neither overshoot nor pinch" (
-  handles: List<Point>,
+  first: Point,
+  more: List<Point>,
   places: Places,
 ) {
-  expect_well_behaved(points_of(handles).list, places)
+  expect_well_behaved(points_of([first] + more).list, places)
 }
 
 test "curves that would cross if each went its own way are kept apart" {

@@ -1,4 +1,5 @@
 // The table of bands for a study.
+import ./age { Age }
 import ./amount { grains_per_step }
 import ./bands {
   Band, Day, Edge, Miss, Target, all_follow, has_a_day_for_each_band, has_every_day, is_miss_of,
@@ -47,6 +48,10 @@ pub type Plan {
 
 pub fn Plan.new(study: Study) -> Plan {
   claim identical(result.study, study)
+
+  // Every study has a plan, unless the curves' floating-point sums leave the range of a limit.
+  claim terminates
+  claim never panics except [curves.cubic]
 
   curves = Curves(study.handles.list, study.settings.places)
   days = days_of(study, curves)
@@ -99,7 +104,7 @@ fn days_of(study: Study, curves: Curves) -> List<Day> {
     Day {
       lower: target(limits.lower, width, study.settings.basis),
       upper: target(limits.upper, width, study.settings.basis),
-      edge: edge_on(study, day),
+      edge: edge_on(study, Age(day)),
     }
   })
 }
@@ -109,7 +114,7 @@ fn target(value: Int, width: Int, basis: Basis) -> Target {
   Target { value, scale: max(if basis is :width { width } else { value.abs() }, grains_per_step) }
 }
 
-fn edge_on(study: Study, day: Int) -> Edge {
+fn edge_on(study: Study, day: Age) -> Edge {
   if study.pins.any(pin => pin == day) { return :pinned }
   if study.settings.spacing.allows(day) { :free } else { :barred }
 }

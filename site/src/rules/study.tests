@@ -25,6 +25,14 @@ test "a handle can't land on another, and the last one stays" {
   expect study == steady_study()
 }
 
+test "a study never has curves without handles" {
+  expect Study(Settings {}, Points()) fails :no_values
+  var study = steady_study()
+  study.references = Points()
+  expect study.fit_curves() fails :no_values
+  expect study.handles == steady_study().handles
+}
+
 test "each spacing allows the ages that it names" {
   ages = [13, 30, 31, 42, 98, 182, 365, 699, 730, 760, 1095]
   expect ages.filter(day => Spacing.round.allows(day)) == [13, 30, 42, 182, 365, 730, 1095]

@@ -1,0 +1,66 @@
+import ./age { Age }
+import ./curves { Curves }
+import ./helpers { point, points_of }
+import ./points { Point }
+import ./study { BandCount, Settings, Spacing }
+
+// The worst miss as a reviewer would work it out, from the study and the table alone.
+fn measured_miss(study: Study, bands: [Band]) -> Int {
+  curves = Curves(study.handles.list, study.settings.places)
+  var worst = 0
+  for i, band in bands {
+    until = bands.get(i + 1)?.from else 50_000
+    for day in band.from..until {
+      limits = curves.on(day)
+      for (limit, curve) in [(band.lower, limits.lower), (band.upper, limits.upper)] {
+        whole = if study.settings.basis is :width {
+          limits.upper - limits.lower
+        } else {
+          curve.abs()
+        }
+
+        worst = max(worst, ((limit * 1000 - curve).abs() * 1000).ceil_div(max(whole, 1000)))
+      }
+    }
+  }
+
+  worst
+}
+
+fn expect_promises_kept(study: Study) {
+  plan = Plan(study)
+  starts = plan.bands.map(band => Int(band.from))
+  expect starts.size <= study.most_bands and study.pins.all(pin => starts.has(pin))
+  expect plan.worst.size == measured_miss(study, plan.bands)
+}
+
+test "a study of any ages has a table, with the worst miss that it reports" (
+  first: Point,
+  more: List<Point>,
+  pins: List<Age>,
+  settings: Settings,
+  most_bands: BandCount,
+) {
+  set_time_limit(120s)
+  var study = Study(settings, points_of([first] + more), most_bands: most_bands)
+  for pin in pins {
+    study.pin(pin) catch _ {}
+  }
+
+  expect_promises_kept(study)
+}
+
+test "a lifetime of the widest swings has a table when every band but one is pinned" {
+  set_time_limit(120s)
+  values = points_of([
+    point(0, -1_000_000, -999_999.999),
+    point(1, 999_999.999, 1_000_000),
+    point(20_000, -1_000_000, 1_000_000),
+    point(43_829, 0, 0.001),
+    point(43_830, -1_000_000, -999_999.999),
+  ])
+  settings = Settings { places: 3, basis: each(Basis.all), spacing: each(Spacing.birthdays, :days) }
+  var study = Study(settings, values, most_bands: 20)
+  for pin in [43_830, 43_829, 2] + List.filled_by(16, i => 2000 * (i + 1)) { study.pin(Age(pin)) }
+  expect_promises_kept(study)
+}
