@@ -30,8 +30,35 @@ pub fn is_birthday(day: Int) -> Bool {
 // For the first three months, people count a baby's age in days and weeks.
 pub fn is_early(day: Int) -> Bool { day < month_start(3) }
 
+// The ways to put an age in words. Weeks are seven days, and months and years are average ones, so
+// 48 months are 1,461 days, rounded down.
+pub spec fn is_words_for(words: [u8], day: Int) -> Bool {
+  (day == 0 and words == "birth")
+    or words == signed_decimal(day) + " d"
+    or (day % 7 == 0 and words == signed_decimal(day / 7) + " wk")
+    or any months in 0..=oldest_years * 12 {
+      days_over = day - months * 1461 / 48
+      day > 0 and 0 <= days_over <= 30 and words == in_words(months / 12, months % 12, days_over)
+    }
+}
+
+// As in "2 y 6 mo 3 d", without the parts that are zero.
+spec fn in_words(years: Int, months: Int, days: Int) -> [u8] {
+  beside(beside(counted(years, " y"), counted(months, " mo")), counted(days, " d"))
+}
+
+spec fn counted(count: Int, unit: [u8]) -> [u8] {
+  if count == 0 { [] } else { signed_decimal(count) + unit }
+}
+
+spec fn beside(first: [u8], second: [u8]) -> [u8] {
+  if first.size == 0 or second.size == 0 { first + second } else { first + " " + second }
+}
+
 // Writes an age exactly, as in "6 wk" or "2 y 6 mo 3 d".
 pub fn write(day: Int) -> Text {
+  claim if 0 <= day <= oldest_years * 1461 / 4 { is_words_for(result, day) }
+
   if day == 0 { return "birth" }
   if is_early(day) and not is_month_start(day) {
     return if day % 7 == 0 { "{day / 7} wk" } else { "{day} d" }
@@ -39,7 +66,15 @@ pub fn write(day: Int) -> Text {
 
   months = whole_months(day)
   parts = [(months / 12, "y"), (months % 12, "mo"), (day - month_start(months), "d")]
-  parts.filter(part => part.0 > 0).map(part => "{part.0} {part.1}").join(" ")
+  words = parts.filter(part => part.0 > 0).map(part => "{part.0} {part.1}").join(" ")
+  prove if day > 0 { 0 <= day - months * 1461 / 48 <= 30 }
+  prove if day > 0 {
+    words == in_words(months / 12, months % 12, day - months * 1461 / 48)
+  } by {
+    cases months / 12 > 0, months % 12 > 0, day > month_start(months)
+  }
+
+  words
 }
 
 // Names the day on which someone reaches an age, as in "13th birthday".

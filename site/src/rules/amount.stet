@@ -35,6 +35,8 @@ pub fn places_of(amount: Amount) -> Places {
 
 // Writes a band's limit just as the results system will hold it.
 pub fn write_steps(steps: Int, places: Int) -> Text {
+  claim if places >= 0 { result == fixed_point_text(steps, places) }
+
   if places == 0 { return "{steps}" }
   sign = if steps < 0 { "-" } else { "" }
   per_unit = 10.pow(places)
@@ -47,4 +49,8 @@ pub fn write_grains(grains: Int, places: Places) -> Text {
 }
 
 // Writes tenths of a percent, which is how misses are measured.
-pub fn write_percent(tenths: Int) -> Text { "{write_steps(tenths, 1)}%" }
+pub fn write_percent(tenths: Int) -> Text {
+  claim result == fixed_point_text(tenths, 1) + "%"
+
+  "{write_steps(tenths, 1)}%"
+}
