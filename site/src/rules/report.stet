@@ -1,9 +1,9 @@
 // The table of bands as it's shown for review, and as it's exported.
 import csv
 import fields
-import ./age
+import ./age { is_words_for }
 import ./amount { write_percent, write_steps }
-import ./bands { worst_of_band }
+import ./bands { Band, follows, is_miss_of, worst_of_band }
 import ./plan { Plan }
 import ./wording
 
@@ -31,15 +31,33 @@ pub fn rows(plan: Plan) -> List<Row> {
     }
   }
 
-  // Each row has its band's limits.
+  // Each row says what's so of its band.
   claim result.size == plan.bands.size and every i, band in plan.bands {
-    result[i].lower == write_steps(band.lower, plan.study.settings.places)
-      and result[i].upper == write_steps(band.upper, plan.study.settings.places)
+    result[i].number == i + 1 and tells_of(result[i], band, plan)
+  }
+
+  // No row looks better or worse than the verdict allows.
+  claim result.all(it => it.is_within) == plan.is_within(plan.study.settings.tolerance)
+  claim any it in result { it.miss == fixed_point_text(plan.worst.size, 1) + "%" }
+
+  // Every pin starts a row, which is marked.
+  claim every pin in plan.study.pins {
+    any it in result { it.first_day == pin and it.is_pinned }
   }
 
   all = List.filled_by(plan.bands.size, i => row(plan, i))
   prove every day: Size {
     every j in 0..all.size { has_day(all[j], day) == (j == plan.position_of(day)) }
+  }
+
+  // The row that has the worst day shows the worst miss.
+  prove every i, band in plan.bands {
+    if is_miss_of(plan.days, band, plan.worst) {
+      all[i].miss == fixed_point_text(plan.worst.size, 1) + "%"
+    }
+  } by {
+    prove not follows(plan.days, band, plan.worst.size - 1)
+    prove worst_of_band(plan.days, band).size == plan.worst.size
   }
 
   all
@@ -49,7 +67,34 @@ spec fn has_day(row: Row, day: Int) -> Bool {
   row.first_day <= day and (row.last_day is not some(last) or day <= last)
 }
 
+spec fn tells_of(row: Row, band: Band, plan: Plan) -> Bool {
+  settings = plan.study.settings
+  row.first_day == band.from
+    and row.last_day == plan.last_day_of(band)
+    and has_its_ages_in_words(row)
+    and row.lower == fixed_point_text(band.lower, settings.places)
+    and row.upper == fixed_point_text(band.upper, settings.places)
+    and row.is_within == follows(plan.days, band, settings.tolerance.units)
+    and row.is_pinned == plan.study.pins.has(row.first_day)
+    and any tenths: Int {
+      row.miss == fixed_point_text(tenths, 1) + "%"
+        and follows(plan.days, band, tenths)
+        and not follows(plan.days, band, tenths - 1)
+    }
+}
+
+// A row is "to under" the day after its last.
+spec fn has_its_ages_in_words(row: Row) -> Bool {
+  is_words_for(row.from, row.first_day) and match row.last_day {
+    some(last) => row.until is some(until) and is_words_for(until, last + 1)
+    none => row.until is none
+  }
+}
+
 fn row(plan: Plan, position: Size) -> Row {
+  proved require position < plan.bands.size
+  claim result.number == position + 1 and tells_of(result, plan.bands[position], plan)
+
   band = plan.bands[position]
   last_day = plan.last_day_of(band)
   miss = worst_of_band(plan.days, band).size
@@ -68,6 +113,11 @@ fn row(plan: Plan, position: Size) -> Row {
 }
 
 pub fn Row.ages(self) -> Text {
+  claim if @until is some(until) { result == @from + " to under " + until }
+  claim if @until is none {
+    result == if @first_day == 0 { "all ages" } else { @from + " and over" }
+  }
+
   match @until {
     some(until) => "{@from} to under {until}"
     none if @first_day == 0 => "all ages"
