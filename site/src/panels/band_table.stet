@@ -6,13 +6,14 @@ import widgets/toasts
 import ../desk
 import ../rules/age { Age }
 import ../rules/report { Row }
+import ../rules/spreadsheet
 import ./pins { PinButton }
 import ./result_check { ResultCheck }
 
 action copy_table() {
   skip if running
 
-  if await Clipboard.write(report.export(desk.plan, '\t')) {
+  if await Clipboard.write(spreadsheet.write(desk.plan, '\t')) {
     toasts.show("Copied. Paste it into a spreadsheet.", kind: :success)
   } else {
     toasts.show("This browser wouldn’t copy it. Download it instead.", kind: :error)
@@ -21,7 +22,7 @@ action copy_table() {
 
 // The byte-order mark tells Excel that a unit such as µmol/L is UTF-8.
 fn download_table() {
-  text = "\u{feff}{report.export(desk.plan, ',')}"
+  text = "\u{feff}{spreadsheet.write(desk.plan, ',')}"
   Files.download(File([text], "{desk.study.settings.name} bands.csv"))
 }
 

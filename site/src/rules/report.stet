@@ -1,11 +1,9 @@
-// The table of bands as it's shown for review, and as it's exported.
-import csv
+// The table of bands as it's shown for review.
 import fields
 import ./age { is_words_for }
 import ./amount { write_percent, write_steps }
 import ./bands { Band, follows, is_miss_of, worst_of_band }
 import ./plan { Plan }
-import ./wording
 
 // The oldest band has no `until` and no `last_day`.
 pub data Row {
@@ -123,27 +121,4 @@ pub fn Row.ages(self) -> Text {
     none if @first_day == 0 => "all ages"
     none => "{@from} and over"
   }
-}
-
-// The table for a spreadsheet. Each row names the test, so that it makes sense by itself.
-pub fn export(plan: Plan, separator: csv.Separator) -> Text {
-  settings = plan.study.settings
-  var out = csv.Writer.for_people(separator)
-  out.write_row([
-    "Test", "Band", "Ages", "First day", "Last day", "Lower", "Upper", "Unit",
-    "Worst miss (of {settings.basis.label})", "Within {wording.tolerance(settings)}", "Pinned",
-  ])
-  for it in rows(plan) {
-    out.write_row([
-      settings.name, "{it.number}", it.ages(), "{it.first_day}",
-      it.last_day.map(day => "{day}") else "", it.lower, it.upper, settings.unit, it.miss,
-      yes_or_no(it.is_within), yes_or_no(it.is_pinned),
-    ])
-  }
-
-  out.take_text()
-}
-
-fn yes_or_no(answer: Bool) -> Text {
-  if answer { "yes" } else { "no" }
 }

@@ -1,0 +1,80 @@
+// The table of bands as it's copied or downloaded.
+import csv
+import ./plan { Plan }
+import ./report { Row, rows }
+import ./study { Settings }
+import ./wording
+
+pub fn write(plan: Plan, separator: csv.Separator) -> Text {
+  // The writer is given each line once, in order.
+  claim before csv.Writer.write_row(_, cells) {
+    lines(plan).get(csv.Writer.write_row.calls.size) == some(cells)
+  }
+
+  claim csv.Writer.write_row.calls.size == plan.bands.size + 1
+
+  var out = csv.Writer.for_people(separator)
+  for line in lines(plan) { out.write_row(line) }
+  out.take_text()
+}
+
+// The headings, and then the rows. Each row names the test, so that it makes sense by itself.
+fn lines(plan: Plan) -> List<List<Text>> {
+  claim result.size == plan.bands.size + 1
+  claim every i, row in rows(plan) {
+    is_line_for(result[i + 1], result[0], row, plan.study.settings)
+  }
+
+  settings = plan.study.settings
+  var all: List<List<Text>> = [headings(settings)]
+  for row in rows(plan) { all.push(cells_of(row, settings)) }
+  all
+}
+
+fn headings(settings: Settings) -> List<Text> {
+  [
+    "Test", "Band", "Ages", "First day", "Last day", "Lower", "Upper", "Unit",
+    "Worst miss (of {settings.basis.label})", "Within {wording.tolerance(settings)}", "Pinned",
+  ]
+}
+
+fn cells_of(row: Row, settings: Settings) -> List<Text> {
+  claim is_line_for(result, headings(settings), row, settings)
+
+  [
+    settings.name, "{row.number}", row.ages(), "{row.first_day}",
+    row.last_day.map(day => "{day}") else "", row.lower, row.upper, settings.unit, row.miss,
+    yes_or_no(row.is_within), yes_or_no(row.is_pinned),
+  ]
+}
+
+fn yes_or_no(answer: Bool) -> Text {
+  if answer { "yes" } else { "no" }
+}
+
+// Each of the row's values is under its own heading.
+spec fn is_line_for(cells: [Text], heads: [Text], row: Row, settings: Settings) -> Bool {
+  cells.size == heads.size
+    and is_under(cells, heads, "Test", settings.name)
+    and is_under(cells, heads, "Unit", settings.unit)
+    and is_under(cells, heads, "Band", signed_decimal(row.number))
+    and is_under(cells, heads, "Ages", row.ages())
+    and is_under(cells, heads, "First day", signed_decimal(row.first_day))
+    and is_under(
+      cells,
+      heads,
+      "Last day",
+      if row.last_day is some(day) { signed_decimal(day) } else { [] },
+    )
+    and is_under(cells, heads, "Lower", row.lower)
+    and is_under(cells, heads, "Upper", row.upper)
+    and is_under(cells, heads, "Worst miss", row.miss)
+    and is_under(cells, heads, "Within", if row.is_within { "yes" } else { "no" })
+    and is_under(cells, heads, "Pinned", if row.is_pinned { "yes" } else { "no" })
+}
+
+spec fn is_under(cells: [Text], heads: [Text], title: [u8], value: [u8]) -> Bool {
+  heads.find_where(head => head.starts_with(title)) is some(at)
+    and at < cells.size
+    and cells[at] == value
+}

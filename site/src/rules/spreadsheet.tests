@@ -1,0 +1,71 @@
+import ./age { Age }
+import ./amount { Exact, to_grains }
+import ./helpers { point, points_of, steady_study }
+import ./points { Point }
+import ./study { BandCount, Study }
+
+fn read_back(plan: Plan, separator: csv.Separator) -> List<List<Text>> {
+  csv.rows(write(plan, separator), separator)
+}
+
+// The first and last days of a span such as "2 wk to under 1 y".
+fn days_in(span: Str) -> (Int?, Int?) {
+  if span == "all ages" { return (0, none) }
+  if span.strip_suffix(" and over") is some(from) { return (age.read(from), none) }
+  (from, some(until)) = span.cut_text(" to under ") else panic("a span has two ends")
+  (age.read(from), age.read(until).map(day => day - 1))
+}
+
+fn grains_in(cell: Str, settings: Settings) -> Int {
+  Exact.read(cell).map(limit => limit.units * 10.pow(settings.places)) else panic("it's a number")
+}
+
+test "whoever types the text in gets the bands back, whatever the test is called" (
+  first: Point,
+  more: List<Point>,
+  pins: List<Age>,
+  settings: Settings,
+  most_bands: BandCount,
+  has_tabs: Bool,
+) {
+  var study = Study(settings, points_of([first] + more), most_bands: most_bands)
+  for pin in pins {
+    study.pin(pin) catch _ {}
+  }
+
+  plan = Plan(study)
+  table = read_back(plan, if has_tabs { '\t' } else { ',' })
+  expect table.size == plan.bands.size + 1
+  var next_day: Int? = 0
+  for i, band in plan.bands {
+    [name, _, span, first_day, last_day, lower, upper, unit, _, _, pinned] =
+      table[i + 1] else panic("a row has eleven cells")
+    expect (csv.unescape_formula(name), csv.unescape_formula(unit))
+      == (settings.name, settings.unit)
+    expect first_day.to_int() == next_day and next_day == some(band.from)
+    expect days_in(span) == (first_day.to_int(), last_day.to_int())
+    expect grains_in(lower, settings) == band.lower * 1000
+    expect grains_in(upper, settings) == band.upper * 1000
+    expect (pinned == "yes") == study.pins.any(pin => pin == band.from)
+    next_day = last_day.to_int().map(day => day + 1)
+  }
+
+  expect next_day is none
+}
+
+test "a name can't shift the columns or run as a formula, and a negative limit stays a number" {
+  settings = Settings { name: "=1+1,\t\"x\"\ny", unit: "@µmol/L", places: 2, tolerance: 100 }
+  plan = Plan(Study(settings, points_of([point(0, -2.5, -0.05)])))
+  [heads, cells] = read_back(plan, each(',', '\t')) else panic("there's one band")
+  expect heads[9] == "Within 100%"
+  expect cells == [
+    "'=1+1,\t\"x\"\ny", "1", "all ages", "0", "", "-2.50", "-0.05", "'@µmol/L", "0.0%", "yes", "no",
+  ]
+}
+
+test "the headings say what a miss is a share of, and what it's held to" {
+  var study = steady_study()
+  (study.settings.basis, study.settings.tolerance) = (:limit, 2.5)
+  expect read_back(Plan(study), ',')[0][8..10]
+    == ["Worst miss (of the limit itself)", "Within 2.5%"]
+}
