@@ -24,12 +24,14 @@ pub live can_redo = @history.can_redo()
 
 // Makes a change as one step of Undo. If it's refused, this says why and returns false.
 pub fn change(make_change: fn(edit Study) fails Refusal) -> ignorable Bool {
+  catch_up()
   settle(changed(make_change) else return false)
   true
 }
 
 // Replaces the open study with another.
 pub fn open(next: Study) {
+  catch_up()
   settle(next)
   toasts.show("Opened {next.settings.name}. Undo brings back the test that was here.")
 }
@@ -37,7 +39,10 @@ pub fn open(next: Study) {
 // Shows a change without saving it. Each preview takes the place of the one before.
 pub fn preview(make_change: fn(edit Study) fails Refusal) { @draft = changed(make_change) }
 
-pub fn keep_preview() { settle(copy @study) }
+pub fn keep_preview() {
+  catch_up()
+  settle(copy @study)
+}
 
 pub fn drop_preview() { @draft = none }
 
@@ -61,16 +66,21 @@ fn settle(next: Study) {
 }
 
 pub fn undo_change() {
+  catch_up()
   var restored = copy @settled
   if @history.undo(edit restored) { @store.set(restored) }
   @draft = none
 }
 
 pub fn redo_change() {
+  catch_up()
   var restored = copy @settled
   if @history.redo(edit restored) { @store.set(restored) }
   @draft = none
 }
+
+// Another tab may have saved without this one hearing yet. Saving over that would lose its pins.
+fn catch_up() { @store.read_again() }
 
 // Another tab has changed the study, and undoing past that would erase its work.
 fn start_afresh() {

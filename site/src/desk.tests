@@ -1,7 +1,7 @@
 import json
 import test_tabs { css, open_tab }
 import ./rules/helpers { steady_study }
-import ./visits { enter }
+import ./visits { enter, first_days, open_with, saved_study }
 
 with test_tabs
 
@@ -37,6 +37,9 @@ test "work goes on when the browser can't save it" {
   tab.set_storage_full(true)
   enter(tab, "Bands allowed", "3")
   expect tab.count(css(".band")) == 3
+  enter(tab, "Pin an edge at", "1000 d")
+  enter(tab, "Tolerance, %", "33")
+  expect first_days(tab).size == 3 and first_days(tab).has("1000")
 }
 
 test "a saved study that breaks the rules isn't mistaken for the example" {
@@ -44,4 +47,23 @@ test "a saved study that breaks the rules isn't mistaken for the example" {
   tab.store(:local, "study", json.encode(steady_study()).replace(`"upper":100`, `"upper":0`))
   tab.reload()
   expect tab.has_text(css("main > .alert"), "couldn’t be read, so this is an example.")
+}
+
+// News of a save takes a while to reach the other tabs.
+test "a pin from another tab isn't lost by a tab that hasn't heard of it" {
+  set_time_limit(120s)
+  tab = open_with(steady_study(most_bands: 3))
+  enter(tab, "Tolerance, %", "20")
+  var pinned = steady_study(most_bands: 3)
+  pinned.pin(1000)
+  tab.store(:local, "study", json.encode(pinned), is_heard: false)
+  match each("a setting", "a key", "a click", "a pin", "Undo") {
+    "a setting" => enter(tab, "Tolerance, %", "33")
+    "a key" => tab.press_in("Upper handle at birth: 100", "up")
+    "a click" => tab.click(css("#handle-1-upper"))
+    "a pin" => enter(tab, "Pin an edge at", "8 y")
+    else => tab.click("Undo")
+  }
+
+  expect saved_study(tab).pins.has(1000) and first_days(tab).has("1000")
 }

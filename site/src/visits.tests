@@ -53,8 +53,9 @@ pub fn press_at(tab: BrowserTab, x: F64, y: F64) {
   tab.pointer_down()
 }
 
-// The handles as they were last saved.
-pub fn saved_handles(tab: BrowserTab) -> List<Point> {
-  saved = json.try_decode<Study>(tab.stored(:local, "study") else "") else panic("a study is saved")
-  saved.handles.list
+// The study as it was last saved.
+pub fn saved_study(tab: BrowserTab) -> Study {
+  json.try_decode<Study>(tab.stored(:local, "study") else "") else panic("a study is saved")
 }
+
+pub fn saved_handles(tab: BrowserTab) -> List<Point> { saved_study(tab).handles.list }
