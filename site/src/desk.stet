@@ -3,8 +3,10 @@
 import storage
 import extra/undo
 import widgets/toasts
+import ./rules/age { Age }
 import ./rules/examples { Example }
 import ./rules/plan { Plan }
+import ./rules/points { Point }
 import ./rules/study { Refusal, Study }
 import ./rules/wording
 
@@ -12,11 +14,14 @@ live store = storage.slot("study", Example.hemoglobin.study(), on.outside_change
 
 var history = undo.History<Study>.new(max_steps: 200)
 
-// What the study would be if the drag that's under way ended now.
-var draft: Study? = none
+// What a drag does. It's kept in place of a changed study, which could go stale.
+pub type Pull = handle(from: Age, to: Point) | edge(Age)
+
+// The drag that's under way, if it would be accepted.
+var pull: Pull? = none
 
 pub live settled = @store.value
-pub live study = @draft else @settled
+pub live study = if @pull is some(pull) { previewed(@settled, pull) } else { @settled }
 pub live plan = Plan(@study)
 pub live is_unreadable = @store.is_unreadable
 pub live can_undo = @history.can_undo()
@@ -25,8 +30,15 @@ pub live can_redo = @history.can_redo()
 // Makes a change as one step of Undo. If it's refused, this says why and returns false.
 pub fn change(make_change: fn(edit Study) fails Refusal) -> ignorable Bool {
   catch_up()
-  settle(changed(make_change) else return false)
+  keep(changed(make_change) else return false)
   true
+}
+
+pub fn unpin(day: Age) {
+  catch_up()
+  var next = copy @settled
+  next.unpin(day)
+  settle(next)
 }
 
 // Replaces the open study with another.
@@ -36,15 +48,32 @@ pub fn open(next: Study) {
   toasts.show("Opened {next.settings.name}. Undo brings back the test that was here.")
 }
 
-// Shows a change without saving it. Each preview takes the place of the one before.
-pub fn preview(make_change: fn(edit Study) fails Refusal) { @draft = changed(make_change) }
+// Shows a drag without saving it. Each preview takes the place of the one before.
+pub fn preview(pull: Pull) {
+  @pull = if changed((edit study) => apply(edit study, pull)) is none { none } else { pull }
+}
 
 pub fn keep_preview() {
   catch_up()
-  settle(copy @study)
+  if @pull.take() is some(pull) { change((edit study) => apply(edit study, pull)) }
 }
 
-pub fn drop_preview() { @draft = none }
+pub fn drop_preview() { @pull = none }
+
+fn apply(edit study: Study, pull: Pull) {
+  match pull {
+    :handle(from, to) => study.move_handle(from, to)
+    :edge(day) => study.pin(day)
+  }
+}
+
+fn previewed(study: Study, pull: Pull) -> Study {
+  claim result.keeps_pins_of(study)
+
+  var next = study
+  apply(edit next, pull) catch _ { return study }
+  next
+}
 
 fn changed(make_change: fn(edit Study) fails Refusal) -> Study? {
   var next = @settled
@@ -56,27 +85,35 @@ fn changed(make_change: fn(edit Study) fails Refusal) -> Study? {
   next
 }
 
+// Each handler that passes a change to `change` has to prove this, including any that's added
+// later.
+fn keep(next: Study) {
+  proved require next.keeps_pins_of(@settled)
+
+  settle(next)
+}
+
 fn settle(next: Study) {
   if next != @settled {
     @history.record(@settled)
     @store.set(next)
   }
 
-  @draft = none
+  @pull = none
 }
 
 pub fn undo_change() {
   catch_up()
   var restored = copy @settled
   if @history.undo(edit restored) { @store.set(restored) }
-  @draft = none
+  @pull = none
 }
 
 pub fn redo_change() {
   catch_up()
   var restored = copy @settled
   if @history.redo(edit restored) { @store.set(restored) }
-  @draft = none
+  @pull = none
 }
 
 // Another tab may have saved without this one hearing yet. Saving over that would lose its pins.
@@ -85,5 +122,5 @@ fn catch_up() { @store.read_again() }
 // Another tab has changed the study, and undoing past that would erase its work.
 fn start_afresh() {
   @history.clear()
-  @draft = none
+  @pull = none
 }

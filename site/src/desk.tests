@@ -52,16 +52,17 @@ test "a saved study that breaks the rules isn't mistaken for the example" {
 // News of a save takes a while to reach the other tabs.
 test "a pin from another tab isn't lost by a tab that hasn't heard of it" {
   set_time_limit(120s)
-  tab = open_with(steady_study(most_bands: 3))
-  enter(tab, "Tolerance, %", "20")
-  var pinned = steady_study(most_bands: 3)
+  tab = open_with(steady_study())
+  enter(tab, "Pin an edge at", "1 y")
+  var pinned = saved_study(tab)
   pinned.pin(1000)
   tab.store(:local, "study", json.encode(pinned), is_heard: false)
-  match each("a setting", "a key", "a click", "a pin", "Undo") {
+  match each("a setting", "a key", "a click", "a pin", "an unpin", "Undo") {
     "a setting" => enter(tab, "Tolerance, %", "33")
     "a key" => tab.press_in("Upper handle at birth: 100", "up")
     "a click" => tab.click(css("#handle-1-upper"))
     "a pin" => enter(tab, "Pin an edge at", "8 y")
+    "an unpin" => tab.click(css(".band-table [aria-label='Pin 1 y']"))
     else => tab.click("Undo")
   }
 

@@ -58,7 +58,7 @@ pub fn move(event: PointerEvent) {
     }
     :edge(from) => {
       day = pulls.pulled_edge(drag.before, from, across, frame.ages)
-      desk.preview((edit study) => study.pin(day))
+      desk.preview(:edge(day))
     }
   }
 }
@@ -102,7 +102,7 @@ fn grip_of(press: Press) -> Grip? {
 }
 
 fn show_handle(from: Age, handle: Point) {
-  desk.preview((edit study) => study.move_handle(from, handle))
+  desk.preview(:handle(from, handle))
   @chosen = handle.age
 }
 

@@ -5,7 +5,11 @@ import ../rules/age { Age }
 import ../rules/sheet
 
 fn toggle(day: Age) {
-  desk.change((edit study) => if study.pins.has(day) { study.unpin(day) } else { study.pin(day) })
+  if desk.settled.pins.has(day) {
+    desk.unpin(day)
+  } else {
+    desk.change((edit study) => study.pin(day))
+  }
 }
 
 pub view PinButton(day: Age, children: view()) {

@@ -1,6 +1,6 @@
-import test_tabs { css, role }
+import test_tabs { BrowserTab, css, wait }
 import ../rules/helpers { steady_study }
-import ../visits { enter, first_days, open_with }
+import ../visits { enter, first_days, open_with, point_to, press_at, saved_study }
 
 with test_tabs
 
@@ -36,4 +36,54 @@ test "an age with no unit isn't guessed at" {
   tab = open_with(steady_study(most_bands: 2))
   enter(tab, "Pin an edge at", "3")
   expect tab.has_text(css(".problem"), "“3” isn’t an age.") and first_days(tab) == ["0", "1826"]
+}
+
+// The first days of the rows that are marked as pinned.
+fn pinned_days(tab: BrowserTab) -> List<Text> {
+  tab.texts(css(".band-table tr:has([aria-pressed=true]) td:nth-child(3)"))
+}
+
+// Takes a step that has to change the study, and leave both pins where they are.
+fn expect_pins_outlast(tab: BrowserTab, step: fn()) {
+  before = saved_study(tab)
+  step()
+  expect saved_study(tab) != before
+  expect saved_study(tab).pins == [1000, 5000] and pinned_days(tab) == ["1000", "5000"]
+}
+
+test "pins outlast each control that changes the study, and unpinning one leaves the other" {
+  set_time_limit(120s)
+  var study = steady_study()
+  study.pin(1000)
+  study.pin(5000)
+  tab = open_with(study)
+  tab.resize(1400, 900)
+  expect_pins_outlast(tab, () => {
+    box = tab.bounding_box(css("#handle-1-upper"))
+    tab.point_at(css("#handle-1-upper"), box.width / 2.0, box.height / 2.0)
+    tab.pointer_down()
+    point_to(tab, 20.0, 5.0)
+    expect pinned_days(tab) == ["1000", "5000"]
+    tab.pointer_up()
+  })
+
+  expect_pins_outlast(tab, () => tab.click("Remove handles"))
+  expect_pins_outlast(tab, () => tab.click("Fit curves to values"))
+  expect_pins_outlast(tab, () => tab.type("Edges fall on", "Birthdays"))
+  expect_pins_outlast(tab, () => tab.type("Decimals reported", "2"))
+  expect_pins_outlast(tab, () => tab.type("As a share of", "the limit itself"))
+  expect_pins_outlast(tab, () => enter(tab, "Tolerance, %", "50"))
+  wait(1s)
+  expect_pins_outlast(tab, () => tab.click(css(".bars button", text: "3")))
+  expect_pins_outlast(tab, () => {
+    tab.click("Edit test")
+    tab.type("Name", "Renamed")
+    tab.type("Age, lower limit and upper limit", "birth, 5, 6")
+    tab.click("Save")
+  })
+
+  expect_pins_outlast(tab, () => tab.click("Undo"))
+  expect_pins_outlast(tab, () => tab.click("Redo"))
+  tab.click(css(".band-table [aria-label='Pin 2 y 8 mo 26 d']"))
+  expect saved_study(tab).pins == [5000] and pinned_days(tab) == ["5000"]
 }

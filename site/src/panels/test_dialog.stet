@@ -18,30 +18,41 @@ pub fn open(wanted: Purpose) { @purpose = wanted }
 pub view TestDialog() {
   if @purpose is some(purpose) {
     <dialog.AlertDialog class="test-dialog" aria-labelledby="test-title" on.close={@purpose = none}>
-      <TestForm is_new={purpose is :start}/>
+      if purpose is :start { <NewTestForm/> } else { <EditTestForm/> }
     </dialog.AlertDialog>
   }
 }
 
-fn start(name: Str, unit: Str, values: Points) {
-  settings = Settings { name, unit, places: sheet.places_of(values) }
-  desk.open(Study(settings, values) catch _ { panic("a sheet that was read has values") })
+// These are two views, so that the page can claim that only the first replaces the study.
+view NewTestForm() {
+  <TestForm is_new={true} on.save={start(value)}/>
+}
+
+view EditTestForm() {
+  <TestForm is_new={false} on.save={revise(value)}/>
+}
+
+data Entry { name: Text, unit: Text, values: Points }
+
+fn start(entry: Entry) {
+  settings = Settings { name: entry.name, unit: entry.unit, places: sheet.places_of(entry.values) }
+  desk.open(Study(settings, entry.values) catch _ { panic("a sheet that was read has values") })
 }
 
 // The pins and the other settings stay, and so do the curves unless the values have changed. Finer
 // values bring more decimals with them, or the bands would round them away.
-fn revise(name: Str, unit: Str, values: Points) {
+fn revise(entry: Entry) {
   desk.change((edit study) => {
-    (study.settings.name, study.settings.unit) = (name, unit)
-    if values != study.references {
-      study.references = values
-      study.settings.places = max(study.settings.places, sheet.places_of(values))
+    (study.settings.name, study.settings.unit) = (entry.name, entry.unit)
+    if entry.values != study.references {
+      study.references = entry.values
+      study.settings.places = max(study.settings.places, sheet.places_of(entry.values))
       study.fit_curves()
     }
   })
 }
 
-view TestForm(is_new: Bool) {
+view TestForm(is_new: Bool, on.save: Entry) {
   var name = if is_new { "" } else { desk.settled.settings.name }
   var unit = if is_new { "" } else { desk.settled.settings.unit }
   var rows = if is_new { "" } else { sheet.write(desk.settled.references) }
@@ -59,12 +70,7 @@ view TestForm(is_new: Bool) {
       return
     }
 
-    if is_new {
-      start(@name.trim(), @unit.trim(), values)
-    } else {
-      revise(@name.trim(), @unit.trim(), values)
-    }
-
+    on.save(Entry { name: @name.trim(), unit: @unit.trim(), values })
     @purpose = none
   }
 

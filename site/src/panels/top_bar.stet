@@ -33,12 +33,7 @@ pub view TopBar() {
     <button class="ghost" on.click={test_dialog.open(:start)}>
       <Icon name={icons.plus}/>"New test"
     </button>
-    <menus.Menu class="ghost">
-      view label() { <Icon name={icons.flask_conical}/>"Examples" }
-      for example in Example.all {
-        <menus.MenuItem on.click={desk.open(example.study())}>{example.label}</menus.MenuItem>
-      }
-    </menus.Menu>
+    <ExampleMenu/>
     <uploads.FileButton
       class="ghost"
       accept=".json"
@@ -50,11 +45,24 @@ pub view TopBar() {
     <button class="ghost" on.click={save_file()}>
       <Icon name={icons.save}/><span class="word">"Save file"</span>
     </button>
-    <button class="ghost" disabled={not desk.can_undo} on.click={desk.undo_change()}>
-      <Icon name={icons.undo_2}/><span class="word">"Undo"</span>
-    </button>
-    <button class="ghost" disabled={not desk.can_redo} on.click={desk.redo_change()}>
-      <Icon name={icons.redo_2}/><span class="word">"Redo"</span>
-    </button>
+    <UndoButtons/>
   </header>
+}
+
+view ExampleMenu() {
+  <menus.Menu class="ghost">
+    view label() { <Icon name={icons.flask_conical}/>"Examples" }
+    for example in Example.all {
+      <menus.MenuItem on.click={desk.open(example.study())}>{example.label}</menus.MenuItem>
+    }
+  </menus.Menu>
+}
+
+view UndoButtons() {
+  <button class="ghost" disabled={not desk.can_undo} on.click={desk.undo_change()}>
+    <Icon name={icons.undo_2}/><span class="word">"Undo"</span>
+  </button>
+  <button class="ghost" disabled={not desk.can_redo} on.click={desk.redo_change()}>
+    <Icon name={icons.redo_2}/><span class="word">"Redo"</span>
+  </button>
 }

@@ -86,6 +86,10 @@ pub fn Study.last_day(self) -> Age {
   max(max(@handles.oldest(), @references.oldest()), max(@pins.max() else 0, 30))
 }
 
+pub spec fn Study.keeps_pins_of(self, earlier: Study) -> Bool {
+  every pin in earlier.pins { @pins.has(pin) }
+}
+
 pub fn Study.pin(edit self, day: Age) {
   claim succeeds == (day > 0 and not (old @pins).has(day) and old @pins.size + 1 < @most_bands)
   claim every other: Age {
