@@ -1,17 +1,23 @@
 // How a result is classified, and which results two sets of limits disagree about.
 import ./amount { grains_per_step }
-import ./bands { Band, Grains, largest_steps }
+import ./bands { Band, Grains, Steps, largest_steps }
 import ./curves { Interval }
 
 pub type Flag = low | normal | high
 
 // A result that's exactly on a limit is normal.
 pub fn flag(limits: Interval, value: Int) -> Flag {
+  claim (result is :normal) == (limits.lower <= value <= limits.upper)
+  claim (result is :low) == (value < limits.lower)
+
   if value < limits.lower { return :low }
   if value > limits.upper { :high } else { :normal }
 }
 
 pub fn interval_of(band: Band) -> Interval {
+  claim result.lower == band.lower * grains_per_step
+    and result.upper == band.upper * grains_per_step
+
   Interval(band.lower * grains_per_step, band.upper * grains_per_step)
 }
 
@@ -61,10 +67,41 @@ pub data Disagreement { key change: Change, least: Int, most: Int }
 
 // The results that could really be reported, and that the two sets of limits flag differently.
 pub fn disagreements(first: Interval, second: Interval) -> List<Disagreement> {
-  changes.filter_map(change => {
-    values = zone(first, second, change)
-    least = values.from.ceil_div(grains_per_step)
-    most = (values.to - 1).floor_div(grains_per_step)
-    if least <= most { Disagreement { change, least, most } } else { none }
-  })
+  // Each result that's listed changes in just the way that's said, and none that changes is left
+  // out.
+  claim every found in result {
+    found.change.first != found.change.second and every steps: Steps {
+      (found.least <= steps <= found.most) == (change_of(first, second, steps) == found.change)
+    }
+  }
+
+  claim every change in changes {
+    every steps: Steps {
+      if change_of(first, second, steps) == change {
+        any found in result { found.change == change }
+      }
+    }
+  }
+
+  changes.filter_map(change => disagreement(first, second, change))
+}
+
+fn disagreement(first: Interval, second: Interval, change: Change) -> Disagreement? {
+  claim if result is some(found) { found.change == change }
+  claim every steps: Steps {
+    (result is some(found) and found.least <= steps <= found.most)
+      == (change_of(first, second, steps) == change)
+  }
+
+  values = zone(first, second, change)
+  least = values.from.ceil_div(grains_per_step)
+  most = (values.to - 1).floor_div(grains_per_step)
+  if least <= most { Disagreement { change, least, most } } else { none }
+}
+
+spec fn change_of(first: Interval, second: Interval, steps: Steps) -> Change {
+  Change {
+    first: flag(first, steps * grains_per_step),
+    second: flag(second, steps * grains_per_step),
+  }
 }

@@ -8,6 +8,15 @@ import ./points { Side }
 pub data Jump { key day: Int, before: Band, after: Band }
 
 pub fn jumps(plan: Plan) -> List<Jump> {
+  // There's a jump at each edge, from the band of the day before to the band of that day.
+  claim result.map(jump => jump.day) == plan.bands[1..].map(band => Int(band.from))
+  claim every jump in result {
+    plan.bands.has(jump.before)
+      and plan.holds(jump.before, jump.day - 1)
+      and plan.bands.has(jump.after)
+      and plan.holds(jump.after, jump.day)
+  }
+
   List.filled_by(plan.bands.size - 1, i => Jump {
     day: plan.bands[i + 1].from,
     before: plan.bands[i],
