@@ -57,6 +57,9 @@ pub fn Points.oldest(self) -> Age { @list.last()?.age else 0 }
 // Adds a point, in place of any that has the same age.
 pub fn Points.put(edit self, point: Point) {
   claim @list.has(point)
+  claim every other: Point {
+    if other.age != point.age { @list.has(other) == (old @list).has(other) }
+  }
 
   position = @list.find_where(other => other.age >= point.age) else @list.size
   if @list.get(position)?.age == some(point.age) {
@@ -68,6 +71,9 @@ pub fn Points.put(edit self, point: Point) {
 
 pub fn Points.remove(edit self, age: Int) {
   claim @list.size >= old @list.size - 1
+  claim every other: Point {
+    @list.has(other) == ((old @list).has(other) and other.age != age)
+  }
 
   if @list.find_where(point => point.age == age) is some(position) { _ = @list.remove(position) }
 }

@@ -82,6 +82,7 @@ pub fn Study.new(settings: Settings, references: Points, most_bands: BandCount =
 pub fn Study.last_day(self) -> Age {
   claim every pin in @pins { pin <= result }
   claim every handle in @handles.list { handle.age <= result }
+  claim every value in @references.list { value.age <= result }
 
   max(max(@handles.oldest(), @references.oldest()), max(@pins.max() else 0, 30))
 }
@@ -129,6 +130,11 @@ pub fn Study.allow_bands(edit self, count: BandCount) {
 
 // Replaces the handle that's at `day`, or adds one if there's none there.
 pub fn Study.move_handle(edit self, day: Age, handle: Point) {
+  claim if fails { identical(self, old self) } else { @handles.list.has(handle) }
+
+  // No other handle is lost or changed.
+  claim every other in old @handles.list { other.age == day or @handles.list.has(other) }
+
   if handle.age != day and @handles.at(handle.age) is not none { fail Refusal.age_taken }
   var moved = @handles
   moved.remove(day)

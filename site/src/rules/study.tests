@@ -42,6 +42,22 @@ test "each spacing allows the ages that it names" {
   expect ages.all(day => Spacing.days.allows(day))
 }
 
+test "the spacings allow just the listed days, over a whole lifetime" {
+  newborn = List.filled_by(30, day => day) + [35, 42, 49, 56, 63, 70, 77, 84]
+  months = List.filled_by(1440, i => (F64(i + 1) * 365.25 / 12.0).to_int_clamped())
+  birthdays = List.filled_by(120, i => (F64(i + 1) * 365.25).to_int_clamped())
+  (spacing, listed) = each(
+    (Spacing.round, newborn + months[..23] + birthdays[1..]),
+    (Spacing.birthdays, birthdays),
+    (Spacing.months, newborn + months),
+  )
+  expect List.filled_by(43_831, day => day).filter(day => spacing.allows(day)) == listed.sorted()
+}
+
+test "any study reads back from its file" (study: Study) {
+  expect json.try_decode<Study>(json.encode(study)) == some(study)
+}
+
 test "a saved study reads back, unless it breaks a rule" {
   var study = steady_study(most_bands: 2)
   study.pin(365)
