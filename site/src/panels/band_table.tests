@@ -2,7 +2,7 @@ import csv
 import test_tabs { css }
 import ../rules/helpers { point, points_of, steady_study }
 import ../rules/study { Settings, Study }
-import ../visits { cells, enter, open_with }
+import ../visits { cells, enter, open_with, text_of }
 
 with test_tabs
 
@@ -40,4 +40,20 @@ test "the download and the copy have the same table" {
   tab.click("Copy")
   expect csv.rows(tab.copied() else "", '\t') == rows
   expect tab.count(css(".over")) == 1
+}
+
+test "the table shows large and negative limits in full, under their headings, and marks a pin" {
+  values = points_of([point(0, -12_345.5, 999_999.25)])
+  var study = Study(Settings { unit: "U/L", places: 2 }, values)
+  study.pin(45)
+  tab = open_with(study)
+  expect tab.texts(css(".band-table thead th"))
+    == ["Band", "Ages", "First day", "Last day", "Lower, U/L", "Upper, U/L", "Worst miss", "Start"]
+  expect cells(tab, ".band-table") == [
+    "1 | birth to under 45 d | 0 | 44 | -12345.50 | 999999.25 | 0.0% | ",
+    "2 | 45 d and over | 45 | no end | -12345.50 | 999999.25 | 0.0% | Pinned",
+  ]
+  tab.set_printing(true)
+  expect text_of(tab, ".sign-off p")
+    == "Made with up to 8 bands, 1 pin and 2 decimals. Other edges fall on: round ages."
 }

@@ -23,3 +23,17 @@ test "the bars allow for the pins" {
   wait(1s)
   expect tab.texts(css(".bars button"))[0] == "2" and tab.is_visible("2 bands: 40.1%")
 }
+
+test "the bars follow the curves and the settings" {
+  tab = open_with(steady_study())
+  tab.focus("Upper handle at 10 y: 200")
+  enter(tab, "Upper handle", "300")
+  wait(1s)
+
+  // The upper curve now goes from 100 to 300, and the range's width from 100 to 200. A limit of 167
+  // is 67% off at birth, and one of 166 is 67% off at the end.
+  expect tab.is_visible("1 band: 67.0%")
+  tab.type("Decimals reported", "1")
+  wait(1s)
+  expect tab.is_visible("1 band: 66.7%")
+}

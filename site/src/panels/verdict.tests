@@ -11,11 +11,12 @@ test "a tolerance that can't be met gets its worst miss, and the number of bands
   expect text_of(tab, ".worst") == "25.0% worst miss, as a share of the range’s width"
   expect text_of(tab, ".where")
     == "At birth the upper limit is 125, and its curve is at 100.0. A result of 101 to 125 would read normal instead of high."
+  expect tab.count(css(".verdict.met")) == 0
   enter(tab, "Tolerance, %", "16")
   tab.click("Use 4 bands")
   expect text_of(tab, ".verdict h2") == "Within the 16% tolerance"
   expect text_of(tab, ".advice") == "No fewer bands would do."
-  expect tab.count(css(".band")) == 4
+  expect tab.count(css(".band")) == 4 and tab.count(css(".verdict.met")) == 1
 }
 
 test "a miss that equals the tolerance meets it, and spare bands are pointed out" {
@@ -36,6 +37,12 @@ test "the page says when more bands wouldn't help" {
 
   // Each band covers 4 of the rise of 100.
   expect text_of(tab, ".advice") == "It would take 25 bands, and this page stops at 20."
+
+  // With one decimal, each band covers 5.2, so 19 fall short.
+  tab.type("Decimals reported", "1")
+  enter(tab, "Tolerance, %", "2.6")
+  tab.click("Use 20 bands")
+  expect text_of(tab, ".verdict h2") == "Within the 2.6% tolerance"
 }
 
 test "the basis and the decimals change the miss" {
@@ -53,4 +60,5 @@ test "the basis and the decimals change the miss" {
 test "level curves have no miss" {
   tab = open_with(Study(Settings {}, points_of([point(0, 1, 10)])))
   expect text_of(tab, ".where") == "The bands match the curves at every age."
+  expect text_of(tab, ".advice") == "No fewer bands would do."
 }

@@ -45,6 +45,10 @@ pub fn write_steps(steps: Int, places: Int) -> Text {
 
 // Writes a point on a curve with one more digit than is reported.
 pub fn write_grains(grains: Int, places: Places) -> Text {
+  claim any nearest: Int {
+    (nearest * 100 - grains).abs() <= 50 and result == fixed_point_text(nearest, places + 1)
+  }
+
   write_steps((grains + 50).floor_div(100), places + 1)
 }
 

@@ -15,6 +15,7 @@ test "a limit is written with all of its places" {
   expect write_steps(120, 0) == "120" and write_steps(120, 2) == "1.20"
   expect write_steps(-5, 2) == "-0.05" and write_steps(0, 1) == "0.0"
   expect write_grains(to_grains(3.456, 1), 1) == "3.46"
+  expect write_grains(to_grains(-3.456, 1), 1) == "-3.46"
   expect write_percent(75) == "7.5%"
 }
 

@@ -1,0 +1,22 @@
+import ./helpers { point, points_of, steady_study }
+import ./study { Study }
+
+test "the verdict counts the bands that are allowed, even if fewer are of any use" {
+  var study = steady_study(most_bands: 20)
+  (study.settings.tolerance, study.settings.spacing) = (2, :birthdays)
+  plan = Plan(study)
+  expect plan.bands.size < 20 and verdict(plan) == "20 bands can’t meet the 2% tolerance"
+}
+
+// The lower curve goes from 10 to 30, so the band's limit is 15, which is half off at both ends.
+test "a miss of the lower limit is told by the results that it would call low" {
+  values = points_of([point(0, 10, 1000), point(100, 30, 1000)])
+  plan = Plan(Study(Settings { unit: "U/L", basis: :limit }, values, most_bands: 1))
+  expect worst_place(plan)
+    == "At birth the lower limit is 15 U/L, and its curve is at 10.0. A result of 10 to 14 would read low instead of normal."
+}
+
+test "a miss that changes no result's flag names none" {
+  plan = Plan(Study(Settings {}, points_of([point(0, 9.8, 20)])))
+  expect worst_place(plan) == "At birth the lower limit is 10, and its curve is at 9.8."
+}
