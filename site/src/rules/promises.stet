@@ -4,7 +4,7 @@
 // them agree on the wrong thing. These claims use neither: only the study, its curves and the
 // bands. They also cover every age, and not just the days that were searched.
 import ./amount { grains_per_step }
-import ./bands { Band, is_table }
+import ./bands { Band, Day, is_band, is_table }
 import ./curves { Interval, is_level_after }
 import ./plan { Plan, whole_of }
 import ./search { is_in_reach, least_is_unique, meets }
@@ -58,12 +58,30 @@ pub proof fn no_table_does_better(plan: Plan, rival: List<Band>) {
     }
   }
 
-  prove every later in 0..rival.size {
-    every earlier in 0..later { rival[earlier].to <= rival[later].from }
+  allowed_is_a_table(plan.study, plan.days, rival)
+  prove not meets(plan.days, rival, plan.worst.size - 1)
+}
+
+// The search leaves out no table that the study allows.
+proof fn allowed_is_a_table(study: Study, days: [Day], bands: [Band]) {
+  require is_allowed(study, bands) and days.size == study.last_day() + 1
+  require every day in 0..days.size {
+    (days[day].edge is :pinned) == study.pins.has(day)
+      and (days[day].edge is :barred) == not may_start(study, day)
   }
 
-  prove is_table(plan.days, rival)
-  prove not meets(plan.days, rival, plan.worst.size - 1)
+  claim is_table(days, bands)
+
+  prove every later in 0..bands.size {
+    every earlier in 0..later { bands[earlier].to <= bands[later].from }
+  }
+
+  // A pin starts one band, so it isn't inside any.
+  prove every band in bands {
+    every pin in study.pins { not (band.from < pin < band.to) }
+  }
+
+  prove every i in 0..bands.size { is_band(days, bands[i]) } by { cases i + 1 == bands.size }
 }
 
 // Choosing a bar, or taking the advice, leads to just what was said.
