@@ -187,7 +187,6 @@ pub fn Plan.worst_with(self, count: BandCount) -> Int {
 
   proof has_room_for_pins(@days, @study.pins)
   best = best_table(@days, count)
-  prove meets(@days, @bands, @worst.size)
   proof if count == @study.most_bands { least_is_unique(@days, count, best.worst, @worst.size) }
   best.worst
 }

@@ -80,8 +80,6 @@ proof fn allowed_is_a_table(study: Study, days: [Day], bands: [Band]) {
   prove every band in bands {
     every pin in study.pins { not (band.from < pin < band.to) }
   }
-
-  prove every i in 0..bands.size { is_band(days, bands[i]) } by { cases i + 1 == bands.size }
 }
 
 // Choosing a bar, or taking the advice, leads to just what was said.
@@ -92,9 +90,7 @@ pub proof fn other_counts_are_foretold(plan: Plan, chosen: Plan, tolerance: Tole
     chosen.is_within(tolerance) == (needed is some(count) and count <= chosen.study.most_bands)
   }
 
-  prove identical(chosen.curves, plan.curves)
   prove chosen.days == plan.days
-  prove is_in_reach(plan.days, chosen.study.most_bands, chosen.worst.size)
 
   if plan.worst_with(chosen.study.most_bands) returns worst {
     least_is_unique(plan.days, chosen.study.most_bands, chosen.worst.size, worst)

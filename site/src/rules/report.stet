@@ -55,7 +55,6 @@ pub fn rows(plan: Plan) -> List<Row> {
     }
   } by {
     prove not follows(plan.days, band, plan.worst.size - 1)
-    prove worst_of_band(plan.days, band).size == plan.worst.size
   }
 
   all

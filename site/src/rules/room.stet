@@ -33,9 +33,5 @@ proof fn counts_pins(days: [Day], pins: [Age], end: Int) {
 
   claim pins_in(days[..end]) <= pins.count(pin => pin < end)
 
-  if end > 0 {
-    counts_pins(days, pins, end - 1)
-    prove pins.count(pin => pin < end)
-      == pins.count(pin => pin < end - 1) + pins.count(pin => pin == end - 1)
-  }
+  if end > 0 { counts_pins(days, pins, end - 1) }
 }

@@ -106,7 +106,10 @@ pub fn fewest_bands(days: [Day], tolerance: Size, most_bands: Size) -> List<Band
 
   var bands = List<Band>(), from: Size = 0
   while from < days.size {
+    // The bands so far are a table of the days before `from`, which meets the tolerance.
     invariant is_table_to(days, bands, from) and all_follow(days, bands, tolerance)
+
+    // With a wide enough tolerance, each of them ended at a pin.
     invariant if tolerance >= largest_miss and from < days.size {
       bands.size <= pins_in(days[1..from + 1])
     }
@@ -174,6 +177,7 @@ fn first_table(days: [Day], most_bands: Size) -> Best {
 
   var tolerance: Size = 128
   loop {
+    // Any table meets the largest miss, so the doubling stops once it gets there.
     invariant 0 < tolerance < 2 * largest_miss
     decreases 2 * largest_miss - tolerance
 

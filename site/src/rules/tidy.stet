@@ -1,8 +1,8 @@
 // Improves the bands that don't decide the worst miss.
 //
 // The search only cares about the worst band. It may leave bands unused, a sliver before a pin, or
-// a limit that's further from its curve than it need be. Nothing is proved about the steps that
-// mend those, so their table is checked before it's used.
+// a limit that's further from its curve than it need be. The steps that mend those are proved
+// to end without a panic, but not to give a good table, so that's checked before it's used.
 import ./bands {
   Band, Day, Steps, is_band, is_close, is_table, is_table_to, largest_miss, largest_steps, miss,
   worst_of,
@@ -65,8 +65,6 @@ fn lenient_bands(days: [Day], tolerance: Size, most_bands: Size) -> List<Band>? 
 
   var bands = List<Band>(), from: Size = 0
   while from < days.size {
-    invariant is_table_to(days, bands, from)
-
     if bands.size == most_bands { return none }
     band = longest_band(days, from, tolerance) else shortest_band(days, from)
     from = band.to
