@@ -44,34 +44,68 @@ The open test is saved in the browser. To keep several, or to pass one on, use *
 
 ## The rules, and how they're checked
 
-These are proved for every study for which the search returns a table. The claims are in
-site/src/rules.
+### Proved
 
+The claims are in site/src/rules, apart from those on pins in app.stet and desk.stet. Start with
+promises.stet, which states the main ones without the search's own definitions.
+
+- **Every study gets a table.** The search and the tidying always end, and never panic (search.stet,
+  tidy.stet, plan.stet). The one exception is the check on the curves that's listed below.
 - **Every age in whole days is in exactly one row of the table** (report.stet, plan.stet).
 - **The lower limit is below the upper** in every band, reference value and pair of handles, and on
   every day of the curves (plan.stet, points.stet, curves.stet). For the curves, that rests on a
   last step that parts them by a thousandth of a digit. That they stay well apart is only tested.
-- **Pinned edges never move.** Every pin starts a band, and no change to a study's pins comes from
-  anything but pinning and unpinning (plan.stet, study.stet). Undo, and opening another test,
-  replace the whole study.
-- **The worst miss is true.** It happens on the day that's given, and no day up to the study's
-  oldest age has a worse one. The page says that the tolerance is met just when every one of those
-  days meets it (bands.stet, plan.stet).
+- **Pinned edges never move.** Every pin starts a row, and every other edge is on a day that the
+  spacing allows (report.stet, promises.stet). No handler on the page can save a study without one
+  of its pins, or show a drag that lacks one, including a handler that's added later (app.stet,
+  desk.stet). The exceptions are a pin's own button, Undo, Redo, New test, Examples and Open file.
+  That the button removes only its own pin is tested. These proofs assume that Stet's experimental
+  model of a page is right.
+- **The worst miss is true.** It's measured against the curves of the study's own handles, with its
+  basis and decimals. It happens on the day that's given, and no age has a worse one, however old
+  (plan.stet, promises.stet). The verdict begins with "Within" just when every day meets the
+  tolerance (wording.stet).
 - **No table does better.** The table has no more bands than are allowed. No other of that size,
-  with the same pins, permitted edges and decimals, has a smaller worst miss, to 0.1% (search.stet,
-  plan.stet). The step that tidies the other bands isn't proved, so its table is checked on every
-  call, and dropped if it breaks a rule or is worse.
-- **On any one day, the zones to shade** have just the values that the band and the curves flag
-  differently (flags.stet). Drawing them, from a sample of the days, is only tested.
+  with the same pins, permitted edges and decimals, has a smaller worst miss, to 0.1%
+  (promises.stet). That's for limits of up to two billion of the last digit.
+- **The bars and the advice are exact.** A bar's miss is the one that choosing it gives. The number
+  of bands that's advised meets the tolerance and no fewer do, and if none is advised, no number
+  does (plan.stet, promises.stet).
+- **Each row says what's so of its band:** its days, its ages in words, its limits to the digit, its
+  miss, and its "within" and "pinned" marks. Some row shows the worst miss, and all are marked
+  within just when the verdict says so (report.stet, age.stet, amount.stet).
+- **The export has each row once, in order, with each value under its own heading**
+  (spreadsheet.stet). The proof stops at the cells that go to Stet's CSV writer.
+- **The flags and jumps are right.** On any one day, the zones to shade have just the values that the
+  band and the curves flag differently. Each edge has a jump between the bands on either side, and
+  the results that are listed for it are just those that change flag. A result that's looked up is
+  flagged by the band for its age (flags.stet, jumps.stet, lookup.stet).
+- **Moving a handle loses no other** (study.stet, points.stet).
 
-These are only tested:
+### Checked on every call
 
-- That the search always returns a table. It's also compared with trying every table, on small cases.
-- That the curves pass through their handles, smoothly and without overshooting.
-- What a miss is a percentage of, which days are round ages, and reading and writing ages and numbers.
-- That no limit is more than a digit beyond its curve, or negative when the curves aren't.
-- The jumps, the exported text, and all that the page draws and does, including interrupted drags
-  and a second tab.
+- The tidied table is dropped for the search's own if it breaks a rule or has a greater worst miss.
+- The curves are worked out in floating point, and a value that's far beyond any limit is a panic.
+  That it never happens is only tested, with drawn and extreme studies of up to 120 years.
+
+### Only tested
+
+- That the curves pass through their handles, smoothly and without overshooting, and which handles a
+  fit chooses. The proofs take the curves as they come.
+- Which days each spacing allows, which is compared with a list for every day of 120 years.
+- Reading ages, numbers, pasted rows and saved files.
+- That tidying improves the other bands, and that no limit is more than a digit beyond its curve, or
+  negative when the curves aren't.
+- The exported text, which is read back for drawn studies and for names with quotes or formulas.
+- A jump's size, and the wording of the sentences.
+- All that the page draws, including the shading, which is drawn from a sample of the days. The bars
+  keep their old figures during a drag, and until they've been worked out again.
+- Interrupted drags, and a second tab. A tab reads the saved study before it changes it, so it keeps
+  another tab's pins. Browsers have no lock, though, so of two saves within a few milliseconds, one
+  may be lost.
+
+The search is also compared with trying every table, on small cases, and the worst miss with a plain
+measurement of every day.
 
 ## The code
 

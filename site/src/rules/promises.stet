@@ -4,7 +4,7 @@
 // them agree on the wrong thing. These claims use neither: only the study, its curves and the
 // bands. They also cover every age, and not just the days that were searched.
 import ./amount { grains_per_step }
-import ./bands { Band, Day, is_band, is_table }
+import ./bands { Band, Day, is_table }
 import ./curves { Interval, is_level_after }
 import ./plan { Plan, whole_of }
 import ./search { is_in_reach, least_is_unique, meets }
