@@ -67,21 +67,7 @@ pub data Disagreement { key change: Change, least: Int, most: Int }
 
 // The results that could really be reported, and that the two sets of limits flag differently.
 pub fn disagreements(first: Interval, second: Interval) -> List<Disagreement> {
-  // Each result that's listed changes in just the way that's said, and none that changes is left
-  // out.
-  claim every found in result {
-    found.change.first != found.change.second and every steps: Steps {
-      (found.least <= steps <= found.most) == (change_of(first, second, steps) == found.change)
-    }
-  }
-
-  claim every change in changes {
-    every steps: Steps {
-      if change_of(first, second, steps) == change {
-        any found in result { found.change == change }
-      }
-    }
-  }
+  claim are_disagreements(result, first, second)
 
   changes.filter_map(change => disagreement(first, second, change))
 }
@@ -97,6 +83,23 @@ fn disagreement(first: Interval, second: Interval, change: Change) -> Disagreeme
   least = values.from.ceil_div(grains_per_step)
   most = (values.to - 1).floor_div(grains_per_step)
   if least <= most { Disagreement { change, least, most } } else { none }
+}
+
+// Each result that's listed changes in just the way that's said, and none that changes is left out.
+pub spec fn are_disagreements(listed: [Disagreement], first: Interval, second: Interval) -> Bool {
+  are_true = every found in listed {
+    found.change.first != found.change.second and every steps: Steps {
+      (found.least <= steps <= found.most) == (change_of(first, second, steps) == found.change)
+    }
+  }
+
+  are_true and every change in changes {
+    every steps: Steps {
+      if change_of(first, second, steps) == change {
+        any found in listed { found.change == change }
+      }
+    }
+  }
 }
 
 spec fn change_of(first: Interval, second: Interval, steps: Steps) -> Change {

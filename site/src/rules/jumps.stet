@@ -1,7 +1,7 @@
 // What happens overnight to someone who moves from one band to the next.
 import ./amount { Places, write_steps }
 import ./bands { Band }
-import ./flags { Disagreement, disagreements, interval_of }
+import ./flags { Disagreement, are_disagreements, disagreements, interval_of }
 import ./plan { Plan }
 import ./points { Side }
 
@@ -41,5 +41,7 @@ pub fn Jump.size(self) -> Int {
 
 // The results whose flag changes, though nothing about the patient has.
 pub fn Jump.flips(self) -> List<Disagreement> {
+  claim are_disagreements(result, interval_of(@before), interval_of(@after))
+
   disagreements(interval_of(@before), interval_of(@after))
 }
