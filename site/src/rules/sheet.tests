@@ -29,6 +29,10 @@ test "a bad row is named, and isn't taken for a heading" {
   expect complaint("Age, Low, High\n") == "There are no values yet."
 }
 
+test "a first row isn't taken for a heading just because none of it can be read" {
+  expect complaint("Cord blood\t1,200\t3,000\n1 y\t100\t400").starts_with("Line 1: ")
+}
+
 test "a table can have 500 values, and no more" {
   rows = List.filled_by(501, day => "{day} d, 1, 2")
   expect complaint(rows[..500].join("\n")) == "none"
