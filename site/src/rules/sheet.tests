@@ -1,3 +1,4 @@
+import ./amount { Exact }
 import ./helpers { point, points_of }
 
 fn complaint(text: Str) -> Text {
@@ -31,6 +32,59 @@ test "a bad row is named, and isn't taken for a heading" {
 
 test "a first row isn't taken for a heading just because none of it can be read" {
   expect complaint("Cord blood\t1,200\t3,000\n1 y\t100\t400").starts_with("Line 1: ")
+}
+
+// The ways that published tables give an age and a limit, whether or not the page can read them.
+table AgeStyle | text: Str {
+  birth        | "birth"
+  exact        | "2 wk"
+  bare         | "3"
+  span         | "0-14 d"
+  under        | "<1 mo"
+  word         | "Cord blood"
+  labeled      | "Age 1 to 2"
+  blank        | ""
+}
+
+table LimitStyle | before: Str  | after: Str {
+  plain          | ""           | ""
+  grouped        | ""           | ",000"
+  fine           | ""           | "0001"
+  bounded        | "<"          | ""
+  worded         | "less than " | ""
+  with_unit      | ""           | " g/L"
+  percent        | ""           | "%"
+  footnoted      | ""           | "*"
+}
+
+test "a row with a number in it is either kept or named, wherever it comes" (
+  age_style: AgeStyle,
+  lower: (LimitStyle, u16),
+  upper: (LimitStyle, u16),
+  position: u8,
+) {
+  limits = [lower, upper].map(((style, n)) => "{style.before}{Exact.units(n)}{style.after}")
+  var rows: List<Text> = ["5 y\t1\t2", "6 y\t1\t2"]
+  rows.insert(position % 3, "{age_style.text}\t{limits.join("\t")}")
+  values = read(rows.join("\n")) catch mistake {
+    expect mistake.message.starts_with("Line {position % 3 + 1}: ")
+    return
+  }
+
+  expect values.list.size == 3
+}
+
+test "the usual headings are passed over" {
+  heading = each(
+    "Age\tLower\tUpper",
+    "Age (0-18 y)\tLow\tHigh",
+    "\tfrom\tto",
+    "Alter\t2.5th\t97.5th",
+    "Age group\t2.5%\t97.5%",
+    "AGE\tP3\tP97",
+    "Age\tLower (10^9/L)\tUpper (10^9/L)",
+  )
+  expect read("{heading}\n1 y\t2\t3").list == [point(365, 2, 3)]
 }
 
 test "a table can have 500 values, and no more" {
