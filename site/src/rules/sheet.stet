@@ -61,11 +61,18 @@ fn cells_of(line: Str, separator: csv.Separator) -> List<Text> {
   cells
 }
 
+// A row that can't be read may still be values, such as "Cord blood, <5, 1,200". So a heading can
+// only have numbers in it if they're percentiles, such as "2.5th", or if it begins with "Age".
 fn is_heading(cells: [Text]) -> Bool {
-  cells.size == 3
-    and age.read(cells[0], bare_unit: :days) is none
-    and cells[1..].all(cell => amount.read(cell) is none)
+  [first, lower, upper] = cells else return false
+  if age.read(first, bare_unit: :days) is not none { return false }
+  is_titled = first.trim().lower_ascii().starts_with("age") and not has_digit(first)
+  [lower, upper].all(cell => {
+    amount.read(cell) is none and (is_titled or not has_digit(cell) or cell.trim().ends_with("th"))
+  })
 }
+
+fn has_digit(cell: Str) -> Bool { cell.bytes.any(byte => byte.is_digit()) }
 
 fn add_row(edit values: Points, cells: [Text], bare_unit: Unit?) {
   [age_text, lower, upper] = cells else fail Mistake {

@@ -66,12 +66,8 @@ test "a row with a number in it is either kept or named, wherever it comes" (
   limits = [lower, upper].map(((style, n)) => "{style.before}{Exact.units(n)}{style.after}")
   var rows: List<Text> = ["5 y\t1\t2", "6 y\t1\t2"]
   rows.insert(position % 3, "{age_style.text}\t{limits.join("\t")}")
-  values = read(rows.join("\n")) catch mistake {
-    expect mistake.message.starts_with("Line {position % 3 + 1}: ")
-    return
-  }
-
-  expect values.list.size == 3
+  text = rows.join("\n")
+  expect complaint(text).starts_with("Line {position % 3 + 1}: ") or read(text).list.size == 3
 }
 
 test "the usual headings are passed over" {
