@@ -11,3 +11,18 @@ test "a narrow range on a tall chart isn't thrown open by a key or a sideways dr
   expect raised(narrow, :upper, -1, values) == narrow
   expect pulled(handles, narrow, each(Side.all), -48.5, 0.0, ages, values) == point(182, 3, 7)
 }
+
+test "a dragged limit only goes the way that the pointer did" (
+  handle: Point,
+  others: List<Point>,
+  side: Side,
+  across: i8,
+  down: i8,
+) {
+  handles = points_of(others + [handle])
+  study = Study(Settings {}, handles)
+  ages = AgeAxis { last_day: study.last_day(), is_stretched: true }
+  moved = pulled(handles, handle, side, F64(across), F64(down) / 16.0, ages, ValueAxis(study))
+  if down >= 0 { expect moved.limit(side) <= handle.limit(side) }
+  if down <= 0 { expect moved.limit(side) >= handle.limit(side) }
+}

@@ -31,6 +31,12 @@ pub fn Point.with_limit(self, side: Side, wanted: Amount, gap: Amount) -> Point 
   claim result.age == @age
   claim if side is :lower { result.upper == @upper } else { result.lower == @lower }
 
+  // The limit only moves toward what's wanted, and gets there if that leaves the gap.
+  claim min(@limit(side), wanted) <= result.limit(side) <= max(@limit(side), wanted)
+  claim if 0 < gap <= (if side is :lower { @upper - wanted } else { wanted - @lower }) {
+    result.limit(side) == wanted
+  }
+
   moved = match side {
     :lower => Point.of(@age, Amount.of(min(wanted, @upper - gap)) else @lower, @upper)
     :upper => Point.of(@age, @lower, Amount.of(max(wanted, @lower + gap)) else @upper)
