@@ -36,7 +36,11 @@ pub fn pulled(
   values: ValueAxis,
 ) -> Point {
   day = if across == 0.0 { handle.age } else { stop_at(ages, ages.middle(handle.age) + across) }
-  value = values.value_at(values.y(handle.limit(side)) + down)
+  height = values.y(handle.limit(side))
+  snapped = values.value_at(height + down)
+
+  // A limit that's between notches keeps its value until it's pulled to another.
+  value = if snapped == values.value_at(height) { handle.limit(side) } else { snapped }
   handle.with_limit(side, value, values.snap()).at_age(handles.reachable(handle.age, day))
 }
 

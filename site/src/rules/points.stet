@@ -26,7 +26,8 @@ pub fn Point.limit(self, side: Side) -> Amount {
 
 pub fn Point.at_age(self, age: Age) -> Point { Point { ..self, age } }
 
-// Gives one limit a new value, but stops it at least `gap` short of the other.
+// Gives one limit a new value, but stops it `gap` short of the other, or where it is if that's
+// nearer.
 pub fn Point.with_limit(self, side: Side, wanted: Amount, gap: Amount) -> Point {
   claim result.age == @age
   claim if side is :lower { result.upper == @upper } else { result.lower == @lower }
@@ -38,8 +39,8 @@ pub fn Point.with_limit(self, side: Side, wanted: Amount, gap: Amount) -> Point 
   }
 
   moved = match side {
-    :lower => Point.of(@age, Amount.of(min(wanted, @upper - gap)) else @lower, @upper)
-    :upper => Point.of(@age, @lower, Amount.of(max(wanted, @lower + gap)) else @upper)
+    :lower => Point.of(@age, min(wanted, max(@upper - gap, @lower)), @upper)
+    :upper => Point.of(@age, @lower, max(wanted, min(@lower + gap, @upper)))
   }
 
   moved else self
