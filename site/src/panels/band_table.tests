@@ -57,3 +57,15 @@ test "the table shows large and negative limits in full, under their headings, a
   expect text_of(tab, ".sign-off p")
     == "Made with up to 8 bands, 1 pin and 2 decimals. Other edges fall on: round ages."
 }
+
+test "a pin at an adult's age doesn't hide that the values stop in childhood" {
+  tab = open_with(steady_study())
+  enter(tab, "Pin an edge at", "65 y")
+  expect text_of(tab, ".band-table > .hint").ends_with("nothing here describes ages past 10 y.")
+}
+
+test "the table says when the values don't begin at birth" {
+  tab = open_with(Study(Settings {}, points_of([point(730, 1, 2), point(3652, 3, 4)])))
+  expect text_of(tab, ".band-table > .hint")
+    .ends_with("nothing here describes ages under 2 y or past 10 y.")
+}
