@@ -7,6 +7,7 @@ import ../desk
 import ../rules/age { Age }
 import ../rules/report { Row }
 import ../rules/spreadsheet
+import ../rules/wording
 import ./pins { PinButton }
 import ./result_check { ResultCheck }
 
@@ -60,7 +61,7 @@ pub view BandTable() {
     </data_table.Table>
     <p class="hint">
       "Birth is day 0, and a year is 365.25 days. A band includes its first and last days, and a result on a limit is normal. "
-      "The last band has no end, but nothing here describes ages past {age.write(desk.study.last_day())}."
+      {wording.caution(desk.study)}
     </p>
     <ResultCheck/>
   </section>

@@ -78,7 +78,16 @@ pub fn Study.new(settings: Settings, references: Points, most_bands: BandCount =
   Study { settings, references, handles, pins: [], most_bands }
 }
 
-// The oldest age that the study says anything about. The curves are level from there on.
+// The youngest and oldest ages that the curves were shaped for. Outside them, they're only level.
+pub fn Study.shaped_ages(self) -> (Age, Age) {
+  claim every handle in @handles.list { result.0 <= handle.age <= result.1 }
+  claim any handle in @handles.list { handle.age == result.0 }
+  claim any handle in @handles.list { handle.age == result.1 }
+
+  (0, @last_day())
+}
+
+// The last day that's searched and drawn. The curves are level from there on.
 pub fn Study.last_day(self) -> Age {
   claim every pin in @pins { pin <= result }
   claim every handle in @handles.list { handle.age <= result }

@@ -4,7 +4,7 @@ import ./amount { write_grains, write_percent, write_steps }
 import ./bands { all_follow }
 import ./flags { Disagreement, Flag, disagreements, interval_of }
 import ./plan { Plan }
-import ./study { Refusal, Settings }
+import ./study { Refusal, Settings, Study }
 
 pub table explain(refusal: Refusal) -> Str {
   :no_values      => "There are no reference values to fit the curves to."
@@ -33,6 +33,13 @@ pub fn verdict(plan: Plan) -> Text {
   } else {
     "{band_count(study.most_bands)} can’t meet the {tolerance(study.settings)} tolerance"
   }
+}
+
+// The bands cover every age, which makes them look better founded than they may be.
+pub fn caution(study: Study) -> Text {
+  (youngest, oldest) = study.shaped_ages()
+  under = if youngest > 0 { "under {age.write(youngest)} or " } else { "" }
+  "The bands cover every age, but nothing here describes ages {under}past {age.write(oldest)}."
 }
 
 // Says where the worst miss is, and what it would do to a result.
