@@ -84,7 +84,7 @@ pub fn Study.shaped_ages(self) -> (Age, Age) {
   claim any handle in @handles.list { handle.age == result.0 }
   claim any handle in @handles.list { handle.age == result.1 }
 
-  (0, @last_day())
+  (@handles.list[0].age, @handles.oldest())
 }
 
 // The last day that's searched and drawn. The curves are level from there on.
