@@ -20,3 +20,9 @@ test "a miss that changes no result's flag names none" {
   plan = Plan(Study(Settings {}, points_of([point(0, 9.8, 20)])))
   expect worst_place(plan) == "At birth the lower limit is 10, and its curve is at 9.8."
 }
+
+// The best band is 0 to 1, and each limit is 0.2 from a range that's 0.6 wide.
+test "a range that's narrower than the last digit isn't passed as within a tolerance that it misses" {
+  plan = Plan(Study(Settings { tolerance: 20 }, points_of([point(0, 0.2, 0.8)]), most_bands: 1))
+  expect verdict(plan) == "1 band can’t meet the 20% tolerance" and plan.worst.size == 334
+}
