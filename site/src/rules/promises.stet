@@ -49,6 +49,19 @@ pub proof fn no_age_misses_by_more(plan: Plan, band: Band, age: Size) {
   if age > searched { is_level_after(plan.curves, searched, age) }
 }
 
+// A miss that's given as a share of the range's width is one, however narrow the range. This
+// doesn't use `whole_of`, which the plan's own claims share.
+pub proof fn a_share_of_the_width_is_not_understated(plan: Plan, band: Band, age: Size) {
+  require plan.bands.has(band) and plan.holds(band, age) and plan.study.settings.basis is :width
+  claim if plan.curves.on(age) returns limits {
+    allowed = plan.worst.size * (limits.upper - limits.lower)
+    (band.lower * grains_per_step - limits.lower).abs() * 1000 <= allowed
+      and (band.upper * grains_per_step - limits.upper).abs() * 1000 <= allowed
+  }
+
+  no_age_misses_by_more(plan, band, age)
+}
+
 // Any other table that the study allows has a miss that rounds up to the reported one, or more.
 pub proof fn no_table_does_better(plan: Plan, rival: List<Band>) {
   require is_allowed(plan.study, rival)
