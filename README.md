@@ -27,8 +27,8 @@ The open test is saved in the browser. To keep several, or to pass one on, use *
 ## What was decided here
 
 - **A miss** is the distance from a band's limit to its curve on one day. It's a percentage of the
-  range's width on that day, or of the limit itself, though never of less than one reported digit.
-  It's rounded up to 0.1%.
+  range's width on that day, or else of the limit itself, which counts as at least one reported
+  digit. It's rounded up to 0.1%.
 - **Birth is day 0, and a year is 365.25 days,** rounded down. So a real birthday can come a day
   after the page's. Check that your results system counts in the same way.
 - **The last band has no end,** so that every age has a band. The curves are level before their

@@ -83,15 +83,14 @@ spec fn is_aimed_at(day: Day, limits: Interval, basis: Basis) -> Bool {
     and day.upper.scale == whole_of(limits, :upper, basis)
 }
 
-// What a miss is a percentage of: the range's width or the limit itself, but at least one digit.
+// What a miss is a percentage of: the range's width, or else the limit itself but at least one
+// digit.
 pub spec fn whole_of(limits: Interval, side: Side, basis: Basis) -> Int {
-  whole = match (basis, side) {
+  match (basis, side) {
     (:width, _) => limits.upper - limits.lower
-    (:limit, :lower) => limits.lower.abs()
-    (:limit, :upper) => limits.upper.abs()
+    (:limit, :lower) => max(limits.lower.abs(), grains_per_step)
+    (:limit, :upper) => max(limits.upper.abs(), grains_per_step)
   }
-
-  max(whole, grains_per_step)
 }
 
 // What the search needs to know about each day.
@@ -109,9 +108,9 @@ fn days_of(study: Study, curves: Curves) -> List<Day> {
   })
 }
 
-// The scale is never less than one reported digit, so that a limit of zero has a finite miss.
+// A limit counts as at least one reported digit, so that a limit of zero has a finite miss.
 fn target(value: Int, width: Int, basis: Basis) -> Target {
-  Target { value, scale: max(if basis is :width { width } else { value.abs() }, grains_per_step) }
+  Target { value, scale: if basis is :width { width } else { max(value.abs(), grains_per_step) } }
 }
 
 fn edge_on(study: Study, day: Age) -> Edge {

@@ -16,10 +16,10 @@ fn measured_miss(study: Study, bands: [Band]) -> Int {
         whole = if study.settings.basis is :width {
           limits.upper - limits.lower
         } else {
-          curve.abs()
+          max(curve.abs(), 1000)
         }
 
-        worst = max(worst, ((limit * 1000 - curve).abs() * 1000).ceil_div(max(whole, 1000)))
+        worst = max(worst, ((limit * 1000 - curve).abs() * 1000).ceil_div(whole))
       }
     }
   }
