@@ -87,6 +87,11 @@ test "a range that's narrower than the last digit gets sensible limits beside a 
   expect rows(Plan(study))[0] == (0, some(99), 0, 1)
 }
 
+test "a range that lies within one digit gets the limits on either side of it" {
+  values = points_of([point(0, 3.998, 3.999)])
+  expect rows(Plan(Study(Settings { places: 2, basis: :limit }, values))) == [(0, none, 399, 400)]
+}
+
 type Modest = Int where 0 <= it <= 3000
 data Sample { day: Modest, lower: Modest, width: Modest }
 
