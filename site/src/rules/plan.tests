@@ -1,5 +1,5 @@
 import ./age { Age }
-import ./amount { Exact }
+import ./amount { Exact, Places }
 import ./helpers { point, points_of, steady_study }
 import ./points { Point, Side }
 import ./study { BandCount, Settings, Spacing }
@@ -116,4 +116,18 @@ test "no limit is negative, or over a digit beyond where its curve goes in that 
       expect (curve.min() else 0) - 1000 <= band.limit(side) * 1000 <= (curve.max() else 0) + 1000
     }
   }
+}
+
+test "any range between two reportable results gets those as its limits" (
+  below: i16,
+  at: u8,
+  width: u8,
+) {
+  places = Places(each(0..3))
+  step = 10.pow(3 - places)
+  lower = Int(below) * step + at % step
+  upper = lower + 1 + width % (step - at % step)
+  values = points_of([point(0, Exact.units(lower), Exact.units(upper))])
+  plan = Plan(Study(Settings { places, basis: each(Basis.all) }, values))
+  expect rows(plan) == [(0, none, Int(below), Int(below) + 1)]
 }
