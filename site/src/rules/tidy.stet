@@ -3,6 +3,7 @@
 // The search only cares about the worst band. It may leave bands unused, a sliver before a pin, or
 // a limit that's further from its curve than it need be. The steps that mend those are proved
 // to end without a panic, but not to give a good table, so that's checked before it's used.
+import ./amount { grains_per_step }
 import ./bands {
   Band, Day, Steps, is_band, is_close, is_table, is_table_to, largest_miss, largest_steps, miss,
   worst_of,
@@ -143,8 +144,11 @@ fn centered(days: [Day], band: Band) -> Band {
   upper = closest_limit(own_days, :upper, band.upper)
   if lower < upper { return Band { ..band, lower, upper } }
 
-  // The curves are too close for the reported digits, so the limits go one step apart.
-  raised = min(lower + 1, best_between(days, band.from, band.to, 1)[0].upper)
+  // The curves are too close for the reported digits, so the limits go one step apart. If both
+  // were rounded up, it's the lower that gives way.
+  is_high = lower > band.lower and own_days.all(day => day.upper.value <= lower * grains_per_step)
+  raised =
+    min(if is_high { lower } else { lower + 1 }, best_between(days, band.from, band.to, 1)[0].upper)
   Band { ..band, lower: raised - 1, upper: raised }
 }
 
