@@ -1,5 +1,5 @@
 import test_tabs { css, open_tab }
-import ../rules/helpers { point, steady_study }
+import ../rules/helpers { point, points_of, steady_study }
 import ../visits { cells, enter, first_days, open_with, saved_handles, text_of }
 
 with test_tabs
@@ -47,4 +47,22 @@ test "renaming a test keeps its curves, and new values keep its pins" {
   expect saved_handles(tab) == [point(0, 5, 6), point(365, 7, 8.25)]
   expect tab.value("Decimals reported") == "2"
   expect first_days(tab) == ["0", "1095"]
+}
+
+test "editing the values keeps her choice to report fewer decimals than they have" {
+  tab = open_with(Study(Settings { name: "Urea", places: 1 }, points_of([point(0, 0.35, 0.95)])))
+  tab.click("Edit test")
+  tab.type(rows_field, "birth, 0.35, 0.95\n2 y, 0.2, 0.4")
+  tab.click("Save")
+  expect saved_handles(tab).size == 2 and tab.value("Decimals reported") == "1"
+}
+
+test "a test whose values have all been removed can still be renamed" {
+  var study = steady_study()
+  study.references = Points()
+  tab = open_with(study)
+  tab.click("Edit test")
+  tab.type("Name", "Renamed")
+  tab.click("Save")
+  expect text_of(tab, "h1") == "Renamed" and saved_handles(tab) == study.handles.list
 }
