@@ -3,7 +3,7 @@ import uploads
 import widgets/dialog
 import ../desk
 import ../rules/age { Unit }
-import ../rules/points { Points }
+import ../rules/entry { Entry, revise }
 import ../rules/sheet
 import ../rules/study { Settings, Study }
 
@@ -29,27 +29,12 @@ view NewTestForm() {
 }
 
 view EditTestForm() {
-  <TestForm is_new={false} on.save={revise(value)}/>
+  <TestForm is_new={false} on.save={desk.change((edit study) => revise(edit study, value))}/>
 }
-
-data Entry { name: Text, unit: Text, values: Points }
 
 fn start(entry: Entry) {
   settings = Settings { name: entry.name, unit: entry.unit, places: sheet.places_of(entry.values) }
   desk.open(Study(settings, entry.values) catch _ { panic("a sheet that was read has values") })
-}
-
-// The pins and the other settings stay, and so do the curves unless the values have changed. Finer
-// values bring more decimals with them, or the bands would round them away.
-fn revise(entry: Entry) {
-  desk.change((edit study) => {
-    (study.settings.name, study.settings.unit) = (entry.name, entry.unit)
-    if entry.values != study.references {
-      study.references = entry.values
-      study.settings.places = max(study.settings.places, sheet.places_of(entry.values))
-      study.fit_curves()
-    }
-  })
 }
 
 view TestForm(is_new: Bool, on.save: Entry) {

@@ -1,5 +1,6 @@
 import test_tabs { css, open_tab }
 import ../rules/helpers { point, points_of, steady_study }
+import ../rules/points { Points }
 import ../visits { cells, enter, first_days, open_with, saved_handles, text_of }
 
 with test_tabs

@@ -1,0 +1,36 @@
+// What the dialog for a test asks for, and what that does to a study.
+import ./points { Points }
+import ./sheet { places_of }
+import ./study { Study }
+
+pub data Entry { name: Text, unit: Text, values: Points }
+
+pub fn Entry.of(study: Study) -> Entry {
+  Entry { name: study.settings.name, unit: study.settings.unit, values: study.references }
+}
+
+pub fn revise(edit study: Study, entry: Entry) {
+  claim study.pins == old study.pins
+  claim if succeeds { Entry.of(study) == entry }
+
+  // A new name or unit is never refused, and leaves the curves and the decimals as they were.
+  claim if entry.values == old study.references {
+    succeeds
+      and study.handles == old study.handles
+      and study.settings.places == old study.settings.places
+  }
+
+  // If she chose to report fewer decimals than her values have, that stands. Otherwise no new value
+  // is rounded away.
+  claim if old study.settings.places < places_of(old study.references) {
+    study.settings.places == old study.settings.places
+  } else {
+    study.settings.places >= max(old study.settings.places, places_of(study.references))
+  }
+
+  (study.settings.name, study.settings.unit) = (entry.name, entry.unit)
+  if entry.values == study.references { return }
+  study.settings.places = max(study.settings.places, places_of(entry.values))
+  study.references = entry.values
+  study.fit_curves()
+}
