@@ -4,6 +4,7 @@ import widgets/dialog
 import ../desk
 import ../rules/age { Unit }
 import ../rules/entry { Entry, revise }
+import ../rules/points { Points }
 import ../rules/sheet
 import ../rules/study { Settings, Study }
 
@@ -44,13 +45,22 @@ view TestForm(is_new: Bool, on.save: Entry) {
   var bare_unit: Unit? = none
   var problem = ""
 
+  // A test that has curves but no values can still be renamed.
+  fn read_rows() -> Points {
+    if not is_new and @rows.is_blank() and desk.settled.references.list.is_empty() {
+      return Points()
+    }
+
+    sheet.read(@rows, bare_unit: @bare_unit)
+  }
+
   fn submit() {
     if @name.is_blank() {
       @problem = "Give the test a name."
       return
     }
 
-    values = sheet.read(@rows, bare_unit: @bare_unit) catch mistake {
+    values = read_rows() catch mistake {
       @problem = mistake.message
       return
     }

@@ -30,7 +30,10 @@ pub fn revise(edit study: Study, entry: Entry) {
 
   (study.settings.name, study.settings.unit) = (entry.name, entry.unit)
   if entry.values == study.references { return }
-  study.settings.places = max(study.settings.places, places_of(entry.values))
+  if study.settings.places >= places_of(study.references) {
+    study.settings.places = max(study.settings.places, places_of(entry.values))
+  }
+
   study.references = entry.values
   study.fit_curves()
 }
