@@ -1,5 +1,6 @@
 import json
 import test_tabs { css, open_tab }
+import ./rules/examples { Example }
 import ./rules/helpers { steady_study }
 import ./visits { enter, first_days, open_with, saved_study }
 
@@ -67,4 +68,16 @@ test "a pin from another tab isn't lost by a tab that hasn't heard of it" {
   }
 
   expect saved_study(tab).pins.has(1000) and first_days(tab).has("1000")
+}
+
+test "Edit test doesn't save one test's values into another that a second tab has opened" {
+  first = open_with(steady_study())
+  first.click("Edit test")
+  first.type("Name", "Renamed")
+  second = open_tab("/")
+  second.click("Examples")
+  second.click("Creatinine")
+  first.click("Save")
+  expect saved_study(first) == Example.creatinine.study()
+  expect first.value("Name") == "Renamed" and first.has_text(css(".toasts"), "Another tab")
 }
