@@ -1,7 +1,7 @@
 import json
 import test_tabs { css, open_tab }
 import ./rules/examples { Example }
-import ./rules/helpers { steady_study }
+import ./rules/helpers { point, steady_study }
 import ./visits { enter, first_days, open_with, saved_study }
 
 with test_tabs
@@ -80,4 +80,48 @@ test "Edit test doesn't save one test's values into another that a second tab ha
   first.click("Save")
   expect saved_study(first) == Example.creatinine.study()
   expect first.value("Name") == "Renamed" and first.has_text(css(".toasts"), "Another tab")
+}
+
+// An edit that was meant for the study on the screen mustn't land on whichever is saved by then.
+test "no control changes a test that this tab hasn't shown yet" {
+  set_time_limit(120s)
+  var shown = steady_study()
+  shown.pin(365)
+  var other = Example.creatinine.study()
+  other.pin(365)
+  tab = open_with(shown)
+  for control in ["a setting", "a key", "a field", "a pin", "an unpin", "a value", "a cell"] {
+    tab.store(:local, "study", json.encode(shown))
+    tab.focus(css("#handle-0-upper"))
+    tab.store(:local, "study", json.encode(other), is_heard: false)
+    match control {
+      "a setting" => enter(tab, "Tolerance, %", "33")
+      "a key" => tab.press("up")
+      "a field" => enter(tab, "Lower handle", "5")
+      "a pin" => enter(tab, "Pin an edge at", "8 y")
+      "an unpin" => tab.click(css(".band-table [aria-label='Pin 1 y']"))
+      "a value" => {
+        tab.type("Age", "5 y")
+        tab.type("Lower limit", "1")
+        enter(tab, "Upper limit", "2")
+        expect tab.value("Age") == "5 y"
+      }
+      else => {
+        tab.double_click(css(".values td", text: "200"))
+        enter(tab, css(".values td input:not([type=checkbox])"), "150")
+      }
+    }
+
+    expect (control, saved_study(tab)) == (control, other)
+  }
+}
+
+test "a cell that's being edited doesn't bring back its row's old limits" {
+  tab = open_with(steady_study())
+  tab.double_click(css(".values td", text: "200"))
+  var other = steady_study()
+  other.references.put(point(3652, 90, 200))
+  tab.store(:local, "study", json.encode(other))
+  enter(tab, css(".values td input:not([type=checkbox])"), "150")
+  expect saved_study(tab).references.at(3652)?.lower == some(90)
 }

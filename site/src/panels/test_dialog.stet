@@ -30,7 +30,9 @@ view NewTestForm() {
 }
 
 view EditTestForm() {
-  <TestForm is_new={false} on.save={desk.change((edit study) => revise(edit study, value))}/>
+  var shown = Entry.of(desk.settled)
+
+  <TestForm is_new={false} on.save={desk.change((edit study) => revise(edit study, @shown, value))}/>
 }
 
 fn start(entry: Entry) {

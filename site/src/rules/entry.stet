@@ -9,12 +9,16 @@ pub fn Entry.of(study: Study) -> Entry {
   Entry { name: study.settings.name, unit: study.settings.unit, values: study.references }
 }
 
-pub fn revise(edit study: Study, entry: Entry) {
+// `shown` is what the dialog was opened with, which may have been long ago.
+pub fn revise(edit study: Study, shown: Entry, entry: Entry) {
   claim study.pins == old study.pins
+
+  // Nothing is saved over that she hasn't seen.
+  claim if Entry.of(old study) != shown { fails and identical(study, old study) }
   claim if succeeds { Entry.of(study) == entry }
 
-  // A new name or unit is never refused, and leaves the curves and the decimals as they were.
-  claim if entry.values == old study.references {
+  // Otherwise a new name or unit is accepted, and leaves the curves and the decimals as they were.
+  claim if Entry.of(old study) == shown and entry.values == shown.values {
     succeeds
       and study.handles == old study.handles
       and study.settings.places == old study.settings.places
