@@ -29,13 +29,13 @@ pub live can_redo = @history.can_redo()
 
 // Makes a change as one step of Undo. If it's refused, this says why and returns false.
 pub fn change(make_change: fn(edit Study) fails Refusal) -> ignorable Bool {
-  catch_up()
+  if not was_current() { return false }
   keep(changed(make_change) else return false)
   true
 }
 
 pub fn unpin(day: Age) {
-  catch_up()
+  if not was_current() { return }
   var next = copy @settled
   next.unpin(day)
   settle(next)
@@ -78,12 +78,14 @@ fn previewed(study: Study, pull: Pull) -> Study {
 fn changed(make_change: fn(edit Study) fails Refusal) -> Study? {
   var next = @settled
   make_change(edit next) catch refusal {
-    toasts.show(wording.explain(refusal), kind: :warning)
+    refuse(refusal)
     return none
   }
 
   next
 }
+
+pub fn refuse(refusal: Refusal) { toasts.show(wording.explain(refusal), kind: :warning) }
 
 // Each handler that passes a change to `change` has to prove this, including any that's added
 // later.
@@ -118,6 +120,14 @@ pub fn redo_change() {
 
 // Another tab may have saved without this one hearing yet. Saving over that would lose its pins.
 fn catch_up() { @store.read_again() }
+
+// An edit is meant for the study on the screen, so it's refused if catching up brings another.
+fn was_current() -> Bool {
+  shown = copy @settled
+  catch_up()
+  if @settled != shown { refuse(:changed_elsewhere) }
+  @settled == shown
+}
 
 // Another tab has changed the study, and undoing past that would erase its work.
 fn start_afresh() {

@@ -28,7 +28,17 @@ fn row_of(value: Point) -> Row {
 // A paste may change several rows. If any of them is wrong, none is changed.
 fn save(edits: [grid.Edit<Row>]) {
   var values = desk.settled.references
-  for change in edits { values.remove(change.before.day) }
+  for change in edits {
+    // A cell's editor keeps the row that it was opened with.
+    if values.at(change.before.day).map(value => row_of(value)) is not some(row)
+        or (row.lower, row.upper) != (change.before.lower, change.before.upper) {
+      desk.refuse(:changed_elsewhere)
+      return
+    }
+
+    values.remove(change.before.day)
+  }
+
   for change in edits {
     row = change.after
     sheet.add_value(edit values, sheet.read_point(row.age, row.lower, row.upper)) catch mistake {
@@ -104,7 +114,7 @@ view AddValue() {
       return
     }
 
-    desk.change((edit study) => study.references = values)
+    if not desk.change((edit study) => study.references = values) { return }
     (@typed_age, @lower, @upper, @problem) = ("", "", "", "")
     Window.focus("new-age")
   }

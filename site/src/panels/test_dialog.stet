@@ -32,12 +32,16 @@ view NewTestForm() {
 view EditTestForm() {
   var shown = Entry.of(desk.settled)
 
-  <TestForm is_new={false} on.save={desk.change((edit study) => revise(edit study, @shown, value))}/>
+  <TestForm
+    is_new={false}
+    on.save={if desk.change((edit study) => revise(edit study, @shown, value)) { @purpose = none }}
+  />
 }
 
 fn start(entry: Entry) {
   settings = Settings { name: entry.name, unit: entry.unit, places: sheet.places_of(entry.values) }
   desk.open(Study(settings, entry.values) catch _ { panic("a sheet that was read has values") })
+  @purpose = none
 }
 
 view TestForm(is_new: Bool, on.save: Entry) {
@@ -68,7 +72,6 @@ view TestForm(is_new: Bool, on.save: Entry) {
     }
 
     on.save(Entry { name: @name.trim(), unit: @unit.trim(), values })
-    @purpose = none
   }
 
   action load(file: File) {

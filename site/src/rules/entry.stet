@@ -1,7 +1,7 @@
 // What the dialog for a test asks for, and what that does to a study.
 import ./points { Points }
 import ./sheet { places_of }
-import ./study { Study }
+import ./study { Refusal, Study }
 
 pub data Entry { name: Text, unit: Text, values: Points }
 
@@ -32,6 +32,7 @@ pub fn revise(edit study: Study, shown: Entry, entry: Entry) {
     study.settings.places >= max(old study.settings.places, places_of(study.references))
   }
 
+  if Entry.of(study) != shown { fail Refusal.changed_elsewhere }
   (study.settings.name, study.settings.unit) = (entry.name, entry.unit)
   if entry.values == study.references { return }
   if study.settings.places >= places_of(study.references) {

@@ -70,6 +70,7 @@ pub type Refusal =
   | too_many_pins
   | last_handle
   | age_taken
+  | changed_elsewhere
 
 // Starts with curves that are fitted to the reference values.
 pub fn Study.new(settings: Settings, references: Points, most_bands: BandCount = 8) -> Study {

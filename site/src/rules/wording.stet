@@ -13,6 +13,7 @@ pub table explain(refusal: Refusal) -> Str {
   :too_many_pins  => "There has to be one more band than there are pins. Allow more, or unpin one."
   :last_handle    => "The curves need at least one pair of handles."
   :age_taken      => "There are already handles at that age."
+  :changed_elsewhere => "Another tab has changed this test since you began, so that wasn’t saved."
 }
 
 pub fn band_count(count: Int) -> Text { count.with_noun("band", "bands") }
