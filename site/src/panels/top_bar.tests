@@ -28,3 +28,13 @@ test "a saved file opens in another browser, and a damaged one is refused" {
   other.type(css(".top-bar input[type=file]"), "good.json")
   expect first_days(other) == ["0", "1095"]
 }
+
+test "looking at an example doesn't cost her the test that she was working on" {
+  var ferritin = steady_study()
+  ferritin.settings.name = "Ferritin"
+  tab = open_with(ferritin)
+  tab.click("Examples")
+  tab.click("Creatinine")
+  tab.reload()
+  expect tab.stored_keys(:local).any(key => (tab.stored(:local, key) else "").contains("Ferritin"))
+}
