@@ -1,6 +1,8 @@
+import json
 import test_tabs { css, open_tab }
+import ../rules/examples { Example }
 import ../rules/helpers { steady_study }
-import ../visits { enter, first_days, open_with, text_of }
+import ../visits { enter, first_days, open_with, saved_study, text_of }
 
 with test_tabs
 
@@ -37,4 +39,38 @@ test "looking at an example doesn't cost her the test that she was working on" {
   tab.click("Creatinine")
   tab.reload()
   expect tab.stored_keys(:local).any(key => (tab.stored(:local, key) else "").contains("Ferritin"))
+}
+
+test "a test can be had back on a later visit, however it was replaced" {
+  set_time_limit(120s)
+  var ferritin = steady_study()
+  ferritin.settings.name = "Ferritin"
+  ferritin.pin(1000)
+  tab = open_with(ferritin)
+  match each("an example", "a new test", "a file", "another tab") {
+    "a new test" => {
+      tab.click("New test")
+      tab.type("Name", "Urea")
+      tab.type("Age, lower limit and upper limit", "birth, 1, 2")
+      tab.click("Draw the curves")
+    }
+    "a file" => {
+      tab.add_file("other.json", "application/json", json.encode(steady_study()).bytes)
+      tab.type(css(".top-bar input[type=file]"), "other.json")
+    }
+    way => {
+      used = if way == "another tab" { open_tab("/") } else { tab }
+      for example in Example.all {
+        used.click("Examples")
+        used.click(example.label)
+      }
+    }
+  }
+
+  tab.reload()
+  expect saved_study(tab) != ferritin
+  tab.click("Earlier tests")
+  expect tab.texts(css("[role=menuitem]")) == ["Ferritin"]
+  tab.click("Ferritin")
+  expect saved_study(tab) == ferritin
 }
