@@ -17,16 +17,18 @@ import ./panels/test_dialog { TestDialog }
 import ./panels/top_bar { TopBar }
 import ./panels/verdict { Verdict }
 import ./rules/study
+import ./shelf
 
 // Pinned edges never move. Whatever a handler saves goes through `desk.keep`, which is proved to
 // keep every pin, unless it's a pin's own button, Undo or Redo, or the opening of another test.
-claim never uses Storage.set except [desk.settle, desk.undo_change, desk.redo_change]
+// The shelf saves under a key of its own.
+claim never uses Storage.set except [desk.settle, desk.undo_change, desk.redo_change, shelf.put]
 claim never uses desk.settle except [desk.keep, desk.unpin, desk.open]
 claim never uses desk.unpin except [pins.PinButton]
 claim never uses study.Study.pin except [pins.PinButton, pins.PinForm, desk.apply]
 claim never uses desk.undo_change except [top_bar.UndoButtons, press]
 claim never uses desk.redo_change except [top_bar.UndoButtons, press]
-claim never uses desk.open except [top_bar.ExampleMenu, top_bar.open_file, test_dialog.NewTestForm]
+claim never uses desk.open except [top_bar.ExampleMenu, top_bar.EarlierMenu, top_bar.open_file, test_dialog.NewTestForm]
 claim never uses top_bar.open_file except [top_bar.TopBar]
 
 type Shortcut = undo | redo | cancel

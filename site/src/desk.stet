@@ -9,6 +9,7 @@ import ./rules/plan { Plan }
 import ./rules/points { Point }
 import ./rules/study { Refusal, Study }
 import ./rules/wording
+import ./shelf
 
 live store = storage.slot("study", Example.hemoglobin.study(), on.outside_change: start_afresh())
 
@@ -44,6 +45,7 @@ pub fn unpin(day: Age) {
 // Replaces the open study with another.
 pub fn open(next: Study) {
   catch_up()
+  shelf.put(@settled)
   settle(next)
   toasts.show("Opened {next.settings.name}. Undo brings back the test that was here.")
 }

@@ -8,6 +8,7 @@ import widgets/toasts
 import ../desk
 import ../rules/examples { Example }
 import ../rules/study { Study }
+import ../shelf
 import ./test_dialog
 
 fn save_file() {
@@ -34,6 +35,7 @@ pub view TopBar() {
       <Icon name={icons.plus}/>"New test"
     </button>
     <ExampleMenu/>
+    <EarlierMenu/>
     <uploads.FileButton
       class="ghost"
       accept=".json"
@@ -56,6 +58,19 @@ view ExampleMenu() {
       <menus.MenuItem on.click={desk.open(example.study())}>{example.label}</menus.MenuItem>
     }
   </menus.Menu>
+}
+
+view EarlierMenu() {
+  if not shelf.studies.is_empty() {
+    <menus.Menu class="ghost">
+      view label() {
+        <Icon name={icons.history}/><span class="word">"Earlier tests"</span>
+      }
+      for i, study in shelf.studies key i {
+        <menus.MenuItem on.click={desk.open(study)}>{study.settings.name}</menus.MenuItem>
+      }
+    </menus.Menu>
+  }
 }
 
 view UndoButtons() {

@@ -2,6 +2,7 @@ import json
 import test_tabs { css, open_tab }
 import ../rules/examples { Example }
 import ../rules/helpers { steady_study }
+import ../rules/study { Settings, Study }
 import ../visits { enter, first_days, open_with, saved_study, text_of }
 
 with test_tabs
@@ -73,4 +74,22 @@ test "a test can be had back on a later visit, however it was replaced" {
   expect tab.texts(css("[role=menuitem]")) == ["Ferritin"]
   tab.click("Ferritin")
   expect saved_study(tab) == ferritin
+}
+
+test "the twenty latest tests are kept, newest first and once each" {
+  earlier = List.filled_by(20, i => Study(Settings { name: "Test {i}" }, steady_study().references))
+  tab = open_with(earlier[5])
+  tab.store(:local, "earlier", json.encode(earlier))
+  tab.click("Examples")
+  tab.click("Creatinine")
+  enter(tab, "Tolerance, %", "33")
+  tab.click("Earlier tests")
+  expect tab.texts(css("[role=menuitem]"))[..3] == ["Test 5", "Test 0", "Test 1"]
+  tab.click("Test 19")
+  tab.click("Earlier tests")
+  names = tab.texts(css("[role=menuitem]"))
+  expect names.size == 20 and names[0] == "Creatinine (made-up example)"
+  expect names.count(name => name == "Test 5") == 1 and text_of(tab, "h1") == "Test 19"
+  tab.resize(390, 800)
+  expect not tab.overflows_horizontally(css("html"))
 }
