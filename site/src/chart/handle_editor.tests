@@ -1,4 +1,5 @@
-import test_tabs { css }
+import json
+import test_tabs { BrowserTab, css, open_blank_tab }
 import ../rules/helpers { point, steady_study }
 import ../visits { enter, open_with, saved_handles }
 
@@ -24,4 +25,22 @@ test "an entry that would cross the curves or land on another handle is turned d
   expect tab.has_text(css(".toasts"), "There are already handles at that age.")
   expect tab.value("Lower handle") == "100" and tab.value("Handles at") == "10 y"
   expect tab.is_disabled("Undo")
+}
+
+// A finger on the chart doesn't take the focus from a field, as a mouse does.
+fn type_on_a_tablet(field: Str, text: Str) -> BrowserTab {
+  tab = open_blank_tab()
+  tab.add_touch_screen()
+  tab.visit("/")
+  tab.store(:local, "study", json.encode(steady_study()))
+  tab.resize(1400, 900)
+  tab.tap(css("#handle-1-upper"))
+  tab.type(field, text)
+  tab
+}
+
+test "a typed value isn't lost by tapping another handle" {
+  tab = type_on_a_tablet("Lower handle", "90")
+  tab.tap(css("#handle-0-upper"))
+  expect saved_handles(tab) == [point(0, 0, 100), point(3652, 90, 200)]
 }
