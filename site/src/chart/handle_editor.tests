@@ -44,3 +44,22 @@ test "a typed value isn't lost by tapping another handle" {
   tab.tap(css("#handle-0-upper"))
   expect saved_handles(tab) == [point(0, 0, 100), point(3652, 90, 200)]
 }
+
+test "a typed value is kept, whatever a finger does to the chart next" {
+  set_time_limit(120s)
+  tab = type_on_a_tablet("Lower handle", "90")
+  (target, x, y, is_dragged) = each(
+    (".plot", 100.0, 10.0, false),
+    ("#handle-0-upper", 13.0, 13.0, true),
+    ("#handle-1-upper", 13.0, 13.0, true),
+    (".edge:nth-child(2)", 5.0, 10.0, true),
+  )
+  tab.finger_down(css(target), x, y)
+  if is_dragged { tab.finger_move(css(target), x - 60.0, y - 30.0) }
+  tab.finger_up()
+  expect saved_handles(tab).map(handle => handle.lower) == [0, 90]
+
+  // The drag is kept too, as a step of its own.
+  tab.click("Undo")
+  expect tab.is_enabled("Undo") == is_dragged
+}
