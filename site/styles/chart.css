@@ -17,6 +17,9 @@
 .plot svg { position: absolute; inset: 0; width: 100%; height: 100%; overflow: visible }
 :is(.plot, .miss-strip) svg * { vector-effect: non-scaling-stroke }
 
+/* A touch moves the focus here. It's fixed, so that the page doesn't scroll under the finger. */
+#focus-rest { position: fixed; top: 50%; left: 50%; outline: none }
+
 .gridline { stroke: var(--border); stroke-width: 1 }
 .band { fill: var(--band-fill) }
 .staircase { fill: none; stroke: var(--band); stroke-width: 1.5 }

@@ -15,6 +15,7 @@ live shades = desk.plan.bands.flat_map(band => frame.scene.shades(band))
 
 pub view Chart() {
   <figure class="chart">
+    <span id="focus-rest" tabindex="-1"></span>
     <EdgeLabels/>
     <ValueLabels/>
     <div

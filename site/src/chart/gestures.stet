@@ -40,6 +40,9 @@ pub fn begin(event: PointerEvent) {
   if event.button != 0 or (@held is some(other) and other.start.id != event.id) { return }
   cancel()
   @held = Press { piece, start: event }
+
+  // A finger doesn't end an entry in a field as a mouse does, and the field may be about to go.
+  if event.touch or event.pen { Window.focus("focus-rest") }
 }
 
 pub fn move(event: PointerEvent) {

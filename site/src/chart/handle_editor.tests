@@ -63,3 +63,12 @@ test "a typed value is kept, whatever a finger does to the chart next" {
   tab.click("Undo")
   expect tab.is_enabled("Undo") == is_dragged
 }
+
+test "the page doesn't scroll when a finger takes hold of a handle" {
+  tab = type_on_a_tablet("Lower handle", "90")
+  tab.resize(800, 450)
+  before = tab.bounding_box(css(".plot"))
+  expect before.y + before.height > 450.0
+  tab.finger_down(css("#handle-1-upper"), 13.0, 13.0)
+  expect tab.bounding_box(css(".plot")) == before
+}
