@@ -1,7 +1,7 @@
 import json
 import test_tabs { BrowserTab, css, open_blank_tab }
 import ../rules/helpers { point, steady_study }
-import ../visits { enter, open_with, saved_handles }
+import ../visits { enter, open_with, saved_handles, saved_study }
 
 with test_tabs
 
@@ -71,4 +71,17 @@ test "the page doesn't scroll when a finger takes hold of a handle" {
   expect before.y + before.height > 450.0
   tab.finger_down(css("#handle-1-upper"), 13.0, 13.0)
   expect tab.bounding_box(css(".plot")) == before
+}
+
+test "the keyboard reaches the fields of a handle that isn't the last" {
+  tab = open_with(steady_study())
+  tab.press_in("Upper handle at birth: 100", "enter")
+  expect tab.is_focused("Upper handle") and tab.value("Handles at") == "birth"
+}
+
+test "handles can be added without a pointer" {
+  tab = open_with(steady_study())
+  enter(tab, "Add handles at", "5 y")
+  expect saved_handles(tab) == [point(0, 0, 100), point(1826, 50, 150), point(3652, 100, 200)]
+  expect saved_study(tab).references == steady_study().references
 }
