@@ -85,3 +85,34 @@ test "handles can be added without a pointer" {
   expect saved_handles(tab) == [point(0, 0, 100), point(1826, 50, 150), point(3652, 100, 200)]
   expect saved_study(tab).references == steady_study().references
 }
+
+fn tab_to(tab: BrowserTab, target: Str) {
+  for _ in 0..30 {
+    if tab.is_focused(target) { return }
+    tab.press("tab")
+  }
+
+  panic("the keyboard gets there")
+}
+
+// Types only where the focus already is.
+fn key_in(tab: BrowserTab, field: Str, text: Str) {
+  tab_to(tab, field)
+  enter(tab, field, text)
+}
+
+test "the keys alone can give the curves handles at any ages, with any values" {
+  set_time_limit(120s)
+  tab = open_with(steady_study())
+  tab.focus("Stretch infancy")
+  wanted = [point(0, -1.5, 0.125), point(1000, 7, 7.001), point(3652, 1, 2), point(9000, 0, 5000)]
+  for position, handle in wanted {
+    key_in(tab, "Add handles at", "{handle.age} d")
+    expect tab.is_focused(css("#handle-{position}-lower"))
+    tab.press("enter")
+    key_in(tab, "Lower handle", amount.write(handle.lower))
+    key_in(tab, "Upper handle", amount.write(handle.upper))
+  }
+
+  expect saved_handles(tab) == wanted
+}
