@@ -176,8 +176,9 @@
   border-top: 1px solid var(--border);
 }
 
-.handle-editor label { display: flex; align-items: center; gap: 0.5rem; white-space: nowrap }
-.handle-editor input { width: 6.5rem }
+.add-handles { display: flex; flex-flow: row wrap; align-items: center; gap: 0.5rem 1rem }
+:is(.handle-editor, .add-handles) label { display: flex; align-items: center; gap: 0.5rem; white-space: nowrap }
+:is(.handle-editor, .add-handles) input { width: 6.5rem }
 
 .jump, .key-jump { width: 3px; background: var(--jump) }
 .key-jump { height: 0.8rem }

@@ -71,8 +71,7 @@ pub fn end(event: PointerEvent) {
   @held = none
   if (press.drag?.grip else grip_of(press)) is some(:handle(handle, side)) {
     if press.drag is none { show_handle(handle.age, handle) }
-    position = desk.study.handles.list.find_where(it => some(it.age) == @chosen)
-    if position is some(found) { Window.focus(handle_id(found, side)) }
+    focus_chosen(side)
   } else {
     @chosen = none
   }
@@ -91,17 +90,26 @@ fn current_press(event: PointerEvent) -> Press? {
   if @held?.start.id == some(event.id) { @held } else { none }
 }
 
-// A press on a curve takes hold of a new handle there, unless that age already has one.
 fn grip_of(press: Press) -> Grip? {
   match press.piece {
     :handle(position, side) => :handle(try desk.study.handles.list.get(position), side)
     :curve(side) => {
       day = pulls.stop_at(frame.ages, 100.0 * press.start.x / press.start.width)
-      :handle(desk.study.handles.at(day) else (try desk.plan.curves.handle_on(day)), side)
+      :handle(try handle_for(day), side)
     }
     :edge(day) if desk.plan.bands.any(band => band.from == day) => :edge(day)
     :edge(_) | :background => none
   }
+}
+
+// A new pair of handles on the curves, unless that age already has one.
+pub fn handle_for(day: Age) -> Point? {
+  desk.study.handles.at(day) else (try desk.plan.curves.handle_on(day))
+}
+
+pub fn focus_chosen(side: Side) {
+  position = desk.study.handles.list.find_where(it => some(it.age) == @chosen) else return
+  Window.focus(handle_id(position, side))
 }
 
 fn show_handle(from: Age, handle: Point) {
@@ -110,6 +118,8 @@ fn show_handle(from: Age, handle: Point) {
 }
 
 pub fn handle_id(position: Int, side: Side) -> HtmlName { "handle-{position}-{side.name}" }
+
+pub fn field_id(side: Side) -> HtmlName { "handle-field-{side.name}" }
 
 pub fn press_key(event: KeyEvent, handle: Point, side: Side) {
   if event.ctrl or event.meta or event.alt or @is_dragging { return }
@@ -120,14 +130,22 @@ pub fn press_key(event: KeyEvent, handle: Point, side: Side) {
     "ArrowLeft" => replace_handle(handle.age, pulls.shifted(desk.study.handles, handle, -1))
     "ArrowRight" => replace_handle(handle.age, pulls.shifted(desk.study.handles, handle, 1))
     "Delete" | "Backspace" => remove_handle(handle.age)
+
+    // Tab would select each older handle on its way to the fields.
+    "Enter" => {
+      select(handle.age)
+      Window.focus(field_id(side))
+    }
     else => return
   }
 
   event.prevent_default()
 }
 
-pub fn replace_handle(from: Age, handle: Point) {
-  if desk.change((edit study) => study.move_handle(from, handle)) { @chosen = handle.age }
+pub fn replace_handle(from: Age, handle: Point) -> ignorable Bool {
+  is_done = desk.change((edit study) => study.move_handle(from, handle))
+  if is_done { @chosen = handle.age }
+  is_done
 }
 
 pub fn remove_handle(day: Age) {

@@ -1,4 +1,4 @@
-// The line under the chart, where the selected handles can be given exact values.
+// The line under the chart, where handles can be added, and given exact values.
 import icons { Icon }
 import widgets/toasts
 import ../rules/age
@@ -20,6 +20,40 @@ pub view HandleEditor() {
       </p>
     }
   </div>
+  <AddHandles/>
+}
+
+view AddHandles() {
+  var typed = ""
+  var problem = ""
+
+  fn submit() {
+    @problem = ""
+    day = sheet.read_age(@typed) catch mistake {
+      @problem = mistake.message
+      return
+    }
+
+    handle = gestures.handle_for(day) else {
+      @problem = "The curves are too close there for a pair of handles."
+      return
+    }
+
+    if gestures.replace_handle(day, handle) {
+      @typed = ""
+      gestures.focus_chosen(:lower)
+    }
+  }
+
+  <form class="add-handles screen-only" on.submit={submit()}>
+    <label>
+      "Add handles at"
+      <input placeholder="such as 4 y" value={edit @typed} on.input={@problem = ""}/>
+    </label>
+    <button>"Add handles"</button>
+    <p class="hint">"On a ring, the arrow keys move it and Enter goes to its value."</p>
+    if not @problem.is_empty() { <p class="problem" role="alert">{@problem}</p> }
+  </form>
 }
 
 view Fields(handle: Point) {
@@ -38,10 +72,22 @@ view Fields(handle: Point) {
 
   <label>"Handles at" <input value={@day} on.change={set(value, @lower, @upper)}/></label>
   <label>
-    "Lower" <input aria-label="Lower handle" value={@lower} on.change={set(@day, value, @upper)}/>
+    "Lower"
+    <input
+      id={gestures.field_id(:lower)}
+      aria-label="Lower handle"
+      value={@lower}
+      on.change={set(@day, value, @upper)}
+    />
   </label>
   <label>
-    "Upper" <input aria-label="Upper handle" value={@upper} on.change={set(@day, @lower, value)}/>
+    "Upper"
+    <input
+      id={gestures.field_id(:upper)}
+      aria-label="Upper handle"
+      value={@upper}
+      on.change={set(@day, @lower, value)}
+    />
   </label>
   <button class="ghost" on.click={gestures.remove_handle(handle.age)}>
     <Icon name={icons.trash_2}/>"Remove handles"
