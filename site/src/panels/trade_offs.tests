@@ -37,3 +37,14 @@ test "the bars follow the curves and the settings" {
   wait(1s)
   expect tab.is_visible("1 band: 66.7%")
 }
+
+test "the bars don't pass one test's figures off as another's" {
+  tab = open_with(steady_study())
+  wait(1s)
+  expect tab.is_visible("8 bands: 10.0%")
+  tab.click("Examples")
+  tab.click("Creatinine")
+  expect not tab.is_visible("8 bands: 10.0%") and tab.count(css(".bars .met")) == 0
+  wait(1s)
+  expect tab.is_visible("8 bands: 25.0%") and tab.count(css(".bars .met")) == 10
+}
