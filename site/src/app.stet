@@ -28,7 +28,14 @@ claim never uses desk.unpin except [pins.PinButton]
 claim never uses study.Study.pin except [pins.PinButton, pins.PinForm, desk.apply]
 claim never uses desk.undo_change except [top_bar.UndoButtons, press]
 claim never uses desk.redo_change except [top_bar.UndoButtons, press]
-claim never uses desk.open except [top_bar.ExampleMenu, top_bar.EarlierMenu, top_bar.open_file, test_dialog.NewTestForm]
+
+claim never uses desk.open except [
+  top_bar.ExampleMenu,
+  top_bar.EarlierMenu,
+  top_bar.open_file,
+  test_dialog.NewTestForm,
+]
+
 claim never uses top_bar.open_file except [top_bar.TopBar]
 
 type Shortcut = undo | redo | cancel

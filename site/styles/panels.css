@@ -56,6 +56,7 @@
 }
 
 .bars button.met { --tone: var(--met) }
+.bars[aria-busy="true"] button { --tone: var(--muted-foreground) }
 .bars button:hover { background: var(--muted) }
 .bar { position: absolute; inset: auto 1.5px 0; min-height: 1px; border-radius: 3px 3px 0 0; background: var(--tone); opacity: 0.3 }
 .bars [aria-pressed="true"] .bar { opacity: 1 }

@@ -7,12 +7,12 @@ import ./plan { Plan }
 import ./study { Refusal, Settings, Study }
 
 pub table explain(refusal: Refusal) -> Str {
-  :no_values      => "There are no reference values to fit the curves to."
-  :pin_at_birth   => "The first band always starts at birth."
-  :already_pinned => "That edge is already pinned."
-  :too_many_pins  => "There has to be one more band than there are pins. Allow more, or unpin one."
-  :last_handle    => "The curves need at least one pair of handles."
-  :age_taken      => "There are already handles at that age."
+  :no_values         => "There are no reference values to fit the curves to."
+  :pin_at_birth      => "The first band always starts at birth."
+  :already_pinned    => "That edge is already pinned."
+  :too_many_pins     => "There has to be one more band than there are pins. Allow more, or unpin one."
+  :last_handle       => "The curves need at least one pair of handles."
+  :age_taken         => "There are already handles at that age."
   :changed_elsewhere => "Another tab has changed this test since you began, so that wasn’t saved."
 }
 
