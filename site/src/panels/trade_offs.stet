@@ -13,6 +13,7 @@ live is_current = @latest is some(found) and found.is_for(desk.plan)
 task compare_counts {
   restart on desk.settled
 
+  if @is_current { return }
   var found = Comparison(desk.plan)
   for count in 1..=band_limit {
     await sleep(1ms)

@@ -16,11 +16,11 @@ pub fn Comparison.add(edit self, count: BandCount) {
   if count > @plan.study.pins.size { @bars.push(Bar { count, worst: @plan.worst_with(count) }) }
 }
 
-// Whether the bars can be shown beside this plan.
+// Whether the bars can be shown beside this plan. Its tolerance and number of bands don't matter.
 pub fn Comparison.is_for(self, plan: Plan) -> Bool {
   claim if result {
     every bar in @bars { is_least(plan.days, bar.count, bar.worst) }
   }
 
-  true
+  @plan.days == plan.days
 }
