@@ -24,6 +24,7 @@ import ./shelf
 // The shelf saves under a key of its own.
 claim never uses Storage.set except [desk.settle, desk.undo_change, desk.redo_change, shelf.put]
 claim never uses desk.settle except [desk.keep, desk.unpin, desk.open]
+claim never uses desk.keep except [desk.change]
 claim never uses desk.unpin except [pins.PinButton]
 claim never uses study.Study.pin except [pins.PinButton, pins.PinForm, desk.apply]
 claim never uses desk.undo_change except [top_bar.UndoButtons, press]

@@ -30,12 +30,16 @@ pub live can_redo = @history.can_redo()
 
 // Makes a change as one step of Undo. If it's refused, this says why and returns false.
 pub fn change(make_change: fn(edit Study) fails Refusal) -> ignorable Bool {
+  claim catch_up called
+
   if not was_current() { return false }
   keep(changed(make_change) else return false)
   true
 }
 
 pub fn unpin(day: Age) {
+  claim catch_up called
+
   if not was_current() { return }
   var next = copy @settled
   next.unpin(day)
@@ -44,6 +48,8 @@ pub fn unpin(day: Age) {
 
 // Replaces the open study with another.
 pub fn open(next: Study) {
+  claim catch_up called
+
   catch_up()
   shelf.put(@settled)
   settle(next)
@@ -107,6 +113,8 @@ fn settle(next: Study) {
 }
 
 pub fn undo_change() {
+  claim catch_up called
+
   catch_up()
   var restored = copy @settled
   if @history.undo(edit restored) { @store.set(restored) }
@@ -114,6 +122,8 @@ pub fn undo_change() {
 }
 
 pub fn redo_change() {
+  claim catch_up called
+
   catch_up()
   var restored = copy @settled
   if @history.redo(edit restored) { @store.set(restored) }

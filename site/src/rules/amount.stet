@@ -12,7 +12,13 @@ pub type Places = Int where 0 <= it <= 3, "must be 0 to 3"
 // they're measured in *grains*, of which a step has this many.
 pub const grains_per_step = 1000
 
-pub fn to_grains(amount: Amount, places: Places) -> Int { amount.units * 10.pow(places) }
+pub fn to_grains(amount: Amount, places: Places) -> Int {
+  // The curves, the looked-up results and their claims all come through here. An amount is in
+  // thousandths, and the last reported digit is worth this many of those.
+  claim result * [1000, 100, 10, 1][places] == amount.units * grains_per_step
+
+  amount.units * 10.pow(places)
+}
 
 // Reads "3.5" or "3,5". It refuses "1,200", where the comma could also be grouping thousands.
 pub fn read(text: Str) -> Amount? {
