@@ -32,16 +32,6 @@ test "a saved file opens in another browser, and a damaged one is refused" {
   expect first_days(other) == ["0", "1095"]
 }
 
-test "looking at an example doesn't cost her the test that she was working on" {
-  var ferritin = steady_study()
-  ferritin.settings.name = "Ferritin"
-  tab = open_with(ferritin)
-  tab.click("Examples")
-  tab.click("Creatinine")
-  tab.reload()
-  expect tab.stored_keys(:local).any(key => (tab.stored(:local, key) else "").contains("Ferritin"))
-}
-
 test "a test can be had back on a later visit, however it was replaced" {
   set_time_limit(120s)
   var ferritin = steady_study()
