@@ -42,7 +42,7 @@ test "the largest study is drawn and tabled" {
   )
   tab = open_with(Study(Settings { spacing: :days }, points_of(values), most_bands: 20))
   expect tab.count(css(".reference")) == 1000 and first_days(tab).size == 20
-  expect tab.has_text(css(".band-table .hint"), "ages past 120 y.")
+  expect tab.has_text(css(".band-table .hint"), "ages under 1 y 1 mo 22 d or past 120 y.")
 }
 
 test "clicking and typing at random never breaks the page" {
