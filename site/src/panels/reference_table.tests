@@ -1,4 +1,4 @@
-import test_tabs { BrowserTab, css }
+import test_tabs { BrowserTab, css, open_tab }
 import ../rules/helpers { point, steady_study }
 import ../visits { cells, enter, open_with, saved_handles }
 
@@ -54,4 +54,12 @@ test "the curves remain when every value is removed" {
   tab.click("Remove ticked")
   expect tab.is_visible("There are no values. Add one below.")
   expect tab.is_disabled("Fit curves to values") and tab.count(css(".band")) == 5
+}
+
+// The test scrolls only as far as it must to see the box, which leaves the rest of its row hidden.
+test "a value can be ticked when its row is at the bottom of the window" {
+  tab = open_tab("/")
+  tab.resize(1280, 720)
+  tab.click("Select 18 y")
+  expect tab.is_checked("Select 18 y")
 }
