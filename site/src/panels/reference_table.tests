@@ -1,4 +1,5 @@
 import test_tabs { BrowserTab, css, open_tab }
+import ../rules/examples { Example }
 import ../rules/helpers { point, steady_study }
 import ../visits { cells, enter, open_with, saved_handles }
 
@@ -62,4 +63,16 @@ test "a value can be ticked when its row is at the bottom of the window" {
   tab.resize(1280, 720)
   tab.click("Select 18 y")
   expect tab.is_checked("Select 18 y")
+}
+
+test "every value can be ticked, whichever edge of the window it's scrolled to" {
+  set_time_limit(120s)
+  tab = open_tab("/")
+  tab.resize(1400, 300)
+  far_end = each("New test", "Add value")
+  for value in Example.hemoglobin.study().references.list {
+    tab.hover(far_end)
+    tab.click("Select {age.write(value.age)}")
+    expect tab.is_checked("Select {age.write(value.age)}")
+  }
 }
