@@ -70,6 +70,10 @@
   .values { max-height: 30rem }
 }
 
+/* A press focuses the grid, which would scroll all of it into view, and its row from under the pointer.
+   With this margin, it counts as filling the window already. */
+.values table:hover { scroll-margin-block: 100vh }
+
 .stage > header > h1:first-child { margin-right: 0.5rem }
 .stage > header > label { margin-left: auto; font-size: 0.875rem }
 

@@ -1,4 +1,4 @@
-import test_tabs { BrowserTab, css, open_tab }
+import test_tabs { BrowserTab, css, open_blank_tab, open_tab }
 import ../rules/examples { Example }
 import ../rules/helpers { point, steady_study }
 import ../visits { cells, enter, open_with, saved_handles }
@@ -57,7 +57,7 @@ test "the curves remain when every value is removed" {
   expect tab.is_disabled("Fit curves to values") and tab.count(css(".band")) == 5
 }
 
-// The test scrolls only as far as it must to see the box, which leaves the rest of its row hidden.
+// The test scrolls only as far as it must to see the box, which leaves the rest of the grid hidden.
 test "a value can be ticked when its row is at the bottom of the window" {
   tab = open_tab("/")
   tab.resize(1280, 720)
@@ -75,4 +75,18 @@ test "every value can be ticked, whichever edge of the window it's scrolled to" 
     tab.click("Select {age.write(value.age)}")
     expect tab.is_checked("Select {age.write(value.age)}")
   }
+}
+
+test "a half-hidden grid stays put under a double click or a finger, and still follows the keys" {
+  tab = open_blank_tab()
+  tab.add_touch_screen()
+  tab.visit("/")
+  tab.resize(1400, 720)
+  tab.tap("Select birth")
+  expect tab.is_checked("Select birth") and tab.bounding_box("Select birth").y > 680.0
+  tab.hover("New test")
+  edit_cell(tab, "215", "216")
+  expect cells(tab, ".values")[0].contains("birth | 142 | 216")
+  for _ in 0..8 { tab.press("down") }
+  expect tab.bounding_box("Select 18 y").y < 720.0
 }
