@@ -3,6 +3,7 @@ import ./age { Age }
 import ./amount { Amount }
 import ./bands { Day, Edge, Target }
 import ./points { Point, Points }
+import ./sheet
 import ./study { BandCount, Settings, Study }
 
 pub fn point(age: Age, lower: Amount, upper: Amount) -> Point {
@@ -29,3 +30,29 @@ pub fn day_of(lower: Int, upper: Int, edge: Edge = :free) -> Day {
 pub fn steady_study(most_bands: BandCount = 5) -> Study {
   Study(Settings {}, points_of([point(0, 0, 100), point(3652, 100, 200)]), most_bands: most_bands)
 }
+
+// It falls too fast in the teens for edges on birthdays to follow.
+pub const phosphatase_rows = """
+  7 d, 90, 273
+  6 mo, 134, 518
+  5.5 y, 156, 369
+  11.5 y, 141, 460
+  14 y, 62, 280
+  16 y, 54, 128
+  18 y, 48, 95
+  """
+
+// It covers a lifetime, and nearly all of its change is in the first month.
+pub const bilirubin_rows = """
+  0 d, 3, 100
+  1 d, 3, 150
+  4 d, 3, 280
+  14 d, 3, 100
+  1 mo, 1, 20
+  1 y, 1, 12
+  9 y, 1, 10
+  18 y, 2, 20
+  90 y, 2, 20
+  """
+
+pub fn study_of(rows: Str) -> Study { Study(Settings {}, sheet.read(rows)) }

@@ -1,6 +1,6 @@
 import ./age { Age }
 import ./amount { Exact, Places }
-import ./helpers { point, points_of, steady_study }
+import ./helpers { bilirubin_rows, phosphatase_rows, point, points_of, steady_study, study_of }
 import ./points { Point, Side }
 import ./study { BandCount, Settings, Spacing }
 
@@ -22,6 +22,18 @@ test "a steady rise gets a band for every two years" {
   expect plan.worst == Miss { size: 101, day: 730, side: :upper, limit: 130 }
   expect plan.is_within(10.1) and not plan.is_within(10)
   expect [729, 730, 99_999].map(day => Int(plan.position_of(day))) == [0, 1, 4]
+}
+
+// Only a study is saved, so a change here would alter tables that have been signed off.
+test "a study gets the bands that it always has" {
+  expect rows(Plan(study_of(phosphatase_rows))).map(row => (row.0, row.2, row.3)) == [
+    (0, 97, 311), (63, 131, 429), (1461, 128, 405), (4748, 75, 319), (5113, 59, 226),
+    (5478, 55, 151), (5844, 52, 117), (6209, 49, 101),
+  ]
+  expect rows(Plan(study_of(bilirubin_rows))).map(row => (row.0, row.2, row.3)) == [
+    (0, 3, 120), (2, 3, 215), (11, 3, 114), (16, 2, 62), (22, 1, 33), (27, 1, 18), (121, 1, 12),
+    (4748, 2, 17),
+  ]
 }
 
 test "a miss can be measured against the limit itself" {
