@@ -12,6 +12,17 @@ pub fn open_with(study: Study) -> BrowserTab {
   tab
 }
 
+// Opens the page, and pastes these rows into a new test.
+pub fn start_with(rows: Str) -> BrowserTab {
+  tab = open_tab("/")
+  tab.click("New test")
+  tab.type("Name", "Pasted")
+  tab.type("Age, lower limit and upper limit", rows)
+  tab.click("Draw the curves")
+  expect tab.texts(css("dialog .problem")) == []
+  tab
+}
+
 // The corners of a polygon or a polyline.
 pub fn corners(tab: BrowserTab, selector: Str) -> List<(F64, F64)> {
   points = tab.attribute(css(selector), "points") else panic("the shape has points")

@@ -1,7 +1,7 @@
 import test_tabs { css, open_tab }
 import ../rules/helpers { point, points_of, steady_study }
 import ../rules/points { Points }
-import ../visits { cells, enter, first_days, open_with, saved_handles, text_of }
+import ../visits { cells, enter, first_days, open_with, saved_handles, start_with, text_of }
 
 with test_tabs
 
@@ -66,4 +66,20 @@ test "a test whose values have all been removed can still be renamed" {
   tab.type("Name", "Renamed")
   tab.click("Save")
   expect text_of(tab, "h1") == "Renamed" and saved_handles(tab) == study.handles.list
+}
+
+test "rows from a web page are read, with their non-breaking spaces" {
+  tab = start_with("6\u{a0}mo, 100\u{a0}, 134\n12\u{202f}y, 120, 155")
+  expect saved_handles(tab) == [point(182, 100, 134), point(4383, 120, 155)]
+}
+
+test "a file is read if its lines end in CR alone, and a negative limit has a decimal comma" {
+  tab = open_tab("/")
+  tab.click("New test")
+  tab.type("Name", "Base excess")
+  tab.add_file("values.csv", "text/csv", "birth;-0,125;2\r1 y;-1;2".bytes)
+  tab.type(css("dialog input[type=file]"), "values.csv")
+  tab.click("Draw the curves")
+  expect tab.texts(css("dialog .problem")) == []
+  expect saved_handles(tab) == [point(0, -0.125, 2), point(365, -1, 2)]
 }
