@@ -31,6 +31,14 @@ pub fn steady_study(most_bands: BandCount = 5) -> Study {
   Study(Settings {}, points_of([point(0, 0, 100), point(3652, 100, 200)]), most_bands: most_bands)
 }
 
+// The spaces that a table on a web page may have.
+pub table Space | text: Str {
+  ordinary | " "
+  no_break | "\u{a0}"
+  thin | "\u{2009}"
+  narrow | "\u{202f}"
+}
+
 // It falls too fast in the teens for edges on birthdays to follow.
 pub const phosphatase_rows = """
   7 d, 90, 273

@@ -1,5 +1,5 @@
 import ./amount { Exact }
-import ./helpers { point, points_of }
+import ./helpers { Space, point, points_of }
 
 fn complaint(text: Str) -> Text {
   _ = read(text) catch mistake { return mistake.message }
@@ -92,6 +92,60 @@ test "a table can have 500 values, and no more" {
 test "values read back as they were written" (first: Point, more: List<Point>) {
   values = points_of([first] + more)
   expect read(write(values)) == values
+}
+
+test "a table is read alike with any spaces, line ends and decimal mark" (
+  first: Point,
+  more: List<Point>,
+  spaces: (Space, Space),
+  has_heading: Bool,
+) {
+  (separator, mark) = each((",", "."), (";", ","), ("\t", "."), ("\t", ","))
+  (inside, around) = (spaces.0.text, spaces.1.text)
+  values = points_of([first] + more)
+  var rows: List<List<Text>> =
+    values.list.map(it => [age.write(it.age), it.lower.text(), it.upper.text()])
+
+  // With three decimals, a comma is only clear after a zero. A fourth makes the others clear.
+  for i, value in values.list {
+    if value.lower.abs() >= 1 { rows[i][1].add("0") }
+    if value.upper.abs() >= 1 { rows[i][2].add("0") }
+  }
+
+  if has_heading { rows.insert(0, ["Age group", "P3", "P97"]) }
+  lines = rows.map(cells => {
+    cells
+      .map(cell => around + cell.replace(" ", inside).replace(".", mark) + around)
+      .join(separator)
+  })
+
+  expect read(lines.join(each("\n", "\r\n", "\r"))) == values
+}
+
+test "a typed age or number is read alike with any spaces" (
+  value: Point,
+  inside: Space,
+  around: Space,
+) {
+  typed = [age.write(value.age), amount.write(value.lower), amount.write(value.upper)].map(
+    text => around.text + text.replace(" ", inside.text) + around.text
+  )
+  expect read_point(typed[0], typed[1], typed[2]) == value
+}
+
+test "no kind of space lets grouped thousands through" {
+  space = each(Space.all).text
+  for limit in ["1{space}200", "1,200{space}", "{space}-1,200", "10,200"] {
+    expect complaint("1 y\t-5000\t{limit}").contains("can’t be the upper limit")
+    expect amount.read(limit) is none
+  }
+
+  expect age.read("1{space}200 d") is none
+}
+
+test "a bad row has the same number with any line ends" {
+  lines = ["1 y, 1, 2", "", "2 y, 5, 5"]
+  expect complaint(lines.join(each("\n", "\r\n", "\r"))).starts_with("Line 3: ")
 }
 
 test "no text causes a panic" (text: Text) { _ = complaint(text) }
