@@ -1,4 +1,5 @@
 // Ages in whole days, and how people read and write them. The day of birth is day 0.
+import ./spaces { with_plain_spaces }
 
 pub const oldest_years = 120
 
@@ -100,7 +101,7 @@ const letters = ascii_set_where(c => c is 'a'..='z')
 // Reads an age such as "birth", "2 wk", "1.5 years" or "2 y 6 mo". A bare number could mean days or
 // years, so it's only read if the caller says which.
 pub fn read(text: Str, bare_unit: Unit? = none) -> Age? {
-  words = text.trim().lower_ascii()
+  words = with_plain_spaces(text).trim().lower_ascii()
   if words is "birth" | "0" { return 0 }
   if words.is_empty() { return none }
   if bare_unit is some(unit) and Count.read(words) is not none {

@@ -1,4 +1,5 @@
 // The numbers that a test reports, and how they're read and written.
+import ./spaces { with_plain_spaces }
 
 pub type Exact = Decimal(3)
 
@@ -22,8 +23,10 @@ pub fn to_grains(amount: Amount, places: Places) -> Int {
 
 // Reads "3.5" or "3,5". It refuses "1,200", where the comma could also be grouping thousands.
 pub fn read(text: Str) -> Amount? {
-  digits = text.trim().replace("−", "-")
-  if digits.cut(',') is (whole, some(fraction)) and fraction.size == 3 and whole != "0" {
+  digits = with_plain_spaces(text).trim().replace("−", "-")
+  if digits.cut(',') is (whole, some(fraction))
+      and fraction.size == 3
+      and whole.to_int() != some(0) {
     return none
   }
 

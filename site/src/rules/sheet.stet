@@ -3,6 +3,7 @@ import csv
 import ./age { Unit }
 import ./amount { Amount, Places }
 import ./points { Point, Points }
+import ./spaces { with_plain_spaces }
 
 pub const most_values = 500
 
@@ -38,9 +39,10 @@ pub fn read_point(age_text: Str, lower: Str, upper: Str, bare_unit: Unit? = none
 // Each row has an age, a lower limit and an upper limit, and the first may have headings instead.
 // One bad row refuses them all, so that no value is ever dropped unnoticed.
 pub fn read(text: Str, bare_unit: Unit? = none) -> Points {
-  separator = csv.guess_separator(text)
+  plain = with_plain_spaces(text).replace("\r\n", "\n").replace("\r", "\n")
+  separator = csv.guess_separator(plain)
   var values = Points(), is_first = true
-  for index, line in text.lines() {
+  for index, line in plain.lines() {
     cells = cells_of(line, separator)
     if cells.is_empty() { continue }
     if replace(edit is_first, false) and is_heading(cells) { continue }
