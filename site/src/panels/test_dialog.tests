@@ -83,3 +83,17 @@ test "a file is read if its lines end in CR alone, and a negative limit has a de
   expect tab.texts(css("dialog .problem")) == []
   expect saved_handles(tab) == [point(0, -0.125, 2), point(365, -1, 2)]
 }
+
+test "a new test reports the decimals that its limits were written with, even zeros" {
+  tab = start_with("birth, 4.0, 6.0\n1 y, 4.0, 5.0\n18 y, 3.0, 5.0")
+  expect tab.value("Decimals reported") == "1" and tab.value("Bands allowed") == "8"
+  expect text_of(tab, ".verdict h2") == "Within the 10% tolerance"
+}
+
+test "zeros in Edit test bring no more decimals" {
+  tab = start_with("birth, 1, 2")
+  tab.click("Edit test")
+  tab.type(rows_field, "birth, 4.00, 6.00")
+  tab.click("Save")
+  expect saved_handles(tab) == [point(0, 4, 6)] and tab.value("Decimals reported") == "0"
+}
