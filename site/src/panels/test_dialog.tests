@@ -90,6 +90,25 @@ test "a new test reports the decimals that its limits were written with, even ze
   expect text_of(tab, ".verdict h2") == "Within the 10% tolerance"
 }
 
+test "whichever limit is written with most decimals sets them, and no age or heading does" {
+  set_time_limit(120s)
+  tab = open_tab("/")
+  for position in 0..4 {
+    for zeros in 0..=4 {
+      var limits: List<Text> = ["-10", "20", "30", "400"]
+      if zeros > 0 { limits[position].add(".{"0".repeat(zeros)}") }
+      tab.click("New test")
+      tab.type("Name", "Pasted")
+      tab.type(
+        rows_field,
+        "Age;2.5th;97.5th\n0.125 y;{limits[..2].join(";")}\n5.50 y;{limits[2..].join(";")}",
+      )
+      tab.press_in("Name", "enter")
+      expect (limits, tab.value("Decimals reported")) == (limits, "{min(zeros, 3)}")
+    }
+  }
+}
+
 test "zeros in Edit test bring no more decimals" {
   tab = start_with("birth, 1, 2")
   tab.click("Edit test")
