@@ -3,6 +3,7 @@ import uploads
 import widgets/dialog
 import ../desk
 import ../rules/age { Unit }
+import ../rules/amount { Places }
 import ../rules/entry { Entry, revise }
 import ../rules/points { Points }
 import ../rules/sheet
@@ -26,28 +27,31 @@ pub view TestDialog() {
 
 // These are two views, so that the page can claim that only the first replaces the study.
 view NewTestForm() {
-  <TestForm is_new={true} on.save={start(value)}/>
+  var rows = ""
+
+  <TestForm is_new={true} rows={edit @rows} on.save={start(value, sheet.written_places(@rows))}/>
 }
 
 view EditTestForm() {
   var shown = Entry.of(desk.settled)
+  var rows = sheet.write(desk.settled.references)
 
   <TestForm
     is_new={false}
+    rows={edit @rows}
     on.save={if desk.change((edit study) => revise(edit study, @shown, value)) { @purpose = none }}
   />
 }
 
-fn start(entry: Entry) {
-  settings = Settings { name: entry.name, unit: entry.unit, places: sheet.places_of(entry.values) }
+fn start(entry: Entry, places: Places) {
+  settings = Settings { name: entry.name, unit: entry.unit, places }
   desk.open(Study(settings, entry.values) catch _ { panic("a sheet that was read has values") })
   @purpose = none
 }
 
-view TestForm(is_new: Bool, on.save: Entry) {
+view TestForm(is_new: Bool, edit rows: Text, on.save: Entry) {
   var name = if is_new { "" } else { desk.settled.settings.name }
   var unit = if is_new { "" } else { desk.settled.settings.unit }
-  var rows = if is_new { "" } else { sheet.write(desk.settled.references) }
   var bare_unit: Unit? = none
   var problem = ""
 

@@ -42,6 +42,14 @@ pub fn places_of(amount: Amount) -> Places {
   if amount.units % 10 == 0 { 2 } else { 3 }
 }
 
+// The places that an amount was written to, zeros included. "4.0" has one, and "1.5e3" has none.
+pub fn written_places(text: Str) -> Places {
+  (digits, exponent) = with_plain_spaces(text).trim().lower_ascii().replace(",", ".").cut('e')
+  decimals = digits.cut('.').1?.size else 0
+  shift = exponent?.to_int() else 0
+  Places((decimals - shift).clamp(0, 3))
+}
+
 // Writes a band's limit just as the results system will hold it.
 pub fn write_steps(steps: Int, places: Int) -> Text {
   claim if places >= 0 { result == fixed_point_text(steps, places) }

@@ -21,3 +21,9 @@ test "a limit is written with all of its places" {
 
 expect places_of(120) == 0 and places_of(-0.5) == 1 and places_of(0.25) == 2
 expect places_of(1.001) == 3
+
+test "the places that were written include zeros, and allow for an exponent" {
+  expect ["4", "4.", "40", "1.50E+03"].all(text => written_places(text) == 0)
+  expect ["4.0", "4,0", ".5", "−4.0\u{a0}", "1.50e1"].all(text => written_places(text) == 1)
+  expect ["4.000", "4.00000", "-0,100", "1.0e-2"].all(text => written_places(text) == 3)
+}

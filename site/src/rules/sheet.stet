@@ -39,20 +39,38 @@ pub fn read_point(age_text: Str, lower: Str, upper: Str, bare_unit: Unit? = none
 // Each row has an age, a lower limit and an upper limit, and the first may have headings instead.
 // One bad row refuses them all, so that no value is ever dropped unnoticed.
 pub fn read(text: Str, bare_unit: Unit? = none) -> Points {
-  plain = with_plain_spaces(text).replace("\r\n", "\n").replace("\r", "\n")
-  separator = csv.guess_separator(plain)
-  var values = Points(), is_first = true
-  for index, line in plain.lines() {
-    cells = cells_of(line, separator)
-    if cells.is_empty() { continue }
-    if replace(edit is_first, false) and is_heading(cells) { continue }
-    add_row(edit values, cells, bare_unit) catch mistake {
-      fail Mistake { message: "Line {index + 1}: {mistake.message}" }
+  var values = Points()
+  for row in rows_of(text) {
+    add_row(edit values, row.cells, bare_unit) catch mistake {
+      fail Mistake { message: "Line {row.line_number}: {mistake.message}" }
     }
   }
 
   if values.list.is_empty() { fail Mistake { message: "There are no values yet." } }
   values
+}
+
+// The most decimal places that any limit is written with, in a text that `read` accepts.
+pub fn written_places(text: Str) -> Places {
+  rows_of(text).flat_map(row => row.cells[1..].map(cell => amount.written_places(cell))).max()
+    else 0
+}
+
+data Row { line_number: Int, cells: List<Text> }
+
+// Every line but the headings and the blank ones.
+fn rows_of(text: Str) -> List<Row> {
+  plain = with_plain_spaces(text).replace("\r\n", "\n").replace("\r", "\n")
+  separator = csv.guess_separator(plain)
+  var rows = List<Row>(), is_first = true
+  for index, line in plain.lines() {
+    cells = cells_of(line, separator)
+    if cells.is_empty() { continue }
+    if replace(edit is_first, false) and is_heading(cells) { continue }
+    rows.push(Row { line_number: index + 1, cells })
+  }
+
+  rows
 }
 
 // A line's cells, without the empty ones that a spreadsheet leaves at its end.
