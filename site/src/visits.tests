@@ -38,6 +38,13 @@ pub fn enter(tab: BrowserTab, field: Str, text: Str) {
   tab.press_in(field, "enter")
 }
 
+pub fn add_value(tab: BrowserTab, age_text: Str, lower: Str, upper: Str) {
+  tab.type("Age", age_text)
+  tab.type("Lower limit", lower)
+  tab.type("Upper limit", upper)
+  tab.click("Add value")
+}
+
 // The text of the one element that matches.
 pub fn text_of(tab: BrowserTab, selector: Str) -> Text {
   [text] = tab.texts(css(selector)) else panic("just one element matches")

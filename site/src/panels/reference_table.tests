@@ -1,16 +1,9 @@
 import test_tabs { BrowserTab, css, open_blank_tab, open_tab }
 import ../rules/examples { Example }
 import ../rules/helpers { point, steady_study }
-import ../visits { cells, enter, open_with, saved_handles }
+import ../visits { add_value, cells, enter, open_with, saved_handles }
 
 with test_tabs
-
-fn add_value(tab: BrowserTab, age_text: Str, lower: Str, upper: Str) {
-  tab.type("Age", age_text)
-  tab.type("Lower limit", lower)
-  tab.type("Upper limit", upper)
-  tab.click("Add value")
-}
 
 fn edit_cell(tab: BrowserTab, shown: Str, text: Str) {
   tab.double_click(css(".values td", text: shown))

@@ -1,7 +1,7 @@
 import test_tabs { css }
 import ../rules/helpers { point, points_of, steady_study }
 import ../rules/study { Settings, Study }
-import ../visits { enter, open_with, text_of }
+import ../visits { add_value, enter, open_with, start_with, text_of }
 
 with test_tabs
 
@@ -61,4 +61,25 @@ test "level curves have no miss" {
   tab = open_with(Study(Settings {}, points_of([point(0, 1, 10)])))
   expect text_of(tab, ".where") == "The bands match the curves at every age."
   expect text_of(tab, ".advice") == "No fewer bands would do."
+}
+
+test "a value that the curves ignore is warned of under the verdict, on screen and in print" {
+  tab = start_with("birth, 10, 20\n18 y, 10, 20")
+  add_value(tab, "5 y", "10", "40")
+  add_value(tab, "9 y", "10", "21")
+  expect text_of(tab, ".verdict h2") == "Within the 10% tolerance"
+  one = "1 reference value is outside the tolerance. The value at 5 y is 66.7% off the curves."
+  expect tab.texts(css(".verdict .strays")) == [one]
+  tab.set_printing(true)
+  expect tab.is_visible(one)
+  tab.set_printing(false)
+
+  // The value at 9 y is 9.1% off.
+  enter(tab, "Tolerance, %", "9.1")
+  expect text_of(tab, ".strays") == one
+  enter(tab, "Tolerance, %", "9")
+  expect text_of(tab, ".strays")
+    == "2 reference values are outside the tolerance. The farthest, at 5 y, is 66.7% off the curves."
+  tab.click("Fit curves to values")
+  expect tab.count(css(".strays")) == 0
 }
