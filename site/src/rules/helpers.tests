@@ -33,10 +33,10 @@ pub fn steady_study(most_bands: BandCount = 5) -> Study {
 
 // The spaces that a table on a web page may have.
 pub table Space | text: Str {
-  ordinary | " "
-  no_break | "\u{a0}"
-  thin | "\u{2009}"
-  narrow | "\u{202f}"
+  ordinary      | " "
+  no_break      | "\u{a0}"
+  thin          | "\u{2009}"
+  narrow        | "\u{202f}"
 }
 
 // It falls too fast in the teens for edges on birthdays to follow.
