@@ -2,6 +2,7 @@
 import icons { Icon }
 import ../desk
 import ../rules/amount { write_percent }
+import ../rules/strays
 import ../rules/study { BandCount, band_limit }
 import ../rules/wording { band_count }
 
@@ -14,6 +15,7 @@ pub view Verdict() {
       <Icon name={if @is_met { icons.circle_check } else { icons.triangle_alert }}/>
       {wording.verdict(desk.plan)}
     </h2>
+    if strays.warning(desk.plan) is some(warning) { <p class="alert warning strays">{warning}</p> }
     <p class="worst">
       <strong>{write_percent(desk.plan.worst.size)}</strong>
       " worst miss, as a share of {@settings.basis.label}"

@@ -126,10 +126,20 @@ fn Curves.to_amount(self, grains: Int) -> Amount? {
 // How far a reference value is from the curves, in tenths of a percent of its own width. It's the
 // greater of its two limits' distances.
 pub fn Curves.distance_to(self, reference: Point) -> Int {
+  claim every tolerance: Int { (result <= tolerance) == @are_close_to(reference, tolerance) }
+
   limits = @on(reference.age)
   (lower, upper) = (to_grains(reference.lower, @places), to_grains(reference.upper, @places))
   apart = max((limits.lower - lower).abs(), (limits.upper - upper).abs())
   (apart * 1000).ceil_div(upper - lower)
+}
+
+// Both curves are within so many tenths of a percent of the value, as a share of its own width.
+pub spec fn Curves.are_close_to(self, reference: Point, tolerance: Int) -> Bool {
+  limits = @on(reference.age)
+  (lower, upper) = (to_grains(reference.lower, @places), to_grains(reference.upper, @places))
+  allowed = tolerance * (upper - lower)
+  (limits.lower - lower).abs() * 1000 <= allowed and (limits.upper - upper).abs() * 1000 <= allowed
 }
 
 // More handles than this are hard to drag, and would follow the noise in a long table.

@@ -1,25 +1,49 @@
 // The reference values that the curves are further from than the tolerance. The verdict only
 // compares the bands with the curves, so it says nothing of these.
-import ./amount { to_grains }
+import ./age
+import ./amount { write_percent }
 import ./plan { Plan }
 import ./points { Point }
 
+pub spec fn is_followed(plan: Plan, value: Point) -> Bool {
+  plan.curves.are_close_to(value, plan.study.settings.tolerance.units)
+}
+
 pub fn is_stray(plan: Plan, value: Point) -> Bool {
+  claim result == not is_followed(plan, value)
+
   plan.curves.distance_to(value) > plan.study.settings.tolerance.units
+}
+
+pub fn farthest(plan: Plan, values: [Point]) -> Point? {
+  claim (result is none) == values.is_empty()
+  claim if result is some(found) {
+    values.has(found) and every other in values { not outranks(plan, other, found) }
+  }
+
+  values.max_by(value => (plan.curves.distance_to(value), -value.age))
+}
+
+// The first value is further off the curves, or is as far and younger.
+pub spec fn outranks(plan: Plan, first: Point, second: Point) -> Bool {
+  further = plan.curves.distance_to(first) - plan.curves.distance_to(second)
+  further > 0 or (further == 0 and first.age < second.age)
+}
+
+pub fn describe(plan: Plan, value: Point) -> Text {
+  "The value at {age.write(value.age)} is {write_percent(plan.curves.distance_to(value))} off the curves."
 }
 
 pub fn warning(plan: Plan) -> Text? {
   // There's a warning unless the curves pass close to every value.
   claim (result is none) == every value in plan.study.references.list { is_followed(plan, value) }
 
-  none
-}
+  strays = plan.study.references.list.filter(value => is_stray(plan, value))
+  worst = try farthest(plan, strays)
+  if strays.size == 1 {
+    return "1 reference value is outside the tolerance. {describe(plan, worst)}"
+  }
 
-// Both curves are within the tolerance of the value, as a share of its own width.
-pub spec fn is_followed(plan: Plan, value: Point) -> Bool {
-  (limits, settings) = (plan.curves.on(value.age), plan.study.settings)
-  lower = to_grains(value.lower, settings.places)
-  upper = to_grains(value.upper, settings.places)
-  allowed = settings.tolerance.units * (upper - lower)
-  (limits.lower - lower).abs() * 1000 <= allowed and (limits.upper - upper).abs() * 1000 <= allowed
+  distance = write_percent(plan.curves.distance_to(worst))
+  "{strays.size} reference values are outside the tolerance. The farthest, at {age.write(worst.age)}, is {distance} off the curves."
 }

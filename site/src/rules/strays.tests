@@ -1,0 +1,19 @@
+import ./helpers { point, points_of, study_of }
+import ./study { Settings, Study }
+
+// The older is a shade further off, but both figures are 66.7%.
+test "of values with the same figure, the youngest is named" {
+  var study = study_of("birth, 10, 20")
+  for value in [point(3287, 10, 40.01), point(1826, 10, 40), point(365, 10, 30)] {
+    study.references.put(value)
+  }
+
+  expect warning(Plan(study)) == some(
+    "3 reference values are outside the tolerance. The farthest, at 5 y, is 66.7% off the curves."
+  )
+}
+
+test "values that a fit has no handles left for are warned of" {
+  noisy = List.filled_by(100, i => point(age.Age(i), 10, if i % 2 == 0 { 30 } else { 20 }))
+  expect warning(Plan(Study(Settings {}, points_of(noisy)))) is not none
+}
