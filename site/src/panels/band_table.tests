@@ -1,8 +1,8 @@
 import csv
-import test_tabs { css }
+import test_tabs { BrowserTab, css }
 import ../rules/helpers { point, points_of, steady_study }
 import ../rules/study { Settings, Study }
-import ../visits { cells, enter, open_with, text_of }
+import ../visits { add_value, cells, enter, open_with, start_with, text_of }
 
 with test_tabs
 
@@ -68,4 +68,39 @@ test "the table says when the values don't begin at birth" {
   tab = open_with(Study(Settings {}, points_of([point(730, 1, 2), point(3652, 3, 4)])))
   expect text_of(tab, ".band-table > .hint")
     .ends_with("nothing here describes ages under 2 y or past 10 y.")
+}
+
+// The last column of the download, with its heading. The copy has to have the same cells.
+fn exported_notes(tab: BrowserTab) -> List<Text> {
+  tab.click("Download CSV")
+  tab.click("Copy")
+  rows = csv.rows(tab.downloads().last()?.text() else "", ',')
+  expect csv.rows(tab.copied() else "", '\t') == rows
+  tab.click("Dismiss")
+  rows.map(row => row[row.size - 1])
+}
+
+test "an exported row says if it holds ages that the curves don't describe" {
+  tab = start_with("2 y, 20, 40\n18 y, 50, 90")
+  tab.click("Dismiss")
+  for pin in ["2 y", "18 y 1 d"] { enter(tab, "Pin an edge at", pin) }
+  enter(tab, "Bands allowed", "3")
+  expect exported_notes(tab)
+    == ["Note", "Nothing describes ages under 2 y.", "", "Nothing describes ages past 18 y."]
+  for pin in ["2 y", "18 y 1 d"] { tab.click(css(".band-table [aria-label='Pin {pin}']")) }
+  enter(tab, "Bands allowed", "1")
+  expect exported_notes(tab)
+    == ["Note", "Nothing describes ages under 2 y. Nothing describes ages past 18 y."]
+}
+
+test "an exported row names its farthest stray value, until the curves are fitted" {
+  tab = start_with("birth, 10, 20\n18 y, 10, 20")
+  tab.click("Dismiss")
+  add_value(tab, "5 y", "10", "40")
+  add_value(tab, "9 y", "10", "21")
+  expect exported_notes(tab)
+    == ["Note", "Nothing describes ages past 18 y. The value at 5 y is 66.7% off the curves."]
+  tab.click("Fit curves to values")
+  expect exported_notes(tab).filter(note => not note.is_empty())
+    == ["Note", "Nothing describes ages past 18 y."]
 }
