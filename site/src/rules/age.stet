@@ -52,7 +52,8 @@ spec fn counted(count: Int, unit: [u8]) -> [u8] {
   if count == 0 { [] } else { signed_decimal(count) + unit }
 }
 
-spec fn beside(first: [u8], second: [u8]) -> [u8] {
+// The two texts, with a space between them unless one is empty.
+pub spec fn beside(first: [u8], second: [u8]) -> [u8] {
   if first.size == 0 or second.size == 0 { first + second } else { first + " " + second }
 }
 
