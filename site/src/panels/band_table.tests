@@ -33,9 +33,9 @@ test "the download and the copy have the same table" {
   expect file.text().starts_with("\u{feff}")
   rows = csv.rows(file.text(), ',')
   expect rows.map(row => row.join("|")) == [
-    "Test|Band|Ages|First day|Last day|Lower|Upper|Unit|Worst miss (of the range’s width)|Within 10%|Pinned",
-    "Base excess, arterial|1|birth to under 1 y|0|364|-3.5|2.5|mmol/L|8.4%|yes|no",
-    "Base excess, arterial|2|1 y and over|365||-1.5|4.5|mmol/L|25.1%|no|yes",
+    "Test|Band|Ages|First day|Last day|Lower|Upper|Unit|Worst miss (of the range’s width)|Within 10%|Pinned|Note",
+    "Base excess, arterial|1|birth to under 1 y|0|364|-3.5|2.5|mmol/L|8.4%|yes|no|",
+    "Base excess, arterial|2|1 y and over|365||-1.5|4.5|mmol/L|25.1%|no|yes|Nothing describes ages past 4 y.",
   ]
   tab.click("Copy")
   expect csv.rows(tab.copied() else "", '\t') == rows

@@ -2,7 +2,7 @@
 import ./age { beside }
 import ./bands { Band }
 import ./plan { Plan }
-import ./strays { is_followed, outranks }
+import ./strays { farthest, is_followed, is_stray, outranks }
 
 pub fn note(plan: Plan, band: Band) -> Text {
   proved require plan.bands.has(band)
@@ -12,7 +12,43 @@ pub fn note(plan: Plan, band: Band) -> Text {
   // pass close to every value in it.
   claim result.is_empty() == (is_shaped(plan, band) and has_no_stray(plan, band))
 
-  ""
+  found = plan.study.references.list.filter(
+    value => band.from <= value.age < band.to and is_stray(plan, value)
+  )
+  worst = farthest(plan, found) else return note_on_ages(plan, band)
+  prove plan.study.references.list.has(worst)
+    and plan.holds(band, worst.age)
+    and not is_followed(plan, worst)
+  prove every other in plan.study.references.list {
+    if plan.holds(band, other.age) and not is_followed(plan, other) {
+      found.has(other) and not outranks(plan, other, worst)
+    }
+  }
+
+  joined(note_on_ages(plan, band), strays.describe(plan, worst))
+}
+
+fn note_on_ages(plan: Plan, band: Band) -> Text {
+  proved require plan.bands.has(band)
+  claim result == words_on_ages(plan, band)
+  claim result.is_empty() == is_shaped(plan, band)
+
+  (youngest, oldest) = plan.study.shaped_ages()
+  has_older = plan.last_day_of(band) is not some(last) or last > oldest
+  prove plan.holds(band, band.from)
+  prove if has_older { plan.holds(band, max(band.to - 1, oldest + 1)) }
+  prove (band.from < youngest) == any day: Size { plan.holds(band, day) and day < youngest }
+  prove has_older == any day: Size { plan.holds(band, day) and day > oldest }
+  joined(
+    if band.from < youngest { "Nothing describes ages under {age.write(youngest)}." } else { "" },
+    if has_older { "Nothing describes ages past {age.write(oldest)}." } else { "" },
+  )
+}
+
+fn joined(first: Str, second: Str) -> Text {
+  claim result == beside(first, second)
+
+  if first.is_empty() or second.is_empty() { first + second } else { "{first} {second}" }
 }
 
 spec fn is_shaped(plan: Plan, band: Band) -> Bool {

@@ -3,6 +3,7 @@ import fields
 import ./age { is_words_for }
 import ./amount { write_percent, write_steps }
 import ./bands { Band, follows, is_miss_of, worst_of_band }
+import ./notes { is_note_for }
 import ./plan { Plan }
 
 // The oldest band has no `until` and no `last_day`.
@@ -17,6 +18,7 @@ pub data Row {
   miss: Text,
   is_within: Bool,
   is_pinned: Bool,
+  note: Text,
 }
 
 pub Row is fields.Fields { writes_null = true }
@@ -73,6 +75,7 @@ spec fn tells_of(row: Row, band: Band, plan: Plan) -> Bool {
     and row.upper == fixed_point_text(band.upper, settings.places)
     and row.is_within == follows(plan.days, band, settings.tolerance.units)
     and row.is_pinned == plan.study.pins.has(row.first_day)
+    and is_note_for(row.note, plan, band)
     and any tenths: Int {
       row.miss == fixed_point_text(tenths, 1) + "%"
         and follows(plan.days, band, tenths)
@@ -106,6 +109,7 @@ fn row(plan: Plan, position: Size) -> Row {
     miss: write_percent(miss),
     is_within: miss <= plan.study.settings.tolerance.units,
     is_pinned: plan.days[band.from].edge is :pinned,
+    note: notes.note(plan, band),
   }
 }
 

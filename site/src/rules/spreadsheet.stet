@@ -33,8 +33,18 @@ fn lines(plan: Plan) -> List<List<Text>> {
 
 fn headings(settings: Settings) -> List<Text> {
   [
-    "Test", "Band", "Ages", "First day", "Last day", "Lower", "Upper", "Unit",
-    "Worst miss (of {settings.basis.label})", "Within {wording.tolerance(settings)}", "Pinned",
+    "Test",
+    "Band",
+    "Ages",
+    "First day",
+    "Last day",
+    "Lower",
+    "Upper",
+    "Unit",
+    "Worst miss (of {settings.basis.label})",
+    "Within {wording.tolerance(settings)}",
+    "Pinned",
+    "Note",
   ]
 }
 
@@ -44,7 +54,7 @@ fn cells_of(row: Row, settings: Settings) -> List<Text> {
   [
     settings.name, "{row.number}", row.ages(), "{row.first_day}",
     row.last_day.map(day => "{day}") else "", row.lower, row.upper, settings.unit, row.miss,
-    yes_or_no(row.is_within), yes_or_no(row.is_pinned),
+    yes_or_no(row.is_within), yes_or_no(row.is_pinned), row.note,
   ]
 }
 
@@ -71,6 +81,7 @@ spec fn is_line_for(cells: [Text], heads: [Text], row: Row, settings: Settings) 
     and is_under(cells, heads, "Worst miss", row.miss)
     and is_under(cells, heads, "Within", if row.is_within { "yes" } else { "no" })
     and is_under(cells, heads, "Pinned", if row.is_pinned { "yes" } else { "no" })
+    and is_under(cells, heads, "Note", row.note)
 }
 
 spec fn is_under(cells: [Text], heads: [Text], title: [u8], value: [u8]) -> Bool {

@@ -1,6 +1,7 @@
 import ./age { Age }
 import ./amount { Exact, to_grains }
 import ./helpers { point, points_of, steady_study }
+import ./notes
 import ./points { Point }
 import ./study { BandCount, Study }
 
@@ -38,8 +39,8 @@ test "whoever types the text in gets the bands back, whatever the test is called
   expect table.size == plan.bands.size + 1
   var next_day: Int? = 0
   for i, band in plan.bands {
-    [name, _, span, first_day, last_day, lower, upper, unit, _, _, pinned] =
-      table[i + 1] else panic("a row has eleven cells")
+    [name, _, span, first_day, last_day, lower, upper, unit, _, _, pinned, note] =
+      table[i + 1] else panic("a row has twelve cells")
     expect (csv.unescape_formula(name), csv.unescape_formula(unit))
       == (settings.name, settings.unit)
     expect first_day.to_int() == next_day and next_day == some(band.from)
@@ -47,6 +48,7 @@ test "whoever types the text in gets the bands back, whatever the test is called
     expect grains_in(lower, settings) == band.lower * 1000
     expect grains_in(upper, settings) == band.upper * 1000
     expect (pinned == "yes") == study.pins.any(pin => pin == band.from)
+    expect note == notes.note(plan, band)
     next_day = last_day.to_int().map(day => day + 1)
   }
 
@@ -59,7 +61,18 @@ test "a name can't shift the columns or run as a formula, and a negative limit s
   [heads, cells] = read_back(plan, each(',', '\t')) else panic("there's one band")
   expect heads[9] == "Within 100%"
   expect cells == [
-    "'=1+1,\t\"x\"\ny", "1", "all ages", "0", "", "-2.50", "-0.05", "'@µmol/L", "0.0%", "yes", "no",
+    "'=1+1,\t\"x\"\ny",
+    "1",
+    "all ages",
+    "0",
+    "",
+    "-2.50",
+    "-0.05",
+    "'@µmol/L",
+    "0.0%",
+    "yes",
+    "no",
+    "Nothing describes ages past birth.",
   ]
 }
 
