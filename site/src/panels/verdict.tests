@@ -1,7 +1,9 @@
 import test_tabs { css }
-import ../rules/helpers { point, points_of, steady_study }
+import ../rules/helpers { phosphatase_rows, point, points_of, steady_study }
 import ../rules/study { Settings, Study }
-import ../visits { add_value, enter, open_with, start_with, text_of }
+import ../visits {
+  add_value, enter, open_with, point_to, press_at, saved_study, start_with, text_of,
+}
 
 with test_tabs
 
@@ -43,6 +45,46 @@ test "the page says when more bands wouldn't help" {
   enter(tab, "Tolerance, %", "2.6")
   tab.click("Use 20 bands")
   expect text_of(tab, ".verdict h2") == "Within the 2.6% tolerance"
+}
+
+test "the advice names the decimals that would do" {
+  tab = start_with("birth, 4.0, 6.0\n1 y, 4.0, 5.0\n18 y, 3.0, 5.0")
+  tab.type("Decimals reported", "0")
+  expect tab.texts(css(".advice span"))
+    == ["No number of bands can. It would take 1 decimal, Round ages and 8 bands."]
+}
+
+test "the advice names the edges that would do, and its button is one step of Undo" {
+  tab = start_with(phosphatase_rows)
+  before = saved_study(tab)
+  expect text_of(tab, ".worst strong") == "31.0%"
+  expect tab.texts(css(".advice span"))
+    == ["No number of bands can. It would take 0 decimals, Whole months and 20 bands."]
+  tab.click("Use these")
+  expect text_of(tab, ".verdict h2") == "Within the 10% tolerance"
+  expect tab.value("Edges fall on") == "months" and tab.value("Bands allowed") == "20"
+  tab.click("Undo")
+  expect tab.value("Edges fall on") == "round" and tab.value("Bands allowed") == "8"
+  expect saved_study(tab) == before
+}
+
+test "the advice says when no setting will do, and has no button" {
+  tab = start_with(phosphatase_rows)
+  enter(tab, "Tolerance, %", "2")
+  expect text_of(tab, ".advice") == "No number of bands can. No setting will do at this tolerance."
+  expect tab.count(css(".advice button")) == 0
+}
+
+test "advice on the settings waits until a drag ends" {
+  tab = open_with(steady_study())
+  tab.resize(1400, 900)
+  enter(tab, "Tolerance, %", "4")
+  press_at(tab, 97.0, 20.0)
+  point_to(tab, 97.0, 16.0)
+  expect text_of(tab, ".advice") == "No number of bands can."
+  tab.pointer_up()
+  tab.click("Use these")
+  expect text_of(tab, ".verdict h2") == "Within the 4% tolerance"
 }
 
 test "the basis and the decimals change the miss" {
