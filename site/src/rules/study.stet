@@ -129,6 +129,10 @@ pub spec fn Study.is_same_but_for_bands(self, other: Study) -> Bool {
     and @pins == other.pins
 }
 
+pub fn Study.with_precision(self, places: Places, spacing: Spacing) -> Study {
+  Study { ..self, settings: Settings { ..@settings, places, spacing } }
+}
+
 pub fn Study.allow_bands(edit self, count: BandCount) {
   claim @is_same_but_for_bands(old self)
   claim succeeds == (count > @pins.size)
