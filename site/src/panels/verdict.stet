@@ -1,7 +1,9 @@
 // Whether the bands meet the tolerance, where they miss most, and what would help.
 import icons { Icon }
+import ../chart/gestures
 import ../desk
 import ../rules/amount { write_percent }
+import ../rules/remedy
 import ../rules/strays
 import ../rules/study { BandCount, band_limit }
 import ../rules/wording { band_count }
@@ -30,7 +32,8 @@ view Advice() {
 
   <p class="advice screen-only">
     match @needed {
-      none => "No number of bands can. Try closer edges or more decimals."
+      none if gestures.is_dragging => "No number of bands can."
+      none => <OtherSettings/>
       some(count)
         if count > band_limit => "It would take {count} bands, and this page stops at {band_limit}."
       some(count) if count > desk.study.most_bands => {
@@ -44,6 +47,22 @@ view Advice() {
       some(_) => "No fewer bands would do."
     }
   </p>
+}
+
+// This takes up to sixteen searches, which is too slow for each move of a drag.
+view OtherSettings() {
+  live first = remedy.find(desk.settled)
+
+  if @first is some(found) {
+    <span>
+      "No number of bands can. It would take {found.places.with_noun("decimal", "decimals")}, {found.spacing.label} and {band_count(found.bands)}."
+    </span>
+    <button class="small" on.click={desk.change((edit study) => found.apply(edit study))}>
+      "Use these"
+    </button>
+  } else {
+    "No number of bands can. No setting will do at this tolerance."
+  }
 }
 
 view UseCount(count: BandCount) {

@@ -11,7 +11,7 @@ import ./room { has_room_for_pins }
 import ./search {
   best_table, fewest_bands, is_in_reach, is_least, is_out_of_reach, least_is_unique, meets,
 }
-import ./study { BandCount, Basis, Study, Tolerance }
+import ./study { BandCount, Basis, Study, Tolerance, band_limit }
 import ./tidy { tidy }
 
 // A plan keeps its study, so that it can't be reported with another study's decimals or pins.
@@ -172,6 +172,27 @@ pub fn Plan.bands_needed(self, tolerance: Tolerance) -> Size? {
   }
 
   fewest_bands(@days, tolerance.units, @days.size)?.size
+}
+
+// The fewest bands that a study could allow and meet its tolerance. It's far quicker than a plan.
+pub fn bands_to_allow(study: Study) -> BandCount? {
+  claim if result is some(count) { count > study.pins.size }
+  claim every plan: Plan {
+    if plan.study.is_same_but_for_bands(study) {
+      plan.is_within(study.settings.tolerance)
+        == (result is some(count) and count <= plan.study.most_bands)
+    }
+  }
+
+  days = days_of(study, Curves(study.handles.list, study.settings.places))
+  prove every plan: Plan {
+    if plan.study.is_same_but_for_bands(study) { plan.days == days }
+  }
+
+  fewest = try fewest_bands(days, study.settings.tolerance.units, band_limit)
+
+  // A file may list a pin twice, and a study has to allow a band for each.
+  BandCount(max(fewest.size, study.pins.size + 1))
 }
 
 // What the worst miss would be with another number of bands, which has to have room for the pins.

@@ -7,6 +7,7 @@ import ./amount { grains_per_step }
 import ./bands { Band, Day, is_table }
 import ./curves { Interval, is_level_after }
 import ./plan { Plan, whole_of }
+import ./remedy { Remedy }
 import ./search { is_in_reach, least_is_unique, meets }
 import ./study { Basis, Study, Tolerance }
 
@@ -108,4 +109,15 @@ pub proof fn other_counts_are_foretold(plan: Plan, chosen: Plan, tolerance: Tole
   if plan.worst_with(chosen.study.most_bands) returns worst {
     least_is_unique(plan.days, chosen.study.most_bands, chosen.worst.size, worst)
   }
+}
+
+// Following a remedy meets the tolerance that she set, for her own curves, and moves no pin.
+pub proof fn a_remedy_does_what_it_says(study: Study, found: Remedy, chosen: Plan) {
+  require remedy.find(study) == some(found)
+  require found.leads_to(study, chosen.study)
+  claim chosen.is_within(study.settings.tolerance)
+  claim chosen.study.settings.tolerance == study.settings.tolerance
+    and chosen.study.settings.basis == study.settings.basis
+    and chosen.study.handles == study.handles
+  claim chosen.study.pins == study.pins
 }

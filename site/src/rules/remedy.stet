@@ -1,6 +1,6 @@
 // The decimals and edges that would meet a tolerance, when no number of bands can as they are.
 import ./amount { Places }
-import ./plan { Plan }
+import ./plan { Plan, bands_to_allow }
 import ./study { BandCount, Spacing, Study }
 
 pub data Remedy { places: Places, spacing: Spacing, bands: BandCount }
@@ -12,6 +12,8 @@ table closeness(spacing: Spacing) -> Int {
   :months    => 2
   :days      => 3
 }
+
+const by_closeness: List<Spacing> = [:birthdays, :round, :months, :days]
 
 pub fn find(study: Study) -> Remedy? {
   // The remedy has room for the pins, gives up no decimal or edge, and meets the tolerance.
@@ -39,7 +41,30 @@ pub fn find(study: Study) -> Remedy? {
     }
   }
 
+  for places in study.settings.places..=3 {
+    for rank in closeness(study.settings.spacing)..by_closeness.size {
+      spacing = by_closeness[rank]
+      if bands_to_allow(study.with_precision(Places(places), spacing)) is some(bands) {
+        return Remedy { places: Places(places), spacing, bands }
+      }
+    }
+  }
+
   none
+}
+
+pub fn Remedy.apply(self, edit study: Study) {
+  claim succeeds == (@bands > old study.pins.size)
+  claim if succeeds { @leads_to(old study, study) }
+
+  study.allow_bands(@bands)
+  (study.settings.places, study.settings.spacing) = (@places, @spacing)
+}
+
+// The remedy's three choices are all that has changed.
+pub spec fn Remedy.leads_to(self, before: Study, after: Study) -> Bool {
+  after.most_bands == @bands
+    and after.is_same_but_for_bands(before.with_precision(@places, @spacing))
 }
 
 spec fn is_no_coarser(places: Places, spacing: Spacing, study: Study) -> Bool {
