@@ -1,8 +1,22 @@
 // What the results system can hold, and how close the bands have to be.
+import widgets/toasts
 import ../desk
-import ../rules/study { BandCount, Basis, Spacing, Tolerance, band_limit }
+import ../rules/sheet
+import ../rules/study { BandCount, Basis, Spacing, band_limit }
 import ./pins { PinForm }
 import ./trade_offs { TradeOffs }
+
+fn set_tolerance(text: Str) {
+  tolerance = sheet.read_tolerance(text) else {
+    toasts.show(
+      "Write a tolerance like 5% or 7.5, from 0 to 100, with at most 1 decimal.",
+      kind: :warning,
+    )
+    return
+  }
+
+  desk.change((edit study) => study.settings.tolerance = tolerance)
+}
 
 pub view Controls() {
   live settings = desk.study.settings
@@ -35,8 +49,8 @@ pub view Controls() {
         "Tolerance, %"
         <input
           inputmode="decimal"
-          value={@settings.tolerance}
-          on.change={desk.change((edit study) => study.settings.tolerance = value)}
+          value={@settings.tolerance.text()}
+          on.change={set_tolerance(value)}
         />
       </label>
       <label>

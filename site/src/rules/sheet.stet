@@ -4,6 +4,7 @@ import ./age { Unit }
 import ./amount { Amount, Places }
 import ./points { Point, Points }
 import ./spaces { with_plain_spaces }
+import ./study { Percent, Tolerance }
 
 pub const most_values = 500
 
@@ -28,6 +29,12 @@ pub fn read_amount(text: Str, name: Str) -> Amount {
       "“{text.trim()}” can’t be the {name}. Write a number like 1200 or 3.5, up to a million, with at most 3 decimals."
     },
   }
+}
+
+pub fn read_tolerance(text: Str) -> Tolerance? {
+  typed = with_plain_spaces(text).trim()
+  number = try amount.read(typed.strip_suffix("%") else typed)
+  Tolerance.of(try Percent.read(number.text()))
 }
 
 pub fn read_point(age_text: Str, lower: Str, upper: Str, bare_unit: Unit? = none) -> Point {
