@@ -1,10 +1,10 @@
 import test_tabs { css, open_tab }
 import ./rules/age { Age }
 import ./rules/amount { Amount, Exact }
-import ./rules/helpers { point, points_of }
+import ./rules/helpers { phosphatase_rows, point, points_of }
 import ./rules/plan { Plan }
 import ./rules/study { Settings, Study }
-import ./visits { first_days, open_with }
+import ./visits { enter, first_days, open_with, start_with }
 
 with test_tabs
 
@@ -28,6 +28,22 @@ test "a printout has the verdict, the table and room to sign, and none of the co
   expect tab.is_visible("13 y and over") and not tab.is_visible("Download CSV")
   expect tab.texts(css(".sign-off p"))
     == ["Made with up to 8 bands, 0 pins and 0 decimals. Other edges fall on: round ages."]
+}
+
+test "a printout has no checkboxes, and a Start column only for pins" {
+  tab = start_with(phosphatase_rows)
+  expect tab.is_visible("Select 6 mo") and tab.is_visible("Start")
+  tab.set_printing(true)
+  expect not tab.is_visible("Select 6 mo") and not tab.is_visible("Start")
+  expect tab.texts(css(".band-table td")).size == 8 * tab.texts(css(".band-table th")).size
+  tab.set_printing(false)
+  enter(tab, "Pin an edge at", "1 y")
+  tab.set_printing(true)
+  expect tab.is_visible("Start")
+  marks = tab.texts(css(".band-table td:last-child"))
+  for i, day in first_days(tab) {
+    expect marks[i] == if day == "365" { "Pinned" } else { "" }
+  }
 }
 
 test "the largest study is drawn and tabled" {
