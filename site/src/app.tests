@@ -1,7 +1,7 @@
 import test_tabs { css, open_tab }
 import ./rules/age { Age }
 import ./rules/amount { Amount, Exact }
-import ./rules/helpers { phosphatase_rows, point, points_of }
+import ./rules/helpers { phosphatase_rows, point, points_of, steady_study }
 import ./rules/plan { Plan }
 import ./rules/study { Settings, Study }
 import ./visits { enter, first_days, open_with, start_with }
@@ -44,6 +44,18 @@ test "a printout has no checkboxes, and a Start column only for pins" {
   for i, day in first_days(tab) {
     expect marks[i] == if day == "365" { "Pinned" } else { "" }
   }
+}
+
+test "a printout has no control of any kind, unless it names a column, an edge or a pin" {
+  tab = open_with(steady_study())
+  if each(false, true) { enter(tab, "Pin an edge at", "1 y") }
+  tab.focus("Upper handle at 10 y: 200")
+  tab.click("Select 10 y")
+  controls =
+    css("input, select, textarea, button:not(th button, .edge-label .pin, .pin[aria-pressed=true])")
+  expect tab.texts(controls).size > 20
+  tab.set_printing(true)
+  expect tab.texts(controls).size == 0
 }
 
 test "the largest study is drawn and tabled" {
