@@ -15,6 +15,11 @@
 
   .pin[aria-pressed="true"] { font-size: inherit; print-color-adjust: exact }
   .panel :is(td, th) { height: auto; padding-block: 0.2rem; font-size: inherit }
+  .band-table.unpinned :is(td, th):last-child, .values .table-select { display: none }
+
+  /* The grid marks its focus, its current cell and what's selected. */
+  .values, .values * { outline: none !important; box-shadow: none !important; background: none !important }
+
   .sign-off { display: flex }
   .signatures { display: flex; gap: 2rem; margin-top: 3rem }
   .signatures span { flex: 1; padding-top: 0.25rem; border-top: 1px solid }

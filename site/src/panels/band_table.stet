@@ -41,7 +41,7 @@ pub view BandTable() {
   ]
   live table = data_table.table(report.rows(desk.plan), row => "{row.number}", @columns)
 
-  <section class="panel band-table">
+  <section class="panel band-table" class.unpinned={desk.study.pins.is_empty()}>
     <header>
       <h2>"Table for review"</h2>
       <button class="ghost screen-only" on.click={copy_table()}>
