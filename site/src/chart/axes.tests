@@ -29,3 +29,12 @@ test "labels that are close together go in different rows" {
   expect AgeAxis { last_day: 96, is_stretched: false }.label_rows([1, 2, 3, 4, 20, 40])
     == [0, 1, 2, 0, 0, 0]
 }
+
+// A ring's button is 3% of the chart in a window of 1400 pixels.
+test "a stretched axis has room for a newborn, however old it goes" (last_day: Age) {
+  axis = AgeAxis { last_day: max(last_day, 30), is_stretched: true }
+  expect axis.edge(30) >= 15.0
+  for (younger, older) in [(0, 1), (1, 4), (4, 14), (14, 30)] {
+    expect axis.middle(older) - axis.middle(younger) >= 3.0
+  }
+}

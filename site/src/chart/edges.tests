@@ -1,6 +1,6 @@
 import test_tabs { BoundingBox, BrowserTab, css }
-import ../rules/helpers { bilirubin_rows }
-import ../visits { saved_study, start_with }
+import ../rules/helpers { bilirubin_rows, phosphatase_rows, study_of }
+import ../visits { open_with, saved_study, start_with }
 
 with test_tabs
 
@@ -34,4 +34,26 @@ test "a newborn's rings and edge labels have room, on a chart of a lifetime" {
   tab.resize(390, 800)
   expect_readable_labels(tab)
   expect_apart(tab.bounding_boxes(css(".age-labels span")))
+}
+
+test "no edge label covers another or is cut short, at any width or in print" {
+  set_time_limit(120s)
+  var study = study_of(phosphatase_rows)
+  study.settings.spacing = each(:months, :days)
+  study.allow_bands(20)
+  for pin in [1, 5842, 6573] { study.pin(Age(pin)) }
+  tab = open_with(study)
+  for _ in 0..2 {
+    for width in List.filled_by(22, i => 1600 - 60 * i) {
+      tab.resize(width, 900)
+      expect_readable_labels(tab)
+      expect tab.texts(css("{any_label}[aria-pressed=true]")).size == 3
+    }
+
+    tab.set_printing(true)
+    tab.resize(700, 900)
+    expect_readable_labels(tab)
+    tab.set_printing(false)
+    tab.click("Stretch infancy")
+  }
 }
