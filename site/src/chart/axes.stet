@@ -7,7 +7,10 @@ import ../rules/study { Study }
 // The ages end here, and the rest of the width shows that the last band goes on.
 const ages_end = 97.0
 
-// A stretched axis goes by the square root of age, which gives a newborn's days room to be seen.
+// A stretched axis goes by the square root of age. Over a lifetime, that alone would leave the
+// first month a sliver, so this share of the width is set aside for the first weeks.
+const newborn_share = 0.2
+
 pub data AgeAxis { last_day: Age, is_stretched: Bool }
 
 // Where a day begins.
@@ -17,14 +20,23 @@ pub fn AgeAxis.edge(self, day: Int) -> F64 { @position(F64(day)) }
 pub fn AgeAxis.middle(self, day: Int) -> F64 { (@edge(day) + @edge(day + 1)) / 2.0 }
 
 fn AgeAxis.position(self, days: F64) -> F64 {
-  share = days / F64(@last_day + 1)
-  ages_end * if @is_stretched { share.sqrt() } else { share }
+  end = F64(@last_day + 1)
+  if not @is_stretched { return ages_end * (days / end) }
+  ages_end
+    * (newborn_share * newborn(days) / newborn(end) + (1.0 - newborn_share) * (days / end).sqrt())
 }
 
+// This rises from 0 as a square root does, and has nearly reached 1 after a month.
+fn newborn(days: F64) -> F64 { (1.0 - (-days / 21.0).exp()).sqrt() }
+
 pub fn AgeAxis.day_at(self, x: F64) -> Age {
-  share = max(x, 0.0) / ages_end
-  days = F64(@last_day + 1) * if @is_stretched { share * share } else { share }
-  Age(days.floor().to_int_clamped(0, @last_day))
+  var day = 0, too_old = @last_day + 1
+  while day + 1 < too_old {
+    halfway = (day + too_old) / 2
+    if @edge(halfway) <= x { day = halfway } else { too_old = halfway }
+  }
+
+  Age(day)
 }
 
 // Round ages to label. The roundest are placed first, and the others where there's room.

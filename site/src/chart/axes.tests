@@ -7,14 +7,14 @@ test "every day is found where it's drawn" {
   expect axis.day_at(-50.0) == 0 and axis.day_at(150.0) == 6574
 }
 
-test "a stretched axis gives half of its width to the first quarter of the ages" {
-  expect AgeAxis { last_day: 399, is_stretched: true }.edge(100) == 48.5
+test "a stretched axis gives three fifths of its width to the first quarter of the ages" {
+  expect AgeAxis { last_day: 399, is_stretched: true }.edge(100).to_fixed(1) == "58.1"
   expect AgeAxis { last_day: 399, is_stretched: false }.edge(100) == 24.25
 }
 
 test "the labeled ages are round, and end with the last birthday" {
   expect AgeAxis { last_day: 6574, is_stretched: true }.ticks().map(age.write)
-    == ["birth", "1 mo", "6 mo", "1 y", "2 y", "3 y", "5 y", "7 y", "10 y", "12 y", "15 y", "18 y"]
+    == ["birth", "1 wk", "1 mo", "3 mo", "1 y", "2 y", "5 y", "7 y", "10 y", "15 y", "18 y"]
 }
 
 test "the value axis has round gridlines, and stops at zero if no limit is negative" {
