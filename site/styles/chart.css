@@ -3,7 +3,7 @@
   display: grid;
   grid-template:
     ".       strip" auto
-    "values  plot" clamp(21rem, 100dvh - 27rem, 36rem)
+    "values  plot" clamp(21rem, 100dvh - 28.45rem, 36rem)
     ".       ages" 1.6rem
     "allowed misses" auto
     "caption caption" auto
@@ -137,7 +137,15 @@
 .edge:hover::before, .edge.pinned::before { border-left: 1.5px solid var(--band) }
 .edge.pinned { cursor: not-allowed; touch-action: auto }
 
-.edge-labels { grid-area: strip; position: relative; height: 4.35rem }
+.edge-labels { grid-area: strip; position: relative; height: 5.8rem; container-type: inline-size }
+
+/* These are the chart_widths in edges.stet. */
+.edge-labels > div { display: none }
+@container (15rem <= width < 25rem) { .edge-labels > [data-width="15"] { display: block } }
+@container (25rem <= width < 35rem) { .edge-labels > [data-width="25"] { display: block } }
+@container (35rem <= width < 45rem) { .edge-labels > [data-width="35"] { display: block } }
+@container (45rem <= width < 54rem) { .edge-labels > [data-width="45"] { display: block } }
+@container (54rem <= width) { .edge-labels > [data-width="54"] { display: block } }
 
 .edge-label {
   position: absolute;
@@ -153,10 +161,11 @@
   z-index: 1;
   bottom: 100%;
   gap: 0.15rem;
+  width: var(--width);
   height: 1.35rem;
   min-height: 0;
-  padding: 0 0.4rem 0 0.3rem;
-  translate: -50% 0;
+  padding: 0;
+  translate: var(--offset) 0;
   border-radius: 1rem;
   font-size: 0.75rem;
   white-space: nowrap;
@@ -202,8 +211,8 @@
 .probe.leftward { translate: calc(-100% - 1.1rem) 1.1rem }
 .probe .readings { flex-flow: column; margin-top: 0.25rem }
 
-/* A phone has no room for the small labels. The tables have the same figures, and the pins. */
+/* A phone has no room for the small labels. The tables have the same figures. */
 @media screen and (width < 40rem) {
   .chart { grid-template-columns: 2.25rem minmax(0, 1fr); grid-template-rows: auto 22rem 1.6rem auto auto; margin-top: 0.5rem }
-  .edge-labels, .jump span, .age-labels span:nth-child(even), .on-wide-chart { display: none }
+  .jump span, .age-labels span:nth-child(even) { display: none }
 }

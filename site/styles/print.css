@@ -6,6 +6,7 @@
   main { display: block; padding: 0 }
   .bench, .evidence, .sidebar { display: block }
   .panel { padding: 0.75rem 0; border: 0; border-radius: 0; break-inside: avoid }
+  .panel .data-table { margin-inline: 0; padding-inline: 0 }
   .verdict { min-height: 0 }
 
   .chart {

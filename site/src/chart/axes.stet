@@ -55,20 +55,6 @@ pub fn AgeAxis.ticks(self) -> List<Int> {
   chosen.sorted()
 }
 
-// Gives each label one of three rows: the first that has room for it, or else the one with most.
-pub fn AgeAxis.label_rows(self, days: [Age]) -> List<Int> {
-  var last_in_row = [-100.0; 3], rows = List<Int>()
-  for day in days {
-    x = @edge(day)
-    row = last_in_row.find_where(last => x - last >= 7.0)
-      else (last_in_row.find_where(last => last_in_row.all(other => last <= other)) else 0)
-    last_in_row[row] = x
-    rows.push(row)
-  }
-
-  rows
-}
-
 // The bounds and the gap between gridlines are in thousandths, as an Amount is.
 pub data ValueAxis { least: Int, most: Int, tick: Int, places: Places }
 

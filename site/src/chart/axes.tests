@@ -25,11 +25,6 @@ test "the value axis has round gridlines, and stops at zero if no limit is negat
   expect ValueAxis(signed).y_of_grains(15_000) == 25.0
 }
 
-test "labels that are close together go in different rows" {
-  expect AgeAxis { last_day: 96, is_stretched: false }.label_rows([1, 2, 3, 4, 20, 40])
-    == [0, 1, 2, 0, 0, 0]
-}
-
 // A ring's button is 3% of the chart in a window of 1400 pixels.
 test "a stretched axis has room for a newborn, however old it goes" (last_day: Age) {
   axis = AgeAxis { last_day: max(last_day, 30), is_stretched: true }

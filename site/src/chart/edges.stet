@@ -6,6 +6,7 @@ import ../rules/jumps { Jump, jumps }
 import ../rules/points { Side }
 import ./frame
 import ./gestures
+import ./labels
 
 live days = desk.plan.bands[1..].map(band => Age(band.from))
 
@@ -21,15 +22,27 @@ pub view Edges() {
   }
 }
 
-// A label over each edge, which pins it. Labels that would collide go in different rows.
-pub view EdgeLabels() {
-  live rows = frame.ages.label_rows(@days)
+// The labels are laid out for charts of these widths, in rem, and chart.css shows the widest that
+// fits. Unlike measuring the chart, that works on paper too.
+const chart_widths = [15, 25, 35, 45, 54]
 
+// A label over each edge that has room for one, which pins it.
+pub view EdgeLabels() {
   <div class="edge-labels">
-    for i, day in @days key day {
-      <span class="edge-label" style.left="{frame.ages.edge(day)}%" style.--row={@rows[i]}>
-        <PinButton day={day}>{age.write(day)}</PinButton>
-      </span>
+    for width in chart_widths {
+      <div data-width={width}>
+        for label in labels.place(@days, desk.study.pins, frame.ages, F64(width)) {
+          <span
+            class="edge-label"
+            style.left="{frame.ages.edge(label.day)}%"
+            style.--row={label.row}
+            style.--width="{label.width}rem"
+            style.--offset="{label.offset}rem"
+          >
+            <PinButton day={label.day}>{age.write(label.day)}</PinButton>
+          </span>
+        }
+      </div>
     }
   </div>
 }

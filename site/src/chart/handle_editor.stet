@@ -14,9 +14,7 @@ pub view HandleEditor() {
     } else {
       <p class="hint">
         "Drag a ring to shape a curve, or drag the curve itself to add one. "
-        <span class="on-wide-chart">
-          "Click an edge’s age to pin it, or drag its line to pin it somewhere else."
-        </span>
+        "Click an edge’s age to pin it, or drag its line to pin it somewhere else."
       </p>
     }
   </div>
