@@ -1,5 +1,5 @@
 import test_tabs { BrowserTab, css }
-import ../rules/helpers { point, points_of, steady_study }
+import ../rules/helpers { bilirubin_rows, point, points_of, steady_study, study_of }
 import ../rules/study { Settings, Study }
 import ../visits { corners, enter, open_with, text_of }
 
@@ -60,6 +60,22 @@ test "results are shaded just where the band and the curves disagree" {
   }
 
   expect tab.count(css(".opposite")) == 0
+}
+
+// A newborn's days are wide, and a curve may cross a band's limit between one and the next.
+test "the shading stops at the curve between two wide days" {
+  tab = open_with(study_of(bilirubin_rows))
+
+  // The band ends at 120. The curve is at 100 on the day of birth and at 150 on the next, which are
+  // drawn at 2.3% and 5.5% of the width. The chart's values go from 350 down to 0.
+  for (shade, x, value, is_wanted) in [
+    ("missed", 2.6, 115.0, true),
+    ("missed", 4.0, 116.0, false),
+    ("false-flag", 3.3, 124.0, false),
+    ("false-flag", 5.0, 130.0, true),
+  ] {
+    expect is_shaded(tab, "polygon.{shade}", x, 100.0 - value / 3.5) == is_wanted
+  }
 }
 
 test "a low that would read as high has a shade of its own" {
