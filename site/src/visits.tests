@@ -25,7 +25,10 @@ pub fn start_with(rows: Str) -> BrowserTab {
 
 // The corners of a polygon or a polyline.
 pub fn corners(tab: BrowserTab, selector: Str) -> List<(F64, F64)> {
-  points = tab.attribute(css(selector), "points") else panic("the shape has points")
+  read_corners(tab.attribute(css(selector), "points") else panic("the shape has points"))
+}
+
+pub fn read_corners(points: Str) -> List<(F64, F64)> {
   points.split(' ').list().map(pair => {
     (x, some(y)) = pair.cut(',') else panic("a corner has two numbers")
     (x.to_float() else F64.nan(), y.to_float() else F64.nan())
