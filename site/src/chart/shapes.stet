@@ -1,5 +1,6 @@
 // The outlines that the chart draws, as the `points` of SVG polygons and polylines.
 import ../rules/bands { Band, miss_on }
+import ../rules/curves { Interval }
 import ../rules/flags { Change, changes, interval_of, zone }
 import ../rules/plan { Plan }
 import ../rules/points { Side }
@@ -69,15 +70,48 @@ pub fn Scene.staircase(self, side: Side) -> Text {
 pub data Shade { change: Change, outline: Text }
 
 pub fn Scene.shades(self, band: Band) -> List<Shade> {
-  columns = @columns(band)
-  curves = columns.map(column => @plan.curves.on(column.day))
+  var sections = List<Section>()
+  for column in @columns(band) {
+    next = Section { x: column.x, curves: @plan.curves.on(column.day) }
+    if sections.last() is some(last) { sections.append(crossings(last, next, interval_of(band))) }
+    sections.push(next)
+  }
+
   changes.filter_map(change => {
-    zones = curves.map(limits => zone(limits, interval_of(band), change))
+    zones = sections.map(section => zone(section.curves, interval_of(band), change))
     if zones.all(it => it.from == it.to) { return none }
-    top = List.filled_by(zones.size, i => (columns[i].x, @values.y_of_grains(zones[i].to)))
-    bottom = List.filled_by(zones.size, i => (columns[i].x, @values.y_of_grains(zones[i].from)))
+    top = List.filled_by(zones.size, i => (sections[i].x, @values.y_of_grains(zones[i].to)))
+    bottom = List.filled_by(zones.size, i => (sections[i].x, @values.y_of_grains(zones[i].from)))
     Shade { change, outline: outline(top + bottom.reversed()) }
   })
+}
+
+// Where the curves are drawn, at one place across the chart.
+data Section { x: F64, curves: Interval }
+
+// A newborn's days are wide, so a shade has to end between two if a curve crosses a limit there.
+fn crossings(from: Section, to: Section, limits: Interval) -> List<Section> {
+  var found = List<Section>()
+  for side in Side.all {
+    (start, end) = (from.curves.limit(side), to.curves.limit(side))
+    for limit in [limits.lower, limits.upper] {
+      if min(start, end) < limit < max(start, end) {
+        found.push(between(from, to, F64(limit - start) / F64(end - start)))
+      }
+    }
+  }
+
+  found.sorted_by(section => section.x)
+}
+
+fn between(from: Section, to: Section, share: F64) -> Section {
+  lower = part_way(from.curves.lower, to.curves.lower, share)
+  width = part_way(from.curves.upper - from.curves.lower, to.curves.upper - to.curves.lower, share)
+  Section { x: from.x + (to.x - from.x) * share, curves: Interval(lower, lower + width) }
+}
+
+fn part_way(from: Int, to: Int, share: F64) -> Int {
+  from + (F64(to - from) * share).round().to_int_clamped()
 }
 
 // The area under each day's miss, in a strip whose top stands for a miss of `highest`.
