@@ -12,38 +12,13 @@ values are made up, and aren't for use with patients.
     stet prove
     stet release        # writes the site to site/dist
 
-## Questions for the owner
-
-The spec doesn't settle these. Each says what the page does today.
-
-1. **How does the results system count ages?** The page uses average years and months, so a real
-   birthday can come a day after the page's, and a real month a few days either side. The
-   exported days are exact, but someone who keys in "13 y" may get an edge a day away.
-2. **Should the export carry the page's warnings?** The CSV has no word of the ages that the curves
-   don't describe, so "13 y and over" reads as if it were meant for adults. The printout has it. A
-   column could be added, or the last band could end where the values do.
-3. **Should the verdict count the reference values?** It compares the bands with the curves alone. It
-   can say "Within" while the curves are far from a value that was added and not fitted, or that a
-   fit of 16 handles left out. Only the Off curve column shows that.
-4. **What's a share of a limit near zero?** A limit counts as at least one reported digit, so a band
-   of 0 under a curve of 0.1, with no decimals, misses by 10% and not 100%. Without that, a limit
-   that touches zero could meet no tolerance.
-5. **Is "1.200" one point two?** It's read so, though "1,200" is refused as unclear. A table that
-   groups thousands with points would be read a thousand times too small.
-6. **Should pasted zeros set the decimals?** Values that are all like "4.0" give a new test no
-   decimals, until she changes that.
-7. **Should the dialog keep a draft?** Escape, Cancel and a reload discard what's typed in New test
-   or Edit test. A kept draft could come back later and be saved unnoticed.
-8. **Is the browser's ordinary storage enough?** Of two tabs' saves within a few milliseconds, one
-   may be lost, and a browser that's killed may lose its last minute. Stet has sturdier storage, to
-   which saved studies would have to be moved.
-
 ## Using it
 
 1. Choose **New test**, and paste a row for each age, such as `6 mo, 100, 134`.
 2. Drag the rings to shape the curves. To add a pair, drag a curve or type an age. The arrow keys
    move the focused ring, Enter goes to its value, Delete removes it, and Escape gives up a drag.
 3. Set the number of bands and your tolerance. The bars show what each number of bands would give.
+   If none would do, the verdict names the decimals and edges that would.
 4. Pin any edge that has to stay: click its age, drag it somewhere else, or type an age.
 5. Look at the shading, where the bands and the curves flag a result differently, and at the jumps.
 6. Copy, download or print the table.
@@ -51,25 +26,48 @@ The spec doesn't settle these. Each says what the page does today.
 The open test is saved in the browser, and the last 20 that were replaced are under **Earlier tests**.
 To keep one for good, or to pass it on, use **Save file**.
 
-## What was decided here
+## Rules and limits
 
 - **A miss** is the distance from a band's limit to its curve on one day. It's a percentage of the
   range's width on that day, or else of the limit itself, which counts as at least one reported
-  digit. It's rounded up to 0.1%.
+  digit. So a limit of 0 under a curve of 0.1, with no decimals, misses by 10% of itself and not
+  100%. A miss is rounded up to 0.1%.
+- **A value is stray** if its Off curve figure is greater than the tolerance. The verdict compares
+  only the bands with the curves, and a warning under it counts the stray values and names the
+  farthest. Of two with the same figure, that's the younger.
+- **The export's last column, Note,** says if a row holds an age before the first handle, or one
+  after the last, and then names its farthest stray value. Otherwise it's empty.
+- **If no number of bands meets the tolerance,** the advice tries your decimals and then each
+  greater number. With each, it tries your edges and then each closer choice: Birthdays, Round ages,
+  Whole months, Any day. It names the first with which 20 bands or fewer would do, and the fewest
+  bands, or says that no setting will. It waits for a drag to end. If more than 20 bands would do
+  with the settings as they are, the advice only says how many.
 - **Birth is day 0, and a year is 365.25 days,** rounded down. So a real birthday can come a day
-  after the page's. Check that your results system counts in the same way.
+  after the page's, and a real month a few days either side. The exported days are exact, so check
+  that your results system counts in the same way.
 - **The last band has no end,** so that every age has a band. The curves are level before their
   first handle and after their last. If those run from 2 to 18 years, the page knows nothing about
-  babies or adults, and says so under the table.
+  babies or adults, and says so under the table and in the export.
 - **A result on a limit is normal.** A band's limits have the decimals that you report.
 - **Edges fall on round ages** unless you choose otherwise. A pin can be on any day.
 - **There's always one more band than there are pins.** A change that would break that is refused.
 - **The curves don't follow a changed value** until you drag or fit them, except from Edit test.
   Fitting puts a handle on each value, or on up to 16 of them if there are more.
+- **A new test reports the most decimals that any limit is written with,** up to three. "4.0" has one.
 - **Finer values in Edit test bring more decimals,** unless you already report fewer than they have.
+  Zeros at the end don't count there.
+- **A number may have a decimal point or a decimal comma.** "1,200" and "1 200" are refused, but
+  "1.200" is one point two, so don't paste a table that groups thousands with points. No-break and
+  thin spaces count as spaces, lines may end in LF, CR or both, and the tolerance may have a "%".
+- **The dialog keeps no draft.** Escape, Cancel and a reload discard what's typed in it.
 - **No pasted row is dropped.** A first row is only taken for headings if it begins with "Age", or
   has no numbers where the limits go, apart from percentiles such as "2.5th".
 - **All tabs share one open test.** An edit is refused if another tab has changed what it began from.
+- **Tests are in the browser's ordinary storage.** Of two tabs' saves within a few milliseconds, one
+  may be lost, and a browser that's killed may lose its last minute.
+- **Stretch infancy** sets a fifth of the chart aside for the first weeks. No edge's label covers
+  another: if four rows have no room, labels are left out, pinned ones last. The table has them all.
+- **A printout** has the Start column only if something is pinned.
 - A test can have 20 bands, 500 values, ages up to 120 years, and numbers up to a million with three
   decimals. Dragging is slower over a whole lifetime than over a childhood.
 
@@ -103,6 +101,15 @@ promises.stet, which states the main ones without the search's own definitions.
   of bands that's advised meets the tolerance and no fewer do, and if none is advised, no number
   does (plan.stet, promises.stet). Bars that were kept from an earlier study only count as current
   if they're exact for this one too (comparison.stet).
+- **Advice on decimals and edges is true.** Following it meets the tolerance, with the same curves
+  and pins. No earlier setting would do, and nor would fewer bands. If none is named, none with as
+  many decimals and edges as close would do (remedy.stet, promises.stet).
+- **There's a warning just when some value is stray,** and the Off curve figure is the least
+  tolerance that a value meets (strays.stet, curves.stet). The warning's count and words are only
+  tested.
+- **A row has a Note just when it holds an age outside the handles, or a stray value.** The Note has
+  each sentence that applies, in order, and is about the row's farthest value (notes.stet,
+  report.stet). The words of that last sentence are only tested.
 - **Each row says what's so of its band:** its days, its ages in words, its limits to the digit, its
   miss, and its "within" and "pinned" marks. Some row shows the worst miss, and all are marked
   within just when the verdict says so (report.stet, age.stet, amount.stet).
@@ -130,18 +137,19 @@ promises.stet, which states the main ones without the search's own definitions.
 - That the curves pass through their handles, smoothly and without overshooting, and which handles a
   fit chooses. The proofs take the curves as they come.
 - Which days each spacing allows, which is compared with a list for every day of 120 years.
-- Reading ages, numbers, pasted rows and saved files.
+- Reading ages, numbers, pasted rows and saved files, and the decimals that a new test gets.
 - That tidying improves the other bands, and that no limit is more than a digit beyond its curve, or
   negative when the curves aren't.
 - The exported text, which is read back for drawn studies and for names with quotes or formulas.
 - A jump's size, and the wording of the sentences.
 - All that the page draws, including the shading, which is drawn from a sample of the days. The bars
   are gray, with no figures, during a drag and until they've been worked out again.
+- That labels stay apart, and what a printout shows. That it has no focus box was only looked at.
 - Interrupted drags, touch, the keyboard and Earlier tests.
 - A second tab. Every save is proved to read the saved study, but that it does so first is tested.
 
-The search is also compared with trying every table, on small cases, and the worst miss with a plain
-measurement of every day.
+The search is also compared with trying every table, on small cases, the worst miss with a plain
+measurement of every day, and the advice with choosing each setting in turn.
 
 ## The code
 
