@@ -69,7 +69,8 @@ To keep one for good, or to pass it on, use **Save file**.
   another: if four rows have no room, labels are left out, pinned ones last. The table has them all.
 - **A printout** has the Start column only if something is pinned.
 - A test can have 20 bands, 500 values, ages up to 120 years, and numbers up to a million with three
-  decimals. Dragging is slower over a whole lifetime than over a childhood.
+  decimals. Dragging is slower over a whole lifetime than over a childhood, and there the advice on
+  decimals and edges can add a third of a second to a change.
 
 ## The rules, and how they're checked
 
