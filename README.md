@@ -30,7 +30,7 @@ To keep one for good, or to pass it on, use **Save file**.
 
 - **A miss** is the distance from a band's limit to its curve on one day. It's a percentage of the
   range's width on that day, or else of the limit itself, which counts as at least one reported
-  digit. So a limit of 0 under a curve of 0.1, with no decimals, misses by 10% of itself and not
+  digit. By that measure, a limit of 0 under a curve of 0.1, with no decimals, misses by 10% and not
   100%. A miss is rounded up to 0.1%.
 - **A value is stray** if its Off curve figure is greater than the tolerance. The verdict compares
   only the bands with the curves, and a warning under it counts the stray values and names the
