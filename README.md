@@ -41,7 +41,7 @@ To keep one for good, or to pass it on, use **Save file**.
   greater number. With each, it tries your edges and then each closer choice: Birthdays, Round ages,
   Whole months, Any day. It names the first with which 20 bands or fewer would do, and the fewest
   bands, or says that no setting will. It waits for a drag to end. If more than 20 bands would do
-  with the settings as they are, the advice only says how many.
+  with the settings as they are, it says how many, and then gives the same advice.
 - **Birth is day 0, and a year is 365.25 days,** rounded down. So a real birthday can come a day
   after the page's, and a real month a few days either side. The exported days are exact, so check
   that your results system counts in the same way.
@@ -67,10 +67,37 @@ To keep one for good, or to pass it on, use **Save file**.
   may be lost, and a browser that's killed may lose its last minute.
 - **Stretch infancy** sets a fifth of the chart aside for the first weeks. No edge's label covers
   another: if four rows have no room, labels are left out, pinned ones last. The table has them all.
+- **The chart's "Worst miss" tag** moves up or down to clear the rings, or else lies over them.
 - **A printout** has the Start column only if something is pinned.
 - A test can have 20 bands, 500 values, ages up to 120 years, and numbers up to a million with three
   decimals. Dragging is slower over a whole lifetime than over a childhood, and there the advice on
   decimals and edges can add a third of a second to a change.
+
+### Female and male limits
+
+- **There are no rows for an unknown sex.** Once the sexes have parted, a row is for females or for
+  males. Decide in your results system what a patient of another or an unknown sex gets.
+- **A value or a handle is for one sex or both.** A row of four cells is age, sex, lower, upper. The
+  sex is F, female, M, male or both, in any capitals, and none means both. An age has at most one
+  value for each sex, and one for both counts for each.
+- **A test has sexes if any value or handle has one.** Otherwise its table and export have no Sex
+  column, and its bands are what they always were.
+- **Each sex is fitted to its own values and those for both,** and a fit is refused if a sex has
+  none. In a long table, a value for both that only one sex's fit chooses gets a handle for that sex.
+- **A new handle is for the sex on show, unless its neighbors are for both.** Those are the nearest
+  handles on each side, counting the other sex's too. Each sex keeps at least one handle.
+- **Bands are shared up to the parting age,** which may be birth or never. A shared band's miss is
+  the worse of the two sexes'. Bands allowed, the verdict, the bars and the advice all count rows.
+- **The page chooses the parting** that gives the smallest worst miss, from birth and the days where
+  an edge may fall. Of those that tie it takes the oldest, and never is oldest of all.
+- **"Sexes part at" fixes it** on any day, until it's cleared. While a test has no sexes, a fixed
+  parting is kept, but isn't used and takes no rows.
+- **A pin holds for both sexes,** so one after the parting takes two rows. A change that leaves too
+  few rows for the pins and a fixed parting is refused.
+- **A value for both has the worse of its two Off curve figures,** in a row for one sex too. Of two
+  values or misses that tie, the younger is named, and then the female.
+- **A Note goes by the handles and values of its row's sexes,** and the warning under the table by
+  those of both. For both sexes, an age is described only if it is for each.
 
 ## The rules, and how they're checked
 
