@@ -1,9 +1,9 @@
 import json
 import test_tabs { css, open_tab }
 import ../rules/examples { Example }
-import ../rules/helpers { steady_study }
+import ../rules/helpers { phosphatase_rows, steady_study }
 import ../rules/study { Settings, Study }
-import ../visits { enter, first_days, open_with, saved_study, text_of }
+import ../visits { enter, first_days, open_with, saved_study, start_with, text_of }
 
 with test_tabs
 
@@ -82,4 +82,57 @@ test "the twenty latest tests are kept, newest first and once each" {
   expect names.count(name => name == "Test 5") == 1 and text_of(tab, "h1") == "Test 19"
   tab.resize(390, 800)
   expect not tab.overflows_horizontally(css("html"))
+}
+
+// Just what Save file wrote for `phosphatase_rows`, before a value could have a sex.
+fn file_without_sexes() -> Text {
+  points = [
+    `{"age":7,"lower":90.000,"upper":273.000}`,
+    `{"age":182,"lower":134.000,"upper":518.000}`,
+    `{"age":2008,"lower":156.000,"upper":369.000}`,
+    `{"age":4200,"lower":141.000,"upper":460.000}`,
+    `{"age":5113,"lower":62.000,"upper":280.000}`,
+    `{"age":5844,"lower":54.000,"upper":128.000}`,
+    `{"age":6574,"lower":48.000,"upper":95.000}`,
+  ].join(",")
+  `{"settings":{"name":"Pasted","unit":"","places":0,"tolerance":10.0,"basis":"width","spacing":"round"},"references":{"list":[?]},"handles":{"list":[?]},"pins":[],"most_bands":8}`.replace(
+    "?",
+    points,
+  )
+}
+
+test "a test without sexes has the export that it always had, however it was kept" {
+  tab = match each("pasted", "a file", "the browser", "Earlier tests") {
+    "pasted" => start_with(phosphatase_rows)
+    way => {
+      opened = open_tab("/")
+      if way == "a file" {
+        opened.add_file("old.json", "application/json", file_without_sexes().bytes)
+        opened.type(css(".top-bar input[type=file]"), "old.json")
+      } else if way == "the browser" {
+        opened.store(:local, "study", file_without_sexes())
+      } else {
+        opened.store(:local, "earlier", "[{file_without_sexes()}]")
+        opened.click("Earlier tests")
+        opened.click("Pasted")
+      }
+
+      opened
+    }
+  }
+
+  expect text_of(tab, ".worst strong") == "31.0%"
+  expect not tab.texts(css(".band-table th")).has("Sex")
+  tab.click("Download CSV")
+  expect tab.downloads()[0].text().lines() == [
+    "Test,Band,Ages,First day,Last day,Lower,Upper,Unit,Worst miss (of the range’s width),Within 10%,Pinned,Note",
+    "Pasted,1,birth to under 9 wk,0,62,97,311,,21.4%,no,no,Nothing describes ages under 1 wk.",
+    "Pasted,2,9 wk to under 4 y,63,1460,131,429,,23.3%,no,no,",
+    "Pasted,3,4 y to under 13 y,1461,4747,128,405,,17.3%,no,no,",
+    "Pasted,4,13 y to under 14 y,4748,5112,75,319,,18.3%,no,no,",
+    "Pasted,5,14 y to under 15 y,5113,5477,59,226,,24.8%,no,no,",
+    "Pasted,6,15 y to under 16 y,5478,5843,55,151,,31.0%,no,no,",
+    "Pasted,7,16 y to under 17 y,5844,6208,52,117,,14.9%,no,no,",
+    "Pasted,8,17 y and over,6209,,49,101,,13.6%,no,no,Nothing describes ages past 18 y.",
+  ]
 }
