@@ -32,10 +32,11 @@ view Advice() {
 
   <p class="advice screen-only">
     match @needed {
-      none if gestures.is_dragging => "No number of bands can."
-      none => <OtherSettings/>
-      some(count)
-        if count > band_limit => "It would take {count} bands, and this page stops at {band_limit}."
+      none => <OtherSettings finding="No number of bands can." lead="It would take"/>
+      some(count) if count > band_limit => <OtherSettings
+        finding="It would take {count} bands, and this page stops at {band_limit}."
+        lead="It can be done with"
+      />
       some(count) if count > desk.study.most_bands => {
         <span>"It would take {count} bands."</span>
         <UseCount count={BandCount(count)}/>
@@ -49,19 +50,23 @@ view Advice() {
   </p>
 }
 
-// This takes up to sixteen searches, which is too slow for each move of a drag.
-view OtherSettings() {
+// The remedy takes up to sixteen searches, which is too slow for each move of a drag.
+view OtherSettings(finding: Str, lead: Str) {
+  if gestures.is_dragging { "{finding}" } else { <FirstRemedy finding={finding} lead={lead}/> }
+}
+
+view FirstRemedy(finding: Str, lead: Str) {
   live first = remedy.find(desk.settled)
 
   if @first is some(found) {
     <span>
-      "No number of bands can. It would take {found.places.with_noun("decimal", "decimals")}, {found.spacing.label} and {band_count(found.bands)}."
+      "{finding} {lead} {found.places.with_noun("decimal", "decimals")}, {found.spacing.label} and {band_count(found.bands)}."
     </span>
     <button class="small" on.click={desk.change((edit study) => found.apply(edit study))}>
       "Use these"
     </button>
   } else {
-    "No number of bands can. No setting will do at this tolerance."
+    "{finding} No setting will do at this tolerance."
   }
 }
 

@@ -1,5 +1,5 @@
 import test_tabs { css }
-import ../rules/helpers { phosphatase_rows, point, points_of, steady_study }
+import ../rules/helpers { bilirubin_rows, phosphatase_rows, point, points_of, steady_study }
 import ../rules/study { Settings, Study }
 import ../visits {
   add_value, enter, open_with, point_to, press_at, saved_study, start_with, text_of,
@@ -38,7 +38,8 @@ test "the page says when more bands wouldn't help" {
   tab.type("Edges fall on", "Any day")
 
   // Each band covers 4 of the rise of 100.
-  expect text_of(tab, ".advice") == "It would take 25 bands, and this page stops at 20."
+  expect text_of(tab, ".advice")
+    == "It would take 25 bands, and this page stops at 20. No setting will do at this tolerance."
 
   // With one decimal, each band covers 5.2, so 19 fall short.
   tab.type("Decimals reported", "1")
@@ -73,6 +74,17 @@ test "the advice says when no setting will do, and has no button" {
   enter(tab, "Tolerance, %", "2")
   expect text_of(tab, ".advice") == "No number of bands can. No setting will do at this tolerance."
   expect tab.count(css(".advice button")) == 0
+}
+
+test "the advice goes on to other settings when it would take more than 20 bands" {
+  tab = start_with(bilirubin_rows)
+  expect text_of(tab, ".advice")
+    == "It would take 27 bands, and this page stops at 20. No setting will do at this tolerance."
+  enter(tab, "Tolerance, %", "12")
+  expect text_of(tab, ".advice span")
+    == "It would take 22 bands, and this page stops at 20. It can be done with 0 decimals, Whole months and 20 bands."
+  tab.click("Use these")
+  expect text_of(tab, ".verdict h2") == "Within the 12% tolerance"
 }
 
 test "advice on the settings waits until a drag ends" {

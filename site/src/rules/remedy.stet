@@ -1,4 +1,4 @@
-// The decimals and edges that would meet a tolerance, when no number of bands can as they are.
+// The decimals and edges that would meet a tolerance, when 20 bands can't as they are.
 import ./amount { Places }
 import ./plan { Plan, bands_to_allow }
 import ./study { BandCount, Spacing, Study }
