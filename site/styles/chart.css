@@ -71,9 +71,22 @@
   pointer-events: none;
 }
 
-.worst-miss span {
+/* A line leads from the bracket to the tag, which may have moved to clear a ring. */
+.worst-tag { --to: var(--elsewhere); position: absolute; inset-block: 0; pointer-events: none }
+
+.worst-tag::before {
+  content: "";
   position: absolute;
-  left: 50%;
+  top: min(var(--from), var(--to));
+  bottom: calc(100% - max(var(--from), var(--to)));
+  left: -0.5px;
+  border-left: 1px solid var(--foreground);
+}
+
+.worst-tag span {
+  position: absolute;
+  z-index: 3;
+  top: var(--to);
   padding: 0.05rem 0.4rem;
   border-radius: 0.3rem;
   background: var(--foreground);
@@ -82,9 +95,6 @@
   font-weight: 500;
   white-space: nowrap;
 }
-
-.worst-miss.upper span { bottom: calc(100% + 0.7rem) }
-.worst-miss.lower span { top: calc(100% + 0.7rem) }
 
 .miss-strip { grid-area: misses; position: relative; height: 3.75rem; border-bottom: 1px solid var(--border) }
 .miss-strip svg { position: absolute; inset: 0; width: 100%; height: 100% }
@@ -214,5 +224,6 @@
 /* A phone has no room for the small labels. The tables have the same figures. */
 @media screen and (width < 40rem) {
   .chart { grid-template-columns: 2.25rem minmax(0, 1fr); grid-template-rows: auto 22rem 1.6rem auto auto; margin-top: 0.5rem }
+  .worst-tag { --to: var(--on-phone) }
   .jump span, .age-labels span:nth-child(even) { display: none }
 }

@@ -10,6 +10,7 @@ import ./gestures
 import ./handles { Curve, Handles }
 import ./miss_strip { MissStrip }
 import ./probe { Probe }
+import ./tag { Tag }
 
 live shades = desk.plan.bands.flat_map(band => frame.scene.shades(band))
 
@@ -121,15 +122,35 @@ view WorstMiss() {
   x = frame.ages.middle(worst.day)
 
   if worst.size > 0 {
+    (top, bottom) = (min(on_curve, on_band), max(on_curve, on_band))
     <div
-      class="worst-miss {worst.side.name}"
+      class="worst-miss"
       style.left="{x}%"
-      style.top="{min(on_curve, on_band)}%"
-      style.height="{(on_curve - on_band).abs()}%"
-    >
-      <span style.translate="{-x}% 0">"Worst miss {write_percent(worst.size)}"</span>
-    </div>
+      style.top="{top}%"
+      style.height="{bottom - top}%"
+    ></div>
+    text = "Worst miss {write_percent(worst.size)}"
+    <WorstTag tag={Tag { text, x, top, bottom, side: worst.side }}/>
   }
+}
+
+// It's placed for the narrowest chart on a phone and on anything else, and chart.css chooses.
+view WorstTag(tag: Tag) {
+  live rings = desk.study.handles.list.flat_map(
+    handle => Side.all.map(
+      side => (frame.ages.middle(handle.age), frame.values.y(handle.limit(side)))
+    )
+  )
+
+  <div
+    class="worst-tag"
+    style.left="{tag.x}%"
+    style.--from="{tag.anchor()}%"
+    style.--on-phone="{tag.place(@rings, 16.0)}%"
+    style.--elsewhere="{tag.place(@rings, 30.0)}%"
+  >
+    <span style.translate="{-tag.x}% -50%">{tag.text}</span>
+  </div>
 }
 
 view References() {

@@ -1,4 +1,5 @@
 import test_tabs { BrowserTab, css }
+import ../rules/examples { Example }
 import ../rules/helpers { bilirubin_rows, point, points_of, steady_study, study_of }
 import ../rules/study { Settings, Study }
 import ../visits { corners, enter, open_with, text_of }
@@ -88,7 +89,7 @@ test "the strip shows each age's miss against the tolerance" {
   tab = open_with(steady_study(most_bands: 1))
   tab.click("Stretch infancy")
   enter(tab, "Tolerance, %", "20")
-  expect text_of(tab, ".worst-miss") == "Worst miss 50.0%"
+  expect text_of(tab, ".worst-tag") == "Worst miss 50.0%"
   expect tab.attribute(css(".miss-strip line"), "y1") == some("60")
   expect tab.attribute(css("#over-tolerance rect"), "height") == some("60")
 
@@ -128,4 +129,16 @@ test "each mark and label is at its own age and value" {
   expect is_centered(tab, ".jump.lower", 19.4, y: 86.0)
   expect is_centered(tab, ".band", 59.7, y: 56.0)
   expect is_centered(tab, ".worst-miss", 19.4, y: 44.0)
+}
+
+test "the whole of the worst miss's tag is on the plot, and clear of every ring" {
+  set_time_limit(120s)
+  tab = open_with(each(study_of(bilirubin_rows), Example.hemoglobin.study()))
+  for width in [1400, 1000, 640, 390, 320] {
+    tab.resize(width, 900)
+    (box, plot) = (tab.bounding_box(css(".worst-tag span")), tab.bounding_box(css(".plot")))
+    expect plot.x <= box.x and box.x + box.width <= plot.x + plot.width
+    expect plot.y <= box.y and box.y + box.height <= plot.y + plot.height
+    expect not tab.bounding_boxes(css(".handle")).any(ring => ring.overlaps(box))
+  }
 }
