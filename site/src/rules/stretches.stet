@@ -1,0 +1,155 @@
+// The pieces that a table for both sexes is made of, for one tolerance.
+//
+// Shared bands are made as long as they can be from birth onward, and each sex's own from the last
+// day backward. So wherever the sexes part, no table has fewer bands on either side.
+import ./bands { Band, Day, Steps, all_follow, follows, is_band, is_close, is_table_to }
+import ./search { meets }
+import ./tables { Goal, Table, end_of }
+import ./windows { Window }
+
+// The limits that one band could have, and still follow each day that it has been given.
+data Leeway { lower: Window = Window {}, upper: Window = Window {} }
+
+fn Leeway.narrow(edit self, day: Day, tolerance: Size) {
+  @lower.narrow(day.lower, tolerance)
+  @upper.narrow(day.upper, tolerance)
+}
+
+fn Leeway.is_empty(self) -> Bool {
+  @lower.is_empty() or @upper.is_empty() or @lower.least >= @upper.most
+}
+
+spec fn is_shared_band(goal: Goal, band: Band, tolerance: Int) -> Bool {
+  is_band(goal.female, band)
+    and follows(goal.female, band, tolerance)
+    and follows(goal.male, band, tolerance)
+}
+
+// The longest band that starts on this day and meets the tolerance for both sexes.
+fn longest_shared(goal: Goal, from: Size, tolerance: Size) -> Band? {
+  proved require goal.is_sound()
+  claim terminates
+  claim never panics
+  claim if result is some(band) { band.from == from and is_shared_band(goal, band, tolerance) }
+  claim every rival: Band {
+    if rival.from <= from < rival.to and is_shared_band(goal, rival, tolerance) {
+      result is some(band) and band.to >= rival.to
+    }
+  }
+
+  (female, male) = (goal.female, goal.male)
+  var longest: Band? = none
+  var leeway = Leeway {}
+  for day in from..female.size {
+    if day > from and female[day].edge is :pinned { break }
+    leeway.narrow(female[day], tolerance)
+    leeway.narrow(male[day], tolerance)
+    if leeway.is_empty() { break }
+    if day + 1 == female.size or female[day + 1].edge is not :barred {
+      longest = Band { from, to: day + 1, lower: leeway.lower.least, upper: leeway.upper.most }
+    }
+  }
+
+  longest
+}
+
+// The bands follow one another from birth, and meet the tolerance for both sexes.
+pub spec fn can_be_shared(goal: Goal, bands: [Band], tolerance: Int) -> Bool {
+  is_table_to(goal.female, bands, end_of(bands, bands.size))
+    and all_follow(goal.female, bands, tolerance)
+    and all_follow(goal.male, bands, tolerance)
+}
+
+// The bands that the sexes could share, as far as they go.
+pub fn shared_bands(goal: Goal, tolerance: Size, most_bands: Size) -> List<Band> {
+  proved require goal.is_sound()
+  claim terminates
+  claim never panics
+  claim can_be_shared(goal, result, tolerance)
+  claim if goal.parting is some(day) {
+    every band in result { band.to <= day }
+  }
+
+  // No table that meets the tolerance shares more days with as many bands.
+  claim every rival: Table {
+    if goal.is_met_by(rival, tolerance) and rival.shared <= most_bands {
+      rival.parting() <= end_of(result, min(rival.shared, result.size))
+    }
+  }
+
+  var bands = List<Band>(), from: Size = 0
+  while from < (goal.parting else goal.female.size) and bands.size < most_bands {
+    band = longest_shared(goal, from, tolerance) else break
+    from = band.to
+    bands.push(band)
+  }
+
+  bands
+}
+
+// The longest band that ends before this day and meets the tolerance.
+fn longest_before(days: [Day], to: Size, tolerance: Size) -> Band? {
+  proved require may_start(days, to)
+  claim terminates
+  claim never panics
+  claim if result is some(band) {
+    band.to == to
+      and may_start(days, band.from)
+      and follows(days, band, tolerance)
+      and is_band(days, band)
+  }
+
+  claim every rival: Band {
+    if rival.from < to <= rival.to
+        and may_start(days, rival.from)
+        and is_band(days, rival)
+        and follows(days, rival, tolerance) {
+      result is some(band) and band.from <= rival.from
+    }
+  }
+
+  var longest: Band? = none
+  var leeway = Leeway {}
+  for day in reverse 0..to {
+    if day + 1 < to and days[day + 1].edge is :pinned { break }
+    leeway.narrow(days[day], tolerance)
+    if leeway.is_empty() { break }
+    if day == 0 or days[day].edge is not :barred {
+      longest = Band { from: day, to, lower: leeway.lower.least, upper: leeway.upper.most }
+    }
+  }
+
+  longest
+}
+
+spec fn may_start(days: [Day], day: Size) -> Bool {
+  day == 0 or day == days.size or (day < days.size and days[day].edge is not :barred)
+}
+
+// Counting back from the oldest, each of the bands starts no later than the rival's.
+pub spec fn starts_sooner(bands: [Band], rival: [Band]) -> Bool {
+  bands.size <= rival.size
+    and every i in 0..bands.size { bands[i].from <= rival[i + rival.size - bands.size].from }
+}
+
+// One sex's table, with each edge as early as it can be. It's none if that's over `most_bands`.
+pub fn own_bands(days: [Day], tolerance: Size, most_bands: Size) -> List<Band>? {
+  claim terminates
+  claim never panics
+  claim if result is some(bands) { meets(days, bands, tolerance) }
+  claim every rival: List<Band> {
+    if rival.size <= most_bands and meets(days, rival, tolerance) {
+      result is some(bands) and starts_sooner(bands, rival)
+    }
+  }
+
+  var oldest_first = List<Band>(), to: Size = days.size
+  while to > 0 {
+    if oldest_first.size == most_bands { return none }
+    band = try longest_before(days, to, tolerance)
+    to = band.from
+    oldest_first.push(band)
+  }
+
+  oldest_first.reversed()
+}

@@ -1,0 +1,46 @@
+// What a table for both sexes is, and what's asked of it.
+import ./bands { Band, Day, all_follow, is_table }
+
+// Each sex's bands, from birth on. The first `shared` are the same for both, and count once.
+pub data Table { female: List<Band>, male: List<Band>, shared: Size }
+
+pub fn Table.never_parted(bands: [Band]) -> Table {
+  Table { female: bands, male: bands, shared: bands.size }
+}
+
+pub fn Table.rows(self) -> Int { @female.size + @male.size - @shared }
+
+// The first day that isn't shared. If the sexes never part, it's past the last day.
+pub fn Table.parting(self) -> Size { end_of(@female, @shared) }
+
+// The day after so many of the bands.
+pub fn end_of(bands: [Band], count: Size) -> Size {
+  if count == 0 { 0 } else { bands[count - 1].to }
+}
+
+// Each sex's days, and the parting if it's fixed. A test with no sexes needs only one search.
+pub data Goal { female: [Day], male: [Day], parting: Size? = none, has_sexes: Bool = true }
+
+// The sexes have the same edges, and a fixed parting is one of the pinned ones.
+pub spec fn Goal.is_sound(self) -> Bool {
+  0 < @female.size == @male.size
+    and (every day in 0..@female.size { @female[day].edge == @male[day].edge })
+    and (@has_sexes or (@female == @male and @parting is none))
+    and (@parting is not some(day)
+      or day == 0
+      or (day < @female.size and @female[day].edge is :pinned))
+}
+
+pub fn Goal.permits(self, table: Table) -> Bool {
+  is_table(@female, table.female)
+    and is_table(@male, table.male)
+    and table.shared <= min(table.female.size, table.male.size)
+    and (every i in 0..table.shared { table.female[i] == table.male[i] })
+    and (@parting is not some(day) or table.parting() == day)
+}
+
+pub spec fn Goal.is_met_by(self, table: Table, tolerance: Int) -> Bool {
+  @permits(table)
+    and all_follow(@female, table.female, tolerance)
+    and all_follow(@male, table.male, tolerance)
+}
