@@ -25,6 +25,37 @@ pub fn day_of(lower: Int, upper: Int, edge: Edge = :free) -> Day {
   }
 }
 
+// Tries every place for the next edge and every pair of limits, and returns the least worst miss.
+pub fn slow_best(days: [Day], from: Size, bands_left: Int) -> Int? {
+  if from == days.size { return 0 }
+  if bands_left == 0 { return none }
+  var found = List<Int>()
+  for to in from + 1..=days.size {
+    edge = days.get(to)?.edge else :free
+    if edge is not :barred and slow_best(days, to, bands_left - 1) is some(rest) {
+      found.push(max(slow_one_band(days[from..to]), rest))
+    }
+
+    if edge is :pinned { break }
+  }
+
+  found.min()
+}
+
+pub fn slow_one_band(days: [Day]) -> Int {
+  var least = 999
+  for upper in 0..=14 {
+    for lower in 0..upper {
+      apart = days.map(
+        day => max((day.lower.value / 1000 - lower).abs(), (day.upper.value / 1000 - upper).abs())
+      )
+      least = min(least, 10 * (apart.max() else 0))
+    }
+  }
+
+  least
+}
+
 // Both limits rise by ten a year for ten years, and are always 100 apart. So a band of two years
 // misses by 10%.
 pub fn steady_study(most_bands: BandCount = 5) -> Study {

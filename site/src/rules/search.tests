@@ -1,5 +1,5 @@
 import ./bands { Edge, Target, worst_of }
-import ./helpers { day_of }
+import ./helpers { day_of, slow_best }
 
 fn starts(bands: [Band]) -> List<Int> { bands.map(band => Int(band.from)) }
 
@@ -40,37 +40,6 @@ test "no count of bands helps if an edge can't go where the curves change" {
 
 type Small = Int where 0 <= it <= 6
 data Sample { lower: Small, width: Small, edge: Edge }
-
-// Tries every place for the next edge and every pair of limits, and returns the least worst miss.
-fn slow_best(days: [Day], from: Size, bands_left: Int) -> Int? {
-  if from == days.size { return 0 }
-  if bands_left == 0 { return none }
-  var found = List<Int>()
-  for to in from + 1..=days.size {
-    edge = days.get(to)?.edge else :free
-    if edge is not :barred and slow_best(days, to, bands_left - 1) is some(rest) {
-      found.push(max(slow_one_band(days[from..to]), rest))
-    }
-
-    if edge is :pinned { break }
-  }
-
-  found.min()
-}
-
-fn slow_one_band(days: [Day]) -> Int {
-  var least = 999
-  for upper in 0..=14 {
-    for lower in 0..upper {
-      apart = days.map(
-        day => max((day.lower.value / 1000 - lower).abs(), (day.upper.value / 1000 - upper).abs())
-      )
-      least = min(least, 10 * (apart.max() else 0))
-    }
-  }
-
-  least
-}
 
 test "the search agrees with trying every table" (first: Sample, more: List<Sample>, spare: Small) {
   samples = [first] + more[..min(more.size, 5)]

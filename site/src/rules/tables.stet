@@ -1,5 +1,6 @@
 // What a table for both sexes is, and what's asked of it.
 import ./bands { Band, Day, all_follow, is_table }
+import ./room { pins_in }
 
 // Each sex's bands, from birth on. The first `shared` are the same for both, and count once.
 pub data Table { female: List<Band>, male: List<Band>, shared: Size }
@@ -43,4 +44,30 @@ pub spec fn Goal.is_met_by(self, table: Table, tolerance: Int) -> Bool {
   @permits(table)
     and all_follow(@female, table.female, tolerance)
     and all_follow(@male, table.male, tolerance)
+}
+
+// No table of this many rows or fewer meets the tolerance.
+pub spec fn Goal.is_out_of_reach(self, most_rows: Int, tolerance: Int) -> Bool {
+  every rival: Table { not (rival.rows() <= most_rows and @is_met_by(rival, tolerance)) }
+}
+
+// Some table of this many rows or fewer meets the tolerance.
+pub spec fn Goal.is_in_reach(self, most_rows: Int, tolerance: Int) -> Bool {
+  any table: Table { table.rows() <= most_rows and @is_met_by(table, tolerance) }
+}
+
+// None that does parts the sexes later than this day.
+pub spec fn Goal.parts_by(self, day: Int, most_rows: Int, tolerance: Int) -> Bool {
+  every rival: Table {
+    if rival.rows() <= most_rows and @is_met_by(rival, tolerance) { rival.parting() <= day }
+  }
+}
+
+// There's a row for the first day and one for each later pin, and from a fixed parting on, a second
+// for each of those.
+pub spec fn Goal.has_room(self, most_rows: Int) -> Bool {
+  match @parting {
+    some(day) => 2 + pins_in(@female[1..]) + pins_in(@female[day + 1..]) <= most_rows
+    none => 1 + pins_in(@female[1..]) <= most_rows
+  }
 }
