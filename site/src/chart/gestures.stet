@@ -129,7 +129,7 @@ pub fn press_key(event: KeyEvent, handle: Point, side: Side) {
     "ArrowDown" => replace_handle(handle.age, pulls.raised(handle, side, -notches, frame.values))
     "ArrowLeft" => replace_handle(handle.age, pulls.shifted(desk.study.handles, handle, -1))
     "ArrowRight" => replace_handle(handle.age, pulls.shifted(desk.study.handles, handle, 1))
-    "Delete" | "Backspace" => remove_handle(handle.age)
+    "Delete" | "Backspace" => remove_handle(handle)
 
     // Tab would select each older handle on its way to the fields.
     "Enter" => {
@@ -148,6 +148,6 @@ pub fn replace_handle(from: Age, handle: Point) -> ignorable Bool {
   is_done
 }
 
-pub fn remove_handle(day: Age) {
-  if desk.change((edit study) => study.remove_handle(day)) { @chosen = none }
+pub fn remove_handle(handle: Point) {
+  if desk.change((edit study) => study.remove_handle(handle.age, handle.sex)) { @chosen = none }
 }

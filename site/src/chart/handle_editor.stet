@@ -87,7 +87,7 @@ view Fields(handle: Point) {
       on.change={set(@day, @lower, value)}
     />
   </label>
-  <button class="ghost" on.click={gestures.remove_handle(handle.age)}>
+  <button class="ghost" on.click={gestures.remove_handle(handle)}>
     <Icon name={icons.trash_2}/>"Remove handles"
   </button>
 }

@@ -41,7 +41,7 @@ pub fn pulled(
 
   // A limit that's between notches keeps its value until it's pulled to another.
   value = if snapped == values.value_at(height) { handle.limit(side) } else { snapped }
-  handle.with_limit(side, value, values.snap()).at_age(handles.reachable(handle.age, day))
+  handle.with_limit(side, value, values.snap()).at_age(handles.reachable(handle, day))
 }
 
 pub fn raised(handle: Point, side: Side, notches: Int, values: ValueAxis) -> Point {
@@ -53,7 +53,7 @@ pub fn raised(handle: Point, side: Side, notches: Int, values: ValueAxis) -> Poi
 pub fn shifted(handles: Points, handle: Point, direction: Int) -> Point {
   var day = handle.age + direction
   while not is_stop(day) { day += direction }
-  handle.at_age(handles.reachable(handle.age, Age.of(day) else handle.age))
+  handle.at_age(handles.reachable(handle, Age.of(day) else handle.age))
 }
 
 // Where a dragged edge lands. That's on a day that the spacing allows and that has no pin yet.

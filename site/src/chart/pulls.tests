@@ -19,7 +19,7 @@ test "a dragged limit only goes the way that the pointer did" (
   across: i8,
   down: i8,
 ) {
-  handles = points_of(others + [handle])
+  handles = points_of(others + [handle.with_sex(:both)])
   study = Study(Settings {}, handles)
   ages = AgeAxis { last_day: study.last_day(), is_stretched: true }
   moved = pulled(handles, handle, side, F64(across), F64(down) / 16.0, ages, ValueAxis(study))

@@ -1,4 +1,4 @@
-import ../rules/helpers { points_of }
+import ../rules/helpers { without_sexes }
 import ../rules/points { Point }
 import ../rules/study { Settings, Study }
 import ../visits { read_corners }
@@ -11,7 +11,7 @@ test "every side of a shade lies between a band's limit and its curve" (
   second: Point,
 ) {
   study =
-    Study(Settings { places: 3 }, points_of([first.at_age(0), second.at_age(1)]), most_bands: 1)
+    Study(Settings { places: 3 }, without_sexes([first.at_age(0), second.at_age(1)]), most_bands: 1)
   (ages, values) = (AgeAxis { last_day: study.last_day(), is_stretched: true }, ValueAxis(study))
   scene = Scene(Plan(study), ages, values)
   band = scene.plan.bands[0]

@@ -36,7 +36,7 @@ fn save(edits: [grid.Edit<Row>]) {
       return
     }
 
-    values.remove(change.before.day)
+    values.remove(change.before.day, :both)
   }
 
   for change in edits {
@@ -67,7 +67,7 @@ pub view ReferenceTable() {
 
   fn remove_ticked() {
     days = @table.selected_rows().map(row => row.day)
-    desk.change((edit study) => for day in days { study.references.remove(day) })
+    desk.change((edit study) => for day in days { study.references.remove(day, :both) })
     @table.clear_selection()
   }
 

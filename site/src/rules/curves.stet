@@ -145,16 +145,38 @@ pub spec fn Curves.are_close_to(self, reference: Point, tolerance: Int) -> Bool 
 // More handles than this are hard to drag, and would follow the noise in a long table.
 pub const most_fitted = 16
 
+// Fits each sex by itself. A value for both gives a handle for both, unless only one fit chose it.
+pub fn fit(references: Points) -> Points {
+  female = fit_one(references.for_sex(:female))
+  if not references.has_sexes() { return female }
+  var handles = Points()
+  male = fit_one(references.for_sex(:male))
+  for value in references.list {
+    match (female.list.has(value), male.list.has(value)) {
+      (true, true) => handles.put(value)
+      (true, false) => handles.put(value.with_sex(:female))
+      (false, true) => handles.put(value.with_sex(:male))
+      (false, false) => {}
+    }
+  }
+
+  handles
+}
+
 // Chooses the reference values to put handles on. That's all of them if there are few. Otherwise it
 // starts with the two ends, and keeps adding the one that the curves miss most.
-pub fn fit(references: Points) -> Points {
-  if references.list.size <= most_fitted { return references }
+fn fit_one(references: [Point]) -> Points {
   var handles = Points()
-  handles.put(references.list[0])
-  handles.put(references.list[references.list.size - 1])
+  if references.size <= most_fitted {
+    for reference in references { handles.put(reference) }
+    return handles
+  }
+
+  handles.put(references[0])
+  handles.put(references[references.size - 1])
   while handles.list.size < most_fitted {
     curves = Curves(handles.list, 3)
-    farthest = references.list.max_by(reference => curves.distance_to(reference)) else break
+    farthest = references.max_by(reference => curves.distance_to(reference)) else break
     if curves.distance_to(farthest) <= 1 { break }
     handles.put(farthest)
   }

@@ -1,4 +1,5 @@
-import ./helpers { point, points_of }
+import ./helpers { point, points_of, without_sexes }
+import ./sexes { Sex }
 
 test "two handles make straight lines, which are level beyond them" {
   curves = Curves([point(10, 10, 20), point(110, 20, 60)], 0)
@@ -39,7 +40,7 @@ test "the curves pass through every handle, and neither overshoot nor pinch" (
   more: List<Point>,
   places: Places,
 ) {
-  expect_well_behaved(points_of([first] + more).list, places)
+  expect_well_behaved(without_sexes([first] + more).list, places)
 }
 
 test "curves that would cross if each went its own way are kept apart" {
@@ -60,4 +61,20 @@ test "a long table gets handles only where the curves need them" {
 test "a noisy table gets no more handles than can be dragged" {
   noisy = List.filled_by(100, i => point(Age(i), 10, if i % 2 == 0 { 30 } else { 20 }))
   expect fit(points_of(noisy)).list.size == most_fitted
+}
+
+test "a fit gives each sex the handles that its values would get by themselves" (
+  values: List<Point>,
+  shared: u8,
+) {
+  noisy =
+    List.filled_by(shared % 40, i => point(Age(i * 900), 10, if i % 2 == 0 { 30 } else { 20 }))
+  references = points_of(noisy + values)
+  handles = fit(references)
+  for sex in Sex.all {
+    alone = without_sexes(references.for_sex(sex))
+    expect without_sexes(handles.for_sex(sex)) == fit(alone)
+  }
+
+  if references.list.size <= most_fitted { expect handles == references }
 }

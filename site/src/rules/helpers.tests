@@ -3,11 +3,12 @@ import ./age { Age }
 import ./amount { Amount }
 import ./bands { Day, Edge, Target }
 import ./points { Point, Points }
+import ./sexes { Sexes }
 import ./sheet
 import ./study { BandCount, Settings, Study }
 
-pub fn point(age: Age, lower: Amount, upper: Amount) -> Point {
-  Point.of(age, lower, upper) else panic("a test's lower limit is below its upper one")
+pub fn point(age: Age, lower: Amount, upper: Amount, sex: Sexes = :both) -> Point {
+  Point.of(age, lower, upper, sex: sex) else panic("a test's lower limit is below its upper one")
 }
 
 pub fn points_of(list: [Point]) -> Points {
@@ -15,6 +16,9 @@ pub fn points_of(list: [Point]) -> Points {
   for one in list { all.put(one) }
   all
 }
+
+// Generated points, as a test without sexes would have them.
+pub fn without_sexes(list: [Point]) -> Points { points_of(list.map(it => it.with_sex(:both))) }
 
 // A day with these limits, in steps. A miss of one step is 1%.
 pub fn day_of(lower: Int, upper: Int, edge: Edge = :free) -> Day {

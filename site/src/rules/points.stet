@@ -1,23 +1,29 @@
-// A lower and an upper limit at each of several ages. The reference values are kept like this, and
-// so are the handles that shape the curves.
+// A lower and an upper limit at each of several ages, for one sex or both. The reference values are
+// kept like this, and so are the handles that shape the curves.
 import json { Json }
 import ./age { Age }
 import ./amount { Amount }
+import ./sexes { Sex, Sexes }
 
 pub table Side | label: Str {
   lower        | "Lower"
   upper        | "Upper"
 }
 
-pub type Point { pub readonly age: Age, pub readonly lower: Amount, pub readonly upper: Amount }
+pub type Point {
+  pub readonly age: Age,
+  pub readonly sex: Sexes = :both,
+  pub readonly lower: Amount,
+  pub readonly upper: Amount,
+}
   claim @lower < @upper
 
 pub Point is Json
 
-pub fn Point.of(age: Age, lower: Amount, upper: Amount) -> Point? {
+pub fn Point.of(age: Age, lower: Amount, upper: Amount, sex: Sexes = :both) -> Point? {
   claim (result is none) == (lower >= upper)
 
-  if lower < upper { Point { age, lower, upper } } else { none }
+  if lower < upper { Point { age, sex, lower, upper } } else { none }
 }
 
 pub fn Point.limit(self, side: Side) -> Amount {
@@ -26,10 +32,19 @@ pub fn Point.limit(self, side: Side) -> Amount {
 
 pub fn Point.at_age(self, age: Age) -> Point { Point { ..self, age } }
 
+pub fn Point.with_sex(self, sex: Sexes) -> Point { Point { ..self, sex } }
+
+// Whether the point gives limits for this age, to any of these sexes.
+pub fn Point.is_at(self, age: Int, sex: Sexes) -> Bool { @age == age and @sex.overlaps(sex) }
+
+fn Point.comes_before(self, other: Point) -> Bool {
+  @age < other.age or (@age == other.age and @sex is :female and other.sex is :male)
+}
+
 // Gives one limit a new value, but stops it `gap` short of the other, or where it is if that's
 // nearer.
 pub fn Point.with_limit(self, side: Side, wanted: Amount, gap: Amount) -> Point {
-  claim result.age == @age
+  claim result.age == @age and result.sex == @sex
   claim if side is :lower { result.upper == @upper } else { result.lower == @lower }
 
   // The limit only moves toward what's wanted, and gets there if that leaves the gap.
@@ -39,58 +54,67 @@ pub fn Point.with_limit(self, side: Side, wanted: Amount, gap: Amount) -> Point 
   }
 
   moved = match side {
-    :lower => Point.of(@age, min(wanted, max(@upper - gap, @lower)), @upper)
-    :upper => Point.of(@age, @lower, max(wanted, min(@lower + gap, @upper)))
+    :lower => Point.of(@age, min(wanted, max(@upper - gap, @lower)), @upper, sex: @sex)
+    :upper => Point.of(@age, @lower, max(wanted, min(@lower + gap, @upper)), sex: @sex)
   }
 
   moved else self
 }
 
-// Points from youngest to oldest, with no two at the same age.
+// Points from youngest to oldest, with at most one for each sex at any age.
 pub type Points { pub readonly list: List<Point> }
   // allow(slow-guard): A study holds a few hundred points at most, and only its owner saves it.
   claim every later in 0..@list.size {
-    every earlier in 0..later { @list[earlier].age < @list[later].age }
+    every earlier in 0..later { @list[earlier].comes_before(@list[later]) }
   }
 
 pub Points is Json
 
 pub fn Points.new() -> Points { Points { list: [] } }
 
-pub fn Points.at(self, age: Int) -> Point? { @list.first_where(point => point.age == age) }
+pub fn Points.at(self, age: Int, sex: Sexes = :both) -> Point? {
+  @list.first_where(point => point.is_at(age, sex))
+}
 
 pub fn Points.oldest(self) -> Age { @list.last()?.age else 0 }
 
-// Adds a point, in place of any that has the same age.
+pub fn Points.has_sexes(self) -> Bool { @list.any(point => point.sex is not :both) }
+
+pub fn Points.has_any_for(self, sex: Sex) -> Bool { @list.any(point => point.sex.has(sex)) }
+
+// One sex's own points, and those for both.
+pub fn Points.for_sex(self, sex: Sex) -> List<Point> { @list.filter(point => point.sex.has(sex)) }
+
+// Adds a point, in place of any that has the same age and shares a sex with it.
 pub fn Points.put(edit self, point: Point) {
   claim @list.has(point)
   claim every other: Point {
-    if other.age != point.age { @list.has(other) == (old @list).has(other) }
+    if not other.is_at(point.age, point.sex) { @list.has(other) == (old @list).has(other) }
   }
 
-  position = @list.find_where(other => other.age >= point.age) else @list.size
-  if @list.get(position)?.age == some(point.age) {
-    @list[position] = point
-  } else {
-    @list.insert(position, point)
-  }
+  @list.retain(other => not other.is_at(point.age, point.sex))
+  @list.insert(@list.find_where(other => point.comes_before(other)) else @list.size, point)
 }
 
-pub fn Points.remove(edit self, age: Int) {
+// Removes the point that has just this age and sex.
+pub fn Points.remove(edit self, age: Int, sex: Sexes) {
   claim @list.size >= old @list.size - 1
   claim every other: Point {
-    @list.has(other) == ((old @list).has(other) and other.age != age)
+    @list.has(other) == ((old @list).has(other) and (other.age, other.sex) != (age, sex))
   }
 
-  if @list.find_where(point => point.age == age) is some(position) { _ = @list.remove(position) }
+  if @list.find_where(point => point.age == age and point.sex == sex) is some(position) {
+    _ = @list.remove(position)
+  }
 }
 
-// The age nearest to `wanted` that the point at `age` can move to without meeting a neighbor.
-pub fn Points.reachable(self, age: Age, wanted: Age) -> Age {
+// The age nearest to `wanted` that a point can move to without meeting a neighbor on its curves.
+pub fn Points.reachable(self, point: Point, wanted: Age) -> Age {
   var nearest = wanted
   for other in @list {
-    if other.age < age and nearest <= other.age { nearest = other.age + 1 }
-    if other.age > age and nearest >= other.age { nearest = other.age - 1 }
+    if not other.sex.overlaps(point.sex) { continue }
+    if other.age < point.age and nearest <= other.age { nearest = other.age + 1 }
+    if other.age > point.age and nearest >= other.age { nearest = other.age - 1 }
   }
 
   nearest

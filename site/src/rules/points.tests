@@ -14,6 +14,21 @@ test "a limit stops short of the other one" {
 
 test "a point stops short of its neighbors" {
   all = points_of([point(0, 1, 2), point(5, 1, 2), point(10, 1, 2), point(20, 1, 2)])
-  expect all.reachable(10, 0) == 6 and all.reachable(10, 15) == 15
-  expect all.reachable(5, 99) == 9 and all.reachable(20, 99) == 99
+  expect all.reachable(all.list[2], 0) == 6 and all.reachable(all.list[2], 15) == 15
+  expect all.reachable(all.list[1], 99) == 9 and all.reachable(all.list[3], 99) == 99
+}
+
+test "an age has a point for each sex, female first, or else one for both" {
+  (hers, his) = (point(5, 1, 2, sex: :female), point(5, 3, 4, sex: :male))
+  var all = points_of([point(5, 7, 8), his, hers, point(0, 1, 2)])
+  expect all.list == [point(0, 1, 2), hers, his]
+  expect all.for_sex(:male) == [point(0, 1, 2), his] and all.at(5, sex: :male) == some(his)
+  all.put(point(5, 7, 8))
+  expect all.list == [point(0, 1, 2), point(5, 7, 8)] and not all.has_sexes()
+}
+
+test "a point passes the other sex's, unless it's for both" {
+  all = points_of([point(0, 1, 2), point(5, 1, 2, sex: :female), point(9, 1, 2, sex: :male)])
+  expect all.reachable(all.list[1], 99) == 99 and all.reachable(all.list[2], 0) == 1
+  expect all.reachable(all.list[0], 99) == 4
 }

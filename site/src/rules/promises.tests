@@ -1,6 +1,6 @@
 import ./age { Age }
 import ./curves { Curves }
-import ./helpers { point, points_of }
+import ./helpers { point, points_of, without_sexes }
 import ./points { Point }
 import ./study { BandCount, Settings, Spacing }
 
@@ -42,7 +42,7 @@ test "a study of any ages has a table, with the worst miss that it reports" (
   most_bands: BandCount,
 ) {
   set_time_limit(120s)
-  var study = Study(settings, points_of([first] + more), most_bands: most_bands)
+  var study = Study(settings, without_sexes([first] + more), most_bands: most_bands)
   for pin in pins {
     study.pin(pin) catch _ {}
   }

@@ -1,5 +1,5 @@
 import ./amount { Exact }
-import ./helpers { Space, point, points_of }
+import ./helpers { Space, point, points_of, without_sexes }
 
 fn complaint(text: Str) -> Text {
   _ = read(text) catch mistake { return mistake.message }
@@ -90,7 +90,7 @@ test "a table can have 500 values, and no more" {
 }
 
 test "values read back as they were written" (first: Point, more: List<Point>) {
-  values = points_of([first] + more)
+  values = without_sexes([first] + more)
   expect read(write(values)) == values
 }
 
@@ -102,7 +102,7 @@ test "a table is read alike with any spaces, line ends and decimal mark" (
 ) {
   (separator, mark) = each((",", "."), (";", ","), ("\t", "."), ("\t", ","))
   (inside, around) = (spaces.0.text, spaces.1.text)
-  values = points_of([first] + more)
+  values = without_sexes([first] + more)
   var rows: List<List<Text>> =
     values.list.map(it => [age.write(it.age), it.lower.text(), it.upper.text()])
 
@@ -130,7 +130,7 @@ test "a typed age or number is read alike with any spaces" (
   typed = [age.write(value.age), amount.write(value.lower), amount.write(value.upper)].map(
     text => around.text + text.replace(" ", inside.text) + around.text
   )
-  expect read_point(typed[0], typed[1], typed[2]) == value
+  expect read_point(typed[0], typed[1], typed[2]) == value.with_sex(:both)
 }
 
 test "no kind of space lets grouped thousands through" {

@@ -1,6 +1,6 @@
 import ./age { Age }
 import ./amount { Exact, to_grains }
-import ./helpers { point, points_of, steady_study }
+import ./helpers { point, points_of, steady_study, without_sexes }
 import ./notes
 import ./points { Point }
 import ./study { BandCount, Study }
@@ -29,7 +29,7 @@ test "whoever types the text in gets the bands back, whatever the test is called
   most_bands: BandCount,
   has_tabs: Bool,
 ) {
-  var study = Study(settings, points_of([first] + more), most_bands: most_bands)
+  var study = Study(settings, without_sexes([first] + more), most_bands: most_bands)
   for pin in pins {
     study.pin(pin) catch _ {}
   }

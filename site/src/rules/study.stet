@@ -4,6 +4,7 @@ import ./age { Age }
 import ./amount { Places }
 import ./curves
 import ./points { Point, Points }
+import ./sexes { Sex, Sexes }
 
 pub const band_limit = 20
 
@@ -52,7 +53,7 @@ pub type Study {
   pub readonly pins: List<Age>,
   pub readonly most_bands: BandCount,
 }
-  claim @handles.list.size > 0
+  claim @handles.has_any_for(:female) and @handles.has_any_for(:male)
 
   // There are always enough bands for every pin to start one.
   claim @pins.size < @most_bands
@@ -65,6 +66,7 @@ pub Study is Json
 
 pub type Refusal =
   | no_values
+  | no_values_for(Sex)
   | pin_at_birth
   | already_pinned
   | too_many_pins
@@ -74,10 +76,20 @@ pub type Refusal =
 
 // Starts with curves that are fitted to the reference values.
 pub fn Study.new(settings: Settings, references: Points, most_bands: BandCount = 8) -> Study {
+  Study { settings, references, handles: fitted(references), pins: [], most_bands }
+}
+
+pub fn fitted(references: Points) -> Points {
+  claim if succeeds { result.has_any_for(:female) and result.has_any_for(:male) }
+
   handles = curves.fit(references)
   if handles.list.is_empty() { fail Refusal.no_values }
-  Study { settings, references, handles, pins: [], most_bands }
+  if not handles.has_any_for(:female) { fail Refusal.no_values_for(:female) }
+  if not handles.has_any_for(:male) { fail Refusal.no_values_for(:male) }
+  handles
 }
+
+pub fn Study.has_sexes(self) -> Bool { @references.has_sexes() or @handles.has_sexes() }
 
 // The youngest and oldest ages that the curves were shaped for. Outside them, they're only level.
 pub fn Study.shaped_ages(self) -> (Age, Age) {
@@ -142,27 +154,40 @@ pub fn Study.allow_bands(edit self, count: BandCount) {
   @most_bands = count
 }
 
-// Replaces the handle that's at `day`, or adds one if there's none there.
+// Whom a new handle would be for. Its neighbors include the other sex's, whose curves a handle for
+// both would bend.
+pub fn Study.sex_of_new_handle(self, day: Age, shown: Sex) -> Sexes {
+  claim result.has(shown)
+
+  younger = @handles.list.last_where(handle => handle.age < day)?.sex else :both
+  older = @handles.list.first_where(handle => handle.age >= day)?.sex else :both
+  if younger is :both and older is :both { :both } else { shown.alone }
+}
+
+// Replaces the handle for the same sexes that's at `day`, or adds one if there's none there.
 pub fn Study.move_handle(edit self, day: Age, handle: Point) {
   claim if fails { identical(self, old self) } else { @handles.list.has(handle) }
 
   // No other handle is lost or changed.
-  claim every other in old @handles.list { other.age == day or @handles.list.has(other) }
+  claim every other in old @handles.list {
+    (other.age, other.sex) == (day, handle.sex) or @handles.list.has(other)
+  }
 
-  if handle.age != day and @handles.at(handle.age) is not none { fail Refusal.age_taken }
+  // A sex that it isn't for gains none either.
+  claim every other in @handles.list { other == handle or (old @handles.list).has(other) }
+
   var moved = @handles
-  moved.remove(day)
+  moved.remove(day, handle.sex)
+  if moved.at(handle.age, sex: handle.sex) is not none { fail Refusal.age_taken }
   moved.put(handle)
   @handles = moved
 }
 
-pub fn Study.remove_handle(edit self, day: Age) {
-  if @handles.list.size == 1 { fail Refusal.last_handle }
-  @handles.remove(day)
+pub fn Study.remove_handle(edit self, day: Age, sex: Sexes) {
+  var rest = @handles
+  rest.remove(day, sex)
+  if not (rest.has_any_for(:female) and rest.has_any_for(:male)) { fail Refusal.last_handle }
+  @handles = rest
 }
 
-pub fn Study.fit_curves(edit self) {
-  handles = curves.fit(@references)
-  if handles.list.is_empty() { fail Refusal.no_values }
-  @handles = handles
-}
+pub fn Study.fit_curves(edit self) { @handles = fitted(@references) }

@@ -1,5 +1,5 @@
 import json
-import ./helpers { point, steady_study }
+import ./helpers { point, points_of, steady_study }
 
 test "pins and the number of bands make room for each other" {
   var study = steady_study(most_bands: 3)
@@ -18,8 +18,8 @@ test "a handle can't land on another, and the last one stays" {
   var study = steady_study()
   expect study.move_handle(0, point(3652, 1, 2)) fails :age_taken
   study.move_handle(0, point(5, 1, 2))
-  study.remove_handle(3652)
-  expect study.remove_handle(5) fails :last_handle
+  study.remove_handle(3652, :both)
+  expect study.remove_handle(5, :both) fails :last_handle
   expect study.handles.list == [point(5, 1, 2)]
   study.fit_curves()
   expect study == steady_study()
@@ -31,6 +31,45 @@ test "a study never has curves without handles" {
   study.references = Points()
   expect study.fit_curves() fails :no_values
   expect study.handles == steady_study().handles
+}
+
+// The sexes share the handles at birth and on day 100, and have their own on day 200.
+fn forked_study() -> Study {
+  Study(Settings {}, points_of([
+    point(0, 1, 2),
+    point(100, 1, 2),
+    point(200, 1, 3, sex: :female),
+    point(200, 1, 4, sex: :male),
+  ]))
+}
+
+test "each sex needs a value to be fitted to, and keeps a handle" {
+  hers = point(0, 1, 2, sex: :female)
+  expect Study(Settings {}, points_of([hers])) fails :no_values_for(:male)
+  expect Study(Settings {}, points_of([hers.with_sex(:male)])) fails :no_values_for(:female)
+  var study = Study(Settings {}, points_of([hers, point(9, 1, 2)]))
+  expect study.remove_handle(9, :both) fails :last_handle
+  study.remove_handle(0, :female)
+  expect study.handles.list == [point(9, 1, 2)]
+}
+
+test "a handle can share an age with the other sex's, but not with one for both" {
+  var study = forked_study()
+  study.move_handle(200, point(300, 1, 5, sex: :female))
+  study.move_handle(200, point(300, 1, 6, sex: :male))
+  expect study.handles.list[2..] == [point(300, 1, 5, sex: :female), point(300, 1, 6, sex: :male)]
+  expect study.move_handle(300, point(100, 1, 5, sex: :female)) fails :age_taken
+  expect study.move_handle(100, point(100, 1, 5, sex: :female)) fails :age_taken
+  expect study.move_handle(100, point(300, 1, 5)) fails :age_taken
+}
+
+test "a new handle is for both only if no neighbor is for one sex" {
+  var study = forked_study()
+  expect [50, 150, 250].map(day => study.sex_of_new_handle(Age(day), :male))
+    == [:both, :male, :male]
+  study.move_handle(40, point(40, 1, 2, sex: :female))
+  expect [20, 40, 50].map(day => study.sex_of_new_handle(Age(day), :male)) == [:male, :male, :male]
+  expect steady_study().sex_of_new_handle(each(9, 9000), :female) is :both
 }
 
 test "each spacing allows the ages that it names" {

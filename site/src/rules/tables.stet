@@ -48,7 +48,9 @@ pub spec fn Goal.is_met_by(self, table: Table, tolerance: Int) -> Bool {
 
 // No table of this many rows or fewer meets the tolerance.
 pub spec fn Goal.is_out_of_reach(self, most_rows: Int, tolerance: Int) -> Bool {
-  every rival: Table { not (rival.rows() <= most_rows and @is_met_by(rival, tolerance)) }
+  every rival: Table {
+    not (rival.rows() <= most_rows and @is_met_by(rival, tolerance))
+  }
 }
 
 // Some table of this many rows or fewer meets the tolerance.

@@ -7,13 +7,15 @@ import ./plan { Plan }
 import ./study { Refusal, Settings, Study }
 
 pub table explain(refusal: Refusal) -> Str {
-  :no_values         => "There are no reference values to fit the curves to."
-  :pin_at_birth      => "The first band always starts at birth."
-  :already_pinned    => "That edge is already pinned."
-  :too_many_pins     => "There has to be one more band than there are pins. Allow more, or unpin one."
-  :last_handle       => "The curves need at least one pair of handles."
-  :age_taken         => "There are already handles at that age."
-  :changed_elsewhere => "Another tab has changed this test since you began, so that wasn’t saved."
+  :no_values              => "There are no reference values to fit the curves to."
+  :no_values_for(:female) => "There are no female values, and each sex needs some to fit its curves to."
+  :no_values_for(:male)   => "There are no male values, and each sex needs some to fit its curves to."
+  :pin_at_birth           => "The first band always starts at birth."
+  :already_pinned         => "That edge is already pinned."
+  :too_many_pins          => "There has to be one more band than there are pins. Allow more, or unpin one."
+  :last_handle            => "The curves need at least one pair of handles."
+  :age_taken              => "There are already handles at that age."
+  :changed_elsewhere      => "Another tab has changed this test since you began, so that wasn’t saved."
 }
 
 pub fn band_count(count: Int) -> Text { count.with_noun("band", "bands") }
