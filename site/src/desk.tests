@@ -1,7 +1,7 @@
 import json
 import test_tabs { css, open_tab }
 import ./rules/examples { Example }
-import ./rules/helpers { point, steady_study }
+import ./rules/helpers { point, put_value, steady_study }
 import ./visits { enter, first_days, open_with, saved_study }
 
 with test_tabs
@@ -120,7 +120,7 @@ test "a cell that's being edited doesn't bring back its row's old limits" {
   tab = open_with(steady_study())
   tab.double_click(css(".values td", text: "200"))
   var other = steady_study()
-  other.references.put(point(3652, 90, 200))
+  put_value(edit other, point(3652, 90, 200))
   tab.store(:local, "study", json.encode(other))
   enter(tab, css(".values td input:not([type=checkbox])"), "150")
   expect saved_study(tab).references.at(3652)?.lower == some(90)

@@ -27,7 +27,7 @@ fn row_of(value: Point) -> Row {
 
 // A paste may change several rows. If any of them is wrong, none is changed.
 fn save(edits: [grid.Edit<Row>]) {
-  var values = desk.settled.references
+  var values = copy desk.settled.references
   for change in edits {
     // A cell's editor keeps the row that it was opened with.
     if values.at(change.before.day).map(value => row_of(value)) is not some(row)
@@ -47,7 +47,7 @@ fn save(edits: [grid.Edit<Row>]) {
     }
   }
 
-  desk.change((edit study) => study.references = values)
+  desk.change((edit study) => study.set_references(values))
 }
 
 const columns = [
@@ -66,8 +66,9 @@ pub view ReferenceTable() {
   live fitted = curves.fit(desk.settled.references)
 
   fn remove_ticked() {
-    days = @table.selected_rows().map(row => row.day)
-    desk.change((edit study) => for day in days { study.references.remove(day, :both) })
+    var values = copy desk.settled.references
+    for row in @table.selected_rows() { values.remove(row.day, :both) }
+    desk.change((edit study) => study.set_references(values))
     @table.clear_selection()
   }
 
@@ -108,13 +109,13 @@ view AddValue() {
   var problem = ""
 
   fn submit() {
-    var values = desk.settled.references
+    var values = copy desk.settled.references
     sheet.add_value(edit values, sheet.read_point(@typed_age, @lower, @upper)) catch mistake {
       @problem = mistake.message
       return
     }
 
-    if not desk.change((edit study) => study.references = values) { return }
+    if not desk.change((edit study) => study.set_references(values)) { return }
     (@typed_age, @lower, @upper, @problem) = ("", "", "", "")
     Window.focus("new-age")
   }

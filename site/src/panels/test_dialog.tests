@@ -60,7 +60,7 @@ test "editing the values keeps her choice to report fewer decimals than they hav
 
 test "a test whose values have all been removed can still be renamed" {
   var study = steady_study()
-  study.references = Points()
+  study.set_references(Points())
   tab = open_with(study)
   tab.click("Edit test")
   tab.type("Name", "Renamed")

@@ -11,7 +11,7 @@ pub fn Entry.of(study: Study) -> Entry {
 
 // `shown` is what the dialog was opened with, which may have been long ago.
 pub fn revise(edit study: Study, shown: Entry, entry: Entry) {
-  claim study.pins == old study.pins
+  claim study.pins == old study.pins and study.parting == old study.parting
 
   // Nothing is saved over that she hasn't seen.
   claim if Entry.of(old study) != shown { fails and identical(study, old study) }
@@ -39,6 +39,6 @@ pub fn revise(edit study: Study, shown: Entry, entry: Entry) {
     study.settings.places = max(study.settings.places, places_of(entry.values))
   }
 
-  study.references = entry.values
+  study.set_references(entry.values)
   study.fit_curves()
 }

@@ -98,4 +98,11 @@ pub const bilirubin_rows = """
   90 y, 2, 20
   """
 
+// Adds a value, or replaces one, and leaves the curves as they are.
+pub fn put_value(edit study: Study, value: Point) {
+  var values = copy study.references
+  values.put(value)
+  study.set_references(values)
+}
+
 pub fn study_of(rows: Str) -> Study { Study(Settings {}, sheet.read(rows)) }

@@ -1,4 +1,4 @@
-import ./helpers { point, study_of }
+import ./helpers { point, put_value, study_of }
 import ./study { Study }
 
 fn notes_of(study: Study) -> List<Text> {
@@ -18,7 +18,7 @@ test "each band names its own farthest value, after the ages, and a tie goes to 
   var study = study_of("1 d, 10, 20\n20 d, 10, 20")
   study.pin(10)
   for value in [point(2, 10, 30), point(9, 10, 40), point(10, 10, 30), point(25, 10, 30)] {
-    study.references.put(value)
+    put_value(edit study, value)
   }
 
   expect notes_of(study) == [

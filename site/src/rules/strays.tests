@@ -1,11 +1,11 @@
-import ./helpers { point, points_of, study_of }
+import ./helpers { point, points_of, put_value, study_of }
 import ./study { Settings, Study }
 
 // The older is a shade further off, but both figures are 66.7%.
 test "of values with the same figure, the youngest is named" {
   var study = study_of("birth, 10, 20")
   for value in [point(3287, 10, 40.01), point(1826, 10, 40), point(365, 10, 30)] {
-    study.references.put(value)
+    put_value(edit study, value)
   }
 
   expect warning(Plan(study)) == some(

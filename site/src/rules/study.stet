@@ -48,21 +48,37 @@ pub data Settings {
 
 pub type Study {
   pub settings: Settings,
-  pub references: Points,
+  pub readonly references: Points,
   pub readonly handles: Points,
   pub readonly pins: List<Age>,
   pub readonly most_bands: BandCount,
+
+  // The day on which the sexes part, if she has fixed it.
+  pub readonly parting: Age? = none,
 }
   claim @handles.has_any_for(:female) and @handles.has_any_for(:male)
 
-  // There are always enough bands for every pin to start one.
-  claim @pins.size < @most_bands
+  // There are always enough rows for every pin to start one for each sex, and for a fixed parting.
+  claim rows_for(@pins, in_force(@parting, @references, @handles)) <= @most_bands
   claim every pin in @pins { pin > 0 }
 
-  // Pinned edges never move.
+  // Pinned edges never move, and nor does a fixed parting.
   claim every method except [pin, unpin] { @pins == old @pins }
+  claim every method except [fix_parting] { @parting == old @parting }
 
 pub Study is Json
+
+// A fixed parting waits while a test has no sexes.
+fn in_force(parting: Age?, references: Points, handles: Points) -> Age? {
+  if references.has_sexes() or handles.has_sexes() { parting } else { none }
+}
+
+// A row starts at birth, at each pin and at a fixed parting. From there on, each takes a second.
+fn rows_for(pins: [Age], parting: Age?) -> Int {
+  day = parting else return 1 + pins.size
+  starts = 1 + pins.size + if day == 0 or pins.has(day) { 0 } else { 1 }
+  starts + 1 + pins.count(pin => pin > day)
+}
 
 pub type Refusal =
   | no_values
@@ -70,6 +86,7 @@ pub type Refusal =
   | pin_at_birth
   | already_pinned
   | too_many_pins
+  | too_few_rows(needed: Int)
   | last_handle
   | age_taken
   | changed_elsewhere
@@ -91,6 +108,18 @@ pub fn fitted(references: Points) -> Points {
 
 pub fn Study.has_sexes(self) -> Bool { @references.has_sexes() or @handles.has_sexes() }
 
+pub fn Study.fixed_parting(self) -> Age? { in_force(@parting, @references, @handles) }
+
+// The fewest bands that can be allowed.
+pub fn Study.least_bands(self) -> Int { rows_for(@pins, @fixed_parting()) }
+
+fn check_room(pins: [Age], parting: Age?, most_bands: BandCount) {
+  needed = rows_for(pins, parting)
+  if needed > most_bands {
+    fail if parting is none { Refusal.too_many_pins } else { :too_few_rows(needed) }
+  }
+}
+
 // The youngest and oldest ages that the curves were shaped for. Outside them, they're only level.
 pub fn Study.shaped_ages(self) -> (Age, Age) {
   claim every handle in @handles.list { result.0 <= handle.age <= result.1 }
@@ -103,25 +132,36 @@ pub fn Study.shaped_ages(self) -> (Age, Age) {
 // The last day that's searched and drawn. The curves are level from there on.
 pub fn Study.last_day(self) -> Age {
   claim every pin in @pins { pin <= result }
+  claim if @fixed_parting() is some(day) { day <= result }
   claim every handle in @handles.list { handle.age <= result }
   claim every value in @references.list { value.age <= result }
 
-  max(max(@handles.oldest(), @references.oldest()), max(@pins.max() else 0, 30))
+  oldest_edge = max(@pins.max() else 0, @fixed_parting() else 0)
+  max(max(@handles.oldest(), @references.oldest()), max(oldest_edge, 30))
 }
 
+// A fixed parting is kept as a pin is.
 pub spec fn Study.keeps_pins_of(self, earlier: Study) -> Bool {
-  every pin in earlier.pins { @pins.has(pin) }
+  @parting == earlier.parting and every pin in earlier.pins { @pins.has(pin) }
 }
 
 pub fn Study.pin(edit self, day: Age) {
-  claim succeeds == (day > 0 and not (old @pins).has(day) and old @pins.size + 1 < @most_bands)
+  // A pin after a fixed parting takes two rows, and one on it takes none.
+  spec rows = match (old self).fixed_parting() {
+    some(parting) if day > parting => 2
+    some(parting) if day == parting => 0
+    else => 1
+  }
+
+  claim succeeds
+    == (day > 0 and not (old @pins).has(day) and (old self).least_bands() + rows <= @most_bands)
   claim every other: Age {
     @pins.has(other) == ((old @pins).has(other) or (succeeds and other == day))
   }
 
   if day == 0 { fail Refusal.pin_at_birth }
   if @pins.has(day) { fail Refusal.already_pinned }
-  if @pins.size + 1 >= @most_bands { fail Refusal.too_many_pins }
+  check_room(@pins + [day], @fixed_parting(), @most_bands)
   @pins.push(day)
 }
 
@@ -133,12 +173,22 @@ pub fn Study.unpin(edit self, day: Age) {
   @pins.retain(pin => pin != day)
 }
 
+// With none, the page chooses the parting.
+pub fn Study.fix_parting(edit self, day: Age?) {
+  claim if fails { identical(self, old self) } else { @parting == day }
+  claim if day is none { succeeds }
+
+  check_room(@pins, in_force(day, @references, @handles), @most_bands)
+  @parting = day
+}
+
 // The two studies are the same, apart from the number of bands that they allow.
 pub spec fn Study.is_same_but_for_bands(self, other: Study) -> Bool {
   identical(@settings, other.settings)
     and identical(@references, other.references)
     and identical(@handles, other.handles)
     and @pins == other.pins
+    and @parting == other.parting
 }
 
 pub fn Study.with_precision(self, places: Places, spacing: Spacing) -> Study {
@@ -147,10 +197,10 @@ pub fn Study.with_precision(self, places: Places, spacing: Spacing) -> Study {
 
 pub fn Study.allow_bands(edit self, count: BandCount) {
   claim @is_same_but_for_bands(old self)
-  claim succeeds == (count > @pins.size)
+  claim succeeds == (count >= @least_bands())
   claim @most_bands == if succeeds { count } else { old @most_bands }
 
-  if count <= @pins.size { fail Refusal.too_many_pins }
+  check_room(@pins, @fixed_parting(), count)
   @most_bands = count
 }
 
@@ -176,18 +226,29 @@ pub fn Study.move_handle(edit self, day: Age, handle: Point) {
   // A sex that it isn't for gains none either.
   claim every other in @handles.list { other == handle or (old @handles.list).has(other) }
 
-  var moved = @handles
+  var moved = copy @handles
   moved.remove(day, handle.sex)
   if moved.at(handle.age, sex: handle.sex) is not none { fail Refusal.age_taken }
   moved.put(handle)
-  @handles = moved
+  @set_handles(moved)
 }
 
 pub fn Study.remove_handle(edit self, day: Age, sex: Sexes) {
-  var rest = @handles
+  var rest = copy @handles
   rest.remove(day, sex)
-  if not (rest.has_any_for(:female) and rest.has_any_for(:male)) { fail Refusal.last_handle }
-  @handles = rest
+  @set_handles(rest)
 }
 
-pub fn Study.fit_curves(edit self) { @handles = fitted(@references) }
+pub fn Study.fit_curves(edit self) { @set_handles(fitted(@references)) }
+
+fn Study.set_handles(edit self, handles: Points) {
+  if not (handles.has_any_for(:female) and handles.has_any_for(:male)) { fail Refusal.last_handle }
+  check_room(@pins, in_force(@parting, @references, handles), @most_bands)
+  @handles = handles
+}
+
+// The first value with a sex brings a fixed parting into force, which may leave too few rows.
+pub fn Study.set_references(edit self, references: Points) {
+  check_room(@pins, in_force(@parting, references, @handles), @most_bands)
+  @references = references
+}

@@ -1,5 +1,5 @@
 import json
-import ./helpers { point, points_of, steady_study }
+import ./helpers { point, points_of, put_value, steady_study }
 
 test "pins and the number of bands make room for each other" {
   var study = steady_study(most_bands: 3)
@@ -28,7 +28,7 @@ test "a handle can't land on another, and the last one stays" {
 test "a study never has curves without handles" {
   expect Study(Settings {}, Points()) fails :no_values
   var study = steady_study()
-  study.references = Points()
+  study.set_references(Points())
   expect study.fit_curves() fails :no_values
   expect study.handles == steady_study().handles
 }
@@ -70,6 +70,55 @@ test "a new handle is for both only if no neighbor is for one sex" {
   study.move_handle(40, point(40, 1, 2, sex: :female))
   expect [20, 40, 50].map(day => study.sex_of_new_handle(Age(day), :male)) == [:male, :male, :male]
   expect steady_study().sex_of_new_handle(each(9, 9000), :female) is :both
+}
+
+test "a pin after a fixed parting takes two rows, and one on it takes none" {
+  var study = forked_study()
+  study.pin(50)
+  study.pin(150)
+  for (day, rows) in [(0, 6), (20, 7), (50, 5), (100, 6), (150, 4), (9000, 5)] {
+    study.fix_parting(Age(day))
+    expect (day, study.least_bands()) == (day, rows)
+  }
+
+  expect study.last_day() == 9000
+}
+
+test "no change leaves too few rows for the pins and a fixed parting" {
+  var study = forked_study()
+  study.allow_bands(2)
+  expect study.fix_parting(100) fails :too_few_rows(3)
+  study.allow_bands(4)
+  study.fix_parting(100)
+  expect study.allow_bands(2) fails :too_few_rows(3)
+  expect study.pin(101) fails :too_few_rows(5)
+  study.pin(99)
+  study.pin(100)
+  expect study.fix_parting(99) fails :too_few_rows(5)
+  study.fix_parting(none)
+  study.allow_bands(3)
+}
+
+test "a fixed parting takes no rows until a test has sexes" {
+  var study = steady_study(most_bands: 2)
+  study.fix_parting(9000)
+  expect study.fixed_parting() is none and study.last_day() == 3652
+  his = point(5, 1, 2, sex: :male)
+  expect put_value(edit study, his) fails :too_few_rows(3)
+  expect study.move_handle(5, his) fails :too_few_rows(3)
+  study.allow_bands(3)
+  put_value(edit study, his)
+  expect study.fixed_parting() == some(9000)
+}
+
+test "a file is refused if it has too few rows for its parting, or no handle for a sex" {
+  var study = forked_study()
+  study.fix_parting(100)
+  saved = json.encode(study)
+  expect json.try_decode<Study>(saved) == some(study)
+  expect json.try_decode<Study>(saved.replace(`"most_bands":8`, `"most_bands":2`)) is none
+  expect json.try_decode<Study>(saved.replace(`"female"`, `"both"`)) is none
+  expect json.try_decode<Study>(json.encode(steady_study()).replace(`"both"`, `"male"`)) is none
 }
 
 test "each spacing allows the ages that it names" {

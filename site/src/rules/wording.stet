@@ -6,13 +6,14 @@ import ./flags { Disagreement, Flag, disagreements, interval_of }
 import ./plan { Plan }
 import ./study { Refusal, Settings, Study }
 
-pub table explain(refusal: Refusal) -> Str {
+pub table explain(refusal: Refusal) -> Text {
   :no_values              => "There are no reference values to fit the curves to."
   :no_values_for(:female) => "There are no female values, and each sex needs some to fit its curves to."
   :no_values_for(:male)   => "There are no male values, and each sex needs some to fit its curves to."
   :pin_at_birth           => "The first band always starts at birth."
   :already_pinned         => "That edge is already pinned."
   :too_many_pins          => "There has to be one more band than there are pins. Allow more, or unpin one."
+  :too_few_rows(needed)   => "The pins and the fixed parting would take {needed} rows. Allow that many bands, unpin one, or clear the parting."
   :last_handle            => "The curves need at least one pair of handles."
   :age_taken              => "There are already handles at that age."
   :changed_elsewhere      => "Another tab has changed this test since you began, so that wasn’t saved."
