@@ -87,6 +87,6 @@ test "the widest and narrowest ranges can be drawn together" {
   ])
   study = Study(Settings { places: 3 }, extremes, most_bands: 1)
   tab = open_with(study)
-  expect tab.texts(css(".worst strong")) == [amount.write_percent(Plan(study).worst.size)]
+  expect tab.texts(css(".worst strong")) == [amount.write_percent(Plan(study).worst_size())]
   expect tab.count(css(".band")) == 1
 }

@@ -12,7 +12,7 @@ import ./miss_strip { MissStrip }
 import ./probe { Probe }
 import ./tag { Tag }
 
-live shades = desk.plan.bands.flat_map(band => frame.scene.shades(band))
+live shades = desk.plan.female.bands.flat_map(band => frame.scene.shades(band))
 
 pub view Chart() {
   <figure class="chart">
@@ -88,7 +88,7 @@ view Gridlines() {
 }
 
 view Bands() {
-  for i, band in desk.plan.bands key i {
+  for i, band in desk.plan.female.bands key i {
     (left, top) = (frame.scene.left(band), frame.scene.y_of_limit(band, :upper))
     <rect
       class="band"
@@ -116,9 +116,9 @@ view Shading() {
 
 // A bracket from the curve to the band's limit, where they're furthest apart.
 view WorstMiss() {
-  worst = desk.plan.worst
-  on_curve = frame.values.y_of_grains(desk.plan.curves.on(worst.day).limit(worst.side))
-  on_band = frame.scene.y_of_limit(desk.plan.band_at(worst.day), worst.side)
+  worst = desk.plan.female.worst
+  on_curve = frame.values.y_of_grains(desk.plan.female.curves.on(worst.day).limit(worst.side))
+  on_band = frame.scene.y_of_limit(desk.plan.female.band_at(worst.day), worst.side)
   x = frame.ages.middle(worst.day)
 
   if worst.size > 0 {

@@ -8,7 +8,7 @@ import ./frame
 import ./gestures
 import ./labels
 
-live days = desk.plan.bands[1..].map(band => Age(band.from))
+live days = desk.plan.female.bands[1..].map(band => Age(band.from))
 
 // A pinned edge can't be taken hold of.
 pub view Edges() {
@@ -49,7 +49,7 @@ pub view EdgeLabels() {
 
 // How far each limit jumps at each edge.
 pub view Jumps() {
-  for jump in jumps(desk.plan) {
+  for jump in jumps(desk.plan.female) {
     for side in Side.all {
       if jump.shift(side) != 0 { <JumpMark jump={jump} side={side}/> }
     }

@@ -7,6 +7,6 @@ pub var is_stretched = true
 
 pub live ages = AgeAxis { last_day: desk.settled.last_day(), is_stretched: @is_stretched }
 pub live values = ValueAxis(desk.settled)
-pub live scene = Scene(desk.plan, @ages, @values)
+pub live scene = Scene(desk.plan.female, @ages, @values)
 
 pub fn stretch(is_on: Bool) { @is_stretched = is_on }

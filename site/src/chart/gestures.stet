@@ -97,14 +97,14 @@ fn grip_of(press: Press) -> Grip? {
       day = pulls.stop_at(frame.ages, 100.0 * press.start.x / press.start.width)
       :handle(try handle_for(day), side)
     }
-    :edge(day) if desk.plan.bands.any(band => band.from == day) => :edge(day)
+    :edge(day) if desk.plan.female.bands.any(band => band.from == day) => :edge(day)
     :edge(_) | :background => none
   }
 }
 
 // A new pair of handles on the curves, unless that age already has one.
 pub fn handle_for(day: Age) -> Point? {
-  desk.study.handles.at(day) else (try desk.plan.curves.handle_on(day))
+  desk.study.handles.at(day) else (try desk.plan.female.curves.handle_on(day))
 }
 
 pub fn focus_chosen(side: Side) {

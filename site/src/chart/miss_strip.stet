@@ -5,7 +5,7 @@ import ./shapes { Scene, height_of_miss }
 
 pub view MissStrip(scene: Scene) {
   live tolerance = desk.study.settings.tolerance.units
-  live highest = max(max(scene.plan.worst.size, @tolerance * 5 / 4), 1)
+  live highest = max(max(scene.track.worst.size, @tolerance * 5 / 4), 1)
   live allowed = height_of_miss(@tolerance, @highest)
   live outline = scene.misses(@highest)
 

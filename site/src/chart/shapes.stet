@@ -2,26 +2,26 @@
 import ../rules/bands { Band, miss_on }
 import ../rules/curves { Interval }
 import ../rules/flags { Change, changes, interval_of, zone }
-import ../rules/plan { Plan }
 import ../rules/points { Side }
+import ../rules/track { Track }
 import ./axes { AgeAxis, ValueAxis }
 
-// All that's needed to draw one plan.
-pub data Scene { plan: Plan, ages: AgeAxis, values: ValueAxis, sampled_days: List<Int> }
+// All that's needed to draw one track.
+pub data Scene { track: Track, ages: AgeAxis, values: ValueAxis, sampled_days: List<Int> }
 
 // There are far more days than pixels, so only some are drawn. They include each handle and both
 // ends of each band, so that no peak and no worst miss is cut off.
-pub fn Scene.new(plan: Plan, ages: AgeAxis, values: ValueAxis) -> Scene {
+pub fn Scene.new(track: Track, ages: AgeAxis, values: ValueAxis) -> Scene {
   days = List.filled_by(401, i => Int(ages.day_at(F64(i) / 4.0)))
-    + plan.study.handles.list.map(handle => Int(handle.age))
-    + plan.bands.flat_map(band => [Int(band.from), band.to - 1])
-    + [Int(plan.worst.day)]
+    + track.study.handles.for_sex(track.sex).map(handle => Int(handle.age))
+    + track.bands.flat_map(band => [Int(band.from), band.to - 1])
+    + [Int(track.worst.day)]
   var sampled_days = List<Int>()
   for day in days.sorted() {
     if sampled_days.last() != some(day) { sampled_days.push(day) }
   }
 
-  Scene { plan, ages, values, sampled_days }
+  Scene { track, ages, values, sampled_days }
 }
 
 // A day, and how far across the chart it's drawn.
@@ -30,7 +30,7 @@ data Column { day: Int, x: F64 }
 pub fn Scene.left(self, band: Band) -> F64 { @ages.edge(band.from) }
 
 pub fn Scene.right(self, band: Band) -> F64 {
-  if @plan.last_day_of(band) is none { 100.0 } else { @ages.edge(band.to) }
+  if @track.last_day_of(band) is none { 100.0 } else { @ages.edge(band.to) }
 }
 
 pub fn Scene.y_of_limit(self, band: Band, side: Side) -> F64 {
@@ -54,13 +54,13 @@ fn outline(corners: [(F64, F64)]) -> Text {
 pub fn Scene.curve(self, side: Side) -> Text {
   columns = [Column { day: 0, x: 0.0 }]
     + @sampled_days.map(day => Column { day, x: @ages.middle(day) })
-    + [Column { day: @plan.days.size, x: 100.0 }]
-  outline(columns.map(it => (it.x, @values.y_of_grains(@plan.curves.on(it.day).limit(side)))))
+    + [Column { day: @track.days.size, x: 100.0 }]
+  outline(columns.map(it => (it.x, @values.y_of_grains(@track.curves.on(it.day).limit(side)))))
 }
 
 // One of the bands' limits, as a staircase.
 pub fn Scene.staircase(self, side: Side) -> Text {
-  outline(@plan.bands.flat_map(band => {
+  outline(@track.bands.flat_map(band => {
     y = @y_of_limit(band, side)
     [(@left(band), y), (@right(band), y)]
   }))
@@ -72,7 +72,7 @@ pub data Shade { change: Change, outline: Text }
 pub fn Scene.shades(self, band: Band) -> List<Shade> {
   var sections = List<Section>()
   for column in @columns(band) {
-    next = Section { x: column.x, curves: @plan.curves.on(column.day) }
+    next = Section { x: column.x, curves: @track.curves.on(column.day) }
     if sections.last() is some(last) { sections.append(crossings(last, next, interval_of(band))) }
     sections.push(next)
   }
@@ -116,8 +116,8 @@ fn part_way(from: Int, to: Int, share: F64) -> Int {
 
 // The area under each day's miss, in a strip whose top stands for a miss of `highest`.
 pub fn Scene.misses(self, highest: Int) -> Text {
-  tops = @plan.bands.flat_map(band => @columns(band).map(column => {
-    (column.x, height_of_miss(miss_on(@plan.days, band, column.day).size, highest))
+  tops = @track.bands.flat_map(band => @columns(band).map(column => {
+    (column.x, height_of_miss(miss_on(@track.days, band, column.day).size, highest))
   }))
 
   outline([(0.0, 100.0)] + tops + [(100.0, 100.0)])

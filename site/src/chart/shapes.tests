@@ -1,4 +1,5 @@
 import ../rules/helpers { without_sexes }
+import ../rules/plan { Plan }
 import ../rules/points { Point }
 import ../rules/study { Settings, Study }
 import ../visits { read_corners }
@@ -13,8 +14,8 @@ test "every side of a shade lies between a band's limit and its curve" (
   study =
     Study(Settings { places: 3 }, without_sexes([first.at_age(0), second.at_age(1)]), most_bands: 1)
   (ages, values) = (AgeAxis { last_day: study.last_day(), is_stretched: true }, ValueAxis(study))
-  scene = Scene(Plan(study), ages, values)
-  band = scene.plan.bands[0]
+  scene = Scene(Plan(study).female, ages, values)
+  band = scene.track.bands[0]
   for shade in scene.shades(band) {
     corners = read_corners(shade.outline)
     for i in 1..corners.size {

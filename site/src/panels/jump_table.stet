@@ -40,7 +40,7 @@ pub view JumpTable() {
     column("size", "Size"),
     column("flips", "Results that change flag", sortable: false),
   ]
-  live rows = jumps(desk.plan).map(jump => row_of(jump, desk.study.settings))
+  live rows = jumps(desk.plan.female).map(jump => row_of(jump, desk.study.settings))
   live table = data_table.table(@rows, row => "{row.day}", @columns)
 
   <section class="panel jump-table">

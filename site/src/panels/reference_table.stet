@@ -21,7 +21,7 @@ fn row_of(value: Point) -> Row {
     age: age.write(value.age),
     lower: amount.write(value.lower),
     upper: amount.write(value.upper),
-    distance: write_percent(desk.plan.curves.distance_to(value)),
+    distance: write_percent(desk.plan.female.curves.distance_to(value)),
   }
 }
 

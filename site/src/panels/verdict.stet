@@ -19,7 +19,7 @@ pub view Verdict() {
     </h2>
     if strays.warning(desk.plan) is some(warning) { <p class="alert warning strays">{warning}</p> }
     <p class="worst">
-      <strong>{write_percent(desk.plan.worst.size)}</strong>
+      <strong>{write_percent(desk.plan.worst_size())}</strong>
       " worst miss, as a share of {@settings.basis.label}"
     </p>
     <p class="where">{wording.worst_place(desk.plan)}</p>
@@ -41,7 +41,7 @@ view Advice() {
         <span>"It would take {count} bands."</span>
         <UseCount count={BandCount(count)}/>
       }
-      some(count) if count < desk.plan.bands.size => {
+      some(count) if count < desk.plan.row_count() => {
         <span>"{band_count(count)} would be enough."</span>
         <UseCount count={BandCount(count)}/>
       }

@@ -20,6 +20,11 @@ pub fn points_of(list: [Point]) -> Points {
 // Generated points, as a test without sexes would have them.
 pub fn without_sexes(list: [Point]) -> Points { points_of(list.map(it => it.with_sex(:both))) }
 
+// Generated points with any sexes. The first is for both, so that each sex has one.
+pub fn with_sexes(first: Point, more: [Point]) -> Points {
+  points_of(more + [first.with_sex(:both)])
+}
+
 // A day with these limits, in steps. A miss of one step is 1%.
 pub fn day_of(lower: Int, upper: Int, edge: Edge = :free) -> Day {
   Day {

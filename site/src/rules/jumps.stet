@@ -2,25 +2,25 @@
 import ./amount { Places, write_steps }
 import ./bands { Band }
 import ./flags { Disagreement, are_disagreements, disagreements, interval_of }
-import ./plan { Plan }
 import ./points { Side }
+import ./track { Track }
 
 pub data Jump { key day: Int, before: Band, after: Band }
 
-pub fn jumps(plan: Plan) -> List<Jump> {
+pub fn jumps(track: Track) -> List<Jump> {
   // There's a jump at each edge, from the band of the day before to the band of that day.
-  claim result.map(jump => jump.day) == plan.bands[1..].map(band => Int(band.from))
+  claim result.map(jump => jump.day) == track.bands[1..].map(band => Int(band.from))
   claim every jump in result {
-    plan.bands.has(jump.before)
-      and plan.holds(jump.before, jump.day - 1)
-      and plan.bands.has(jump.after)
-      and plan.holds(jump.after, jump.day)
+    track.bands.has(jump.before)
+      and track.holds(jump.before, jump.day - 1)
+      and track.bands.has(jump.after)
+      and track.holds(jump.after, jump.day)
   }
 
-  List.filled_by(plan.bands.size - 1, i => Jump {
-    day: plan.bands[i + 1].from,
-    before: plan.bands[i],
-    after: plan.bands[i + 1],
+  List.filled_by(track.bands.size - 1, i => Jump {
+    day: track.bands[i + 1].from,
+    before: track.bands[i],
+    after: track.bands[i + 1],
   })
 }
 

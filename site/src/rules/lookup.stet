@@ -10,19 +10,21 @@ pub data Reading { source: Text, limits: Text, flag: Flag }
 // The band's reading, and then the curves'.
 pub fn look_up(plan: Plan, day: Age, value: Amount) -> List<Reading> {
   // The first flag is the one that the results system would give, from the band that has this age.
-  claim result.size == 2 and every band in plan.bands {
-    if plan.holds(band, day) {
+  claim result.size == 2 and every band in plan.female.bands {
+    if plan.female.holds(band, day) {
       result[0].flag == flag(interval_of(band), to_grains(value, plan.study.settings.places))
     }
   }
 
-  claim result[1].flag == flag(plan.curves.on(day), to_grains(value, plan.study.settings.places))
+  claim result[1].flag
+    == flag(plan.female.curves.on(day), to_grains(value, plan.study.settings.places))
 
-  (band, curves, places) = (plan.band_at(day), plan.curves.on(day), plan.study.settings.places)
+  (band, curves, places) =
+    (plan.female.band_at(day), plan.female.curves.on(day), plan.study.settings.places)
   grains = to_grains(value, places)
   [
     Reading {
-      source: "Band {plan.position_of(day) + 1}",
+      source: "Band {plan.female.position_of(day) + 1}",
       limits: "{write_steps(band.lower, places)} to {write_steps(band.upper, places)}",
       flag: flag(interval_of(band), grains),
     },

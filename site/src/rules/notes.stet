@@ -5,7 +5,7 @@ import ./plan { Plan }
 import ./strays { farthest, is_followed, is_stray, outranks }
 
 pub fn note(plan: Plan, band: Band) -> Text {
-  proved require plan.bands.has(band)
+  proved require plan.female.bands.has(band)
   claim is_note_for(result, plan, band)
 
   // There's a note unless every age in the band has a handle on each side, or on it, and the curves
@@ -17,10 +17,10 @@ pub fn note(plan: Plan, band: Band) -> Text {
   )
   worst = farthest(plan, found) else return note_on_ages(plan, band)
   prove plan.study.references.list.has(worst)
-    and plan.holds(band, worst.age)
+    and plan.female.holds(band, worst.age)
     and not is_followed(plan, worst)
   prove every other in plan.study.references.list {
-    if plan.holds(band, other.age) and not is_followed(plan, other) {
+    if plan.female.holds(band, other.age) and not is_followed(plan, other) {
       found.has(other) and not outranks(plan, other, worst)
     }
   }
@@ -29,16 +29,16 @@ pub fn note(plan: Plan, band: Band) -> Text {
 }
 
 fn note_on_ages(plan: Plan, band: Band) -> Text {
-  proved require plan.bands.has(band)
+  proved require plan.female.bands.has(band)
   claim result == words_on_ages(plan, band)
   claim result.is_empty() == is_shaped(plan, band)
 
   (youngest, oldest) = plan.study.shaped_ages()
-  has_older = plan.last_day_of(band) is not some(last) or last > oldest
-  prove plan.holds(band, band.from)
-  prove if has_older { plan.holds(band, max(band.to - 1, oldest + 1)) }
-  prove (band.from < youngest) == any day: Size { plan.holds(band, day) and day < youngest }
-  prove has_older == any day: Size { plan.holds(band, day) and day > oldest }
+  has_older = plan.female.last_day_of(band) is not some(last) or last > oldest
+  prove plan.female.holds(band, band.from)
+  prove if has_older { plan.female.holds(band, max(band.to - 1, oldest + 1)) }
+  prove (band.from < youngest) == any day: Size { plan.female.holds(band, day) and day < youngest }
+  prove has_older == any day: Size { plan.female.holds(band, day) and day > oldest }
   joined(
     if band.from < youngest { "Nothing describes ages under {age.write(youngest)}." } else { "" },
     if has_older { "Nothing describes ages past {age.write(oldest)}." } else { "" },
@@ -54,7 +54,7 @@ fn joined(first: Str, second: Str) -> Text {
 spec fn is_shaped(plan: Plan, band: Band) -> Bool {
   handles = plan.study.handles.list
   every day: Size {
-    if plan.holds(band, day) {
+    if plan.female.holds(band, day) {
       (any handle in handles { handle.age <= day }) and any handle in handles { handle.age >= day }
     }
   }
@@ -62,7 +62,7 @@ spec fn is_shaped(plan: Plan, band: Band) -> Bool {
 
 spec fn has_no_stray(plan: Plan, band: Band) -> Bool {
   every value in plan.study.references.list {
-    if plan.holds(band, value.age) { is_followed(plan, value) }
+    if plan.female.holds(band, value.age) { is_followed(plan, value) }
   }
 }
 
@@ -71,11 +71,11 @@ pub spec fn is_note_for(text: [u8], plan: Plan, band: Band) -> Bool {
   values = plan.study.references.list
   if has_no_stray(plan, band) { return text == words_on_ages(plan, band) }
   any value in values {
-    plan.holds(band, value.age)
+    plan.female.holds(band, value.age)
       and not is_followed(plan, value)
       and text == beside(words_on_ages(plan, band), strays.describe(plan, value))
       and every other in values {
-        if plan.holds(band, other.age) and not is_followed(plan, other) {
+        if plan.female.holds(band, other.age) and not is_followed(plan, other) {
           not outranks(plan, other, value)
         }
       }
@@ -84,8 +84,8 @@ pub spec fn is_note_for(text: [u8], plan: Plan, band: Band) -> Bool {
 
 spec fn words_on_ages(plan: Plan, band: Band) -> [u8] {
   (youngest, oldest) = plan.study.shaped_ages()
-  has_younger = any day: Size { plan.holds(band, day) and day < youngest }
-  has_older = any day: Size { plan.holds(band, day) and day > oldest }
+  has_younger = any day: Size { plan.female.holds(band, day) and day < youngest }
+  has_older = any day: Size { plan.female.holds(band, day) and day > oldest }
   beside(
     if has_younger { "Nothing describes ages under " + age.write(youngest) + "." } else { [] },
     if has_older { "Nothing describes ages past " + age.write(oldest) + "." } else { [] },

@@ -3,7 +3,7 @@ import ./study { Study }
 
 fn notes_of(study: Study) -> List<Text> {
   plan = Plan(study)
-  plan.bands.map(band => note(plan, band))
+  plan.female.bands.map(band => note(plan, band))
 }
 
 test "one day beyond the handles is enough for a note" {

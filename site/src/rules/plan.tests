@@ -2,10 +2,12 @@ import ./age { Age }
 import ./amount { Exact, Places }
 import ./helpers { bilirubin_rows, phosphatase_rows, point, points_of, steady_study, study_of }
 import ./points { Point, Side }
-import ./study { BandCount, Settings, Spacing }
+import ./study { BandCount, Basis, Settings, Spacing }
 
 fn rows(plan: Plan) -> List<(Int, Int?, Int, Int)> {
-  plan.bands.map(band => (Int(band.from), plan.last_day_of(band), Int(band.lower), Int(band.upper)))
+  plan.female.bands.map(
+    band => (Int(band.from), plan.female.last_day_of(band), Int(band.lower), Int(band.upper))
+  )
 }
 
 test "a steady rise gets a band for every two years" {
@@ -19,9 +21,9 @@ test "a steady rise gets a band for every two years" {
   ]
 
   // Day 730 is a shade short of a fifth of the way, so its band's limit is 10.01 away.
-  expect plan.worst == Miss { size: 101, day: 730, side: :upper, limit: 130 }
+  expect plan.female.worst == Miss { size: 101, day: 730, side: :upper, limit: 130 }
   expect plan.is_within(10.1) and not plan.is_within(10)
-  expect [729, 730, 99_999].map(day => Int(plan.position_of(day))) == [0, 1, 4]
+  expect [729, 730, 99_999].map(day => Int(plan.female.position_of(day))) == [0, 1, 4]
 }
 
 // Only a study is saved, so a change here would alter tables that have been signed off.
@@ -39,14 +41,14 @@ test "a study gets the bands that it always has" {
 test "a miss can be measured against the limit itself" {
   references = points_of([point(0, 10, 1000), point(100, 30, 1000)])
   plan = Plan(Study(Settings { basis: :limit }, references, most_bands: 1))
-  expect rows(plan) == [(0, none, 15, 1000)] and plan.worst.size == 500
+  expect rows(plan) == [(0, none, 15, 1000)] and plan.female.worst.size == 500
 }
 
 test "a pin is an edge on any day, even past the last handle" {
   var study = steady_study()
   study.pin(1000)
   study.pin(5000)
-  starts = Plan(study).bands.map(band => Int(band.from))
+  starts = Plan(study).female.bands.map(band => Int(band.from))
   expect starts.has(1000) and starts.last() == some(5000) and starts.size == 5
 }
 
@@ -64,7 +66,7 @@ test "the widest and narrowest ranges can be in one study" {
     point(20, 999_999.999, 1_000_000),
   ])
   plan = Plan(Study(Settings { places: 3, basis: each(Basis.all) }, extremes, most_bands: 1))
-  expect plan.bands.size == 1
+  expect plan.female.bands.size == 1
 }
 
 test "any study has a table" (
@@ -86,7 +88,7 @@ test "any study has a table" (
     expect rows(plan).count(row => row.0 <= day <= (row.1 else day)) == 1
   }
 
-  for band in plan.bands[1..] {
+  for band in plan.female.bands[1..] {
     expect study.pins.any(pin => pin == band.from) or settings.spacing.allows(band.from)
   }
 }
@@ -121,10 +123,10 @@ test "no limit is negative, or over a digit beyond where its curve goes in that 
     )
   )
   plan = Plan(Study(settings, points_of(values), most_bands: most_bands))
-  for band in plan.bands {
+  for band in plan.female.bands {
     expect band.lower >= 0
     for side in Side.all {
-      curve = plan.days[band.from..band.to].map(day => Int(day.target(side).value))
+      curve = plan.female.days[band.from..band.to].map(day => Int(day.target(side).value))
       expect (curve.min() else 0) - 1000 <= band.limit(side) * 1000 <= (curve.max() else 0) + 1000
     }
   }
@@ -142,4 +144,50 @@ test "any range between two reportable results gets those as its limits" (
   values = points_of([point(0, Exact.units(lower), Exact.units(upper))])
   plan = Plan(Study(Settings { places, basis: each(Basis.all) }, values))
   expect rows(plan) == [(0, none, Int(below), Int(below) + 1)]
+}
+
+// They're alike up to the 12th birthday, and then far apart.
+fn split_study(most_bands: BandCount) -> Study {
+  values = points_of([
+    point(0, 10, 20),
+    point(4382, 10, 20),
+    point(4383, 12, 22, sex: :female),
+    point(4383, 30, 40, sex: :male),
+  ])
+  Study(Settings {}, values, most_bands: most_bands)
+}
+
+test "the sexes part where that helps, and the advice counts rows" {
+  plan = Plan(split_study(3))
+  expect (plan.worst_size(), plan.parting(), plan.shared) == (0, some(4383), 1)
+  expect rows(plan) == [(0, some(4382), 10, 20), (4383, none, 12, 22)]
+  expect plan.male.bands[1] == Band { from: 4383, to: 4384, lower: 30, upper: 40 }
+  short = Plan(split_study(2))
+  expect (short.worst_size(), short.parting()) == (900, none)
+  expect rows(short)[1] == (4383, none, 21, 31)
+  expect short.bands_needed(10) == some(3) and short.worst_with(3) == 0
+}
+
+test "a pin after the parting takes two rows" {
+  var study = split_study(3)
+  study.pin(5478)
+  expect (Plan(study).worst_size(), Plan(study).parting()) == (900, none)
+  study.allow_bands(5)
+  expect (Plan(study).worst_size(), Plan(study).parting()) == (0, some(4383))
+  study.fix_parting(0)
+  expect (Plan(study).worst_size(), Plan(study).shared) == (100, 0)
+  expect Plan(study).worst_with(4) == 1000
+}
+
+test "a fixed parting holds on any day, even past the last handle" {
+  day = each(1, 1000, 9000)
+  var study = split_study(8)
+  study.fix_parting(Age(day))
+  expect Plan(study).parting() == some(day)
+}
+
+test "a fixed parting changes nothing in a test without sexes" {
+  var study = steady_study()
+  study.fix_parting(each(0, 1000, 9000))
+  expect rows(Plan(study)) == rows(Plan(steady_study())) and Plan(study).parting() is none
 }

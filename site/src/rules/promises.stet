@@ -6,14 +6,35 @@
 import ./amount { grains_per_step }
 import ./bands { Band, Day, is_table }
 import ./curves { Interval, is_level_after }
-import ./plan { Plan, whole_of }
+import ./plan { Plan }
 import ./remedy { Remedy }
-import ./search { is_in_reach, least_is_unique, meets }
+import ./sexes { Sex }
 import ./study { Basis, Study, Tolerance }
+import ./tables { Table, least_is_unique }
+import ./track { must_start, whole_of }
 
-// A table that the study allows. The last band's `to` stands for no end.
-spec fn is_allowed(study: Study, bands: [Band]) -> Bool {
-  1 <= bands.size <= study.most_bands
+// A table that the study allows. Its shared bands count once, and end at any fixed parting.
+spec fn is_allowed(study: Study, table: Table) -> Bool {
+  are_allowed(study, table.female)
+    and are_allowed(study, table.male)
+    and table.shared <= min(table.female.size, table.male.size)
+    and table.female[..table.shared] == table.male[..table.shared]
+    and table.female.size + table.male.size - table.shared <= study.most_bands
+    and (study.fixed_parting() is not some(day) or parting_of(study, table) == day)
+}
+
+// The first day of the first band that isn't shared. Never is older than any.
+spec fn parting_of(study: Study, table: Table) -> Int {
+  if table.shared < table.female.size {
+    table.female[table.shared].from
+  } else {
+    study.last_day() + 1
+  }
+}
+
+// One sex's bands. The last one's `to` stands for no end.
+spec fn are_allowed(study: Study, bands: [Band]) -> Bool {
+  bands.size >= 1
     and bands[0].from == 0
     and bands[bands.size - 1].to == study.last_day() + 1
     and (every band in bands { band.from < band.to and band.lower < band.upper })
@@ -25,7 +46,9 @@ spec fn is_allowed(study: Study, bands: [Band]) -> Bool {
 }
 
 spec fn may_start(study: Study, day: Int) -> Bool {
-  study.pins.has(day) or study.settings.spacing.allows(day)
+  study.pins.has(day)
+    or study.settings.spacing.allows(day)
+    or (study.fixed_parting() is some(parting) and parting == day)
 }
 
 // One of the band's limits is further from its curve than so many tenths of a percent.
@@ -36,78 +59,71 @@ spec fn is_over(band: Band, limits: Interval, basis: Basis, tenths: Int) -> Bool
     or upper_apart * 1000 > tenths * whole_of(limits, :upper, basis)
 }
 
-pub proof fn the_table_is_allowed(plan: Plan) { claim is_allowed(plan.study, plan.bands) }
+pub proof fn the_table_is_allowed(plan: Plan) { claim is_allowed(plan.study, plan.table()) }
 
-// No patient's limits are further from the curves than the page reports, however old they are.
-pub proof fn no_age_misses_by_more(plan: Plan, band: Band, age: Size) {
-  require plan.bands.has(band) and plan.holds(band, age)
-  claim if plan.curves.on(age) returns limits {
-    not is_over(band, limits, plan.study.settings.basis, plan.worst.size)
+// No patient's limits are further from their own sex's curves than the page reports, however old
+// they are.
+pub proof fn no_age_misses_by_more(plan: Plan, sex: Sex, band: Band, age: Size) {
+  require plan.of(sex).bands.has(band) and plan.of(sex).holds(band, age)
+  claim if plan.of(sex).curves.on(age) returns limits {
+    not is_over(band, limits, plan.study.settings.basis, plan.worst_size())
   }
 
   searched = min(age, plan.study.last_day())
   prove band.from <= searched < band.to
-  if age > searched { is_level_after(plan.curves, searched, age) }
+  if age > searched { is_level_after(plan.of(sex).curves, searched, age) }
 }
 
 // A miss that's given as a share of the range's width is one, however narrow the range. This
 // doesn't use `whole_of`, which the plan's own claims share.
-pub proof fn a_share_of_the_width_is_not_understated(plan: Plan, band: Band, age: Size) {
-  require plan.bands.has(band) and plan.holds(band, age) and plan.study.settings.basis is :width
-  claim if plan.curves.on(age) returns limits {
-    allowed = plan.worst.size * (limits.upper - limits.lower)
+pub proof fn a_share_of_the_width_is_not_understated(plan: Plan, sex: Sex, band: Band, age: Size) {
+  require plan.of(sex).bands.has(band) and plan.of(sex).holds(band, age)
+  require plan.study.settings.basis is :width
+  claim if plan.of(sex).curves.on(age) returns limits {
+    allowed = plan.worst_size() * (limits.upper - limits.lower)
     (band.lower * grains_per_step - limits.lower).abs() * 1000 <= allowed
       and (band.upper * grains_per_step - limits.upper).abs() * 1000 <= allowed
   }
 
-  no_age_misses_by_more(plan, band, age)
+  no_age_misses_by_more(plan, sex, band, age)
+}
+
+// On some day, one of the bands is further from this sex's curves than so many tenths of a percent.
+spec fn misses(plan: Plan, sex: Sex, bands: [Band], tenths: Int) -> Bool {
+  any band in bands {
+    any age in band.from..band.to {
+      is_over(band, plan.of(sex).curves.on(age), plan.study.settings.basis, tenths)
+    }
+  }
 }
 
 // Any other table that the study allows has a miss that rounds up to the reported one, or more.
-pub proof fn no_table_does_better(plan: Plan, rival: List<Band>) {
+pub proof fn no_table_does_better(plan: Plan, rival: Table) {
   require is_allowed(plan.study, rival)
-  claim any band in rival {
-    any age in band.from..band.to {
-      is_over(band, plan.curves.on(age), plan.study.settings.basis, plan.worst.size - 1)
-    }
-  }
-
-  allowed_is_a_table(plan.study, plan.days, rival)
-  prove not meets(plan.days, rival, plan.worst.size - 1)
+  claim misses(plan, :female, rival.female, plan.worst_size() - 1)
+    or misses(plan, :male, rival.male, plan.worst_size() - 1)
 }
 
-// The search leaves out no table that the study allows.
-proof fn allowed_is_a_table(study: Study, days: [Day], bands: [Band]) {
-  require is_allowed(study, bands) and days.size == study.last_day() + 1
-  require every day in 0..days.size {
-    (days[day].edge is :pinned) == study.pins.has(day)
-      and (days[day].edge is :barred) == not may_start(study, day)
-  }
-
-  claim is_table(days, bands)
-
-  prove every later in 0..bands.size {
-    every earlier in 0..later { bands[earlier].to <= bands[later].from }
-  }
-
-  // A pin starts one band, so it isn't inside any.
-  prove every band in bands {
-    every pin in study.pins { not (band.from < pin < band.to) }
-  }
+// Any that parts the sexes at an older age has a greater miss.
+pub proof fn no_older_parting_ties(plan: Plan, rival: Table) {
+  require is_allowed(plan.study, rival)
+  require parting_of(plan.study, rival) > parting_of(plan.study, plan.table())
+  claim misses(plan, :female, rival.female, plan.worst_size())
+    or misses(plan, :male, rival.male, plan.worst_size())
 }
 
 // Choosing a bar, or taking the advice, leads to just what was said.
 pub proof fn other_counts_are_foretold(plan: Plan, chosen: Plan, tolerance: Tolerance) {
   require chosen.study.is_same_but_for_bands(plan.study)
-  claim if plan.worst_with(chosen.study.most_bands) returns worst { chosen.worst.size == worst }
+  claim if plan.worst_with(chosen.study.most_bands) returns worst { chosen.worst_size() == worst }
   claim if plan.bands_needed(tolerance) returns needed {
     chosen.is_within(tolerance) == (needed is some(count) and count <= chosen.study.most_bands)
   }
 
-  prove chosen.days == plan.days
+  prove chosen.female.days == plan.female.days and chosen.male.days == plan.male.days
 
   if plan.worst_with(chosen.study.most_bands) returns worst {
-    least_is_unique(plan.days, chosen.study.most_bands, chosen.worst.size, worst)
+    least_is_unique(plan.goal(), chosen.study.most_bands, chosen.worst_size(), worst)
   }
 }
 
@@ -119,5 +135,5 @@ pub proof fn a_remedy_does_what_it_says(study: Study, found: Remedy, chosen: Pla
   claim chosen.study.settings.tolerance == study.settings.tolerance
     and chosen.study.settings.basis == study.settings.basis
     and chosen.study.handles == study.handles
-  claim chosen.study.pins == study.pins
+  claim chosen.study.pins == study.pins and chosen.study.parting == study.parting
 }

@@ -1,12 +1,14 @@
 import ./age { Age }
 import ./curves { Curves }
-import ./helpers { point, points_of, without_sexes }
+import ./helpers { point, points_of, with_sexes, without_sexes }
 import ./points { Point }
+import ./sexes { Sex }
 import ./study { BandCount, Settings, Spacing }
 
 // The worst miss as a reviewer would work it out, from the study and the table alone.
-fn measured_miss(study: Study, bands: [Band]) -> Int {
-  curves = Curves(study.handles.list, study.settings.places)
+fn measured_miss(study: Study, sex: Sex, bands: [Band]) -> Int {
+  handles = study.handles.list.filter(it => it.sex is :both or it.sex.name == sex.name)
+  curves = Curves(handles, study.settings.places)
   var worst = 0
   for i, band in bands {
     until = bands.get(i + 1)?.from else 50_000
@@ -29,9 +31,14 @@ fn measured_miss(study: Study, bands: [Band]) -> Int {
 
 fn expect_promises_kept(study: Study) {
   plan = Plan(study)
-  starts = plan.bands.map(band => Int(band.from))
-  expect starts.size <= study.most_bands and study.pins.all(pin => starts.has(pin))
-  expect plan.worst.size == measured_miss(study, plan.bands)
+  for sex in Sex.all {
+    starts = plan.of(sex).bands.map(band => Int(band.from))
+    expect study.pins.all(pin => starts.has(pin))
+    expect plan.of(sex).worst.size == measured_miss(study, sex, plan.of(sex).bands)
+  }
+
+  expect plan.row_count() <= study.most_bands
+  if study.fixed_parting() is some(day) { expect plan.parting() == some(day) }
 }
 
 test "a study of any ages has a table, with the worst miss that it reports" (
@@ -40,9 +47,12 @@ test "a study of any ages has a table, with the worst miss that it reports" (
   pins: List<Age>,
   settings: Settings,
   most_bands: BandCount,
+  parting: Age?,
 ) {
   set_time_limit(120s)
-  var study = Study(settings, without_sexes([first] + more), most_bands: most_bands)
+  values = each(without_sexes([first] + more), with_sexes(first, more))
+  var study = Study(settings, values, most_bands: most_bands)
+  study.fix_parting(parting) catch _ {}
   for pin in pins {
     study.pin(pin) catch _ {}
   }

@@ -18,7 +18,7 @@ const by_closeness: List<Spacing> = [:birthdays, :round, :months, :days]
 pub fn find(study: Study) -> Remedy? {
   // The remedy has room for the pins, gives up no decimal or edge, and meets the tolerance.
   claim if result is some(found) {
-    found.bands > study.pins.size
+    found.bands >= study.least_bands()
       and is_no_coarser(found.places, found.spacing, study)
       and every plan: Plan {
         if is_trial(plan, study, found.places, found.spacing)
@@ -54,7 +54,7 @@ pub fn find(study: Study) -> Remedy? {
 }
 
 pub fn Remedy.apply(self, edit study: Study) {
-  claim succeeds == (@bands > old study.pins.size)
+  claim succeeds == (@bands >= (old study).least_bands())
   claim if succeeds { @leads_to(old study, study) }
 
   study.allow_bands(@bands)

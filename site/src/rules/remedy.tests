@@ -1,7 +1,8 @@
 import json
 import ./age { Age }
 import ./amount { Exact }
-import ./helpers { point, points_of, steady_study, study_of }
+import ./helpers { point, steady_study, study_of, with_sexes }
+import ./sexes { Sexes }
 import ./study { Settings }
 
 // Round ages come before Birthdays in the page's menu, but are closer.
@@ -29,7 +30,7 @@ fn slow_find(study: Study) -> Remedy? {
       var tried = study
       (tried.settings.places, tried.settings.spacing) = (Places(places), spacing)
       var enough: BandCount? = none
-      for count in reverse study.pins.size + 1..=20 {
+      for count in reverse study.least_bands()..=20 {
         tried.allow_bands(BandCount(count))
         if not Plan(tried).is_within(study.settings.tolerance) { break }
         enough = BandCount(count)
@@ -43,12 +44,13 @@ fn slow_find(study: Study) -> Remedy? {
 }
 
 type Modest = Int where 0 <= it <= 800
-data Sample { day: Modest, lower: Modest, width: Modest }
+data Sample { day: Modest, lower: Modest, width: Modest, sex: Sexes }
 
 test "the remedy agrees with trying each setting by hand" (
   first: Sample,
   second: Sample,
   pin: Modest,
+  parting: Modest?,
   settings: Settings,
 ) {
   set_time_limit(120s)
@@ -57,9 +59,11 @@ test "the remedy agrees with trying each setting by hand" (
       Age(it.day),
       Exact.units(it.lower * 10),
       Exact.units((it.lower + it.width + 1) * 10),
+      sex: it.sex,
     )
   )
-  var study = Study(settings, points_of(values))
+  var study = Study(settings, with_sexes(values[0], values[1..]))
+  study.fix_parting(parting.map(day => Age(day)))
   if pin > 0 { study.pin(Age(pin)) }
   expect find(study) == slow_find(study)
 }

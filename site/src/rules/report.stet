@@ -32,31 +32,31 @@ pub fn rows(plan: Plan) -> List<Row> {
   }
 
   // Each row says what's so of its band.
-  claim result.size == plan.bands.size and every i, band in plan.bands {
+  claim result.size == plan.female.bands.size and every i, band in plan.female.bands {
     result[i].number == i + 1 and tells_of(result[i], band, plan)
   }
 
   // No row looks better or worse than the verdict allows.
   claim result.all(it => it.is_within) == plan.is_within(plan.study.settings.tolerance)
-  claim any it in result { it.miss == fixed_point_text(plan.worst.size, 1) + "%" }
+  claim any it in result { it.miss == fixed_point_text(plan.female.worst.size, 1) + "%" }
 
   // Every pin starts a row, which is marked.
   claim every pin in plan.study.pins {
     any it in result { it.first_day == pin and it.is_pinned }
   }
 
-  all = List.filled_by(plan.bands.size, i => row(plan, i))
+  all = List.filled_by(plan.female.bands.size, i => row(plan, i))
   prove every day: Size {
-    every j in 0..all.size { has_day(all[j], day) == (j == plan.position_of(day)) }
+    every j in 0..all.size { has_day(all[j], day) == (j == plan.female.position_of(day)) }
   }
 
   // The row that has the worst day shows the worst miss.
-  prove every i, band in plan.bands {
-    if is_miss_of(plan.days, band, plan.worst) {
-      all[i].miss == fixed_point_text(plan.worst.size, 1) + "%"
+  prove every i, band in plan.female.bands {
+    if is_miss_of(plan.female.days, band, plan.female.worst) {
+      all[i].miss == fixed_point_text(plan.female.worst.size, 1) + "%"
     }
   } by {
-    prove not follows(plan.days, band, plan.worst.size - 1)
+    prove not follows(plan.female.days, band, plan.female.worst.size - 1)
   }
 
   all
@@ -69,17 +69,17 @@ spec fn has_day(row: Row, day: Int) -> Bool {
 spec fn tells_of(row: Row, band: Band, plan: Plan) -> Bool {
   settings = plan.study.settings
   row.first_day == band.from
-    and row.last_day == plan.last_day_of(band)
+    and row.last_day == plan.female.last_day_of(band)
     and has_its_ages_in_words(row)
     and row.lower == fixed_point_text(band.lower, settings.places)
     and row.upper == fixed_point_text(band.upper, settings.places)
-    and row.is_within == follows(plan.days, band, settings.tolerance.units)
+    and row.is_within == follows(plan.female.days, band, settings.tolerance.units)
     and row.is_pinned == plan.study.pins.has(row.first_day)
     and is_note_for(row.note, plan, band)
     and any tenths: Int {
       row.miss == fixed_point_text(tenths, 1) + "%"
-        and follows(plan.days, band, tenths)
-        and not follows(plan.days, band, tenths - 1)
+        and follows(plan.female.days, band, tenths)
+        and not follows(plan.female.days, band, tenths - 1)
     }
 }
 
@@ -92,12 +92,12 @@ spec fn has_its_ages_in_words(row: Row) -> Bool {
 }
 
 fn row(plan: Plan, position: Size) -> Row {
-  proved require position < plan.bands.size
-  claim result.number == position + 1 and tells_of(result, plan.bands[position], plan)
+  proved require position < plan.female.bands.size
+  claim result.number == position + 1 and tells_of(result, plan.female.bands[position], plan)
 
-  band = plan.bands[position]
-  last_day = plan.last_day_of(band)
-  miss = worst_of_band(plan.days, band).size
+  band = plan.female.bands[position]
+  last_day = plan.female.last_day_of(band)
+  miss = worst_of_band(plan.female.days, band).size
   Row {
     number: position + 1,
     from: age.write(band.from),
@@ -108,7 +108,7 @@ fn row(plan: Plan, position: Size) -> Row {
     upper: write_steps(band.upper, plan.study.settings.places),
     miss: write_percent(miss),
     is_within: miss <= plan.study.settings.tolerance.units,
-    is_pinned: plan.days[band.from].edge is :pinned,
+    is_pinned: plan.female.days[band.from].edge is :pinned,
     note: notes.note(plan, band),
   }
 }

@@ -20,27 +20,6 @@ pub spec fn is_out_of_reach(days: [Day], most_bands: Int, tolerance: Int) -> Boo
   }
 }
 
-// Some table of this many bands or fewer meets the tolerance.
-pub spec fn is_in_reach(days: [Day], most_bands: Int, tolerance: Int) -> Bool {
-  any bands: List<Band> { bands.size <= most_bands and meets(days, bands, tolerance) }
-}
-
-// The least tolerance that so many bands can meet.
-pub spec fn is_least(days: [Day], most_bands: Int, tolerance: Int) -> Bool {
-  is_in_reach(days, most_bands, tolerance) and is_out_of_reach(days, most_bands, tolerance - 1)
-}
-
-pub proof fn least_is_unique(days: [Day], most_bands: Int, first: Int, second: Int) {
-  require is_least(days, most_bands, first) and is_least(days, most_bands, second)
-  claim first == second
-
-  prove every bands: List<Band> {
-    if all_follow(days, bands, min(first, second)) {
-      first == second or all_follow(days, bands, max(first, second) - 1)
-    }
-  }
-}
-
 // The longest band that starts on this day and meets the tolerance.
 pub fn longest_band(days: [Day], from: Size, tolerance: Size) -> Band? {
   claim terminates

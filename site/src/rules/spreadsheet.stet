@@ -11,7 +11,7 @@ pub fn write(plan: Plan, separator: csv.Separator) -> Text {
     lines(plan).get(csv.Writer.write_row.calls.size) == some(cells)
   }
 
-  claim csv.Writer.write_row.calls.size == plan.bands.size + 1
+  claim csv.Writer.write_row.calls.size == plan.female.bands.size + 1
 
   var out = csv.Writer.for_people(separator)
   for line in lines(plan) { out.write_row(line) }
@@ -20,7 +20,7 @@ pub fn write(plan: Plan, separator: csv.Separator) -> Text {
 
 // The headings, and then the rows. Each row names the test, so that it makes sense by itself.
 fn lines(plan: Plan) -> List<List<Text>> {
-  claim result.size == plan.bands.size + 1
+  claim result.size == plan.female.bands.size + 1
   claim every i, row in rows(plan) {
     is_line_for(result[i + 1], result[0], row, plan.study.settings)
   }

@@ -36,9 +36,9 @@ test "whoever types the text in gets the bands back, whatever the test is called
 
   plan = Plan(study)
   table = read_back(plan, if has_tabs { '\t' } else { ',' })
-  expect table.size == plan.bands.size + 1
+  expect table.size == plan.female.bands.size + 1
   var next_day: Int? = 0
-  for i, band in plan.bands {
+  for i, band in plan.female.bands {
     [name, _, span, first_day, last_day, lower, upper, unit, _, _, pinned, note] =
       table[i + 1] else panic("a row has twelve cells")
     expect (csv.unescape_formula(name), csv.unescape_formula(unit))

@@ -6,13 +6,13 @@ import ./plan { Plan }
 import ./points { Point }
 
 pub spec fn is_followed(plan: Plan, value: Point) -> Bool {
-  plan.curves.are_close_to(value, plan.study.settings.tolerance.units)
+  plan.female.curves.are_close_to(value, plan.study.settings.tolerance.units)
 }
 
 pub fn is_stray(plan: Plan, value: Point) -> Bool {
   claim result == not is_followed(plan, value)
 
-  plan.curves.distance_to(value) > plan.study.settings.tolerance.units
+  plan.female.curves.distance_to(value) > plan.study.settings.tolerance.units
 }
 
 pub fn farthest(plan: Plan, values: [Point]) -> Point? {
@@ -21,17 +21,17 @@ pub fn farthest(plan: Plan, values: [Point]) -> Point? {
     values.has(found) and every other in values { not outranks(plan, other, found) }
   }
 
-  values.max_by(value => (plan.curves.distance_to(value), -value.age))
+  values.max_by(value => (plan.female.curves.distance_to(value), -value.age))
 }
 
 // The first value is further off the curves, or is as far and younger.
 pub spec fn outranks(plan: Plan, first: Point, second: Point) -> Bool {
-  further = plan.curves.distance_to(first) - plan.curves.distance_to(second)
+  further = plan.female.curves.distance_to(first) - plan.female.curves.distance_to(second)
   further > 0 or (further == 0 and first.age < second.age)
 }
 
 pub fn describe(plan: Plan, value: Point) -> Text {
-  "The value at {age.write(value.age)} is {write_percent(plan.curves.distance_to(value))} off the curves."
+  "The value at {age.write(value.age)} is {write_percent(plan.female.curves.distance_to(value))} off the curves."
 }
 
 pub fn warning(plan: Plan) -> Text? {
@@ -44,6 +44,6 @@ pub fn warning(plan: Plan) -> Text? {
     return "1 reference value is outside the tolerance. {describe(plan, worst)}"
   }
 
-  distance = write_percent(plan.curves.distance_to(worst))
+  distance = write_percent(plan.female.curves.distance_to(worst))
   "{strays.size} reference values are outside the tolerance. The farthest, at {age.write(worst.age)}, is {distance} off the curves."
 }

@@ -58,7 +58,17 @@ pub spec fn Goal.is_in_reach(self, most_rows: Int, tolerance: Int) -> Bool {
   any table: Table { table.rows() <= most_rows and @is_met_by(table, tolerance) }
 }
 
-// None that does parts the sexes later than this day.
+// The least tolerance that so many rows can meet.
+pub spec fn Goal.is_least(self, most_rows: Int, tolerance: Int) -> Bool {
+  @is_in_reach(most_rows, tolerance) and @is_out_of_reach(most_rows, tolerance - 1)
+}
+
+pub proof fn least_is_unique(goal: Goal, most_rows: Int, first: Int, second: Int) {
+  require goal.is_least(most_rows, first) and goal.is_least(most_rows, second)
+  claim first == second
+}
+
+// No table of this many rows that meets the tolerance parts the sexes later than this day.
 pub spec fn Goal.parts_by(self, day: Int, most_rows: Int, tolerance: Int) -> Bool {
   every rival: Table {
     if rival.rows() <= most_rows and @is_met_by(rival, tolerance) { rival.parting() <= day }

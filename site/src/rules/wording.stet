@@ -1,7 +1,6 @@
 // The sentences that report on a plan. The page and the exported table both use them.
 import ./age
 import ./amount { write_grains, write_percent, write_steps }
-import ./bands { all_follow }
 import ./flags { Disagreement, Flag, disagreements, interval_of }
 import ./plan { Plan }
 import ./study { Refusal, Settings, Study }
@@ -28,8 +27,7 @@ pub fn tolerance(settings: Settings) -> Text {
 pub fn with_unit(number: Str, settings: Settings) -> Text { "{number} {settings.unit}".trim() }
 
 pub fn verdict(plan: Plan) -> Text {
-  claim result.starts_with("Within")
-    == all_follow(plan.days, plan.bands, plan.study.settings.tolerance.units)
+  claim result.starts_with("Within") == plan.follows(plan.study.settings.tolerance.units)
 
   study = plan.study
   if plan.is_within(study.settings.tolerance) {
@@ -48,15 +46,15 @@ pub fn caution(study: Study) -> Text {
 
 // Says where the worst miss is, and what it would do to a result.
 pub fn worst_place(plan: Plan) -> Text {
-  (worst, settings) = (plan.worst, plan.study.settings)
+  (worst, settings) = (plan.female.worst, plan.study.settings)
   if worst.size == 0 { return "The bands match the curves at every age." }
-  curves = plan.curves.on(worst.day)
+  curves = plan.female.curves.on(worst.day)
   limit = with_unit(write_steps(worst.limit, settings.places), settings)
   curve = write_grains(curves.limit(worst.side), settings.places)
   place =
     "At {age.write(worst.day)} the {worst.side.name} limit is {limit}, and its curve is at {curve}."
   beyond = if worst.side is :lower { Flag.low } else { :high }
-  widest = disagreements(curves, interval_of(plan.band_at(worst.day)))
+  widest = disagreements(curves, interval_of(plan.female.band_at(worst.day)))
       .filter(it => it.change.first == beyond or it.change.second == beyond)
       .max_by(it => it.most - it.least)
     else return place

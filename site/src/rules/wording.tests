@@ -5,7 +5,7 @@ test "the verdict counts the bands that are allowed, even if fewer are of any us
   var study = steady_study(most_bands: 20)
   (study.settings.tolerance, study.settings.spacing) = (2, :birthdays)
   plan = Plan(study)
-  expect plan.bands.size < 20 and verdict(plan) == "20 bands can’t meet the 2% tolerance"
+  expect plan.female.bands.size < 20 and verdict(plan) == "20 bands can’t meet the 2% tolerance"
 }
 
 // The lower curve goes from 10 to 30, so the band's limit is 15, which is half off at both ends.
@@ -24,5 +24,5 @@ test "a miss that changes no result's flag names none" {
 // The best band is 0 to 1, and each limit is 0.2 from a range that's 0.6 wide.
 test "a range that's narrower than the last digit isn't passed as within a tolerance that it misses" {
   plan = Plan(Study(Settings { tolerance: 20 }, points_of([point(0, 0.2, 0.8)]), most_bands: 1))
-  expect verdict(plan) == "1 band can’t meet the 20% tolerance" and plan.worst.size == 334
+  expect verdict(plan) == "1 band can’t meet the 20% tolerance" and plan.female.worst.size == 334
 }
