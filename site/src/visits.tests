@@ -41,8 +41,9 @@ pub fn enter(tab: BrowserTab, field: Str, text: Str) {
   tab.press_in(field, "enter")
 }
 
-pub fn add_value(tab: BrowserTab, age_text: Str, lower: Str, upper: Str) {
+pub fn add_value(tab: BrowserTab, age_text: Str, lower: Str, upper: Str, sex: Str = "Both") {
   tab.type("Age", age_text)
+  tab.type(css(".reference-table form select"), sex)
   tab.type("Lower limit", lower)
   tab.type("Upper limit", upper)
   tab.click("Add value")

@@ -34,7 +34,7 @@
 .inline-form { display: flex; flex-flow: row wrap; align-items: end; gap: 0.5rem }
 .inline-form label { flex: 1 1 5rem; min-width: 0 }
 .inline-form button { align-self: end }
-.inline-form input { width: 100%; min-width: 0 }
+.inline-form :is(input, select) { width: 100%; min-width: 0 }
 .problem { flex-basis: 100%; font-size: 0.875rem; color: var(--missed) }
 
 .over { display: inline-flex; align-items: center; gap: 0.3rem; font-weight: 500; color: var(--missed) }

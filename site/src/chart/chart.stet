@@ -154,7 +154,7 @@ view WorstTag(tag: Tag) {
 }
 
 view References() {
-  for value in desk.study.references.list key value.age {
+  for value in desk.study.references.for_sex(:female) key value.age {
     for side in Side.all {
       <span
         class="reference"

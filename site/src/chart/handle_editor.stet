@@ -60,7 +60,7 @@ view Fields(handle: Point) {
   live upper = amount.write(handle.upper)
 
   fn set(age_text: Str, lower_text: Str, upper_text: Str) {
-    typed = sheet.read_point(age_text, lower_text, upper_text) catch mistake {
+    typed = sheet.read_point(age_text, handle.sex, lower_text, upper_text) catch mistake {
       toasts.show(mistake.message, kind: :warning)
       return
     }

@@ -9,16 +9,20 @@ import ../rules/age { Age }
 import ../rules/amount { write_percent }
 import ../rules/curves
 import ../rules/points { Point }
+import ../rules/sexes { Sexes }
 import ../rules/sheet
 
-data Row { day: Age, age: Text, lower: Text, upper: Text, distance: Text }
+// `day` and `sexes` say which value this is. The texts are what's shown and edited.
+data Row { day: Age, sexes: Sexes, age: Text, sex: Text, lower: Text, upper: Text, distance: Text }
 
 Row is fields.Fields
 
 fn row_of(value: Point) -> Row {
   Row {
     day: value.age,
+    sexes: value.sex,
     age: age.write(value.age),
+    sex: value.sex.label,
     lower: amount.write(value.lower),
     upper: amount.write(value.upper),
     distance: write_percent(desk.plan.female.curves.distance_to(value)),
@@ -30,18 +34,22 @@ fn save(edits: [grid.Edit<Row>]) {
   var values = copy desk.settled.references
   for change in edits {
     // A cell's editor keeps the row that it was opened with.
-    if values.at(change.before.day).map(value => row_of(value)) is not some(row)
-        or (row.lower, row.upper) != (change.before.lower, change.before.upper) {
+    before = change.before
+    if values.at(before.day, sex: before.sexes).map(value => row_of(value)) is not some(row)
+        or (row.sex, row.lower, row.upper) != (before.sex, before.lower, before.upper) {
       desk.refuse(:changed_elsewhere)
       return
     }
 
-    values.remove(change.before.day, :both)
+    values.remove(before.day, before.sexes)
   }
 
   for change in edits {
     row = change.after
-    sheet.add_value(edit values, sheet.read_point(row.age, row.lower, row.upper)) catch mistake {
+    sheet.add_value(
+      edit values,
+      sheet.read_point(row.age, sheet.read_sex(row.sex), row.lower, row.upper),
+    ) catch mistake {
       toasts.show(mistake.message, kind: :warning)
       return
     }
@@ -52,6 +60,7 @@ fn save(edits: [grid.Edit<Row>]) {
 
 const columns = [
   column("age", "Age", sortable: false, width: 120),
+  column("sex", "Sex", sortable: false, width: 76),
   column("lower", "Lower", sortable: false, width: 92, numeric: true),
   column("upper", "Upper", sortable: false, width: 92, numeric: true),
   column("distance", "Off curve", sortable: false, width: 84, numeric: true),
@@ -59,15 +68,20 @@ const columns = [
 
 pub view ReferenceTable() {
   live rows = desk.study.references.list.map(value => row_of(value))
-  live table =
-    data_table.table(@rows, row => "{row.day}", columns, is_paged: false, selectable: true)
+  live table = data_table.table(
+    @rows,
+    row => "{row.day} {row.sexes.name}",
+    columns,
+    is_paged: false,
+    selectable: true,
+  )
   live cursor =
     grid.cursor(@table, can_edit: (_, field) => field != "distance", on.edit: save(value))
   live fitted = curves.fit(desk.settled.references)
 
   fn remove_ticked() {
     var values = copy desk.settled.references
-    for row in @table.selected_rows() { values.remove(row.day, :both) }
+    for row in @table.selected_rows() { values.remove(row.day, row.sexes) }
     desk.change((edit study) => study.set_references(values))
     @table.clear_selection()
   }
@@ -104,13 +118,14 @@ pub view ReferenceTable() {
 
 view AddValue() {
   var typed_age = ""
+  var sex = Sexes.both
   var lower = ""
   var upper = ""
   var problem = ""
 
   fn submit() {
     var values = copy desk.settled.references
-    sheet.add_value(edit values, sheet.read_point(@typed_age, @lower, @upper)) catch mistake {
+    sheet.add_value(edit values, sheet.read_point(@typed_age, @sex, @lower, @upper)) catch mistake {
       @problem = mistake.message
       return
     }
@@ -122,6 +137,12 @@ view AddValue() {
 
   <form class="inline-form screen-only" on.submit={submit()}>
     <label>"Age" <input id="new-age" placeholder="such as 4 y" value={edit @typed_age}/></label>
+    <label>
+      "Sex"
+      <select value={edit @sex}>
+        for choice in Sexes.all { <option value={choice.name}>{choice.label}</option> }
+      </select>
+    </label>
     <label>"Lower limit" <input value={edit @lower}/></label>
     <label>"Upper limit" <input value={edit @upper}/></label>
     <button>"Add value"</button>

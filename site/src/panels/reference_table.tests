@@ -1,7 +1,7 @@
 import test_tabs { BrowserTab, css, open_blank_tab, open_tab }
 import ../rules/examples { Example }
 import ../rules/helpers { point, steady_study }
-import ../visits { add_value, cells, enter, open_with, saved_handles }
+import ../visits { add_value, cells, enter, open_with, saved_handles, saved_study, start_with }
 
 with test_tabs
 
@@ -14,12 +14,15 @@ test "a new value shows how far the curves are from it, until they're fitted" {
   tab = open_with(steady_study())
   expect tab.is_disabled("Fit curves to values")
   add_value(tab, "5 y", "50", "175")
-  expect cells(tab, ".values")
-    == [" | birth | 0 | 100 | 0.0%", " | 5 y | 50 | 175 | 20.0%", " | 10 y | 100 | 200 | 0.0%"]
+  expect cells(tab, ".values") == [
+    " | birth | Both | 0 | 100 | 0.0%",
+    " | 5 y | Both | 50 | 175 | 20.0%",
+    " | 10 y | Both | 100 | 200 | 0.0%",
+  ]
   expect tab.count(css(".reference")) == 6 and tab.count(css(".handle")) == 4
   tab.click("Fit curves to values")
   expect saved_handles(tab)[1] == point(1826, 50, 175)
-  expect cells(tab, ".values")[1] == " | 5 y | 50 | 175 | 0.0%"
+  expect cells(tab, ".values")[1] == " | 5 y | Both | 50 | 175 | 0.0%"
 }
 
 test "a value that's half filled in, crossed or repeated is kept in the form" {
@@ -39,7 +42,8 @@ test "a value can be changed in its cell, but not so that its limits cross" {
   expect tab.has_text(css(".toasts"), "The lower limit has to be below the upper.")
   edit_cell(tab, "200", "150")
   edit_cell(tab, "birth", "11 y")
-  expect cells(tab, ".values") == [" | 10 y | 100 | 150 | 100.0%", " | 11 y | 0 | 100 | 100.0%"]
+  expect cells(tab, ".values")
+    == [" | 10 y | Both | 100 | 150 | 100.0%", " | 11 y | Both | 0 | 100 | 100.0%"]
 }
 
 test "the curves remain when every value is removed" {
@@ -79,7 +83,36 @@ test "a half-hidden grid stays put under a double click or a finger, and still f
   expect tab.is_checked("Select birth") and tab.bounding_box("Select birth").y > 680.0
   tab.hover("New test")
   edit_cell(tab, "215", "216")
-  expect cells(tab, ".values")[0].contains("birth | 142 | 216")
+  expect cells(tab, ".values")[0].contains("birth | Both | 142 | 216")
   for _ in 0..8 { tab.press("down") }
   expect tab.bounding_box("Select 18 y").y < 720.0
+}
+
+test "a value can be given a sex in the form or in its cell, unless that sex has one already" {
+  tab = open_with(steady_study())
+  add_value(tab, "10 y", "100", "250", sex: "Male")
+  expect tab.is_visible("There’s already a value at 10 y.")
+  tab.double_click(css(".values [aria-rowindex='3'] td", text: "Both"))
+  enter(tab, css(".values td input:not([type=checkbox])"), "f")
+  tab.click("Add value")
+  edit_cell(tab, "Male", "both")
+  expect tab.has_text(css(".toasts"), "There’s already a female value at 10 y.")
+  edit_cell(tab, "Male", "X")
+  expect tab.has_text(css(".toasts"), "“X” isn’t a sex.")
+  edit_cell(tab, "250", "300")
+  expect saved_study(tab).references.list
+    == [point(0, 0, 100), point(3652, 100, 200, sex: :female), point(3652, 100, 300, sex: :male)]
+}
+
+test "removing one sex's value leaves the other's, which can't be fitted alone" {
+  tab = start_with("5 y, F, 1, 2\n5 y, M, 3, 4")
+  tab.click(css(".values [aria-rowindex='3'] input"))
+  tab.click("Remove ticked")
+  expect saved_study(tab).references.list == [point(1826, 1, 2, sex: :female)]
+  tab.click("Fit curves to values")
+  expect tab.has_text(css(".toasts"), "There are no male values") and saved_handles(tab).size == 2
+  tab.click("Edit test")
+  tab.type("Name", "Renamed")
+  tab.click("Save")
+  expect saved_study(tab).settings.name == "Renamed" and saved_handles(tab).size == 2
 }

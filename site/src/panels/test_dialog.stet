@@ -7,11 +7,13 @@ import ../rules/amount { Places }
 import ../rules/entry { Entry, revise }
 import ../rules/points { Points }
 import ../rules/sheet
-import ../rules/study { Settings, Study }
+import ../rules/study { Settings, Study, fitted }
+import ../rules/wording
 
 pub type Purpose = start | revise
 
-const sample_rows = "birth, 142, 215\n2 wk, 124, 192\n6 mo, 100, 134\n12 y, 120, 155"
+const sample_rows =
+  "birth, 142, 215\n2 wk, 124, 192\n6 mo, 100, 134\n15 y, F, 120, 155\n15 y, M, 130, 168"
 
 var purpose: Purpose? = none
 
@@ -45,7 +47,7 @@ view EditTestForm() {
 
 fn start(entry: Entry, places: Places) {
   settings = Settings { name: entry.name, unit: entry.unit, places }
-  desk.open(Study(settings, entry.values) catch _ { panic("a sheet that was read has values") })
+  desk.open(Study(settings, entry.values) catch _ { panic("the form has fitted these values") })
   @purpose = none
 }
 
@@ -73,6 +75,14 @@ view TestForm(is_new: Bool, edit rows: Text, on.save: Entry) {
     values = read_rows() catch mistake {
       @problem = mistake.message
       return
+    }
+
+    // Only new values are fitted, so a test can be renamed while a sex has none.
+    if is_new or values != desk.settled.references {
+      _ = fitted(values) catch refusal {
+        @problem = wording.explain(refusal)
+        return
+      }
     }
 
     on.save(Entry { name: @name.trim(), unit: @unit.trim(), values })
@@ -108,7 +118,7 @@ view TestForm(is_new: Bool, edit rows: Text, on.save: Entry) {
       </label>
     </uploads.DropZone>
     <p class="hint" id="rows-hint">
-      "Paste three columns from a spreadsheet, or type a row for each age. For a published age group, give its middle age."
+      "Paste three columns from a spreadsheet, or type a row for each age. If the limits differ by sex, put F, M or both after the age. For a published age group, give its middle age."
       if not is_new {
         " If the values change, the curves are fitted to them again."
       }

@@ -116,3 +116,31 @@ test "zeros in Edit test bring no more decimals" {
   tab.click("Save")
   expect saved_handles(tab) == [point(0, 4, 6)] and tab.value("Decimals reported") == "0"
 }
+
+test "a wrong sex, a clash, grouped thousands and a sex with no values are refused, with why" {
+  set_time_limit(120s)
+  tab = open_with(steady_study())
+  tab.click(each("New test", "Edit test"))
+  tab.type("Name", "Pasted")
+  for (rows, reason) in [
+    ("birth, 10, 20\n5 y, X, 10, 20", "Line 2: “X” isn’t a sex."),
+    ("5 y, 10, 20\n5 y, F, 10, 20", "Line 2: There’s already a value at 5 y."),
+    ("6 mo, 1,200, 1400", "Line 1: “1” isn’t a sex."),
+    ("birth, F, 10, 20\n5 y, F, 10, 20", "There are no male values"),
+  ] {
+    tab.type(rows_field, rows)
+    tab.press_in("Name", "enter")
+    expect text_of(tab, "dialog .problem").starts_with(reason)
+  }
+
+  expect saved_handles(tab) == steady_study().handles.list
+}
+
+test "Edit test shows each value's sex, and takes a new one" {
+  tab = start_with("Age, Sex, Lower, Upper\nbirth, 1, 2\n1 y, M, 5, 6\n1 y, f, 3, 4")
+  tab.click("Edit test")
+  expect tab.value(rows_field) == "birth, both, 1, 2\n1 y, female, 3, 4\n1 y, male, 5, 6"
+  tab.type(rows_field, "birth, F, 1, 2\n1 y, male, 5, 6")
+  tab.click("Save")
+  expect saved_handles(tab) == [point(0, 1, 2, sex: :female), point(365, 5, 6, sex: :male)]
+}

@@ -22,6 +22,11 @@ pub table Sexes.has(self, sex: Sex) -> Bool {
   _       | _       => false
 }
 
+// As in "male value". What's for both has no word in front.
+pub fn Sexes.qualify(self, noun: Str) -> Text {
+  if self is :both { noun } else { "{@name} {noun}" }
+}
+
 pub fn Sexes.overlaps(self, other: Sexes) -> Bool {
   claim result == any sex: Sex { @has(sex) and other.has(sex) }
 

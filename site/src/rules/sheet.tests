@@ -16,6 +16,40 @@ test "rows are read with tabs, commas or semicolons, in any order" {
   expect places_of(read(text)) == 2
 }
 
+test "a sex is read in any capitals, and none means both" {
+  (word, sex) = each(
+    ("F", Sexes.female),
+    ("f", Sexes.female),
+    ("FeMale", Sexes.female),
+    ("m", Sexes.male),
+    ("MALE", Sexes.male),
+    ("Both", Sexes.both),
+    ("", Sexes.both),
+    ("\u{a0}", Sexes.both),
+  )
+  expect read("1 y, {word}, 2.0, 3\n0, 4, 5").list == [point(0, 4, 5), point(365, 2, 3, sex: sex)]
+  expect written_places("1 y, {word}, 2.0, 3") == 1
+}
+
+test "rows with and without a sex can have decimal commas" {
+  text = "birth;3,5;5,5\n1 y;F;3,5;5,5".replace(";", each(";", "\t"))
+  expect read(text).list == [point(0, 3.5, 5.5), point(365, 3.5, 5.5, sex: :female)]
+}
+
+test "any other sex is refused, and so is a second value for a sex at one age" {
+  for word in ["X", "fem", "girls", "B", "F/M", "1"] {
+    expect complaint("birth, 10, 20\n5 y, {word}, 10, 20")
+      .starts_with("Line 2: “{word}” isn’t a sex.")
+  }
+
+  expect complaint("6 mo, 1,200, 1400")
+    == "Line 1: “1” isn’t a sex. Write F, M or both. A row of four cells is read as age, sex, lower and upper."
+  expect complaint("5 y, 10, 20\n5 y, F, 10, 20") == "Line 2: There’s already a value at 5 y."
+  expect complaint("5 y, M, 10, 20\n5 y, {each("M", "")}, 10, 20")
+    == "Line 2: There’s already a male value at 5 y."
+  expect complaint("5 y, M, 10, 20\n5 y, F, 10, 20") == "none"
+}
+
 test "bare ages take the unit that was chosen" {
   expect read("2, 1, 5\n3 d, 1, 5", bare_unit: :months).list == [point(3, 1, 5), point(60, 1, 5)]
 }
@@ -26,7 +60,8 @@ test "a bad row is named, and isn't taken for a heading" {
   expect complaint("1 y, , 2") == "Line 1: The lower limit is missing."
   expect complaint("newborn, 1, 2\n1 y, 1, 2").starts_with("Line 1: “newborn” isn’t an age.")
   expect complaint("1 y, low, high").starts_with("Line 1: “low” can’t be the lower limit.")
-  expect complaint("1 y, 1, 2, 3").starts_with("Line 1: Give an age, a lower limit and")
+  expect complaint("1 y, 1, 2, 3").starts_with("Line 1: “1” isn’t a sex.")
+  expect complaint(each("1 y, 1", "1 y, F, 1, 2, 3")).starts_with("Line 1: Give an age, a sex if")
   expect complaint("Age, Low, High\n") == "There are no values yet."
 }
 
@@ -63,9 +98,10 @@ test "a row with a number in it is either kept or named, wherever it comes" (
   upper: (LimitStyle, u16),
   position: u8,
 ) {
+  sex = each("", "\t", "F\t", "2\t")
   limits = [lower, upper].map(((style, n)) => "{style.before}{Exact.units(n)}{style.after}")
   var rows: List<Text> = ["5 y\t1\t2", "6 y\t1\t2"]
-  rows.insert(position % 3, "{age_style.text}\t{limits.join("\t")}")
+  rows.insert(position % 3, "{age_style.text}\t{sex}{limits.join("\t")}")
   text = rows.join("\n")
   expect complaint(text).starts_with("Line {position % 3 + 1}: ") or read(text).list.size == 3
 }
@@ -78,6 +114,8 @@ test "the usual headings are passed over" {
     "Alter\t2.5th\t97.5th",
     "Age group\t2.5%\t97.5%",
     "AGE\tP3\tP97",
+    "Age\tSex\tLower\tUpper",
+    "Alter\tGeschlecht\t2.5th\t97.5th",
     "Age\tLower (10^9/L)\tUpper (10^9/L)",
   )
   expect read("{heading}\n1 y\t2\t3").list == [point(365, 2, 3)]
@@ -90,7 +128,7 @@ test "a table can have 500 values, and no more" {
 }
 
 test "values read back as they were written" (first: Point, more: List<Point>) {
-  values = without_sexes([first] + more)
+  values = each(without_sexes([first] + more), points_of([first] + more))
   expect read(write(values)) == values
 }
 
@@ -102,7 +140,7 @@ test "a table is read alike with any spaces, line ends and decimal mark" (
 ) {
   (separator, mark) = each((",", "."), (";", ","), ("\t", "."), ("\t", ","))
   (inside, around) = (spaces.0.text, spaces.1.text)
-  values = without_sexes([first] + more)
+  values = each(without_sexes([first] + more), points_of([first] + more))
   var rows: List<List<Text>> =
     values.list.map(it => [age.write(it.age), it.lower.text(), it.upper.text()])
 
@@ -110,6 +148,7 @@ test "a table is read alike with any spaces, line ends and decimal mark" (
   for i, value in values.list {
     if value.lower.abs() >= 1 { rows[i][1].add("0") }
     if value.upper.abs() >= 1 { rows[i][2].add("0") }
+    if value.sex is not :both { rows[i].insert(1, value.sex.label) }
   }
 
   if has_heading { rows.insert(0, ["Age group", "P3", "P97"]) }
@@ -130,7 +169,7 @@ test "a typed age or number is read alike with any spaces" (
   typed = [age.write(value.age), amount.write(value.lower), amount.write(value.upper)].map(
     text => around.text + text.replace(" ", inside.text) + around.text
   )
-  expect read_point(typed[0], typed[1], typed[2]) == value.with_sex(:both)
+  expect read_point(typed[0], value.sex, typed[1], typed[2]) == value
 }
 
 test "no kind of space lets grouped thousands through" {
