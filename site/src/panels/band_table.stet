@@ -32,6 +32,7 @@ pub view BandTable() {
   live columns = [
     column("number", "Band", sortable: false),
     column("from", "Ages", sortable: false),
+    column("sex", "Sex", sortable: false, hidden: not desk.study.has_sexes()),
     column("first_day", "First day", sortable: false),
     column("last_day", "Last day", sortable: false),
     column("lower", "Lower{@unit}", sortable: false, numeric: true),
@@ -70,6 +71,7 @@ pub view BandTable() {
 view Cell(row: Row, field: Str, text: Str) {
   match field {
     "from" => "{row.ages()}"
+    "sex" => "{row.sex.label}"
     "first_day" => "{row.first_day}"
     "last_day" => if row.last_day is some(day) { "{day}" } else { "no end" }
     "lower" | "upper" => <strong>{text}</strong>

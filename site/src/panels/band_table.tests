@@ -1,6 +1,6 @@
 import csv
 import test_tabs { BrowserTab, css }
-import ../rules/helpers { point, points_of, steady_study }
+import ../rules/helpers { point, points_of, split_rows, steady_study }
 import ../rules/study { Settings, Study }
 import ../visits { add_value, cells, enter, open_with, start_with, text_of }
 
@@ -103,4 +103,43 @@ test "an exported row names its farthest stray value, until the curves are fitte
   tab.click("Fit curves to values")
   expect exported_notes(tab).filter(note => not note.is_empty())
     == ["Note", "Nothing describes ages past 18 y."]
+}
+
+test "the table and the export have shared rows, then female, then male" {
+  tab = start_with(split_rows)
+  enter(tab, "Bands allowed", "3")
+  expect text_of(tab, ".worst strong") == "0.0%"
+  expect tab.texts(css(".band-table th"))[..4] == ["Band", "Ages", "Sex", "First day"]
+  expect cells(tab, ".band-table") == [
+    "1 | birth to under 12 y | Both | 0 | 4382 | 10 | 20 | 0.0% | ",
+    "2 | 12 y and over | Female | 4383 | no end | 12 | 22 | 0.0% | Pin",
+    "3 | 12 y and over | Male | 4383 | no end | 30 | 40 | 0.0% | Pin",
+  ]
+  tab.click("Download CSV")
+  expect tab.downloads()[0].text().lines() == [
+    "Test,Band,Ages,Sex,First day,Last day,Lower,Upper,Unit,Worst miss (of the range’s width),Within 10%,Pinned,Note",
+    "Pasted,1,birth to under 12 y,Both,0,4382,10,20,,0.0%,yes,no,",
+    "Pasted,2,12 y and over,Female,4383,,12,22,,0.0%,yes,no,Nothing describes ages past 12 y.",
+    "Pasted,3,12 y and over,Male,4383,,30,40,,0.0%,yes,no,Nothing describes ages past 12 y.",
+  ]
+  enter(tab, "Bands allowed", "2")
+  expect cells(tab, ".band-table")[1]
+    == "2 | 12 y and over | Both | 4383 | no end | 21 | 31 | 90.0% (over the tolerance) | Pin"
+  expect text_of(tab, ".advice span") == "It would take 3 bands."
+}
+
+test "the Sex column comes and goes with the sexes" {
+  tab = open_with(steady_study(most_bands: 1))
+  add_value(tab, "5 y", "50", "150", sex: "Male")
+  expect cells(tab, ".band-table")[0].starts_with("1 | all ages | Both | 0 |")
+  tab.click("Undo")
+  expect cells(tab, ".band-table")[0].starts_with("1 | all ages | 0 |")
+}
+
+test "a shared row has the worse of the two sexes' misses" {
+  tab = start_with(each("0, F, 10, 20\n0, M, 10, 41", "0, M, 10, 20\n0, F, 10, 41"))
+  enter(tab, "Bands allowed", "1")
+
+  // An upper limit of 25 is 50% from the narrower range's, and 51.7% from the wider one's.
+  expect cells(tab, ".band-table")[0].contains("| 10 | 25 | 51.7%")
 }

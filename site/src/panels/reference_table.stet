@@ -11,6 +11,7 @@ import ../rules/curves
 import ../rules/points { Point }
 import ../rules/sexes { Sexes }
 import ../rules/sheet
+import ../rules/strays
 
 // `day` and `sexes` say which value this is. The texts are what's shown and edited.
 data Row { day: Age, sexes: Sexes, age: Text, sex: Text, lower: Text, upper: Text, distance: Text }
@@ -25,7 +26,7 @@ fn row_of(value: Point) -> Row {
     sex: value.sex.label,
     lower: amount.write(value.lower),
     upper: amount.write(value.upper),
-    distance: write_percent(desk.plan.female.curves.distance_to(value)),
+    distance: write_percent(strays.distance(desk.plan, value)),
   }
 }
 

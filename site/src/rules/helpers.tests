@@ -90,6 +90,28 @@ pub const phosphatase_rows = """
   18 y, 48, 95
   """
 
+pub const sexed_phosphatase_rows = """
+  7 d, 90, 273
+  6 mo, 134, 518
+  5.5 y, 156, 369
+  11.5 y, 141, 460
+  14 y, F, 62, 280
+  14 y, M, 127, 517
+  16 y, F, 54, 128
+  16 y, M, 89, 365
+  18 y, F, 48, 95
+  18 y, M, 59, 164
+  """
+
+// The sexes are alike up to the 12th birthday, and then far apart.
+pub const split_rows = """
+  Age, Sex, Lower, Upper
+  birth, both, 10, 20
+  4382 d, , 10, 20
+  12 y, f, 12, 22
+  12 y, Male, 30, 40
+  """
+
 // It covers a lifetime, and nearly all of its change is in the first month.
 pub const bilirubin_rows = """
   0 d, 3, 100

@@ -62,6 +62,21 @@ pub fn Plan.of(self, sex: Sex) -> read Track {
   if sex is :female { @female } else { @male }
 }
 
+// The greater of a figure for each of these sexes.
+pub fn Plan.worse_for(self, sexes: Sexes, figure: fn(Track) -> Int) -> Int {
+  if sexes is :male { return figure(@male) }
+  if sexes is :both and @study.has_sexes() {
+    max(figure(@female), figure(@male))
+  } else {
+    figure(@female)
+  }
+}
+
+// Each sex has the same last day, so these go for any band.
+pub fn Plan.last_day_of(self, band: Band) -> Int? { @female.last_day_of(band) }
+
+pub spec fn Plan.holds(self, band: Band, age: Int) -> Bool { @female.holds(band, age) }
+
 pub fn Plan.row_count(self) -> Int { @female.bands.size + @male.bands.size - @shared }
 
 // The first day that the sexes don't share. It's none if they never part.

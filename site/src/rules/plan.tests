@@ -1,7 +1,10 @@
 import ./age { Age }
 import ./amount { Exact, Places }
-import ./helpers { bilirubin_rows, phosphatase_rows, point, points_of, steady_study, study_of }
+import ./helpers {
+  bilirubin_rows, phosphatase_rows, point, points_of, split_rows, steady_study, study_of,
+}
 import ./points { Point, Side }
+import ./sheet
 import ./study { BandCount, Basis, Settings, Spacing }
 
 fn rows(plan: Plan) -> List<(Int, Int?, Int, Int)> {
@@ -146,15 +149,8 @@ test "any range between two reportable results gets those as its limits" (
   expect rows(plan) == [(0, none, Int(below), Int(below) + 1)]
 }
 
-// They're alike up to the 12th birthday, and then far apart.
 fn split_study(most_bands: BandCount) -> Study {
-  values = points_of([
-    point(0, 10, 20),
-    point(4382, 10, 20),
-    point(4383, 12, 22, sex: :female),
-    point(4383, 30, 40, sex: :male),
-  ])
-  Study(Settings {}, values, most_bands: most_bands)
+  Study(Settings {}, sheet.read(split_rows), most_bands: most_bands)
 }
 
 test "the sexes part where that helps, and the advice counts rows" {

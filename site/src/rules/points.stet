@@ -37,7 +37,7 @@ pub fn Point.with_sex(self, sex: Sexes) -> Point { Point { ..self, sex } }
 // Whether the point gives limits for this age, to any of these sexes.
 pub fn Point.is_at(self, age: Int, sex: Sexes) -> Bool { @age == age and @sex.overlaps(sex) }
 
-fn Point.comes_before(self, other: Point) -> Bool {
+pub fn Point.comes_before(self, other: Point) -> Bool {
   @age < other.age or (@age == other.age and @sex is :female and other.sex is :male)
 }
 

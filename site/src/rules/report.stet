@@ -2,15 +2,18 @@
 import fields
 import ./age { is_words_for }
 import ./amount { write_percent, write_steps }
-import ./bands { Band, follows, is_miss_of, worst_of_band }
+import ./bands { is_miss_of }
 import ./notes { is_note_for }
 import ./plan { Plan }
+import ./sexes { Sex, Sexes }
+import ./slots { Slot, position_of, slot_at }
 
 // The oldest band has no `until` and no `last_day`.
 pub data Row {
   number: Int,
   from: Text,
   until: Text?,
+  sex: Sexes,
   first_day: Int,
   last_day: Int?,
   lower: Text,
@@ -24,62 +27,59 @@ pub data Row {
 pub Row is fields.Fields { writes_null = true }
 
 pub fn rows(plan: Plan) -> List<Row> {
-  // Every age in whole days is in exactly one row.
-  claim every day: Size {
-    any i in 0..result.size {
-      every j in 0..result.size { has_day(result[j], day) == (j == i) }
+  // For each sex, every age in whole days is in exactly one row.
+  claim every sex: Sex {
+    every day: Size {
+      any i in 0..result.size {
+        every j in 0..result.size {
+          (result[j].sex.has(sex) and has_day(result[j], day)) == (j == i)
+        }
+      }
     }
   }
 
+  // Shared rows come first, then female, then male. A test without sexes has only shared ones.
+  claim every i in 1..result.size { Int(result[i - 1].sex) <= Int(result[i].sex) }
+  claim plan.study.has_sexes() or every it in result { it.sex is :both }
+
   // Each row says what's so of its band.
-  claim result.size == plan.female.bands.size and every i, band in plan.female.bands {
-    result[i].number == i + 1 and tells_of(result[i], band, plan)
+  claim result.size == plan.row_count() and every i in 0..result.size {
+    result[i].number == i + 1 and tells_of(result[i], slot_at(plan, i), plan)
   }
 
   // No row looks better or worse than the verdict allows.
   claim result.all(it => it.is_within) == plan.is_within(plan.study.settings.tolerance)
-  claim any it in result { it.miss == fixed_point_text(plan.female.worst.size, 1) + "%" }
+  claim any it in result { it.miss == fixed_point_text(plan.worst_size(), 1) + "%" }
 
-  // Every pin starts a row, which is marked.
-  claim every pin in plan.study.pins {
-    any it in result { it.first_day == pin and it.is_pinned }
-  }
-
-  all = List.filled_by(plan.female.bands.size, i => row(plan, i))
-  prove every day: Size {
-    every j in 0..all.size { has_day(all[j], day) == (j == plan.female.position_of(day)) }
-  }
-
-  // The row that has the worst day shows the worst miss.
-  prove every i, band in plan.female.bands {
-    if is_miss_of(plan.female.days, band, plan.female.worst) {
-      all[i].miss == fixed_point_text(plan.female.worst.size, 1) + "%"
+  // For each sex, every pin starts a row, which is marked.
+  claim every sex: Sex {
+    every pin in plan.study.pins {
+      any it in result { it.sex.has(sex) and it.first_day == pin and it.is_pinned }
     }
-  } by {
-    prove not follows(plan.female.days, band, plan.female.worst.size - 1)
   }
 
-  all
+  List.filled_by(plan.row_count(), i => row(plan, i))
 }
 
 spec fn has_day(row: Row, day: Int) -> Bool {
   row.first_day <= day and (row.last_day is not some(last) or day <= last)
 }
 
-spec fn tells_of(row: Row, band: Band, plan: Plan) -> Bool {
-  settings = plan.study.settings
-  row.first_day == band.from
-    and row.last_day == plan.female.last_day_of(band)
+spec fn tells_of(row: Row, slot: Slot, plan: Plan) -> Bool {
+  (band, settings) = (slot.band, plan.study.settings)
+  row.sex == slot.sex
+    and row.first_day == band.from
+    and row.last_day == plan.last_day_of(band)
     and has_its_ages_in_words(row)
     and row.lower == fixed_point_text(band.lower, settings.places)
     and row.upper == fixed_point_text(band.upper, settings.places)
-    and row.is_within == follows(plan.female.days, band, settings.tolerance.units)
+    and row.is_within == slot.follows(plan, settings.tolerance.units)
     and row.is_pinned == plan.study.pins.has(row.first_day)
-    and is_note_for(row.note, plan, band)
+    and is_note_for(row.note, plan, slot)
     and any tenths: Int {
       row.miss == fixed_point_text(tenths, 1) + "%"
-        and follows(plan.female.days, band, tenths)
-        and not follows(plan.female.days, band, tenths - 1)
+        and slot.follows(plan, tenths)
+        and not slot.follows(plan, tenths - 1)
     }
 }
 
@@ -92,24 +92,26 @@ spec fn has_its_ages_in_words(row: Row) -> Bool {
 }
 
 fn row(plan: Plan, position: Size) -> Row {
-  proved require position < plan.female.bands.size
-  claim result.number == position + 1 and tells_of(result, plan.female.bands[position], plan)
+  proved require position < plan.row_count()
+  claim result.number == position + 1 and tells_of(result, slot_at(plan, position), plan)
 
-  band = plan.female.bands[position]
-  last_day = plan.female.last_day_of(band)
-  miss = worst_of_band(plan.female.days, band).size
+  slot = slot_at(plan, position)
+  band = slot.band
+  last_day = plan.last_day_of(band)
+  miss = slot.miss(plan)
   Row {
     number: position + 1,
     from: age.write(band.from),
     until: last_day.map(day => age.write(day + 1)),
+    sex: slot.sex,
     first_day: band.from,
     last_day,
     lower: write_steps(band.lower, plan.study.settings.places),
     upper: write_steps(band.upper, plan.study.settings.places),
     miss: write_percent(miss),
     is_within: miss <= plan.study.settings.tolerance.units,
-    is_pinned: plan.female.days[band.from].edge is :pinned,
-    note: notes.note(plan, band),
+    is_pinned: plan.study.pins.any(pin => pin == band.from),
+    note: notes.note(plan, slot),
   }
 }
 

@@ -2,7 +2,7 @@
 import csv
 import ./plan { Plan }
 import ./report { Row, rows }
-import ./study { Settings }
+import ./study { Study }
 import ./wording
 
 pub fn write(plan: Plan, separator: csv.Separator) -> Text {
@@ -11,7 +11,7 @@ pub fn write(plan: Plan, separator: csv.Separator) -> Text {
     lines(plan).get(csv.Writer.write_row.calls.size) == some(cells)
   }
 
-  claim csv.Writer.write_row.calls.size == plan.female.bands.size + 1
+  claim csv.Writer.write_row.calls.size == plan.row_count() + 1
 
   var out = csv.Writer.for_people(separator)
   for line in lines(plan) { out.write_row(line) }
@@ -20,19 +20,20 @@ pub fn write(plan: Plan, separator: csv.Separator) -> Text {
 
 // The headings, and then the rows. Each row names the test, so that it makes sense by itself.
 fn lines(plan: Plan) -> List<List<Text>> {
-  claim result.size == plan.female.bands.size + 1
-  claim every i, row in rows(plan) {
-    is_line_for(result[i + 1], result[0], row, plan.study.settings)
-  }
+  claim result.size == plan.row_count() + 1
+  claim every i, row in rows(plan) { is_line_for(result[i + 1], result[0], row, plan.study) }
 
-  settings = plan.study.settings
-  var all: List<List<Text>> = [headings(settings)]
-  for row in rows(plan) { all.push(cells_of(row, settings)) }
+  var all: List<List<Text>> = [headings(plan.study)]
+  for row in rows(plan) { all.push(cells_of(row, plan.study)) }
   all
 }
 
-fn headings(settings: Settings) -> List<Text> {
-  [
+// Only a test that has sexes has a column for them, which follows the ages.
+const sex_column = 3
+
+fn headings(study: Study) -> List<Text> {
+  settings = study.settings
+  var all: List<Text> = [
     "Test",
     "Band",
     "Ages",
@@ -46,16 +47,21 @@ fn headings(settings: Settings) -> List<Text> {
     "Pinned",
     "Note",
   ]
+  if study.has_sexes() { all.insert(sex_column, "Sex") }
+  all
 }
 
-fn cells_of(row: Row, settings: Settings) -> List<Text> {
-  claim is_line_for(result, headings(settings), row, settings)
+fn cells_of(row: Row, study: Study) -> List<Text> {
+  claim is_line_for(result, headings(study), row, study)
 
-  [
+  settings = study.settings
+  var all: List<Text> = [
     settings.name, "{row.number}", row.ages(), "{row.first_day}",
     row.last_day.map(day => "{day}") else "", row.lower, row.upper, settings.unit, row.miss,
     yes_or_no(row.is_within), yes_or_no(row.is_pinned), row.note,
   ]
+  if study.has_sexes() { all.insert(sex_column, row.sex.label) }
+  all
 }
 
 fn yes_or_no(answer: Bool) -> Text {
@@ -63,8 +69,14 @@ fn yes_or_no(answer: Bool) -> Text {
 }
 
 // Each of the row's values is under its own heading.
-spec fn is_line_for(cells: [Text], heads: [Text], row: Row, settings: Settings) -> Bool {
+spec fn is_line_for(cells: [Text], heads: [Text], row: Row, study: Study) -> Bool {
+  settings = study.settings
   cells.size == heads.size
+    and (if study.has_sexes() {
+      is_under(cells, heads, "Sex", row.sex.label)
+    } else {
+      cells.size == 12
+    })
     and is_under(cells, heads, "Test", settings.name)
     and is_under(cells, heads, "Unit", settings.unit)
     and is_under(cells, heads, "Band", signed_decimal(row.number))

@@ -1,9 +1,11 @@
 import ./age { Age }
 import ./amount { Exact, to_grains }
-import ./helpers { point, points_of, steady_study, without_sexes }
+import ./helpers { point, points_of, steady_study, with_sexes, without_sexes }
 import ./notes
 import ./points { Point }
-import ./study { BandCount, Study }
+import ./sexes { Sex }
+import ./slots { Slot }
+import ./study { BandCount, Settings, Study }
 
 fn read_back(plan: Plan, separator: csv.Separator) -> List<List<Text>> {
   csv.rows(write(plan, separator), separator)
@@ -27,32 +29,49 @@ test "whoever types the text in gets the bands back, whatever the test is called
   pins: List<Age>,
   settings: Settings,
   most_bands: BandCount,
+  parting: Age?,
   has_tabs: Bool,
 ) {
-  var study = Study(settings, without_sexes([first] + more), most_bands: most_bands)
+  set_time_limit(120s)
+  values = each(without_sexes([first] + more), with_sexes(first, more))
+  var study = Study(settings, values, most_bands: most_bands)
+  study.fix_parting(parting) catch _ {}
   for pin in pins {
     study.pin(pin) catch _ {}
   }
 
   plan = Plan(study)
-  table = read_back(plan, if has_tabs { '\t' } else { ',' })
-  expect table.size == plan.female.bands.size + 1
-  var next_day: Int? = 0
-  for i, band in plan.female.bands {
-    [name, _, span, first_day, last_day, lower, upper, unit, _, _, pinned, note] =
-      table[i + 1] else panic("a row has twelve cells")
-    expect (csv.unescape_formula(name), csv.unescape_formula(unit))
-      == (settings.name, settings.unit)
-    expect first_day.to_int() == next_day and next_day == some(band.from)
-    expect days_in(span) == (first_day.to_int(), last_day.to_int())
-    expect grains_in(lower, settings) == band.lower * 1000
-    expect grains_in(upper, settings) == band.upper * 1000
-    expect (pinned == "yes") == study.pins.any(pin => pin == band.from)
-    expect note == notes.note(plan, band)
-    next_day = last_day.to_int().map(day => day + 1)
+  var table = read_back(plan, if has_tabs { '\t' } else { ',' })
+  var sexes = List<Text>()
+  for edit cells in table {
+    sexes.push(if values.has_sexes() { cells.remove(3) } else { "Both" })
   }
 
-  expect next_day is none
+  expect table.size == plan.row_count() + 1 and sexes[1..] == sexes[1..].sorted()
+  for sex in Sex.all {
+    numbers = List
+      .filled_by(table.size - 1, i => i + 1)
+      .filter(number => sexes[number] == "Both" or sexes[number] == sex.label)
+    expect numbers.size == plan.of(sex).bands.size
+    var next_day: Int? = 0
+    for i, band in plan.of(sex).bands {
+      [name, number, span, first_day, last_day, lower, upper, unit, _, _, pinned, note] =
+        table[numbers[i]] else panic("a row has twelve other cells")
+      expect (csv.unescape_formula(name), csv.unescape_formula(unit))
+        == (settings.name, settings.unit)
+      expect number == "{numbers[i]}"
+      expect first_day.to_int() == next_day and next_day == some(band.from)
+      expect days_in(span) == (first_day.to_int(), last_day.to_int())
+      expect grains_in(lower, settings) == band.lower * 1000
+      expect grains_in(upper, settings) == band.upper * 1000
+      expect (pinned == "yes") == study.pins.any(pin => pin == band.from)
+      expect note
+        == notes.note(plan, Slot { sex: if i < plan.shared { :both } else { sex.alone }, band })
+      next_day = last_day.to_int().map(day => day + 1)
+    }
+
+    expect next_day is none
+  }
 }
 
 test "a name can't shift the columns or run as a formula, and a negative limit stays a number" {

@@ -6,13 +6,27 @@ import ./plan { Plan }
 import ./points { Point }
 
 pub spec fn is_followed(plan: Plan, value: Point) -> Bool {
-  plan.female.curves.are_close_to(value, plan.study.settings.tolerance.units)
+  is_close_for_each(plan, value, plan.study.settings.tolerance.units)
+}
+
+spec fn is_close_for_each(plan: Plan, value: Point, tolerance: Int) -> Bool {
+  (value.sex is :male or plan.female.curves.are_close_to(value, tolerance))
+    and (value.sex is :female or plan.male.curves.are_close_to(value, tolerance))
+}
+
+// A value's Off curve figure. One for both sexes takes the worse of its two.
+pub fn distance(plan: Plan, value: Point) -> Int {
+  claim every tolerance: Int {
+    (result <= tolerance) == is_close_for_each(plan, value, tolerance)
+  }
+
+  plan.worse_for(value.sex, track => track.curves.distance_to(value))
 }
 
 pub fn is_stray(plan: Plan, value: Point) -> Bool {
   claim result == not is_followed(plan, value)
 
-  plan.female.curves.distance_to(value) > plan.study.settings.tolerance.units
+  distance(plan, value) > plan.study.settings.tolerance.units
 }
 
 pub fn farthest(plan: Plan, values: [Point]) -> Point? {
@@ -21,17 +35,18 @@ pub fn farthest(plan: Plan, values: [Point]) -> Point? {
     values.has(found) and every other in values { not outranks(plan, other, found) }
   }
 
-  values.max_by(value => (plan.female.curves.distance_to(value), -value.age))
+  values.max_by(value => (distance(plan, value), -value.age, value.sex is :female))
 }
 
-// The first value is further off the curves, or is as far and younger.
+// The first value is further off the curves, or is as far and listed first: younger, and then
+// female.
 pub spec fn outranks(plan: Plan, first: Point, second: Point) -> Bool {
-  further = plan.female.curves.distance_to(first) - plan.female.curves.distance_to(second)
-  further > 0 or (further == 0 and first.age < second.age)
+  further = distance(plan, first) - distance(plan, second)
+  further > 0 or (further == 0 and first.comes_before(second))
 }
 
 pub fn describe(plan: Plan, value: Point) -> Text {
-  "The value at {age.write(value.age)} is {write_percent(plan.female.curves.distance_to(value))} off the curves."
+  "The {value.sex.qualify("value")} at {age.write(value.age)} is {write_percent(distance(plan, value))} off the curves."
 }
 
 pub fn warning(plan: Plan) -> Text? {
@@ -44,6 +59,7 @@ pub fn warning(plan: Plan) -> Text? {
     return "1 reference value is outside the tolerance. {describe(plan, worst)}"
   }
 
-  distance = write_percent(plan.female.curves.distance_to(worst))
-  "{strays.size} reference values are outside the tolerance. The farthest, at {age.write(worst.age)}, is {distance} off the curves."
+  figure = write_percent(distance(plan, worst))
+  which = if worst.sex is :both { "at" } else { "the {worst.sex.name} value at" }
+  "{strays.size} reference values are outside the tolerance. The farthest, {which} {age.write(worst.age)}, is {figure} off the curves."
 }

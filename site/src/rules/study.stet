@@ -121,12 +121,43 @@ fn check_room(pins: [Age], parting: Age?, most_bands: BandCount) {
 }
 
 // The youngest and oldest ages that the curves were shaped for. Outside them, they're only level.
-pub fn Study.shaped_ages(self) -> (Age, Age) {
-  claim every handle in @handles.list { result.0 <= handle.age <= result.1 }
-  claim any handle in @handles.list { handle.age == result.0 }
-  claim any handle in @handles.list { handle.age == result.1 }
+// For both sexes, an age only counts if it does for each.
+pub fn Study.shaped_ages(self, sexes: Sexes) -> (Age, Age) {
+  claim every day: Int {
+    (day >= result.0) == every sex: Sex {
+      if sexes.has(sex) { @has_handle_by(sex, day) }
+    }
+  }
 
-  (@handles.list[0].age, @handles.oldest())
+  claim every day: Int {
+    (day <= result.1) == every sex: Sex {
+      if sexes.has(sex) { @has_handle_from(sex, day) }
+    }
+  }
+
+  (hers, his) = (@handle_ages(:female), @handle_ages(:male))
+  match sexes {
+    :female => hers
+    :male => his
+    :both => (max(hers.0, his.0), min(hers.1, his.1))
+  }
+}
+
+fn Study.handle_ages(self, sex: Sex) -> (Age, Age) {
+  claim every day: Int { (day >= result.0) == @has_handle_by(sex, day) }
+  claim every day: Int { (day <= result.1) == @has_handle_from(sex, day) }
+
+  first = @handles.list.first_where(it => it.sex.has(sex)) else panic("each sex has a handle")
+  last = @handles.list.last_where(it => it.sex.has(sex)) else panic("each sex has a handle")
+  (first.age, last.age)
+}
+
+pub spec fn Study.has_handle_by(self, sex: Sex, day: Int) -> Bool {
+  any handle in @handles.list { handle.sex.has(sex) and handle.age <= day }
+}
+
+pub spec fn Study.has_handle_from(self, sex: Sex, day: Int) -> Bool {
+  any handle in @handles.list { handle.sex.has(sex) and handle.age >= day }
 }
 
 // The last day that's searched and drawn. The curves are level from there on.

@@ -39,7 +39,7 @@ pub fn verdict(plan: Plan) -> Text {
 
 // The bands cover every age, which makes them look better founded than they may be.
 pub fn caution(study: Study) -> Text {
-  (youngest, oldest) = study.shaped_ages()
+  (youngest, oldest) = study.shaped_ages(:both)
   under = if youngest > 0 { "under {age.write(youngest)} or " } else { "" }
   "The bands cover every age, but nothing here describes ages {under}past {age.write(oldest)}."
 }
