@@ -10,6 +10,7 @@ import ./desk
 import ./panels/band_table { BandTable }
 import ./panels/controls { Controls }
 import ./panels/jump_table { JumpTable }
+import ./panels/parting_field
 import ./panels/pins
 import ./panels/reference_table { ReferenceTable }
 import ./panels/sign_off { SignOff }
@@ -19,13 +20,14 @@ import ./panels/verdict { Verdict }
 import ./rules/study
 import ./shelf
 
-// Pinned edges never move. Whatever a handler saves goes through `desk.keep`, which is proved to
-// keep every pin, unless it's a pin's own button, Undo or Redo, or the opening of another test.
-// The shelf saves under a key of its own.
+// Pinned edges never move, and nor does a fixed parting. Whatever a handler saves goes through
+// `desk.keep`, which is proved to keep them, unless it's a pin's own button, the parting's own
+// field, Undo or Redo, or the opening of another test. The shelf saves under a key of its own.
 claim never uses Storage.set except [desk.settle, desk.undo_change, desk.redo_change, shelf.put]
-claim never uses desk.settle except [desk.keep, desk.unpin, desk.open]
+claim never uses desk.settle except [desk.keep, desk.unpin, desk.fix_parting, desk.open]
 claim never uses desk.keep except [desk.change]
 claim never uses desk.unpin except [pins.PinButton]
+claim never uses desk.fix_parting except [parting_field.PartingField]
 claim never uses study.Study.pin except [pins.PinButton, pins.PinForm, desk.apply]
 claim never uses desk.undo_change except [top_bar.UndoButtons, press]
 claim never uses desk.redo_change except [top_bar.UndoButtons, press]

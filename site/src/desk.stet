@@ -46,6 +46,13 @@ pub fn unpin(day: Age) {
   settle(next)
 }
 
+pub fn fix_parting(day: Age?) {
+  claim catch_up called
+
+  if not was_current() { return }
+  settle(changed((edit study) => study.fix_parting(day)) else return)
+}
+
 // Replaces the open study with another.
 pub fn open(next: Study) {
   claim catch_up called

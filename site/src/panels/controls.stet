@@ -3,6 +3,7 @@ import widgets/toasts
 import ../desk
 import ../rules/sheet
 import ../rules/study { BandCount, Basis, Spacing, band_limit }
+import ./parting_field { PartingField }
 import ./pins { PinForm }
 import ./trade_offs { TradeOffs }
 
@@ -75,5 +76,6 @@ pub view Controls() {
     </label>
     <p class="hint" id="spacing-detail">{@settings.spacing.detail}</p>
     <PinForm/>
+    <PartingField/>
   </section>
 }

@@ -23,6 +23,7 @@ pub view Verdict() {
       " worst miss, as a share of {@settings.basis.label}"
     </p>
     <p class="where">{wording.worst_place(desk.plan)}</p>
+    if desk.study.has_sexes() { <p class="parting">{wording.parting(desk.plan)}</p> }
     <Advice/>
   </section>
 }

@@ -86,6 +86,27 @@ pub fn Plan.parting(self) -> Size? {
 
 pub fn Plan.worst_size(self) -> Int { max(@female.worst.size, @male.worst.size) }
 
+// The track that has the worst miss. A tie goes to the younger, and then to the female.
+pub fn Plan.worst_track(self) -> read Track {
+  claim result.worst.size == @worst_size() and identical(result, @of(result.sex))
+
+  (hers, his) = (@female.worst, @male.worst)
+  if (his.size, hers.day) > (hers.size, his.day) { @male } else { @female }
+}
+
+// It's for both sexes if they share that day's band and curves.
+pub fn Plan.whose_worst(self) -> Sexes {
+  claim every sex: Sex {
+    if result.has(sex) { @of(sex).worst.size == @worst_size() }
+  }
+
+  day = @female.worst.day
+  is_alike = @female.worst == @male.worst
+    and day < end_of(@female.bands, @shared)
+    and @female.days[day] == @male.days[day]
+  if is_alike { :both } else { @worst_track().sex.alone }
+}
+
 // Both sexes' bands are close to their curves on every day.
 pub spec fn Plan.follows(self, tolerance: Int) -> Bool {
   all_follow(@female.days, @female.bands, tolerance)

@@ -37,6 +37,11 @@ pub fn verdict(plan: Plan) -> Text {
   }
 }
 
+pub fn parting(plan: Plan) -> Text {
+  day = plan.parting() else return "The sexes never part."
+  "The sexes part at {age.write(day)}{if plan.study.parting is none { "" } else { ", which is fixed" }}."
+}
+
 // The bands cover every age, which makes them look better founded than they may be.
 pub fn caution(study: Study) -> Text {
   (youngest, oldest) = study.shaped_ages(:both)
@@ -46,15 +51,21 @@ pub fn caution(study: Study) -> Text {
 
 // Says where the worst miss is, and what it would do to a result.
 pub fn worst_place(plan: Plan) -> Text {
-  (worst, settings) = (plan.female.worst, plan.study.settings)
+  track = plan.worst_track()
+  (worst, settings) = (track.worst, plan.study.settings)
   if worst.size == 0 { return "The bands match the curves at every age." }
-  curves = plan.female.curves.on(worst.day)
+  curves = track.curves.on(worst.day)
   limit = with_unit(write_steps(worst.limit, settings.places), settings)
   curve = write_grains(curves.limit(worst.side), settings.places)
-  place =
-    "At {age.write(worst.day)} the {worst.side.name} limit is {limit}, and its curve is at {curve}."
+  whose = if plan.study.has_sexes() {
+    "The worst miss is for {plan.whose_worst().in_words}. "
+  } else {
+    ""
+  }
+
+  place = "{whose}At {age.write(worst.day)} the {worst.side.name} limit is {limit}, and its curve is at {curve}."
   beyond = if worst.side is :lower { Flag.low } else { :high }
-  widest = disagreements(curves, interval_of(plan.female.band_at(worst.day)))
+  widest = disagreements(curves, interval_of(track.band_at(worst.day)))
       .filter(it => it.change.first == beyond or it.change.second == beyond)
       .max_by(it => it.most - it.least)
     else return place
