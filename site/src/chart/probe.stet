@@ -25,7 +25,7 @@ pub view Probe() {
       <strong>
         "{wording.with_unit(amount.write(value), desk.study.settings)} at {age.write(day)}"
       </strong>
-      <Readings day={day} value={value}/>
+      <Readings sex={:female} day={day} value={value}/>
     </div>
   }
 }

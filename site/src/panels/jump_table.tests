@@ -1,7 +1,7 @@
 import test_tabs { css }
-import ../rules/helpers { point, points_of, steady_study }
+import ../rules/helpers { point, points_of, split_rows, steady_study }
 import ../rules/study { Settings, Study }
-import ../visits { cells, open_with }
+import ../visits { cells, enter, open_with, start_with }
 
 with test_tabs
 
@@ -28,4 +28,19 @@ test "a fall in one limit is measured against the younger band" {
 
 test "one band has no jumps" {
   expect open_with(steady_study(most_bands: 1)).is_visible("With one band, there are no jumps.")
+}
+
+test "a shared edge has one jump, and the parting has one for each sex" {
+  tab = start_with(split_rows)
+  enter(tab, "Pin an edge at", "1 y")
+  expect cells(tab, ".jump-table").map(row => row.cut_text("% | ").0) == [
+    "1st birthday | Both | no change | no change | 0.0",
+    "12th birthday | Female | 10 → 12 | 20 → 22 | 20.0",
+    "12th birthday | Male | 10 → 30 | 20 → 40 | 200.0",
+  ]
+}
+
+test "sexes that part at birth have no jump there" {
+  tab = start_with("birth, F, 1, 2\nbirth, M, 5, 6")
+  expect tab.is_visible("With one band for each sex, there are no jumps.")
 }

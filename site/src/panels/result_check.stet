@@ -3,10 +3,11 @@ import ../desk
 import ../rules/age { Age }
 import ../rules/amount { Amount }
 import ../rules/lookup { look_up }
+import ../rules/sexes { Sex }
 
-pub view Readings(day: Age, value: Amount) {
+pub view Readings(sex: Sex, day: Age, value: Amount) {
   <ul class="readings">
-    for reading in look_up(desk.plan, day, value) key reading.source {
+    for reading in look_up(desk.plan, sex, day, value) key reading.source {
       <li>
         <span>"{reading.source}: {reading.limits} "</span>
         <span
@@ -30,7 +31,16 @@ pub view ResultCheck() {
     <label>"at the age of" <input placeholder="such as 9 y" value={edit @typed_age}/></label>
     <div role="status">
       if age.read(@typed_age) is some(day) and amount.read(@typed_value) is some(value) {
-        <Readings day={day} value={value}/>
+        if desk.study.has_sexes() {
+          for sex in Sex.all {
+            <div class="for-sex">
+              <strong>{sex.label}</strong>
+              <Readings sex={sex} day={day} value={value}/>
+            </div>
+          }
+        } else {
+          <Readings sex={:female} day={day} value={value}/>
+        }
       } else if not @typed_age.is_blank() or not @typed_value.is_blank() {
         <p class="hint">"Give a number, and an age with its unit."</p>
       }

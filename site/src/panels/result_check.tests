@@ -1,6 +1,6 @@
 import test_tabs { css }
-import ../rules/helpers { steady_study }
-import ../visits { open_with, point_to, text_of }
+import ../rules/helpers { split_rows, steady_study }
+import ../visits { open_with, point_to, start_with, text_of }
 
 with test_tabs
 
@@ -26,4 +26,16 @@ test "the mouse reads off a result until it leaves the chart" {
   expect tab.texts(css(".probe li")) == ["Band 2: 75 to 175 high", "Curves: 100.0 to 200.0 normal"]
   tab.hover("New test")
   expect tab.count(css(".probe")) == 0
+}
+
+test "a result is tried for each sex, against the row that the table gives it" {
+  tab = start_with(split_rows)
+  tab.type("Try a result of", "25")
+  tab.type("at the age of", "13 y")
+  expect tab.texts(css(".for-sex strong, .readings li")) == [
+    "Female", "Band 2: 12 to 22 high", "Curves: 12.0 to 22.0 high",
+    "Male", "Band 3: 30 to 40 low", "Curves: 30.0 to 40.0 low",
+  ]
+  tab.type("at the age of", "4382 d")
+  expect tab.texts(css(".readings li:first-child")) == List.filled(2, "Band 1: 10 to 20 high")
 }

@@ -2,7 +2,9 @@
 import ./amount { Places, write_steps }
 import ./bands { Band }
 import ./flags { Disagreement, are_disagreements, disagreements, interval_of }
+import ./plan { Plan }
 import ./points { Side }
+import ./sexes { Sex, Sexes }
 import ./track { Track }
 
 pub data Jump { key day: Int, before: Band, after: Band }
@@ -22,6 +24,24 @@ pub fn jumps(track: Track) -> List<Jump> {
     before: track.bands[i],
     after: track.bands[i + 1],
   })
+}
+
+pub data Listed { sex: Sexes, jump: Jump }
+
+// The jumps between shared bands, and then each sex's own, which begin with its jump at the
+// parting.
+pub fn listed(plan: Plan) -> List<Listed> {
+  claim every sex: Sex {
+    every jump: Jump {
+      jumps(plan.of(sex)).has(jump) == any it in result { it.sex.has(sex) and it.jump == jump }
+    }
+  }
+
+  (hers, his) = (jumps(plan.female), jumps(plan.male))
+  shared = max(plan.shared - 1, 0)
+  hers[..shared].map(jump => Listed { sex: :both, jump })
+    + hers[shared..].map(jump => Listed { sex: :female, jump })
+    + his[shared..].map(jump => Listed { sex: :male, jump })
 }
 
 // How far a limit moves, in steps.
