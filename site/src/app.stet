@@ -3,7 +3,7 @@ import icons { Icon }
 import widgets/shortcuts { Command }
 import widgets/toasts
 import widgets/tooltips
-import ./chart/chart { Chart, StretchSwitch }
+import ./chart/chart { Chart, SexSwitch, StretchSwitch }
 import ./chart/gestures
 import ./chart/handle_editor { HandleEditor }
 import ./desk
@@ -76,6 +76,7 @@ view Page() {
             <button class="ghost small screen-only" on.click={test_dialog.open(:revise)}>
               <Icon name={icons.pencil}/>"Edit test"
             </button>
+            <SexSwitch/>
             <StretchSwitch/>
           </header>
           <Chart/>

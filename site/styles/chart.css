@@ -24,6 +24,7 @@
 .band { fill: var(--band-fill) }
 .staircase { fill: none; stroke: var(--band); stroke-width: 1.5 }
 .curve { fill: none; stroke: var(--curve); stroke-width: 2.5; stroke-linejoin: round }
+.faint { fill: none; stroke: var(--curve); stroke-width: 2; stroke-dasharray: 5 4; opacity: 0.4 }
 
 .reference,
 .key-reference {
@@ -54,6 +55,7 @@
 .legend { display: flex; flex-wrap: wrap; gap: 0.25rem 1rem; margin: 0; padding: 0; list-style: none }
 .legend li { display: flex; align-items: center; gap: 0.4rem; margin: 0 }
 .key-curve { width: 1.1rem; border-top: 2.5px solid var(--curve) }
+.key-faint { width: 1.1rem; border-top: 2px dashed var(--curve); opacity: 0.4 }
 .key-band { width: 1.1rem; height: 0.7rem; background: var(--band-fill); border-block: 1.5px solid var(--band) }
 
 .missed { --shade: color-mix(in srgb, var(--missed) 55%, transparent) }
@@ -145,6 +147,9 @@
 .edge { position: absolute; inset-block: 0; width: 11px; translate: -50% 0; cursor: ew-resize; touch-action: none }
 .edge::before { content: ""; position: absolute; inset: 0 5px; border-left: 1px dotted var(--muted-foreground) }
 .edge:hover::before, .edge.pinned::before { border-left: 1.5px solid var(--band) }
+.edge.parts::before, .key-parting { border-left: 3px double var(--band) }
+.edge.parts::before { left: 4px }
+.key-parting { height: 0.8rem }
 .edge.pinned { cursor: not-allowed; touch-action: auto }
 
 .edge-labels { grid-area: strip; position: relative; height: 5.8rem; container-type: inline-size }

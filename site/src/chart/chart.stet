@@ -4,6 +4,7 @@ import ../rules/age
 import ../rules/amount { write_percent }
 import ../rules/flags { Change }
 import ../rules/points { Side }
+import ../rules/sexes { Sex }
 import ./edges { EdgeLabels, Edges, Jumps }
 import ./frame
 import ./gestures
@@ -12,7 +13,7 @@ import ./miss_strip { MissStrip }
 import ./probe { Probe }
 import ./tag { Tag }
 
-live shades = desk.plan.female.bands.flat_map(band => frame.scene.shades(band))
+live shades = frame.scene.track.bands.flat_map(band => frame.scene.shades(band))
 
 pub view Chart() {
   <figure class="chart">
@@ -40,6 +41,11 @@ pub view Chart() {
         <Gridlines/>
         <Shading/>
         <Bands/>
+        if frame.other_scene is some(other) {
+          for side in Side.all {
+            <polyline class="faint {side.name}" points={other.curve(side)}/>
+          }
+        }
         for side in Side.all {
           <Curve side={side}/>
         }
@@ -56,6 +62,12 @@ pub view Chart() {
       <ul class="legend">
         <li><span class="swatch key-reference"></span>"Reference values"</li>
         <li><span class="swatch key-curve"></span>"Curves"</li>
+        if desk.study.has_sexes() {
+          <li><span class="swatch key-faint"></span>"{frame.sex.other().label} curves"</li>
+        }
+        if desk.plan.parting() is some(day) and day > 0 {
+          <li><span class="swatch key-parting"></span>"The sexes part"</li>
+        }
         <li><span class="swatch key-band"></span>"Bands"</li>
         <li><span class="swatch key-jump"></span>"Jumps"</li>
         <li><span class="swatch missed"></span>"Abnormal, but not flagged"</li>
@@ -67,6 +79,18 @@ pub view Chart() {
       </ul>
     </figcaption>
   </figure>
+}
+
+pub view SexSwitch() {
+  if desk.study.has_sexes() {
+    <div class="segmented screen-only" role="group" aria-label="Sex on show">
+      for sex in Sex.all {
+        <button class="small" aria-pressed={sex == frame.sex} on.click={gestures.show_sex(sex)}>
+          {sex.label}
+        </button>
+      }
+    </div>
+  }
 }
 
 pub view StretchSwitch() {
@@ -88,7 +112,7 @@ view Gridlines() {
 }
 
 view Bands() {
-  for i, band in desk.plan.female.bands key i {
+  for i, band in frame.scene.track.bands key i {
     (left, top) = (frame.scene.left(band), frame.scene.y_of_limit(band, :upper))
     <rect
       class="band"
@@ -116,9 +140,9 @@ view Shading() {
 
 // A bracket from the curve to the band's limit, where they're furthest apart.
 view WorstMiss() {
-  worst = desk.plan.female.worst
-  on_curve = frame.values.y_of_grains(desk.plan.female.curves.on(worst.day).limit(worst.side))
-  on_band = frame.scene.y_of_limit(desk.plan.female.band_at(worst.day), worst.side)
+  worst = frame.scene.track.worst
+  on_curve = frame.values.y_of_grains(frame.scene.track.curves.on(worst.day).limit(worst.side))
+  on_band = frame.scene.y_of_limit(frame.scene.track.band_at(worst.day), worst.side)
   x = frame.ages.middle(worst.day)
 
   if worst.size > 0 {
@@ -129,14 +153,17 @@ view WorstMiss() {
       style.top="{top}%"
       style.height="{bottom - top}%"
     ></div>
-    text = "Worst miss {write_percent(worst.size)}"
+
+    // The verdict's miss may be the other sex's.
+    whose = if worst.size < desk.plan.worst_size() { frame.sex.alone } else { :both }
+    text = "Worst {whose.qualify("miss")} {write_percent(worst.size)}"
     <WorstTag tag={Tag { text, x, top, bottom, side: worst.side }}/>
   }
 }
 
 // It's placed for the narrowest chart on a phone and on anything else, and chart.css chooses.
 view WorstTag(tag: Tag) {
-  live rings = desk.study.handles.list.flat_map(
+  live rings = frame.handles.flat_map(
     handle => Side.all.map(
       side => (frame.ages.middle(handle.age), frame.values.y(handle.limit(side)))
     )
@@ -154,7 +181,7 @@ view WorstTag(tag: Tag) {
 }
 
 view References() {
-  for value in desk.study.references.for_sex(:female) key value.age {
+  for value in desk.study.references.for_sex(frame.sex) key value.age {
     for side in Side.all {
       <span
         class="reference"

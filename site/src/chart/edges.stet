@@ -8,16 +8,18 @@ import ./frame
 import ./gestures
 import ./labels
 
-live days = desk.plan.female.bands[1..].map(band => Age(band.from))
+live days = frame.scene.track.bands[1..].map(band => Age(band.from))
 
-// A pinned edge can't be taken hold of.
+// A pinned edge can't be taken hold of, and nor can a fixed parting.
 pub view Edges() {
   for day in @days {
+    is_held = desk.study.pins.has(day) or desk.study.fixed_parting() == some(day)
     <div
       class="edge"
-      class.pinned={desk.study.pins.has(day)}
+      class.pinned={is_held}
+      class.parts={desk.plan.parting() == some(day)}
       style.left="{frame.ages.edge(day)}%"
-      on.pointerdown={if not desk.study.pins.has(day) { gestures.touch(:edge(day)) }}
+      on.pointerdown={if not is_held { gestures.touch(:edge(day)) }}
     ></div>
   }
 }
@@ -49,7 +51,7 @@ pub view EdgeLabels() {
 
 // How far each limit jumps at each edge.
 pub view Jumps() {
-  for jump in jumps(desk.plan.female) {
+  for jump in jumps(frame.scene.track) {
     for side in Side.all {
       if jump.shift(side) != 0 { <JumpMark jump={jump} side={side}/> }
     }

@@ -2,6 +2,7 @@
 import ../desk
 import ../rules/age { Age }
 import ../rules/points { Point, Side }
+import ../rules/sexes { Sex }
 import ../rules/study { Study }
 import ./frame
 import ./pulls
@@ -28,9 +29,21 @@ var held: Press? = none
 var chosen: Age? = none
 
 pub live is_dragging = @held?.drag is not none
-pub live selected = if @chosen is some(day) { desk.study.handles.at(day) } else { none }
+
+pub live selected = if @chosen is some(day) {
+  desk.study.handles.at(day, sex: frame.sex.alone)
+} else {
+  none
+}
 
 pub fn select(day: Age?) { @chosen = day }
+
+// Whatever was held or selected belongs to the sex that's leaving the chart.
+pub fn show_sex(sex: Sex) {
+  cancel()
+  @chosen = none
+  frame.show(sex)
+}
 
 // A piece of the chart says that it was pressed, just before the plot hears of it.
 pub fn touch(piece: Piece) { @touched = piece }
@@ -92,23 +105,25 @@ fn current_press(event: PointerEvent) -> Press? {
 
 fn grip_of(press: Press) -> Grip? {
   match press.piece {
-    :handle(position, side) => :handle(try desk.study.handles.list.get(position), side)
+    :handle(position, side) => :handle(try frame.handles.get(position), side)
     :curve(side) => {
       day = pulls.stop_at(frame.ages, 100.0 * press.start.x / press.start.width)
       :handle(try handle_for(day), side)
     }
-    :edge(day) if desk.plan.female.bands.any(band => band.from == day) => :edge(day)
+    :edge(day) if frame.scene.track.bands.any(band => band.from == day) => :edge(day)
     :edge(_) | :background => none
   }
 }
 
 // A new pair of handles on the curves, unless that age already has one.
 pub fn handle_for(day: Age) -> Point? {
-  desk.study.handles.at(day) else (try desk.plan.female.curves.handle_on(day))
+  if desk.study.handles.at(day, sex: frame.sex.alone) is some(handle) { return handle }
+  on_curves = try frame.scene.track.curves.handle_on(day)
+  on_curves.with_sex(desk.study.sex_of_new_handle(day, frame.sex))
 }
 
 pub fn focus_chosen(side: Side) {
-  position = desk.study.handles.list.find_where(it => some(it.age) == @chosen) else return
+  position = frame.handles.find_where(it => some(it.age) == @chosen) else return
   Window.focus(handle_id(position, side))
 }
 

@@ -1,6 +1,7 @@
 // The line under the chart, where handles can be added, and given exact values.
 import icons { Icon }
 import widgets/toasts
+import ../desk
 import ../rules/age
 import ../rules/amount
 import ../rules/points { Point }
@@ -68,6 +69,7 @@ view Fields(handle: Point) {
     gestures.replace_handle(handle.age, typed)
   }
 
+  if desk.study.has_sexes() { <span class="badge">"For {handle.sex.in_words}"</span> }
   <label>"Handles at" <input value={@day} on.change={set(value, @lower, @upper)}/></label>
   <label>
     "Lower"

@@ -1,5 +1,4 @@
 // The pieces of the chart that shape the curves.
-import ../desk
 import ../rules/age
 import ../rules/amount
 import ../rules/points { Point, Side }
@@ -18,7 +17,7 @@ pub view Curve(side: Side) {
 }
 
 pub view Handles() {
-  for position, handle in desk.study.handles.list key position {
+  for position, handle in frame.handles key position {
     for side in Side.all {
       <Handle position={position} handle={handle} side={side}/>
     }

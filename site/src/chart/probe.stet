@@ -24,8 +24,9 @@ pub view Probe() {
     <div class="probe screen-only" class.leftward={x > 60.0} style.left="{x}%" style.top="{y}%">
       <strong>
         "{wording.with_unit(amount.write(value), desk.study.settings)} at {age.write(day)}"
+        if desk.study.has_sexes() { ", {frame.sex.name}" }
       </strong>
-      <Readings sex={:female} day={day} value={value}/>
+      <Readings sex={frame.sex} day={day} value={value}/>
     </div>
   }
 }
