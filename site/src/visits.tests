@@ -66,8 +66,9 @@ pub fn first_days(tab: BrowserTab) -> List<Text> { tab.texts(css(".band-table td
 
 // Moves the pointer to percentages of the chart's width and height.
 pub fn point_to(tab: BrowserTab, x: F64, y: F64) {
-  box = tab.bounding_box(css(".plot"))
-  tab.point_at(css(".plot"), box.width * x / 100.0, box.height * y / 100.0)
+  plot = css(".stage > .chart .plot")
+  box = tab.bounding_box(plot)
+  tab.point_at(plot, box.width * x / 100.0, box.height * y / 100.0)
 }
 
 pub fn press_at(tab: BrowserTab, x: F64, y: F64) {

@@ -147,8 +147,8 @@
 .edge { position: absolute; inset-block: 0; width: 11px; translate: -50% 0; cursor: ew-resize; touch-action: none }
 .edge::before { content: ""; position: absolute; inset: 0 5px; border-left: 1px dotted var(--muted-foreground) }
 .edge:hover::before, .edge.pinned::before { border-left: 1.5px solid var(--band) }
-.edge.parts::before, .key-parting { border-left: 3px double var(--band) }
-.edge.parts::before { left: 4px }
+.edge.parts::before, .key-parting { border-left: 3px solid var(--band); opacity: 0.5 }
+.edge.parts::before { inset-inline: 4px }
 .key-parting { height: 0.8rem }
 .edge.pinned { cursor: not-allowed; touch-action: auto }
 

@@ -52,7 +52,7 @@ h2 { font-size: 1.05rem }
   .bench { grid-template-columns: minmax(0, 1fr) }
 }
 
-.evidence { display: grid; grid-template-columns: minmax(0, 3fr) minmax(0, 2fr); gap: 1rem }
+.evidence { display: grid; grid-template-columns: minmax(0, 4fr) minmax(0, 3fr); gap: 1rem }
 
 @media (width < 82rem) {
   .evidence { grid-template-columns: minmax(0, 1fr) }

@@ -1,8 +1,9 @@
-.sign-off { display: none }
+.sign-off, .print-only { display: none }
 
 @media print {
   html, body { background: white; font-size: 12px }
   .screen-only, .pin[aria-pressed="false"]:not(.edge-label .pin) { display: none !important }
+  .print-only { display: block }
   main { display: block; padding: 0 }
   .bench, .evidence, .sidebar { display: block }
   .panel { padding: 0.75rem 0; border: 0; border-radius: 0; break-inside: avoid }

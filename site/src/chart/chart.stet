@@ -11,14 +11,31 @@ import ./gestures
 import ./handles { Curve, Handles }
 import ./miss_strip { MissStrip }
 import ./probe { Probe }
+import ./shapes { Scene, Shade }
 import ./tag { Tag }
 
-live shades = frame.scene.track.bands.flat_map(band => frame.scene.shades(band))
-
+// A printout has a chart for each sex, female first.
 pub view Chart() {
+  if frame.sex is :male { <OtherSex/> }
+  <Figure scene={frame.scene} other={frame.other_scene}/>
+  if frame.sex is :female { <OtherSex/> }
+}
+
+// Nobody prints during a drag, so it needn't follow one.
+view OtherSex() {
+  if frame.other_scene is some(scene) and not gestures.is_dragging {
+    <div class="print-only"><Figure scene={scene} other={frame.scene}/></div>
+  }
+}
+
+view Figure(scene: Scene, other: Scene?) {
+  live sex = scene.track.sex
+  live shades = scene.track.bands.flat_map(band => scene.shades(band))
+
+  if other is not none { <h2 class="print-only">{@sex.label}</h2> }
   <figure class="chart">
-    <span id="focus-rest" tabindex="-1"></span>
-    <EdgeLabels/>
+    if @sex == frame.sex { <span id="focus-rest" tabindex="-1"></span> }
+    <EdgeLabels scene={scene}/>
     <ValueLabels/>
     <div
       class="plot"
@@ -31,7 +48,7 @@ pub view Chart() {
       on.pointerup={gestures.end(event)}
       on.pointercancel={gestures.cancel()}
     >
-      <Edges/>
+      <Edges scene={scene}/>
       <svg
         viewBox="0 0 100 100"
         preserveAspectRatio="none"
@@ -39,31 +56,33 @@ pub view Chart() {
         aria-label="The limit curves and the bands, by age"
       >
         <Gridlines/>
-        <Shading/>
-        <Bands/>
-        if frame.other_scene is some(other) {
+        <Shading shades={@shades}/>
+        <Bands scene={scene}/>
+        if other is some(faint) {
           for side in Side.all {
-            <polyline class="faint {side.name}" points={other.curve(side)}/>
+            <polyline class="faint {side.name}" points={faint.curve(side)}/>
           }
         }
         for side in Side.all {
-          <Curve side={side}/>
+          <Curve scene={scene} side={side}/>
         }
       </svg>
-      <Jumps/>
-      <References/>
-      <WorstMiss/>
-      <Handles/>
-      <Probe/>
+      <Jumps scene={scene}/>
+      <References sex={@sex}/>
+      <WorstMiss scene={scene}/>
+      if @sex == frame.sex {
+        <Handles/>
+        <Probe/>
+      }
     </div>
     <AgeLabels/>
-    <MissStrip scene={frame.scene}/>
+    <MissStrip scene={scene}/>
     <figcaption>
       <ul class="legend">
         <li><span class="swatch key-reference"></span>"Reference values"</li>
         <li><span class="swatch key-curve"></span>"Curves"</li>
         if desk.study.has_sexes() {
-          <li><span class="swatch key-faint"></span>"{frame.sex.other().label} curves"</li>
+          <li><span class="swatch key-faint"></span>"{@sex.other().label} curves"</li>
         }
         if desk.plan.parting() is some(day) and day > 0 {
           <li><span class="swatch key-parting"></span>"The sexes part"</li>
@@ -111,19 +130,19 @@ view Gridlines() {
   }
 }
 
-view Bands() {
-  for i, band in frame.scene.track.bands key i {
-    (left, top) = (frame.scene.left(band), frame.scene.y_of_limit(band, :upper))
+view Bands(scene: Scene) {
+  for i, band in scene.track.bands key i {
+    (left, top) = (scene.left(band), scene.y_of_limit(band, :upper))
     <rect
       class="band"
       x={left}
       y={top}
-      width={frame.scene.right(band) - left}
-      height={frame.scene.y_of_limit(band, :lower) - top}
+      width={scene.right(band) - left}
+      height={scene.y_of_limit(band, :lower) - top}
     />
   }
   for side in Side.all {
-    <polyline class="staircase {side.name}" points={frame.scene.staircase(side)}/>
+    <polyline class="staircase {side.name}" points={scene.staircase(side)}/>
   }
 }
 
@@ -132,17 +151,17 @@ fn shade_class(change: Change) -> Literal {
   if change.first is :normal { "false-flag" } else { "opposite" }
 }
 
-view Shading() {
-  for i, shade in @shades key i {
+view Shading(shades: List<Shade>) {
+  for i, shade in shades key i {
     <polygon class={shade_class(shade.change)} points={shade.outline}/>
   }
 }
 
 // A bracket from the curve to the band's limit, where they're furthest apart.
-view WorstMiss() {
-  worst = frame.scene.track.worst
-  on_curve = frame.values.y_of_grains(frame.scene.track.curves.on(worst.day).limit(worst.side))
-  on_band = frame.scene.y_of_limit(frame.scene.track.band_at(worst.day), worst.side)
+view WorstMiss(scene: Scene) {
+  worst = scene.track.worst
+  on_curve = frame.values.y_of_grains(scene.track.curves.on(worst.day).limit(worst.side))
+  on_band = scene.y_of_limit(scene.track.band_at(worst.day), worst.side)
   x = frame.ages.middle(worst.day)
 
   if worst.size > 0 {
@@ -155,15 +174,15 @@ view WorstMiss() {
     ></div>
 
     // The verdict's miss may be the other sex's.
-    whose = if worst.size < desk.plan.worst_size() { frame.sex.alone } else { :both }
+    whose = if worst.size < desk.plan.worst_size() { scene.track.sex.alone } else { :both }
     text = "Worst {whose.qualify("miss")} {write_percent(worst.size)}"
-    <WorstTag tag={Tag { text, x, top, bottom, side: worst.side }}/>
+    <WorstTag sex={scene.track.sex} tag={Tag { text, x, top, bottom, side: worst.side }}/>
   }
 }
 
 // It's placed for the narrowest chart on a phone and on anything else, and chart.css chooses.
-view WorstTag(tag: Tag) {
-  live rings = frame.handles.flat_map(
+view WorstTag(sex: Sex, tag: Tag) {
+  live rings = desk.study.handles.for_sex(sex).flat_map(
     handle => Side.all.map(
       side => (frame.ages.middle(handle.age), frame.values.y(handle.limit(side)))
     )
@@ -180,8 +199,8 @@ view WorstTag(tag: Tag) {
   </div>
 }
 
-view References() {
-  for value in desk.study.references.for_sex(frame.sex) key value.age {
+view References(sex: Sex) {
+  for value in desk.study.references.for_sex(sex) key value.age {
     for side in Side.all {
       <span
         class="reference"

@@ -91,7 +91,7 @@ test "the strip shows each age's miss against the tolerance" {
   enter(tab, "Tolerance, %", "20")
   expect text_of(tab, ".worst-tag") == "Worst miss 50.0%"
   expect tab.attribute(css(".miss-strip line"), "y1") == some("60")
-  expect tab.attribute(css("#over-tolerance rect"), "height") == some("60")
+  expect tab.attribute(css("clipPath rect"), "height") == some("60")
 
   // The miss falls from 50% at birth to nothing at five years, and then rises again.
   outline = corners(tab, ".all-misses")

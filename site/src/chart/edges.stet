@@ -7,12 +7,13 @@ import ../rules/points { Side }
 import ./frame
 import ./gestures
 import ./labels
+import ./shapes { Scene }
 
-live days = frame.scene.track.bands[1..].map(band => Age(band.from))
+fn days_of(scene: Scene) -> List<Age> { scene.track.bands[1..].map(band => Age(band.from)) }
 
 // A pinned edge can't be taken hold of, and nor can a fixed parting.
-pub view Edges() {
-  for day in @days {
+pub view Edges(scene: Scene) {
+  for day in days_of(scene) {
     is_held = desk.study.pins.has(day) or desk.study.fixed_parting() == some(day)
     <div
       class="edge"
@@ -29,11 +30,11 @@ pub view Edges() {
 const chart_widths = [15, 25, 35, 45, 54]
 
 // A label over each edge that has room for one, which pins it.
-pub view EdgeLabels() {
+pub view EdgeLabels(scene: Scene) {
   <div class="edge-labels">
     for width in chart_widths {
       <div data-width={width}>
-        for label in labels.place(@days, desk.study.pins, frame.ages, F64(width)) {
+        for label in labels.place(days_of(scene), desk.study.pins, frame.ages, F64(width)) {
           <span
             class="edge-label"
             style.left="{frame.ages.edge(label.day)}%"
@@ -50,30 +51,29 @@ pub view EdgeLabels() {
 }
 
 // How far each limit jumps at each edge.
-pub view Jumps() {
-  for jump in jumps(frame.scene.track) {
+pub view Jumps(scene: Scene) {
+  for jump in jumps(scene.track) {
     for side in Side.all {
-      if jump.shift(side) != 0 { <JumpMark jump={jump} side={side}/> }
+      if jump.shift(side) != 0 { <JumpMark scene={scene} jump={jump} side={side}/> }
     }
   }
 }
 
 // The figure goes over the lower of the two bands, which the curve is leaving clear, if it has
 // room.
-view JumpMark(jump: Jump, side: Side) {
-  (before, after) =
-    (frame.scene.y_of_limit(jump.before, side), frame.scene.y_of_limit(jump.after, side))
+view JumpMark(scene: Scene, jump: Jump, side: Side) {
+  (before, after) = (scene.y_of_limit(jump.before, side), scene.y_of_limit(jump.after, side))
   is_rise = jump.shift(side) > 0
   lower_band = if is_rise { jump.before } else { jump.after }
 
   <div
     class="jump {side.name}"
     class.rise={is_rise}
-    style.left="{frame.scene.left(jump.after)}%"
+    style.left="{scene.left(jump.after)}%"
     style.top="{min(before, after)}%"
     style.height="{(before - after).abs()}%"
   >
-    if frame.scene.right(lower_band) - frame.scene.left(lower_band) >= 4.0 {
+    if scene.right(lower_band) - scene.left(lower_band) >= 4.0 {
       <span>{jump.write_shift(side, desk.study.settings.places)}</span>
     }
   </div>

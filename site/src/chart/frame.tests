@@ -7,18 +7,22 @@ import ../visits {
 
 with test_tabs
 
+// The other sex's chart is there too, but only for printing.
+const shown = ".stage > .chart"
+
 fn switch_to(tab: BrowserTab, sex: Str) { tab.click(css(".segmented button", text: sex)) }
 
 test "the chart shows one sex, with the other's curves faint" {
   expect open_with(steady_study()).count(css(".segmented, .faint")) == 0
   tab = start_with(split_rows)
-  (hers, his) = (corners(tab, ".curve.upper"), corners(tab, ".faint.upper"))
+  (hers, his) = (corners(tab, "{shown} .curve.upper"), corners(tab, "{shown} .faint.upper"))
   expect tab.texts(css(".jump span")) == ["+2", "+2"] and tab.is_visible("Male curves")
   expect tab.is_visible("Upper handle at 12 y: 22") and tab.count(css(".handle")) == 6
   switch_to(tab, "Male")
-  expect (corners(tab, ".faint.upper"), corners(tab, ".curve.upper")) == (hers, his) and hers != his
+  expect (corners(tab, "{shown} .faint.upper"), corners(tab, "{shown} .curve.upper")) == (hers, his)
+    and hers != his
   expect tab.texts(css(".jump span")) == ["+20", "+20"] and tab.is_visible("Female curves")
-  expect tab.is_visible("Upper handle at 12 y: 40") and tab.count(css(".reference")) == 6
+  expect tab.is_visible("Upper handle at 12 y: 40") and tab.count(css("{shown} .reference")) == 6
   point_to(tab, 99.0, 50.0)
   expect text_of(tab, ".probe strong") == "25 at 12 y, male"
   expect tab.texts(css(".probe li"))[0] == "Band 3: 30 to 40 low"
@@ -28,13 +32,14 @@ test "the shading and the tag go by the sex on show" {
   var study = study_of("birth, F, 10, 20\nbirth, M, 30, 40\n1 y, M, 30, 60")
   study.allow_bands(2)
   tab = open_with(study)
-  expect tab.count(css(".plot polygon")) == 0 and tab.count(css(".worst-tag")) == 0
+  expect tab.count(css("{shown} .plot polygon")) == 0 and tab.count(css("{shown} .worst-tag")) == 0
   switch_to(tab, "Male")
-  expect tab.count(css(".plot polygon")) == 2 and text_of(tab, ".worst-tag") == "Worst miss 50.0%"
+  expect tab.count(css("{shown} .plot polygon")) == 2
+    and text_of(tab, "{shown} .worst-tag") == "Worst miss 50.0%"
   switch_to(tab, "Female")
   tab.focus("Upper handle at birth: 20")
   enter(tab, "Upper handle", "19.9")
-  expect text_of(tab, ".worst-tag") == "Worst female miss 1.1%"
+  expect text_of(tab, "{shown} .worst-tag") == "Worst female miss 1.1%"
 }
 
 // Takes a step that has to change just the handle at its age, and be one step of Undo.
@@ -110,7 +115,7 @@ test "a drag moves the sex on show, and can't move a fixed parting" {
   press_at(tab, 48.5, 10.0)
   point_to(tab, 27.0, 10.0)
   tab.pointer_up()
-  expect saved_study(tab) == study and tab.count(css(".edge.pinned.parts")) == 1
+  expect saved_study(tab) == study and tab.count(css("{shown} .edge.pinned.parts")) == 1
   expect_handle(
     tab,
     it => it == point(3652, 50, 160, sex: :male),
@@ -121,4 +126,13 @@ test "a drag moves the sex on show, and can't move a fixed parting" {
     },
   )
   expect saved_study(tab).parting == some(1826)
+}
+
+test "a printout has each sex's chart, female first, whichever is on show" {
+  tab = start_with(split_rows)
+  switch_to(tab, each("Female", "Male"))
+  expect tab.texts(css(".stage h2")) == []
+  tab.set_printing(true)
+  expect tab.texts(css(".stage h2, .jump span")) == ["Female", "+2", "+2", "Male", "+20", "+20"]
+  expect tab.is_visible("The sexes part at 12 y.") and tab.texts(css(".segmented button")) == []
 }

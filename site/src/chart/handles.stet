@@ -4,9 +4,10 @@ import ../rules/amount
 import ../rules/points { Point, Side }
 import ./frame
 import ./gestures
+import ./shapes { Scene }
 
-pub view Curve(side: Side) {
-  live outline = frame.scene.curve(side)
+pub view Curve(scene: Scene, side: Side) {
+  live outline = scene.curve(side)
 
   <polyline
     class="curve-grip screen-only"

@@ -4,8 +4,10 @@ import ../rules/wording
 import ./shapes { Scene, height_of_miss }
 
 pub view MissStrip(scene: Scene) {
+  // A printout has a strip for each sex, and each needs an id of its own.
+  live number = Int(scene.track.sex)
   live tolerance = desk.study.settings.tolerance.units
-  live highest = max(max(scene.track.worst.size, @tolerance * 5 / 4), 1)
+  live highest = max(max(desk.plan.worst_size(), @tolerance * 5 / 4), 1)
   live allowed = height_of_miss(@tolerance, @highest)
   live outline = scene.misses(@highest)
 
@@ -19,9 +21,11 @@ pub view MissStrip(scene: Scene) {
       role="img"
       aria-label="The miss at each age"
     >
-      <clipPath id="over-tolerance"><rect x="0" y="0" width="100" height={@allowed}/></clipPath>
+      <clipPath id="over-tolerance-{@number}">
+        <rect x="0" y="0" width="100" height={@allowed}/>
+      </clipPath>
       <polygon class="all-misses" points={@outline}/>
-      <polygon class="too-large" points={@outline} clip-path="url(#over-tolerance)"/>
+      <polygon class="too-large" points={@outline} clip-path="url(#over-tolerance-{@number})"/>
       <line x1="0" x2="100" y1={@allowed} y2={@allowed}/>
     </svg>
   </div>
