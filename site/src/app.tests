@@ -1,8 +1,10 @@
 import test_tabs { css, open_tab }
 import ./rules/age { Age }
 import ./rules/amount { Amount, Exact }
+import ./rules/examples { Example }
 import ./rules/helpers { phosphatase_rows, point, points_of, steady_study }
 import ./rules/plan { Plan }
+import ./rules/sexes { Sex }
 import ./rules/study { Settings, Study }
 import ./visits { enter, first_days, open_with, start_with }
 
@@ -14,8 +16,16 @@ test "the first visit opens an example that says it's made up" {
   expect tab.count(css(".band")) == 8
 }
 
-test "the page fits a phone" {
+test "an example has sexes, and says it's made up" {
   tab = open_tab("/")
+  tab.click("Examples")
+  tab.click("Hemoglobin by sex")
+  expect tab.texts(css("h1")) == ["Hemoglobin by sex (made-up example) g/L"]
+  expect tab.texts(css(".band-table td:nth-child(3)"))[4..] == ["Both", "Female", "Male", "Male"]
+}
+
+test "the page fits a phone" {
+  tab = open_with(each(Example.hemoglobin, :by_sex).study())
   tab.resize(390, 800)
   expect not tab.overflows_horizontally(css("html"))
 }
@@ -73,9 +83,27 @@ test "the largest study is drawn and tabled" {
   expect tab.has_text(css(".band-table .hint"), "ages under 1 y 1 mo 22 d or past 120 y.")
 }
 
+test "the largest study with sexes is drawn and tabled" {
+  set_time_limit(120s)
+  values = List.filled_by(500, i => {
+    (day, upper) = (Age(43_830 - i / 2 * 175), 900 + i + i % 2 * (500 - i))
+    point(
+      day,
+      Exact.units((i % 7 + i) * 1000),
+      Exact.units(upper * 1000),
+      sex: Sex.all[i % 2].alone,
+    )
+  })
+
+  study = Study(Settings { spacing: :days }, points_of(values), most_bands: 20)
+  tab = open_with(study)
+  expect tab.count(css(".stage > .chart .reference")) == 500 and first_days(tab).size == 20
+  expect tab.texts(css(".worst strong")) == [amount.write_percent(Plan(study).worst_size())]
+}
+
 test "clicking and typing at random never breaks the page" {
   set_time_limit(120s)
-  open_tab("/").run_random_steps(80)
+  open_with(each(Example.hemoglobin, :by_sex).study()).run_random_steps(80)
 }
 
 // A page's integers work differently from a native test's once they're very large.

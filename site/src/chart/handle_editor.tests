@@ -1,6 +1,6 @@
 import json
 import test_tabs { BrowserTab, css, open_blank_tab }
-import ../rules/helpers { point, steady_study }
+import ../rules/helpers { point, steady_study, study_of }
 import ../visits { enter, open_with, saved_handles, saved_study }
 
 with test_tabs
@@ -115,4 +115,15 @@ test "the keys alone can give the curves handles at any ages, with any values" {
   }
 
   expect saved_handles(tab) == wanted
+}
+
+test "a typed value stays with its own sex when a finger switches to the other" {
+  tab = open_blank_tab()
+  tab.add_touch_screen()
+  tab.visit("/")
+  tab.store(:local, "study", json.encode(study_of("birth, F, 1, 2\nbirth, M, 3, 4")))
+  tab.tap(css("#handle-0-upper"))
+  tab.type("Upper handle", "9")
+  tab.tap(css(".segmented button", text: "Male"))
+  expect saved_handles(tab) == [point(0, 1, 9, sex: :female), point(0, 3, 4, sex: :male)]
 }

@@ -6,12 +6,14 @@ pub table Example | label: Str             | unit: Str | tolerance: Tolerance {
   hemoglobin      | "Hemoglobin"           | "g/L"     | 20
   phosphatase     | "Alkaline phosphatase" | "U/L"     | 25
   creatinine      | "Creatinine"           | "mg/dL"   | 20
+  by_sex          | "Hemoglobin by sex"    | "g/L"     | 20
 }
 
 table rows(example: Example) -> Str {
   :hemoglobin  => hemoglobin_rows
   :phosphatase => phosphatase_rows
   :creatinine  => creatinine_rows
+  :by_sex      => by_sex_rows
 }
 
 const hemoglobin_rows = """
@@ -48,6 +50,17 @@ const creatinine_rows = """
   18 y, 0.65, 1.15
   """
 
+const by_sex_rows = """
+  3 mo, 96, 136
+  2 y, 107, 137
+  6 y, 113, 144
+  11 y, 119, 152
+  15 y, F, 120, 154
+  15 y, M, 130, 168
+  18 y, F, 120, 155
+  18 y, M, 136, 175
+  """
+
 pub fn Example.study(self) -> Study {
   values = sheet.read(rows(self)) catch _ { panic("an example's rows can be read") }
   settings = Settings {
@@ -60,4 +73,4 @@ pub fn Example.study(self) -> Study {
   Study(settings, values) catch _ { panic("an example has values") }
 }
 
-expect Example.all.map(example => Int(example.study().settings.places)) == [0, 0, 2]
+expect Example.all.map(example => Int(example.study().settings.places)) == [0, 0, 2, 0]
