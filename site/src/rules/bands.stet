@@ -140,6 +140,18 @@ pub proof fn has_every_day(days: [Day], bands: [Band], day: Int) {
   claim any band in bands { band.from <= day < band.to }
 }
 
+pub proof fn has_day_before(days: [Day], bands: [Band], count: Size, day: Int) {
+  require is_table(days, bands) and 0 < count <= bands.size and 0 <= day < bands[count - 1].to
+  claim any i in 0..count { bands[i].from <= day < bands[i].to }
+}
+
+pub proof fn is_in_order(days: [Day], bands: [Band], end: Int) {
+  require is_table_to(days, bands, end)
+  claim every later in 0..bands.size {
+    every earlier in 0..later { bands[earlier].to <= bands[later].from }
+  }
+}
+
 pub proof fn has_a_day_for_each_band(days: [Day], bands: [Band]) {
   require is_table(days, bands)
   claim bands.size <= days.size

@@ -15,6 +15,7 @@ pub fn tidy_table(goal: Goal, choice: Choice, most_rows: Size) -> Table {
   claim never panics
   claim result.rows() <= most_rows and goal.is_met_by(result, choice.worst)
   claim result.parting() >= choice.table.parting()
+  claim goal.has_sexes or result.shared == result.rows()
 
   if not goal.has_sexes {
     best = Best { bands: choice.table.female, worst: choice.worst }

@@ -2,10 +2,11 @@
 //
 // Parting later never gives a sex more bands of its own. So for any one tolerance, the only days
 // worth trying are birth and the ends of the longest shared bands.
-import ./bands { Band, Day, largest_miss }
+import ./bands { Band, Day, all_follow, is_in_order, is_table, is_table_to, largest_miss }
+import ./room { pins_in }
 import ./search { best_table, fewest_bands, meets }
-import ./stretches { can_be_shared, own_bands, shared_bands }
-import ./tables { Goal, Table, end_of }
+import ./stretches { can_be_shared, own_bands, shared_bands, starts_sooner }
+import ./tables { Goal, Table, end_of, is_reached }
 
 // A table takes some of the first shared bands, and then the rest of each sex's own.
 data Pieces { shared: List<Band>, female: List<Band>, male: List<Band> }
@@ -19,17 +20,40 @@ fn pieces_for(goal: Goal, tolerance: Size, most_rows: Size) -> Pieces? {
   // They make a table that's as short as any rival, and parts no sooner.
   claim every rival: Table {
     if rival.rows() <= most_rows and goal.is_met_by(rival, tolerance) {
-      result is some(pieces) and any count in 0..=pieces.shared.size {
-        pieces.rows_sharing(goal, count) is some(rows)
-          and rows <= rival.rows()
-          and end_of(pieces.shared, count) >= rival.parting()
-      }
+      result is some(pieces) and pieces.are_as_good_as(goal, rival)
     }
   }
 
   female = try own_bands(goal.female, tolerance, most_rows)
   male = try own_bands(goal.male, tolerance, most_rows)
-  Pieces { shared: shared_bands(goal, tolerance, most_rows), female, male }
+  pieces = Pieces { shared: shared_bands(goal, tolerance, most_rows), female, male }
+  prove every rival: Table {
+    if rival.rows() <= most_rows and goal.is_met_by(rival, tolerance) {
+      pieces.are_as_good_as(goal, rival)
+    }
+  } by {
+    day = end_of(pieces.shared, min(rival.shared, pieces.shared.size))
+    leaves_no_more(goal.female, pieces.female, rival.female, rival.shared, day)
+    leaves_no_more(goal.male, pieces.male, rival.male, rival.shared, day)
+  }
+
+  pieces
+}
+
+spec fn Pieces.are_as_good_as(self, goal: Goal, rival: Table) -> Bool {
+  count = min(rival.shared, @shared.size)
+  @rows_sharing(goal, count) is some(rows)
+    and rows <= rival.rows()
+    and end_of(@shared, count) >= rival.parting()
+}
+
+// From the rival's parting on, or any later day, a sex has no more of its own bands than the rival.
+proof fn leaves_no_more(days: [Day], own: [Band], rival: [Band], shared: Size, day: Size) {
+  require is_table(days, own) and is_table(days, rival) and starts_sooner(own, rival)
+  require shared <= rival.size and end_of(rival, shared) <= day
+  claim own.size - ended_by(own, day) <= rival.size - shared
+
+  is_in_order(days, own, days.size)
 }
 
 spec fn Pieces.meet(self, goal: Goal, tolerance: Int) -> Bool {
@@ -45,18 +69,39 @@ fn Pieces.rows_sharing(self, goal: Goal, count: Size) -> Int? {
   count + (@female.size - ended_by(@female, day)) + (@male.size - ended_by(@male, day))
 }
 
-fn ended_by(bands: [Band], day: Size) -> Size { bands.partition_point(band => band.to <= day) }
+// How many of a table's bands end by this day.
+fn ended_by(bands: [Band], day: Size) -> Size {
+  claim result <= bands.size and end_of(bands, result) <= day
+  claim result == bands.size or day < bands[result].to
 
-fn Pieces.table_sharing(self, count: Size) -> Table {
+  bands.partition_point(band => band.to <= day)
+}
+
+fn Pieces.table_sharing(self, goal: Goal, count: Size, tolerance: Size) -> Table {
+  proved require goal.is_sound() and @meet(goal, tolerance)
+  proved require count <= @shared.size and @rows_sharing(goal, count) is not none
+  claim terminates
+  claim never panics
+  claim goal.is_met_by(result, tolerance) and result.parting() == end_of(@shared, count)
+  claim @rows_sharing(goal, count) == some(result.rows())
+
   Table {
-    female: joined(@shared[..count], @female),
-    male: joined(@shared[..count], @male),
+    female: joined(goal.female, @shared[..count], @female, tolerance),
+    male: joined(goal.male, @shared[..count], @male, tolerance),
     shared: count,
   }
 }
 
 // The shared bands, and then what's left of a sex's own.
-fn joined(shared: [Band], own: [Band]) -> List<Band> {
+fn joined(days: [Day], shared: [Band], own: [Band], tolerance: Size) -> List<Band> {
+  proved require is_table_to(days, shared, end_of(shared, shared.size))
+  proved require all_follow(days, shared, tolerance) and meets(days, own, tolerance)
+  claim terminates
+  claim never panics
+  claim meets(days, result, tolerance)
+  claim result.size == shared.size + own.size - ended_by(own, end_of(shared, shared.size))
+  claim every i in 0..shared.size { result[i] == shared[i] }
+
   day = end_of(shared, shared.size)
   at = ended_by(own, day)
   if at == own.size { return shared }
@@ -76,16 +121,33 @@ pub fn fewest_rows(goal: Goal, tolerance: Size, most_rows: Size) -> Size? {
 
   claim if result is none { goal.is_out_of_reach(most_rows, tolerance) }
 
-  if not goal.has_sexes { return fewest_bands(goal.female, tolerance, most_rows)?.size }
+  if not goal.has_sexes {
+    bands = try fewest_bands(goal.female, tolerance, most_rows)
+    proof is_reached(goal, Table.never_parted(bands), bands.size, tolerance)
+    return bands.size
+  }
+
   pieces = try pieces_for(goal, tolerance, most_rows)
-  var fewest: Size? = none
+  var fewest: (Size, Int)? = none
   for count in 0..pieces.shared.size + 1 {
-    if pieces.rows_sharing(goal, count) is some(rows) and rows <= (fewest else most_rows) {
-      fewest = rows
+    invariant every done in 0..count {
+      if pieces.rows_sharing(goal, done) is some(rows) and rows <= most_rows {
+        fewest is some((_, least)) and least <= rows
+      }
+    }
+
+    invariant if fewest is some((done, least)) {
+      done < count and least <= most_rows and pieces.rows_sharing(goal, done) == some(least)
+    }
+
+    if pieces.rows_sharing(goal, count) is some(rows) and rows <= (fewest?.1 else most_rows) {
+      fewest = (count, rows)
     }
   }
 
-  fewest
+  table = pieces.table_sharing(goal, (try fewest).0, tolerance)
+  proof is_reached(goal, table, table.rows(), tolerance)
+  table.rows()
 }
 
 // Of the tables that meet the tolerance with so many rows, the one that parts the sexes latest.
@@ -102,9 +164,14 @@ fn latest_parted(goal: Goal, tolerance: Size, most_rows: Size) -> Table? {
   claim if result is none { goal.is_out_of_reach(most_rows, tolerance) }
 
   pieces = try pieces_for(goal, tolerance, most_rows)
+  proof is_in_order(goal.female, pieces.shared, end_of(pieces.shared, pieces.shared.size))
   for count in reverse 0..pieces.shared.size + 1 {
+    invariant every more in count..pieces.shared.size + 1 {
+      pieces.rows_sharing(goal, more) is not some(rows) or rows > most_rows
+    }
+
     if pieces.rows_sharing(goal, count) is some(rows) and rows <= most_rows {
-      return pieces.table_sharing(count)
+      return pieces.table_sharing(goal, count, tolerance)
     }
   }
 
@@ -129,6 +196,15 @@ pub fn choose(goal: Goal, most_rows: Size) -> Choice {
 
   var choice = Choice { table: coarsest(goal), worst: largest_miss + 1 }, too_tight = -1
   while too_tight + 1 < choice.worst {
+    invariant choice.table.rows() <= most_rows
+    invariant goal.is_met_by(choice.table, min(choice.worst, largest_miss))
+    invariant choice.worst > largest_miss
+      or goal.parts_by(choice.table.parting(), most_rows, choice.worst)
+
+    // The answer is always above `too_tight`, and no greater than the best so far.
+    invariant -1 <= too_tight < choice.worst <= largest_miss + 1
+    invariant goal.is_out_of_reach(most_rows, too_tight)
+
     // This doubles the tolerance until some table meets it, and then halves the gap.
     tolerance = min(2 * too_tight + 130, (too_tight + choice.worst) / 2)
     match latest_parted(goal, tolerance, most_rows) {
@@ -153,6 +229,18 @@ fn coarsest(goal: Goal) -> Table {
   days = goal.female
   var bands = List<Band>(), shared: Size = 0
   for to in 1..days.size + 1 {
+    invariant is_table_to(days, bands, end_of(bands, bands.size)) and end_of(bands, bands.size) < to
+    invariant to <= days.size or end_of(bands, bands.size) == days.size
+    invariant every day in end_of(bands, bands.size) + 1..to { days[day].edge is not :pinned }
+    invariant bands.size
+      == pins_in(days[1..min(to, days.size)]) + if to > days.size { 1 } else { 0 }
+    invariant shared <= bands.size
+    invariant if goal.parting is some(day) and day < to {
+      end_of(bands, shared) == day and shared == pins_in(days[1..day + 1])
+    } else {
+      shared == bands.size
+    }
+
     if to == days.size or days[to].edge is :pinned {
       bands.push(Band { from: end_of(bands, bands.size), to, lower: 0, upper: 1 })
       if to <= (goal.parting else to) { shared = bands.size }

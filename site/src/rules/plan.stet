@@ -2,10 +2,11 @@
 import ./bands { Band, Day, Miss, all_follow, has_a_day_for_each_band }
 import ./layout { tidy_table }
 import ./parting { choose, fewest_rows }
+import ./room { counts_pins }
 import ./sexes { Sex, Sexes }
 import ./study { BandCount, Study, Tolerance, band_limit }
-import ./tables { Goal, Table, end_of }
-import ./track { Track, days_of }
+import ./tables { Goal, Table, end_of, is_reached, least_is_the_threshold, least_is_unique }
+import ./track { Track, curves_of, days_of, describes }
 
 // A test without sexes has the same track for each, and shares every band.
 pub type Plan {
@@ -18,10 +19,10 @@ pub type Plan {
   claim identical(@male.study, @study) and @male.sex is :male
   claim @goal().is_sound() and @goal().permits(@table())
   claim @row_count() <= @study.most_bands
-  claim @study.has_sexes() or @shared == @female.bands.size
+  claim @study.has_sexes() or @shared == @row_count()
 
   // No table of the allowed size has a smaller worst miss, or the same and an older parting.
-  claim @goal().is_out_of_reach(@study.most_bands, @worst_size() - 1)
+  claim @goal().is_least(@study.most_bands, @worst_size())
   claim @goal().parts_by(@table().parting(), @study.most_bands, @worst_size())
 
 pub fn Plan.new(study: Study) -> Plan {
@@ -33,16 +34,22 @@ pub fn Plan.new(study: Study) -> Plan {
 
   (female, male) = days_for_each(study)
   goal = goal_of(study, female, male)
-  table = tidy_table(goal, choose(goal, study.most_bands), study.most_bands)
-  Plan {
-    study,
-    female: Track(study, :female, female, table.female),
-    male: Track(study, :male, male, table.male),
-    shared: table.shared,
-  }
+  proof has_room_for_pins(study, female, male, study.most_bands)
+  choice = choose(goal, study.most_bands)
+  table = tidy_table(goal, choice, study.most_bands)
+  proof is_reached(goal, table, study.most_bands, choice.worst)
+  prove not goal.is_met_by(table, choice.worst - 1)
+  (hers, his) = (Track(study, :female, female, table.female), Track(study, :male, male, table.male))
+  prove max(hers.worst.size, his.worst.size) == choice.worst
+  Plan { study, female: hers, male: his, shared: table.shared }
 }
 
 fn days_for_each(study: Study) -> (List<Day>, List<Day>) {
+  claim describes(result.0, study, curves_of(study, :female))
+  claim describes(result.1, study, curves_of(study, :male))
+  claim goal_of(study, result.0, result.1).is_sound()
+
+  prove study.has_sexes() or study.handles.for_sex(:female) == study.handles.for_sex(:male)
   female = days_of(study, :female)
   male = if study.has_sexes() { days_of(study, :male) } else { female }
   (female, male)
@@ -50,6 +57,17 @@ fn days_for_each(study: Study) -> (List<Day>, List<Day>) {
 
 fn goal_of(study: Study, female: [Day], male: [Day]) -> Goal {
   Goal { female, male, parting: study.fixed_parting(), has_sexes: study.has_sexes() }
+}
+
+// The rows that a study has to allow are enough for the search.
+proof fn has_room_for_pins(study: Study, female: [Day], male: [Day], count: Int) {
+  require describes(female, study, curves_of(study, :female)) and count >= study.least_bands()
+  claim goal_of(study, female, male).has_room(count)
+
+  counts_pins(female, study.pins, study.fixed_parting(), 1, female.size)
+  if study.fixed_parting() is some(day) {
+    counts_pins(female, study.pins, study.fixed_parting(), day + 1, female.size)
+  }
 }
 
 pub fn Plan.goal(self) -> Goal { goal_of(@study, @female.days, @male.days) }
@@ -84,7 +102,11 @@ pub fn Plan.parting(self) -> Size? {
   if @shared == @female.bands.size { none } else { end_of(@female.bands, @shared) }
 }
 
-pub fn Plan.worst_size(self) -> Int { max(@female.worst.size, @male.worst.size) }
+pub fn Plan.worst_size(self) -> Int {
+  claim every tolerance: Int { (result <= tolerance) == @follows(tolerance) }
+
+  max(@female.worst.size, @male.worst.size)
+}
 
 // The track that has the worst miss. A tie goes to the younger, and then to the female.
 pub fn Plan.worst_track(self) -> read Track {
@@ -162,6 +184,15 @@ pub fn bands_to_allow(study: Study) -> BandCount? {
     }
   }
 
+  spec (goal, tolerance) = (goal_of(study, female, male), study.settings.tolerance)
+  prove every plan: Plan {
+    if plan.study.is_same_but_for_bands(study) {
+      plan.is_within(tolerance) == goal.is_in_reach(plan.study.most_bands, tolerance.units)
+    }
+  } by {
+    least_is_the_threshold(plan.goal(), plan.study.most_bands, plan.worst_size(), tolerance.units)
+  }
+
   fewest = try fewest_rows(goal_of(study, female, male), study.settings.tolerance.units, band_limit)
 
   // A file may list a pin twice, and a study has to allow a band for each.
@@ -178,5 +209,12 @@ pub fn Plan.worst_with(self, count: BandCount) -> Int {
   // The bar for the number that's allowed agrees with the verdict.
   claim if count == @study.most_bands { result == @worst_size() }
 
-  choose(@goal(), count).worst
+  proof has_room_for_pins(@study, @female.days, @male.days, count)
+  choice = choose(@goal(), count)
+  proof is_reached(@goal(), choice.table, count, choice.worst)
+  proof if count == @study.most_bands {
+    least_is_unique(@goal(), count, choice.worst, @worst_size())
+  }
+
+  choice.worst
 }

@@ -4,14 +4,14 @@
 // them agree on the wrong thing. These claims use neither: only the study, its curves and the
 // bands. They also cover every age, and not just the days that were searched.
 import ./amount { grains_per_step }
-import ./bands { Band, Day, is_table }
+import ./bands { Band, Day, all_follow, has_every_day, is_table }
 import ./curves { Interval, is_level_after }
 import ./plan { Plan }
 import ./remedy { Remedy }
 import ./sexes { Sex }
 import ./study { Basis, Study, Tolerance }
-import ./tables { Table, least_is_unique }
-import ./track { must_start, whole_of }
+import ./tables { Table, least_is_the_threshold, least_is_unique }
+import ./track { Track, must_start, whole_of }
 
 // A table that the study allows. Its shared bands count once, and end at any fixed parting.
 spec fn is_allowed(study: Study, table: Table) -> Bool {
@@ -40,9 +40,10 @@ spec fn are_allowed(study: Study, bands: [Band]) -> Bool {
     and (every band in bands { band.from < band.to and band.lower < band.upper })
     and (every i in 1..bands.size { bands[i].from == bands[i - 1].to })
     and (every i in 1..bands.size { may_start(study, bands[i].from) })
-    and every pin in study.pins {
+    and (every pin in study.pins {
       any band in bands { band.from == pin }
-    }
+    })
+    and (study.fixed_parting() is not some(day) or any band in bands { band.from == day })
 }
 
 spec fn may_start(study: Study, day: Int) -> Bool {
@@ -59,7 +60,18 @@ spec fn is_over(band: Band, limits: Interval, basis: Basis, tenths: Int) -> Bool
     or upper_apart * 1000 > tenths * whole_of(limits, :upper, basis)
 }
 
-pub proof fn the_table_is_allowed(plan: Plan) { claim is_allowed(plan.study, plan.table()) }
+pub proof fn the_table_is_allowed(plan: Plan) {
+  claim is_allowed(plan.study, plan.table())
+
+  a_track_is_allowed(plan.female)
+  a_track_is_allowed(plan.male)
+}
+
+proof fn a_track_is_allowed(track: Track) {
+  claim are_allowed(track.study, track.bands)
+
+  if track.study.fixed_parting() is some(day) { has_every_day(track.days, track.bands, day) }
+}
 
 // No patient's limits are further from their own sex's curves than the page reports, however old
 // they are.
@@ -89,10 +101,10 @@ pub proof fn a_share_of_the_width_is_not_understated(plan: Plan, sex: Sex, band:
 }
 
 // On some day, one of the bands is further from this sex's curves than so many tenths of a percent.
-spec fn misses(plan: Plan, sex: Sex, bands: [Band], tenths: Int) -> Bool {
+spec fn misses(track: Track, bands: [Band], tenths: Int) -> Bool {
   any band in bands {
     any age in band.from..band.to {
-      is_over(band, plan.of(sex).curves.on(age), plan.study.settings.basis, tenths)
+      is_over(band, track.curves.on(age), track.study.settings.basis, tenths)
     }
   }
 }
@@ -100,16 +112,60 @@ spec fn misses(plan: Plan, sex: Sex, bands: [Band], tenths: Int) -> Bool {
 // Any other table that the study allows has a miss that rounds up to the reported one, or more.
 pub proof fn no_table_does_better(plan: Plan, rival: Table) {
   require is_allowed(plan.study, rival)
-  claim misses(plan, :female, rival.female, plan.worst_size() - 1)
-    or misses(plan, :male, rival.male, plan.worst_size() - 1)
+  claim misses(plan.female, rival.female, plan.worst_size() - 1)
+    or misses(plan.male, rival.male, plan.worst_size() - 1)
+
+  misses_or_meets(plan, rival, plan.worst_size() - 1)
 }
 
 // Any that parts the sexes at an older age has a greater miss.
 pub proof fn no_older_parting_ties(plan: Plan, rival: Table) {
   require is_allowed(plan.study, rival)
   require parting_of(plan.study, rival) > parting_of(plan.study, plan.table())
-  claim misses(plan, :female, rival.female, plan.worst_size())
-    or misses(plan, :male, rival.male, plan.worst_size())
+  claim misses(plan.female, rival.female, plan.worst_size())
+    or misses(plan.male, rival.male, plan.worst_size())
+
+  misses_or_meets(plan, rival, plan.worst_size())
+  prove parting_of(plan.study, plan.table()) == plan.table().parting()
+}
+
+// The search leaves out no table that the study allows, and measures it in the same way.
+proof fn misses_or_meets(plan: Plan, rival: Table, tenths: Int) {
+  require is_allowed(plan.study, rival)
+  claim rival.rows() <= plan.study.most_bands and rival.parting() == parting_of(plan.study, rival)
+  claim misses(plan.female, rival.female, tenths)
+    or misses(plan.male, rival.male, tenths)
+    or plan.goal().is_met_by(rival, tenths)
+
+  allowed_is_a_table(plan.study, plan.female.days, rival.female)
+  allowed_is_a_table(plan.study, plan.male.days, rival.male)
+  prove plan.goal().permits(rival)
+  misses_or_follows(plan.female, rival.female, tenths)
+  misses_or_follows(plan.male, rival.male, tenths)
+}
+
+proof fn misses_or_follows(track: Track, bands: [Band], tenths: Int) {
+  require is_table(track.days, bands)
+  claim misses(track, bands, tenths) or all_follow(track.days, bands, tenths)
+}
+
+proof fn allowed_is_a_table(study: Study, days: [Day], bands: [Band]) {
+  require are_allowed(study, bands) and days.size == study.last_day() + 1
+  require every day in 0..days.size {
+    (days[day].edge is :pinned) == must_start(study, day)
+      and (days[day].edge is :barred) == not may_start(study, day)
+  }
+
+  claim is_table(days, bands)
+
+  prove every later in 0..bands.size {
+    every earlier in 0..later { bands[earlier].to <= bands[later].from }
+  }
+
+  // A pin starts one band, so it isn't inside any.
+  prove every band in bands {
+    every pin in study.pins { not (band.from < pin < band.to) }
+  }
 }
 
 // Choosing a bar, or taking the advice, leads to just what was said.
@@ -121,6 +177,9 @@ pub proof fn other_counts_are_foretold(plan: Plan, chosen: Plan, tolerance: Tole
   }
 
   prove chosen.female.days == plan.female.days and chosen.male.days == plan.male.days
+  prove chosen.goal() == plan.goal()
+
+  least_is_the_threshold(plan.goal(), chosen.study.most_bands, chosen.worst_size(), tolerance.units)
 
   if plan.worst_with(chosen.study.most_bands) returns worst {
     least_is_unique(plan.goal(), chosen.study.most_bands, chosen.worst_size(), worst)

@@ -2,11 +2,10 @@
 import fields
 import ./age { is_words_for }
 import ./amount { write_percent, write_steps }
-import ./bands { is_miss_of }
-import ./notes { is_note_for }
+import ./notes
 import ./plan { Plan }
 import ./sexes { Sex, Sexes }
-import ./slots { Slot, position_of, slot_at }
+import ./slots { Slot, a_pin_starts_a_row, position_of, rows_follow_as_one, slot_at }
 
 // The oldest band has no `until` and no `last_day`.
 pub data Row {
@@ -47,6 +46,8 @@ pub fn rows(plan: Plan) -> List<Row> {
     result[i].number == i + 1 and tells_of(result[i], slot_at(plan, i), plan)
   }
 
+  claim every i in 0..result.size { result[i].note == notes.note(plan, slot_at(plan, i)) }
+
   // No row looks better or worse than the verdict allows.
   claim result.all(it => it.is_within) == plan.is_within(plan.study.settings.tolerance)
   claim any it in result { it.miss == fixed_point_text(plan.worst_size(), 1) + "%" }
@@ -58,7 +59,46 @@ pub fn rows(plan: Plan) -> List<Row> {
     }
   }
 
-  List.filled_by(plan.row_count(), i => row(plan, i))
+  all = List.filled_by(plan.row_count(), i => row(plan, slot_at(plan, i), i + 1))
+  prove all.size == plan.row_count()
+  prove every i in 0..all.size {
+    all[i].number == i + 1 and tells_of(all[i], slot_at(plan, i), plan)
+  }
+
+  prove every sex: Sex {
+    every day: Size {
+      position_of(plan, sex, day) < all.size and every j in 0..all.size {
+        (all[j].sex.has(sex) and has_day(all[j], day)) == (j == position_of(plan, sex, day))
+      }
+    }
+  }
+
+  prove every sex: Sex {
+    every pin in plan.study.pins {
+      any it in all { it.sex.has(sex) and it.first_day == pin and it.is_pinned }
+    }
+  } by {
+    a_pin_starts_a_row(plan, sex, pin)
+  }
+
+  spec (tolerance, worst) = (plan.study.settings.tolerance.units, plan.worst_size())
+  prove all.all(it => it.is_within) == plan.follows(tolerance) by {
+    rows_follow_as_one(plan, tolerance)
+  }
+
+  // Every row meets the worst miss, and one that meets no less shows it.
+  proof rows_follow_as_one(plan, worst)
+  proof rows_follow_as_one(plan, worst - 1)
+  prove plan.follows(worst) and not plan.follows(worst - 1)
+  prove every i in 0..all.size {
+    if not slot_at(plan, i).follows(plan, worst - 1) {
+      all[i].miss == fixed_point_text(worst, 1) + "%"
+    }
+  } by {
+    prove slot_at(plan, i).miss(plan) == worst
+  }
+
+  all
 }
 
 spec fn has_day(row: Row, day: Int) -> Bool {
@@ -66,6 +106,8 @@ spec fn has_day(row: Row, day: Int) -> Bool {
 }
 
 spec fn tells_of(row: Row, slot: Slot, plan: Plan) -> Bool {
+  require slot.is_in(plan)
+
   (band, settings) = (slot.band, plan.study.settings)
   row.sex == slot.sex
     and row.first_day == band.from
@@ -75,12 +117,7 @@ spec fn tells_of(row: Row, slot: Slot, plan: Plan) -> Bool {
     and row.upper == fixed_point_text(band.upper, settings.places)
     and row.is_within == slot.follows(plan, settings.tolerance.units)
     and row.is_pinned == plan.study.pins.has(row.first_day)
-    and is_note_for(row.note, plan, slot)
-    and any tenths: Int {
-      row.miss == fixed_point_text(tenths, 1) + "%"
-        and slot.follows(plan, tenths)
-        and not slot.follows(plan, tenths - 1)
-    }
+    and row.miss == fixed_point_text(slot.miss(plan), 1) + "%"
 }
 
 // A row is "to under" the day after its last.
@@ -91,16 +128,16 @@ spec fn has_its_ages_in_words(row: Row) -> Bool {
   }
 }
 
-fn row(plan: Plan, position: Size) -> Row {
-  proved require position < plan.row_count()
-  claim result.number == position + 1 and tells_of(result, slot_at(plan, position), plan)
+fn row(plan: Plan, slot: Slot, number: Int) -> Row {
+  proved require slot.is_in(plan)
+  claim result.number == number and tells_of(result, slot, plan)
+  claim result.note == notes.note(plan, slot)
 
-  slot = slot_at(plan, position)
   band = slot.band
   last_day = plan.last_day_of(band)
   miss = slot.miss(plan)
   Row {
-    number: position + 1,
+    number,
     from: age.write(band.from),
     until: last_day.map(day => age.write(day + 1)),
     sex: slot.sex,

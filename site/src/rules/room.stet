@@ -9,29 +9,18 @@ pub spec fn has_room(days: [Day], most_bands: Int) -> Bool {
 
 pub spec fn pins_in(days: [Day]) -> Int { days.count(day => day.edge is :pinned) }
 
-// Each pinned day has a pin of its own, so one more band than there are pins is enough.
-pub proof fn has_room_for_pins(days: [Day], pins: [Age]) {
-  require days.size > 0
+// Each pinned day has a pin of its own, or is the fixed parting.
+pub proof fn counts_pins(days: [Day], pins: [Age], parting: Age?, from: Int, end: Int) {
+  require 0 <= from <= end <= days.size
   require every day in 0..days.size {
     if days[day].edge is :pinned {
-      any pin in pins { pin == day }
+      (any pin in pins { pin == day }) or (parting is some(fixed) and fixed == day)
     }
   }
 
-  claim has_room(days, pins.size + 1)
+  claim pins_in(days[from..end])
+    <= pins.count(pin => from <= pin < end)
+      + if parting is some(fixed) and from <= fixed < end and not pins.has(fixed) { 1 } else { 0 }
 
-  counts_pins(days, pins, days.size)
-}
-
-proof fn counts_pins(days: [Day], pins: [Age], end: Int) {
-  require 0 <= end <= days.size
-  require every day in 0..days.size {
-    if days[day].edge is :pinned {
-      any pin in pins { pin == day }
-    }
-  }
-
-  claim pins_in(days[..end]) <= pins.count(pin => pin < end)
-
-  if end > 0 { counts_pins(days, pins, end - 1) }
+  if end > from { counts_pins(days, pins, parting, from, end - 1) }
 }

@@ -1,4 +1,5 @@
 // The order of a plan's rows: the shared bands, then the female ones, and then the male.
+import ./age { Age }
 import ./bands { Band, follows, worst_of_band }
 import ./plan { Plan }
 import ./sexes { Sex, Sexes }
@@ -8,7 +9,7 @@ pub data Slot { sex: Sexes, band: Band }
 
 pub fn slot_at(plan: Plan, position: Size) -> Slot {
   proved require position < plan.row_count()
-  claim result.is_in(plan)
+  claim result.is_in(plan) and (result.sex is :both) == (position < plan.shared)
 
   hers = plan.female.bands
   if position < plan.shared { return Slot { sex: :both, band: hers[position] } }
@@ -24,7 +25,15 @@ pub fn position_of(plan: Plan, sex: Sex, age: Size) -> Size {
     (slot_at(plan, i).sex.has(sex) and plan.holds(slot_at(plan, i).band, age)) == (i == result)
   }
 
-  own = plan.of(sex).position_of(age)
+  row_of_band(plan, sex, plan.of(sex).position_of(age))
+}
+
+// The position of the row that has one of a sex's bands.
+fn row_of_band(plan: Plan, sex: Sex, own: Size) -> Size {
+  proved require own < plan.of(sex).bands.size
+  claim result < plan.row_count()
+  claim slot_at(plan, result).sex.has(sex) and slot_at(plan, result).band == plan.of(sex).bands[own]
+
   if sex is :female or own < plan.shared { own } else { own - plan.shared + plan.female.bands.size }
 }
 
@@ -45,4 +54,29 @@ pub fn Slot.miss(self, plan: Plan) -> Int {
   claim every tolerance: Int { (result <= tolerance) == @follows(plan, tolerance) }
 
   plan.worse_for(@sex, track => worst_of_band(track.days, @band).size)
+}
+
+// The rows leave out no band, so they meet a tolerance just when the plan does.
+pub proof fn rows_follow_as_one(plan: Plan, tolerance: Int) {
+  claim plan.follows(tolerance)
+    == every i in 0..plan.row_count() { slot_at(plan, i).follows(plan, tolerance) }
+
+  prove every own in 0..plan.female.bands.size {
+    slot_at(plan, row_of_band(plan, :female, own)).band == plan.female.bands[own]
+  }
+
+  prove every own in 0..plan.male.bands.size {
+    slot_at(plan, row_of_band(plan, :male, own)).band == plan.male.bands[own]
+  }
+}
+
+pub proof fn a_pin_starts_a_row(plan: Plan, sex: Sex, pin: Age) {
+  require plan.study.pins.has(pin)
+  claim any i in 0..plan.row_count() {
+    slot_at(plan, i).sex.has(sex) and slot_at(plan, i).band.from == pin
+  }
+
+  if plan.of(sex).bands.find_where(band => band.from == pin) is some(own) {
+    prove slot_at(plan, row_of_band(plan, sex, own)).band.from == pin
+  }
 }

@@ -2,7 +2,10 @@
 //
 // Shared bands are made as long as they can be from birth onward, and each sex's own from the last
 // day backward. So wherever the sexes part, no table has fewer bands on either side.
-import ./bands { Band, Day, Steps, all_follow, follows, is_band, is_close, is_table_to }
+import ./bands {
+  Band, Day, Steps, all_follow, follows, has_day_before, has_every_day, is_band, is_close,
+  is_table_to,
+}
 import ./search { meets }
 import ./tables { Goal, Table, end_of }
 import ./windows { Window }
@@ -41,6 +44,31 @@ fn longest_shared(goal: Goal, from: Size, tolerance: Size) -> Band? {
   var longest: Band? = none
   var leeway = Leeway {}
   for day in from..female.size {
+    invariant every earlier in from + 1..day { female[earlier].edge is not :pinned }
+    invariant every limit: Steps {
+      leeway.lower.has(limit) == every done in from..day {
+        is_close(limit, female[done].lower, tolerance)
+          and is_close(limit, male[done].lower, tolerance)
+      }
+    }
+
+    invariant every limit: Steps {
+      leeway.upper.has(limit) == every done in from..day {
+        is_close(limit, female[done].upper, tolerance)
+          and is_close(limit, male[done].upper, tolerance)
+      }
+    }
+
+    invariant if longest is some(band) {
+      band.from == from and is_shared_band(goal, band, tolerance)
+    }
+
+    invariant every end in from + 1..=day {
+      if end == female.size or female[end].edge is not :barred {
+        longest is some(band) and band.to >= end
+      }
+    }
+
     if day > from and female[day].edge is :pinned { break }
     leeway.narrow(female[day], tolerance)
     leeway.narrow(male[day], tolerance)
@@ -79,6 +107,31 @@ pub fn shared_bands(goal: Goal, tolerance: Size, most_bands: Size) -> List<Band>
 
   var bands = List<Band>(), from: Size = 0
   while from < (goal.parting else goal.female.size) and bands.size < most_bands {
+    invariant can_be_shared(goal, bands, tolerance) and from == end_of(bands, bands.size)
+    invariant if goal.parting is some(day) {
+      every band in bands { band.to <= day }
+    }
+
+    // No table that meets the tolerance gets further with the same number of shared bands.
+    invariant every rival: Table {
+      if goal.is_met_by(rival, tolerance) {
+        every count in 0..=min(rival.shared, bands.size) {
+          end_of(rival.female, count) <= end_of(bands, count)
+        }
+      }
+    }
+
+    // A rival that shares this day has a shared band for it.
+    prove every rival: Table {
+      if goal.is_met_by(rival, tolerance) and from < rival.parting() {
+        any band in rival.female[..rival.shared] {
+          band.from <= from < band.to and is_shared_band(goal, band, tolerance)
+        }
+      }
+    } by {
+      has_day_before(goal.female, rival.female, rival.shared, from)
+    }
+
     band = longest_shared(goal, from, tolerance) else break
     from = band.to
     bands.push(band)
@@ -87,23 +140,18 @@ pub fn shared_bands(goal: Goal, tolerance: Size, most_bands: Size) -> List<Band>
   bands
 }
 
+spec fn is_own_band(days: [Day], band: Band, tolerance: Int) -> Bool {
+  may_start(days, band.from) and is_band(days, band) and follows(days, band, tolerance)
+}
+
 // The longest band that ends before this day and meets the tolerance.
 fn longest_before(days: [Day], to: Size, tolerance: Size) -> Band? {
   proved require may_start(days, to)
   claim terminates
   claim never panics
-  claim if result is some(band) {
-    band.to == to
-      and may_start(days, band.from)
-      and follows(days, band, tolerance)
-      and is_band(days, band)
-  }
-
+  claim if result is some(band) { band.to == to and is_own_band(days, band, tolerance) }
   claim every rival: Band {
-    if rival.from < to <= rival.to
-        and may_start(days, rival.from)
-        and is_band(days, rival)
-        and follows(days, rival, tolerance) {
+    if rival.from < to <= rival.to and is_own_band(days, rival, tolerance) {
       result is some(band) and band.from <= rival.from
     }
   }
@@ -111,6 +159,24 @@ fn longest_before(days: [Day], to: Size, tolerance: Size) -> Band? {
   var longest: Band? = none
   var leeway = Leeway {}
   for day in reverse 0..to {
+    invariant every later in day + 1..to { days[later].edge is not :pinned }
+    invariant every limit: Steps {
+      leeway.lower.has(limit)
+        == every done in day..to { is_close(limit, days[done].lower, tolerance) }
+    }
+
+    invariant every limit: Steps {
+      leeway.upper.has(limit)
+        == every done in day..to { is_close(limit, days[done].upper, tolerance) }
+    }
+
+    invariant if longest is some(band) { band.to == to and is_own_band(days, band, tolerance) }
+    invariant every start in day..to {
+      if start == 0 or days[start].edge is not :barred {
+        longest is some(band) and band.from <= start
+      }
+    }
+
     if day + 1 < to and days[day + 1].edge is :pinned { break }
     leeway.narrow(days[day], tolerance)
     if leeway.is_empty() { break }
@@ -124,6 +190,11 @@ fn longest_before(days: [Day], to: Size, tolerance: Size) -> Band? {
 
 spec fn may_start(days: [Day], day: Size) -> Bool {
   day == 0 or day == days.size or (day < days.size and days[day].edge is not :barred)
+}
+
+// The day that so many of the bands reach back to.
+spec fn start_of(days: [Day], oldest_first: [Band], count: Size) -> Int {
+  if count == 0 { days.size } else { oldest_first[count - 1].from }
 }
 
 // Counting back from the oldest, each of the bands starts no later than the rival's.
@@ -145,6 +216,32 @@ pub fn own_bands(days: [Day], tolerance: Size, most_bands: Size) -> List<Band>? 
 
   var oldest_first = List<Band>(), to: Size = days.size
   while to > 0 {
+    // The bands so far follow one another from `to` to the end, and meet the tolerance.
+    invariant may_start(days, to) and to == start_of(days, oldest_first, oldest_first.size)
+    invariant every i in 0..oldest_first.size {
+      is_own_band(days, oldest_first[i], tolerance)
+        and oldest_first[i].to == start_of(days, oldest_first, i)
+    }
+
+    // No table that meets the tolerance reaches further back with the same number of bands.
+    invariant every rival: List<Band> {
+      if meets(days, rival, tolerance) {
+        oldest_first.size <= rival.size and every i in 0..oldest_first.size {
+          oldest_first[i].from <= rival[rival.size - 1 - i].from
+        }
+      }
+    }
+
+    prove every rival: List<Band> {
+      if meets(days, rival, tolerance) {
+        any band in rival {
+          band.from < to <= band.to and is_own_band(days, band, tolerance)
+        }
+      }
+    } by {
+      has_every_day(days, rival, to - 1)
+    }
+
     if oldest_first.size == most_bands { return none }
     band = try longest_before(days, to, tolerance)
     to = band.from

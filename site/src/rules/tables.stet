@@ -58,9 +58,19 @@ pub spec fn Goal.is_in_reach(self, most_rows: Int, tolerance: Int) -> Bool {
   any table: Table { table.rows() <= most_rows and @is_met_by(table, tolerance) }
 }
 
+pub proof fn is_reached(goal: Goal, table: Table, most_rows: Int, tolerance: Int) {
+  require table.rows() <= most_rows and goal.is_met_by(table, tolerance)
+  claim goal.is_in_reach(most_rows, tolerance)
+}
+
 // The least tolerance that so many rows can meet.
 pub spec fn Goal.is_least(self, most_rows: Int, tolerance: Int) -> Bool {
   @is_in_reach(most_rows, tolerance) and @is_out_of_reach(most_rows, tolerance - 1)
+}
+
+pub proof fn least_is_the_threshold(goal: Goal, most_rows: Int, least: Int, tolerance: Int) {
+  require goal.is_least(most_rows, least)
+  claim (least <= tolerance) == goal.is_in_reach(most_rows, tolerance)
 }
 
 pub proof fn least_is_unique(goal: Goal, most_rows: Int, first: Int, second: Int) {

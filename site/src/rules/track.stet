@@ -42,6 +42,9 @@ pub fn Track.new(study: Study, sex: Sex, take days: List<Day>, take bands: List<
   proved require describes(days, study, curves_of(study, sex)) and is_table(days, bands)
   claim identical(result.study, study) and result.sex == sex
   claim result.days == days and result.bands == bands
+  claim every tolerance: Int {
+    (result.worst.size <= tolerance) == all_follow(days, bands, tolerance)
+  }
 
   prove every pin in study.pins { pin < days.size and days[pin].edge is :pinned }
   prove every pin in study.pins {
