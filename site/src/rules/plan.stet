@@ -99,6 +99,8 @@ pub fn Plan.row_count(self) -> Int { @female.bands.size + @male.bands.size - @sh
 
 // The first day that the sexes don't share. It's none if they never part.
 pub fn Plan.parting(self) -> Size? {
+  claim if @study.fixed_parting() is some(day) { result is some(parting) and parting == day }
+
   if @shared == @female.bands.size { none } else { end_of(@female.bands, @shared) }
 }
 

@@ -92,8 +92,16 @@ pub fn Points.put(edit self, point: Point) {
     if not other.is_at(point.age, point.sex) { @list.has(other) == (old @list).has(other) }
   }
 
+  claim every sex: Sex {
+    if not point.sex.has(sex) and (old self).at(point.age, sex: point.sex) is none {
+      @for_sex(sex) == old @for_sex(sex)
+    }
+  }
+
   @list.retain(other => not other.is_at(point.age, point.sex))
-  @list.insert(@list.find_where(other => point.comes_before(other)) else @list.size, point)
+  prove if (old self).at(point.age, sex: point.sex) is none { @list == old @list }
+  position = @list.find_where(other => point.comes_before(other)) else @list.size
+  @list.insert(position, point)
 }
 
 // Removes the point that has just this age and sex.
@@ -102,6 +110,8 @@ pub fn Points.remove(edit self, age: Int, sex: Sexes) {
   claim every other: Point {
     @list.has(other) == ((old @list).has(other) and (other.age, other.sex) != (age, sex))
   }
+
+  claim every other: Sex { sex.has(other) or @for_sex(other) == old @for_sex(other) }
 
   if @list.find_where(point => point.age == age and point.sex == sex) is some(position) {
     _ = @list.remove(position)

@@ -1,6 +1,6 @@
 // The order of a plan's rows: the shared bands, then the female ones, and then the male.
 import ./age { Age }
-import ./bands { Band, follows, worst_of_band }
+import ./bands { Band, follows, is_in_order, worst_of_band }
 import ./plan { Plan }
 import ./sexes { Sex, Sexes }
 
@@ -78,5 +78,18 @@ pub proof fn a_pin_starts_a_row(plan: Plan, sex: Sex, pin: Age) {
 
   if plan.of(sex).bands.find_where(band => band.from == pin) is some(own) {
     prove slot_at(plan, row_of_band(plan, sex, own)).band.from == pin
+  }
+}
+
+// The parting that the page shows is the true one: the sexes share a row at every age before it,
+// and at no other.
+pub proof fn rows_are_shared_until_the_parting(plan: Plan, age: Size) {
+  claim (position_of(plan, :female, age) == position_of(plan, :male, age))
+    == (plan.parting() is not some(day) or age < day)
+
+  is_in_order(plan.female.days, plan.female.bands, plan.female.days.size)
+  is_in_order(plan.male.days, plan.male.bands, plan.male.days.size)
+  prove every sex: Sex {
+    (plan.of(sex).position_of(age) < plan.shared) == (plan.parting() is not some(day) or age < day)
   }
 }

@@ -254,8 +254,7 @@ pub fn Study.move_handle(edit self, day: Age, handle: Point) {
     (other.age, other.sex) == (day, handle.sex) or @handles.list.has(other)
   }
 
-  // A sex that it isn't for gains none either.
-  claim every other in @handles.list { other == handle or (old @handles.list).has(other) }
+  claim @keeps_curves_outside(handle.sex, old self)
 
   var moved = copy @handles
   moved.remove(day, handle.sex)
@@ -265,14 +264,25 @@ pub fn Study.move_handle(edit self, day: Age, handle: Point) {
 }
 
 pub fn Study.remove_handle(edit self, day: Age, sex: Sexes) {
+  claim @keeps_curves_outside(sex, old self)
+
   var rest = copy @handles
   rest.remove(day, sex)
   @set_handles(rest)
 }
 
+// Any sex that isn't among these has just the handles that it had.
+spec fn Study.keeps_curves_outside(self, sexes: Sexes, earlier: Study) -> Bool {
+  every sex: Sex {
+    sexes.has(sex) or @handles.for_sex(sex) == earlier.handles.for_sex(sex)
+  }
+}
+
 pub fn Study.fit_curves(edit self) { @set_handles(fitted(@references)) }
 
 fn Study.set_handles(edit self, handles: Points) {
+  claim if fails { identical(self, old self) } else { identical(@handles, handles) }
+
   if not (handles.has_any_for(:female) and handles.has_any_for(:male)) { fail Refusal.last_handle }
   check_room(@pins, in_force(@parting, @references, handles), @most_bands)
   @handles = handles
