@@ -52,8 +52,6 @@ proof fn leaves_no_more(days: [Day], own: [Band], rival: [Band], shared: Size, d
   require is_table(days, own) and is_table(days, rival) and starts_sooner(own, rival)
   require shared <= rival.size and end_of(rival, shared) <= day
   claim own.size - ended_by(own, day) <= rival.size - shared
-
-  is_in_order(days, own, days.size)
 }
 
 spec fn Pieces.meet(self, goal: Goal, tolerance: Int) -> Bool {

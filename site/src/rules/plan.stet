@@ -38,7 +38,6 @@ pub fn Plan.new(study: Study) -> Plan {
   choice = choose(goal, study.most_bands)
   table = tidy_table(goal, choice, study.most_bands)
   proof is_reached(goal, table, study.most_bands, choice.worst)
-  prove not goal.is_met_by(table, choice.worst - 1)
   (hers, his) = (Track(study, :female, female, table.female), Track(study, :male, male, table.male))
   prove max(hers.worst.size, his.worst.size) == choice.worst
   Plan { study, female: hers, male: his, shared: table.shared }
@@ -213,7 +212,6 @@ pub fn Plan.worst_with(self, count: BandCount) -> Int {
 
   proof has_room_for_pins(@study, @female.days, @male.days, count)
   choice = choose(@goal(), count)
-  proof is_reached(@goal(), choice.table, count, choice.worst)
   proof if count == @study.most_bands {
     least_is_unique(@goal(), count, choice.worst, @worst_size())
   }

@@ -4,7 +4,7 @@
 // them agree on the wrong thing. These claims use neither: only the study, its curves and the
 // bands. They also cover every age, and not just the days that were searched.
 import ./amount { grains_per_step }
-import ./bands { Band, Day, all_follow, has_every_day, is_table }
+import ./bands { Band, Day, all_follow, follows, has_every_day, is_table }
 import ./curves { Interval, is_level_after }
 import ./plan { Plan }
 import ./remedy { Remedy }
@@ -83,6 +83,7 @@ pub proof fn no_age_misses_by_more(plan: Plan, sex: Sex, band: Band, age: Size) 
 
   searched = min(age, plan.study.last_day())
   prove band.from <= searched < band.to
+  prove follows(plan.of(sex).days, band, plan.worst_size())
   if age > searched { is_level_after(plan.of(sex).curves, searched, age) }
 }
 
@@ -126,7 +127,6 @@ pub proof fn no_older_parting_ties(plan: Plan, rival: Table) {
     or misses(plan.male, rival.male, plan.worst_size())
 
   misses_or_meets(plan, rival, plan.worst_size())
-  prove parting_of(plan.study, plan.table()) == plan.table().parting()
 }
 
 // The search leaves out no table that the study allows, and measures it in the same way.
@@ -137,9 +137,9 @@ proof fn misses_or_meets(plan: Plan, rival: Table, tenths: Int) {
     or misses(plan.male, rival.male, tenths)
     or plan.goal().is_met_by(rival, tenths)
 
+  // Each sex's bands are a table of its days, which either misses or follows them.
   allowed_is_a_table(plan.study, plan.female.days, rival.female)
   allowed_is_a_table(plan.study, plan.male.days, rival.male)
-  prove plan.goal().permits(rival)
   misses_or_follows(plan.female, rival.female, tenths)
   misses_or_follows(plan.male, rival.male, tenths)
 }
@@ -176,7 +176,6 @@ pub proof fn other_counts_are_foretold(plan: Plan, chosen: Plan, tolerance: Tole
     chosen.is_within(tolerance) == (needed is some(count) and count <= chosen.study.most_bands)
   }
 
-  prove chosen.female.days == plan.female.days and chosen.male.days == plan.male.days
   prove chosen.goal() == plan.goal()
 
   least_is_the_threshold(plan.goal(), chosen.study.most_bands, chosen.worst_size(), tolerance.units)

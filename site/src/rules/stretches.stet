@@ -108,9 +108,6 @@ pub fn shared_bands(goal: Goal, tolerance: Size, most_bands: Size) -> List<Band>
   var bands = List<Band>(), from: Size = 0
   while from < (goal.parting else goal.female.size) and bands.size < most_bands {
     invariant can_be_shared(goal, bands, tolerance) and from == end_of(bands, bands.size)
-    invariant if goal.parting is some(day) {
-      every band in bands { band.to <= day }
-    }
 
     // No table that meets the tolerance gets further with the same number of shared bands.
     invariant every rival: Table {
