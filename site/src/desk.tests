@@ -125,3 +125,12 @@ test "a cell that's being edited doesn't bring back its row's old limits" {
   enter(tab, css(".values td input:not([type=checkbox])"), "150")
   expect saved_study(tab).references.at(3652)?.lower == some(90)
 }
+
+test "a parting from another tab isn't lost or replaced by a tab that hasn't heard of it" {
+  var other = Example.by_sex.study()
+  tab = open_with(other)
+  other.fix_parting(3652)
+  tab.store(:local, "study", json.encode(other), is_heard: false)
+  enter(tab, each("Sexes part at", "Pin an edge at"), "5 y")
+  expect saved_study(tab) == other and tab.value("Sexes part at") == "10 y"
+}

@@ -83,7 +83,13 @@ pub fn Points.has_sexes(self) -> Bool { @list.any(point => point.sex is not :bot
 pub fn Points.has_any_for(self, sex: Sex) -> Bool { @list.any(point => point.sex.has(sex)) }
 
 // One sex's own points, and those for both.
-pub fn Points.for_sex(self, sex: Sex) -> List<Point> { @list.filter(point => point.sex.has(sex)) }
+pub fn Points.for_sex(self, sex: Sex) -> List<Point> {
+  claim every point: Point {
+    result.has(point) == (@list.has(point) and point.sex != sex.other().alone)
+  }
+
+  @list.filter(point => point.sex.has(sex))
+}
 
 // Adds a point, in place of any that has the same age and shares a sex with it.
 pub fn Points.put(edit self, point: Point) {
