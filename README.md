@@ -14,17 +14,20 @@ values are made up, and aren't for use with patients.
 
 ## Using it
 
-1. Choose **New test**, and paste a row for each age, such as `6 mo, 100, 134`.
+1. Choose **New test**, and paste a row for each age, such as `6 mo, 100, 134`. Where the sexes
+   differ, paste one for each, such as `15 y, F, 120, 154`.
 2. Drag the rings to shape the curves. To add a pair, drag a curve or type an age. The arrow keys
    move the focused ring, Enter goes to its value, Delete removes it, and Escape gives up a drag.
+   With sexes, the chart shows one at a time, and a printout has both.
 3. Set the number of bands and your tolerance. The bars show what each number of bands would give.
    If none would do, the verdict names the decimals and edges that would.
 4. Pin any edge that has to stay: click its age, drag it somewhere else, or type an age.
+   The verdict says where the sexes part, and **Sexes part at** fixes that.
 5. Look at the shading, where the bands and the curves flag a result differently, and at the jumps.
 6. Copy, download or print the table.
 
-The open test is saved in the browser, and the last 20 that were replaced are under **Earlier tests**.
-To keep one for good, or to pass it on, use **Save file**.
+The open test is saved in the browser, and the last 20 that were replaced are under **Earlier
+tests**. To keep one for good, or to pass it on, use **Save file**.
 
 ## Rules and limits
 
@@ -50,10 +53,12 @@ To keep one for good, or to pass it on, use **Save file**.
   babies or adults, and says so under the table and in the export.
 - **A result on a limit is normal.** A band's limits have the decimals that you report.
 - **Edges fall on round ages** unless you choose otherwise. A pin can be on any day.
-- **There's always one more band than there are pins.** A change that would break that is refused.
+- **There's always at least one more band than there are pins.** A change that would break that is
+  refused.
 - **The curves don't follow a changed value** until you drag or fit them, except from Edit test.
   Fitting puts a handle on each value, or on up to 16 of them if there are more.
-- **A new test reports the most decimals that any limit is written with,** up to three. "4.0" has one.
+- **A new test reports the most decimals that any limit is written with,** up to three. "4.0" has
+  one.
 - **Finer values in Edit test bring more decimals,** unless you already report fewer than they have.
   Zeros at the end don't count there.
 - **A number may have a decimal point or a decimal comma.** "1,200" and "1 200" are refused, but
@@ -71,7 +76,7 @@ To keep one for good, or to pass it on, use **Save file**.
 - **A printout** has the Start column only if something is pinned.
 - A test can have 20 bands, 500 values, ages up to 120 years, and numbers up to a million with three
   decimals. Dragging is slower over a whole lifetime than over a childhood, and there the advice on
-  decimals and edges can add a third of a second to a change.
+  decimals and edges can add a third of a second to a change. Sexes about double those times.
 
 ### Female and male limits
 
@@ -94,6 +99,8 @@ To keep one for good, or to pass it on, use **Save file**.
   parting is kept, but isn't used and takes no rows.
 - **A pin holds for both sexes,** so one after the parting takes two rows. A change that leaves too
   few rows for the pins and a fixed parting is refused.
+- **The worst miss is for both sexes** if they share that day's band and curves. On the chart of a
+  sex that misses by less, the tag names that sex and gives its own figure.
 - **A value for both has the worse of its two Off curve figures,** in a row for one sex too. Of two
   values or misses that tie, the younger is named, and then the female.
 - **A Note goes by the handles and values of its row's sexes,** and the warning under the table by
@@ -107,24 +114,29 @@ The claims are in site/src/rules, apart from those on pins in app.stet and desk.
 promises.stet, which states the main ones without the search's own definitions.
 
 - **Every study gets a table.** The search and the tidying always end, and never panic (search.stet,
-  tidy.stet, plan.stet). The one exception is the check on the curves that's listed below.
-- **Every age in whole days is in exactly one row of the table** (report.stet, plan.stet).
+  stretches.stet, parting.stet, tidy.stet, layout.stet, plan.stet). The one exception is the check
+  on the curves that's listed below.
+- **For each sex, every age in whole days is in exactly one row of the table.** Shared rows come
+  first, then female, then male, and the sexes share a row just at the ages before the parting
+  (report.stet, slots.stet). A test without sexes has only shared rows.
 - **The lower limit is below the upper** in every band, reference value and pair of handles, and on
-  every day of the curves (plan.stet, points.stet, curves.stet). For the curves, that rests on a
+  every day of the curves (track.stet, points.stet, curves.stet). For the curves, that rests on a
   last step that parts them by a thousandth of a digit. That they stay well apart is only tested.
-- **Pinned edges never move.** Every pin starts a row, and every other edge is on a day that the
-  spacing allows (report.stet, promises.stet). No handler on the page can save a study without one
-  of its pins, or show a drag that lacks one, including a handler that's added later (app.stet,
-  desk.stet). The exceptions are a pin's own button, Undo, Redo, New test, Examples, Earlier tests and
-  Open file. That the button removes only its own pin is tested. These proofs assume that Stet's
-  experimental model of a page is right.
-- **The worst miss is true.** It's measured against the curves of the study's own handles, with its
-  basis and decimals. It happens on the day that's given, and no age has a worse one, however old
-  (plan.stet, promises.stet). The verdict begins with "Within" just when every day meets the
-  tolerance (wording.stet).
-- **No table does better.** The table has no more bands than are allowed. No other of that size,
-  with the same pins, permitted edges and decimals, has a smaller worst miss, to 0.1%
-  (promises.stet). That's for limits of up to two billion of the last digit.
+- **Pinned edges never move, and nor does a fixed parting.** Every pin starts a row for each sex, the
+  sexes part where that's fixed, and every other edge is on a day that the spacing allows
+  (report.stet, promises.stet). No handler on the page can save a study without one of its pins or
+  with another parting, or show a drag like that, including a handler that's added later (app.stet,
+  desk.stet). The exceptions are a pin's own button, the parting's own field, Undo, Redo, New test,
+  Examples, Earlier tests and Open file. That the button and the field change nothing else is tested.
+  These proofs assume that Stet's experimental model of a page is right.
+- **The worst miss is true for both sexes.** It's measured against the curves of each sex's own
+  handles, with the study's basis and decimals. It happens on the day that's given, to the sex that's
+  named, and no age has a worse one, however old (track.stet, plan.stet, promises.stet). The verdict
+  begins with "Within" just when every day meets the tolerance for both (wording.stet).
+- **No table does better.** The table has no more rows than are allowed. No other of that size, with
+  the same pins, permitted edges, decimals and any fixed parting, has a smaller worst miss, to 0.1%,
+  and none that ties parts the sexes later (promises.stet). That's for limits of up to two billion of
+  the last digit.
 - **The bars and the advice are exact.** A bar's miss is the one that choosing it gives. The number
   of bands that's advised meets the tolerance and no fewer do, and if none is advised, no number
   does (plan.stet, promises.stet). Bars that were kept from an earlier study only count as current
@@ -133,26 +145,28 @@ promises.stet, which states the main ones without the search's own definitions.
   and pins. No earlier setting would do, and nor would fewer bands. If none is named, none with as
   many decimals and edges as close would do (remedy.stet, promises.stet).
 - **There's a warning just when some value is stray,** and the Off curve figure is the least
-  tolerance that a value meets (strays.stet, curves.stet). The warning's count and words are only
-  tested.
-- **A row has a Note just when it holds an age outside the handles, or a stray value.** The Note has
-  each sentence that applies, in order, and is about the row's farthest value (notes.stet,
-  report.stet). The words of that last sentence are only tested.
-- **Each row says what's so of its band:** its days, its ages in words, its limits to the digit, its
-  miss, and its "within" and "pinned" marks. Some row shows the worst miss, and all are marked
-  within just when the verdict says so (report.stet, age.stet, amount.stet).
+  tolerance that a value meets for each of its sexes (strays.stet, curves.stet). The warning's count
+  and words are only tested.
+- **A row has a Note just when, for one of its sexes, it holds an age outside the handles or a stray
+  value.** The Note has each sentence that applies, in order, and is about the row's farthest value
+  (notes.stet, report.stet). The words of that last sentence are only tested.
+- **Each row says what's so of its band:** its sex, its days, its ages in words, its limits to the
+  digit, its miss, and its "within" and "pinned" marks. Some row shows the worst miss, and all are
+  marked within just when the verdict says so (report.stet, age.stet, amount.stet).
 - **The export has each row once, in order, with each value under its own heading**
-  (spreadsheet.stet). The proof stops at the cells that go to Stet's CSV writer.
-- **The flags and jumps are right.** On any one day, the zones to shade have just the values that the
-  band and the curves flag differently. Each edge has a jump between the bands on either side, and
-  the results that are listed for it are just those that change flag. A result that's looked up is
-  flagged by the band for its age (flags.stet, jumps.stet, lookup.stet).
-- **Moving a handle loses no other,** and a limit never moves away from the value that's asked for
-  (study.stet, points.stet). Turning a drag into that value is only tested.
+  (spreadsheet.stet). It has a Sex column just when the test has sexes. The proof stops at the cells
+  that go to Stet's CSV writer.
+- **The flags and jumps are right.** On any one day, the zones to shade have just the values that
+  the band and the curves flag differently. Each of a sex's edges has a jump between the bands on
+  either side, and the results that are listed for it are just those that change flag. A result
+  that's looked up is flagged by the band for its age and sex (flags.stet, jumps.stet, lookup.stet).
+- **Moving a handle loses no other,** and moving or removing one leaves the handles of a sex that it
+  isn't for as they were. A limit never moves away from the value that's asked for (study.stet,
+  points.stet). Turning a drag into that value is only tested.
 - **Edit test is refused if the name, unit or values have changed since it was opened.** It keeps the
-  pins, and a choice to report fewer decimals than the values have (entry.stet).
-- **The ages in the warning under the table are those of the first and last handles** (study.stet).
-  Its wording is only tested.
+  pins, a fixed parting, and a choice to report fewer decimals than the values have (entry.stet).
+- **The ages in the warning under the table are those that each sex has handles on both sides of**
+  (study.stet). Its wording is only tested.
 
 ### Checked on every call
 
@@ -165,26 +179,32 @@ promises.stet, which states the main ones without the search's own definitions.
 - That the curves pass through their handles, smoothly and without overshooting, and which handles a
   fit chooses. The proofs take the curves as they come.
 - Which days each spacing allows, which is compared with a list for every day of 120 years.
-- Reading ages, numbers, pasted rows and saved files, and the decimals that a new test gets.
+- That a test without sexes has the bands and the export that it had before there were sexes.
+- Whom a new handle is for, and which of two equal misses the verdict names.
+- That a change is refused for want of rows only if it has to be. That enough are left is proved.
+- Reading ages, sexes, numbers, pasted rows and saved files, and the decimals that a new test gets.
 - That tidying improves the other bands, and that no limit is more than a digit beyond its curve, or
   negative when the curves aren't.
 - The exported text, which is read back for drawn studies and for names with quotes or formulas.
 - A jump's size, and the wording of the sentences.
 - All that the page draws, including the shading, which is drawn from a sample of the days. The bars
   are gray, with no figures, during a drag and until they've been worked out again.
-- That labels stay apart, and what a printout shows. That it has no focus box was only looked at.
+- That labels stay apart, that the tag clears the rings, and what a printout shows. That it has no
+  focus box was only looked at.
 - Interrupted drags, touch, the keyboard and Earlier tests.
 - A second tab. Every save is proved to read the saved study, but that it does so first is tested.
 
-The search is also compared with trying every table, on small cases, the worst miss with a plain
-measurement of every day, and the advice with choosing each setting in turn.
+The search is also compared with trying every table and parting, on small cases, the worst miss with
+a plain measurement of every day, and the advice with choosing each setting in turn.
 
 ## The code
 
-site/src/rules has the rules, with no state or views. desk.stet has the open study, with saving and
+site/src/rules has the rules, with no state or views. A plan has a track for each sex, which is
+its curves and the bands that it passes through. desk.stet has the open study, with saving and
 Undo. chart/ draws the chart and hears the pointer, and panels/ has everything around it.
 
 The page uses Stet's look, data tables and grid, undo, dialog, menus, toasts, tooltips, shortcuts,
 uploads and icons. It leaves out extra/zoomable, which would magnify the labels and take the drags
 that shape the curves. "Stretch infancy" gives the early days room instead. It also leaves out
-extra/panes, since nothing here needs resizing, and tabs, so that a printout has every table.
+extra/panes, since nothing here needs resizing, and tabs, so that a printout has every table and
+both sexes' charts.
