@@ -26,8 +26,8 @@ values are made up, and aren't for use with patients.
 5. Look at the shading, where the bands and the curves flag a result differently, and at the jumps.
 6. Copy, download or print the table.
 
-The open test is saved in the browser, and the last 20 that were replaced are under **Earlier
-tests**. To keep one for good, or to pass it on, use **Save file**.
+The open test is saved in the browser, and the last 20 that were replaced are under **Earlier tests**.
+To keep one for good, or to pass it on, use **Save file**.
 
 ## Rules and limits
 
@@ -57,8 +57,7 @@ tests**. To keep one for good, or to pass it on, use **Save file**.
   refused.
 - **The curves don't follow a changed value** until you drag or fit them, except from Edit test.
   Fitting puts a handle on each value, or on up to 16 of them if there are more.
-- **A new test reports the most decimals that any limit is written with,** up to three. "4.0" has
-  one.
+- **A new test reports the most decimals that any limit is written with,** up to three. "4.0" has one.
 - **Finer values in Edit test bring more decimals,** unless you already report fewer than they have.
   Zeros at the end don't count there.
 - **A number may have a decimal point or a decimal comma.** "1,200" and "1 200" are refused, but
@@ -127,15 +126,15 @@ promises.stet, which states the main ones without the search's own definitions.
   (report.stet, promises.stet). No handler on the page can save a study without one of its pins or
   with another parting, or show a drag like that, including a handler that's added later (app.stet,
   desk.stet). The exceptions are a pin's own button, the parting's own field, Undo, Redo, New test,
-  Examples, Earlier tests and Open file. That the button and the field change nothing else is tested.
-  These proofs assume that Stet's experimental model of a page is right.
+  Examples, Earlier tests and Open file. That the button removes only its own pin, and the field
+  none, is tested. These proofs assume that Stet's experimental model of a page is right.
 - **The worst miss is true for both sexes.** It's measured against the curves of each sex's own
   handles, with the study's basis and decimals. It happens on the day that's given, to the sex that's
   named, and no age has a worse one, however old (track.stet, plan.stet, promises.stet). The verdict
   begins with "Within" just when every day meets the tolerance for both (wording.stet).
 - **No table does better.** The table has no more rows than are allowed. No other of that size, with
   the same pins, permitted edges, decimals and any fixed parting, has a smaller worst miss, to 0.1%,
-  and none that ties parts the sexes later (promises.stet). That's for limits of up to two billion of
+  or the same miss and an older parting (promises.stet). That's for limits of up to two billion of
   the last digit.
 - **The bars and the advice are exact.** A bar's miss is the one that choosing it gives. The number
   of bands that's advised meets the tolerance and no fewer do, and if none is advised, no number

@@ -120,7 +120,7 @@ pub fn Plan.worst_track(self) -> read Track {
 // It's for both sexes if they share that day's band and curves.
 pub fn Plan.whose_worst(self) -> Sexes {
   claim every sex: Sex {
-    if result.has(sex) { @of(sex).worst.size == @worst_size() }
+    if result.has(sex) { @of(sex).worst == @worst_track().worst }
   }
 
   day = @female.worst.day
