@@ -22,7 +22,8 @@ values are made up, and aren't for use with patients.
 3. Set the number of bands and your tolerance. The bars show what each number of bands would give.
    If none would do, the verdict names the decimals and edges that would.
 4. Pin any edge that has to stay: click its age, drag it somewhere else, or type an age.
-   The verdict says where the sexes part, and **Sexes part at** fixes that.
+   The verdict says where the sexes part, and **Sexes part at** fixes that. Tick **Rows for unknown
+   sex** if some samples come with no sex recorded.
 5. Look at the shading, where the bands and the curves flag a result differently, and at the jumps.
 6. Copy, download or print the table.
 
@@ -79,8 +80,9 @@ To keep one for good, or to pass it on, use **Save file**.
 
 ### Female and male limits
 
-- **There are no rows for an unknown sex.** Once the sexes have parted, a row is for females or for
-  males. Decide in your results system what a patient of another or an unknown sex gets.
+- **Once the sexes have parted, a row is for females or for males.** There are rows for an unknown
+  sex only if you ask for them, as below. Otherwise, decide in your results system what such a
+  patient gets. Decide there in any case for a patient of another sex.
 - **A value or a handle is for one sex or both.** A row of four cells is age, sex, lower, upper. The
   sex is F, female, M, male or both, in any capitals, and none means both. An age has at most one
   value for each sex, and one for both counts for each.
@@ -104,6 +106,24 @@ To keep one for good, or to pass it on, use **Save file**.
   values or misses that tie, the younger is named, and then the female.
 - **A Note goes by the handles and values of its row's sexes,** and the warning under the table by
   those of both. For both sexes, an age is described only if it is for each.
+
+### Rows for an unknown sex
+
+- **They flag any result that either sex's row would.** Each has the higher of the two lower limits
+  and the lower of the two upper ones. A new row starts only where those change, or at a pin.
+- **Where that would leave the lower limit at or above the upper, the row has no limits.** That's
+  when the sexes' ranges don't overlap, or only touch. Its Lower and Upper are empty in the export,
+  its Note ends by saying to flag every result, and the verdict warns of it. Such ages run on as one
+  row, up to a pin. **Your results system may take empty limits as "never flag", so set it by hand.**
+- **They come last, and run from the parting on,** since shared rows serve everyone. If the sexes
+  never part there are none, and the verdict doesn't mention them.
+- **They don't count toward Bands allowed,** and change no other row, nor the worst miss, the bars or
+  the advice. So a table can have up to 39 rows.
+- **They have no curves, chart or jumps,** and their Worst miss and Within cells are empty. Their
+  Note is that of a Both row for the same ages. Try a result gives just the row's reading.
+- **Pinning one pins that edge for both sexes,** as with any row.
+- **The checkbox is off in a new test and in an older file.** It's saved with the test. While a test
+  has no sexes it's hidden and does nothing, but is kept.
 
 ## The rules, and how they're checked
 
