@@ -71,6 +71,16 @@
   .values { max-height: 30rem }
 }
 
+/* On a phone, the columns up to Upper fit side by side. The grid sets these variables inline. */
+@media screen and (width < 40rem) {
+  .values table { --columns-width: 384 !important }
+  .values :is(th, td) { padding-inline: 4px; font-size: 13px }
+  .values .table-select { width: 28px }
+  .values th:nth-child(2) { --width: 108px !important }
+  .values th:nth-child(3) { --width: 56px !important }
+  .values th:nth-child(n + 4) { --width: 76px !important }
+}
+
 /* A press focuses the grid, which would scroll all of it into view, and its row from under the pointer.
    With this margin, it counts as filling the window already. */
 .values table:hover { scroll-margin-block: 100vh }

@@ -81,7 +81,7 @@ test "a fixed parting waits while a test has no sexes" {
   expect not tab.is_visible(field) and tab.count(css(".parting")) == 0
   add_value(tab, "5 y", "50", "150", sex: "Male")
   enter(tab, field, "3 y")
-  tab.click("Select 5 y")
+  tab.click("Select 5 y, male")
   tab.click("Remove ticked")
   expect tab.value(field) == "3 y" and tab.is_visible("This test has no sexes, so that isn’t used.")
   expect tab.texts(css(".band-table td:nth-child(3)")) == ["0", "730", "1461", "2191", "2922"]

@@ -13,8 +13,18 @@ import ../rules/sexes { Sexes }
 import ../rules/sheet
 import ../rules/strays
 
-// `day` and `sexes` say which value this is. The texts are what's shown and edited.
-data Row { day: Age, sexes: Sexes, age: Text, sex: Text, lower: Text, upper: Text, distance: Text }
+// `day` and `sexes` say which value this is, and `name` says so in words. The other texts are
+// what's shown and edited.
+data Row {
+  day: Age,
+  sexes: Sexes,
+  name: Text,
+  age: Text,
+  sex: Text,
+  lower: Text,
+  upper: Text,
+  distance: Text,
+}
 
 Row is fields.Fields
 
@@ -22,6 +32,7 @@ fn row_of(value: Point) -> Row {
   Row {
     day: value.age,
     sexes: value.sex,
+    name: age.write(value.age) + if value.sex is :both { "" } else { ", {value.sex.name}" },
     age: age.write(value.age),
     sex: value.sex.label,
     lower: amount.write(value.lower),
@@ -60,6 +71,8 @@ fn save(edits: [grid.Edit<Row>]) {
 }
 
 const columns = [
+  // The grid names a row's checkbox from the first column, even if that's hidden.
+  column("name", "Value", hidden: true),
   column("age", "Age", sortable: false, width: 120),
   column("sex", "Sex", sortable: false, width: 76),
   column("lower", "Lower", sortable: false, width: 92, numeric: true),

@@ -1,6 +1,6 @@
 import test_tabs { BrowserTab, css, open_blank_tab, open_tab }
 import ../rules/examples { Example }
-import ../rules/helpers { point, steady_study }
+import ../rules/helpers { point, sexed_phosphatase_rows, steady_study }
 import ../visits { add_value, cells, enter, open_with, saved_handles, saved_study, start_with }
 
 with test_tabs
@@ -115,4 +115,27 @@ test "removing one sex's value leaves the other's, which can't be fitted alone" 
   tab.type("Name", "Renamed")
   tab.click("Save")
   expect saved_study(tab).settings.name == "Renamed" and saved_handles(tab).size == 2
+}
+
+test "a female and a male value at one age have checkboxes with different names" {
+  tab = start_with(sexed_phosphatase_rows)
+  expect tab.is_visible("Select 11 y 6 mo") and tab.is_visible("Select 14 y, female")
+  tab.click("Select 14 y, male")
+  tab.click("Remove ticked")
+  expect saved_study(tab).references.list.filter(value => value.age == 5113)
+    == [point(5113, 62, 280, sex: :female)]
+}
+
+test "on a phone, each value can be read as far as its upper limit without scrolling sideways" {
+  tab = start_with("{sexed_phosphatase_rows}\n18 y 11 mo 29 d, F, -12345.5, 999999.25")
+  tab.resize(390, 800)
+  grid_box = tab.bounding_box(css(".values"))
+  expect tab.texts(css(".values td:nth-child(5)"))[4..6] == ["280", "517"]
+  for box in tab.bounding_boxes(css(".values :is(th, td):nth-child(5)")) {
+    expect box.x + box.width <= min(grid_box.x + grid_box.width, 390.0)
+  }
+
+  for place in 2..=5 {
+    expect not tab.overflows_horizontally(css(".values [aria-rowindex='12'] td:nth-child({place})"))
+  }
 }
