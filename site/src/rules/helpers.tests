@@ -112,6 +112,14 @@ pub const split_rows = """
   12 y, Male, 30, 40
   """
 
+// The same, but the sexes' ranges overlap from 15 to 22.
+pub const overlapping_rows = """
+  birth, 10, 20
+  4382 d, 10, 20
+  12 y, F, 12, 22
+  12 y, M, 15, 30
+  """
+
 // It covers a lifetime, and nearly all of its change is in the first month.
 pub const bilirubin_rows = """
   0 d, 3, 100

@@ -44,6 +44,7 @@ pub data Settings {
   tolerance: Tolerance = 10,
   basis: Basis = :width,
   spacing: Spacing = :round,
+  wants_unknown_rows: Bool = false,
 }
 
 pub type Study {
@@ -107,6 +108,9 @@ pub fn fitted(references: Points) -> Points {
 }
 
 pub fn Study.has_sexes(self) -> Bool { @references.has_sexes() or @handles.has_sexes() }
+
+// Like a fixed parting, the choice of rows for an unknown sex waits while a test has no sexes.
+pub fn Study.serves_unknown_sex(self) -> Bool { @settings.wants_unknown_rows and @has_sexes() }
 
 pub fn Study.fixed_parting(self) -> Age? { in_force(@parting, @references, @handles) }
 
