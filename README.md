@@ -112,9 +112,9 @@ To keep one for good, or to pass it on, use **Save file**.
 - **They flag any result that either sex's row would.** Each has the higher of the two lower limits
   and the lower of the two upper ones. A new row starts only where those change, or at a pin.
 - **Where that would leave the lower limit at or above the upper, the row has no limits.** That's
-  when the sexes' ranges don't overlap, or only touch. Its Lower and Upper are empty in the export,
-  its Note ends by saying to flag every result, and the verdict warns of it. Such ages run on as one
-  row, up to a pin. **Your results system may take empty limits as "never flag", so set it by hand.**
+  when the sexes' ranges don't overlap, or only touch. Its Lower and Upper read "flag all", since a
+  results system could take empty cells for "never flag". Its Note ends by saying why, and the
+  verdict warns of it. Such ages run on as one row, up to a pin. Set that row up by hand.
 - **They come last, and run from the parting on,** since shared rows serve everyone. If the sexes
   never part there are none, and the verdict doesn't mention them.
 - **They don't count toward Bands allowed,** and change no other row, nor the worst miss, the bars or

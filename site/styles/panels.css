@@ -24,7 +24,7 @@
 
 .pair { display: grid; grid-template-columns: 2fr 3fr; gap: 0.75rem }
 .controls { flex: 1 }
-.controls :is(input, select) { width: 100%; min-width: 0 }
+.controls :is(input:not([type="checkbox"]), select) { width: 100%; min-width: 0 }
 .hint { font-size: 0.825rem; color: var(--muted-foreground) }
 .controls .hint { margin-top: -0.45rem }
 

@@ -1,12 +1,13 @@
 // The table of bands, for review and for export.
 import browser
 import icons { Icon }
-import extra/data_table { column }
+import extra/data_table { Query, column }
 import widgets/toasts
 import ../desk
 import ../rules/age { Age }
 import ../rules/report { Row }
 import ../rules/spreadsheet
+import ../rules/study { band_limit }
 import ../rules/wording
 import ./pins { PinButton }
 import ./result_check { ResultCheck }
@@ -27,6 +28,9 @@ fn download_table() {
   Files.download(File([text], "{desk.study.settings.name} bands.csv"))
 }
 
+// Every row has to show and print. There are always fewer for an unknown sex than for the others.
+const one_page = Query { page_size: 2 * band_limit }
+
 pub view BandTable() {
   live unit = if desk.study.settings.unit.is_empty() { "" } else { ", {desk.study.settings.unit}" }
   live columns = [
@@ -40,7 +44,8 @@ pub view BandTable() {
     column("miss", "Worst miss", sortable: false, numeric: true),
     column("is_pinned", "Start", sortable: false),
   ]
-  live table = data_table.table(report.rows(desk.plan), row => "{row.number}", @columns)
+  live table =
+    data_table.table(report.all_rows(desk.plan), row => "{row.number}", @columns, query: one_page)
 
   <section class="panel band-table" class.unpinned={desk.study.pins.is_empty()}>
     <header>
@@ -71,11 +76,14 @@ pub view BandTable() {
 view Cell(row: Row, field: Str, text: Str) {
   match field {
     "from" => "{row.ages()}"
-    "sex" => "{row.sex.label}"
+    "sex" => "{row.sex_label()}"
     "first_day" => "{row.first_day}"
     "last_day" => if row.last_day is some(day) { "{day}" } else { "no end" }
+    "lower" | "upper" if text == report.flag_all => <span class="over">
+      <Icon name={icons.triangle_alert}/>"{text}"
+    </span>
     "lower" | "upper" => <strong>{text}</strong>
-    "miss" if not row.is_within => <span class="over">
+    "miss" if row.is_within is some(false) => <span class="over">
       <Icon name={icons.triangle_alert}/>
       "{row.miss}"
       <span class="sr-only">" (over the tolerance)"</span>

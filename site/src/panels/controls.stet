@@ -77,5 +77,15 @@ pub view Controls() {
     <p class="hint" id="spacing-detail">{@settings.spacing.detail}</p>
     <PinForm/>
     <PartingField/>
+    if desk.study.has_sexes() {
+      <label>
+        <input
+          type="checkbox"
+          checked={@settings.wants_unknown_rows}
+          on.change={desk.change((edit study) => study.settings.wants_unknown_rows = checked)}
+        />
+        "Rows for unknown sex"
+      </label>
+    }
   </section>
 }

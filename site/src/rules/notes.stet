@@ -1,13 +1,15 @@
 // What a reviewer should know about a band, if she has only its row of the exported table.
 import ./age { beside }
+import ./bands { Band }
 import ./plan { Plan }
 import ./points { Point }
 import ./sexes { Sex }
 import ./slots { Slot }
 import ./strays { farthest, is_followed, is_stray, outranks }
+import ./unknown { limits_of }
 
 pub fn note(plan: Plan, slot: Slot) -> Text {
-  proved require slot.is_in(plan)
+  proved require slot.band.from < slot.band.to <= plan.female.days.size
   claim is_note_for(result, plan, slot)
 
   // There's a note unless, for each of the row's sexes, every age in it has a handle on each side,
@@ -32,8 +34,19 @@ pub fn note(plan: Plan, slot: Slot) -> Text {
   joined(note_on_ages(plan, slot), strays.describe(plan, worst))
 }
 
+const no_range = "The female and male limits leave no range in common, so flag every result."
+
+// A row for an unknown sex has the Note of one for both, and then says if it has no limits.
+pub fn unknown_note(plan: Plan, band: Band) -> Text {
+  proved require band.from < band.to <= plan.female.days.size
+  spec for_both = note(plan, Slot { sex: :both, band })
+  claim result == if band.lower < band.upper { for_both } else { beside(for_both, no_range) }
+
+  joined(note(plan, Slot { sex: :both, band }), if limits_of(band) is none { no_range } else { "" })
+}
+
 fn note_on_ages(plan: Plan, slot: Slot) -> Text {
-  proved require slot.is_in(plan)
+  proved require slot.band.from < slot.band.to <= plan.female.days.size
   claim result == words_on_ages(plan, slot)
   claim result.is_empty() == is_shaped(plan, slot)
 

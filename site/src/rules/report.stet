@@ -2,44 +2,68 @@
 import fields
 import ./age { is_words_for }
 import ./amount { write_percent, write_steps }
+import ./bands { Band }
 import ./notes
 import ./plan { Plan }
 import ./sexes { Sex, Sexes }
 import ./slots { Slot, a_pin_starts_a_row, position_of, rows_follow_as_one, slot_at }
+import ./unknown { limits_of, unknown_bands }
 
-// The oldest band has no `until` and no `last_day`.
+// The oldest band has no `until` and no `last_day`. A row for an unknown sex has no `sex`, and since
+// it has no curves, it has no `miss` and no `is_within`.
 pub data Row {
   number: Int,
   from: Text,
   until: Text?,
-  sex: Sexes,
+  sex: Sexes?,
   first_day: Int,
   last_day: Int?,
   lower: Text,
   upper: Text,
   miss: Text,
-  is_within: Bool,
+  is_within: Bool?,
   is_pinned: Bool,
   note: Text,
 }
 
 pub Row is fields.Fields { writes_null = true }
 
+// What a row without limits has in their place. A results system could take an empty cell to mean
+// that nothing is flagged.
+pub const flag_all = "flag all"
+
+// The whole table. Any rows for an unknown sex come last, and are numbered on.
+pub fn all_rows(plan: Plan) -> List<Row> {
+  spec count = plan.row_count()
+  spec bands = unknown_bands(plan)
+  claim result.size == count + bands.size and result[..count] == rows(plan)
+  claim every i in 0..bands.size {
+    result[count + i].number == count + i + 1 and tells_of_unknown(result[count + i], bands[i], plan)
+  }
+
+  own = unknown_bands(plan)
+  rows(plan) + List.filled_by(own.size, i => unknown_row(plan, own[i], plan.row_count() + i + 1))
+}
+
+// The rows that count toward the bands allowed.
 pub fn rows(plan: Plan) -> List<Row> {
   // For each sex, every age in whole days is in exactly one row.
   claim every sex: Sex {
     every day: Size {
       any i in 0..result.size {
         every j in 0..result.size {
-          (result[j].sex.has(sex) and has_day(result[j], day)) == (j == i)
+          (is_for(result[j], sex) and has_day(result[j], day)) == (j == i)
         }
       }
     }
   }
 
   // Shared rows come first, then female, then male. A test without sexes has only shared ones.
-  claim every i in 1..result.size { Int(result[i - 1].sex) <= Int(result[i].sex) }
-  claim plan.study.has_sexes() or every it in result { it.sex is :both }
+  claim every i in 1..result.size {
+    result[i - 1].sex is some(earlier) and result[i].sex is some(later) and Int(earlier) <= Int(later)
+  }
+
+  claim plan.study.has_sexes() or every it in result { it.sex is some(:both) }
 
   // Each row says what's so of its band.
   claim result.size == plan.row_count() and every i in 0..result.size {
@@ -49,13 +73,13 @@ pub fn rows(plan: Plan) -> List<Row> {
   claim every i in 0..result.size { result[i].note == notes.note(plan, slot_at(plan, i)) }
 
   // No row looks better or worse than the verdict allows.
-  claim result.all(it => it.is_within) == plan.is_within(plan.study.settings.tolerance)
+  claim result.all(it => it.is_within == some(true)) == plan.is_within(plan.study.settings.tolerance)
   claim any it in result { it.miss == fixed_point_text(plan.worst_size(), 1) + "%" }
 
   // For each sex, every pin starts a row, which is marked.
   claim every sex: Sex {
     every pin in plan.study.pins {
-      any it in result { it.sex.has(sex) and it.first_day == pin and it.is_pinned }
+      any it in result { is_for(it, sex) and it.first_day == pin and it.is_pinned }
     }
   }
 
@@ -68,21 +92,21 @@ pub fn rows(plan: Plan) -> List<Row> {
   prove every sex: Sex {
     every day: Size {
       position_of(plan, sex, day) < all.size and every j in 0..all.size {
-        (all[j].sex.has(sex) and has_day(all[j], day)) == (j == position_of(plan, sex, day))
+        (is_for(all[j], sex) and has_day(all[j], day)) == (j == position_of(plan, sex, day))
       }
     }
   }
 
   prove every sex: Sex {
     every pin in plan.study.pins {
-      any it in all { it.sex.has(sex) and it.first_day == pin and it.is_pinned }
+      any it in all { is_for(it, sex) and it.first_day == pin and it.is_pinned }
     }
   } by {
     a_pin_starts_a_row(plan, sex, pin)
   }
 
   spec (tolerance, worst) = (plan.study.settings.tolerance.units, plan.worst_size())
-  prove all.all(it => it.is_within) == plan.follows(tolerance) by {
+  prove all.all(it => it.is_within == some(true)) == plan.follows(tolerance) by {
     rows_follow_as_one(plan, tolerance)
   }
 
@@ -101,6 +125,8 @@ pub fn rows(plan: Plan) -> List<Row> {
   all
 }
 
+spec fn is_for(row: Row, sex: Sex) -> Bool { row.sex is some(sexes) and sexes.has(sex) }
+
 spec fn has_day(row: Row, day: Int) -> Bool {
   row.first_day <= day and (row.last_day is not some(last) or day <= last)
 }
@@ -109,15 +135,34 @@ spec fn tells_of(row: Row, slot: Slot, plan: Plan) -> Bool {
   require slot.is_in(plan)
 
   (band, settings) = (slot.band, plan.study.settings)
-  row.sex == slot.sex
+  row.sex == some(slot.sex)
     and row.first_day == band.from
     and row.last_day == plan.last_day_of(band)
     and has_its_ages_in_words(row)
     and row.lower == fixed_point_text(band.lower, settings.places)
     and row.upper == fixed_point_text(band.upper, settings.places)
-    and row.is_within == slot.follows(plan, settings.tolerance.units)
+    and row.is_within == some(slot.follows(plan, settings.tolerance.units))
     and row.is_pinned == plan.study.pins.has(row.first_day)
     and row.miss == fixed_point_text(slot.miss(plan), 1) + "%"
+}
+
+spec fn tells_of_unknown(row: Row, band: Band, plan: Plan) -> Bool {
+  require band.from < band.to <= plan.female.days.size
+
+  places = plan.study.settings.places
+  row.sex is none
+    and row.first_day == band.from
+    and row.last_day == plan.last_day_of(band)
+    and has_its_ages_in_words(row)
+    and (if band.lower < band.upper {
+      row.lower == fixed_point_text(band.lower, places) and row.upper == fixed_point_text(band.upper, places)
+    } else {
+      row.lower == flag_all and row.upper == flag_all
+    })
+    and row.miss.is_empty()
+    and row.is_within is none
+    and row.is_pinned == plan.study.pins.has(row.first_day)
+    and row.note == notes.unknown_note(plan, band)
 }
 
 // A row is "to under" the day after its last.
@@ -133,24 +178,44 @@ fn row(plan: Plan, slot: Slot, number: Int) -> Row {
   claim result.number == number and tells_of(result, slot, plan)
   claim result.note == notes.note(plan, slot)
 
-  band = slot.band
-  last_day = plan.last_day_of(band)
   miss = slot.miss(plan)
+  Row {
+    ..bare_row(plan, slot.band, number),
+    sex: slot.sex,
+    miss: write_percent(miss),
+    is_within: miss <= plan.study.settings.tolerance.units,
+    note: notes.note(plan, slot),
+  }
+}
+
+fn unknown_row(plan: Plan, band: Band, number: Int) -> Row {
+  proved require band.from < band.to <= plan.female.days.size
+  claim result.number == number and tells_of_unknown(result, band, plan)
+
+  found = Row { ..bare_row(plan, band, number), note: notes.unknown_note(plan, band) }
+  if limits_of(band) is none { Row { ..found, lower: flag_all, upper: flag_all } } else { found }
+}
+
+// What a row has from its band alone.
+fn bare_row(plan: Plan, band: Band, number: Int) -> Row {
+  last_day = plan.last_day_of(band)
   Row {
     number,
     from: age.write(band.from),
     until: last_day.map(day => age.write(day + 1)),
-    sex: slot.sex,
+    sex: none,
     first_day: band.from,
     last_day,
     lower: write_steps(band.lower, plan.study.settings.places),
     upper: write_steps(band.upper, plan.study.settings.places),
-    miss: write_percent(miss),
-    is_within: miss <= plan.study.settings.tolerance.units,
+    miss: "",
+    is_within: none,
     is_pinned: plan.study.pins.any(pin => pin == band.from),
-    note: notes.note(plan, slot),
+    note: "",
   }
 }
+
+pub fn Row.sex_label(self) -> Str { @sex?.label else "Unknown" }
 
 pub fn Row.ages(self) -> Text {
   claim if @until is some(until) { result == @from + " to under " + until }

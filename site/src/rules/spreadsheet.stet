@@ -1,7 +1,7 @@
 // The table of bands as it's copied or downloaded.
 import csv
 import ./plan { Plan }
-import ./report { Row, rows }
+import ./report { Row, all_rows }
 import ./study { Study }
 import ./wording
 
@@ -11,7 +11,7 @@ pub fn write(plan: Plan, separator: csv.Separator) -> Text {
     lines(plan).get(csv.Writer.write_row.calls.size) == some(cells)
   }
 
-  claim csv.Writer.write_row.calls.size == plan.row_count() + 1
+  claim csv.Writer.write_row.calls.size == all_rows(plan).size + 1
 
   var out = csv.Writer.for_people(separator)
   for line in lines(plan) { out.write_row(line) }
@@ -20,11 +20,11 @@ pub fn write(plan: Plan, separator: csv.Separator) -> Text {
 
 // The headings, and then the rows. Each row names the test, so that it makes sense by itself.
 fn lines(plan: Plan) -> List<List<Text>> {
-  claim result.size == plan.row_count() + 1
-  claim every i, row in rows(plan) { is_line_for(result[i + 1], result[0], row, plan.study) }
+  claim result.size == all_rows(plan).size + 1
+  claim every i, row in all_rows(plan) { is_line_for(result[i + 1], result[0], row, plan.study) }
 
   var all: List<List<Text>> = [headings(plan.study)]
-  for row in rows(plan) { all.push(cells_of(row, plan.study)) }
+  for row in all_rows(plan) { all.push(cells_of(row, plan.study)) }
   all
 }
 
@@ -56,11 +56,20 @@ fn cells_of(row: Row, study: Study) -> List<Text> {
 
   settings = study.settings
   var all: List<Text> = [
-    settings.name, "{row.number}", row.ages(), "{row.first_day}",
-    row.last_day.map(day => "{day}") else "", row.lower, row.upper, settings.unit, row.miss,
-    yes_or_no(row.is_within), yes_or_no(row.is_pinned), row.note,
+    settings.name,
+    "{row.number}",
+    row.ages(),
+    "{row.first_day}",
+    row.last_day.map(day => "{day}") else "",
+    row.lower,
+    row.upper,
+    settings.unit,
+    row.miss,
+    row.is_within.map(is_within => yes_or_no(is_within)) else "",
+    yes_or_no(row.is_pinned),
+    row.note,
   ]
-  if study.has_sexes() { all.insert(sex_column, row.sex.label) }
+  if study.has_sexes() { all.insert(sex_column, row.sex_label()) }
   all
 }
 
@@ -73,7 +82,7 @@ spec fn is_line_for(cells: [Text], heads: [Text], row: Row, study: Study) -> Boo
   settings = study.settings
   cells.size == heads.size
     and (if study.has_sexes() {
-      is_under(cells, heads, "Sex", row.sex.label)
+      is_under(cells, heads, "Sex", if row.sex is some(sexes) { sexes.label } else { "Unknown" })
     } else {
       cells.size == 12
     })
@@ -91,7 +100,11 @@ spec fn is_line_for(cells: [Text], heads: [Text], row: Row, study: Study) -> Boo
     and is_under(cells, heads, "Lower", row.lower)
     and is_under(cells, heads, "Upper", row.upper)
     and is_under(cells, heads, "Worst miss", row.miss)
-    and is_under(cells, heads, "Within", if row.is_within { "yes" } else { "no" })
+    and is_under(cells, heads, "Within", match row.is_within {
+      some(true) => "yes"
+      some(false) => "no"
+      none => ""
+    })
     and is_under(cells, heads, "Pinned", if row.is_pinned { "yes" } else { "no" })
     and is_under(cells, heads, "Note", row.note)
 }

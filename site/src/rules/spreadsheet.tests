@@ -23,6 +23,38 @@ fn grains_in(cell: Str, settings: Settings) -> Int {
   Exact.read(cell).map(limit => limit.units * 10.pow(settings.places)) else panic("it's a number")
 }
 
+// From the parting on, each age is in one of these rows, which is as strict as either sex's.
+fn expect_unknown_rows(plan: Plan, table: [List<Text>]) {
+  settings = plan.study.settings
+  var next_day: Int? = if settings.wants_unknown_rows {
+    plan.parting().map(day => Int(day))
+  } else {
+    none
+  }
+
+  for i, cells in table {
+    [_, number, span, first_day, last_day, lower, upper, _, miss, within, pinned, _] =
+      cells else panic("a row has twelve other cells")
+    from = next_day else panic("no row follows one that has no end")
+    expect number == "{plan.row_count() + i + 1}" and (miss, within) == ("", "")
+    expect first_day == "{from}" and days_in(span) == (some(from), last_day.to_int())
+    expect (pinned == "yes") == plan.study.pins.any(pin => pin == from)
+    for day in [from, last_day.to_int() else 50_000] {
+      (hers, his) = (plan.female.band_at(day), plan.male.band_at(day))
+      if hers.lower < his.upper and his.lower < hers.upper {
+        expect grains_in(lower, settings) == max(hers.lower, his.lower) * 1000
+        expect grains_in(upper, settings) == min(hers.upper, his.upper) * 1000
+      } else {
+        expect (lower, upper) == ("flag all", "flag all")
+      }
+    }
+
+    next_day = last_day.to_int().map(day => day + 1)
+  }
+
+  expect next_day is none
+}
+
 test "whoever types the text in gets the bands back, whatever the test is called" (
   first: Point,
   more: List<Point>,
@@ -47,7 +79,9 @@ test "whoever types the text in gets the bands back, whatever the test is called
     sexes.push(if values.has_sexes() { cells.remove(3) } else { "Both" })
   }
 
-  expect table.size == plan.row_count() + 1 and sexes[1..] == sexes[1..].sorted()
+  expect table.size == plan.row_count() + sexes.count(sex => sex == "Unknown") + 1
+  expect sexes[1..] == sexes[1..].sorted()
+  expect_unknown_rows(plan, table[plan.row_count() + 1..])
   for sex in Sex.all {
     numbers = List
       .filled_by(table.size - 1, i => i + 1)
