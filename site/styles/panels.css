@@ -8,7 +8,7 @@
 .verdict.met { --tone: var(--met) }
 .verdict h2 { display: flex; align-items: center; gap: 0.4rem; font-size: 1rem; color: var(--tone) }
 .verdict p { font-size: 0.875rem }
-.verdict .strays { padding: 0.4rem 0.6rem }
+.verdict .alert { padding: 0.4rem 0.6rem }
 .verdict .worst { display: flex; align-items: center; gap: 0.75rem; line-height: 1.25; color: var(--muted-foreground) }
 .worst strong { font-size: 2.25rem; letter-spacing: -0.02em; color: var(--foreground); font-variant-numeric: tabular-nums }
 

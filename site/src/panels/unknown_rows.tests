@@ -30,12 +30,14 @@ test "the rows follow the male ones, from the parting on and at each pin" {
   tab.click(checkbox)
   expect cells(tab, ".band-table")
     == before + ["4 | 12 y and over | Unknown | 4383 | no end | 15 | 22 |  | Pin"]
-  expect text_of(tab, ".worst strong") == "0.0%"
+  expect text_of(tab, ".worst strong") == "0.0%" and tab.count(css(".no-range")) == 0
+  expect text_of(tab, ".verdict .unknown") == "1 more row is for an unknown sex."
 
   enter(tab, "Bands allowed", "2")
   expect text_of(tab, ".parting") == "The sexes never part."
   expect text_of(tab, ".worst strong") == "33.4%"
   expect cells(tab, ".band-table").size == 2 and tab.is_checked(checkbox)
+  expect tab.count(css(".verdict .unknown")) == 0
 
   enter(tab, "Bands allowed", "5")
   enter(tab, "Pin an edge at", "15 y")
@@ -52,6 +54,7 @@ test "the export ends with them, and the choice is saved and can be undone" {
   before = export(tab)
   tab.click(checkbox)
   expect text_of(tab, ".worst strong") == "39.7%" and tab.value("Bands allowed") == "8"
+  expect text_of(tab, ".verdict .unknown") == "4 more rows are for an unknown sex."
   after = export(tab)
   expect after
     == before + [
@@ -93,6 +96,10 @@ test "a row never has crossed or equal limits, and says to flag every result ins
     == ["4 | 12 y and over | Unknown | 4383 | no end | flag all | flag all |  | Pin"]
   expect export(tab)[4]
     == `Pasted,4,12 y and over,Unknown,4383,,flag all,flag all,,,,no,"Nothing describes ages past 12 y. The female and male limits leave no range in common, so flag every result."`
+  tab.set_printing(true)
+  expect tab.texts(css(".no-range")) == [
+    "The female and male limits leave no range in common at some ages, so 1 Unknown row flags every result.",
+  ]
 }
 
 test "a test without sexes has no checkbox and no Sex column" {

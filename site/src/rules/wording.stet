@@ -4,6 +4,7 @@ import ./amount { write_grains, write_percent, write_steps }
 import ./flags { Disagreement, Flag, disagreements, interval_of }
 import ./plan { Plan }
 import ./study { Refusal, Settings, Study }
+import ./unknown { limits_of, unknown_bands }
 
 pub table explain(refusal: Refusal) -> Text {
   :no_values              => "There are no reference values to fit the curves to."
@@ -40,6 +41,20 @@ pub fn verdict(plan: Plan) -> Text {
 pub fn parting(plan: Plan) -> Text {
   day = plan.parting() else return "The sexes never part."
   "The sexes part at {age.write(day)}{if plan.study.parting is none { "" } else { ", which is fixed" }}."
+}
+
+pub fn unknown_count(plan: Plan) -> Text? {
+  count = unknown_bands(plan).size
+  if count == 0 { return none }
+  "{count.with_noun("more row is", "more rows are")} for an unknown sex."
+}
+
+pub fn unknown_warning(plan: Plan) -> Text? {
+  claim (result is none) == every band in unknown_bands(plan) { band.lower < band.upper }
+
+  count = unknown_bands(plan).count(band => limits_of(band) is none)
+  if count == 0 { return none }
+  "The female and male limits leave no range in common at some ages, so {count.with_noun("Unknown row flags", "Unknown rows flag")} every result."
 }
 
 // The bands cover every age, which makes them look better founded than they may be.
