@@ -106,6 +106,6 @@
 .result-check label { display: flex; align-items: center; gap: 0.5rem; white-space: nowrap }
 .result-check input { width: 7rem }
 .result-check [role="status"] { margin-left: 0.75rem }
-.for-sex { display: grid; grid-template-columns: 4rem 1fr; align-items: baseline; margin-block: 0.2rem }
+.for-sex { display: grid; grid-template-columns: 5rem 1fr; align-items: baseline; margin-block: 0.2rem }
 .readings { display: flex; flex-wrap: wrap; gap: 0.2rem 1.5rem; margin: 0; padding: 0; list-style: none }
 .readings li { display: flex; align-items: center; justify-content: space-between; gap: 0.6rem; margin: 0 }

@@ -2,20 +2,21 @@
 import ../desk
 import ../rules/age { Age }
 import ../rules/amount { Amount }
-import ../rules/lookup { look_up }
+import ../rules/lookup { Reading, look_up, look_up_unknown }
 import ../rules/sexes { Sex }
 
 pub view Readings(sex: Sex, day: Age, value: Amount) {
+  <ReadingList readings={look_up(desk.plan, sex, day, value)}/>
+}
+
+view ReadingList(readings: List<Reading>) {
   <ul class="readings">
-    for reading in look_up(desk.plan, sex, day, value) key reading.source {
+    for reading in readings key reading.source {
+      is_normal = reading.flag is some(:normal)
       <li>
         <span>"{reading.source}: {reading.limits} "</span>
-        <span
-          class="badge"
-          class.success={reading.flag is :normal}
-          class.danger={reading.flag is not :normal}
-        >
-          {reading.flag.name}
+        <span class="badge" class.success={is_normal} class.danger={not is_normal}>
+          {reading.flag?.name else "flagged"}
         </span>
       </li>
     }
@@ -36,6 +37,12 @@ pub view ResultCheck() {
             <div class="for-sex">
               <strong>{sex.label}</strong>
               <Readings sex={sex} day={day} value={value}/>
+            </div>
+          }
+          if desk.plan.study.serves_unknown_sex() {
+            <div class="for-sex">
+              <strong>"Unknown"</strong>
+              <ReadingList readings={[look_up_unknown(desk.plan, day, value)]}/>
             </div>
           }
         } else {

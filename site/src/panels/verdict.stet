@@ -25,7 +25,9 @@ pub view Verdict() {
     <p class="where">{wording.worst_place(desk.plan)}</p>
     if desk.study.has_sexes() { <p class="parting">{wording.parting(desk.plan)}</p> }
     if wording.unknown_count(desk.plan) is some(count) { <p class="unknown">{count}</p> }
-    if wording.unknown_warning(desk.plan) is some(warning) { <p class="alert warning no-range">{warning}</p> }
+    if wording.unknown_warning(desk.plan) is some(warning) {
+      <p class="alert warning no-range">{warning}</p>
+    }
     <Advice/>
   </section>
 }

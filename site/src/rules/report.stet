@@ -9,8 +9,8 @@ import ./sexes { Sex, Sexes }
 import ./slots { Slot, a_pin_starts_a_row, position_of, rows_follow_as_one, slot_at }
 import ./unknown { limits_of, unknown_bands }
 
-// The oldest band has no `until` and no `last_day`. A row for an unknown sex has no `sex`, and since
-// it has no curves, it has no `miss` and no `is_within`.
+// The oldest band has no `until` and no `last_day`. A row for an unknown sex has no `sex`, and
+// since it has no curves, it has no `miss` and no `is_within`.
 pub data Row {
   number: Int,
   from: Text,
@@ -38,7 +38,8 @@ pub fn all_rows(plan: Plan) -> List<Row> {
   spec bands = unknown_bands(plan)
   claim result.size == count + bands.size and result[..count] == rows(plan)
   claim every i in 0..bands.size {
-    result[count + i].number == count + i + 1 and tells_of_unknown(result[count + i], bands[i], plan)
+    result[count + i].number == count + i + 1
+      and tells_of_unknown(result[count + i], bands[i], plan)
   }
 
   own = unknown_bands(plan)
@@ -60,7 +61,9 @@ pub fn rows(plan: Plan) -> List<Row> {
 
   // Shared rows come first, then female, then male. A test without sexes has only shared ones.
   claim every i in 1..result.size {
-    result[i - 1].sex is some(earlier) and result[i].sex is some(later) and Int(earlier) <= Int(later)
+    result[i - 1].sex is some(earlier)
+      and result[i].sex is some(later)
+      and Int(earlier) <= Int(later)
   }
 
   claim plan.study.has_sexes() or every it in result { it.sex is some(:both) }
@@ -73,7 +76,8 @@ pub fn rows(plan: Plan) -> List<Row> {
   claim every i in 0..result.size { result[i].note == notes.note(plan, slot_at(plan, i)) }
 
   // No row looks better or worse than the verdict allows.
-  claim result.all(it => it.is_within == some(true)) == plan.is_within(plan.study.settings.tolerance)
+  claim result.all(it => it.is_within == some(true))
+    == plan.is_within(plan.study.settings.tolerance)
   claim any it in result { it.miss == fixed_point_text(plan.worst_size(), 1) + "%" }
 
   // For each sex, every pin starts a row, which is marked.
@@ -155,7 +159,8 @@ spec fn tells_of_unknown(row: Row, band: Band, plan: Plan) -> Bool {
     and row.last_day == plan.last_day_of(band)
     and has_its_ages_in_words(row)
     and (if band.lower < band.upper {
-      row.lower == fixed_point_text(band.lower, places) and row.upper == fixed_point_text(band.upper, places)
+      row.lower == fixed_point_text(band.lower, places)
+        and row.upper == fixed_point_text(band.upper, places)
     } else {
       row.lower == flag_all and row.upper == flag_all
     })
