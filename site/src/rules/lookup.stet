@@ -1,12 +1,13 @@
 // How the bands and the curves each treat one patient's result.
 import ./age { Age }
-import ./amount { Amount, Places, to_grains, write_grains, write_steps }
+import ./amount { Amount, Places, grains_per_step, to_grains, write_grains, write_steps }
 import ./bands { Band }
 import ./flags { Flag, flag, interval_of }
 import ./plan { Plan }
+import ./report { all_rows, takes_unknown_sex }
 import ./sexes { Sex }
-import ./slots { position_of }
-import ./unknown { limits_of, unknown_bands }
+import ./slots { position_of, slot_at }
+import ./unknown { common_limits, limits_of, unknown_bands, position_for_unknown }
 
 // One set of limits, such as "Band 3", and the flag that it gives. A row that has no limits flags
 // every result, without calling it low or high.
@@ -40,13 +41,36 @@ pub fn look_up(plan: Plan, sex: Sex, day: Age, value: Amount) -> List<Reading> {
 // An unknown sex has no curves, so there's only the row's reading.
 pub fn look_up_unknown(plan: Plan, day: Age, value: Amount) -> Reading {
   proved require plan.study.serves_unknown_sex()
+  spec grains = to_grains(value, plan.study.settings.places)
 
-  (own, places) = (unknown_bands(plan), plan.study.settings.places)
-  grains = to_grains(value, places)
-  match own.find_last_where(band => band.from <= day) {
-    some(at) => read_band(plan.row_count() + at, own[at], grains, places)
-    none => read_band(position_of(plan, :female, day), plan.female.band_at(day), grains, places)
+  // The row that's named is the one that the table has for the age.
+  claim every row in all_rows(plan) {
+    if takes_unknown_sex(row, day) { result.source == "Band " + signed_decimal(row.number) }
   }
+
+  // There's a flag just when the sexes have a range in common, and it goes by that range.
+  claim (result.flag is none) == (common_limits(plan, day) is none)
+  claim if common_limits(plan, day) is some((lower, upper)) {
+    (result.flag is some(:low)) == (grains < lower * grains_per_step)
+      and (result.flag is some(:high)) == (grains > upper * grains_per_step)
+  }
+
+  // Nothing reads normal that either sex's row would flag.
+  claim every sex: Sex {
+    if result.flag is some(:normal) {
+      flag(interval_of(plan.of(sex).band_at(day)), grains) is :normal
+    }
+  }
+
+  (position, places) = (position_for_unknown(plan, day), plan.study.settings.places)
+  band = if position < plan.row_count() {
+    slot_at(plan, position).band
+  } else {
+    unknown_bands(plan)[position - plan.row_count()]
+  }
+
+  prove limits_of(band) == common_limits(plan, day)
+  read_band(position, band, to_grains(value, places), places)
 }
 
 fn read_band(position: Int, band: Band, grains: Int, places: Places) -> Reading {

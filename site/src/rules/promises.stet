@@ -9,9 +9,10 @@ import ./curves { Interval, is_level_after }
 import ./plan { Plan }
 import ./remedy { Remedy }
 import ./sexes { Sex }
-import ./study { Basis, Study, Tolerance }
+import ./study { BandCount, Basis, Study, Tolerance }
 import ./tables { Table, least_is_the_threshold, least_is_unique }
 import ./track { Track, must_start, whole_of }
+import ./unknown { unknown_bands }
 
 // A table that the study allows. Its shared bands count once, and end at any fixed parting.
 spec fn is_allowed(study: Study, table: Table) -> Bool {
@@ -194,4 +195,35 @@ pub proof fn a_remedy_does_what_it_says(study: Study, found: Remedy, chosen: Pla
     and chosen.study.settings.basis == study.settings.basis
     and chosen.study.handles == study.handles
   claim chosen.study.pins == study.pins and chosen.study.parting == study.parting
+}
+
+// No result is within the limits for an unknown sex, yet outside either sex's own at that age.
+pub proof fn an_unknown_sex_misses_no_flag(
+  plan: Plan,
+  band: Band,
+  sex: Sex,
+  own: Band,
+  age: Size,
+  grains: Int,
+) {
+  require unknown_bands(plan).has(band) and plan.holds(band, age)
+  require plan.of(sex).bands.has(own) and plan.of(sex).holds(own, age)
+  require band.lower < band.upper
+  require band.lower * grains_per_step <= grains <= band.upper * grains_per_step
+  claim own.lower * grains_per_step <= grains <= own.upper * grains_per_step
+}
+
+// Asking for those rows changes no other band, nor the worst miss, a bar or the bands advised.
+pub proof fn unknown_rows_change_nothing_else(
+  study: Study,
+  count: BandCount,
+  tolerance: Tolerance,
+) {
+  require count >= study.least_bands()
+  claim if Plan(study) returns off and Plan(study.with_unknown_rows()) returns on {
+    on.table() == off.table()
+      and on.worst_size() == off.worst_size()
+      and on.worst_with(count) == off.worst_with(count)
+      and on.bands_needed(tolerance) == off.bands_needed(tolerance)
+  }
 }

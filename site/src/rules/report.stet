@@ -7,7 +7,7 @@ import ./notes
 import ./plan { Plan }
 import ./sexes { Sex, Sexes }
 import ./slots { Slot, a_pin_starts_a_row, position_of, rows_follow_as_one, slot_at }
-import ./unknown { limits_of, unknown_bands }
+import ./unknown { limits_of, unknown_bands, position_for_unknown }
 
 // The oldest band has no `until` and no `last_day`. A row for an unknown sex has no `sex`, and
 // since it has no curves, it has no `miss` and no `is_within`.
@@ -42,8 +42,31 @@ pub fn all_rows(plan: Plan) -> List<Row> {
       and tells_of_unknown(result[count + i], bands[i], plan)
   }
 
-  own = unknown_bands(plan)
-  rows(plan) + List.filled_by(own.size, i => unknown_row(plan, own[i], plan.row_count() + i + 1))
+  // If they're asked for, every age is in exactly one row that's shared or for an unknown sex.
+  claim every day: Size {
+    if plan.study.serves_unknown_sex() {
+      position_for_unknown(plan, day) < result.size and every i in 0..result.size {
+        takes_unknown_sex(result[i], day) == (i == position_for_unknown(plan, day))
+      }
+    }
+  }
+
+  claim every i in 0..result.size { result[i].number == i + 1 }
+
+  (counted, own) = (rows(plan), unknown_bands(plan))
+  extra = List.filled_by(own.size, i => unknown_row(plan, own[i], plan.row_count() + i + 1))
+  prove every day: Size {
+    every i in 0..counted.size {
+      takes_unknown_sex(counted[i], day)
+        == (slot_at(plan, i).sex is :both and plan.holds(slot_at(plan, i).band, day))
+    }
+  }
+
+  prove every day: Size {
+    every i in 0..extra.size { takes_unknown_sex(extra[i], day) == plan.holds(own[i], day) }
+  }
+
+  counted + extra
 }
 
 // The rows that count toward the bands allowed.
@@ -130,6 +153,10 @@ pub fn rows(plan: Plan) -> List<Row> {
 }
 
 spec fn is_for(row: Row, sex: Sex) -> Bool { row.sex is some(sexes) and sexes.has(sex) }
+
+pub spec fn takes_unknown_sex(row: Row, day: Int) -> Bool {
+  (row.sex is none or row.sex is some(:both)) and has_day(row, day)
+}
 
 spec fn has_day(row: Row, day: Int) -> Bool {
   row.first_day <= day and (row.last_day is not some(last) or day <= last)

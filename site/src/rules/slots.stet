@@ -86,6 +86,8 @@ pub proof fn a_pin_starts_a_row(plan: Plan, sex: Sex, pin: Age) {
 pub proof fn rows_are_shared_until_the_parting(plan: Plan, age: Size) {
   claim (position_of(plan, :female, age) == position_of(plan, :male, age))
     == (plan.parting() is not some(day) or age < day)
+  claim (position_of(plan, :female, age) < plan.shared)
+    == (plan.parting() is not some(day) or age < day)
 
   is_in_order(plan.female.days, plan.female.bands, plan.female.days.size)
   is_in_order(plan.male.days, plan.male.bands, plan.male.days.size)

@@ -70,6 +70,10 @@ fn cells_of(row: Row, study: Study) -> List<Text> {
     row.note,
   ]
   if study.has_sexes() { all.insert(sex_column, row.sex_label()) }
+  prove is_line_for(all, headings(study), row, study) by {
+    cases study.has_sexes(), row.is_within is none, row.sex is none
+  }
+
   all
 }
 

@@ -226,6 +226,10 @@ pub spec fn Study.is_same_but_for_bands(self, other: Study) -> Bool {
     and @parting == other.parting
 }
 
+pub spec fn Study.with_unknown_rows(self) -> Study {
+  Study { ..self, settings: Settings { ..@settings, wants_unknown_rows: true } }
+}
+
 pub fn Study.with_precision(self, places: Places, spacing: Spacing) -> Study {
   Study { ..self, settings: Settings { ..@settings, places, spacing } }
 }
