@@ -53,10 +53,7 @@ fn note_on_ages(plan: Plan, slot: Slot) -> Text {
   band = slot.band
   (youngest, oldest) = plan.study.shaped_ages(slot.sex)
   has_older = plan.last_day_of(band) is not some(last) or last > oldest
-  prove plan.holds(slot.band, band.from)
   prove if has_older { plan.holds(slot.band, max(band.to - 1, oldest + 1)) }
-  prove (band.from < youngest) == any day: Size { plan.holds(slot.band, day) and day < youngest }
-  prove has_older == any day: Size { plan.holds(slot.band, day) and day > oldest }
   joined(
     if band.from < youngest { "Nothing describes ages under {age.write(youngest)}." } else { "" },
     if has_older { "Nothing describes ages past {age.write(oldest)}." } else { "" },

@@ -37,6 +37,8 @@ pub fn Plan.new(study: Study) -> Plan {
   proof has_room_for_pins(study, female, male, study.most_bands)
   choice = choose(goal, study.most_bands)
   table = tidy_table(goal, choice, study.most_bands)
+
+  // The tidied table shows that the search's worst miss can be reached.
   proof is_reached(goal, table, study.most_bands, choice.worst)
   (hers, his) = (Track(study, :female, female, table.female), Track(study, :male, male, table.male))
   prove max(hers.worst.size, his.worst.size) == choice.worst

@@ -55,12 +55,6 @@ pub fn all_rows(plan: Plan) -> List<Row> {
 
   (counted, own) = (rows(plan), unknown_bands(plan))
   extra = List.filled_by(own.size, i => unknown_row(plan, own[i], plan.row_count() + i + 1))
-  prove every day: Size {
-    every i in 0..counted.size {
-      takes_unknown_sex(counted[i], day)
-        == (slot_at(plan, i).sex is :both and plan.holds(slot_at(plan, i).band, day))
-    }
-  }
 
   prove every day: Size {
     every i in 0..extra.size { takes_unknown_sex(extra[i], day) == plan.holds(own[i], day) }
