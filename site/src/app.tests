@@ -99,6 +99,11 @@ test "the largest study with sexes is drawn and tabled" {
   tab = open_with(study)
   expect tab.count(css(".stage > .chart .reference")) == 500 and first_days(tab).size == 20
   expect tab.texts(css(".worst strong")) == [amount.write_percent(Plan(study).worst_size())]
+
+  tab.click("Rows for unknown sex")
+  unknown = tab.count(css(".band-table td", text: "Unknown"))
+  expect unknown > 1 and first_days(tab).size == 20 + unknown
+  expect tab.is_visible("{unknown} more rows are for an unknown sex.")
 }
 
 test "clicking and typing at random never breaks the page" {
