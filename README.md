@@ -73,6 +73,8 @@ To keep one for good, or to pass it on, use **Save file**.
 - **Stretch infancy** sets a fifth of the chart aside for the first weeks. No edge's label covers
   another: if four rows have no room, labels are left out, pinned ones last. The table has them all.
 - **The chart's "Worst miss" tag** moves up or down to clear the rings, or else lies over them.
+- **In the values table,** a checkbox's name has the value's sex, as in "Select 14 y, female", unless
+  it's for both. On a phone, only Off curve needs scrolling sideways.
 - **A printout** has the Start column only if something is pinned.
 - A test can have 20 bands, 500 values, ages up to 120 years, and numbers up to a million with three
   decimals. Dragging is slower over a whole lifetime than over a childhood, and there the advice on
@@ -137,10 +139,20 @@ promises.stet, which states the main ones without the search's own definitions.
   on the curves that's listed below.
 - **For each sex, every age in whole days is in exactly one row of the table.** Shared rows come
   first, then female, then male, and the sexes share a row just at the ages before the parting
-  (report.stet, slots.stet). A test without sexes has only shared rows.
+  (report.stet, slots.stet). A test without sexes has only shared rows. With rows for an unknown
+  sex, those come last, and every age is in exactly one row that's shared or Unknown.
+- **An Unknown row never reads normal for a result that the female or the male row would flag,**
+  however old the patient (promises.stet, lookup.stet). At each of its ages it has the higher lower
+  limit and the lower upper one, or reads "flag all" if the first isn't below the second. A new row
+  starts just where that changes, or at a pin (unknown.stet, report.stet). Try a result names the
+  table's row for the age, and flags by those limits.
+- **Asking for Unknown rows changes no other band,** nor the worst miss, a bar, or the number of
+  bands that's advised (promises.stet). That the other rows' Notes, the exported text and the advice
+  on decimals and edges stay the same is only tested.
 - **The lower limit is below the upper** in every band, reference value and pair of handles, and on
   every day of the curves (track.stet, points.stet, curves.stet). For the curves, that rests on a
   last step that parts them by a thousandth of a digit. That they stay well apart is only tested.
+  An Unknown row only gives limits that are in that order (report.stet).
 - **Pinned edges never move, and nor does a fixed parting.** Every pin starts a row for each sex, the
   sexes part where that's fixed, and every other edge is on a day that the spacing allows
   (report.stet, promises.stet). No handler on the page can save a study without one of its pins or
@@ -168,10 +180,12 @@ promises.stet, which states the main ones without the search's own definitions.
   and words are only tested.
 - **A row has a Note just when, for one of its sexes, it holds an age outside the handles or a stray
   value.** The Note has each sentence that applies, in order, and is about the row's farthest value
-  (notes.stet, report.stet). The words of that last sentence are only tested.
+  (notes.stet, report.stet). The words of that last sentence are only tested. An Unknown row has a
+  Both row's Note, and one more sentence if it has no limits.
 - **Each row says what's so of its band:** its sex, its days, its ages in words, its limits to the
   digit, its miss, and its "within" and "pinned" marks. Some row shows the worst miss, and all are
-  marked within just when the verdict says so (report.stet, age.stet, amount.stet).
+  marked within just when the verdict says so (report.stet, age.stet, amount.stet). Unknown rows are
+  left out of that, and have no miss and no "within" mark.
 - **The export has each row once, in order, with each value under its own heading**
   (spreadsheet.stet). It has a Sex column just when the test has sexes. The proof stops at the cells
   that go to Stet's CSV writer.
@@ -199,6 +213,8 @@ promises.stet, which states the main ones without the search's own definitions.
   fit chooses. The proofs take the curves as they come.
 - Which days each spacing allows, which is compared with a list for every day of 120 years.
 - That a test without sexes has the bands and the export that it had before there were sexes.
+- That the checkbox is saved and undone, that an older file opens with it off and the same export,
+  and the verdict's count of Unknown rows. That it warns just when one has no limits is proved.
 - Whom a new handle is for, and which of two equal misses the verdict names.
 - That a change is refused for want of rows only if it has to be. That enough are left is proved.
 - Reading ages, sexes, numbers, pasted rows and saved files, and the decimals that a new test gets.
@@ -214,7 +230,8 @@ promises.stet, which states the main ones without the search's own definitions.
 - A second tab. Every save is proved to read the saved study, but that it does so first is tested.
 
 The search is also compared with trying every table and parting, on small cases, the worst miss with
-a plain measurement of every day, and the advice with choosing each setting in turn.
+a plain measurement of every day, the advice with choosing each setting in turn, and the Unknown
+rows with working them out a day at a time.
 
 ## The code
 
