@@ -131,75 +131,82 @@ To keep one for good, or to pass it on, use **Save file**.
 
 ### Proved
 
-The claims are in site/src/rules, apart from those on pins in app.stet and desk.stet. Start with
-promises.stet, which states the main ones without the search's own definitions.
+The proofs take the curves as given, and stop at the figures and rows that the page is handed.
+Building the curves from each sex's handles, reading what you type, and drawing the page are only
+tested. So is the wording of a sentence, unless it's named below.
 
-- **Every study gets a table.** The search and the tidying always end, and never panic (search.stet,
-  stretches.stet, parting.stet, tidy.stet, layout.stet, plan.stet). The one exception is the check
-  on the curves that's listed below.
-- **For each sex, every age in whole days is in exactly one row of the table.** Shared rows come
-  first, then female, then male, and the sexes share a row just at the ages before the parting
-  (report.stet, slots.stet). A test without sexes has only shared rows. With rows for an unknown
-  sex, those come last, and every age is in exactly one row that's shared or Unknown.
+The claims are in site/src/rules, apart from those on pins in app.stet and desk.stet. Start with
+promises.stet, which states the main ones.
+
+- **Every test gets a table.** The search for bands always ends, and never crashes, unless the check
+  on the curves that's listed below fails (plan.stet).
+- **For each sex, every age in whole days is in exactly one row.** The sexes share a row at the ages
+  before the parting, and at no others. Shared rows come first, then female, then male. A test
+  without sexes has only shared rows. If you ask for Unknown rows, they come last, and every age is
+  in exactly one row that's shared or Unknown (report.stet, slots.stet).
 - **An Unknown row never reads normal for a result that the female or the male row would flag,**
-  however old the patient (promises.stet, lookup.stet). At each of its ages it has the higher lower
-  limit and the lower upper one, or reads "flag all" if the first isn't below the second. A new row
-  starts just where that changes, or at a pin (unknown.stet, report.stet). Try a result names the
-  table's row for the age, and flags by those limits.
+  however old the patient. It has the higher of their lower limits and the lower of their upper
+  ones, or reads "flag all" if that leaves no range. A new row starts just where its limits change,
+  or at a pin (promises.stet, unknown.stet, report.stet).
 - **Asking for Unknown rows changes no other band,** nor the worst miss, a bar, or the number of
   bands that's advised (promises.stet). That the other rows' Notes, the exported text and the advice
   on decimals and edges stay the same is only tested.
-- **The lower limit is below the upper** in every band, reference value and pair of handles, and on
-  every day of the curves (track.stet, points.stet, curves.stet). For the curves, that rests on a
-  last step that parts them by a thousandth of a digit. That they stay well apart is only tested.
-  An Unknown row only gives limits that are in that order (report.stet).
-- **Pinned edges never move, and nor does a fixed parting.** Every pin starts a row for each sex, the
-  sexes part where that's fixed, and every other edge is on a day that the spacing allows
-  (report.stet, promises.stet). No handler on the page can save a study without one of its pins or
-  with another parting, or show a drag like that, including a handler that's added later (app.stet,
-  desk.stet). The exceptions are a pin's own button, the parting's own field, Undo, Redo, New test,
-  Examples, Earlier tests and Open file. That the button removes only its own pin, and the field
-  none, is tested. These proofs assume that Stet's experimental model of a page is right.
-- **The worst miss is true for both sexes.** It's measured against the curves of each sex's own
-  handles, with the study's basis and decimals. It happens on the day that's given, to the sex that's
-  named, and no age has a worse one, however old (track.stet, plan.stet, promises.stet). The verdict
-  begins with "Within" just when every day meets the tolerance for both (wording.stet).
-- **No table does better.** The table has no more rows than are allowed. No other of that size, with
-  the same pins, permitted edges, decimals and any fixed parting, has a smaller worst miss, to 0.1%,
-  or the same miss and an older parting (promises.stet). That's for limits of up to two billion of
-  the last digit.
-- **The bars and the advice are exact.** A bar's miss is the one that choosing it gives. The number
-  of bands that's advised meets the tolerance and no fewer do, and if none is advised, no number
-  does (plan.stet, promises.stet). Bars that were kept from an earlier study only count as current
-  if they're exact for this one too (comparison.stet).
-- **Advice on decimals and edges is true.** Following it meets the tolerance, with the same curves
-  and pins. No earlier setting would do, and nor would fewer bands. If none is named, none with as
-  many decimals and edges as close would do (remedy.stet, promises.stet).
-- **There's a warning just when some value is stray,** and the Off curve figure is the least
-  tolerance that a value meets for each of its sexes (strays.stet, curves.stet). The warning's count
-  and words are only tested.
-- **A row has a Note just when, for one of its sexes, it holds an age outside the handles or a stray
-  value.** The Note has each sentence that applies, in order, and is about the row's farthest value
-  (notes.stet, report.stet). The words of that last sentence are only tested. An Unknown row has a
-  Both row's Note, and one more sentence if it has no limits.
-- **Each row says what's so of its band:** its sex, its days, its ages in words, its limits to the
-  digit, its miss, and its "within" and "pinned" marks. Some row shows the worst miss, and all are
-  marked within just when the verdict says so (report.stet, age.stet, amount.stet). Unknown rows are
-  left out of that, and have no miss and no "within" mark.
-- **The export has each row once, in order, with each value under its own heading**
-  (spreadsheet.stet). It has a Sex column just when the test has sexes. The proof stops at the cells
-  that go to Stet's CSV writer.
-- **The flags and jumps are right.** On any one day, the zones to shade have just the values that
-  the band and the curves flag differently. Each of a sex's edges has a jump between the bands on
-  either side, and the results that are listed for it are just those that change flag. A result
-  that's looked up is flagged by the band for its age and sex (flags.stet, jumps.stet, lookup.stet).
-- **Moving a handle loses no other,** and moving or removing one leaves the handles of a sex that it
-  isn't for as they were. A limit never moves away from the value that's asked for (study.stet,
+- **The lower limit is below the upper** in every row that has limits, in every reference value and
+  pair of handles, and on every day of the curves (track.stet, report.stet, points.stet,
+  curves.stet). The curves are only proved to be a thousandth of a digit apart. That they stay well
+  apart is tested.
+- **Pinned edges never move, and nor does a fixed parting.** Every pin starts a row for each sex, and
+  the sexes part where you fixed it. Every other edge is on a day that "Edges fall on" allows
+  (report.stet, promises.stet).
+- **No edit or drag loses a pin or changes a fixed parting.** Only these can: a Pin button, "Sexes
+  part at", Undo, Redo, and opening another test (app.stet, desk.stet). That a Pin button removes
+  only its own pin, and "Sexes part at" none, is only tested. This proof assumes that Stet's
+  experimental model of a page is right.
+- **The worst miss is true for both sexes.** It happens on the day that's given, to the sex that's
+  named, and no age has a worse one, however old. The verdict begins with "Within" just when every
+  day meets the tolerance for both (track.stet, plan.stet, promises.stet, wording.stet).
+- **No table has a smaller worst miss,** to 0.1%, with the same bands allowed, decimals, choice of
+  edges, pins and fixed parting. None with the same miss parts the sexes later. The table has no more
+  rows than are allowed, leaving aside Unknown ones (promises.stet). Only the worst miss is proved to
+  be the best possible, so another row may miss by more than it has to. In particular, the page
+  chooses no edge past the oldest handle, value or pin, so check the last row.
+- **The bars and the advice on bands are exact.** A bar's miss is the one that choosing it gives,
+  and a bar is never counted as current once it's out of date. The number of bands that's advised
+  meets the tolerance, and no fewer would. If none is advised, no number would (plan.stet,
+  promises.stet, comparison.stet).
+- **Advice on decimals and edges is true.** Following it meets the tolerance, with the same handles
+  and pins. It names the first setting that would do, in the order given above, and the fewest
+  bands. "No setting will do" means that 20 bands aren't enough, even with more decimals or closer
+  edges (remedy.stet, promises.stet).
+- **There's a warning just when some value is stray.** A value's Off curve figure is how far its
+  worse limit is from the curve, for the worse of its sexes. It's always a share of that value's own
+  width, even when the tolerance is a share of the limit (strays.stet, curves.stet). The warning's
+  count is only tested.
+- **An exported row has a Note just when it holds an age outside the handles, or a stray value,**
+  for one of its sexes. The Note says which ages, and then describes the row's farthest stray value.
+  An Unknown row has a Both row's Note, and one more sentence if it has no limits (notes.stet,
+  report.stet).
+- **The warning under the table has the right ages:** outside them, at least one sex's handles have
+  run out (study.stet). Like a Note, it goes by the handles. So adding a handle can remove the
+  warning for ages that have no reference value.
+- **Each row is true to its band:** its sex, its days, its ages in words, its limits to the digit,
+  its miss, and its "within" and "pinned" marks. Some row shows the worst miss, and all are marked
+  within just when the verdict says so. Unknown rows have no miss or "within" mark (report.stet,
+  age.stet, amount.stet).
+- **The export has each row once, in order, with each value under its own heading.** It has a Sex
+  column just when the test has sexes (spreadsheet.stet). Turning those cells into text is only
+  tested.
+- **The shading and the jumps have the right results.** On any one day, the zones to shade hold just
+  the results that the band and the curves flag differently. Each edge has a jump, which lists just
+  the results that change flag there (flags.stet, jumps.stet).
+- **Try a result flags by the row for that age and sex,** including an unknown sex (lookup.stet). The
+  limits shown beside the flag are only tested, and so is the row's number for a female or a male.
+- **Moving a handle loses no other.** Moving or removing one sex's handle leaves the other sex's
+  handles as they were. A limit never moves away from the value that you ask for (study.stet,
   points.stet). Turning a drag into that value is only tested.
-- **Edit test is refused if the name, unit or values have changed since it was opened.** It keeps the
-  pins, a fixed parting, and a choice to report fewer decimals than the values have (entry.stet).
-- **The ages in the warning under the table are those that each sex has handles on both sides of**
-  (study.stet). Its wording is only tested.
+- **Edit test is refused if the name, unit or values have changed since you opened it,** as they can
+  in another tab. It keeps the pins, a fixed parting, and a choice to report fewer decimals than the
+  values have (entry.stet).
 
 ### Checked on every call
 
@@ -210,7 +217,7 @@ promises.stet, which states the main ones without the search's own definitions.
 ### Only tested
 
 - That the curves pass through their handles, smoothly and without overshooting, and which handles a
-  fit chooses. The proofs take the curves as they come.
+  fit chooses.
 - Which days each spacing allows, which is compared with a list for every day of 120 years.
 - That a test without sexes has the bands and the export that it had before there were sexes.
 - That the checkbox is saved and undone, that an older file opens with it off and the same export,
