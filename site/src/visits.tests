@@ -76,6 +76,12 @@ pub fn press_at(tab: BrowserTab, x: F64, y: F64) {
   tab.pointer_down()
 }
 
+// Presses the mouse on something, which may not be there by the time that it's let go.
+pub fn press_on(tab: BrowserTab, target: Str) {
+  tab.hover(target)
+  tab.pointer_down()
+}
+
 // The study as it was last saved.
 pub fn saved_study(tab: BrowserTab) -> Study {
   json.try_decode<Study>(tab.stored(:local, "study") else "") else panic("a study is saved")

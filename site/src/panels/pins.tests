@@ -1,6 +1,8 @@
 import test_tabs { BrowserTab, css, wait }
+import ../rules/age { Age }
+import ../rules/examples { Example }
 import ../rules/helpers { steady_study }
-import ../visits { enter, first_days, open_with, point_to, press_at, saved_study }
+import ../visits { enter, first_days, open_with, point_to, press_at, press_on, saved_study }
 
 with test_tabs
 
@@ -86,4 +88,47 @@ test "pins outlast each control that changes the study, and unpinning one leaves
   expect_pins_outlast(tab, () => tab.click("Redo"))
   tab.click(css(".band-table [aria-label='Pin 2 y 8 mo 26 d']"))
   expect saved_study(tab).pins == [5000] and pinned_days(tab) == ["5000"]
+}
+
+fn open_hemoglobin(pins: [Age]) -> BrowserTab {
+  var study = Example.hemoglobin.study()
+  for day in pins { study.pin(day) }
+  tab = open_with(study)
+  tab.resize(1400, 900)
+  tab
+}
+
+fn in_table(age_text: Str) -> Text { css(".band-table [aria-label='Pin {age_text}']") }
+
+test "a click that ends an entry in Bands allowed pins or unpins no other age" {
+  (pins, row, day): (List<Age>, Str, Age) = each(([4748], "4 mo", 121), ([], "6 wk", 42))
+  tab = open_hemoglobin(pins)
+  tab.type("Bands allowed", "5")
+  press_on(tab, in_table(row))
+  tab.pointer_up()
+  expect saved_study(tab).most_bands == 5
+  expect saved_study(tab).pins.filter(pin => pin != day) == pins
+}
+
+test "unpinning an age twice in a row pins no other" {
+  tab = open_hemoglobin([1826, 2191])
+  match each("in the table", "above the chart", "by Enter") {
+    "in the table" => tab.double_click(in_table("5 y"))
+    "above the chart" => tab.double_click(css(".edge-label button", text: "5 y"))
+    else => {
+      tab.press_in(in_table("5 y"), "enter")
+      tab.press("enter")
+    }
+  }
+
+  expect saved_study(tab).pins == [2191]
+}
+
+test "a click a second later pins the age that has taken an unpinned one's place" {
+  tab = open_hemoglobin([1826, 2191])
+  tab.click(in_table("5 y"))
+  expect saved_study(tab).pins == [2191]
+  wait(1s)
+  tab.click(in_table("1 y 6 mo"))
+  expect saved_study(tab).pins == [2191, 547]
 }
