@@ -1,3 +1,4 @@
+import json
 import test_tabs { BrowserTab, css, wait }
 import ../rules/age { Age }
 import ../rules/examples { Example }
@@ -131,4 +132,59 @@ test "a click a second later pins the age that has taken an unpinned one's place
   wait(1s)
   tab.click(in_table("1 y 6 mo"))
   expect saved_study(tab).pins == [2191, 547]
+}
+
+// Ways to press a button that change the table before they're over.
+type Way = after_typing | tap_after_typing | double_click | enter_twice | space_across_undo
+
+fn press_by(tab: BrowserTab, way: Way, button: Str) {
+  match way {
+    :after_typing => {
+      tab.type("Bands allowed", "5")
+      press_on(tab, button)
+      tab.pointer_up()
+    }
+    :tap_after_typing => {
+      tab.type("Bands allowed", "5")
+      tab.hover(button)
+      tab.finger_down(button, 10.0, 10.0)
+      tab.finger_up()
+    }
+    :double_click => tab.double_click(button)
+    :enter_twice => {
+      tab.press_in(button, "enter")
+      tab.press("enter")
+    }
+    :space_across_undo => {
+      enter(tab, "Bands allowed", "5")
+      tab.click("Undo")
+      tab.focus(button)
+      tab.press("ctrl+y")
+      tab.press("space")
+    }
+  }
+}
+
+test "however a Pin button is pressed, no age but its own gains or loses a pin" {
+  set_time_limit(300s)
+  var study = each(Example.hemoglobin, :by_sex).study()
+  study.settings.wants_unknown_rows = true
+  for day in [1826, 2191] { study.pin(Age(day)) }
+  way = each(Way.all)
+  tab = open_with(study)
+  tab.resize(1400, 900)
+  in_rows = List.filled_by(
+    tab.count(css(".band-table tbody tr")),
+    i => css(".band-table tbody tr:nth-child({i + 1}) .pin"),
+  )
+  on_chart = tab.texts(css(".edge-label .pin")).map(text => css(".edge-label .pin", text: text))
+  buttons = (in_rows + on_chart).filter(button => tab.is_visible(button))
+  expect buttons.size >= 12
+  for button in buttons {
+    own = age.read(tab.name_of(button).replace("Pin ", ""))
+    press_by(tab, way, button)
+    expect (own, saved_study(tab).pins.filter(pin => some(pin) != own))
+      == (own, study.pins.filter(pin => some(pin) != own))
+    tab.store(:local, "study", json.encode(study))
+  }
 }
