@@ -31,6 +31,9 @@ fn download_table() {
 // Every row has to show and print. There are always fewer for an unknown sex than for the others.
 const one_page = Query { page_size: 2 * band_limit }
 
+// A row goes by its start and not its number, so a button that's held or focused keeps its age.
+fn id_of(row: Row) -> Text { "{row.first_day} {row.sex_label()}" }
+
 pub view BandTable() {
   live unit = if desk.study.settings.unit.is_empty() { "" } else { ", {desk.study.settings.unit}" }
   live columns = [
@@ -45,7 +48,7 @@ pub view BandTable() {
     column("is_pinned", "Start", sortable: false),
   ]
   live table =
-    data_table.table(report.all_rows(desk.plan), row => "{row.number}", @columns, query: one_page)
+    data_table.table(report.all_rows(desk.plan), row => id_of(row), @columns, query: one_page)
 
   <section class="panel band-table" class.unpinned={desk.study.pins.is_empty()}>
     <header>

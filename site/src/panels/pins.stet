@@ -12,12 +12,13 @@ fn toggle(day: Age) {
   }
 }
 
+// A click can change the bands, so the second of a double click may land on another age's button.
 pub view PinButton(day: Age, children: view()) {
   <button
     class="pin small"
     aria-label="Pin {age.write(day)}"
     aria-pressed={desk.study.pins.has(day)}
-    on.click={toggle(day)}
+    on.click={if event.click_count <= 1 { toggle(day) }}
   >
     <Icon name={icons.pin}/>
     children()
