@@ -82,6 +82,22 @@ pub fn press_on(tab: BrowserTab, target: Str) {
   tab.pointer_down()
 }
 
+// Drags the mouse from the middle of something on the chart, by so many pixels.
+pub fn drag_by(tab: BrowserTab, target: Str, across: F64, down: F64) {
+  plot = css(".stage > .chart .plot")
+  tab.hover(target)
+  (x, y) = middle_of(tab, target)
+  tab.pointer_down()
+  tab.point_at(plot, x + across, y + down)
+  tab.pointer_up()
+}
+
+// In pixels from the plot's top left corner.
+pub fn middle_of(tab: BrowserTab, target: Str) -> (F64, F64) {
+  (box, plot) = (tab.bounding_box(target), tab.bounding_box(css(".stage > .chart .plot")))
+  (box.x + box.width / 2.0 - plot.x, box.y + box.height / 2.0 - plot.y)
+}
+
 // The study as it was last saved.
 pub fn saved_study(tab: BrowserTab) -> Study {
   json.try_decode<Study>(tab.stored(:local, "study") else "") else panic("a study is saved")

@@ -1,7 +1,9 @@
 import json
 import test_tabs { BrowserTab, css, open_blank_tab }
+import ../rules/age { Age }
+import ../rules/examples { Example }
 import ../rules/helpers { point, steady_study, study_of }
-import ../visits { enter, open_with, saved_handles, saved_study }
+import ../visits { drag_by, enter, open_with, saved_handles, saved_study }
 
 with test_tabs
 
@@ -126,4 +128,19 @@ test "a typed value stays with its own sex when a finger switches to the other" 
   tab.type("Upper handle", "9")
   tab.tap(css(".segmented button", text: "Male"))
   expect saved_handles(tab) == [point(0, 1, 9, sex: :female), point(0, 3, 4, sex: :male)]
+}
+
+test "a drag that ends an entry in Handles at moves the ring that was pressed" {
+  (typed, day): (Str, Age) = each(("8 y", 2922), ("12 y", 4383))
+  study = Example.hemoglobin.study()
+  tab = open_with(study)
+  tab.resize(1400, 900)
+  tab.click("Lower handle at 2 y: 107")
+  tab.type("Handles at", typed)
+  drag_by(tab, "Lower handle at 6 y: 113", 0.0, 40.0)
+  var expected = copy study.handles
+  expected.remove(730, :both)
+  expected.put(point(day, 107, 137))
+  expected.put(point(2191, 99, 144))
+  expect saved_study(tab).handles == expected
 }
