@@ -5,6 +5,7 @@ import extra/undo
 import widgets/toasts
 import ./rules/age { Age }
 import ./rules/examples { Example }
+import ./rules/ids { Ids, Move, Spot }
 import ./rules/plan { Plan }
 import ./rules/points { Point }
 import ./rules/study { Refusal, Study }
@@ -13,7 +14,7 @@ import ./shelf
 
 live store = storage.slot("study", Example.hemoglobin.study(), on.outside_change: start_afresh())
 
-var history = undo.History<Study>.new(max_steps: 200)
+var history = undo.History<(Study, Identity)>.new(max_steps: 200)
 
 // What a drag does. It's kept in place of a changed study, which could go stale.
 pub type Pull = handle(from: Age, to: Point) | edge(Age)
@@ -28,12 +29,25 @@ pub live is_unreadable = @store.is_unreadable
 pub live can_undo = @history.can_undo()
 pub live can_redo = @history.can_redo()
 
+// Which of the settled study's handles is which. Undo and Redo bring this back with the study.
+data Identity { handles: Ids }
+
+var edition = 0
+var identity = new_identity(@settled, 0)
+
+pub live handle_ids = if @pull is some(pull) {
+  @identity.handles.after(@study.handles, moves_of(pull), @edition + 1)
+} else {
+  @identity.handles
+}
+
 // Makes a change as one step of Undo. If it's refused, this says why and returns false.
-pub fn change(make_change: fn(edit Study) fails Refusal) -> ignorable Bool {
+// `moves` has any handle whose age it changes.
+pub fn change(make_change: fn(edit Study) fails Refusal, moves: [Move] = []) -> ignorable Bool {
   claim catch_up called
 
   if not was_current() { return false }
-  keep(changed(make_change) else return false)
+  keep(changed(make_change) else return false, moves)
   true
 }
 
@@ -60,6 +74,7 @@ pub fn open(next: Study) {
   catch_up()
   shelf.put(@settled)
   settle(next)
+  renew_identity()
   toasts.show("Opened {next.settings.name}. Undo brings back the test that was here.")
 }
 
@@ -70,7 +85,9 @@ pub fn preview(pull: Pull) {
 
 pub fn keep_preview() {
   catch_up()
-  if @pull.take() is some(pull) { change((edit study) => apply(edit study, pull)) }
+  if @pull.take() is some(pull) {
+    change((edit study) => apply(edit study, pull), moves: moves_of(pull))
+  }
 }
 
 pub fn drop_preview() { @pull = none }
@@ -80,6 +97,11 @@ fn apply(edit study: Study, pull: Pull) {
     :handle(from, to) => study.move_handle(from, to)
     :edge(day) => study.pin(day)
   }
+}
+
+pub fn moves_of(pull: Pull) -> List<Move> {
+  :handle(from, to) = pull else return []
+  [Move { from: Spot { age: from, sex: to.sex }, to: Spot.of(to) }]
 }
 
 fn previewed(study: Study, pull: Pull) -> Study {
@@ -104,15 +126,17 @@ pub fn refuse(refusal: Refusal) { toasts.show(wording.explain(refusal), kind: :w
 
 // Each handler that passes a change to `change` has to prove this, including any that's added
 // later.
-fn keep(next: Study) {
+fn keep(next: Study, moves: [Move]) {
   proved require next.keeps_pins_of(@settled)
 
-  settle(next)
+  settle(next, moves: moves)
 }
 
-fn settle(next: Study) {
+fn settle(next: Study, moves: [Move] = []) {
   if next != @settled {
-    @history.record(@settled)
+    @history.record((@settled, @identity))
+    @edition += 1
+    @identity.handles = @identity.handles.after(next.handles, moves, @edition)
     @store.set(next)
   }
 
@@ -123,8 +147,12 @@ pub fn undo_change() {
   claim catch_up called
 
   catch_up()
-  var restored = copy @settled
-  if @history.undo(edit restored) { @store.set(restored) }
+  var restored = (copy @settled, copy @identity)
+  if @history.undo(edit restored) {
+    @store.set(restored.0)
+    @identity = restored.1
+  }
+
   @pull = none
 }
 
@@ -132,8 +160,12 @@ pub fn redo_change() {
   claim catch_up called
 
   catch_up()
-  var restored = copy @settled
-  if @history.redo(edit restored) { @store.set(restored) }
+  var restored = (copy @settled, copy @identity)
+  if @history.redo(edit restored) {
+    @store.set(restored.0)
+    @identity = restored.1
+  }
+
   @pull = none
 }
 
@@ -152,4 +184,15 @@ fn was_current() -> Bool {
 fn start_afresh() {
   @history.clear()
   @pull = none
+  renew_identity()
+}
+
+// Nothing that was aimed at one test may land on another.
+fn renew_identity() {
+  @edition += 1
+  @identity = new_identity(@settled, @edition)
+}
+
+fn new_identity(study: Study, edition: Int) -> Identity {
+  Identity { handles: Ids(study.handles, edition) }
 }

@@ -44,7 +44,10 @@ view Figure(scene: Scene, other: Scene?) {
         gestures.move(event)
         probe.follow(event)
       }
-      on.pointerleave={probe.hide()}
+      on.pointerleave={
+        gestures.leave()
+        probe.hide()
+      }
       on.pointerup={gestures.end(event)}
       on.pointercancel={gestures.cancel()}
     >

@@ -1,13 +1,15 @@
 // What the pointer and the keys are doing to the chart.
 import ../desk
 import ../rules/age { Age }
+import ../rules/ids { Id }
 import ../rules/points { Point, Side }
 import ../rules/sexes { Sex }
 import ../rules/study { Study }
+import ./axes { AgeAxis }
 import ./frame
 import ./pulls
 
-pub type Piece = handle(position: Int, side: Side) | curve(Side) | edge(Age) | background
+pub type Piece = handle(Id, Side) | curve(Side) | edge(Age) | background
 
 // Nothing is taken hold of until the pointer moves or lifts. By then, any entry that the press
 // ended in a field has been saved.
@@ -25,18 +27,18 @@ const sideways_slack = 10.0
 var touched = Piece.background
 var held: Press? = none
 
-// The age of the pair of handles that's being worked on.
-var chosen: Age? = none
+// The axis that the pointer was brought to its place by. Its press may end an entry that changes
+// the axis, and a curve then has another age there.
+var aimed_by: AgeAxis? = none
+
+// The pair of handles that's being worked on.
+var chosen: Id? = none
 
 pub live is_dragging = @held?.drag is not none
 
-pub live selected = if @chosen is some(day) {
-  desk.study.handles.at(day, sex: frame.sex.alone)
-} else {
-  none
-}
+pub live selected = frame.handles.first_where(handle => some(desk.handle_ids.of(handle)) == @chosen)
 
-pub fn select(day: Age?) { @chosen = day }
+pub fn select(id: Id) { @chosen = id }
 
 // Whatever was held or selected belongs to the sex that's leaving the chart.
 pub fn show_sex(sex: Sex) {
@@ -55,10 +57,14 @@ pub fn begin(event: PointerEvent) {
   @held = Press { piece, start: event }
 
   // A finger doesn't end an entry in a field as a mouse does, and the field may be about to go.
-  if event.touch or event.pen { Window.focus("focus-rest") }
+  if event.touch or event.pen {
+    @aimed_by = frame.ages
+    Window.focus("focus-rest")
+  }
 }
 
 pub fn move(event: PointerEvent) {
+  if @held is none { @aimed_by = frame.ages }
   press = current_press(event) else return
   (dx, dy) = (event.client_x - press.start.client_x, event.client_y - press.start.client_y)
   if press.drag is none and dx.hypot(dy) < click_slack { return }
@@ -92,6 +98,8 @@ pub fn end(event: PointerEvent) {
   desk.keep_preview()
 }
 
+pub fn leave() { @aimed_by = none }
+
 pub fn cancel() {
   @held = none
   desk.drop_preview()
@@ -105,13 +113,14 @@ fn current_press(event: PointerEvent) -> Press? {
 
 fn grip_of(press: Press) -> Grip? {
   match press.piece {
-    :handle(position, side) => :handle(try frame.handles.get(position), side)
-    :curve(side) => {
+    :handle(id, side) =>
+      :handle(try frame.handles.first_where(it => desk.handle_ids.of(it) == id), side)
+    :curve(side) if @aimed_by is none or @aimed_by == some(frame.ages) => {
       day = pulls.stop_at(frame.ages, 100.0 * press.start.x / press.start.width)
       :handle(try handle_for(day), side)
     }
     :edge(day) if frame.scene.track.bands.any(band => band.from == day) => :edge(day)
-    :edge(_) | :background => none
+    :curve(_) | :edge(_) | :background => none
   }
 }
 
@@ -123,13 +132,13 @@ pub fn handle_for(day: Age) -> Point? {
 }
 
 pub fn focus_chosen(side: Side) {
-  position = frame.handles.find_where(it => some(it.age) == @chosen) else return
+  position = frame.handles.find_where(it => some(it) == @selected) else return
   Window.focus(handle_id(position, side))
 }
 
 fn show_handle(from: Age, handle: Point) {
   desk.preview(:handle(from, handle))
-  @chosen = handle.age
+  @chosen = desk.handle_ids.find(handle)
 }
 
 pub fn handle_id(position: Int, side: Side) -> HtmlName { "handle-{position}-{side.name}" }
@@ -148,7 +157,7 @@ pub fn press_key(event: KeyEvent, handle: Point, side: Side) {
 
     // Tab would select each older handle on its way to the fields.
     "Enter" => {
-      select(handle.age)
+      select(desk.handle_ids.of(handle))
       Window.focus(field_id(side))
     }
     else => return
@@ -158,8 +167,11 @@ pub fn press_key(event: KeyEvent, handle: Point, side: Side) {
 }
 
 pub fn replace_handle(from: Age, handle: Point) -> ignorable Bool {
-  is_done = desk.change((edit study) => study.move_handle(from, handle))
-  if is_done { @chosen = handle.age }
+  is_done = desk.change(
+    (edit study) => study.move_handle(from, handle),
+    moves: desk.moves_of(:handle(from, handle)),
+  )
+  if is_done { select(desk.handle_ids.of(handle)) }
   is_done
 }
 

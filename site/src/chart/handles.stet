@@ -1,6 +1,8 @@
 // The pieces of the chart that shape the curves.
+import ../desk
 import ../rules/age
 import ../rules/amount
+import ../rules/ids { Id }
 import ../rules/points { Point, Side }
 import ./frame
 import ./gestures
@@ -18,14 +20,14 @@ pub view Curve(scene: Scene, side: Side) {
 }
 
 pub view Handles() {
-  for position, handle in frame.handles key position {
+  for position, handle in frame.handles key desk.handle_ids.of(handle) {
     for side in Side.all {
-      <Handle position={position} handle={handle} side={side}/>
+      <Handle id={desk.handle_ids.of(handle)} position={position} handle={handle} side={side}/>
     }
   }
 }
 
-view Handle(position: Int, handle: Point, side: Side) {
+view Handle(id: Id, position: Int, handle: Point, side: Side) {
   <button
     id={gestures.handle_id(position, side)}
     class="plain handle screen-only"
@@ -33,8 +35,8 @@ view Handle(position: Int, handle: Point, side: Side) {
     aria-label="{side.label} handle at {age.write(handle.age)}: {amount.write(handle.limit(side))}"
     style.left="{frame.ages.middle(handle.age)}%"
     style.top="{frame.values.y(handle.limit(side))}%"
-    on.pointerdown={gestures.touch(:handle(position, side))}
-    on.focus={gestures.select(handle.age)}
+    on.pointerdown={gestures.touch(:handle(id, side))}
+    on.focus={gestures.select(id)}
     on.keydown={gestures.press_key(event, handle, side)}
   ></button>
 }

@@ -1,7 +1,7 @@
 import json
 import test_tabs { BrowserTab, css }
 import ../rules/helpers { study_of }
-import ../visits { enter, middle_of, open_with, press_at, press_on, saved_handles }
+import ../visits { enter, middle_of, open_with, point_to, press_at, press_on, saved_handles }
 
 with test_tabs
 
@@ -87,7 +87,7 @@ test "pressing Delete twice removes one pair of handles" {
 }
 
 // The curve is at 35 at 8 y, which is 77.6% of the way across. The chart's values go up to 100.
-test "a curve gets its handles at the age that was pressed, though an entry changes the axis" {
+test "a press on a curve adds no handles at another age, when it ends an entry that changes the axis" {
   tab = open_with(study_of(rows))
   tab.resize(1400, 900)
   tab.click("Stretch infancy")
@@ -95,5 +95,17 @@ test "a curve gets its handles at the age that was pressed, though an entry chan
   tab.type("Handles at", "30 y")
   press_at(tab, 77.6, 65.0)
   tab.pointer_up()
-  expect saved_handles(tab).map(it => it.age) == [0, 730, 2191, 2922, 10_957]
+  expect saved_handles(tab).map(it => it.age) == [0, 730, 2191, 10_957]
+}
+
+test "a ring keeps the focus through an Undo that moves it, and through a drag that's given up" {
+  tab = open_with(study_of(rows))
+  tab.press_in("Lower handle at 2 y: 20", "right")
+  tab.press("ctrl+z")
+  expect tab.is_focused("Lower handle at 2 y: 20") and tab.value("Handles at") == "2 y"
+  press_on(tab, "Lower handle at 2 y: 20")
+  point_to(tab, 70.0, 50.0)
+  tab.press("escape")
+  tab.pointer_up()
+  expect tab.is_focused("Lower handle at 2 y: 20") and tab.value("Handles at") == "2 y"
 }
