@@ -1,6 +1,7 @@
 import test_tabs { BrowserTab, css, open_blank_tab, open_tab }
 import ../rules/examples { Example }
 import ../rules/helpers { point, sexed_phosphatase_rows, steady_study }
+import ../rules/sheet
 import ../visits { add_value, cells, enter, open_with, saved_handles, saved_study, start_with }
 
 with test_tabs
@@ -138,4 +139,30 @@ test "on a phone, each value can be read as far as its upper limit without scrol
   for place in 2..=5 {
     expect not tab.overflows_horizontally(css(".values [aria-rowindex='12'] td:nth-child({place})"))
   }
+}
+
+fn saved_values(tab: BrowserTab) -> Text {
+  sheet.write(saved_study(tab).references).replace("\n", " / ")
+}
+
+// Types in whichever cell has the cursor, with Tab between the texts.
+fn type_along(tab: BrowserTab, texts: [Str]) {
+  for i, text in texts {
+    if i > 0 { tab.press("tab") }
+    for key in text.chars {
+      tab.press(if key == ' ' { "space" } else { "{key}" })
+    }
+  }
+}
+
+test "Tab goes along the value that's being retyped, wherever its new age puts it" {
+  tab = start_with("birth, 10, 20\n1 y, 12, 24\n2 y, 14, 28\n3 y, 16, 32")
+  tab.click(css(".values td", text: "1 y"))
+  type_along(tab, ["5 y", "Both", "18", "36"])
+  tab.press("enter")
+  expect saved_values(tab) == "birth, 10, 20 / 2 y, 14, 28 / 3 y, 16, 32 / 5 y, 18, 36"
+  tab.click(css(".values td", text: "3 y"))
+  type_along(tab, ["6 mo", "Both", "11", "22"])
+  tab.press("enter")
+  expect saved_values(tab) == "birth, 10, 20 / 6 mo, 11, 22 / 2 y, 14, 28 / 5 y, 18, 36"
 }
