@@ -1,8 +1,12 @@
+import json
 import test_tabs { BrowserTab, css, open_blank_tab, open_tab }
 import ../rules/examples { Example }
-import ../rules/helpers { point, sexed_phosphatase_rows, steady_study }
+import ../rules/helpers { point, sexed_phosphatase_rows, steady_study, study_of }
+import ../rules/points { Point }
 import ../rules/sheet
-import ../visits { add_value, cells, enter, open_with, saved_handles, saved_study, start_with }
+import ../visits {
+  add_value, cells, enter, open_with, press_on, saved_handles, saved_study, start_with,
+}
 
 with test_tabs
 
@@ -165,4 +169,72 @@ test "Tab goes along the value that's being retyped, wherever its new age puts i
   type_along(tab, ["6 mo", "Both", "11", "22"])
   tab.press("enter")
   expect saved_values(tab) == "birth, 10, 20 / 6 mo, 11, 22 / 2 y, 14, 28 / 5 y, 18, 36"
+}
+
+// Ways to take aim at a value, while a value gets an age that may reorder the rows.
+type Aim = tab_on | click | double_click | tick_before | tick_after | undo | paste
+
+// Each value can be told by its upper limit. Those that are aimed at get a lower limit of 1, or go.
+fn retype_and_act(tab: BrowserTab, aim: Aim, retyped: Point, typed: Str, aimed: Point) {
+  row = ".values tr:has([aria-label='Select {age.write(aimed.age)}'])"
+  (box, lower_cell) = (css("{row} [type=checkbox]"), css("{row} td:nth-child(4)"))
+  age_cell = css(".values td", text: age.write(retyped.age))
+  if aim is :tick_before | :paste { tab.click(box) }
+  tab.click(age_cell)
+  if aim is :paste { tab.paste(css(".values table"), typed) } else { type_along(tab, [typed]) }
+  match aim {
+    :tab_on => type_along(tab, ["", "Both", "1"])
+    :click | :double_click => {
+      if aim is :click { press_on(tab, lower_cell) } else { tab.double_click(lower_cell) }
+      if aim is :click { tab.pointer_up() } else { tab.press("ctrl+a") }
+      type_along(tab, ["1"])
+    }
+    :undo => {
+      tab.press("tab")
+      tab.press("ctrl+z")
+      type_along(tab, ["Both", "1"])
+    }
+    :tick_after => {
+      press_on(tab, box)
+      tab.pointer_up()
+    }
+    :tick_before => tab.press("enter")
+    :paste => {}
+  }
+
+  if aim is :tick_before | :tick_after | :paste {
+    if tab.is_visible("Remove ticked") { tab.click("Remove ticked") }
+  } else {
+    tab.press("enter")
+  }
+}
+
+test "however a new age reorders the values, only the one that's aimed at is changed or removed" {
+  set_time_limit(300s)
+  aim = each(Aim.all)
+  study = study_of("1 y, 11, 21\n2 y, 12, 22\n3 y, 13, 23\n4 y, 14, 24")
+  values = study.references.list
+  tab = open_with(study)
+  tab.resize(1400, 900)
+
+  // A paste can give one value the age that another had.
+  for (from, typed) in if aim is :paste {
+    [(0, "2 y\n1 y"), (1, "3 y\n9 y")]
+  } else {
+    [(0, "9 y"), (2, "birth")]
+  } {
+    for aimed in values {
+      if aim is :tab_on | :undo and aimed != values[from] { continue }
+      tab.store(:local, "study", json.encode(study))
+      tab.reload()
+      retype_and_act(tab, aim, values[from], typed, aimed)
+      after = saved_study(tab).references.list
+      changed =
+        values.filter(it => not after.any(now => (now.lower, now.upper) == (it.lower, it.upper)))
+
+      // A box that leaves from under the mouse may go unticked.
+      if aim is :tick_after and changed.is_empty() { continue }
+      expect (typed, changed) == (typed, [aimed])
+    }
+  }
 }
