@@ -19,6 +19,8 @@ var history = undo.History<(Study, Identity)>.new(max_steps: 200)
 // What a drag does. It's kept in place of a changed study, which could go stale.
 pub type Pull = handle(from: Age, to: Point) | edge(Age)
 
+pub data Moves { values: List<Move> = [], handles: List<Move> = [] }
+
 // The drag that's under way, if it would be accepted.
 var pull: Pull? = none
 
@@ -29,21 +31,27 @@ pub live is_unreadable = @store.is_unreadable
 pub live can_undo = @history.can_undo()
 pub live can_redo = @history.can_redo()
 
-// Which of the settled study's handles is which. Undo and Redo bring this back with the study.
-data Identity { handles: Ids }
+// Which of the settled study's values and handles is which. Undo and Redo bring this back with the
+// study.
+data Identity { values: Ids, handles: Ids }
 
 var edition = 0
-var identity = new_identity(@settled, 0)
+var identity = Identity { values: Ids(@settled.references, 0), handles: Ids(@settled.handles, 0) }
+
+pub live value_ids = @identity.values
 
 pub live handle_ids = if @pull is some(pull) {
-  @identity.handles.after(@study.handles, moves_of(pull), @edition + 1)
+  @identity.handles.after(@study.handles, moves_of(pull).handles, @edition + 1)
 } else {
   @identity.handles
 }
 
 // Makes a change as one step of Undo. If it's refused, this says why and returns false.
-// `moves` has any handle whose age it changes.
-pub fn change(make_change: fn(edit Study) fails Refusal, moves: [Move] = []) -> ignorable Bool {
+// `moves` has any value or handle whose age or sex it changes.
+pub fn change(
+  make_change: fn(edit Study) fails Refusal,
+  moves: Moves = Moves {},
+) -> ignorable Bool {
   claim catch_up called
 
   if not was_current() { return false }
@@ -99,9 +107,9 @@ fn apply(edit study: Study, pull: Pull) {
   }
 }
 
-pub fn moves_of(pull: Pull) -> List<Move> {
-  :handle(from, to) = pull else return []
-  [Move { from: Spot { age: from, sex: to.sex }, to: Spot.of(to) }]
+pub fn moves_of(pull: Pull) -> Moves {
+  :handle(from, to) = pull else return Moves {}
+  Moves { handles: [Move { from: Spot { age: from, sex: to.sex }, to: Spot.of(to) }] }
 }
 
 fn previewed(study: Study, pull: Pull) -> Study {
@@ -126,17 +134,21 @@ pub fn refuse(refusal: Refusal) { toasts.show(wording.explain(refusal), kind: :w
 
 // Each handler that passes a change to `change` has to prove this, including any that's added
 // later.
-fn keep(next: Study, moves: [Move]) {
+fn keep(next: Study, moves: Moves) {
   proved require next.keeps_pins_of(@settled)
 
   settle(next, moves: moves)
 }
 
-fn settle(next: Study, moves: [Move] = []) {
+fn settle(next: Study, moves: Moves = Moves {}) {
   if next != @settled {
     @history.record((@settled, @identity))
     @edition += 1
-    @identity.handles = @identity.handles.after(next.handles, moves, @edition)
+    @identity = Identity {
+      values: @identity.values.after(next.references, moves.values, @edition),
+      handles: @identity.handles.after(next.handles, moves.handles, @edition),
+    }
+
     @store.set(next)
   }
 
@@ -187,12 +199,12 @@ fn start_afresh() {
   renew_identity()
 }
 
-// Nothing that was aimed at one test may land on another.
+// Another test's rings are other rings. Its values go by their spots, so that a cell that's being
+// edited stays open when another tab saves.
 fn renew_identity() {
   @edition += 1
-  @identity = new_identity(@settled, @edition)
-}
-
-fn new_identity(study: Study, edition: Int) -> Identity {
-  Identity { handles: Ids(study.handles, edition) }
+  @identity = Identity {
+    values: @identity.values.after(@settled.references, [], @edition),
+    handles: Ids(@settled.handles, @edition),
+  }
 }

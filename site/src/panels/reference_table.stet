@@ -2,20 +2,23 @@
 import fields
 import icons { Icon }
 import extra/data_table { column }
+import extra/data_table/cells { Cell }
 import extra/data_table/grid
 import widgets/toasts
 import ../desk
 import ../rules/age { Age }
 import ../rules/amount { write_percent }
 import ../rules/curves
+import ../rules/ids { Move, Spot }
 import ../rules/points { Point }
 import ../rules/sexes { Sexes }
 import ../rules/sheet
 import ../rules/strays
 
-// `day` and `sexes` say which value this is, and `name` says so in words. The other texts are
-// what's shown and edited.
+// The cursor and the ticks go by `id`. `day` and `sexes` say where the value is, and `name` says so
+// in words. The other texts are what's shown and edited.
 data Row {
+  id: Text,
   day: Age,
   sexes: Sexes,
   name: Text,
@@ -30,6 +33,7 @@ Row is fields.Fields
 
 fn row_of(value: Point) -> Row {
   Row {
+    id: desk.value_ids.of(value).text(),
     day: value.age,
     sexes: value.sex,
     name: age.write(value.age) + if value.sex is :both { "" } else { ", {value.sex.name}" },
@@ -56,18 +60,20 @@ fn save(edits: [grid.Edit<Row>]) {
     values.remove(before.day, before.sexes)
   }
 
+  var moves = desk.Moves {}
   for change in edits {
     row = change.after
-    sheet.add_value(
-      edit values,
-      sheet.read_point(row.age, sheet.read_sex(row.sex), row.lower, row.upper),
-    ) catch mistake {
+    {
+      value = sheet.read_point(row.age, sheet.read_sex(row.sex), row.lower, row.upper)
+      sheet.add_value(edit values, value)
+      moves.values.push(Move { from: Spot { age: row.day, sex: row.sexes }, to: Spot.of(value) })
+    } catch mistake {
       toasts.show(mistake.message, kind: :warning)
       return
     }
   }
 
-  desk.change((edit study) => study.set_references(values))
+  desk.change((edit study) => study.set_references(values), moves: moves)
 }
 
 const columns = [
@@ -82,16 +88,24 @@ const columns = [
 
 pub view ReferenceTable() {
   live rows = desk.study.references.list.map(value => row_of(value))
-  live table = data_table.table(
-    @rows,
-    row => "{row.day} {row.sexes.name}",
-    columns,
-    is_paged: false,
-    selectable: true,
-  )
+  live table = data_table.table(@rows, row => row.id, columns, is_paged: false, selectable: true)
   live cursor =
     grid.cursor(@table, can_edit: (_, field) => field != "distance", on.edit: save(value))
   live fitted = curves.fit(desk.settled.references)
+
+  // The cell that was pressed, if that press ended an edit. The edit may have put another row under
+  // the pointer, which the rest of a click or a double click mustn't go to.
+  var aimed: Cell? = none
+
+  fn hold_aim(event: PointerEvent, drawn: [Row]) {
+    if event.click_count <= 1 {
+      @aimed = if drawn == @rows { none } else { @cursor.cell }
+    }
+
+    cell = @aimed else return
+    if event.click_count > 1 { @cursor.go_to(cell) }
+    @cursor.end_drag()
+  }
 
   fn remove_ticked() {
     var values = copy desk.settled.references
@@ -119,12 +133,14 @@ pub view ReferenceTable() {
     <p class="hint screen-only">
       "These are the diamonds on the chart. Double-click a cell to change it. The curves stay as they are until you drag or fit them."
     </p>
+    drawn = @rows
     <grid.Grid
       table={@table}
       cursor={@cursor}
       label="Reference values"
       empty="There are no values. Add one below."
       class="values"
+      on.mousedown={hold_aim(event, drawn)}
     />
     <AddValue/>
   </section>

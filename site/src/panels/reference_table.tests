@@ -172,7 +172,16 @@ test "Tab goes along the value that's being retyped, wherever its new age puts i
 }
 
 // Ways to take aim at a value, while a value gets an age that may reorder the rows.
-type Aim = tab_on | click | double_click | tick_before | tick_after | undo | paste
+type Aim =
+  | tab_on
+  | click
+  | double_click
+  | tap
+  | tick_before
+  | tick_after
+  | tick_twice
+  | undo
+  | paste
 
 // Each value can be told by its upper limit. Those that are aimed at get a lower limit of 1, or go.
 fn retype_and_act(tab: BrowserTab, aim: Aim, retyped: Point, typed: Str, aimed: Point) {
@@ -189,6 +198,13 @@ fn retype_and_act(tab: BrowserTab, aim: Aim, retyped: Point, typed: Str, aimed: 
       if aim is :click { tab.pointer_up() } else { tab.press("ctrl+a") }
       type_along(tab, ["1"])
     }
+    :tap => {
+      tab.hover(lower_cell)
+      tab.finger_down(lower_cell, 10.0, 10.0)
+      tab.finger_up()
+      type_along(tab, ["1"])
+    }
+    :tick_twice => tab.double_click(box)
     :undo => {
       tab.press("tab")
       tab.press("ctrl+z")
@@ -202,7 +218,7 @@ fn retype_and_act(tab: BrowserTab, aim: Aim, retyped: Point, typed: Str, aimed: 
     :paste => {}
   }
 
-  if aim is :tick_before | :tick_after | :paste {
+  if aim is :tick_before | :tick_after | :tick_twice | :paste {
     if tab.is_visible("Remove ticked") { tab.click("Remove ticked") }
   } else {
     tab.press("enter")
@@ -233,8 +249,19 @@ test "however a new age reorders the values, only the one that's aimed at is cha
         values.filter(it => not after.any(now => (now.lower, now.upper) == (it.lower, it.upper)))
 
       // A box that leaves from under the mouse may go unticked.
-      if aim is :tick_after and changed.is_empty() { continue }
+      if aim is :tick_after | :tick_twice and changed.is_empty() { continue }
       expect (typed, changed) == (typed, [aimed])
     }
   }
+}
+
+test "Tab follows a value to the far end of a long table" {
+  set_time_limit(120s)
+  tab = open_with(study_of(List.filled_by(100, i => "{i + 1} y, 10, 20").join("\n")))
+  before = saved_study(tab).references.list
+  tab.click(css(".values td", text: "2 y"))
+  type_along(tab, ["110 y", "F", "18", "36"])
+  tab.press("enter")
+  expect saved_study(tab).references.list
+    == before.filter(it => it.age != 730) + [point(40_177, 18, 36, sex: :female)]
 }

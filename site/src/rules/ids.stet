@@ -1,10 +1,10 @@
-// Which pair of handles is which. A place in a list won't say, and nor will an age, since an edit
-// can change both. Ids last only as long as the tab, and aren't saved.
+// Which value is which, or which pair of handles. A place in a list won't say, and nor will an age,
+// since an edit can change both. Ids last only as long as the tab, and aren't saved.
 import ./age { Age }
 import ./points { Point, Points }
 import ./sexes { Sexes }
 
-// No two of a study's handles are at the same spot.
+// No two of a study's values are at the same spot, and no two of its handles.
 pub data Spot { age: Age, sex: Sexes }
 
 pub fn Spot.of(point: Point) -> Spot { Spot { age: point.age, sex: point.sex } }
@@ -14,6 +14,8 @@ pub data Move { from: Spot, to: Spot }
 
 // When and where a point first appeared. Each change has an edition of its own.
 pub type Id { edition: Int, spot: Spot }
+
+pub fn Id.text(self) -> Text { "{@edition} {@spot.age} {@spot.sex.name}" }
 
 pub type Ids { by_spot: Map<Spot, Id> }
 
