@@ -15,12 +15,16 @@ pub fn open_with(study: Study) -> BrowserTab {
 // Opens the page, and pastes these rows into a new test.
 pub fn start_with(rows: Str) -> BrowserTab {
   tab = open_tab("/")
+  start_another(tab, rows)
+  tab
+}
+
+pub fn start_another(tab: BrowserTab, rows: Str) {
   tab.click("New test")
   tab.type("Name", "Pasted")
   tab.type("Age, lower limit and upper limit", rows)
   tab.click("Draw the curves")
   expect tab.texts(css("dialog .problem")) == []
-  tab
 }
 
 // The corners of a polygon or a polyline.

@@ -5,7 +5,8 @@ import ../rules/helpers { point, sexed_phosphatase_rows, steady_study, study_of 
 import ../rules/points { Point }
 import ../rules/sheet
 import ../visits {
-  add_value, cells, enter, open_with, press_on, saved_handles, saved_study, start_with,
+  add_value, cells, enter, open_with, press_on, saved_handles, saved_study, start_another,
+  start_with,
 }
 
 with test_tabs
@@ -264,4 +265,27 @@ test "Tab follows a value to the far end of a long table" {
   tab.press("enter")
   expect saved_study(tab).references.list
     == before.filter(it => it.age != 730) + [point(40_177, 18, 36, sex: :female)]
+}
+
+fn ticked(tab: BrowserTab) -> Int { tab.count(css(".values tbody :checked")) }
+
+test "Remove ticked removes only what was ticked in this test" {
+  set_time_limit(120s)
+  tab = start_with("1 y, 10, 20\n2 y, 14, 28\n3 y, 16, 32")
+  tab.click("Select 2 y")
+  start_another(tab, "1 y, 1, 2\n2 y, 3, 4\n3 y, 5, 6")
+  expect ticked(tab) == 0 and not tab.is_visible("Remove ticked")
+  tab.click("Select 1 y")
+  enter(tab, "Tolerance, %", "15")
+  expect tab.is_checked("Select 1 y")
+  tab.click("Remove ticked")
+  expect saved_values(tab) == "2 y, 3, 4 / 3 y, 5, 6"
+
+  tab.click("Select 2 y")
+  tab.click("Examples")
+  tab.click("Creatinine")
+  expect ticked(tab) == 0
+  tab.click("Select 2 y")
+  tab.click("Undo")
+  expect saved_values(tab) == "2 y, 3, 4 / 3 y, 5, 6" and ticked(tab) == 0
 }
