@@ -1,7 +1,10 @@
 import json
 import test_tabs { BrowserTab, css }
 import ../rules/helpers { study_of }
-import ../visits { enter, middle_of, open_with, point_to, press_at, press_on, saved_handles }
+import ../visits {
+  enter, middle_of, open_with, point_to, press_at, press_on, saved_handles, saved_study,
+  start_another,
+}
 
 with test_tabs
 
@@ -108,4 +111,17 @@ test "a ring keeps the focus through an Undo that moves it, and through a drag t
   tab.press("escape")
   tab.pointer_up()
   expect tab.is_focused("Lower handle at 2 y: 20") and tab.value("Handles at") == "2 y"
+}
+
+test "a press on a curve or an edge doesn't land on another test that's opened under it" {
+  tab = open_with(study_of(same_ages))
+  tab.resize(1400, 900)
+  tab.click("Stretch infancy")
+  start_another(tab, rows)
+  (x, y) = each((77.6, 65.0), (48.5, 3.0))
+  press_at(tab, x, y)
+  tab.press("ctrl+z")
+  point_to(tab, x - 20.0, y)
+  tab.pointer_up()
+  expect saved_study(tab) == study_of(same_ages)
 }

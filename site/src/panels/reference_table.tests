@@ -1,5 +1,5 @@
 import json
-import test_tabs { BrowserTab, css, open_blank_tab, open_tab }
+import test_tabs { BrowserTab, css, open_blank_tab, open_tab, role }
 import ../rules/examples { Example }
 import ../rules/helpers { point, sexed_phosphatase_rows, steady_study, study_of }
 import ../rules/points { Point }
@@ -288,4 +288,53 @@ test "Remove ticked removes only what was ticked in this test" {
   tab.click("Select 2 y")
   tab.click("Undo")
   expect saved_values(tab) == "2 y, 3, 4 / 3 y, 5, 6" and ticked(tab) == 0
+}
+
+type Opening = new_test | example | file | earlier_test | undo | redo | another_tab
+
+// The tests differ only in their tolerance, or not at all, so nothing in them tells them apart.
+test "however another test comes to be open, nothing in it is ticked" {
+  set_time_limit(120s)
+  opening = each(Opening.all)
+  var first = Example.creatinine.study()
+  first.settings.tolerance = 33
+  tab = open_with(first)
+  tab.click("Select birth")
+  tab.click("Examples")
+  tab.click("Creatinine")
+  if opening is :redo { tab.click("Undo") }
+  tab.click("Select 2 y")
+  expect ticked(tab) == 1
+  match opening {
+    :new_test => start_another(tab, sheet.write(first.references))
+    :example => {
+      tab.click("Examples")
+      tab.click("Creatinine")
+    }
+    :file => {
+      tab.add_file("other.json", "application/json", json.encode(first).bytes)
+      tab.type(css(".top-bar input[type=file]"), "other.json")
+    }
+    :earlier_test => {
+      tab.click("Earlier tests")
+      tab.click(role(:menuitem))
+    }
+    :undo => tab.click("Undo")
+    :redo => tab.click("Redo")
+    :another_tab => tab.store(:local, "study", json.encode(first))
+  }
+
+  expect ticked(tab) == 0 and not tab.is_visible("Remove ticked")
+}
+
+test "a tick outlasts changes to its own test, with their Undo and Redo" {
+  set_time_limit(120s)
+  tab = start_with("1 y, 10, 20\n2 y, 14, 28")
+  tab.click("Select 2 y")
+  enter(tab, "Tolerance, %", "15")
+  tab.click("Edit test")
+  tab.type("Name", "Renamed")
+  tab.click("Save")
+  for button in ["Undo", "Undo", "Redo"] { tab.click(button) }
+  expect tab.is_checked("Select 2 y") and ticked(tab) == 1
 }
