@@ -31,13 +31,20 @@ pub live is_unreadable = @store.is_unreadable
 pub live can_undo = @history.can_undo()
 pub live can_redo = @history.can_redo()
 
-// Which of the settled study's values and handles is which. Undo and Redo bring this back with the
-// study.
-data Identity { values: Ids, handles: Ids }
+// Which test the settled study is, and which of its values and handles is which. Undo and Redo
+// bring this back with the study.
+data Identity { opening: Int, values: Ids, handles: Ids }
 
 var edition = 0
-var identity = Identity { values: Ids(@settled.references, 0), handles: Ids(@settled.handles, 0) }
 
+var identity = Identity {
+  opening: 0,
+  values: Ids(@settled.references, 0),
+  handles: Ids(@settled.handles, 0),
+}
+
+// This changes whenever another test comes to be open, or may have, as when another tab saves.
+pub live opening = @identity.opening
 pub live value_ids = @identity.values
 
 pub live handle_ids = if @pull is some(pull) {
@@ -145,6 +152,7 @@ fn settle(next: Study, moves: Moves = Moves {}) {
     @history.record((@settled, @identity))
     @edition += 1
     @identity = Identity {
+      opening: @identity.opening,
       values: @identity.values.after(next.references, moves.values, @edition),
       handles: @identity.handles.after(next.handles, moves.handles, @edition),
     }
@@ -204,6 +212,7 @@ fn start_afresh() {
 fn renew_identity() {
   @edition += 1
   @identity = Identity {
+    opening: @edition,
     values: @identity.values.after(@settled.references, [], @edition),
     handles: Ids(@settled.handles, @edition),
   }

@@ -13,7 +13,7 @@ pub type Piece = handle(Id, Side) | curve(Side) | edge(Age) | background
 
 // Nothing is taken hold of until the pointer moves or lifts. By then, any entry that the press
 // ended in a field has been saved.
-data Press { piece: Piece, start: PointerEvent, drag: Drag? = none }
+data Press { piece: Piece, start: PointerEvent, opening: Int, drag: Drag? = none }
 
 // `before` is the study as it was when the drag began.
 data Drag { grip: Grip, before: Study }
@@ -54,7 +54,7 @@ pub fn begin(event: PointerEvent) {
   piece = replace(edit @touched, :background)
   if event.button != 0 or (@held is some(other) and other.start.id != event.id) { return }
   cancel()
-  @held = Press { piece, start: event }
+  @held = Press { piece, start: event, opening: desk.opening }
 
   // A finger doesn't end an entry in a field as a mouse does, and the field may be about to go.
   if event.touch or event.pen {
@@ -105,8 +105,10 @@ pub fn cancel() {
   desk.drop_preview()
 }
 
-// A drag is given up if something else has changed the study, such as Undo or another tab.
+// A drag is given up if something else has changed the study, such as Undo or another tab. So is a
+// press on one test, if another is opened.
 fn current_press(event: PointerEvent) -> Press? {
+  if @held is some(press) and press.opening != desk.opening { cancel() }
   if @held?.drag is some(drag) and drag.before != desk.settled { cancel() }
   if @held?.start.id == some(event.id) { @held } else { none }
 }

@@ -107,6 +107,12 @@ pub view ReferenceTable() {
     @cursor.end_drag()
   }
 
+  task untick_all {
+    restart on desk.opening
+
+    @table.clear_selection()
+  }
+
   fn remove_ticked() {
     var values = copy desk.settled.references
     for row in @table.selected_rows() { values.remove(row.day, row.sexes) }
