@@ -1,0 +1,65 @@
+import json
+import test_tabs { BrowserTab, css, open_blank_tab }
+import ../rules/examples { Example }
+import ../visits { middle_of, saved_study }
+
+with test_tabs
+
+const plot = ".stage > .chart .plot"
+
+fn open_on_a_phone() -> BrowserTab {
+  tab = open_blank_tab()
+  tab.add_touch_screen()
+  tab.store(:local, "study", json.encode(Example.hemoglobin.study()))
+  tab.visit("/")
+  tab.resize(390, 800)
+  tab
+}
+
+// Slides a finger from a point of the plot, and returns how far the page scrolled.
+fn swipe(tab: BrowserTab, from: (F64, F64), across: F64, down: F64) -> F64 {
+  tab.finger_down(css(plot), from.0, from.1)
+  top = tab.bounding_box(css(plot)).y
+  tab.finger_move(css(plot), from.0 + across, from.1 + down)
+  tab.finger_up()
+  top - tab.bounding_box(css(plot)).y
+}
+
+// A point on the last band's edge, clear of the curves.
+fn on_last_edge(tab: BrowserTab) -> (F64, F64) {
+  (middle_of(tab, css(":nth-last-child(1 of .edge)")).0, 300.0)
+}
+
+fn expect_untouched(tab: BrowserTab) {
+  expect saved_study(tab) == Example.hemoglobin.study() and tab.is_disabled("Undo")
+}
+
+test "a swipe up from an edge, a curve or a ring scrolls the page, and changes nothing" {
+  tab = open_on_a_phone()
+  ring = middle_of(tab, "Upper handle at 2 y: 137")
+  (left, right) =
+    (middle_of(tab, "Upper handle at 6 y: 144"), middle_of(tab, "Upper handle at 11 y: 152"))
+  on_curve = ((left.0 + right.0) / 2.0, (left.1 + right.1) / 2.0)
+  for from in [on_last_edge(tab), on_curve, ring, ring] {
+    expect swipe(tab, from, 0.0, -100.0) > 50.0
+    expect_untouched(tab)
+    expect tab.count(css(".handle.selected")) == 0
+    tab.scroll_by(css(plot), 0.0, -1000.0)
+  }
+}
+
+test "a finger drags a ring up once it has been tapped, and an edge sideways" {
+  tab = open_on_a_phone()
+  tab.tap("Upper handle at 2 y: 137")
+  expect swipe(tab, middle_of(tab, "Upper handle at 2 y: 137"), 0.0, -100.0) == 0.0
+  before = Example.hemoglobin.study().handles.list
+  [raised] = saved_study(tab).handles.list.filter(it => not before.has(it))
+    else panic("one handle has changed")
+  expect (raised.age, raised.lower) == (730, 107) and raised.upper > 137
+  expect saved_study(tab).handles.list.size == 9
+
+  from = on_last_edge(tab)
+  expect swipe(tab, from, -30.0, 0.0) == 0.0
+  expect saved_study(tab).pins.size == 1
+  expect middle_of(tab, css(".edge.pinned")).0.is_near(from.0 - 30.0, 5.0)
+}
