@@ -1,7 +1,8 @@
 import json
 import test_tabs { BrowserTab, css, open_blank_tab }
 import ../rules/examples { Example }
-import ../visits { middle_of, saved_study }
+import ../rules/points { Side }
+import ../visits { corners, middle_of, saved_study }
 
 with test_tabs
 
@@ -62,4 +63,58 @@ test "a finger drags a ring up once it has been tapped, and an edge sideways" {
   expect swipe(tab, from, -30.0, 0.0) == 0.0
   expect saved_study(tab).pins.size == 1
   expect middle_of(tab, css(".edge.pinned")).0.is_near(from.0 - 30.0, 5.0)
+}
+
+// A swipe from anywhere but the selected rings, up or down, and straight or slanting.
+test "a finger that sets off up or down scrolls, and changes and selects nothing" {
+  set_time_limit(300s)
+  tab = open_on_a_phone()
+  if each(false, true) { tab.tap("Upper handle at 2 y: 137") }
+  selected = tab.count(css(".handle.selected"))
+  box = tab.bounding_box(css(plot))
+  starts = tab.bounding_boxes(css(".handle:not(.selected), .edge"))
+      .map(it => (it.x + it.width / 2.0 - box.x, it.y + it.height / 2.0 - box.y))
+    + Side.all.flat_map(
+      side => corners(tab, ".curve.{side.name}")
+        .chunks(60)
+        .map(part => (part[0].0 * box.width / 100.0, part[0].1 * box.height / 100.0))
+    )
+  held = Side.all.map(side => middle_of(tab, css("#handle-4-{side.name}")))
+  for i, from in starts {
+    if selected > 0 and held.any(ring => (ring.0 - from.0).hypot(ring.1 - from.1) < 20.0) {
+      continue
+    }
+
+    across = [0.0, 60.0, -60.0][i % 3]
+    for down in [-100.0, 100.0] {
+      expect swipe(tab, from, across, down) * down < 0.0
+      expect_untouched(tab)
+      expect tab.count(css(".handle.selected")) == selected
+      expect tab.count(css("#handle-4-upper.selected")) == selected / 2
+    }
+
+    tab.scroll_by(css(plot), 0.0, -1000.0)
+  }
+}
+
+// The page and the browser each judge a finger's direction, at different distances.
+test "a swipe that begins with a wobble changes and selects nothing" {
+  tab = open_on_a_phone()
+  (x, y) = middle_of(tab, "Upper handle at 2 y: 137")
+  wobble = each(4.0, 11.0)
+  tab.finger_down(css(plot), x, y)
+  tab.finger_move(css(plot), x + wobble, y)
+  tab.finger_move(css(plot), x + wobble, y - 120.0)
+  tab.finger_up()
+  expect_untouched(tab)
+  expect tab.count(css(".handle.selected")) == 0
+}
+
+test "a swipe leaves a half-typed entry in its field" {
+  tab = open_on_a_phone()
+  tab.tap("Upper handle at 2 y: 137")
+  tab.type("Upper handle", "150")
+  expect swipe(tab, on_last_edge(tab), 0.0, -100.0) > 50.0
+  expect_untouched(tab)
+  expect tab.is_focused("Upper handle") and tab.value("Upper handle") == "150"
 }
