@@ -108,7 +108,7 @@
 .key-tolerance { width: 1.1rem; border-top: 1px dashed var(--foreground) }
 
 .curve { pointer-events: none }
-.curve-grip { fill: none; stroke: transparent; stroke-width: 14; cursor: copy; touch-action: none }
+.curve-grip { fill: none; stroke: transparent; stroke-width: 14; cursor: copy }
 
 /* The button is larger than its ring, so that it's easy to catch. */
 .handle {
@@ -124,7 +124,6 @@
   border-radius: 50%;
   background: none;
   cursor: grab;
-  touch-action: none;
 }
 
 .handle::before {
@@ -140,17 +139,21 @@
 .handle:hover,
 .handle.selected { background: color-mix(in srgb, var(--curve) 28%, transparent) }
 
+/* A finger that sets off up or down scrolls, except from a selected ring. gestures.stet agrees. */
+.handle, .curve-grip, .edge:not(.pinned) { touch-action: pan-y }
+.handle.selected { touch-action: none }
+
 /* Presses go through the drawing to the edges behind it, except on a curve. */
 .plot svg { pointer-events: none }
 .plot .curve-grip { pointer-events: stroke }
 
-.edge { position: absolute; inset-block: 0; width: 11px; translate: -50% 0; cursor: ew-resize; touch-action: none }
+.edge { position: absolute; inset-block: 0; width: 11px; translate: -50% 0; cursor: ew-resize }
 .edge::before { content: ""; position: absolute; inset: 0 5px; border-left: 1px dotted var(--muted-foreground) }
 .edge:hover::before, .edge.pinned::before { border-left: 1.5px solid var(--band) }
 .edge.parts::before, .key-parting { border-left: 3px solid var(--band); opacity: 0.5 }
 .edge.parts::before { inset-inline: 4px }
 .key-parting { height: 0.8rem }
-.edge.pinned { cursor: not-allowed; touch-action: auto }
+.edge.pinned { cursor: not-allowed }
 
 .edge-labels { grid-area: strip; position: relative; height: 5.8rem; container-type: inline-size }
 

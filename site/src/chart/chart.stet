@@ -49,7 +49,7 @@ view Figure(scene: Scene, other: Scene?) {
         probe.hide()
       }
       on.pointerup={gestures.end(event)}
-      on.pointercancel={gestures.cancel()}
+      on.pointercancel={gestures.give_way(event)}
     >
       <Edges scene={scene}/>
       <svg

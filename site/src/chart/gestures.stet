@@ -1,4 +1,5 @@
 // What the pointer and the keys are doing to the chart.
+import browser { document }
 import ../desk
 import ../rules/age { Age }
 import ../rules/ids { Id }
@@ -13,7 +14,16 @@ pub type Piece = handle(Id, Side) | curve(Side) | edge(Age) | background
 
 // Nothing is taken hold of until the pointer moves or lifts. By then, any entry that the press
 // ended in a field has been saved.
-data Press { piece: Piece, start: PointerEvent, opening: Int, drag: Drag? = none }
+data Press {
+  piece: Piece,
+  start: PointerEvent,
+  opening: Int,
+  was_chosen: Id?,
+
+  // Whether it's a finger that has yet to show that it isn't scrolling.
+  may_scroll: Bool,
+  drag: Drag? = none,
+}
 
 // `before` is the study as it was when the drag began.
 data Drag { grip: Grip, before: Study }
@@ -23,6 +33,9 @@ type Grip = handle(Point, Side) | edge(Age)
 // A hand wobbles by this many pixels during a click, and by more during a drag straight up or down.
 const click_slack = 3.0
 const sideways_slack = 10.0
+
+// A finger has set off once it has gone this far.
+const finger_slack = 10.0
 
 var touched = Piece.background
 var held: Press? = none
@@ -54,19 +67,45 @@ pub fn begin(event: PointerEvent) {
   piece = replace(edit @touched, :background)
   if event.button != 0 or (@held is some(other) and other.start.id != event.id) { return }
   cancel()
-  @held = Press { piece, start: event, opening: desk.opening }
-
-  // A finger doesn't end an entry in a field as a mouse does, and the field may be about to go.
+  may_scroll = event.touch and not (piece is :handle(id, _) and some(id) == @chosen)
+  @held = Press { piece, start: event, opening: desk.opening, was_chosen: @chosen, may_scroll }
   if event.touch or event.pen {
     @aimed_by = frame.ages
-    Window.focus("focus-rest")
+    if not may_scroll { end_entry() }
+
+    // After a tap, the browser would focus whichever ring had come to be under the finger.
+    if piece is not :background { event.prevent_default() }
   }
 }
 
-pub fn move(event: PointerEvent) {
+// A finger doesn't end an entry in a field as a mouse does, and the field may be about to go.
+// `Window.focus` would wait for the page to be drawn, by when a drag would have begun.
+fn end_entry() { document.element("span#focus-rest").focus() }
+
+// A finger that sets off up or down is left to scroll the page.
+pub action move(event: PointerEvent) {
+  overlap if running
+
   if @held is none { @aimed_by = frame.ages }
+  if current_press(event) is some(press) and press.may_scroll {
+    (dx, dy) = press.offset_to(event)
+    if dx.hypot(dy) < finger_slack { return }
+    if dy.abs() >= dx.abs() { return cancel() }
+    @held = Press { ..press, may_scroll: false }
+    end_entry()
+    await next_draw()
+  }
+
+  drag_to(event)
+}
+
+fn Press.offset_to(self, event: PointerEvent) -> (F64, F64) {
+  (event.client_x - @start.client_x, event.client_y - @start.client_y)
+}
+
+fn drag_to(event: PointerEvent) {
   press = current_press(event) else return
-  (dx, dy) = (event.client_x - press.start.client_x, event.client_y - press.start.client_y)
+  (dx, dy) = press.offset_to(event)
   if press.drag is none and dx.hypot(dy) < click_slack { return }
   drag = press.drag else Drag { grip: grip_of(press) else return, before: desk.settled }
   @held = Press { ..press, drag }
@@ -85,7 +124,14 @@ pub fn move(event: PointerEvent) {
   }
 }
 
-pub fn end(event: PointerEvent) {
+pub action end(event: PointerEvent) {
+  overlap if running
+
+  if current_press(event) is some(tap) and tap.may_scroll {
+    end_entry()
+    await next_draw()
+  }
+
   press = current_press(event) else return
   @held = none
   if (press.drag?.grip else grip_of(press)) is some(:handle(handle, side)) {
@@ -99,6 +145,12 @@ pub fn end(event: PointerEvent) {
 }
 
 pub fn leave() { @aimed_by = none }
+
+// The browser has taken the pointer over, and may do that to scroll after a drag has begun.
+pub fn give_way(event: PointerEvent) {
+  if current_press(event) is some(press) { @chosen = press.was_chosen }
+  cancel()
+}
 
 pub fn cancel() {
   @held = none

@@ -15,7 +15,8 @@ pub view HandleEditor() {
     } else {
       <p class="hint">
         "Drag a ring to shape a curve, or drag the curve itself to add one. "
-        "Click an edge’s age to pin it, or drag its line to pin it somewhere else."
+        "Click an edge’s age to pin it, or drag its line to pin it somewhere else. "
+        "A finger that sets off up or down scrolls the page, unless it starts on a selected ring, so tap a ring and then drag it."
       </p>
     }
   </div>

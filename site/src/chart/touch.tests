@@ -85,7 +85,7 @@ test "a finger that sets off up or down scrolls, and changes and selects nothing
       continue
     }
 
-    across = [0.0, 60.0, -60.0][i % 3]
+    across = if i % 2 == 0 { 0.0 } else if from.0 < box.width / 2.0 { 60.0 } else { -60.0 }
     for down in [-100.0, 100.0] {
       expect swipe(tab, from, across, down) * down < 0.0
       expect_untouched(tab)
@@ -117,4 +117,24 @@ test "a swipe leaves a half-typed entry in its field" {
   expect swipe(tab, on_last_edge(tab), 0.0, -100.0) > 50.0
   expect_untouched(tab)
   expect tab.is_focused("Upper handle") and tab.value("Upper handle") == "150"
+}
+
+test "a tap or a sideways drag that ends an entry in Handles at takes the ring that was touched" {
+  tab = open_on_a_phone()
+  tab.tap("Lower handle at 2 y: 107")
+  (typed, across) = (each("8 y", "33 y"), each(0.0, -30.0))
+  tab.type("Handles at", typed)
+  (x, y) = middle_of(tab, "Lower handle at 6 y: 113")
+
+  // On an axis of 33 years, the ring at 11 y comes to be here.
+  tab.finger_down(css(plot), x, y - 8.0)
+  if across != 0.0 { tab.finger_move(css(plot), x + across, y - 8.0) }
+  tab.finger_up()
+  expect tab.value("Lower handle") == "113"
+    and (tab.value("Handles at") == "6 y") == (across == 0.0)
+  expect tab.is_visible("Lower handle at {typed}: 107") and tab.count(css(".handle")) == 18
+}
+
+test "the hint under the chart says how to drag with a finger" {
+  expect open_on_a_phone().has_text(css(".handle-editor .hint"), "tap a ring and then drag it.")
 }
