@@ -134,3 +134,11 @@ test "a parting from another tab isn't lost or replaced by a tab that hasn't hea
   enter(tab, each("Sexes part at", "Pin an edge at"), "5 y")
   expect saved_study(tab) == other and tab.value("Sexes part at") == "10 y"
 }
+
+test "the rings and the values follow a saved study that another tab removes" {
+  tab = open_with(steady_study())
+  tab.click("Select 10 y")
+  tab.store(:local, "study", none)
+  expect tab.count(css(".handle")) == 18 and tab.count(css(".values tbody [type=checkbox]")) == 9
+  expect not tab.is_visible("Remove ticked")
+}
