@@ -31,9 +31,9 @@ data Row {
 
 Row is fields.Fields
 
-fn row_of(value: Point) -> Row {
+fn row_of(value: Point, id: Str) -> Row {
   Row {
-    id: desk.value_ids.of(value).text(),
+    id,
     day: value.age,
     sexes: value.sex,
     name: age.write(value.age) + if value.sex is :both { "" } else { ", {value.sex.name}" },
@@ -51,7 +51,7 @@ fn save(edits: [grid.Edit<Row>]) {
   for change in edits {
     // A cell's editor keeps the row that it was opened with.
     before = change.before
-    if values.at(before.day, sex: before.sexes).map(value => row_of(value)) is not some(row)
+    if values.at(before.day, sex: before.sexes).map(value => row_of(value, before.id)) is not some(row)
         or (row.sex, row.lower, row.upper) != (before.sex, before.lower, before.upper) {
       desk.refuse(:changed_elsewhere)
       return
@@ -87,7 +87,9 @@ const columns = [
 ]
 
 pub view ReferenceTable() {
-  live rows = desk.study.references.list.map(value => row_of(value))
+  // A drag works out the rows at each move, but changes no value.
+  live listed = desk.settled.references.list.map(value => (value, desk.value_ids.of(value).text()))
+  live rows = @listed.map(((value, id)) => row_of(value, id))
   live table = data_table.table(@rows, row => row.id, columns, is_paged: false, selectable: true)
   live cursor =
     grid.cursor(@table, can_edit: (_, field) => field != "distance", on.edit: save(value))
