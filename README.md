@@ -18,7 +18,8 @@ values are made up, and aren't for use with patients.
    differ, paste one for each, such as `15 y, F, 120, 154`.
 2. Drag the rings to shape the curves. To add a pair, drag a curve or type an age. The arrow keys
    move the focused ring, Enter goes to its value, Delete removes it, and Escape gives up a drag.
-   With sexes, the chart shows one at a time, and a printout has both.
+   With a finger, tap a ring and then drag it. With sexes, the chart shows one at a time, and a
+   printout has both.
 3. Set the number of bands and your tolerance. The bars show what each number of bands would give.
    If none would do, the verdict names the decimals and edges that would.
 4. Pin any edge that has to stay: click its age, drag it somewhere else, or type an age.
@@ -79,6 +80,26 @@ To keep one for good, or to pass it on, use **Save file**.
 - A test can have 20 bands, 500 values, ages up to 120 years, and numbers up to a million with three
   decimals. Dragging is slower over a whole lifetime than over a childhood, and there the advice on
   decimals and edges can add a third of a second to a change. Sexes about double those times.
+
+### Clicks, keys and fingers
+
+- **A click, key or drag acts on the pin, ring or value that you aimed it at, or does nothing,** even
+  if the table or the chart changes under it. So if a click ends an entry that moves its Pin button
+  or checkbox, click again. A press on a curve does nothing if it ends an entry that changes the
+  axis of ages.
+- **A pin goes only by its own button, Undo, Redo or opening another test.** A double click on a Pin
+  button counts as one click.
+- **A finger that sets off up or down scrolls the page,** and changes and selects nothing, unless it
+  starts on a ring of the pair that's already selected. So tap a ring, and then drag it. A finger
+  that sets off sideways drags what it's on, and one that moves under 10 pixels taps. Where the
+  browser scrolls with a pen, tap first with that too.
+- **The focus and the selection stay with their pair of handles,** through Undo and Redo too. Once
+  that pair has gone, or another test is open, no ring has them.
+- **The cursor and the ticks in the values table stay with their values,** wherever a new age puts
+  them. Tab goes along the value that you're editing, and Enter goes down from its new place. If the
+  cursor's value goes, the cursor shows on another row.
+- **Another test always opens with nothing ticked,** by Undo and Redo too. Any save in another tab
+  also clears the ticks and the selected pair, since it may have opened another test.
 
 ### Female and male limits
 
@@ -233,7 +254,10 @@ promises.stet, which states the main ones.
   are gray, with no figures, during a drag and until they've been worked out again.
 - That labels stay apart, that the tag clears the rings, and what a printout shows. That it has no
   focus box was only looked at.
-- Interrupted drags, touch, the keyboard and Earlier tests.
+- Interrupted drags, the keyboard and Earlier tests.
+- All the rules under "Clicks, keys and fingers", apart from what's proved of pins above. Pin
+  buttons, rings and values are each tried while the page changes under them. Touch has only been
+  emulated, and a pen hasn't been tried.
 - A second tab. Every save is proved to read the saved study, but that it does so first is tested.
 
 The search is also compared with trying every table and parting, on small cases, the worst miss with
@@ -244,7 +268,9 @@ rows with working them out a day at a time.
 
 site/src/rules has the rules, with no state or views. A plan has a track for each sex, which is
 its curves and the bands that it passes through. desk.stet has the open study, with saving and
-Undo. chart/ draws the chart and hears the pointer, and panels/ has everything around it.
+Undo, and an id for each value and pair of handles. Whatever is held, focused or ticked goes by its
+id, so a change to an age has to pass its `moves` to `desk.change`. chart/ draws the chart and hears
+the pointer, and panels/ has everything around it.
 
 The page uses Stet's look, data tables and grid, undo, dialog, menus, toasts, tooltips, shortcuts,
 uploads and icons. It leaves out extra/zoomable, which would magnify the labels and take the drags
