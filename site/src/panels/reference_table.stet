@@ -51,7 +51,8 @@ fn save(edits: [grid.Edit<Row>]) {
   for change in edits {
     // A cell's editor keeps the row that it was opened with.
     before = change.before
-    if values.at(before.day, sex: before.sexes).map(value => row_of(value, before.id)) is not some(row)
+    if values.at(before.day, sex: before.sexes).map(value => row_of(value, before.id))
+          is not some(row)
         or (row.sex, row.lower, row.upper) != (before.sex, before.lower, before.upper) {
       desk.refuse(:changed_elsewhere)
       return
