@@ -6,7 +6,7 @@ import ./rules/helpers { phosphatase_rows, point, points_of, steady_study }
 import ./rules/plan { Plan }
 import ./rules/sexes { Sex }
 import ./rules/study { Settings, Study }
-import ./visits { enter, first_days, open_with, start_with }
+import ./visits { enter, first_days, open_with, row_sexes, start_with }
 
 with test_tabs
 
@@ -21,7 +21,7 @@ test "an example has sexes, and says it's made up" {
   tab.click("Examples")
   tab.click("Hemoglobin by sex")
   expect tab.texts(css("h1")) == ["Hemoglobin by sex (made-up example) g/L"]
-  expect tab.texts(css(".band-table td:nth-child(3)"))[4..] == ["Both", "Female", "Male", "Male"]
+  expect row_sexes(tab)[4..] == ["Both", "Female", "Male", "Male"]
 }
 
 test "the page fits a phone" {

@@ -1,6 +1,6 @@
 // Helpers for the page tests.
 import json
-import test_tabs { BrowserTab, css, open_tab }
+import test_tabs { BrowserTab, css, open_blank_tab, open_tab }
 import ./rules/points { Point }
 import ./rules/study { Study }
 
@@ -9,6 +9,15 @@ pub fn open_with(study: Study) -> BrowserTab {
   tab = open_tab("/")
   tab.store(:local, "study", json.encode(study))
   tab.reload()
+  tab
+}
+
+// The same, on a device with a touch screen.
+pub fn open_on_touch_screen(study: Study) -> BrowserTab {
+  tab = open_blank_tab()
+  tab.add_touch_screen()
+  tab.store(:local, "study", json.encode(study))
+  tab.visit("/")
   tab
 }
 
@@ -25,6 +34,24 @@ pub fn start_another(tab: BrowserTab, rows: Str) {
   tab.type("Age, lower limit and upper limit", rows)
   tab.click("Draw the curves")
   expect tab.texts(css("dialog .problem")) == []
+}
+
+// Gives Open file a file that has this text.
+pub fn open_file(tab: BrowserTab, text: Str) {
+  tab.add_file("saved.json", "application/json", text.bytes)
+  tab.type(css(".top-bar input[type=file]"), "saved.json")
+}
+
+// Clicks a button, and returns the text of the one file that it downloads.
+pub fn download(tab: BrowserTab, button: Str) -> Text {
+  earlier = tab.downloads().size
+  tab.click(button)
+  [file] = tab.downloads()[earlier..] else panic("a click downloads one file")
+  file.text()
+}
+
+pub fn exported_lines(tab: BrowserTab) -> List<Text> {
+  download(tab, "Download CSV").lines().map(line => copy line)
 }
 
 // The corners of a polygon or a polyline.
@@ -65,8 +92,15 @@ pub fn cells(tab: BrowserTab, table: Str) -> List<Text> {
   tab.texts(css("{table} tbody td")).chunks(columns).map(row => row.join(" | "))
 }
 
-// The day on which each band starts, as the table gives it.
-pub fn first_days(tab: BrowserTab) -> List<Text> { tab.texts(css(".band-table td:nth-child(3)")) }
+// The cells under one heading of the table for review, in the rows that match.
+pub fn band_column(tab: BrowserTab, heading: Str, rows: Str = "tr") -> List<Text> {
+  position = tab.texts(css(".band-table th")).find(heading) else panic("the table has the heading")
+  tab.texts(css(".band-table {rows} td:nth-child({position + 1})"))
+}
+
+pub fn first_days(tab: BrowserTab) -> List<Text> { band_column(tab, "First day") }
+
+pub fn row_sexes(tab: BrowserTab) -> List<Text> { band_column(tab, "Sex") }
 
 // Moves the pointer to percentages of the chart's width and height.
 pub fn point_to(tab: BrowserTab, x: F64, y: F64) {

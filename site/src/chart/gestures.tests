@@ -1,6 +1,6 @@
 import test_tabs { BrowserTab, css, open_tab }
 import ../rules/helpers { point, steady_study }
-import ../visits { cells, enter, first_days, open_with, point_to, press_at, saved_handles }
+import ../visits { band_column, enter, first_days, open_with, point_to, press_at, saved_handles }
 
 with test_tabs
 
@@ -20,7 +20,7 @@ test "the table follows a dragged handle, and the whole drag is one step of Undo
   press_at(tab, 97.0, 60.0)
   point_to(tab, 97.0, 70.0)
   point_to(tab, 97.3, 100.0)
-  expect tab.texts(css(".band-table td:nth-child(5)")) == ["0"]
+  expect band_column(tab, "Lower") == ["0"]
   expect saved_handles(tab) == untouched
   tab.pointer_up()
   expect saved_handles(tab) == [point(0, 0, 100), point(3652, 0, 200)]

@@ -1,9 +1,8 @@
-import json
-import test_tabs { BrowserTab, css, open_blank_tab }
+import test_tabs { BrowserTab, css }
 import ../rules/age { Age }
 import ../rules/examples { Example }
 import ../rules/helpers { point, steady_study, study_of }
-import ../visits { drag_by, enter, open_with, saved_handles, saved_study }
+import ../visits { drag_by, enter, open_on_touch_screen, open_with, saved_handles, saved_study }
 
 with test_tabs
 
@@ -31,10 +30,7 @@ test "an entry that would cross the curves or land on another handle is turned d
 
 // A finger on the chart doesn't take the focus from a field, as a mouse does.
 fn type_on_a_tablet(field: Str, text: Str) -> BrowserTab {
-  tab = open_blank_tab()
-  tab.add_touch_screen()
-  tab.visit("/")
-  tab.store(:local, "study", json.encode(steady_study()))
+  tab = open_on_touch_screen(steady_study())
   tab.resize(1400, 900)
   tab.tap(css("#handle-1-upper"))
   tab.type(field, text)
@@ -120,10 +116,7 @@ test "the keys alone can give the curves handles at any ages, with any values" {
 }
 
 test "a typed value stays with its own sex when a finger switches to the other" {
-  tab = open_blank_tab()
-  tab.add_touch_screen()
-  tab.visit("/")
-  tab.store(:local, "study", json.encode(study_of("birth, F, 1, 2\nbirth, M, 3, 4")))
+  tab = open_on_touch_screen(study_of("birth, F, 1, 2\nbirth, M, 3, 4"))
   tab.tap(css("#handle-0-upper"))
   tab.type("Upper handle", "9")
   tab.tap(css(".segmented button", text: "Male"))

@@ -2,7 +2,7 @@ import json
 import test_tabs { BrowserTab, css }
 import ../rules/helpers { study_of }
 import ../visits {
-  enter, middle_of, open_with, point_to, press_at, press_on, saved_handles, saved_study,
+  enter, middle_of, open_file, open_with, point_to, press_at, press_on, saved_handles, saved_study,
   start_another,
 }
 
@@ -38,10 +38,7 @@ fn prepare(tab: BrowserTab, upset: Upset) {
     :undone_move => enter(tab, "Handles at", "8 y")
     :undone_addition => enter(tab, "Add handles at", "1 y")
     :undone_removal => tab.click("Remove handles")
-    :undone_opening => {
-      tab.add_file("other.json", "application/json", json.encode(study_of(rows)).bytes)
-      tab.type(css(".top-bar input[type=file]"), "other.json")
-    }
+    :undone_opening => open_file(tab, json.encode(study_of(rows)))
     :another_tab => {}
   }
 }

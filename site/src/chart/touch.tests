@@ -1,18 +1,14 @@
-import json
-import test_tabs { BrowserTab, css, open_blank_tab }
+import test_tabs { BrowserTab, css }
 import ../rules/examples { Example }
 import ../rules/points { Side }
-import ../visits { corners, middle_of, saved_study }
+import ../visits { corners, middle_of, open_on_touch_screen, saved_study }
 
 with test_tabs
 
 const plot = ".stage > .chart .plot"
 
 fn open_on_a_phone() -> BrowserTab {
-  tab = open_blank_tab()
-  tab.add_touch_screen()
-  tab.store(:local, "study", json.encode(Example.hemoglobin.study()))
-  tab.visit("/")
+  tab = open_on_touch_screen(Example.hemoglobin.study())
   tab.resize(390, 800)
   tab
 }

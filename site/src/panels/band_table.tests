@@ -2,7 +2,9 @@ import csv
 import test_tabs { BrowserTab, css }
 import ../rules/helpers { point, points_of, split_rows, steady_study }
 import ../rules/study { Settings, Study }
-import ../visits { add_value, cells, enter, open_with, start_with, text_of }
+import ../visits {
+  add_value, cells, download, enter, exported_lines, open_with, row_sexes, start_with, text_of,
+}
 
 with test_tabs
 
@@ -72,9 +74,8 @@ test "the table says when the values don't begin at birth" {
 
 // The last column of the download, with its heading. The copy has to have the same cells.
 fn exported_notes(tab: BrowserTab) -> List<Text> {
-  tab.click("Download CSV")
+  rows = csv.rows(download(tab, "Download CSV"), ',')
   tab.click("Copy")
-  rows = csv.rows(tab.downloads().last()?.text() else "", ',')
   expect csv.rows(tab.copied() else "", '\t') == rows
   tab.click("Dismiss")
   rows.map(row => row[row.size - 1])
@@ -105,6 +106,21 @@ test "an exported row names its farthest stray value, until the curves are fitte
     == ["Note", "Nothing describes ages past 18 y."]
 }
 
+test "each row's Note is about its own sexes" {
+  tab = start_with("birth, 10, 20\n10 y, F, 10, 20\n18 y, M, 10, 20")
+  tab.click("Dismiss")
+  add_value(tab, "5 y", "10", "40", sex: "Male")
+  stray = "The male value at 5 y is 66.7% off the curves."
+  expect row_sexes(tab) == ["Both"]
+  expect exported_notes(tab) == ["Note", "Nothing describes ages past 10 y. {stray}"]
+  expect text_of(tab, ".strays") == "1 reference value is outside the tolerance. {stray}"
+  expect text_of(tab, ".band-table > .hint").ends_with("nothing here describes ages past 10 y.")
+  enter(tab, "Sexes part at", "birth")
+  expect row_sexes(tab) == ["Female", "Male"]
+  expect exported_notes(tab)
+    == ["Note", "Nothing describes ages past 10 y.", "Nothing describes ages past 18 y. {stray}"]
+}
+
 test "the table and the export have shared rows, then female, then male" {
   tab = start_with(split_rows)
   enter(tab, "Bands allowed", "3")
@@ -115,8 +131,7 @@ test "the table and the export have shared rows, then female, then male" {
     "2 | 12 y and over | Female | 4383 | no end | 12 | 22 | 0.0% | Pin",
     "3 | 12 y and over | Male | 4383 | no end | 30 | 40 | 0.0% | Pin",
   ]
-  tab.click("Download CSV")
-  expect tab.downloads()[0].text().lines() == [
+  expect exported_lines(tab) == [
     "Test,Band,Ages,Sex,First day,Last day,Lower,Upper,Unit,Worst miss (of the range’s width),Within 10%,Pinned,Note",
     "Pasted,1,birth to under 12 y,Both,0,4382,10,20,,0.0%,yes,no,",
     "Pasted,2,12 y and over,Female,4383,,12,22,,0.0%,yes,no,Nothing describes ages past 12 y.",

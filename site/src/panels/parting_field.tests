@@ -1,14 +1,15 @@
 import test_tabs { BrowserTab, css, open_tab, wait }
 import ../rules/helpers { sexed_phosphatase_rows, split_rows, steady_study }
-import ../visits { add_value, cells, enter, open_with, saved_study, start_with, text_of }
+import ../visits {
+  add_value, cells, download, enter, first_days, open_file, open_with, row_sexes, saved_study,
+  start_with, text_of,
+}
 
 with test_tabs
 
 const field = "Sexes part at"
 
 fn outcome(tab: BrowserTab) -> Text { "{text_of(tab, ".worst strong")} {text_of(tab, ".parting")}" }
-
-fn row_sexes(tab: BrowserTab) -> List<Text> { tab.texts(css(".band-table td:nth-child(3)")) }
 
 test "a pin after the parting takes two rows, and a fixed parting is kept" {
   set_time_limit(120s)
@@ -34,10 +35,8 @@ test "a pin after the parting takes two rows, and a fixed parting is kept" {
   wait(1s)
   expect tab.texts(css(".bars button"))[0] == "4" and tab.is_visible("5 bands: 10.0%")
 
-  tab.click("Save file")
   other = open_tab("/", browser: "colleague")
-  other.add_file("saved.json", "application/json", tab.downloads()[0].text().bytes)
-  other.type(css(".top-bar input[type=file]"), "saved.json")
+  open_file(other, download(tab, "Save file"))
   expect other.value(field) == "birth" and outcome(other) == outcome(tab)
 }
 
@@ -84,29 +83,8 @@ test "a fixed parting waits while a test has no sexes" {
   tab.click("Select 5 y, male")
   tab.click("Remove ticked")
   expect tab.value(field) == "3 y" and tab.is_visible("This test has no sexes, so that isn’t used.")
-  expect tab.texts(css(".band-table td:nth-child(3)")) == ["0", "730", "1461", "2191", "2922"]
+  expect first_days(tab) == ["0", "730", "1461", "2191", "2922"]
   enter(tab, "Bands allowed", "2")
   add_value(tab, "5 y", "50", "150", sex: "Male")
   expect tab.has_text(css(".toasts"), "would take 3 rows.") and tab.value("Age") == "5 y"
-}
-
-// The last column of the download.
-fn notes(tab: BrowserTab) -> List<Text> {
-  tab.click("Download CSV")
-  lines = (tab.downloads().last()?.text() else "").lines()
-  lines[1..].map(line => line.cut_last(',').1 else "")
-}
-
-test "each row's Note is about its own sexes" {
-  tab = start_with("birth, 10, 20\n10 y, F, 10, 20\n18 y, M, 10, 20")
-  tab.click("Dismiss")
-  add_value(tab, "5 y", "10", "40", sex: "Male")
-  stray = "The male value at 5 y is 66.7% off the curves."
-  expect row_sexes(tab) == ["Both"] and notes(tab) == ["Nothing describes ages past 10 y. {stray}"]
-  expect text_of(tab, ".strays") == "1 reference value is outside the tolerance. {stray}"
-  expect text_of(tab, ".band-table > .hint").ends_with("nothing here describes ages past 10 y.")
-  enter(tab, field, "birth")
-  expect row_sexes(tab) == ["Female", "Male"]
-  expect notes(tab)
-    == ["Nothing describes ages past 10 y.", "Nothing describes ages past 18 y. {stray}"]
 }

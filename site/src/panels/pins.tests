@@ -3,7 +3,9 @@ import test_tabs { BrowserTab, css, wait }
 import ../rules/age { Age }
 import ../rules/examples { Example }
 import ../rules/helpers { steady_study }
-import ../visits { enter, first_days, open_with, point_to, press_at, press_on, saved_study }
+import ../visits {
+  band_column, enter, first_days, open_with, point_to, press_at, press_on, saved_study,
+}
 
 with test_tabs
 
@@ -43,7 +45,7 @@ test "an age with no unit isn't guessed at" {
 
 // The first days of the rows that are marked as pinned.
 fn pinned_days(tab: BrowserTab) -> List<Text> {
-  tab.texts(css(".band-table tr:has([aria-pressed=true]) td:nth-child(3)"))
+  band_column(tab, "First day", rows: "tr:has([aria-pressed=true])")
 }
 
 // Takes a step that has to change the study, and leave both pins where they are.

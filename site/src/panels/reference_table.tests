@@ -1,12 +1,12 @@
 import json
-import test_tabs { BrowserTab, css, open_blank_tab, open_tab, role }
+import test_tabs { BrowserTab, css, open_tab, role }
 import ../rules/examples { Example }
 import ../rules/helpers { point, sexed_phosphatase_rows, steady_study, study_of }
 import ../rules/points { Point }
 import ../rules/sheet
 import ../visits {
-  add_value, cells, enter, open_with, press_on, saved_handles, saved_study, start_another,
-  start_with,
+  add_value, cells, enter, open_file, open_on_touch_screen, open_with, press_on, saved_handles,
+  saved_study, start_another, start_with,
 }
 
 with test_tabs
@@ -81,9 +81,7 @@ test "every value can be ticked, whichever edge of the window it's scrolled to" 
 }
 
 test "a half-hidden grid stays put under a double click or a finger, and still follows the keys" {
-  tab = open_blank_tab()
-  tab.add_touch_screen()
-  tab.visit("/")
+  tab = open_on_touch_screen(Example.hemoglobin.study())
   tab.resize(1400, 720)
   tab.tap("Select birth")
   expect tab.is_checked("Select birth") and tab.bounding_box("Select birth").y > 680.0
@@ -311,10 +309,7 @@ test "however another test comes to be open, nothing in it is ticked" {
       tab.click("Examples")
       tab.click("Creatinine")
     }
-    :file => {
-      tab.add_file("other.json", "application/json", json.encode(first).bytes)
-      tab.type(css(".top-bar input[type=file]"), "other.json")
-    }
+    :file => open_file(tab, json.encode(first))
     :earlier_test => {
       tab.click("Earlier tests")
       tab.click(role(:menuitem))

@@ -3,7 +3,9 @@ import test_tabs { css, open_tab }
 import ../rules/examples { Example }
 import ../rules/helpers { phosphatase_rows, steady_study }
 import ../rules/study { Settings, Study }
-import ../visits { enter, first_days, open_with, saved_study, start_with, text_of }
+import ../visits {
+  download, enter, exported_lines, first_days, open_with, saved_study, start_with, text_of,
+}
 
 with test_tabs
 
@@ -19,16 +21,13 @@ test "opening an example can be undone" {
 test "a saved file opens in another browser, and a damaged one is refused" {
   tab = open_with(steady_study(most_bands: 2))
   enter(tab, "Pin an edge at", "3 y")
-  tab.click("Save file")
-  saved = tab.downloads()[0].text()
+  saved = download(tab, "Save file")
 
   other = open_tab("/", browser: "colleague")
-  other.add_file("bad.json", "application/json", saved.replace("[1095]", "[0]").bytes)
-  other.type(css(".top-bar input[type=file]"), "bad.json")
+  visits.open_file(other, saved.replace("[1095]", "[0]"))
   expect other.has_text(css(".toasts"), "That isn’t a file that this page saved.")
   expect other.is_disabled("Undo")
-  other.add_file("good.json", "application/json", saved.bytes)
-  other.type(css(".top-bar input[type=file]"), "good.json")
+  visits.open_file(other, saved)
   expect first_days(other) == ["0", "1095"]
 }
 
@@ -45,10 +44,7 @@ test "a test can be had back on a later visit, however it was replaced" {
       tab.type("Age, lower limit and upper limit", "birth, 1, 2")
       tab.click("Draw the curves")
     }
-    "a file" => {
-      tab.add_file("other.json", "application/json", json.encode(steady_study()).bytes)
-      tab.type(css(".top-bar input[type=file]"), "other.json")
-    }
+    "a file" => visits.open_file(tab, json.encode(steady_study()))
     way => {
       used = if way == "another tab" { open_tab("/") } else { tab }
       for example in Example.all {
@@ -107,8 +103,7 @@ test "a test without sexes has the export that it always had, however it was kep
     way => {
       opened = open_tab("/")
       if way == "a file" {
-        opened.add_file("old.json", "application/json", file_without_sexes().bytes)
-        opened.type(css(".top-bar input[type=file]"), "old.json")
+        visits.open_file(opened, file_without_sexes())
       } else if way == "the browser" {
         opened.store(:local, "study", file_without_sexes())
       } else {
@@ -123,8 +118,7 @@ test "a test without sexes has the export that it always had, however it was kep
 
   expect text_of(tab, ".worst strong") == "31.0%"
   expect not tab.texts(css(".band-table th")).has("Sex")
-  tab.click("Download CSV")
-  expect tab.downloads()[0].text().lines() == [
+  expect exported_lines(tab) == [
     "Test,Band,Ages,First day,Last day,Lower,Upper,Unit,Worst miss (of the range’s width),Within 10%,Pinned,Note",
     "Pasted,1,birth to under 9 wk,0,62,97,311,,21.4%,no,no,Nothing describes ages under 1 wk.",
     "Pasted,2,9 wk to under 4 y,63,1460,131,429,,23.3%,no,no,",

@@ -3,21 +3,18 @@ import ../rules/amount { Exact }
 import ../rules/helpers {
   overlapping_rows, point, sexed_phosphatase_rows, split_rows, steady_study, study_of,
 }
-import ../visits { add_value, cells, enter, open_with, saved_study, start_with, text_of }
+import ../visits {
+  add_value, cells, download, enter, exported_lines, open_file, open_with, row_sexes, saved_study,
+  start_with, text_of,
+}
 
 with test_tabs
 
 const checkbox = "Rows for unknown sex"
 
-fn export(tab: BrowserTab) -> List<Text> {
-  tab.click("Download CSV")
-  (tab.downloads().last()?.text() else "").lines().map(line => copy line)
-}
-
-fn open_file(text: Str) -> BrowserTab {
+fn open_elsewhere(file: Str) -> BrowserTab {
   tab = open_tab("/", browser: "colleague")
-  tab.add_file("saved.json", "application/json", text.bytes)
-  tab.type(css(".top-bar input[type=file]"), "saved.json")
+  open_file(tab, file)
   tab
 }
 
@@ -51,11 +48,11 @@ test "the export ends with them, and the choice is saved and can be undone" {
   set_time_limit(120s)
   tab = start_with(sexed_phosphatase_rows)
   tab.click("Dismiss")
-  before = export(tab)
+  before = exported_lines(tab)
   tab.click(checkbox)
   expect text_of(tab, ".worst strong") == "39.7%" and tab.value("Bands allowed") == "8"
   expect text_of(tab, ".verdict .unknown") == "4 more rows are for an unknown sex."
-  after = export(tab)
+  after = exported_lines(tab)
   expect after
     == before + [
       "Pasted,9,14 y to under 15 y,Unknown,5113,5477,105,226,,,,no,",
@@ -66,12 +63,11 @@ test "the export ends with them, and the choice is saved and can be undone" {
 
   tab.reload()
   expect tab.is_checked(checkbox)
-  tab.click("Save file")
-  expect open_file(tab.downloads().last()?.text() else "").is_checked(checkbox)
+  expect open_elsewhere(download(tab, "Save file")).is_checked(checkbox)
   tab.click(checkbox)
-  expect export(tab) == before
+  expect exported_lines(tab) == before
   tab.click("Undo")
-  expect export(tab) == after and tab.is_checked(checkbox)
+  expect exported_lines(tab) == after and tab.is_checked(checkbox)
 }
 
 test "an edge that changes neither limit starts no row, and the Note goes by both sexes" {
@@ -83,8 +79,8 @@ test "an edge that changes neither limit starts no row, and the Note goes by bot
   add_value(tab, "5 y", "10", "40", sex: "Male")
   tab.click(checkbox)
   expect text_of(tab, ".parting") == "The sexes part at birth."
-  expect tab.texts(css(".band-table td:nth-child(3)")) == ["Female", "Male", "Male", "Unknown"]
-  expect export(tab)[4]
+  expect row_sexes(tab) == ["Female", "Male", "Male", "Unknown"]
+  expect exported_lines(tab)[4]
     == "Pasted,4,all ages,Unknown,0,,12,18,,,,no,Nothing describes ages past 12 y. The male value at 5 y is 66.7% off the curves."
 }
 
@@ -94,7 +90,7 @@ test "a row never has crossed or equal limits, and says to flag every result ins
   tab.click(checkbox)
   expect cells(tab, ".band-table")[3..]
     == ["4 | 12 y and over | Unknown | 4383 | no end | flag all | flag all |  | Pin"]
-  expect export(tab)[4]
+  expect exported_lines(tab)[4]
     == `Pasted,4,12 y and over,Unknown,4383,,flag all,flag all,,,,no,"Nothing describes ages past 12 y. The female and male limits leave no range in common, so flag every result."`
   tab.set_printing(true)
   expect tab.texts(css(".no-range")) == [
@@ -105,17 +101,17 @@ test "a row never has crossed or equal limits, and says to flag every result ins
 test "a test without sexes has no checkbox and no Sex column" {
   tab = start_with("birth, 10, 20\n5 y, 12, 24")
   expect not tab.is_visible(checkbox) and not tab.texts(css(".band-table th")).has("Sex")
-  expect export(tab)[0].starts_with("Test,Band,Ages,First day,")
+  expect exported_lines(tab)[0].starts_with("Test,Band,Ages,First day,")
 }
 
 test "the choice waits while a test has no sexes" {
   tab = open_with(steady_study())
-  before = export(tab)
+  before = exported_lines(tab)
   add_value(tab, "5 y", "50", "150", sex: "Male")
   tab.click(checkbox)
   tab.click("Select 5 y, male")
   tab.click("Remove ticked")
-  expect not tab.is_visible(checkbox) and export(tab) == before
+  expect not tab.is_visible(checkbox) and exported_lines(tab) == before
   add_value(tab, "5 y", "50", "150", sex: "Male")
   expect tab.is_checked(checkbox)
 }
@@ -155,9 +151,9 @@ fn earlier_file() -> Text {
 }
 
 test "an earlier file opens with the checkbox off, and the export that it had" {
-  tab = open_file(earlier_file())
+  tab = open_elsewhere(earlier_file())
   expect not tab.is_checked(checkbox)
-  expect export(tab) == [
+  expect exported_lines(tab) == [
     "Test,Band,Ages,Sex,First day,Last day,Lower,Upper,Unit,Worst miss (of the range’s width),Within 10%,Pinned,Note",
     "Pasted,1,birth to under 4 mo,Both,0,120,102,340,,37.2%,no,no,Nothing describes ages under 1 wk.",
     "Pasted,2,4 mo to under 14 y,Both,121,5112,110,366,,39.7%,no,no,",
@@ -184,7 +180,7 @@ test "the longest table shows and prints all of its rows" {
 
   tab = open_with(study)
   tab.click(checkbox)
-  expect export(tab).size == 40
+  expect exported_lines(tab).size == 40
   tab.set_printing(each(false, true))
   expect tab.texts(css(".band-table td:first-child")) == List.filled_by(39, i => "{i + 1}")
 }
