@@ -1,7 +1,7 @@
 // Short ways to build test data.
 import ./age { Age }
 import ./amount { Amount }
-import ./bands { Day, Edge, Target }
+import ./bands { Band, Day, Edge, Target }
 import ./points { Point, Points }
 import ./sexes { Sexes }
 import ./sheet
@@ -33,6 +33,17 @@ pub fn day_of(lower: Int, upper: Int, edge: Edge = :free) -> Day {
     edge,
   }
 }
+
+// A day from generated numbers, which can't cross its limits: a lower one, and the steps between.
+pub fn sampled_day(sample: (Int, Int), edge: Edge) -> Day {
+  (lower, between) = sample
+  day_of(lower, lower + between + 1, edge)
+}
+
+// Days on which both limits rise by a step.
+pub fn ramp(size: Size) -> List<Day> { List.filled_by(size, day => day_of(day, 100 + day)) }
+
+pub fn starts(bands: [Band]) -> List<Int> { bands.map(band => Int(band.from)) }
 
 // Tries every place for the next edge and every pair of limits, and returns the least worst miss.
 pub fn slow_best(days: [Day], from: Size, bands_left: Int) -> Int? {

@@ -1,4 +1,4 @@
-import ./helpers { day_of }
+import ./helpers { day_of, sampled_day }
 import ./parting { choose }
 
 fn tidied(goal: Goal, most_rows: Size) -> Table {
@@ -28,10 +28,6 @@ test "spare rows are used by both sexes, though the worst miss needs none of the
 
 type Small = Int where 0 <= it <= 20
 data Sample { female: (Small, Small), male: (Small, Small)?, edge: Edge }
-
-fn sampled_day(limits: (Small, Small), edge: Edge) -> Day {
-  day_of(limits.0, limits.0 + limits.1 + 1, edge)
-}
 
 test "what's proposed always passes the check" (
   first: Sample,

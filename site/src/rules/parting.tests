@@ -1,7 +1,5 @@
 import ./bands { Edge, worst_of }
-import ./helpers { day_of, slow_best, slow_one_band }
-
-fn starts(bands: [Band]) -> List<Int> { bands.map(band => Int(band.from)) }
+import ./helpers { day_of, sampled_day, slow_best, slow_one_band, starts }
 
 // The sexes are alike for ten days, and then 20 apart.
 const female = List.filled(20, day_of(0, 100))
@@ -63,10 +61,6 @@ fn slow_choice(goal: Goal, most_rows: Int) -> (Int, Int)? {
   }
 
   found.min_by(((worst, day)) => (worst, -day))
-}
-
-fn sampled_day(limits: (Small, Small), edge: Edge) -> Day {
-  day_of(limits.0, limits.0 + limits.1 + 1, edge)
 }
 
 test "the choice agrees with trying every table" (

@@ -1,7 +1,7 @@
 import ./age { Age }
 import ./amount { Exact, Places }
 import ./helpers {
-  bilirubin_rows, phosphatase_rows, point, points_of, split_rows, steady_study, study_of,
+  bilirubin_rows, phosphatase_rows, point, points_of, split_rows, starts, steady_study, study_of,
 }
 import ./points { Point, Side }
 import ./sheet
@@ -51,8 +51,8 @@ test "a pin is an edge on any day, even past the last handle" {
   var study = steady_study()
   study.pin(1000)
   study.pin(5000)
-  starts = Plan(study).female.bands.map(band => Int(band.from))
-  expect starts.has(1000) and starts.last() == some(5000) and starts.size == 5
+  days = starts(Plan(study).female.bands)
+  expect days.has(1000) and days.last() == some(5000) and days.size == 5
 }
 
 test "more bands help until the edges can be no closer" {

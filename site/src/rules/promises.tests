@@ -1,6 +1,6 @@
 import ./age { Age }
 import ./curves { Curves }
-import ./helpers { point, points_of, with_sexes, without_sexes }
+import ./helpers { point, points_of, starts, with_sexes, without_sexes }
 import ./points { Point }
 import ./sexes { Sex }
 import ./study { BandCount, Settings, Spacing }
@@ -32,8 +32,7 @@ fn measured_miss(study: Study, sex: Sex, bands: [Band]) -> Int {
 fn expect_promises_kept(study: Study) {
   plan = Plan(study)
   for sex in Sex.all {
-    starts = plan.of(sex).bands.map(band => Int(band.from))
-    expect study.pins.all(pin => starts.has(pin))
+    expect study.pins.all(pin => starts(plan.of(sex).bands).has(pin))
     expect plan.of(sex).worst.size == measured_miss(study, sex, plan.of(sex).bands)
   }
 

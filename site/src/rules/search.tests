@@ -1,9 +1,5 @@
 import ./bands { Edge, Target, worst_of }
-import ./helpers { day_of, slow_best }
-
-fn starts(bands: [Band]) -> List<Int> { bands.map(band => Int(band.from)) }
-
-fn ramp(size: Size) -> List<Day> { List.filled_by(size, day => day_of(day, 100 + day)) }
+import ./helpers { day_of, ramp, sampled_day, slow_best, starts }
 
 test "a steady rise is cut into equal parts" {
   best = best_table(ramp(33), 3)
@@ -43,7 +39,7 @@ data Sample { lower: Small, width: Small, edge: Edge }
 
 test "the search agrees with trying every table" (first: Sample, more: List<Sample>, spare: Small) {
   samples = [first] + more[..min(more.size, 5)]
-  days = samples.map(it => day_of(it.lower, it.lower + it.width + 1, it.edge))
+  days = samples.map(it => sampled_day((it.lower, it.width), it.edge))
   most_bands = 1 + days[1..].count(day => day.edge is :pinned) + spare % 3
   best = best_table(days, most_bands)
   expect slow_best(days, 0, most_bands) == some(Int(best.worst))

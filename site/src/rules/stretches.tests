@@ -1,8 +1,6 @@
-import ./helpers { day_of }
+import ./helpers { day_of, ramp }
 
 fn spans(bands: [Band]) -> List<(Int, Int)> { bands.map(band => (Int(band.from), Int(band.to))) }
-
-fn ramp(size: Size) -> List<Day> { List.filled_by(size, day => day_of(day, 100 + day)) }
 
 // A band at this tolerance can cover five days of a ramp.
 const tolerance = 20

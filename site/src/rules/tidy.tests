@@ -1,12 +1,10 @@
 import ./bands { Edge }
-import ./helpers { day_of }
+import ./helpers { day_of, ramp, sampled_day, starts }
 
 fn tidied(days: [Day], most_bands: Size) -> List<Band> {
   best = best_table(days, most_bands)
   tidy(days, best, most_bands)
 }
-
-fn starts(bands: [Band]) -> List<Int> { bands.map(band => Int(band.from)) }
 
 test "a level limit stays on its curve, however far the other one misses" {
   days = List.filled_by(41, day => day_of(10, 100 + day))
@@ -14,7 +12,7 @@ test "a level limit stays on its curve, however far the other one misses" {
 }
 
 test "no sliver is left before a pin" {
-  var days = List.filled_by(42, day => day_of(day, 100 + day))
+  var days = ramp(42)
   days[22].edge = :pinned
   expect starts(best_table(days, 3).bands) == [0, 21, 22]
   expect starts(tidied(days, 3)) == [0, 11, 22]
@@ -22,7 +20,7 @@ test "no sliver is left before a pin" {
 
 test "a miss that can't be helped doesn't excuse the other bands" {
   cliff = [day_of(100, 200), day_of(0, 100, :barred)]
-  days = cliff + List.filled_by(22, day => day_of(day, 100 + day))
+  days = cliff + ramp(22)
   expect best_table(days, 3).bands.size == 1
   expect starts(tidied(days, 3)) == [0, 2, 13]
 }
@@ -43,7 +41,7 @@ type Small = Int where 0 <= it <= 20
 data Sample { lower: Small, width: Small, edge: Edge }
 
 test "what's proposed always passes the check" (first: Sample, more: List<Sample>, spare: Small) {
-  days = ([first] + more).map(it => day_of(it.lower, it.lower + it.width + 1, it.edge))
+  days = ([first] + more).map(it => sampled_day((it.lower, it.width), it.edge))
   most_bands = 1 + days[1..].count(day => day.edge is :pinned) + spare % 6
   best = best_table(days, most_bands)
   expect tidy(days, best, most_bands) == propose(days, best, most_bands)

@@ -8,7 +8,7 @@ import ./sexes { Sex }
 import ./study { BandCount, Settings, Study }
 
 // A band's first day, and its limits.
-type Start = (Int, (Int, Int)?)
+type Row = (Int, (Int, Int)?)
 
 fn ticked(study: Study) -> Study {
   var next = study
@@ -16,13 +16,13 @@ fn ticked(study: Study) -> Study {
   next
 }
 
-fn starts(study: Study) -> List<Start> {
+fn unknown_rows(study: Study) -> List<Row> {
   unknown_bands(Plan(ticked(study)))
     .map(band => (Int(band.from), limits_of(band).map(it => (Int(it.0), Int(it.1)))))
 }
 
 test "a band starts at each edge of either sex that changes a limit" {
-  expect starts(study_of(sexed_phosphatase_rows)) == [
+  expect unknown_rows(study_of(sexed_phosphatase_rows)) == [
     (5113, some((105, 226))),
     (5478, some((105, 151))),
     (5844, some((80, 108))),
@@ -32,20 +32,20 @@ test "a band starts at each edge of either sex that changes a limit" {
 
 test "there are none unless they're asked for, and the sexes part" {
   var study = study_of(overlapping_rows)
-  expect unknown_bands(Plan(study)) == [] and starts(study) == [(4383, some((15, 22)))]
+  expect unknown_bands(Plan(study)) == [] and unknown_rows(study) == [(4383, some((15, 22)))]
   study.allow_bands(2)
-  expect starts(study) == [] and starts(steady_study()) == []
+  expect unknown_rows(study) == [] and unknown_rows(steady_study()) == []
 }
 
 test "a pin after the parting starts a band, though no limit changes" {
   var study = study_of(overlapping_rows)
   for pin in [100, 4383, 5478] { study.pin(Age(pin)) }
-  expect starts(study) == [(4383, some((15, 22))), (5478, some((15, 22)))]
+  expect unknown_rows(study) == [(4383, some((15, 22))), (5478, some((15, 22)))]
 }
 
 test "ages whose ranges only touch, or don't overlap, run on as one band without limits" {
   study = study_of("0, F, 10, 20\n0, M, 19, 30\n1 d, M, 20, 30\n2 d, M, 25, 30\n3 d, M, 1, 11")
-  expect starts(study) == [(0, some((19, 20))), (1, none), (3, some((10, 11)))]
+  expect unknown_rows(study) == [(0, some((19, 20))), (1, none), (3, some((10, 11)))]
 }
 
 // Small limits at close ages, so that ranges often overlap, touch and repeat.
@@ -69,9 +69,9 @@ fn drawn_study(drawn: [Drawn], pins: [Small], most_bands: BandCount, parting: Sm
 }
 
 // Goes through the ages a day at a time, as the scientist did by hand.
-fn slow_starts(study: Study) -> List<Start> {
+fn slow_rows(study: Study) -> List<Row> {
   plan = Plan(study)
-  var found = List<Start>()
+  var found = List<Row>()
   for day in (plan.parting() else return [])..100 {
     both = Sex.all.map(
       sex => plan.of(sex).bands.last_where(band => band.from <= day) else panic("it has a band")
@@ -93,7 +93,7 @@ test "the bands are those that are worked out a day at a time" (
   parting: Small?,
 ) {
   study = drawn_study(drawn, pins, most_bands, parting)
-  expect starts(study) == slow_starts(study)
+  expect unknown_rows(study) == slow_rows(study)
 }
 
 test "asking for them changes no other band, and not the miss, the bars or the advice" (
