@@ -182,45 +182,81 @@ type Aim =
   | undo
   | paste
 
+fn lower_to_one(tab: BrowserTab) {
+  type_along(tab, ["1"])
+  tab.press("enter")
+}
+
+fn remove_any_ticked(tab: BrowserTab) {
+  if tab.is_visible("Remove ticked") { tab.click("Remove ticked") }
+}
+
+// Types an age in its cell, and leaves the edit open.
+fn begin_retyping(tab: BrowserTab, age_cell: Str, typed: Str) {
+  tab.click(age_cell)
+  type_along(tab, [typed])
+}
+
 // Each value can be told by its upper limit. Those that are aimed at get a lower limit of 1, or go.
 fn retype_and_act(tab: BrowserTab, aim: Aim, retyped: Point, typed: Str, aimed: Point) {
   row = ".values tr:has([aria-label='Select {age.write(aimed.age)}'])"
   (box, lower_cell) = (css("{row} [type=checkbox]"), css("{row} td:nth-child(4)"))
   age_cell = css(".values td", text: age.write(retyped.age))
-  if aim is :tick_before | :paste { tab.click(box) }
-  tab.click(age_cell)
-  if aim is :paste { tab.paste(css(".values table"), typed) } else { type_along(tab, [typed]) }
   match aim {
-    :tab_on => type_along(tab, ["", "Both", "1"])
-    :click | :double_click => {
-      if aim is :click { press_on(tab, lower_cell) } else { tab.double_click(lower_cell) }
-      if aim is :click { tab.pointer_up() } else { tab.press("ctrl+a") }
-      type_along(tab, ["1"])
+    :tab_on => {
+      begin_retyping(tab, age_cell, typed)
+      type_along(tab, ["", "Both", "1"])
+      tab.press("enter")
+    }
+    :click => {
+      begin_retyping(tab, age_cell, typed)
+      press_on(tab, lower_cell)
+      tab.pointer_up()
+      lower_to_one(tab)
+    }
+    :double_click => {
+      begin_retyping(tab, age_cell, typed)
+      tab.double_click(lower_cell)
+      tab.press("ctrl+a")
+      lower_to_one(tab)
     }
     :tap => {
+      begin_retyping(tab, age_cell, typed)
       tab.hover(lower_cell)
       tab.finger_down(lower_cell, 10.0, 10.0)
       tab.finger_up()
-      type_along(tab, ["1"])
+      lower_to_one(tab)
     }
-    :tick_twice => tab.double_click(box)
+    :tick_before => {
+      tab.click(box)
+      begin_retyping(tab, age_cell, typed)
+      tab.press("enter")
+      remove_any_ticked(tab)
+    }
+    :tick_after => {
+      begin_retyping(tab, age_cell, typed)
+      press_on(tab, box)
+      tab.pointer_up()
+      remove_any_ticked(tab)
+    }
+    :tick_twice => {
+      begin_retyping(tab, age_cell, typed)
+      tab.double_click(box)
+      remove_any_ticked(tab)
+    }
     :undo => {
+      begin_retyping(tab, age_cell, typed)
       tab.press("tab")
       tab.press("ctrl+z")
       type_along(tab, ["Both", "1"])
+      tab.press("enter")
     }
-    :tick_after => {
-      press_on(tab, box)
-      tab.pointer_up()
+    :paste => {
+      tab.click(box)
+      tab.click(age_cell)
+      tab.paste(css(".values table"), typed)
+      remove_any_ticked(tab)
     }
-    :tick_before => tab.press("enter")
-    :paste => {}
-  }
-
-  if aim is :tick_before | :tick_after | :tick_twice | :paste {
-    if tab.is_visible("Remove ticked") { tab.click("Remove ticked") }
-  } else {
-    tab.press("enter")
   }
 }
 
