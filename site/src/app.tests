@@ -6,7 +6,7 @@ import ./rules/helpers { phosphatase_rows, point, points_of, steady_study }
 import ./rules/plan { Plan }
 import ./rules/sexes { Sex }
 import ./rules/study { Settings, Study }
-import ./visits { enter, first_days, open_with, row_sexes, start_with }
+import ./visits { enter, exported_lines, first_days, open_with, row_sexes, start_with }
 
 with test_tabs
 
@@ -22,6 +22,38 @@ test "an example has sexes, and says it's made up" {
   tab.click("Hemoglobin by sex")
   expect tab.texts(css("h1")) == ["Hemoglobin by sex (made-up example) g/L"]
   expect row_sexes(tab)[4..] == ["Both", "Female", "Male", "Male"]
+}
+
+// README.md shows this example, so change them together.
+test "pasted rows lead to a verdict and an exported table" {
+  tab = open_tab("/")
+  tab.click("New test")
+  tab.type("Name", "Example")
+  tab.type("Unit", "U/L")
+  tab.type(
+    "Age, lower limit and upper limit",
+    "birth, 10, 20\n6 y, 16, 26\n12 y, F, 20, 30\n12 y, M, 24, 40",
+  )
+  tab.click("Draw the curves")
+  enter(tab, "Bands allowed", "4")
+  tab.type("Edges fall on", "Birthdays")
+  tab.click("Rows for unknown sex")
+  expect tab.texts(css(".verdict :is(h2, p:not(.advice), .advice > span)")) == [
+    "4 bands can’t meet the 10% tolerance",
+    "30.0% worst miss, as a share of the range’s width",
+    "The worst miss is for both sexes. At birth the upper limit is 23 U/L, and its curve is at 20.0. A result of 21 to 23 would read normal instead of high.",
+    "The sexes part at 9 y.",
+    "1 more row is for an unknown sex.",
+    "No number of bands can. It would take 0 decimals, Whole months and 15 bands.",
+  ]
+  expect exported_lines(tab) == [
+    "Test,Band,Ages,Sex,First day,Last day,Lower,Upper,Unit,Worst miss (of the range’s width),Within 10%,Pinned,Note",
+    "Example,1,birth to under 6 y,Both,0,2190,13,23,U/L,30.0%,no,no,",
+    "Example,2,6 y to under 9 y,Both,2191,3286,18,29,U/L,30.0%,no,no,",
+    "Example,3,9 y and over,Female,3287,,19,29,U/L,10.0%,yes,no,Nothing describes ages past 12 y.",
+    "Example,4,9 y and over,Male,3287,,22,36,U/L,29.8%,no,no,Nothing describes ages past 12 y.",
+    "Example,5,9 y and over,Unknown,3287,,22,29,U/L,,,no,Nothing describes ages past 12 y.",
+  ]
 }
 
 test "the page fits a phone" {

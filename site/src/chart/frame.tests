@@ -1,4 +1,5 @@
 import test_tabs { BrowserTab, css }
+import ../rules/examples { Example }
 import ../rules/helpers { point, sexed_phosphatase_rows, split_rows, steady_study, study_of }
 import ../rules/points { Point }
 import ../visits {
@@ -26,6 +27,18 @@ test "the chart shows one sex, with the other's curves faint" {
   point_to(tab, 99.0, 50.0)
   expect text_of(tab, ".probe strong") == "25 at 12 y, male"
   expect tab.texts(css(".probe li"))[0] == "Band 3: 30 to 40 low"
+}
+
+test "switching lets go of a pair for both sexes, and isn't a step of Undo" {
+  tab = open_with(Example.hemoglobin.study())
+  tab.click("Examples")
+  tab.click("Hemoglobin by sex")
+  tab.click("Upper handle at 2 y: 137")
+  expect tab.is_visible("For both sexes") and tab.count(css(".handle.selected")) == 2
+  switch_to(tab, "Male")
+  expect tab.count(css(".handle.selected")) == 0
+  tab.click("Undo")
+  expect saved_study(tab) == Example.hemoglobin.study()
 }
 
 test "the shading and the tag go by the sex on show" {

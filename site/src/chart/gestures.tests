@@ -1,6 +1,9 @@
 import test_tabs { BrowserTab, css, open_tab }
+import ../rules/examples { Example }
 import ../rules/helpers { point, steady_study }
-import ../visits { band_column, enter, first_days, open_with, point_to, press_at, saved_handles }
+import ../visits {
+  band_column, enter, first_days, open_with, point_to, press_at, saved_handles, saved_study,
+}
 
 with test_tabs
 
@@ -92,6 +95,18 @@ test "the keys move a handle and remove it, but not the last one" {
   tab.press("delete")
   expect saved_handles(tab) == [point(0, 0, 100)]
   expect tab.has_text(css(".toasts"), "The curves need at least one pair of handles.")
+}
+
+test "Ctrl and Alt stop an arrow key, and a pair that Undo brings back isn't selected" {
+  study = Example.hemoglobin.study()
+  tab = open_with(study)
+  tab.click("Upper handle at 2 y: 137")
+  for key in ["ctrl+up", "alt+up"] { tab.press(key) }
+  expect saved_study(tab) == study
+  tab.press("backspace")
+  expect saved_handles(tab) == study.handles.list.filter(it => it.age != 730)
+  tab.press("ctrl+z")
+  expect saved_study(tab) == study and tab.count(css(".handle.selected")) == 0
 }
 
 test "a dragged edge is pinned on the nearest birthday, and then can't be dragged" {

@@ -84,6 +84,18 @@ test "handles can be added without a pointer" {
   expect saved_study(tab).references == steady_study().references
 }
 
+test "Add handles at refuses what isn't an age, and only selects a pair that's there already" {
+  tab = open_with(Example.hemoglobin.study())
+  enter(tab, "Add handles at", "4")
+  expect tab.has_text(css(".add-handles .problem"), "“4” isn’t an age.")
+  tab.type("Add handles at", "2 y")
+  expect tab.count(css(".problem")) == 0
+  tab.press_in("Add handles at", "enter")
+  expect tab.value("Handles at") == "2 y" and tab.value("Add handles at") == ""
+  expect tab.count(css(".handle.selected")) == 2 and tab.count(css(".handle")) == 18
+  expect tab.is_disabled("Undo")
+}
+
 fn tab_to(tab: BrowserTab, target: Str) {
   for _ in 0..30 {
     if tab.is_focused(target) { return }

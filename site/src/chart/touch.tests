@@ -131,6 +131,19 @@ test "a tap or a sideways drag that ends an entry in Handles at takes the ring t
   expect tab.is_visible("Lower handle at {typed}: 107") and tab.count(css(".handle")) == 18
 }
 
+test "a tap on a curve adds handles, unless it ends an entry that changes the axis" {
+  tab = open_on_a_phone()
+  tab.tap("Lower handle at 18 y: 135")
+  typed = each("18 y", "33 y")
+  tab.type("Handles at", typed)
+  (left, right) =
+    (middle_of(tab, "Upper handle at 6 y: 144"), middle_of(tab, "Upper handle at 11 y: 152"))
+  tab.finger_down(css(plot), (left.0 + right.0) / 2.0, (left.1 + right.1) / 2.0)
+  tab.finger_up()
+  expect tab.is_visible("Lower handle at {typed}: 135")
+  expect saved_study(tab).handles.list.size == if typed == "18 y" { 10 } else { 9 }
+}
+
 test "the hint under the chart says how to drag with a finger" {
   expect open_on_a_phone().has_text(css(".handle-editor .hint"), "tap a ring and then drag it.")
 }

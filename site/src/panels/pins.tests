@@ -103,6 +103,15 @@ fn open_hemoglobin(pins: [Age]) -> BrowserTab {
 
 fn in_table(age_text: Str) -> Text { css(".band-table [aria-label='Pin {age_text}']") }
 
+test "birth can't be pinned, and nor can a pinned age in other words" {
+  tab = open_hemoglobin([])
+  enter(tab, "Pin an edge at", "birth")
+  expect tab.has_text(css(".toasts"), "The first band always starts at birth.")
+  for typed in ["13 y", "156 mo"] { enter(tab, "Pin an edge at", typed) }
+  expect tab.has_text(css(".toasts"), "That edge is already pinned.")
+  expect tab.value("Pin an edge at") == "156 mo" and saved_study(tab).pins == [4748]
+}
+
 test "a click that ends an entry in Bands allowed pins or unpins no other age" {
   (pins, row, day): (List<Age>, Str, Age) = each(([4748], "4 mo", 121), ([], "6 wk", 42))
   tab = open_hemoglobin(pins)

@@ -148,6 +148,24 @@ fn saved_values(tab: BrowserTab) -> Text {
   sheet.write(saved_study(tab).references).replace("\n", " / ")
 }
 
+test "a paste down a column changes every value as one step of Undo, or else none" {
+  tab = start_with("birth, 10, 20\n1 y, 12, 24")
+  tab.click(css(".values td", text: "10"))
+  tab.paste(css(".values table"), "11\n200")
+  expect tab.has_text(css(".toasts"), "The lower limit has to be below the upper.")
+  expect saved_values(tab) == "birth, 10, 20 / 1 y, 12, 24"
+  tab.paste(css(".values table"), "11\n13")
+  expect saved_values(tab) == "birth, 11, 20 / 1 y, 13, 24"
+  tab.click("Undo")
+  expect saved_values(tab) == "birth, 10, 20 / 1 y, 12, 24"
+}
+
+test "a value with the most extreme limits can be changed in its cell" {
+  tab = start_with("120 y, -1000000, 999999.999")
+  edit_cell(tab, "120 y", "1 d")
+  expect saved_values(tab) == "1 d, -1000000, 999999.999"
+}
+
 // Types in whichever cell has the cursor, with Tab between the texts.
 fn type_along(tab: BrowserTab, texts: [Str]) {
   for i, text in texts {
@@ -368,4 +386,17 @@ test "a tick outlasts changes to its own test, with their Undo and Redo" {
   tab.click("Save")
   for button in ["Undo", "Undo", "Redo"] { tab.click(button) }
   expect tab.is_checked("Select 2 y") and ticked(tab) == 1
+}
+
+test "a tick follows its value to a new age and back, past the other sex's" {
+  tab = start_with("birth, 10, 20\n5 y, F, 12, 22\n5 y, M, 15, 30")
+  tab.click("Select 5 y, male")
+  tab.double_click(css(".values [aria-rowindex='4'] td", text: "5 y"))
+  enter(tab, css(".values td input:not([type=checkbox])"), "1 y")
+  expect tab.is_checked("Select 1 y, male")
+  tab.click("Undo")
+  expect tab.is_checked("Select 5 y, male") and not tab.is_checked("Select 5 y, female")
+  tab.click("Redo")
+  tab.click("Remove ticked")
+  expect saved_study(tab).references.list == [point(0, 10, 20), point(1826, 12, 22, sex: :female)]
 }

@@ -1,11 +1,11 @@
-import test_tabs { BrowserTab, css, open_tab }
+import test_tabs { BrowserTab, css, open_tab, wait }
 import ../rules/amount { Exact }
 import ../rules/helpers {
   overlapping_rows, point, sexed_phosphatase_rows, split_rows, steady_study, study_of,
 }
 import ../visits {
-  add_value, cells, download, enter, exported_lines, open_file, open_with, row_sexes, saved_study,
-  start_with, text_of,
+  add_value, band_column, cells, download, enter, exported_lines, first_days, open_file, open_with,
+  row_sexes, saved_study, start_with, text_of,
 }
 
 with test_tabs
@@ -42,6 +42,21 @@ test "the rows follow the male ones, from the parting on and at each pin" {
     "6 | 12 y to under 15 y | Unknown | 4383 | 5477 | 15 | 22 |  | Pin",
     "7 | 15 y and over | Unknown | 5478 | no end | 15 | 22 |  | Pinned",
   ]
+}
+
+test "an Unknown row's button unpins or pins its edge for both sexes" {
+  tab = start_with(overlapping_rows)
+  tab.click(checkbox)
+  enter(tab, "Pin an edge at", "15 y")
+  expect row_sexes(tab).size == 7 and row_sexes(tab)[6] == "Unknown"
+  last_button = css(".band-table tbody tr:last-child .pin")
+  expect tab.texts(last_button) == ["Pinned"]
+  tab.click(last_button)
+  expect saved_study(tab).pins == [] and row_sexes(tab) == ["Both", "Female", "Male", "Unknown"]
+  wait(1s)
+  tab.click(last_button)
+  expect first_days(tab) == ["0", "4383", "4383", "4383"]
+  expect band_column(tab, "Start") == ["", "Pinned", "Pinned", "Pinned"]
 }
 
 test "the export ends with them, and the choice is saved and can be undone" {
