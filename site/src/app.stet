@@ -3,9 +3,10 @@ import icons { Icon }
 import widgets/shortcuts { Command }
 import widgets/toasts
 import widgets/tooltips
-import ./chart/chart { Chart, SexSwitch, StretchSwitch }
+import ./chart/chart { Chart, StretchSwitch }
 import ./chart/gestures
 import ./chart/handle_editor { HandleEditor }
+import ./chart/sex_switch { SexSwitch }
 import ./desk
 import ./panels/band_table { BandTable }
 import ./panels/controls { Controls }

@@ -6,6 +6,7 @@ import ../rules/flags { Change }
 import ../rules/points { Side }
 import ../rules/sexes { Sex }
 import ./edges { EdgeLabels, Edges, Jumps }
+import ./focus
 import ./frame
 import ./gestures
 import ./handles { Curve, Handles }
@@ -34,7 +35,7 @@ view Figure(scene: Scene, other: Scene?) {
 
   if other is not none { <h2 class="print-only">{@sex.label}</h2> }
   <figure class="chart">
-    if @sex == frame.sex { <span id="focus-rest" tabindex="-1"></span> }
+    if @sex == frame.sex { <focus.Rest/> }
     <EdgeLabels scene={scene}/>
     <ValueLabels/>
     <div
@@ -101,18 +102,6 @@ view Figure(scene: Scene, other: Scene?) {
       </ul>
     </figcaption>
   </figure>
-}
-
-pub view SexSwitch() {
-  if desk.study.has_sexes() {
-    <div class="segmented screen-only" role="group" aria-label="Sex on show">
-      for sex in Sex.all {
-        <button class="small" aria-pressed={sex == frame.sex} on.click={gestures.show_sex(sex)}>
-          {sex.label}
-        </button>
-      }
-    </div>
-  }
 }
 
 pub view StretchSwitch() {

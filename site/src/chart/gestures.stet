@@ -1,14 +1,15 @@
-// What the pointer and the keys are doing to the chart.
-import browser { document }
+// What the pointer is doing to the chart.
 import ../desk
 import ../rules/age { Age }
 import ../rules/ids { Id }
 import ../rules/points { Point, Side }
-import ../rules/sexes { Sex }
 import ../rules/study { Study }
 import ./axes { AgeAxis }
+import ./focus
 import ./frame
+import ./handle_edits
 import ./pulls
+import ./selection
 
 pub type Piece = handle(Id, Side) | curve(Side) | edge(Age) | background
 
@@ -18,7 +19,7 @@ data Press {
   piece: Piece,
   start: PointerEvent,
   opening: Int,
-  was_chosen: Id?,
+  was_selected: Id?,
 
   // Whether it's a finger that has yet to show that it isn't scrolling.
   may_scroll: Bool,
@@ -44,21 +45,7 @@ var held: Press? = none
 // the axis, and a curve then has another age there.
 var aimed_by: AgeAxis? = none
 
-// The pair of handles that's being worked on.
-var chosen: Id? = none
-
 pub live is_dragging = @held?.drag is not none
-
-pub live selected = frame.handles.first_where(handle => some(desk.handle_ids.of(handle)) == @chosen)
-
-pub fn select(id: Id) { @chosen = id }
-
-// Whatever was held or selected belongs to the sex that's leaving the chart.
-pub fn show_sex(sex: Sex) {
-  cancel()
-  @chosen = none
-  frame.show(sex)
-}
 
 // A piece of the chart says that it was pressed, just before the plot hears of it.
 pub fn touch(piece: Piece) { @touched = piece }
@@ -67,20 +54,23 @@ pub fn begin(event: PointerEvent) {
   piece = replace(edit @touched, :background)
   if event.button != 0 or (@held is some(other) and other.start.id != event.id) { return }
   cancel()
-  may_scroll = event.touch and not (piece is :handle(id, _) and some(id) == @chosen)
-  @held = Press { piece, start: event, opening: desk.opening, was_chosen: @chosen, may_scroll }
+  may_scroll = event.touch and not (piece is :handle(id, _) and some(id) == selection.id)
+  @held = Press {
+    piece,
+    start: event,
+    opening: desk.opening,
+    was_selected: selection.id,
+    may_scroll,
+  }
+
   if event.touch or event.pen {
     @aimed_by = frame.ages
-    if not may_scroll { end_entry() }
+    if not may_scroll { focus.end_entry() }
 
     // After a tap, the browser would focus whichever ring had come to be under the finger.
     if piece is not :background { event.prevent_default() }
   }
 }
-
-// A finger doesn't end an entry in a field as a mouse does, and the field may be about to go.
-// `Window.focus` would wait for the page to be drawn, by when a drag would have begun.
-fn end_entry() { document.element("span#focus-rest").focus() }
 
 // A finger that sets off up or down is left to scroll the page.
 pub action move(event: PointerEvent) {
@@ -92,7 +82,7 @@ pub action move(event: PointerEvent) {
     if dx.hypot(dy) < finger_slack { return }
     if dy.abs() >= dx.abs() { return cancel() }
     @held = Press { ..press, may_scroll: false }
-    end_entry()
+    focus.end_entry()
     await next_draw()
   }
 
@@ -115,7 +105,7 @@ fn drag_to(event: PointerEvent) {
       sideways = if dx.abs() < sideways_slack { 0.0 } else { across }
       moved =
         pulls.pulled(drag.before.handles, handle, side, sideways, down, frame.ages, frame.values)
-      show_handle(handle.age, moved)
+      handle_edits.preview(handle.age, moved)
     }
     :edge(from) => {
       day = pulls.pulled_edge(drag.before, from, across, frame.ages)
@@ -128,17 +118,17 @@ pub action end(event: PointerEvent) {
   overlap if running
 
   if current_press(event) is some(tap) and tap.may_scroll {
-    end_entry()
+    focus.end_entry()
     await next_draw()
   }
 
   press = current_press(event) else return
   @held = none
   if (press.drag?.grip else grip_of(press)) is some(:handle(handle, side)) {
-    if press.drag is none { show_handle(handle.age, handle) }
-    focus_chosen(side)
+    if press.drag is none { handle_edits.preview(handle.age, handle) }
+    focus.to_selected_ring(side)
   } else {
-    @chosen = none
+    selection.clear()
   }
 
   desk.keep_preview()
@@ -148,7 +138,7 @@ pub fn leave() { @aimed_by = none }
 
 // The browser has taken the pointer over, and may do that to scroll after a drag has begun.
 pub fn give_way(event: PointerEvent) {
-  if current_press(event) is some(press) { @chosen = press.was_chosen }
+  if current_press(event) is some(press) { selection.select(press.was_selected) }
   cancel()
 }
 
@@ -171,64 +161,9 @@ fn grip_of(press: Press) -> Grip? {
       :handle(try frame.handles.first_where(it => desk.handle_ids.of(it) == id), side)
     :curve(side) if @aimed_by is none or @aimed_by == some(frame.ages) => {
       day = pulls.stop_at(frame.ages, 100.0 * press.start.x / press.start.width)
-      :handle(try handle_for(day), side)
+      :handle(try handle_edits.handle_for(day), side)
     }
     :edge(day) if frame.scene.track.bands.any(band => band.from == day) => :edge(day)
     :curve(_) | :edge(_) | :background => none
   }
-}
-
-// A new pair of handles on the curves, unless that age already has one.
-pub fn handle_for(day: Age) -> Point? {
-  if desk.study.handles.at(day, sex: frame.sex.alone) is some(handle) { return handle }
-  on_curves = try frame.scene.track.curves.handle_on(day)
-  on_curves.with_sex(desk.study.sex_of_new_handle(day, frame.sex))
-}
-
-pub fn focus_chosen(side: Side) {
-  position = frame.handles.find_where(it => some(it) == @selected) else return
-  Window.focus(handle_id(position, side))
-}
-
-fn show_handle(from: Age, handle: Point) {
-  desk.preview(:handle(from, handle))
-  @chosen = desk.handle_ids.find(handle)
-}
-
-pub fn handle_id(position: Int, side: Side) -> HtmlName { "handle-{position}-{side.name}" }
-
-pub fn field_id(side: Side) -> HtmlName { "handle-field-{side.name}" }
-
-pub fn press_key(event: KeyEvent, handle: Point, side: Side) {
-  if event.ctrl or event.meta or event.alt or @is_dragging { return }
-  notches = if event.shift { 10 } else { 1 }
-  match event.key {
-    "ArrowUp" => replace_handle(handle.age, pulls.raised(handle, side, notches, frame.values))
-    "ArrowDown" => replace_handle(handle.age, pulls.raised(handle, side, -notches, frame.values))
-    "ArrowLeft" => replace_handle(handle.age, pulls.shifted(desk.study.handles, handle, -1))
-    "ArrowRight" => replace_handle(handle.age, pulls.shifted(desk.study.handles, handle, 1))
-    "Delete" | "Backspace" => remove_handle(handle)
-
-    // Tab would select each older handle on its way to the fields.
-    "Enter" => {
-      select(desk.handle_ids.of(handle))
-      Window.focus(field_id(side))
-    }
-    else => return
-  }
-
-  event.prevent_default()
-}
-
-pub fn replace_handle(from: Age, handle: Point) -> ignorable Bool {
-  is_done = desk.change(
-    (edit study) => study.move_handle(from, handle),
-    moves: desk.moves_of(:handle(from, handle)),
-  )
-  if is_done { select(desk.handle_ids.of(handle)) }
-  is_done
-}
-
-pub fn remove_handle(handle: Point) {
-  if desk.change((edit study) => study.remove_handle(handle.age, handle.sex)) { @chosen = none }
 }

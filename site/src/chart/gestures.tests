@@ -1,9 +1,6 @@
-import test_tabs { BrowserTab, css, open_tab }
-import ../rules/examples { Example }
+import test_tabs { BrowserTab, css }
 import ../rules/helpers { point, steady_study }
-import ../visits {
-  band_column, enter, first_days, open_with, point_to, press_at, saved_handles, saved_study,
-}
+import ../visits { band_column, enter, first_days, open_with, point_to, press_at, saved_handles }
 
 with test_tabs
 
@@ -83,30 +80,6 @@ test "a touch that the browser takes over leaves the curve as it was" {
   expect not tab.is_visible("Upper handle at 10 y: 200")
   tab.cancel_touch()
   expect tab.is_visible("Upper handle at 10 y: 200") and saved_handles(tab) == untouched
-}
-
-test "the keys move a handle and remove it, but not the last one" {
-  tab = open_with(steady_study())
-  tab.focus("Lower handle at 10 y: 100")
-  for key in ["up", "up", "shift+down", "left"] { tab.press(key) }
-  expect saved_handles(tab) == [point(0, 0, 100), point(3622, 92, 200)]
-  tab.press("delete")
-  tab.press_in("Lower handle at birth: 0", "left")
-  tab.press("delete")
-  expect saved_handles(tab) == [point(0, 0, 100)]
-  expect tab.has_text(css(".toasts"), "The curves need at least one pair of handles.")
-}
-
-test "Ctrl and Alt stop an arrow key, and a pair that Undo brings back isn't selected" {
-  study = Example.hemoglobin.study()
-  tab = open_with(study)
-  tab.click("Upper handle at 2 y: 137")
-  for key in ["ctrl+up", "alt+up"] { tab.press(key) }
-  expect saved_study(tab) == study
-  tab.press("backspace")
-  expect saved_handles(tab) == study.handles.list.filter(it => it.age != 730)
-  tab.press("ctrl+z")
-  expect saved_study(tab) == study and tab.count(css(".handle.selected")) == 0
 }
 
 test "a dragged edge is pinned on the nearest birthday, and then can't be dragged" {

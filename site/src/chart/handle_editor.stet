@@ -6,11 +6,13 @@ import ../rules/age
 import ../rules/amount
 import ../rules/points { Point }
 import ../rules/sheet
-import ./gestures
+import ./focus
+import ./handle_edits
+import ./selection
 
 pub view HandleEditor() {
   <div class="handle-editor screen-only">
-    if gestures.selected is some(handle) {
+    if selection.handle is some(handle) {
       <Fields handle={handle}/>
     } else {
       <p class="hint">
@@ -34,14 +36,14 @@ view AddHandles() {
       return
     }
 
-    handle = gestures.handle_for(day) else {
+    handle = handle_edits.handle_for(day) else {
       @problem = "The curves are too close there for a pair of handles."
       return
     }
 
-    if gestures.replace_handle(day, handle) {
+    if handle_edits.put(day, handle) {
       @typed = ""
-      gestures.focus_chosen(:lower)
+      focus.to_selected_ring(:lower)
     }
   }
 
@@ -67,7 +69,7 @@ view Fields(handle: Point) {
       return
     }
 
-    gestures.replace_handle(handle.age, typed)
+    handle_edits.put(handle.age, typed)
   }
 
   if desk.study.has_sexes() { <span class="badge">"For {handle.sex.in_words}"</span> }
@@ -75,7 +77,7 @@ view Fields(handle: Point) {
   <label>
     "Lower"
     <input
-      id={gestures.field_id(:lower)}
+      id={focus.field_name(:lower)}
       aria-label="Lower handle"
       value={@lower}
       on.change={set(@day, value, @upper)}
@@ -84,13 +86,13 @@ view Fields(handle: Point) {
   <label>
     "Upper"
     <input
-      id={gestures.field_id(:upper)}
+      id={focus.field_name(:upper)}
       aria-label="Upper handle"
       value={@upper}
       on.change={set(@day, @lower, value)}
     />
   </label>
-  <button class="ghost" on.click={gestures.remove_handle(handle)}>
+  <button class="ghost" on.click={handle_edits.remove(handle)}>
     <Icon name={icons.trash_2}/>"Remove handles"
   </button>
 }

@@ -4,8 +4,11 @@ import ../rules/age
 import ../rules/amount
 import ../rules/ids { Id }
 import ../rules/points { Point, Side }
+import ./focus
 import ./frame
 import ./gestures
+import ./keys
+import ./selection
 import ./shapes { Scene }
 
 pub view Curve(scene: Scene, side: Side) {
@@ -29,14 +32,14 @@ pub view Handles() {
 
 view Handle(id: Id, position: Int, handle: Point, side: Side) {
   <button
-    id={gestures.handle_id(position, side)}
+    id={focus.ring_name(position, side)}
     class="plain handle screen-only"
-    class.selected={gestures.selected == some(handle)}
+    class.selected={selection.handle == some(handle)}
     aria-label="{side.label} handle at {age.write(handle.age)}: {amount.write(handle.limit(side))}"
     style.left="{frame.ages.middle(handle.age)}%"
     style.top="{frame.values.y(handle.limit(side))}%"
     on.pointerdown={gestures.touch(:handle(id, side))}
-    on.focus={gestures.select(id)}
-    on.keydown={gestures.press_key(event, handle, side)}
+    on.focus={selection.select(id)}
+    on.keydown={keys.press(event, handle, side)}
   ></button>
 }
