@@ -20,7 +20,7 @@ pub view Edges(scene: Scene) {
       class.pinned={is_held}
       class.parts={desk.plan.parting() == some(day)}
       style.left="{frame.ages.edge(day)}%"
-      on.pointerdown={if not is_held { gestures.touch(:edge(day)) }}
+      on.pointerdown={if not is_held { gestures.aim_at(:edge(day)) }}
     ></div>
   }
 }

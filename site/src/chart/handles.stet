@@ -17,7 +17,7 @@ pub view Curve(scene: Scene, side: Side) {
   <polyline
     class="curve-grip screen-only"
     points={@outline}
-    on.pointerdown={gestures.touch(:curve(side))}
+    on.pointerdown={gestures.aim_at(:curve(side))}
   />
   <polyline class="curve {side.name}" points={@outline}/>
 }
@@ -38,7 +38,7 @@ view Handle(id: Id, position: Int, handle: Point, side: Side) {
     aria-label="{side.label} handle at {age.write(handle.age)}: {amount.write(handle.limit(side))}"
     style.left="{frame.ages.middle(handle.age)}%"
     style.top="{frame.values.y(handle.limit(side))}%"
-    on.pointerdown={gestures.touch(:handle(id, side))}
+    on.pointerdown={gestures.aim_at(:handle(id, side))}
     on.focus={selection.select(id)}
     on.keydown={keys.press(event, handle, side)}
   ></button>
