@@ -24,14 +24,13 @@ import ./shelf
 // Pinned edges never move, and nor does a fixed parting. Whatever a handler saves goes through
 // `desk.keep`, which is proved to keep them, unless it's a pin's own button, the parting's own
 // field, Undo or Redo, or the opening of another test. The shelf saves under a key of its own.
-claim never uses Storage.set except [desk.settle, desk.undo_change, desk.redo_change, shelf.put]
+claim never uses Storage.set except [desk.settle, desk.retrace, shelf.put]
 claim never uses desk.settle except [desk.keep, desk.unpin, desk.fix_parting, desk.open]
 claim never uses desk.keep except [desk.change]
 claim never uses desk.unpin except [pins.PinButton]
 claim never uses desk.fix_parting except [parting_field.PartingField]
 claim never uses study.Study.pin except [pins.PinButton, pins.PinForm, desk.apply]
-claim never uses desk.undo_change except [top_bar.UndoButtons, press]
-claim never uses desk.redo_change except [top_bar.UndoButtons, press]
+claim never uses desk.retrace except [top_bar.UndoButtons, press]
 
 claim never uses desk.open except [
   top_bar.ExampleMenu,
@@ -55,8 +54,8 @@ var listener = shortcuts.Listener()
 
 fn press(event: KeyEvent) {
   match @listener.press(event, commands) else return {
-    :undo => desk.undo_change()
-    :redo => desk.redo_change()
+    :undo => desk.retrace(:undo)
+    :redo => desk.retrace(:redo)
     :cancel => gestures.cancel()
   }
 }

@@ -1,11 +1,11 @@
 // The study that's open, which is saved in the browser, and the table of bands that follows from
 // it.
 import storage
-import extra/undo
 import widgets/toasts
 import ./rules/age { Age }
 import ./rules/examples { Example }
-import ./rules/ids { Ids, Move, Spot }
+import ./rules/history { Direction, History, Moves }
+import ./rules/ids { Move, Spot }
 import ./rules/plan { Plan }
 import ./rules/points { Point }
 import ./rules/study { Refusal, Study }
@@ -14,43 +14,31 @@ import ./shelf
 
 live store = storage.slot("study", Example.hemoglobin.study(), on.outside_change: start_afresh())
 
-var history = undo.History<(Study, Identity)>.new(max_steps: 200)
+pub live settled = @store.value
 
-// What a drag does. It's kept in place of a changed study, which could go stale.
-pub type Pull = handle(from: Age, to: Point) | edge(Age)
+var history = History(@settled)
 
-pub data Moves { values: List<Move> = [], handles: List<Move> = [] }
+// What a drag or a key does to the chart. It's kept in place of a changed study, which could go
+// stale.
+pub type Adjustment = handle(from: Age, to: Point) | edge(Age)
 
 // The drag that's under way, if it would be accepted.
-var pull: Pull? = none
+var pending: Adjustment? = none
 
-pub live settled = @store.value
-pub live study = if @pull is some(pull) { previewed(@settled, pull) } else { @settled }
+pub live study = if @pending is some(pending) { previewed(@settled, pending) } else { @settled }
 pub live plan = Plan(@study)
 pub live is_unreadable = @store.is_unreadable
-pub live can_undo = @history.can_undo()
-pub live can_redo = @history.can_redo()
-
-// Which test the settled study is, and which of its values and handles is which. Undo and Redo
-// bring this back with the study.
-data Identity { opening: Int, values: Ids, handles: Ids }
-
-var edition = 0
-
-var identity = Identity {
-  opening: 0,
-  values: Ids(@settled.references, 0),
-  handles: Ids(@settled.handles, 0),
-}
+pub live can_undo = @history.can_go(:undo)
+pub live can_redo = @history.can_go(:redo)
 
 // This changes whenever another test comes to be open, or may have, as when another tab saves.
-pub live opening = @identity.opening
-pub live value_ids = @identity.values
+pub live opening = @history.identity.opening
+pub live value_ids = @history.identity.values
 
-pub live handle_ids = if @pull is some(pull) {
-  @identity.handles.after(@study.handles, moves_of(pull).handles, @edition + 1)
+pub live handle_ids = if @pending is some(pending) {
+  @history.handle_ids_after(@study, moves_of(pending))
 } else {
-  @identity.handles
+  @history.identity.handles
 }
 
 // Makes a change as one step of Undo. If it's refused, this says why and returns false.
@@ -64,6 +52,10 @@ pub fn change(
   if not was_current() { return false }
   keep(changed(make_change) else return false, moves)
   true
+}
+
+pub fn adjust(adjustment: Adjustment) -> ignorable Bool {
+  change((edit study) => apply(edit study, adjustment), moves: moves_of(adjustment))
 }
 
 pub fn unpin(day: Age) {
@@ -89,41 +81,40 @@ pub fn open(next: Study) {
   catch_up()
   shelf.put(@settled)
   settle(next)
-  renew_identity()
+  @history.open(@settled)
   toasts.show("Opened {next.settings.name}. Undo brings back the test that was here.")
 }
 
 // Shows a drag without saving it. Each preview takes the place of the one before.
-pub fn preview(pull: Pull) {
-  @pull = if changed((edit study) => apply(edit study, pull)) is none { none } else { pull }
+pub fn preview(adjustment: Adjustment) {
+  is_refused = changed((edit study) => apply(edit study, adjustment)) is none
+  @pending = if is_refused { none } else { adjustment }
 }
 
 pub fn keep_preview() {
   catch_up()
-  if @pull.take() is some(pull) {
-    change((edit study) => apply(edit study, pull), moves: moves_of(pull))
-  }
+  if @pending.take() is some(adjustment) { adjust(adjustment) }
 }
 
-pub fn drop_preview() { @pull = none }
+pub fn drop_preview() { @pending = none }
 
-fn apply(edit study: Study, pull: Pull) {
-  match pull {
+fn apply(edit study: Study, adjustment: Adjustment) {
+  match adjustment {
     :handle(from, to) => study.move_handle(from, to)
     :edge(day) => study.pin(day)
   }
 }
 
-pub fn moves_of(pull: Pull) -> Moves {
-  :handle(from, to) = pull else return Moves {}
+fn moves_of(adjustment: Adjustment) -> Moves {
+  :handle(from, to) = adjustment else return Moves {}
   Moves { handles: [Move { from: Spot { age: from, sex: to.sex }, to: Spot.of(to) }] }
 }
 
-fn previewed(study: Study, pull: Pull) -> Study {
+fn previewed(study: Study, adjustment: Adjustment) -> Study {
   claim result.keeps_pins_of(study)
 
   var next = study
-  apply(edit next, pull) catch _ { return study }
+  apply(edit next, adjustment) catch _ { return study }
   next
 }
 
@@ -149,44 +140,20 @@ fn keep(next: Study, moves: Moves) {
 
 fn settle(next: Study, moves: Moves = Moves {}) {
   if next != @settled {
-    @history.record((@settled, @identity))
-    @edition += 1
-    @identity = Identity {
-      opening: @identity.opening,
-      values: @identity.values.after(next.references, moves.values, @edition),
-      handles: @identity.handles.after(next.handles, moves.handles, @edition),
-    }
-
+    @history.record(@settled, next, moves)
     @store.set(next)
   }
 
-  @pull = none
+  @pending = none
 }
 
-pub fn undo_change() {
+// Undoes or redoes one change.
+pub fn retrace(direction: Direction) {
   claim catch_up called
 
   catch_up()
-  var restored = (copy @settled, copy @identity)
-  if @history.undo(edit restored) {
-    @store.set(restored.0)
-    @identity = restored.1
-  }
-
-  @pull = none
-}
-
-pub fn redo_change() {
-  claim catch_up called
-
-  catch_up()
-  var restored = (copy @settled, copy @identity)
-  if @history.redo(edit restored) {
-    @store.set(restored.0)
-    @identity = restored.1
-  }
-
-  @pull = none
+  if @history.go(direction, @settled) is some(restored) { @store.set(restored) }
+  @pending = none
 }
 
 // Another tab may have saved without this one hearing yet. Saving over that would lose its pins.
@@ -200,20 +167,8 @@ fn was_current() -> Bool {
   @settled == shown
 }
 
-// Another tab has changed the study, and undoing past that would erase its work.
+// Another tab has changed the study.
 fn start_afresh() {
-  @history.clear()
-  @pull = none
-  renew_identity()
-}
-
-// Another test's rings are other rings. Its values go by their spots, so that a cell that's being
-// edited stays open when another tab saves.
-fn renew_identity() {
-  @edition += 1
-  @identity = Identity {
-    opening: @edition,
-    values: @identity.values.after(@settled.references, [], @edition),
-    handles: Ids(@settled.handles, @edition),
-  }
+  @history.start_afresh(@settled)
+  @pending = none
 }

@@ -14,10 +14,7 @@ pub fn handle_for(day: Age) -> Point? {
 
 // Saves `handle` in place of any pair at `from`, and selects it. Returns false if that's refused.
 pub fn put(from: Age, handle: Point) -> ignorable Bool {
-  is_done = desk.change(
-    (edit study) => study.move_handle(from, handle),
-    moves: desk.moves_of(:handle(from, handle)),
-  )
+  is_done = desk.adjust(:handle(from, handle))
   if is_done { selection.select(desk.handle_ids.of(handle)) }
   is_done
 }

@@ -9,6 +9,7 @@ import ../desk
 import ../rules/age { Age }
 import ../rules/amount { write_percent }
 import ../rules/curves
+import ../rules/history { Moves }
 import ../rules/ids { Move, Spot }
 import ../rules/points { Point }
 import ../rules/sexes { Sexes }
@@ -61,7 +62,7 @@ fn save(edits: [grid.Edit<Row>]) {
     values.remove(before.day, before.sexes)
   }
 
-  var moves = desk.Moves {}
+  var moves = Moves {}
   for change in edits {
     row = change.after
     {

@@ -74,10 +74,10 @@ view EarlierMenu() {
 }
 
 view UndoButtons() {
-  <button class="ghost" disabled={not desk.can_undo} on.click={desk.undo_change()}>
+  <button class="ghost" disabled={not desk.can_undo} on.click={desk.retrace(:undo)}>
     <Icon name={icons.undo_2}/><span class="word">"Undo"</span>
   </button>
-  <button class="ghost" disabled={not desk.can_redo} on.click={desk.redo_change()}>
+  <button class="ghost" disabled={not desk.can_redo} on.click={desk.retrace(:redo)}>
     <Icon name={icons.redo_2}/><span class="word">"Redo"</span>
   </button>
 }
