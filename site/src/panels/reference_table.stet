@@ -6,22 +6,21 @@ import extra/data_table/cells { Cell }
 import extra/data_table/grid
 import widgets/toasts
 import ../desk
-import ../rules/age { Age }
+import ../rules/age
 import ../rules/amount { write_percent }
 import ../rules/curves
 import ../rules/history { Moves }
 import ../rules/ids { Move, Spot }
-import ../rules/points { Point }
+import ../rules/points { Point, Points }
 import ../rules/sexes { Sexes }
 import ../rules/sheet
 import ../rules/strays
 
-// The cursor and the ticks go by `id`. `day` and `sexes` say where the value is, and `name` says so
-// in words. The other texts are what's shown and edited.
+// The cursor and the ticks go by `id`, and `name` is for the checkbox. `saved` is the value that
+// the row was made from. The other texts are its cells, which an edit changes.
 data Row {
   id: Text,
-  day: Age,
-  sexes: Sexes,
+  saved: Point,
   name: Text,
   age: Text,
   sex: Text,
@@ -35,8 +34,7 @@ Row is fields.Fields
 fn row_of(value: Point, id: Str) -> Row {
   Row {
     id,
-    day: value.age,
-    sexes: value.sex,
+    saved: value,
     name: age.write(value.age) + if value.sex is :both { "" } else { ", {value.sex.name}" },
     age: age.write(value.age),
     sex: value.sex.label,
@@ -46,33 +44,33 @@ fn row_of(value: Point, id: Str) -> Row {
   }
 }
 
-// A paste may change several rows. If any of them is wrong, none is changed.
-fn save(edits: [grid.Edit<Row>]) {
-  var values = copy desk.settled.references
-  for change in edits {
-    // A cell's editor keeps the row that it was opened with.
-    before = change.before
-    if values.at(before.day, sex: before.sexes).map(value => row_of(value, before.id))
-          is not some(row)
-        or (row.sex, row.lower, row.upper) != (before.sex, before.lower, before.upper) {
-      desk.refuse(:changed_elsewhere)
-      return
-    }
+// A cell's editor keeps the row that it was opened with, though another tab may change that value.
+fn is_stale(row: Row) -> Bool { not desk.settled.references.list.has(row.saved) }
 
-    values.remove(before.day, before.sexes)
+fn values_without(rows: [Row]) -> Points {
+  var values = copy desk.settled.references
+  for row in rows { values.remove(row.saved.age, row.saved.sex) }
+  values
+}
+
+// The values as these rows' cells now give them, and where each of those has gone.
+fn read_cells(rows: [Row]) -> (Points, Moves) {
+  var values = values_without(rows), moves = Moves {}
+  for row in rows {
+    value = sheet.read_point(row.age, sheet.read_sex(row.sex), row.lower, row.upper)
+    sheet.add_value(edit values, value)
+    moves.values.push(Move { from: Spot.of(row.saved), to: Spot.of(value) })
   }
 
-  var moves = Moves {}
-  for change in edits {
-    row = change.after
-    {
-      value = sheet.read_point(row.age, sheet.read_sex(row.sex), row.lower, row.upper)
-      sheet.add_value(edit values, value)
-      moves.values.push(Move { from: Spot { age: row.day, sex: row.sexes }, to: Spot.of(value) })
-    } catch mistake {
-      toasts.show(mistake.message, kind: :warning)
-      return
-    }
+  (values, moves)
+}
+
+// A paste may change several rows. If any of them is wrong, none is changed.
+fn save(rows: [Row]) {
+  if rows.any(is_stale) { return desk.refuse(:changed_elsewhere) }
+  (values, moves) = read_cells(rows) catch mistake {
+    toasts.show(mistake.message, kind: :warning)
+    return
   }
 
   desk.change((edit study) => study.set_references(values), moves: moves)
@@ -93,17 +91,23 @@ pub view ReferenceTable() {
   live listed = desk.settled.references.list.map(value => (value, desk.value_ids.of(value).text()))
   live rows = @listed.map(((value, id)) => row_of(value, id))
   live table = data_table.table(@rows, row => row.id, columns, is_paged: false, selectable: true)
-  live cursor =
-    grid.cursor(@table, can_edit: (_, field) => field != "distance", on.edit: save(value))
+  live cursor = grid.cursor(
+    @table,
+    can_edit: (_, field) => field != "distance",
+    on.edit: save(value.map(change => change.after)),
+  )
   live fitted = curves.fit(desk.settled.references)
 
   // The cell that was pressed, if that press ended an edit. The edit may have put another row under
   // the pointer, which the rest of a click or a double click mustn't go to.
   var aimed: Cell? = none
 
+  // The grid has heard this press first, and has saved any edit that it ended. The page hasn't been
+  // drawn since, so `drawn` differs from the rows as they are now just when that changed one.
   fn hold_aim(event: PointerEvent, drawn: [Row]) {
     if event.click_count <= 1 {
-      @aimed = if drawn == @rows { none } else { @cursor.cell }
+      has_ended_edit = drawn != @rows
+      @aimed = if has_ended_edit { @cursor.cell } else { none }
     }
 
     cell = @aimed else return
@@ -118,8 +122,7 @@ pub view ReferenceTable() {
   }
 
   fn remove_ticked() {
-    var values = copy desk.settled.references
-    for row in @table.selected_rows() { values.remove(row.day, row.sexes) }
+    values = values_without(@table.selected_rows())
     desk.change((edit study) => study.set_references(values))
     @table.clear_selection()
   }
