@@ -5,6 +5,7 @@ import extra/data_table { Query, column }
 import widgets/toasts
 import ../desk
 import ../rules/age { Age }
+import ../rules/points { Side }
 import ../rules/report { Row }
 import ../rules/spreadsheet
 import ../rules/study { band_limit }
@@ -39,12 +40,12 @@ pub view BandTable() {
   live columns = [
     column("number", "Band", sortable: false),
     column("from", "Ages", sortable: false),
-    column("sex", "Sex", sortable: false, hidden: not desk.study.has_sexes()),
+    column("sex", "Sex", sortable: false, hidden: not desk.study.has_sexes(), has_data: false),
     column("first_day", "First day", sortable: false),
     column("last_day", "Last day", sortable: false),
-    column("lower", "Lower{@unit}", sortable: false, numeric: true),
-    column("upper", "Upper{@unit}", sortable: false, numeric: true),
-    column("miss", "Worst miss", sortable: false, numeric: true),
+    column("lower", "Lower{@unit}", sortable: false, numeric: true, has_data: false),
+    column("upper", "Upper{@unit}", sortable: false, numeric: true, has_data: false),
+    column("miss", "Worst miss", sortable: false, numeric: true, has_data: false),
     column("is_pinned", "Start", sortable: false),
   ]
   live table =
@@ -82,20 +83,36 @@ view Cell(row: Row, field: Str, text: Str) {
     "sex" => "{row.sex_label()}"
     "first_day" => "{row.first_day}"
     "last_day" => if row.last_day is some(day) { "{day}" } else { "no end" }
-    "lower" | "upper" if text == report.flag_all => <span class="over">
-      <Icon name={icons.triangle_alert}/>"{text}"
-    </span>
-    "lower" | "upper" => <strong>{text}</strong>
-    "miss" if row.is_within is some(false) => <span class="over">
-      <Icon name={icons.triangle_alert}/>
-      "{row.miss}"
-      <span class="sr-only">" (over the tolerance)"</span>
-    </span>
+    "lower" => <Limit row={row} side={:lower}/>
+    "upper" => <Limit row={row} side={:upper}/>
+    "miss" => if row.kind is :counted(_, miss, is_within) {
+      <Miss text={miss} is_within={is_within}/>
+    }
     "is_pinned" => if row.first_day > 0 {
       <PinButton day={Age(row.first_day)}>
         if row.is_pinned { "Pinned" } else { "Pin" }
       </PinButton>
     }
     else => "{text}"
+  }
+}
+
+view Limit(row: Row, side: Side) {
+  if row.limits is :flag_all {
+    <span class="over"><Icon name={icons.triangle_alert}/>{row.limit_text(side)}</span>
+  } else {
+    <strong>{row.limit_text(side)}</strong>
+  }
+}
+
+view Miss(text: Str, is_within: Bool) {
+  if is_within {
+    "{text}"
+  } else {
+    <span class="over">
+      <Icon name={icons.triangle_alert}/>
+      "{text}"
+      <span class="sr-only">" (over the tolerance)"</span>
+    </span>
   }
 }

@@ -46,7 +46,7 @@ view Advice() {
         <span>"It would take {count} bands."</span>
         <UseCount count={BandCount(count)}/>
       }
-      some(count) if count < desk.plan.row_count() => {
+      some(count) if count < desk.plan.bands_used() => {
         <span>"{band_count(count)} would be enough."</span>
         <UseCount count={BandCount(count)}/>
       }

@@ -63,10 +63,10 @@ pub fn look_up_unknown(plan: Plan, day: Age, value: Amount) -> Reading {
   }
 
   (position, places) = (position_for_unknown(plan, day), plan.study.settings.places)
-  band = if position < plan.row_count() {
+  band = if position < plan.bands_used() {
     slot_at(plan, position).band
   } else {
-    unknown_bands(plan)[position - plan.row_count()]
+    unknown_bands(plan)[position - plan.bands_used()]
   }
 
   prove limits_of(band) == common_limits(plan, day)

@@ -18,8 +18,8 @@ pub type Plan {
   claim identical(@female.study, @study) and @female.sex is :female
   claim identical(@male.study, @study) and @male.sex is :male
   claim @goal().is_sound() and @goal().permits(@table())
-  claim @row_count() <= @study.most_bands
-  claim @study.has_sexes() or @shared == @row_count()
+  claim @bands_used() <= @study.most_bands
+  claim @study.has_sexes() or @shared == @bands_used()
 
   // No table of the allowed size has a smaller worst miss, or the same and an older parting.
   claim @goal().is_least(@study.most_bands, @worst_size())
@@ -96,7 +96,8 @@ pub fn Plan.last_day_of(self, band: Band) -> Int? { @female.last_day_of(band) }
 
 pub spec fn Plan.holds(self, band: Band, age: Int) -> Bool { @female.holds(band, age) }
 
-pub fn Plan.row_count(self) -> Int { @female.bands.size + @male.bands.size - @shared }
+// What counts toward the bands allowed: a shared band once, and no row for an unknown sex.
+pub fn Plan.bands_used(self) -> Int { @female.bands.size + @male.bands.size - @shared }
 
 // The first day that the sexes don't share. It's none if they never part.
 pub fn Plan.parting(self) -> Size? {

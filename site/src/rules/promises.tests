@@ -36,7 +36,7 @@ fn expect_promises_kept(study: Study) {
     expect plan.of(sex).worst.size == measured_miss(study, sex, plan.of(sex).bands)
   }
 
-  expect plan.row_count() <= study.most_bands
+  expect plan.bands_used() <= study.most_bands
   if study.fixed_parting() is some(day) { expect plan.parting() == some(day) }
 }
 

@@ -2,41 +2,43 @@
 import fields
 import ./age { is_words_for }
 import ./amount { write_percent, write_steps }
-import ./bands { Band }
+import ./bands { Band, Steps }
 import ./notes
 import ./plan { Plan }
+import ./points { Side }
 import ./sexes { Sex, Sexes }
 import ./slots { Slot, a_pin_starts_a_row, position_of, rows_follow_as_one, slot_at }
 import ./unknown { limits_of, unknown_bands, position_for_unknown }
 
-// The oldest band has no `until` and no `last_day`. A row for an unknown sex has no `sex`, and
-// since it has no curves, it has no `miss` and no `is_within`.
+// The oldest band has no `until` and no `last_day`.
 pub data Row {
   number: Int,
+  kind: Kind,
   from: Text,
   until: Text?,
-  sex: Sexes?,
   first_day: Int,
   last_day: Int?,
-  lower: Text,
-  upper: Text,
-  miss: Text,
-  is_within: Bool?,
+  limits: Limits,
   is_pinned: Bool,
   note: Text,
 }
 
-pub Row is fields.Fields { writes_null = true }
+// A counted row is one of the bands allowed. An unknown sex has no curves, so its rows miss
+// nothing.
+pub type Kind = counted(sex: Sexes, miss: Text, is_within: Bool) | unknown_sex
 
-// What a row without limits has in their place. A results system could take an empty cell to mean
-// that nothing is flagged.
-pub const flag_all = "flag all"
+// A row for an unknown sex flags every result if the sexes have no range in common.
+pub type Limits = range(lower: Text, upper: Text) | flag_all
+
+pub Row is fields.Fields { writes_null = true }
+pub Kind is fields.Fields
+pub Limits is fields.Fields
 
 // The whole table. Any rows for an unknown sex come last, and are numbered on.
 pub fn all_rows(plan: Plan) -> List<Row> {
-  spec count = plan.row_count()
+  spec count = plan.bands_used()
   spec bands = unknown_bands(plan)
-  claim result.size == count + bands.size and result[..count] == rows(plan)
+  claim result.size == count + bands.size and result[..count] == counted_rows(plan)
   claim every i in 0..bands.size {
     result[count + i].number == count + i + 1
       and tells_of_unknown(result[count + i], bands[i], plan)
@@ -53,8 +55,8 @@ pub fn all_rows(plan: Plan) -> List<Row> {
 
   claim every i in 0..result.size { result[i].number == i + 1 }
 
-  (counted, own) = (rows(plan), unknown_bands(plan))
-  extra = List.filled_by(own.size, i => unknown_row(plan, own[i], plan.row_count() + i + 1))
+  (counted, own) = (counted_rows(plan), unknown_bands(plan))
+  extra = List.filled_by(own.size, i => unknown_row(plan, own[i], plan.bands_used() + i + 1))
 
   prove every day: Size {
     every i in 0..extra.size { takes_unknown_sex(extra[i], day) == plan.holds(own[i], day) }
@@ -64,7 +66,7 @@ pub fn all_rows(plan: Plan) -> List<Row> {
 }
 
 // The rows that count toward the bands allowed.
-pub fn rows(plan: Plan) -> List<Row> {
+fn counted_rows(plan: Plan) -> List<Row> {
   // For each sex, every age in whole days is in exactly one row.
   claim every sex: Sex {
     every day: Size {
@@ -78,24 +80,24 @@ pub fn rows(plan: Plan) -> List<Row> {
 
   // Shared rows come first, then female, then male. A test without sexes has only shared ones.
   claim every i in 1..result.size {
-    result[i - 1].sex is some(earlier)
-      and result[i].sex is some(later)
+    result[i - 1].kind is :counted(earlier, _, _)
+      and result[i].kind is :counted(later, _, _)
       and Int(earlier) <= Int(later)
   }
 
-  claim plan.study.has_sexes() or every it in result { it.sex is some(:both) }
+  claim plan.study.has_sexes() or every it in result { it.kind is :counted(:both, _, _) }
 
   // Each row says what's so of its band.
-  claim result.size == plan.row_count() and every i in 0..result.size {
+  claim result.size == plan.bands_used() and every i in 0..result.size {
     result[i].number == i + 1 and tells_of(result[i], slot_at(plan, i), plan)
   }
 
   claim every i in 0..result.size { result[i].note == notes.note(plan, slot_at(plan, i)) }
 
   // No row looks better or worse than the verdict allows.
-  claim result.all(it => it.is_within == some(true))
+  claim result.all(it => it.kind is :counted(_, _, true))
     == plan.is_within(plan.study.settings.tolerance)
-  claim any it in result { it.miss == fixed_point_text(plan.worst_size(), 1) + "%" }
+  claim any it in result { shows_miss(it, plan.worst_size()) }
 
   // For each sex, every pin starts a row, which is marked.
   claim every sex: Sex {
@@ -104,8 +106,8 @@ pub fn rows(plan: Plan) -> List<Row> {
     }
   }
 
-  all = List.filled_by(plan.row_count(), i => row(plan, slot_at(plan, i), i + 1))
-  prove all.size == plan.row_count()
+  all = List.filled_by(plan.bands_used(), i => counted_row(plan, slot_at(plan, i), i + 1))
+  prove all.size == plan.bands_used()
   prove every i in 0..all.size {
     all[i].number == i + 1 and tells_of(all[i], slot_at(plan, i), plan)
   }
@@ -127,7 +129,7 @@ pub fn rows(plan: Plan) -> List<Row> {
   }
 
   spec (tolerance, worst) = (plan.study.settings.tolerance.units, plan.worst_size())
-  prove all.all(it => it.is_within == some(true)) == plan.follows(tolerance) by {
+  prove all.all(it => it.kind is :counted(_, _, true)) == plan.follows(tolerance) by {
     rows_follow_as_one(plan, tolerance)
   }
 
@@ -136,9 +138,7 @@ pub fn rows(plan: Plan) -> List<Row> {
   proof rows_follow_as_one(plan, worst - 1)
   prove plan.follows(worst) and not plan.follows(worst - 1)
   prove every i in 0..all.size {
-    if not slot_at(plan, i).follows(plan, worst - 1) {
-      all[i].miss == fixed_point_text(worst, 1) + "%"
-    }
+    if not slot_at(plan, i).follows(plan, worst - 1) { shows_miss(all[i], worst) }
   } by {
     prove slot_at(plan, i).miss(plan) == worst
   }
@@ -146,10 +146,20 @@ pub fn rows(plan: Plan) -> List<Row> {
   all
 }
 
-spec fn is_for(row: Row, sex: Sex) -> Bool { row.sex is some(sexes) and sexes.has(sex) }
+spec fn is_for(row: Row, sex: Sex) -> Bool { row.kind is :counted(sexes, _, _) and sexes.has(sex) }
+
+spec fn shows_miss(row: Row, tenths: Int) -> Bool {
+  row.kind is :counted(_, miss, _) and miss == fixed_point_text(tenths, 1) + "%"
+}
+
+spec fn shows_limits(row: Row, lower: Int, upper: Int, plan: Plan) -> Bool {
+  row.limits is :range(shown_lower, shown_upper)
+    and shown_lower == fixed_point_text(lower, plan.study.settings.places)
+    and shown_upper == fixed_point_text(upper, plan.study.settings.places)
+}
 
 pub spec fn takes_unknown_sex(row: Row, day: Int) -> Bool {
-  (row.sex is none or row.sex is some(:both)) and has_day(row, day)
+  (row.kind is :unknown_sex | :counted(:both, _, _)) and has_day(row, day)
 }
 
 spec fn has_day(row: Row, day: Int) -> Bool {
@@ -159,34 +169,30 @@ spec fn has_day(row: Row, day: Int) -> Bool {
 spec fn tells_of(row: Row, slot: Slot, plan: Plan) -> Bool {
   require slot.is_in(plan)
 
-  (band, settings) = (slot.band, plan.study.settings)
-  row.sex == some(slot.sex)
+  band = slot.band
+  row.kind is :counted(sex, _, is_within)
+    and sex == slot.sex
+    and is_within == slot.follows(plan, plan.study.settings.tolerance.units)
+    and shows_miss(row, slot.miss(plan))
     and row.first_day == band.from
     and row.last_day == plan.last_day_of(band)
     and has_its_ages_in_words(row)
-    and row.lower == fixed_point_text(band.lower, settings.places)
-    and row.upper == fixed_point_text(band.upper, settings.places)
-    and row.is_within == some(slot.follows(plan, settings.tolerance.units))
+    and shows_limits(row, band.lower, band.upper, plan)
     and row.is_pinned == plan.study.pins.has(row.first_day)
-    and row.miss == fixed_point_text(slot.miss(plan), 1) + "%"
 }
 
 spec fn tells_of_unknown(row: Row, band: Band, plan: Plan) -> Bool {
   require band.from < band.to <= plan.female.days.size
 
-  places = plan.study.settings.places
-  row.sex is none
+  row.kind is :unknown_sex
     and row.first_day == band.from
     and row.last_day == plan.last_day_of(band)
     and has_its_ages_in_words(row)
     and (if band.lower < band.upper {
-      row.lower == fixed_point_text(band.lower, places)
-        and row.upper == fixed_point_text(band.upper, places)
+      shows_limits(row, band.lower, band.upper, plan)
     } else {
-      row.lower == flag_all and row.upper == flag_all
+      row.limits is :flag_all
     })
-    and row.miss.is_empty()
-    and row.is_within is none
     and row.is_pinned == plan.study.pins.has(row.first_day)
     and row.note == notes.unknown_note(plan, band)
 }
@@ -199,49 +205,54 @@ spec fn has_its_ages_in_words(row: Row) -> Bool {
   }
 }
 
-fn row(plan: Plan, slot: Slot, number: Int) -> Row {
+fn counted_row(plan: Plan, slot: Slot, number: Int) -> Row {
   proved require slot.is_in(plan)
   claim result.number == number and tells_of(result, slot, plan)
   claim result.note == notes.note(plan, slot)
 
   miss = slot.miss(plan)
-  Row {
-    ..bare_row(plan, slot.band, number),
-    sex: slot.sex,
-    miss: write_percent(miss),
-    is_within: miss <= plan.study.settings.tolerance.units,
-    note: notes.note(plan, slot),
-  }
+  kind = Kind.counted(slot.sex, write_percent(miss), miss <= plan.study.settings.tolerance.units)
+  limits = written(slot.band.lower, slot.band.upper, plan)
+  row(plan, slot.band, number, kind, limits, notes.note(plan, slot))
 }
 
 fn unknown_row(plan: Plan, band: Band, number: Int) -> Row {
   proved require band.from < band.to <= plan.female.days.size
   claim result.number == number and tells_of_unknown(result, band, plan)
 
-  found = Row { ..bare_row(plan, band, number), note: notes.unknown_note(plan, band) }
-  if limits_of(band) is none { Row { ..found, lower: flag_all, upper: flag_all } } else { found }
+  limits = limits_of(band).map(((lower, upper)) => written(lower, upper, plan)) else :flag_all
+  row(plan, band, number, :unknown_sex, limits, notes.unknown_note(plan, band))
 }
 
-// What a row has from its band alone.
-fn bare_row(plan: Plan, band: Band, number: Int) -> Row {
+fn written(lower: Steps, upper: Steps, plan: Plan) -> Limits {
+  places = plan.study.settings.places
+  :range(write_steps(lower, places), write_steps(upper, places))
+}
+
+fn row(plan: Plan, band: Band, number: Int, kind: Kind, limits: Limits, note: Str) -> Row {
   last_day = plan.last_day_of(band)
   Row {
     number,
+    kind,
     from: age.write(band.from),
     until: last_day.map(day => age.write(day + 1)),
-    sex: none,
     first_day: band.from,
     last_day,
-    lower: write_steps(band.lower, plan.study.settings.places),
-    upper: write_steps(band.upper, plan.study.settings.places),
-    miss: "",
-    is_within: none,
+    limits,
     is_pinned: plan.study.pins.any(pin => pin == band.from),
-    note: "",
+    note,
   }
 }
 
-pub fn Row.sex_label(self) -> Str { @sex?.label else "Unknown" }
+pub fn Row.sex_label(self) -> Str {
+  if @kind is :counted(sex, _, _) { sex.label } else { "Unknown" }
+}
+
+// A results system could take an empty cell to mean that nothing is flagged.
+pub fn Row.limit_text(self, side: Side) -> Text {
+  :range(lower, upper) = @limits else return "flag all"
+  if side is :lower { lower } else { upper }
+}
 
 pub fn Row.ages(self) -> Text {
   claim if @until is some(until) { result == @from + " to under " + until }

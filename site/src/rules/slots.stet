@@ -8,7 +8,7 @@ import ./sexes { Sex, Sexes }
 pub data Slot { sex: Sexes, band: Band }
 
 pub fn slot_at(plan: Plan, position: Size) -> Slot {
-  proved require position < plan.row_count()
+  proved require position < plan.bands_used()
   claim result.is_in(plan) and (result.sex is :both) == (position < plan.shared)
 
   hers = plan.female.bands
@@ -20,8 +20,8 @@ pub fn slot_at(plan: Plan, position: Size) -> Slot {
 // The position of the row that a patient is in.
 pub fn position_of(plan: Plan, sex: Sex, age: Size) -> Size {
   // For each sex, every age in whole days falls in exactly one row.
-  claim result < plan.row_count() and slot_at(plan, result).band == plan.of(sex).band_at(age)
-  claim every i in 0..plan.row_count() {
+  claim result < plan.bands_used() and slot_at(plan, result).band == plan.of(sex).band_at(age)
+  claim every i in 0..plan.bands_used() {
     (slot_at(plan, i).sex.has(sex) and plan.holds(slot_at(plan, i).band, age)) == (i == result)
   }
 
@@ -31,7 +31,7 @@ pub fn position_of(plan: Plan, sex: Sex, age: Size) -> Size {
 // The position of the row that has one of a sex's bands.
 fn row_of_band(plan: Plan, sex: Sex, own: Size) -> Size {
   proved require own < plan.of(sex).bands.size
-  claim result < plan.row_count()
+  claim result < plan.bands_used()
   claim slot_at(plan, result).sex.has(sex) and slot_at(plan, result).band == plan.of(sex).bands[own]
 
   if sex is :female or own < plan.shared { own } else { own - plan.shared + plan.female.bands.size }
@@ -59,7 +59,7 @@ pub fn Slot.miss(self, plan: Plan) -> Int {
 // The rows leave out no band, so they meet a tolerance just when the plan does.
 pub proof fn rows_follow_as_one(plan: Plan, tolerance: Int) {
   claim plan.follows(tolerance)
-    == every i in 0..plan.row_count() { slot_at(plan, i).follows(plan, tolerance) }
+    == every i in 0..plan.bands_used() { slot_at(plan, i).follows(plan, tolerance) }
 
   prove every own in 0..plan.female.bands.size {
     slot_at(plan, row_of_band(plan, :female, own)).band == plan.female.bands[own]
@@ -72,7 +72,7 @@ pub proof fn rows_follow_as_one(plan: Plan, tolerance: Int) {
 
 pub proof fn a_pin_starts_a_row(plan: Plan, sex: Sex, pin: Age) {
   require plan.study.pins.has(pin)
-  claim any i in 0..plan.row_count() {
+  claim any i in 0..plan.bands_used() {
     slot_at(plan, i).sex.has(sex) and slot_at(plan, i).band.from == pin
   }
 

@@ -61,17 +61,17 @@ fn cells_of(row: Row, study: Study) -> List<Text> {
     row.ages(),
     "{row.first_day}",
     row.last_day.map(day => "{day}") else "",
-    row.lower,
-    row.upper,
+    row.limit_text(:lower),
+    row.limit_text(:upper),
     settings.unit,
-    row.miss,
-    row.is_within.map(is_within => yes_or_no(is_within)) else "",
+    if row.kind is :counted(_, miss, _) { miss } else { "" },
+    if row.kind is :counted(_, _, is_within) { yes_or_no(is_within) } else { "" },
     yes_or_no(row.is_pinned),
     row.note,
   ]
   if study.has_sexes() { all.insert(sex_column, row.sex_label()) }
   prove is_line_for(all, headings(study), row, study) by {
-    cases study.has_sexes(), row.is_within is none, row.sex is none
+    cases study.has_sexes(), row.kind is :unknown_sex, row.limits is :flag_all
   }
 
   all
@@ -86,7 +86,12 @@ spec fn is_line_for(cells: [Text], heads: [Text], row: Row, study: Study) -> Boo
   settings = study.settings
   cells.size == heads.size
     and (if study.has_sexes() {
-      is_under(cells, heads, "Sex", if row.sex is some(sexes) { sexes.label } else { "Unknown" })
+      is_under(
+        cells,
+        heads,
+        "Sex",
+        if row.kind is :counted(sex, _, _) { sex.label } else { "Unknown" },
+      )
     } else {
       cells.size == 12
     })
@@ -101,13 +106,28 @@ spec fn is_line_for(cells: [Text], heads: [Text], row: Row, study: Study) -> Boo
       "Last day",
       if row.last_day is some(day) { signed_decimal(day) } else { [] },
     )
-    and is_under(cells, heads, "Lower", row.lower)
-    and is_under(cells, heads, "Upper", row.upper)
-    and is_under(cells, heads, "Worst miss", row.miss)
-    and is_under(cells, heads, "Within", match row.is_within {
-      some(true) => "yes"
-      some(false) => "no"
-      none => ""
+    and is_under(
+      cells,
+      heads,
+      "Lower",
+      if row.limits is :range(lower, _) { lower } else { "flag all" },
+    )
+    and is_under(
+      cells,
+      heads,
+      "Upper",
+      if row.limits is :range(_, upper) { upper } else { "flag all" },
+    )
+    and is_under(
+      cells,
+      heads,
+      "Worst miss",
+      if row.kind is :counted(_, miss, _) { miss } else { "" },
+    )
+    and is_under(cells, heads, "Within", match row.kind {
+      :counted(_, _, true) => "yes"
+      :counted(_, _, false) => "no"
+      :unknown_sex => ""
     })
     and is_under(cells, heads, "Pinned", if row.is_pinned { "yes" } else { "no" })
     and is_under(cells, heads, "Note", row.note)

@@ -36,7 +36,7 @@ fn expect_unknown_rows(plan: Plan, table: [List<Text>]) {
     [_, number, span, first_day, last_day, lower, upper, _, miss, within, pinned, _] =
       cells else panic("a row has twelve other cells")
     from = next_day else panic("no row follows one that has no end")
-    expect number == "{plan.row_count() + i + 1}" and (miss, within) == ("", "")
+    expect number == "{plan.bands_used() + i + 1}" and (miss, within) == ("", "")
     expect first_day == "{from}" and days_in(span) == (some(from), last_day.to_int())
     expect (pinned == "yes") == plan.study.pins.any(pin => pin == from)
     for day in [from, last_day.to_int() else 50_000] {
@@ -79,9 +79,9 @@ test "whoever types the text in gets the bands back, whatever the test is called
     sexes.push(if values.has_sexes() { cells.remove(3) } else { "Both" })
   }
 
-  expect table.size == plan.row_count() + sexes.count(sex => sex == "Unknown") + 1
+  expect table.size == plan.bands_used() + sexes.count(sex => sex == "Unknown") + 1
   expect sexes[1..] == sexes[1..].sorted()
-  expect_unknown_rows(plan, table[plan.row_count() + 1..])
+  expect_unknown_rows(plan, table[plan.bands_used() + 1..])
   for sex in Sex.all {
     numbers = List
       .filled_by(table.size - 1, i => i + 1)

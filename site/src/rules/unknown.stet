@@ -102,7 +102,7 @@ pub spec fn has_common_limits(plan: Plan, band: Band) -> Bool {
 // a shared row.
 pub fn position_for_unknown(plan: Plan, age: Size) -> Int {
   proved require plan.study.serves_unknown_sex()
-  spec count = plan.row_count()
+  spec count = plan.bands_used()
   spec bands = unknown_bands(plan)
   claim 0 <= result < count + bands.size
   claim every i in 0..count {
@@ -119,7 +119,7 @@ pub fn position_for_unknown(plan: Plan, age: Size) -> Int {
 
   prove every i in 0..own.size { own[0].from <= own[i].from }
   match own.find_last_where(band => band.from <= age) {
-    some(at) => plan.row_count() + at
+    some(at) => plan.bands_used() + at
     none => position_of(plan, :female, age)
   }
 }
