@@ -30,7 +30,7 @@ data Column { day: Int, x: F64 }
 pub fn Scene.left(self, band: Band) -> F64 { @ages.edge(band.from) }
 
 pub fn Scene.right(self, band: Band) -> F64 {
-  if @track.last_day_of(band) is none { 100.0 } else { @ages.edge(band.to) }
+  if @track.last_day_of(band.span()) is none { 100.0 } else { @ages.edge(band.to) }
 }
 
 pub fn Scene.y_of_limit(self, band: Band, side: Side) -> F64 {

@@ -28,6 +28,11 @@ pub fn Day.target(self, side: Side) -> Target {
 // Fixed limits for the days from `from` up to, but not including, `to`.
 pub data Band { from: Size, to: Size, lower: Steps, upper: Steps }
 
+// The days of a row, whether or not it has limits.
+pub data Span { from: Size, to: Size }
+
+pub fn Band.span(self) -> Span { Span { from: @from, to: @to } }
+
 pub fn Band.limit(self, side: Side) -> Steps {
   if side is :lower { @lower } else { @upper }
 }

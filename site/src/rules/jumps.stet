@@ -14,9 +14,9 @@ pub fn jumps(track: Track) -> List<Jump> {
   claim result.map(jump => jump.day) == track.bands[1..].map(band => Int(band.from))
   claim every jump in result {
     track.bands.has(jump.before)
-      and track.holds(jump.before, jump.day - 1)
+      and track.holds(jump.before.span(), jump.day - 1)
       and track.bands.has(jump.after)
-      and track.holds(jump.after, jump.day)
+      and track.holds(jump.after.span(), jump.day)
   }
 
   List.filled_by(track.bands.size - 1, i => Jump {

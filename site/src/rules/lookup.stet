@@ -2,12 +2,13 @@
 import ./age { Age }
 import ./amount { Amount, Places, grains_per_step, to_grains, write_grains, write_steps }
 import ./bands { Band }
+import ./curves { Interval }
 import ./flags { Flag, flag, interval_of }
 import ./plan { Plan }
 import ./report { all_rows, takes_unknown_sex }
 import ./sexes { Sex }
 import ./slots { position_of, slot_at }
-import ./unknown { common_limits, limits_of, unknown_bands, position_for_unknown }
+import ./unknown { Range, common_limits, position_for_unknown, unknown_bands }
 
 // One set of limits, such as "Band 3", and the flag that it gives. A row that has no limits flags
 // every result, without calling it low or high.
@@ -17,7 +18,7 @@ pub data Reading { source: Text, limits: Text, flag: Flag? }
 pub fn look_up(plan: Plan, sex: Sex, day: Age, value: Amount) -> List<Reading> {
   // The first flag is the one that the results system would give, from this sex's band for the age.
   claim result.size == 2 and every band in plan.of(sex).bands {
-    if plan.of(sex).holds(band, day) {
+    if plan.of(sex).holds(band.span(), day) {
       result[0].flag == flag(interval_of(band), to_grains(value, plan.study.settings.places))
     }
   }
@@ -29,7 +30,7 @@ pub fn look_up(plan: Plan, sex: Sex, day: Age, value: Amount) -> List<Reading> {
     (plan.of(sex).band_at(day), plan.of(sex).curves.on(day), plan.study.settings.places)
   grains = to_grains(value, places)
   [
-    read_band(position_of(plan, sex, day), band, grains, places),
+    read_row(position_of(plan, sex, day), range_of(band), grains, places),
     Reading {
       source: "Curves",
       limits: "{write_grains(curves.lower, places)} to {write_grains(curves.upper, places)}",
@@ -50,9 +51,9 @@ pub fn look_up_unknown(plan: Plan, day: Age, value: Amount) -> Reading {
 
   // There's a flag just when the sexes have a range in common, and it goes by that range.
   claim (result.flag is none) == (common_limits(plan, day) is none)
-  claim if common_limits(plan, day) is some((lower, upper)) {
-    (result.flag is some(:low)) == (grains < lower * grains_per_step)
-      and (result.flag is some(:high)) == (grains > upper * grains_per_step)
+  claim if common_limits(plan, day) is some(range) {
+    (result.flag is some(:low)) == (grains < range.lower * grains_per_step)
+      and (result.flag is some(:high)) == (grains > range.upper * grains_per_step)
   }
 
   // Nothing reads normal that either sex's row would flag.
@@ -63,23 +64,25 @@ pub fn look_up_unknown(plan: Plan, day: Age, value: Amount) -> Reading {
   }
 
   (position, places) = (position_for_unknown(plan, day), plan.study.settings.places)
-  band = if position < plan.bands_used() {
-    slot_at(plan, position).band
+  range = if position < plan.bands_used() {
+    range_of(slot_at(plan, position).band)
   } else {
-    unknown_bands(plan)[position - plan.bands_used()]
+    unknown_bands(plan)[position - plan.bands_used()].range
   }
 
-  prove limits_of(band) == common_limits(plan, day)
-  read_band(position, band, to_grains(value, places), places)
+  prove range == common_limits(plan, day)
+  read_row(position, range, to_grains(value, places), places)
 }
 
-fn read_band(position: Int, band: Band, grains: Int, places: Places) -> Reading {
+fn range_of(band: Band) -> Range? { Range.between(band.lower, band.upper) }
+
+fn read_row(position: Int, range: Range?, grains: Int, places: Places) -> Reading {
   source = "Band {position + 1}"
-  (lower, upper) = limits_of(band)
+  Range { lower, upper } = range
     else return Reading { source, limits: "no range in common", flag: none }
   Reading {
     source,
     limits: "{write_steps(lower, places)} to {write_steps(upper, places)}",
-    flag: flag(interval_of(band), grains),
+    flag: flag(Interval(lower * grains_per_step, upper * grains_per_step), grains),
   }
 }

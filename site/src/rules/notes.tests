@@ -4,7 +4,7 @@ import ./study { Study }
 
 fn notes_of(study: Study) -> List<Text> {
   plan = Plan(study)
-  List.filled_by(plan.bands_used(), i => note(plan, slots.slot_at(plan, i)))
+  List.filled_by(plan.bands_used(), i => note(plan, slots.slot_at(plan, i).patients()))
 }
 
 test "one day beyond the handles is enough for a note" {

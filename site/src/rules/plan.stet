@@ -1,5 +1,5 @@
 // The table of bands for a study.
-import ./bands { Band, Day, Miss, all_follow, has_a_day_for_each_band }
+import ./bands { Day, Miss, Span, all_follow, has_a_day_for_each_band }
 import ./layout { tidy_table }
 import ./parting { choose, fewest_rows }
 import ./room { counts_pins }
@@ -92,9 +92,9 @@ pub fn Plan.worse_for(self, sexes: Sexes, figure: fn(Track) -> Int) -> Int {
 }
 
 // Each sex has the same last day, so these go for any band.
-pub fn Plan.last_day_of(self, band: Band) -> Int? { @female.last_day_of(band) }
+pub fn Plan.last_day_of(self, span: Span) -> Int? { @female.last_day_of(span) }
 
-pub spec fn Plan.holds(self, band: Band, age: Int) -> Bool { @female.holds(band, age) }
+pub spec fn Plan.holds(self, span: Span, age: Int) -> Bool { @female.holds(span, age) }
 
 // What counts toward the bands allowed: a shared band once, and no row for an unknown sex.
 pub fn Plan.bands_used(self) -> Int { @female.bands.size + @male.bands.size - @shared }

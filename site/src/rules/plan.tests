@@ -1,5 +1,6 @@
 import ./age { Age }
 import ./amount { Exact, Places }
+import ./bands { Band }
 import ./helpers {
   bilirubin_rows, phosphatase_rows, point, points_of, split_rows, starts, steady_study, study_of,
 }
@@ -9,7 +10,7 @@ import ./study { BandCount, Basis, Settings, Spacing }
 
 fn rows(plan: Plan) -> List<(Int, Int?, Int, Int)> {
   plan.female.bands.map(
-    band => (Int(band.from), plan.female.last_day_of(band), Int(band.lower), Int(band.upper))
+    band => (Int(band.from), plan.female.last_day_of(band.span()), Int(band.lower), Int(band.upper))
   )
 }
 

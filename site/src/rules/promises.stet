@@ -12,7 +12,7 @@ import ./sexes { Sex }
 import ./study { BandCount, Basis, Study, Tolerance }
 import ./tables { Table, least_is_the_threshold, least_is_unique }
 import ./track { Track, must_start, whole_of }
-import ./unknown { unknown_bands }
+import ./unknown { UnknownBand, unknown_bands }
 
 // A table that the study allows. Its shared bands count once, and end at any fixed parting.
 spec fn is_allowed(study: Study, table: Table) -> Bool {
@@ -77,7 +77,7 @@ proof fn a_track_is_allowed(track: Track) {
 // No patient's limits are further from their own sex's curves than the page reports, however old
 // they are.
 pub proof fn no_age_misses_by_more(plan: Plan, sex: Sex, band: Band, age: Size) {
-  require plan.of(sex).bands.has(band) and plan.of(sex).holds(band, age)
+  require plan.of(sex).bands.has(band) and plan.of(sex).holds(band.span(), age)
   claim if plan.of(sex).curves.on(age) returns limits {
     not is_over(band, limits, plan.study.settings.basis, plan.worst_size())
   }
@@ -91,7 +91,7 @@ pub proof fn no_age_misses_by_more(plan: Plan, sex: Sex, band: Band, age: Size) 
 // A miss that's given as a share of the range's width is one, however narrow the range. This
 // doesn't use `whole_of`, which the plan's own claims share.
 pub proof fn a_share_of_the_width_is_not_understated(plan: Plan, sex: Sex, band: Band, age: Size) {
-  require plan.of(sex).bands.has(band) and plan.of(sex).holds(band, age)
+  require plan.of(sex).bands.has(band) and plan.of(sex).holds(band.span(), age)
   require plan.study.settings.basis is :width
   claim if plan.of(sex).curves.on(age) returns limits {
     allowed = plan.worst_size() * (limits.upper - limits.lower)
@@ -200,16 +200,16 @@ pub proof fn a_remedy_does_what_it_says(study: Study, found: Remedy, chosen: Pla
 // No result is within the limits for an unknown sex, yet outside either sex's own at that age.
 pub proof fn an_unknown_sex_misses_no_flag(
   plan: Plan,
-  band: Band,
+  band: UnknownBand,
   sex: Sex,
   own: Band,
   age: Size,
   grains: Int,
 ) {
-  require unknown_bands(plan).has(band) and plan.holds(band, age)
-  require plan.of(sex).bands.has(own) and plan.of(sex).holds(own, age)
-  require band.lower < band.upper
-  require band.lower * grains_per_step <= grains <= band.upper * grains_per_step
+  require unknown_bands(plan).has(band) and plan.holds(band.span, age)
+  require plan.of(sex).bands.has(own) and plan.of(sex).holds(own.span(), age)
+  require band.range is some(range)
+    and range.lower * grains_per_step <= grains <= range.upper * grains_per_step
   claim own.lower * grains_per_step <= grains <= own.upper * grains_per_step
 }
 

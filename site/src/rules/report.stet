@@ -2,13 +2,13 @@
 import fields
 import ./age { is_words_for }
 import ./amount { write_percent, write_steps }
-import ./bands { Band, Steps }
+import ./bands { Span, Steps }
 import ./notes
 import ./plan { Plan }
 import ./points { Side }
 import ./sexes { Sex, Sexes }
 import ./slots { Slot, a_pin_starts_a_row, position_of, rows_follow_as_one, slot_at }
-import ./unknown { limits_of, unknown_bands, position_for_unknown }
+import ./unknown { UnknownBand, position_for_unknown, unknown_bands }
 
 // The oldest band has no `until` and no `last_day`.
 pub data Row {
@@ -59,7 +59,9 @@ pub fn all_rows(plan: Plan) -> List<Row> {
   extra = List.filled_by(own.size, i => unknown_row(plan, own[i], plan.bands_used() + i + 1))
 
   prove every day: Size {
-    every i in 0..extra.size { takes_unknown_sex(extra[i], day) == plan.holds(own[i], day) }
+    every i in 0..extra.size {
+      takes_unknown_sex(extra[i], day) == plan.holds(own[i].span, day)
+    }
   }
 
   counted + extra
@@ -92,7 +94,9 @@ fn counted_rows(plan: Plan) -> List<Row> {
     result[i].number == i + 1 and tells_of(result[i], slot_at(plan, i), plan)
   }
 
-  claim every i in 0..result.size { result[i].note == notes.note(plan, slot_at(plan, i)) }
+  claim every i in 0..result.size {
+    result[i].note == notes.note(plan, slot_at(plan, i).patients())
+  }
 
   // No row looks better or worse than the verdict allows.
   claim result.all(it => it.kind is :counted(_, _, true))
@@ -174,27 +178,27 @@ spec fn tells_of(row: Row, slot: Slot, plan: Plan) -> Bool {
     and sex == slot.sex
     and is_within == slot.follows(plan, plan.study.settings.tolerance.units)
     and shows_miss(row, slot.miss(plan))
-    and row.first_day == band.from
-    and row.last_day == plan.last_day_of(band)
-    and has_its_ages_in_words(row)
     and shows_limits(row, band.lower, band.upper, plan)
-    and row.is_pinned == plan.study.pins.has(row.first_day)
+    and tells_of_days(row, band.span(), plan)
 }
 
-spec fn tells_of_unknown(row: Row, band: Band, plan: Plan) -> Bool {
-  require band.from < band.to <= plan.female.days.size
+spec fn tells_of_unknown(row: Row, band: UnknownBand, plan: Plan) -> Bool {
+  require band.span.from < band.span.to <= plan.female.days.size
 
   row.kind is :unknown_sex
-    and row.first_day == band.from
-    and row.last_day == plan.last_day_of(band)
-    and has_its_ages_in_words(row)
-    and (if band.lower < band.upper {
-      shows_limits(row, band.lower, band.upper, plan)
-    } else {
-      row.limits is :flag_all
+    and (match band.range {
+      some(range) => shows_limits(row, range.lower, range.upper, plan)
+      none => row.limits is :flag_all
     })
-    and row.is_pinned == plan.study.pins.has(row.first_day)
+    and tells_of_days(row, band.span, plan)
     and row.note == notes.unknown_note(plan, band)
+}
+
+spec fn tells_of_days(row: Row, span: Span, plan: Plan) -> Bool {
+  row.first_day == span.from
+    and row.last_day == plan.last_day_of(span)
+    and has_its_ages_in_words(row)
+    and row.is_pinned == plan.study.pins.has(row.first_day)
 }
 
 // A row is "to under" the day after its last.
@@ -208,20 +212,20 @@ spec fn has_its_ages_in_words(row: Row) -> Bool {
 fn counted_row(plan: Plan, slot: Slot, number: Int) -> Row {
   proved require slot.is_in(plan)
   claim result.number == number and tells_of(result, slot, plan)
-  claim result.note == notes.note(plan, slot)
+  claim result.note == notes.note(plan, slot.patients())
 
   miss = slot.miss(plan)
   kind = Kind.counted(slot.sex, write_percent(miss), miss <= plan.study.settings.tolerance.units)
   limits = written(slot.band.lower, slot.band.upper, plan)
-  row(plan, slot.band, number, kind, limits, notes.note(plan, slot))
+  row(plan, slot.band.span(), number, kind, limits, notes.note(plan, slot.patients()))
 }
 
-fn unknown_row(plan: Plan, band: Band, number: Int) -> Row {
-  proved require band.from < band.to <= plan.female.days.size
+fn unknown_row(plan: Plan, band: UnknownBand, number: Int) -> Row {
+  proved require band.span.from < band.span.to <= plan.female.days.size
   claim result.number == number and tells_of_unknown(result, band, plan)
 
-  limits = limits_of(band).map(((lower, upper)) => written(lower, upper, plan)) else :flag_all
-  row(plan, band, number, :unknown_sex, limits, notes.unknown_note(plan, band))
+  limits = band.range.map(range => written(range.lower, range.upper, plan)) else :flag_all
+  row(plan, band.span, number, :unknown_sex, limits, notes.unknown_note(plan, band))
 }
 
 fn written(lower: Steps, upper: Steps, plan: Plan) -> Limits {
@@ -229,17 +233,17 @@ fn written(lower: Steps, upper: Steps, plan: Plan) -> Limits {
   :range(write_steps(lower, places), write_steps(upper, places))
 }
 
-fn row(plan: Plan, band: Band, number: Int, kind: Kind, limits: Limits, note: Str) -> Row {
-  last_day = plan.last_day_of(band)
+fn row(plan: Plan, span: Span, number: Int, kind: Kind, limits: Limits, note: Str) -> Row {
+  last_day = plan.last_day_of(span)
   Row {
     number,
     kind,
-    from: age.write(band.from),
+    from: age.write(span.from),
     until: last_day.map(day => age.write(day + 1)),
-    first_day: band.from,
+    first_day: span.from,
     last_day,
     limits,
-    is_pinned: plan.study.pins.any(pin => pin == band.from),
+    is_pinned: plan.study.pins.any(pin => pin == span.from),
     note,
   }
 }

@@ -1,11 +1,14 @@
 // The order of a plan's rows: the shared bands, then the female ones, and then the male.
 import ./age { Age }
 import ./bands { Band, follows, is_in_order, worst_of_band }
+import ./notes { Patients }
 import ./plan { Plan }
 import ./sexes { Sex, Sexes }
 
 // A row's band, and whom it's for.
 pub data Slot { sex: Sexes, band: Band }
+
+pub fn Slot.patients(self) -> Patients { Patients { sex: @sex, span: @band.span() } }
 
 pub fn slot_at(plan: Plan, position: Size) -> Slot {
   proved require position < plan.bands_used()
@@ -22,7 +25,8 @@ pub fn position_of(plan: Plan, sex: Sex, age: Size) -> Size {
   // For each sex, every age in whole days falls in exactly one row.
   claim result < plan.bands_used() and slot_at(plan, result).band == plan.of(sex).band_at(age)
   claim every i in 0..plan.bands_used() {
-    (slot_at(plan, i).sex.has(sex) and plan.holds(slot_at(plan, i).band, age)) == (i == result)
+    (slot_at(plan, i).sex.has(sex) and plan.holds(slot_at(plan, i).band.span(), age))
+      == (i == result)
   }
 
   row_of_band(plan, sex, plan.of(sex).position_of(age))

@@ -1,10 +1,9 @@
 import ./age { Age }
 import ./amount { Exact, to_grains }
 import ./helpers { point, points_of, steady_study, with_sexes, without_sexes }
-import ./notes
+import ./notes { Patients }
 import ./points { Point }
-import ./sexes { Sex }
-import ./slots { Slot }
+import ./sexes { Sex, Sexes }
 import ./study { BandCount, Settings, Study }
 
 fn read_back(plan: Plan, separator: csv.Separator) -> List<List<Text>> {
@@ -99,8 +98,8 @@ test "whoever types the text in gets the bands back, whatever the test is called
       expect grains_in(lower, settings) == band.lower * 1000
       expect grains_in(upper, settings) == band.upper * 1000
       expect (pinned == "yes") == study.pins.any(pin => pin == band.from)
-      expect note
-        == notes.note(plan, Slot { sex: if i < plan.shared { :both } else { sex.alone }, band })
+      whose = if i < plan.shared { Sexes.both } else { sex.alone }
+      expect note == notes.note(plan, Patients { sex: whose, span: band.span() })
       next_day = last_day.to_int().map(day => day + 1)
     }
 

@@ -2,7 +2,7 @@
 import ./age { Age }
 import ./amount { grains_per_step }
 import ./bands {
-  Band, Day, Edge, Miss, Target, all_follow, has_every_day, is_miss_of, is_table, worst_of,
+  Band, Day, Edge, Miss, Span, Target, all_follow, has_every_day, is_miss_of, is_table, worst_of,
 }
 import ./curves { Curves, Interval }
 import ./points { Side }
@@ -123,20 +123,20 @@ fn edge_on(study: Study, day: Age) -> Edge {
 }
 
 // The last day of a band. The oldest band has none, so that no age is left without limits.
-pub fn Track.last_day_of(self, band: Band) -> Int? {
-  if band.to == @days.size { none } else { band.to - 1 }
+pub fn Track.last_day_of(self, span: Span) -> Int? {
+  if span.to == @days.size { none } else { span.to - 1 }
 }
 
 // Whether an age is from a band's first day to its last, as the table gives them.
-pub spec fn Track.holds(self, band: Band, age: Int) -> Bool {
-  band.from <= age and (@last_day_of(band) is not some(last) or age <= last)
+pub spec fn Track.holds(self, span: Span, age: Int) -> Bool {
+  span.from <= age and (@last_day_of(span) is not some(last) or age <= last)
 }
 
 // The position of the band that an age is in.
 pub fn Track.position_of(self, age: Size) -> Size {
   // Every age in whole days falls in exactly one band.
   claim result < @bands.size
-  claim every i in 0..@bands.size { @holds(@bands[i], age) == (i == result) }
+  claim every i in 0..@bands.size { @holds(@bands[i].span(), age) == (i == result) }
 
   prove every later in 0..@bands.size {
     every earlier in 0..later { @bands[earlier].to <= @bands[later].from }

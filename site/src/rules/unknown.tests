@@ -18,7 +18,7 @@ fn ticked(study: Study) -> Study {
 
 fn unknown_rows(study: Study) -> List<Row> {
   unknown_bands(Plan(ticked(study)))
-    .map(band => (Int(band.from), limits_of(band).map(it => (Int(it.0), Int(it.1)))))
+    .map(band => (Int(band.span.from), band.range.map(it => (Int(it.lower), Int(it.upper)))))
 }
 
 test "a band starts at each edge of either sex that changes a limit" {

@@ -4,7 +4,7 @@ import ./amount { write_grains, write_percent, write_steps }
 import ./flags { Disagreement, Flag, disagreements, interval_of }
 import ./plan { Plan }
 import ./study { Refusal, Settings, Study }
-import ./unknown { limits_of, unknown_bands }
+import ./unknown { unknown_bands }
 
 pub table explain(refusal: Refusal) -> Text {
   :no_values              => "There are no reference values to fit the curves to."
@@ -50,9 +50,9 @@ pub fn unknown_count(plan: Plan) -> Text? {
 }
 
 pub fn unknown_warning(plan: Plan) -> Text? {
-  claim (result is none) == every band in unknown_bands(plan) { band.lower < band.upper }
+  claim (result is none) == every band in unknown_bands(plan) { band.range is not none }
 
-  count = unknown_bands(plan).count(band => limits_of(band) is none)
+  count = unknown_bands(plan).count(band => band.range is none)
   if count == 0 { return none }
   "The female and male limits leave no range in common at some ages, so {count.with_noun("Unknown row flags", "Unknown rows flag")} every result."
 }
