@@ -16,11 +16,11 @@ import ../rules/sexes { Sexes }
 import ../rules/sheet
 import ../rules/strays
 
-// The cursor and the ticks go by `id`, and `name` is for the checkbox. `saved` is the value that
-// the row was made from. The other texts are its cells, which an edit changes.
+// The cursor and the ticks go by `id`, and `name` is for the checkbox. `spot` is where the value is
+// saved, whatever has been typed since. The other texts are the cells.
 data Row {
   id: Text,
-  saved: Point,
+  spot: Spot,
   name: Text,
   age: Text,
   sex: Text,
@@ -34,7 +34,7 @@ Row is fields.Fields
 fn row_of(value: Point, id: Str) -> Row {
   Row {
     id,
-    saved: value,
+    spot: Spot.of(value),
     name: age.write(value.age) + if value.sex is :both { "" } else { ", {value.sex.name}" },
     age: age.write(value.age),
     sex: value.sex.label,
@@ -45,11 +45,15 @@ fn row_of(value: Point, id: Str) -> Row {
 }
 
 // A cell's editor keeps the row that it was opened with, though another tab may change that value.
-fn is_stale(row: Row) -> Bool { not desk.settled.references.list.has(row.saved) }
+fn is_stale(row: Row) -> Bool {
+  value = desk.settled.references.at(row.spot.age, sex: row.spot.sex) else return true
+  now = row_of(value, row.id)
+  (now.sex, now.lower, now.upper) != (row.sex, row.lower, row.upper)
+}
 
 fn values_without(rows: [Row]) -> Points {
   var values = copy desk.settled.references
-  for row in rows { values.remove(row.saved.age, row.saved.sex) }
+  for row in rows { values.remove(row.spot.age, row.spot.sex) }
   values
 }
 
@@ -59,16 +63,16 @@ fn read_cells(rows: [Row]) -> (Points, Moves) {
   for row in rows {
     value = sheet.read_point(row.age, sheet.read_sex(row.sex), row.lower, row.upper)
     sheet.add_value(edit values, value)
-    moves.values.push(Move { from: Spot.of(row.saved), to: Spot.of(value) })
+    moves.values.push(Move { from: row.spot, to: Spot.of(value) })
   }
 
   (values, moves)
 }
 
 // A paste may change several rows. If any of them is wrong, none is changed.
-fn save(rows: [Row]) {
-  if rows.any(is_stale) { return desk.refuse(:changed_elsewhere) }
-  (values, moves) = read_cells(rows) catch mistake {
+fn save(edits: [grid.Edit<Row>]) {
+  if edits.any(it => is_stale(it.before)) { return desk.refuse(:changed_elsewhere) }
+  (values, moves) = read_cells(edits.map(it => it.after)) catch mistake {
     toasts.show(mistake.message, kind: :warning)
     return
   }
@@ -91,11 +95,8 @@ pub view ReferenceTable() {
   live listed = desk.settled.references.list.map(value => (value, desk.value_ids.of(value).text()))
   live rows = @listed.map(((value, id)) => row_of(value, id))
   live table = data_table.table(@rows, row => row.id, columns, is_paged: false, selectable: true)
-  live cursor = grid.cursor(
-    @table,
-    can_edit: (_, field) => field != "distance",
-    on.edit: save(value.map(change => change.after)),
-  )
+  live cursor =
+    grid.cursor(@table, can_edit: (_, field) => field != "distance", on.edit: save(value))
   live fitted = curves.fit(desk.settled.references)
 
   // The cell that was pressed, if that press ended an edit. The edit may have put another row under

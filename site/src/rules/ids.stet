@@ -1,11 +1,14 @@
 // Which value is which, or which pair of handles. A place in a list won't say, and nor will an age,
 // since an edit can change both. Ids last only as long as the tab, and aren't saved.
+import fields
 import ./age { Age }
 import ./points { Point, Points }
 import ./sexes { Sexes }
 
 // No two of a study's values are at the same spot, and no two of its handles.
 pub data Spot { age: Age, sex: Sexes }
+
+pub Spot is fields.Fields
 
 pub fn Spot.of(point: Point) -> Spot { Spot { age: point.age, sex: point.sex } }
 

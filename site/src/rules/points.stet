@@ -1,6 +1,5 @@
 // A lower and an upper limit at each of several ages, for one sex or both. The reference values are
 // kept like this, and so are the handles that shape the curves.
-import fields
 import json { Json }
 import ./age { Age }
 import ./amount { Amount }
@@ -20,7 +19,6 @@ pub type Point {
   claim @lower < @upper
 
 pub Point is Json
-pub Point is fields.Fields
 
 pub fn Point.of(age: Age, lower: Amount, upper: Amount, sex: Sexes = :both) -> Point? {
   claim (result is none) == (lower >= upper)
