@@ -111,7 +111,7 @@ fn moves_of(adjustment: Adjustment) -> Moves {
 }
 
 fn previewed(study: Study, adjustment: Adjustment) -> Study {
-  claim result.keeps_pins_of(study)
+  claim result.keeps_pins_and_parting_of(study)
 
   var next = study
   apply(edit next, adjustment) catch _ { return study }
@@ -133,7 +133,7 @@ pub fn refuse(refusal: Refusal) { toasts.show(wording.explain(refusal), kind: :w
 // Each handler that passes a change to `change` has to prove this, including any that's added
 // later.
 fn keep(next: Study, moves: Moves) {
-  proved require next.keeps_pins_of(@settled)
+  proved require next.keeps_pins_and_parting_of(@settled)
 
   settle(next, moves: moves)
 }

@@ -5,7 +5,7 @@
 import ./bands { Band, Day, all_follow, is_in_order, is_table, is_table_to, largest_miss }
 import ./room { pins_in }
 import ./search { best_table, fewest_bands, meets }
-import ./stretches { can_be_shared, own_bands, shared_bands, starts_sooner }
+import ./shared_and_own { can_be_shared, own_bands, shared_bands, starts_sooner }
 import ./tables { Goal, Table, end_of, is_reached }
 
 // A table takes some of the first shared bands, and then the rest of each sex's own.

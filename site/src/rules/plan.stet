@@ -1,6 +1,6 @@
 // The table of bands for a study.
 import ./bands { Day, Miss, Span, all_follow, has_a_day_for_each_band }
-import ./layout { tidy_table }
+import ./tidy_sexes { tidy_table }
 import ./parting { choose, fewest_rows }
 import ./room { counts_pins }
 import ./sexes { Sex, Sexes }

@@ -142,7 +142,7 @@ proof fn misses_or_meets(plan: Plan, rival: Table, tenths: Int) {
   allowed_is_a_table(plan.study, plan.female.days, rival.female)
   allowed_is_a_table(plan.study, plan.male.days, rival.male)
   misses_or_follows(plan.female, rival.female, tenths)
-  misses_or_follows(plan.male, rival.male, tenths)  // And likewise for males.
+  misses_or_follows(plan.male, rival.male, tenths)
 }
 
 proof fn misses_or_follows(track: Track, bands: [Band], tenths: Int) {

@@ -175,8 +175,7 @@ pub fn Study.last_day(self) -> Age {
   max(max(@handles.oldest(), @references.oldest()), max(oldest_edge, 30))
 }
 
-// A fixed parting is kept as a pin is.
-pub spec fn Study.keeps_pins_of(self, earlier: Study) -> Bool {
+pub spec fn Study.keeps_pins_and_parting_of(self, earlier: Study) -> Bool {
   @parting == earlier.parting and every pin in earlier.pins { @pins.has(pin) }
 }
 

@@ -39,26 +39,26 @@ fn propose(goal: Goal, choice: Choice, most_rows: Size) -> Table? {
   claim terminates
   claim never panics
 
-  layout = Layout { size: goal.female.size, parting: choice.table.parting() }
-  days = layout.days(goal)
+  lineup = Lineup { size: goal.female.size, parting: choice.table.parting() }
+  days = lineup.days(goal)
   bands = try fewest_bands(days, choice.worst, most_rows)
-  layout.table(tidy(days, Best { bands, worst: choice.worst }, most_rows))
+  lineup.table(tidy(days, Best { bands, worst: choice.worst }, most_rows))
 }
 
 // Each shared day comes twice, once for each sex, with no edge between them. Then come the female
 // days from the parting on, and then the male ones.
-data Layout { size: Size, parting: Size } where parting <= size
+data Lineup { size: Size, parting: Size } where parting <= size
 
-fn Layout.female_start(self) -> Int { 2 * @parting }
+fn Lineup.female_start(self) -> Int { 2 * @parting }
 
-fn Layout.male_start(self) -> Int { @parting + @size }
+fn Lineup.male_start(self) -> Int { @parting + @size }
 
-fn Layout.day_at(self, position: Size) -> Size {
+fn Lineup.day_at(self, position: Size) -> Size {
   if position < @female_start() { return position / 2 }
   position - if position < @male_start() { @parting } else { @size }
 }
 
-fn Layout.days(self, goal: Goal) -> List<Day> {
+fn Lineup.days(self, goal: Goal) -> List<Day> {
   List.filled_by(2 * @size, position => {
     day = @day_at(position)
     if position < @female_start() {
@@ -70,7 +70,7 @@ fn Layout.days(self, goal: Goal) -> List<Day> {
   })
 }
 
-fn Layout.table(self, rows: [Band]) -> Table {
+fn Lineup.table(self, rows: [Band]) -> Table {
   var table = Table { female: [], male: [], shared: 0 }
   for row in rows {
     band = Band { ..row, from: @day_at(row.from), to: @day_at(row.to - 1) + 1 }
