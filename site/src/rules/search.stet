@@ -7,7 +7,7 @@ import ./bands {
   largest_miss,
 }
 import ./room { has_room, pins_in }
-import ./windows { Window }
+import ./windows { Leeway }
 
 pub spec fn meets(days: [Day], bands: [Band], tolerance: Int) -> Bool {
   is_table(days, bands) and all_follow(days, bands, tolerance)
@@ -20,16 +20,21 @@ pub spec fn is_out_of_reach(days: [Day], most_bands: Int, tolerance: Int) -> Boo
   }
 }
 
-// The longest band that starts on this day and meets the tolerance.
-pub fn longest_band(days: [Day], from: Size, tolerance: Size) -> Band? {
+spec fn is_fit(days: [Day], also: [Day]?, band: Band, tolerance: Int) -> Bool {
+  is_band(days, band)
+    and follows(days, band, tolerance)
+    and (also is not some(others) or follows(others, band, tolerance))
+}
+
+// The longest band that starts on this day and meets the tolerance. For a band that the sexes
+// share, `also` has the other sex's days.
+pub fn longest_band(days: [Day], from: Size, tolerance: Size, also: [Day]? = none) -> Band? {
+  proved require also is not some(others) or others.size == days.size
   claim terminates
   claim never panics
-  claim if result is some(band) {
-    band.from == from and is_band(days, band) and follows(days, band, tolerance)
-  }
-
+  claim if result is some(band) { band.from == from and is_fit(days, also, band, tolerance) }
   claim every rival: Band {
-    if rival.from <= from < rival.to and is_band(days, rival) and follows(days, rival, tolerance) {
+    if rival.from <= from < rival.to and is_fit(days, also, rival, tolerance) {
       result is some(band) and band.to >= rival.to
     }
   }
@@ -39,17 +44,25 @@ pub fn longest_band(days: [Day], from: Size, tolerance: Size) -> Band? {
   }
 
   var longest: Band? = none
-  var lower = Window {}, upper = Window {}
+  var leeway = Leeway {}
   for day in from..days.size {
     invariant every earlier in from + 1..day { days[earlier].edge is not :pinned }
     invariant every limit: Steps {
-      lower.has(limit) == every done in from..day { is_close(limit, days[done].lower, tolerance) }
+      leeway.lower.has(limit) == every done in from..day {
+        is_close(limit, days[done].lower, tolerance)
+          and (also is not some(others) or is_close(limit, others[done].lower, tolerance))
+      }
     }
 
     invariant every limit: Steps {
-      upper.has(limit) == every done in from..day { is_close(limit, days[done].upper, tolerance) }
+      leeway.upper.has(limit) == every done in from..day {
+        is_close(limit, days[done].upper, tolerance)
+          and (also is not some(others) or is_close(limit, others[done].upper, tolerance))
+      }
     }
 
+    invariant tolerance < largest_miss or leeway == Leeway {}
+    invariant if longest is some(band) { band.from == from and is_fit(days, also, band, tolerance) }
     invariant every end in from + 1..=day {
       if end == days.size or days[end].edge is not :barred {
         longest is some(band) and band.to >= end
@@ -57,11 +70,11 @@ pub fn longest_band(days: [Day], from: Size, tolerance: Size) -> Band? {
     }
 
     if day > from and days[day].edge is :pinned { break }
-    lower.narrow(days[day].lower, tolerance)
-    upper.narrow(days[day].upper, tolerance)
-    if lower.is_empty() or upper.is_empty() or lower.least >= upper.most { break }
+    leeway.narrow(days[day], tolerance)
+    if also is some(others) { leeway.narrow(others[day], tolerance) }
+    if leeway.is_empty() { break }
     if day + 1 == days.size or days[day + 1].edge is not :barred {
-      longest = Band { from, to: day + 1, lower: lower.least, upper: upper.most }
+      longest = leeway.band(from, day + 1)
     }
   }
 

@@ -6,79 +6,14 @@ import ./bands {
   Band, Day, Steps, all_follow, follows, has_day_before, has_every_day, is_band, is_close,
   is_table_to,
 }
-import ./search { meets }
+import ./search { longest_band, meets }
 import ./tables { Goal, Table, end_of }
-import ./windows { Window }
-
-// The limits that one band could have, and still follow each day that it has been given.
-data Leeway { lower: Window = Window {}, upper: Window = Window {} }
-
-fn Leeway.narrow(edit self, day: Day, tolerance: Size) {
-  @lower.narrow(day.lower, tolerance)
-  @upper.narrow(day.upper, tolerance)
-}
-
-fn Leeway.is_empty(self) -> Bool {
-  @lower.is_empty() or @upper.is_empty() or @lower.least >= @upper.most
-}
+import ./windows { Leeway }
 
 spec fn is_shared_band(goal: Goal, band: Band, tolerance: Int) -> Bool {
   is_band(goal.female, band)
     and follows(goal.female, band, tolerance)
     and follows(goal.male, band, tolerance)
-}
-
-// The longest band that starts on this day and meets the tolerance for both sexes.
-fn longest_shared(goal: Goal, from: Size, tolerance: Size) -> Band? {
-  proved require goal.is_sound()
-  claim terminates
-  claim never panics
-  claim if result is some(band) { band.from == from and is_shared_band(goal, band, tolerance) }
-  claim every rival: Band {
-    if rival.from <= from < rival.to and is_shared_band(goal, rival, tolerance) {
-      result is some(band) and band.to >= rival.to
-    }
-  }
-
-  (female, male) = (goal.female, goal.male)
-  var longest: Band? = none
-  var leeway = Leeway {}
-  for day in from..female.size {
-    invariant every earlier in from + 1..day { female[earlier].edge is not :pinned }
-    invariant every limit: Steps {
-      leeway.lower.has(limit) == every done in from..day {
-        is_close(limit, female[done].lower, tolerance)
-          and is_close(limit, male[done].lower, tolerance)
-      }
-    }
-
-    invariant every limit: Steps {
-      leeway.upper.has(limit) == every done in from..day {
-        is_close(limit, female[done].upper, tolerance)
-          and is_close(limit, male[done].upper, tolerance)
-      }
-    }
-
-    invariant if longest is some(band) {
-      band.from == from and is_shared_band(goal, band, tolerance)
-    }
-
-    invariant every end in from + 1..=day {
-      if end == female.size or female[end].edge is not :barred {
-        longest is some(band) and band.to >= end
-      }
-    }
-
-    if day > from and female[day].edge is :pinned { break }
-    leeway.narrow(female[day], tolerance)
-    leeway.narrow(male[day], tolerance)
-    if leeway.is_empty() { break }
-    if day + 1 == female.size or female[day + 1].edge is not :barred {
-      longest = Band { from, to: day + 1, lower: leeway.lower.least, upper: leeway.upper.most }
-    }
-  }
-
-  longest
 }
 
 // The bands follow one another from birth, and meet the tolerance for both sexes.
@@ -129,7 +64,7 @@ pub fn shared_bands(goal: Goal, tolerance: Size, most_bands: Size) -> List<Band>
       has_day_before(goal.female, rival.female, rival.shared, from)
     }
 
-    band = longest_shared(goal, from, tolerance) else break
+    band = longest_band(goal.female, from, tolerance, also: goal.male) else break
     from = band.to
     bands.push(band)
   }
@@ -141,7 +76,8 @@ spec fn is_own_band(days: [Day], band: Band, tolerance: Int) -> Bool {
   may_start(days, band.from) and is_band(days, band) and follows(days, band, tolerance)
 }
 
-// The longest band that ends before this day and meets the tolerance.
+// The longest band that ends before this day and meets the tolerance. It mirrors `longest_band`,
+// but a band's edges and pins are on its first day, so going backward tests other days for them.
 fn longest_before(days: [Day], to: Size, tolerance: Size) -> Band? {
   proved require may_start(days, to)
   claim terminates
@@ -177,9 +113,7 @@ fn longest_before(days: [Day], to: Size, tolerance: Size) -> Band? {
     if day + 1 < to and days[day + 1].edge is :pinned { break }
     leeway.narrow(days[day], tolerance)
     if leeway.is_empty() { break }
-    if day == 0 or days[day].edge is not :barred {
-      longest = Band { from: day, to, lower: leeway.lower.least, upper: leeway.upper.most }
-    }
+    if day == 0 or days[day].edge is not :barred { longest = leeway.band(day, to) }
   }
 
   longest

@@ -1,6 +1,6 @@
 // The limits that a band could have, and still be close enough to a curve.
 import ./amount { grains_per_step }
-import ./bands { Steps, Target, is_close, largest_steps }
+import ./bands { Band, Day, Steps, Target, is_close, largest_steps }
 
 // It's empty if `least` is above `most`.
 pub data Window { least: Int = -largest_steps, most: Int = largest_steps }
@@ -27,4 +27,21 @@ pub fn Window.narrow(edit self, target: Target, tolerance: Size) {
   if (@most * grains_per_step - target.value) * 1000 > allowance {
     @most = (target.value + allowance / 1000).floor_div(grains_per_step)
   }
+}
+
+// The limits that one band could have, and still follow each day that it has been given.
+pub data Leeway { lower: Window = Window {}, upper: Window = Window {} }
+
+pub fn Leeway.narrow(edit self, day: Day, tolerance: Size) {
+  @lower.narrow(day.lower, tolerance)
+  @upper.narrow(day.upper, tolerance)
+}
+
+pub fn Leeway.is_empty(self) -> Bool {
+  @lower.is_empty() or @upper.is_empty() or @lower.least >= @upper.most
+}
+
+// The widest band that it allows.
+pub fn Leeway.band(self, from: Size, to: Size) -> Band {
+  Band { from, to, lower: @lower.least, upper: @upper.most }
 }
