@@ -3,6 +3,7 @@
 // Parting later never gives a sex more bands of its own. So for any one tolerance, the only days
 // worth trying are birth and the ends of the longest shared bands.
 import ./bands { Band, Day, all_follow, is_in_order, is_table, is_table_to, largest_miss }
+import ./bracket { Bracket }
 import ./room { pins_in }
 import ./search { best_table, fewest_bands, meets }
 import ./shared_and_own { can_be_shared, own_bands, shared_bands, starts_sooner }
@@ -192,26 +193,22 @@ pub fn choose(goal: Goal, most_rows: Size) -> Choice {
     return Choice { table: Table.never_parted(best.bands), worst: best.worst }
   }
 
-  var choice = Choice { table: coarsest(goal), worst: largest_miss + 1 }, too_tight = -1
-  while too_tight + 1 < choice.worst {
-    invariant choice.table.rows() <= most_rows
-    invariant goal.is_met_by(choice.table, min(choice.worst, largest_miss))
-    invariant choice.worst > largest_miss
-      or goal.parts_by(choice.table.parting(), most_rows, choice.worst)
+  var bracket = Bracket {}, best = coarsest(goal)
+  while bracket.is_open() {
+    invariant bracket.is_sound() and goal.is_out_of_reach(most_rows, bracket.too_tight)
+    invariant best.rows() <= most_rows and goal.is_met_by(best, min(bracket.enough, largest_miss))
+    invariant bracket.enough > largest_miss
+      or goal.parts_by(best.parting(), most_rows, bracket.enough)
+    decreases bracket.enough - bracket.too_tight
 
-    // The answer is always above `too_tight`, and no greater than the best so far.
-    invariant -1 <= too_tight < choice.worst <= largest_miss + 1
-    invariant goal.is_out_of_reach(most_rows, too_tight)
-
-    // This doubles the tolerance until some table meets it, and then halves the gap.
-    tolerance = min(2 * too_tight + 130, (too_tight + choice.worst) / 2)
+    tolerance = bracket.next()
     match latest_parted(goal, tolerance, most_rows) {
-      some(table) => choice = Choice { table, worst: tolerance }
-      none => too_tight = tolerance
+      some(table) => (best, bracket.enough) = (table, tolerance)
+      none => bracket.too_tight = tolerance
     }
   }
 
-  choice
+  Choice { table: best, worst: bracket.enough }
 }
 
 // A table with no edges but the pinned ones. Its limits are no use, but show that there is one.

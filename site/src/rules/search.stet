@@ -6,6 +6,7 @@ import ./bands {
   Band, Day, Steps, all_follow, follows, has_every_day, is_band, is_close, is_table, is_table_to,
   largest_miss,
 }
+import ./bracket { Bracket }
 import ./room { has_room, pins_in }
 import ./windows { Leeway }
 
@@ -143,40 +144,25 @@ pub fn best_table(days: [Day], most_bands: Size) -> Best {
   claim result.bands.size <= most_bands and meets(days, result.bands, result.worst)
   claim is_out_of_reach(days, most_bands, result.worst - 1)
 
-  var best = first_table(days, most_bands), too_tight = -1
-  while too_tight + 1 < best.worst {
-    invariant best.bands.size <= most_bands and meets(days, best.bands, best.worst)
+  var bracket = Bracket {}, best = List<Band>()
+  while bracket.is_open() {
+    invariant bracket.is_sound() and is_out_of_reach(days, most_bands, bracket.too_tight)
 
-    // The answer is always above `too_tight`, and no greater than the best so far.
-    invariant -1 <= too_tight < best.worst and is_out_of_reach(days, most_bands, too_tight)
+    // Some table meets the largest miss, so the bracket can't close until one has been found.
+    invariant if bracket.enough > largest_miss {
+      bracket.too_tight < largest_miss
+    } else {
+      best.size <= most_bands and meets(days, best, bracket.enough)
+    }
 
-    tolerance = (too_tight + best.worst) / 2
+    decreases bracket.enough - bracket.too_tight
+
+    tolerance = bracket.next()
     match fewest_bands(days, tolerance, most_bands) {
-      some(bands) => best = Best { bands, worst: tolerance }
-      none => too_tight = tolerance
+      some(bands) => (best, bracket.enough) = (bands, tolerance)
+      none => bracket.too_tight = tolerance
     }
   }
 
-  best
-}
-
-// Doubles the tolerance until some table meets it.
-fn first_table(days: [Day], most_bands: Size) -> Best {
-  proved require has_room(days, most_bands)
-  claim terminates
-  claim never panics
-  claim result.bands.size <= most_bands and meets(days, result.bands, result.worst)
-
-  var tolerance: Size = 128
-  loop {
-    // Any table meets the largest miss, so the doubling stops once it gets there.
-    invariant 0 < tolerance < 2 * largest_miss
-    decreases 2 * largest_miss - tolerance
-
-    if fewest_bands(days, tolerance, most_bands) is some(bands) {
-      return Best { bands, worst: tolerance }
-    }
-
-    tolerance *= 2
-  }
+  Best { bands: best, worst: bracket.enough }
 }

@@ -38,6 +38,8 @@ fn propose(days: [Day], best: Best, most_bands: Size) -> List<Band> {
 
 // The worst miss may be in a stretch that no edge can divide, such as one year of a growth spurt.
 // This gives each such stretch its own band, and holds the rest to as tight a tolerance as it can.
+// Like `closest_limit`, it starts from a tolerance that's enough, so it needs no `Bracket`'s
+// doubling.
 fn tightened(days: [Day], best: Best, most_bands: Size) -> List<Band> {
   proved require is_table(days, best.bands)
   claim terminates
