@@ -5,7 +5,7 @@
 import ./bands { Band, Day, all_follow, is_in_order, is_table, is_table_to, largest_miss }
 import ./bracket { Bracket }
 import ./room { pins_in }
-import ./search { best_table, fewest_bands, meets }
+import ./search { fewest_bands, meets }
 import ./shared_and_own { can_be_shared, own_bands, shared_bands, starts_sooner }
 import ./tables { Goal, Table, end_of, is_reached }
 
@@ -23,6 +23,13 @@ fn pieces_for(goal: Goal, tolerance: Size, most_rows: Size) -> Pieces? {
     if rival.rows() <= most_rows and goal.is_met_by(rival, tolerance) {
       result is some(pieces) and pieces.are_as_good_as(goal, rival)
     }
+  }
+
+  // Without sexes, one search does the work of these three.
+  if not goal.has_sexes {
+    bands = try fewest_bands(goal.female, tolerance, most_rows)
+    proof ends_in_turn(goal.female, bands)
+    return Pieces { shared: bands, female: bands, male: bands }
   }
 
   female = try own_bands(goal.female, tolerance, most_rows)
@@ -76,6 +83,13 @@ fn ended_by(bands: [Band], day: Size) -> Size {
   bands.partition_point(band => band.to <= day)
 }
 
+proof fn ends_in_turn(days: [Day], bands: [Band]) {
+  require is_table(days, bands)
+  claim every count in 0..=bands.size { ended_by(bands, end_of(bands, count)) == count }
+
+  is_in_order(days, bands, days.size)
+}
+
 fn Pieces.table_sharing(self, goal: Goal, count: Size, tolerance: Size) -> Table {
   proved require goal.is_sound() and @meet(goal, tolerance)
   proved require count <= @shared.size and @rows_sharing(goal, count) is not none
@@ -119,12 +133,6 @@ pub fn fewest_rows(goal: Goal, tolerance: Size, most_rows: Size) -> Size? {
   }
 
   claim if result is none { goal.is_out_of_reach(most_rows, tolerance) }
-
-  if not goal.has_sexes {
-    bands = try fewest_bands(goal.female, tolerance, most_rows)
-    proof is_reached(goal, Table.never_parted(bands), bands.size, tolerance)
-    return bands.size
-  }
 
   pieces = try pieces_for(goal, tolerance, most_rows)
   var fewest: (Size, Int)? = none
@@ -187,11 +195,6 @@ pub fn choose(goal: Goal, most_rows: Size) -> Choice {
   claim result.table.rows() <= most_rows and goal.is_met_by(result.table, result.worst)
   claim goal.is_out_of_reach(most_rows, result.worst - 1)
   claim goal.parts_by(result.table.parting(), most_rows, result.worst)
-
-  if not goal.has_sexes {
-    best = best_table(goal.female, most_rows)
-    return Choice { table: Table.never_parted(best.bands), worst: best.worst }
-  }
 
   var bracket = Bracket {}, best = coarsest(goal)
   while bracket.is_open() {

@@ -93,6 +93,9 @@ pub fn fewest_bands(days: [Day], tolerance: Size, most_bands: Size) -> List<Band
   }
 
   claim if result is none { is_out_of_reach(days, most_bands, tolerance) }
+  claim every rival: List<Band> {
+    if result is some(bands) and meets(days, rival, tolerance) { is_behind(rival, bands) }
+  }
 
   // With a wide enough tolerance, only a pin ends a band.
   claim if tolerance >= largest_miss and has_room(days, most_bands) { result is not none }
@@ -109,7 +112,7 @@ pub fn fewest_bands(days: [Day], tolerance: Size, most_bands: Size) -> List<Band
 
     // No table that meets the tolerance gets further with the same number of bands.
     invariant every rival: List<Band> {
-      if meets(days, rival, tolerance) { is_behind(rival, bands.size, from) }
+      if meets(days, rival, tolerance) { is_behind(rival, bands) }
     }
 
     // Any rival has a band for this day, so if none can be found, there's no rival either.
@@ -128,9 +131,9 @@ pub fn fewest_bands(days: [Day], tolerance: Size, most_bands: Size) -> List<Band
   bands
 }
 
-// The rival has at least `count` bands, and that many of them get no further than `day`.
-spec fn is_behind(rival: [Band], count: Int, day: Int) -> Bool {
-  count == 0 or (0 < count <= rival.size and rival[count - 1].to <= day)
+// The rival has at least as many bands, and none of them ends later than its counterpart.
+pub spec fn is_behind(rival: [Band], bands: [Band]) -> Bool {
+  bands.size <= rival.size and every i in 0..bands.size { rival[i].to <= bands[i].to }
 }
 
 // A table whose worst miss is `worst`, which no table of so few bands can beat.

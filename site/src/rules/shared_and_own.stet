@@ -23,7 +23,8 @@ pub spec fn can_be_shared(goal: Goal, bands: [Band], tolerance: Int) -> Bool {
     and all_follow(goal.male, bands, tolerance)
 }
 
-// The bands that the sexes could share, as far as they go.
+// The bands that the sexes could share, as far as they go. Unlike `fewest_bands`, this may stop
+// short of the last day, and its rivals are tables that part.
 pub fn shared_bands(goal: Goal, tolerance: Size, most_bands: Size) -> List<Band> {
   proved require goal.is_sound()
   claim terminates

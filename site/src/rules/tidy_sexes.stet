@@ -17,6 +17,7 @@ pub fn tidy_table(goal: Goal, choice: Choice, most_rows: Size) -> Table {
   claim result.parting() >= choice.table.parting()
   claim goal.has_sexes or result.shared == result.rows()
 
+  // A lineup would have each of these days twice, and take twice as long to give the same bands.
   if not goal.has_sexes {
     best = Best { bands: choice.table.female, worst: choice.worst }
     return Table.never_parted(tidy(goal.female, best, most_rows))
