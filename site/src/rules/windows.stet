@@ -29,19 +29,21 @@ pub fn Window.narrow(edit self, target: Target, tolerance: Size) {
   }
 }
 
-// The limits that one band could have, and still follow each day that it has been given.
+// The limits that one band could have, and still follow each day that it has been given. Its
+// methods are inline, since the search calls them for every day, and is up to a tenth slower
+// otherwise.
 pub data Leeway { lower: Window = Window {}, upper: Window = Window {} }
 
-pub fn Leeway.narrow(edit self, day: Day, tolerance: Size) {
+pub inline fn Leeway.narrow(edit self, day: Day, tolerance: Size) {
   @lower.narrow(day.lower, tolerance)
   @upper.narrow(day.upper, tolerance)
 }
 
-pub fn Leeway.is_empty(self) -> Bool {
+pub inline fn Leeway.is_empty(self) -> Bool {
   @lower.is_empty() or @upper.is_empty() or @lower.least >= @upper.most
 }
 
 // The widest band that it allows.
-pub fn Leeway.band(self, from: Size, to: Size) -> Band {
+pub inline fn Leeway.band(self, from: Size, to: Size) -> Band {
   Band { from, to, lower: @lower.least, upper: @upper.most }
 }
