@@ -54,6 +54,8 @@ test "pasted rows lead to a verdict and an exported table" {
     "Example,4,9 y and over,Male,3287,,22,36,U/L,29.8%,no,no,Nothing describes ages past 12 y.",
     "Example,5,9 y and over,Unknown,3287,,22,29,U/L,,,no,Nothing describes ages past 12 y.",
   ]
+  tab.click("Use these")
+  expect tab.is_visible("Within the 10% tolerance")
 }
 
 test "the page fits a phone" {
