@@ -31,7 +31,11 @@ pub data Band { from: Size, to: Size, lower: Steps, upper: Steps }
 // The days of a row, whether or not it has limits.
 pub data Span { from: Size, to: Size }
 
-pub fn Band.span(self) -> Span { Span { from: @from, to: @to } }
+pub fn Band.span(self) -> Span {
+  claim result.from == @from and result.to == @to
+
+  Span { from: @from, to: @to }
+}
 
 pub fn Band.limit(self, side: Side) -> Steps {
   if side is :lower { @lower } else { @upper }

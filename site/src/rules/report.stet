@@ -113,6 +113,10 @@ fn counted_rows(plan: Plan) -> List<Row> {
   all = List.filled_by(plan.bands_used(), i => counted_row(plan, slot_at(plan, i), i + 1))
   prove all.size == plan.bands_used()
   prove every i in 0..all.size {
+    slot_at(plan, i).band.from < slot_at(plan, i).band.to <= plan.female.days.size
+  }
+
+  prove every i in 0..all.size {
     all[i].number == i + 1 and tells_of(all[i], slot_at(plan, i), plan)
   }
 

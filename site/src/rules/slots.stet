@@ -8,7 +8,11 @@ import ./sexes { Sex, Sexes }
 // A row's band, and whom it's for.
 pub data Slot { sex: Sexes, band: Band }
 
-pub fn Slot.patients(self) -> Patients { Patients { sex: @sex, span: @band.span() } }
+pub fn Slot.patients(self) -> Patients {
+  claim result.sex == @sex and result.span == @band.span()
+
+  Patients { sex: @sex, span: @band.span() }
+}
 
 pub fn slot_at(plan: Plan, position: Size) -> Slot {
   proved require position < plan.bands_used()
