@@ -153,6 +153,8 @@ pub fn fewest_rows(goal: Goal, tolerance: Size, most_rows: Size) -> Size? {
   }
 
   table = pieces.table_sharing(goal, (try fewest).0, tolerance)
+
+  // Building the table shows that so few rows can be reached.
   proof is_reached(goal, table, table.rows(), tolerance)
   table.rows()
 }
@@ -173,6 +175,7 @@ fn latest_parted(goal: Goal, tolerance: Size, most_rows: Size) -> Table? {
   pieces = try pieces_for(goal, tolerance, most_rows)
   proof is_in_order(goal.female, pieces.shared, end_of(pieces.shared, pieces.shared.size))
   for count in reverse 0..pieces.shared.size + 1 {
+    // Sharing any more bands would take too many rows.
     invariant every more in count..pieces.shared.size + 1 {
       pieces.rows_sharing(goal, more) is not some(rows) or rows > most_rows
     }

@@ -138,10 +138,14 @@ proof fn misses_or_meets(plan: Plan, rival: Table, tenths: Int) {
     or misses(plan.male, rival.male, tenths)
     or plan.goal().is_met_by(rival, tenths)
 
-  // Each sex's bands are a table of its days, which either misses or follows them.
+  // Each sex's bands are a table of its days.
   allowed_is_a_table(plan.study, plan.female.days, rival.female)
   allowed_is_a_table(plan.study, plan.male.days, rival.male)
+
+  // So the female bands either miss those days or follow them.
   misses_or_follows(plan.female, rival.female, tenths)
+
+  // The rival meets the goal if they follow, and the male ones don't miss either.
   misses_or_follows(plan.male, rival.male, tenths)
 }
 

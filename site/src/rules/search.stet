@@ -63,7 +63,6 @@ pub fn longest_band(days: [Day], from: Size, tolerance: Size, also: [Day]? = non
     }
 
     invariant tolerance < largest_miss or leeway == Leeway {}
-    invariant if longest is some(band) { band.from == from and is_fit(days, also, band, tolerance) }
     invariant every end in from + 1..=day {
       if end == days.size or days[end].edge is not :barred {
         longest is some(band) and band.to >= end

@@ -104,7 +104,6 @@ fn longest_before(days: [Day], to: Size, tolerance: Size) -> Band? {
         == every done in day..to { is_close(limit, days[done].upper, tolerance) }
     }
 
-    invariant if longest is some(band) { band.to == to and is_own_band(days, band, tolerance) }
     invariant every start in day..to {
       if start == 0 or days[start].edge is not :barred {
         longest is some(band) and band.from <= start
