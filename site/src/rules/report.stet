@@ -202,7 +202,7 @@ spec fn tells_of_days(row: Row, span: Span, plan: Plan) -> Bool {
   row.first_day == span.from
     and row.last_day == plan.last_day_of(span)
     and has_its_ages_in_words(row)
-    and row.is_pinned == plan.study.pins.has(row.first_day)
+    and row.is_pinned == any pin in plan.study.pins { pin == row.first_day }
 }
 
 // A row is "to under" the day after its last.
