@@ -5,7 +5,6 @@ import extra/data_table { Query, column }
 import widgets/toasts
 import ../desk
 import ../rules/age { Age }
-import ../rules/points { Side }
 import ../rules/report { Row }
 import ../rules/spreadsheet
 import ../rules/study { band_limit }
@@ -65,9 +64,7 @@ pub view BandTable() {
       </button>
     </header>
     <data_table.Table table={@table} label="Bands">
-      view cell(row, field) {
-        <Cell row={row} field={field} text={@table.cell_text(row, field)}/>
-      }
+      view cell(row, field) { <Cell row={row} field={field}/> }
     </data_table.Table>
     <p class="hint">
       "Birth is day 0, and a year is 365.25 days. A band includes its first and last days, and a result on a limit is normal. "
@@ -77,42 +74,34 @@ pub view BandTable() {
   </section>
 }
 
-view Cell(row: Row, field: Str, text: Str) {
+view Cell(row: Row, field: Str) {
   match field {
+    "number" => "{row.number}"
     "from" => "{row.ages()}"
     "sex" => "{row.sex_label()}"
     "first_day" => "{row.first_day}"
     "last_day" => if row.last_day is some(day) { "{day}" } else { "no end" }
-    "lower" => <Limit row={row} side={:lower}/>
-    "upper" => <Limit row={row} side={:upper}/>
-    "miss" => if row.kind is :counted(_, miss, is_within) {
-      <Miss text={miss} is_within={is_within}/>
+    "lower" | "upper" => {
+      text = row.limit_text(if field == "lower" { :lower } else { :upper })
+      match row.limits {
+        :range(_, _) => <strong>{text}</strong>
+        :flag_all => <span class="over"><Icon name={icons.triangle_alert}/>"{text}"</span>
+      }
+    }
+    "miss" => match row.kind {
+      :counted(_, miss, true) => "{miss}"
+      :counted(_, miss, false) => <span class="over">
+        <Icon name={icons.triangle_alert}/>
+        "{miss}"
+        <span class="sr-only">" (over the tolerance)"</span>
+      </span>
+      :unknown_sex => {}
     }
     "is_pinned" => if row.first_day > 0 {
       <PinButton day={Age(row.first_day)}>
         if row.is_pinned { "Pinned" } else { "Pin" }
       </PinButton>
     }
-    else => "{text}"
-  }
-}
-
-view Limit(row: Row, side: Side) {
-  if row.limits is :flag_all {
-    <span class="over"><Icon name={icons.triangle_alert}/>{row.limit_text(side)}</span>
-  } else {
-    <strong>{row.limit_text(side)}</strong>
-  }
-}
-
-view Miss(text: Str, is_within: Bool) {
-  if is_within {
-    "{text}"
-  } else {
-    <span class="over">
-      <Icon name={icons.triangle_alert}/>
-      "{text}"
-      <span class="sr-only">" (over the tolerance)"</span>
-    </span>
+    else => {}
   }
 }
